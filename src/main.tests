@@ -1,15 +1,12 @@
-// These tests run the real server on a simulated network, disk and clock.
-import server/scenarios { TestClient, anonymous, as_user, kill, start }
+// Tests of the server as a whole. Each module of routes has its own tests too.
+import server/scenarios { anonymous, kill, start }
+import ./department { enroll, with_server }
 
-fn with_server(scenario: fn()) { scenarios.run(main, scenario) }
+with scenarios
 
-fn sign_up(name: Str) -> TestClient {
-  as_user(name).with_login(anonymous().post("/join", "name={name}&password={name}+password", :form))
-}
-
-test "a specimen's number stays taken after a crash" with scenarios {
+test "a specimen's number stays taken after a crash" {
   with_server(() => {
-    ann = sign_up("ann")
+    ann = enroll("ann", :researcher)
     expect anonymous().post("/specimens", `{"number":"A"}`).status() == 401
     expect ann.post("/specimens", `{"number":" A"}`).status() == 400
     expect ann.post("/specimens", `{"number":"A","description":"shale"}`).status() == 201

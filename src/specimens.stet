@@ -3,6 +3,7 @@ import error
 import json { Json }
 import server/http { Created, Reply, Request, Response, SignedIn }
 import server/verbs { Verbs }
+import ./access { Researcher }
 import ./state { database, sign, Specimen }
 import ./terms { Name, Remark }
 
@@ -10,8 +11,8 @@ pub fn add_routes(edit router: http.Router<Text>) { router.write("POST /specimen
 
 data NewSpecimen is Json { number: Name, description: Remark = "" }
 
-fn add(caller: SignedIn<Text>, request: Request, new: NewSpecimen) -> Response {
-  database.write(request, caller, (state, tx) => {
+fn add(researcher: Researcher, request: Request, new: NewSpecimen) -> Response {
+  database.write(request, researcher.caller, (state, tx) => {
     if state.specimens.has(new.number) {
       fail error.conflict("a specimen already has that number", code: "taken")
     }

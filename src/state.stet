@@ -1,6 +1,7 @@
 // The stored data, and the rules that every change to it follows.
 import server/saved_state { Tx }
 import server/store
+import ./access { Role }
 import ./terms { Name, Remark }
 
 // Who made an entry, by their member id, and when.
@@ -29,6 +30,11 @@ pub State is saved_state.Stored {
     tx.guard_rule(
       "a specimen is never changed",
       specimens.all_old_rows(before.specimens, _ => false),
+    )
+
+    tx.guard_rule(
+      "only researchers add specimens",
+      specimens.all_changes(before.specimens, (_, _, _) => tx.role >= Role.researcher.rank),
     )
   }
 }

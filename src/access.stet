@@ -1,0 +1,17 @@
+// Who may do what. Anyone who is signed in may read the whole catalog.
+import server/verbs
+
+// Each role may do all that the ones above it may. A member's stored role is its rank.
+pub table Role | rank: Int {
+  student      | 0
+  researcher   | 1
+  curator      | 2
+  admin        | 3
+}
+
+pub fn Role.of_rank(rank: Int) -> Role {
+  Role.all.first_where(role => role.rank == rank) else panic("only these ranks are given out")
+}
+
+// A handler that takes one of these runs only for that role, or a higher one.
+pub type Researcher = verbs.HasRole<Text, 1>
