@@ -42,3 +42,73 @@ test "a loop of ties is refused, without the ties that only lead to it" {
       "boundary x (C) is tied to boundary x (B)",
     ]
 }
+
+// A scale with these periods, and a boundary at each of 0, 10, 20 and 30 Ma.
+fn scale_with(periods: [(Str, Int, Int, Str?)]) -> Text {
+  var definition = Definition {}
+  for age in 0..=30 by 10 {
+    definition.boundaries["b{age}"] = :ma(Ma.units(age * 1_000_000))
+  }
+
+  for (name, start, end, parent) in periods {
+    definition.periods[name] = Period { start: "b{start}", end: "b{end}", parent }
+  }
+
+  json.object().put("S", definition).finish()
+}
+
+test "periods may nest, touch, leave gaps and fill their parent" {
+  calendar = calendar_of(scale_with([
+    ("age", 10, 0, "late"),
+    ("late", 10, 0, "era"),
+    ("early", 30, 20, "era"),
+    ("era", 30, 0, none),
+  ]))
+  expect calendar.span(PeriodRef { scale: "S", period: "early" }) == Span { min_ma: 20, max_ma: 30 }
+  expect refusal_of(scale_with([("a", 10, 0, none), ("b", 20, 10, none)])) == []
+}
+
+test "a period has to start before it ends" {
+  expect refusal_of(scale_with([("a", 10, 10, none)]))[0] == "contradiction"
+  expect refusal_of(scale_with([("a", 10, 20, none)])) == [
+    "contradiction",
+    "boundary b10 (S) is at 10 Ma",
+    "a (S) runs from b10 to b20",
+    "boundary b20 (S) is at 20 Ma",
+  ]
+}
+
+test "a period's boundaries and parent have to exist" {
+  expect refusal_of(scale_with([("a", 15, 0, none)]))
+    == ["undefined_name", "a (S) runs from b15 to b0"]
+  expect refusal_of(scale_with([("a", 10, 0, "era")]))
+    == ["undefined_name", "a (S) runs from b10 to b0, within era"]
+}
+
+test "a period has to lie inside its parent" {
+  expect refusal_of(scale_with([("era", 20, 10, none), ("a", 30, 10, "era")]))[1]
+    == "boundary b30 (S) is at 30 Ma"
+  expect refusal_of(scale_with([("era", 20, 10, none), ("a", 20, 0, "era")])) == [
+    "contradiction",
+    "boundary b0 (S) is at 0 Ma",
+    "a (S) runs from b20 to b0, within era",
+    "era (S) runs from b20 to b10",
+    "boundary b10 (S) is at 10 Ma",
+  ]
+}
+
+test "a period can't be nested in itself" {
+  expect refusal_of(scale_with([("a", 10, 0, "a")]))[0] == "circular_definition"
+  expect refusal_of(scale_with([("a", 10, 0, "b"), ("b", 10, 0, "a")])).size == 3
+}
+
+test "siblings can't overlap" {
+  expect refusal_of(scale_with([("a", 10, 0, none), ("b", 10, 0, none)]))[0] == "contradiction"
+  expect refusal_of(scale_with([("early", 30, 10, none), ("late", 20, 0, none)])) == [
+    "contradiction",
+    "boundary b20 (S) is at 20 Ma",
+    "late (S) runs from b20 to b0",
+    "early (S) runs from b30 to b10",
+    "boundary b10 (S) is at 10 Ma",
+  ]
+}

@@ -1,25 +1,37 @@
 // How a refused change is explained: by the chain of facts that can't all stand.
 import format { Flat }
 import json { Json }
-import ./terms { BoundaryRef, show, Tie }
+import ./terms { BoundaryRef, Period, PeriodRef, show, Tie }
 
 pub data Conflict is Json { error: Problem, message: Text, chain: List<Step> }
 
-pub type Problem = undefined_name | circular_definition
+pub type Problem = contradiction | undefined_name | circular_definition
+
+pub fn contradiction(message: Str, take chain: List<Step>) -> Conflict {
+  Conflict { error: :contradiction, message, chain }
+}
+
+pub fn undefined(what: Str, take chain: List<Step>) -> Conflict {
+  Conflict { error: :undefined_name, message: "{what} is needed, but wouldn't exist", chain }
+}
 
 // One fact, as a sentence for people and as the place where it can be changed.
 pub data Step { text: Text, source: Flat<Source> }
 
-pub type Source = boundary(BoundaryRef)
+pub type Source = boundary(BoundaryRef) | period(PeriodRef)
 pub Source is Json { tag = :member("kind") }
 
 pub fn tie_step(boundary: BoundaryRef, tie: Tie) -> Step {
   text = match tie {
-    :ma(date) => "{label(boundary)} is at {show(date)} Ma"
-    :same_as(other) => "{label(boundary)} is tied to {label(other)}"
+    :ma(date) => "{boundary} is at {show(date)} Ma"
+    :same_as(other) => "{boundary} is tied to {other}"
   }
 
   Step { text, source: Flat(:boundary(boundary)) }
 }
 
-pub fn label(boundary: BoundaryRef) -> Text { "boundary {boundary.boundary} ({boundary.scale})" }
+pub fn period_step(name: PeriodRef, period: Period) -> Step {
+  within = period.parent.map(parent => ", within {parent}") else ""
+  text = "{name} runs from {period.start} to {period.end}{within}"
+  Step { text, source: Flat(:period(name)) }
+}

@@ -25,11 +25,38 @@ pub type Ma = Decimal(6) where 0 <= it <= 13_800
 
 pub fn show(age: Ma) -> Text { age.text().without_trailing_zeros() }
 
-pub data BoundaryRef { scale: Name, boundary: Name }
+// A stretch of time. It has the moment `min_ma`, and everything older up to `max_ma`, but not that
+// moment itself. So two spans that only touch have nothing in common.
+pub data Span is Json { min_ma: Ma, max_ma: Ma } where min_ma < max_ma, "min_ma must be less than max_ma"
+
+pub fn Span.is_inside(self, other: Span) -> Bool {
+  other.min_ma <= @min_ma and @max_ma <= other.max_ma
+}
+
+pub fn Span.overlaps(self, other: Span) -> Bool { @min_ma < other.max_ma and other.min_ma < @max_ma }
+
+pub data BoundaryRef is Json { scale: Name, boundary: Name }
+pub BoundaryRef is Shown { fn text(self) -> Text { "boundary {@boundary} ({@scale})" } }
+
+pub data PeriodRef is Json { scale: Name, period: Name }
+pub PeriodRef is Shown { fn text(self) -> Text { "{@period} ({@scale})" } }
 
 // What fixes a boundary: a date, or another boundary.
 pub type Tie = ma(Ma) | same_as(BoundaryRef)
 pub Tie is Json
+
+// A named stretch of time, of any rank. It starts at the older of its boundaries. Those, and its
+// parent, are in its own scale.
+pub data Period is Json { start: Name, end: Name, parent: Name? }
+
+pub type Edge = start | end
+
+pub fn Period.boundary(self, edge: Edge) -> Name {
+  match edge {
+    :start => @start
+    :end => @end
+  }
+}
 
 expect is_name("K/Pg") and is_name("Jiangshanian 江山") and is_name("é".repeat(100))
 expect not is_name(each("", " a", "a ", "a\nb", ".", "..", "a".repeat(101)))
