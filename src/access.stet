@@ -1,4 +1,5 @@
 // Who may do what. Anyone who is signed in may read the whole catalog.
+import server/saved_state { Tx }
 import server/verbs
 
 // Each role may do all that the ones above it may. A member's stored role is its rank.
@@ -15,3 +16,9 @@ pub fn Role.of_rank(rank: Int) -> Role {
 
 // A handler that takes one of these runs only for that role, or a higher one.
 pub type Researcher = verbs.HasRole<Text, 1>
+pub type Curator = verbs.HasRole<Text, 2>
+
+// Whether whoever is making this change may change a scale that `curator_id` created.
+pub fn may_revise(tx: Tx, curator_id: Str) -> Bool {
+  tx.role >= Role.admin.rank or (tx.role >= Role.curator.rank and tx.user_id == curator_id)
+}

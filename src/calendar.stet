@@ -11,6 +11,8 @@ pub data Definition is Json {
   periods: Map<Name, Period> = Map(),
 }
 
+pub fn Definition.size(self) -> Int { @boundaries.size + @periods.size }
+
 // All the scales at one moment, with the dates that follow from them.
 pub type Calendar {
   definitions: Map<Name, Definition>,
@@ -112,7 +114,9 @@ fn Calendar.date_edge(self, name: PeriodRef, period: Period, edge: Edge) -> Ma {
   @date(boundary) else fail undefined("{boundary}", [period_step(name, period)])
 }
 
-fn Calendar.dated(self, name: PeriodRef) -> Span { @span(name) else panic("the period is dated") }
+pub fn Calendar.dated(self, name: PeriodRef) -> Span {
+  @span(name) else panic("the period is dated")
+}
 
 fn Calendar.check_parents(self, scale: Name, periods: Map<Name, Period>) {
   var nestings = List<(PeriodRef, PeriodRef)>()

@@ -1,5 +1,5 @@
 // Helpers for the tests that run the real server on a simulated network, disk and clock.
-import server/scenarios { TestClient, anonymous, as_user }
+import server/scenarios { Reply, TestClient, anonymous, as_user }
 import ./access { Role }
 import ./main
 
@@ -17,4 +17,52 @@ pub fn enroll(name: Str, role: Role) -> TestClient {
   member = enter("/join", name)
   expect admin().put("/members/{name}/role", "\{\"role\":\"{role.name}\"}").status() == 200
   member
+}
+
+pub const ics = `
+  {
+    "name": "ICS",
+    "boundaries": {
+      "base Jurassic": {"ma": 201.4},
+      "base Cretaceous": {"ma": 145},
+      "base Maastrichtian": {"ma": 72.1},
+      "K/Pg": {"ma": 66},
+      "base Neogene": {"ma": 23.03}
+    },
+    "periods": {
+      "Paleogene": {"start": "K/Pg", "end": "base Neogene"},
+      "Maastrichtian": {"start": "base Maastrichtian", "end": "K/Pg", "parent": "Cretaceous"},
+      "Cretaceous": {"start": "base Cretaceous", "end": "K/Pg"},
+      "Jurassic": {"start": "base Jurassic", "end": "base Cretaceous"}
+    }
+  }
+  `
+
+// North American land mammal ages, which are tied to ICS.
+pub const nalma = `
+  {
+    "name": "NALMA",
+    "boundaries": {
+      "base Lancian": {"ma": 69},
+      "base Puercan": {"same_as": {"scale": "ICS", "boundary": "K/Pg"}},
+      "top Puercan": {"ma": 65}
+    },
+    "periods": {
+      "Lancian": {"start": "base Lancian", "end": "base Puercan"},
+      "Puercan": {"start": "base Puercan", "end": "top Puercan"}
+    }
+  }
+  `
+
+// Returns a curator who has defined both of those scales.
+pub fn curator_with_scales() -> TestClient {
+  curator = enroll("cy", :curator)
+  for scale in [ics, nalma] { expect curator.post("/scales", scale).status() == 201 }
+  curator
+}
+
+// The sentences in a refusal's chain.
+pub fn chain_of(refusal: Reply) -> List<Text> {
+  expect refusal.status() == 409
+  List.filled_by(refusal.int_at("chain.size"), i => refusal.text_at("chain.{i}.text"))
 }

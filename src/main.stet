@@ -11,11 +11,13 @@ import server/members
 import server/saved_state
 import ./access { Role }
 import ./accounts
+import ./scales
 import ./specimens
 import ./state { database }
 
 fn add_routes(edit router: http.Router<Text>) {
   accounts.add_routes(edit router)
+  scales.add_routes(edit router)
   specimens.add_routes(edit router)
   router.health("/healthz", () => true)
 }

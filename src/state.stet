@@ -2,20 +2,45 @@
 import server/saved_state { Tx }
 import server/store
 import ./access { Role }
+import ./calendar { Calendar, Definition }
 import ./terms { Name, Remark }
 
-// Who made an entry, by their member id, and when.
-pub data Signature { by: Text, at: Moment }
+// Who made an entry, and when.
+pub data Signature { member_id: Text, name: Text, at: Moment }
 
-pub fn sign(tx: Tx) -> Signature { Signature { by: tx.user_id, at: tx.now } }
+pub fn sign(tx: Tx) -> Signature {
+  member = tx.members.get(tx.user_id) else panic("only members make entries")
+  Signature { member_id: tx.user_id, name: member.name, at: tx.now }
+}
+
+pub data Scale { definition: Definition, curator: Signature }
 
 pub data Specimen { description: Remark, signature: Signature }
 
+// Only what people entered is stored. Dates and ranges are worked out when they're needed, so they
+// can't be out of date.
 pub type State {
-  pub specimens: store.Table<Text, Specimen> = store.Table(),  // by catalog number
+  pub scales: store.Table<Name, Scale> = store.Table(),
+  pub specimens: store.Table<Name, Specimen> = store.Table(),  // by catalog number
 }
 
 pub State is store.Tables
+
+pub fn State.definitions(self) -> Map<Name, Definition> {
+  Map.of_pairs(@scales.all().map(row => (row.key(), row.value().definition)))
+}
+
+pub fn State.calendar(self) -> Calendar {
+  Calendar(@definitions()) catch _ { panic("only scales that fit together are saved") }
+}
+
+// Most requests date every scale, so this bounds their work.
+const max_definitions = 20_000
+
+// Counts the scales, and their boundaries and periods.
+fn State.definition_count(self) -> Int {
+  @scales.all().map(row => 1 + row.value().definition.size()).sum()
+}
 
 pub const database = saved_state.Database<State>.new()
 
@@ -25,7 +50,22 @@ pub State is saved_state.Stored {
   // This runs after every change, whichever route made it. If a rule is broken, nothing is saved.
   fn rules(before: State, after: State, edit tx: Tx) {
     // A new table won't compile until it's listed here.
-    State { specimens } = after
+    State { scales, specimens } = after
+
+    tx.guard_rule(
+      "only its own curator or an admin changes a scale",
+      scales.all_changes(before.scales, (_, old_scale, new_scale) => {
+        new_scale is some(scale)
+          and (old_scale is none or old_scale?.curator == scale.curator)
+          and access.may_revise(tx, scale.curator.member_id)
+      }),
+    )
+
+    tx.guard_rule(
+      "the scales stay within their quota",
+      scales.all_changes(before.scales, (_, _, _) => after.definition_count() <= max_definitions),
+      message: "The catalog holds at most 20,000 scales, boundaries and periods in all.",
+    )
 
     tx.guard_rule(
       "a specimen is never changed",

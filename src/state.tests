@@ -1,16 +1,23 @@
 // These tests break each rule in `State.rules` on purpose. The routes never do, so nothing else
 // would notice if a rule were weakened or removed.
 
-fn signed(by: Str) -> Signature { Signature { by, at: Moment.epoch() } }
+fn signed(by: Str) -> Signature { Signature { member_id: by, name: by, at: Moment.epoch() } }
 
-fn add_specimen(edit state: State, number: Str, description: Remark) {
+fn add_specimen(edit state: State, number: Name, description: Remark) {
   state.specimens.put(number, Specimen { description, signature: signed("ann") })
+}
+
+fn put_scale(edit state: State, name: Name, curator: Str, boundary_count: Int) {
+  var definition = Definition {}
+  for i in 0..boundary_count { definition.boundaries["b{i}"] = :ma(1) }
+  state.scales.put(name, Scale { definition, curator: signed(curator) })
 }
 
 // Returns whether the rules let this member make this edit to a small catalog.
 fn is_allowed(user_id: Str, role: Role, make_edit: fn(edit State)) -> Bool {
   var before = State {}
   add_specimen(edit before, "A", "shale")
+  put_scale(edit before, "S", "ann", 1)
   var after = copy before, tx = saved_state.fake_tx(user_id, Moment.epoch(), role.rank)
   make_edit(edit after)
   saved_state.run_rules(before, after, edit tx)
@@ -26,4 +33,18 @@ test "a specimen is never changed" {
 test "only researchers add specimens" {
   expect is_allowed("bo", :researcher, state => add_specimen(edit state, "B", "chalk"))
   expect not is_allowed("bo", :student, state => add_specimen(edit state, "B", "chalk"))
+}
+
+test "only its own curator or an admin changes a scale" {
+  expect is_allowed("ann", :curator, state => put_scale(edit state, "S", "ann", 2))
+  expect is_allowed("bo", :admin, state => put_scale(edit state, "S", "ann", 2))
+  expect is_allowed("bo", :curator, state => put_scale(edit state, "T", "bo", 2))
+  expect not is_allowed("ann", :researcher, state => put_scale(edit state, "S", "ann", 2))
+  expect not is_allowed("bo", :curator, state => put_scale(edit state, "S", each("ann", "bo"), 2))
+  expect not is_allowed("bo", :curator, state => state.scales.remove("S"))
+}
+
+test "the scales stay within their quota" {
+  expect is_allowed("ann", :curator, state => put_scale(edit state, "T", "ann", 19_997))
+  expect not is_allowed("ann", :curator, state => put_scale(edit state, "T", "ann", 19_998))
 }

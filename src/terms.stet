@@ -1,4 +1,5 @@
 // The values that the whole catalog is written in.
+import bytes { Bytes }
 import json { Json }
 import unicode
 
@@ -27,19 +28,28 @@ pub fn show(age: Ma) -> Text { age.text().without_trailing_zeros() }
 
 // A stretch of time. It has the moment `min_ma`, and everything older up to `max_ma`, but not that
 // moment itself. So two spans that only touch have nothing in common.
-pub data Span is Json { min_ma: Ma, max_ma: Ma } where min_ma < max_ma, "min_ma must be less than max_ma"
+pub data Span is Json { min_ma: Ma, max_ma: Ma }
+  where min_ma < max_ma, "min_ma must be less than max_ma"
 
 pub fn Span.is_inside(self, other: Span) -> Bool {
   other.min_ma <= @min_ma and @max_ma <= other.max_ma
 }
 
-pub fn Span.overlaps(self, other: Span) -> Bool { @min_ma < other.max_ma and other.min_ma < @max_ma }
+pub fn Span.overlaps(self, other: Span) -> Bool {
+  @min_ma < other.max_ma and other.min_ma < @max_ma
+}
 
-pub data BoundaryRef is Json { scale: Name, boundary: Name }
-pub BoundaryRef is Shown { fn text(self) -> Text { "boundary {@boundary} ({@scale})" } }
+pub data BoundaryRef is Json, Bytes { scale: Name, boundary: Name }
 
-pub data PeriodRef is Json { scale: Name, period: Name }
-pub PeriodRef is Shown { fn text(self) -> Text { "{@period} ({@scale})" } }
+pub BoundaryRef is Shown {
+  fn text(self) -> Text { "boundary {@boundary} ({@scale})" }
+}
+
+pub data PeriodRef is Json, Bytes { scale: Name, period: Name }
+
+pub PeriodRef is Shown {
+  fn text(self) -> Text { "{@period} ({@scale})" }
+}
 
 // What fixes a boundary: a date, or another boundary.
 pub type Tie = ma(Ma) | same_as(BoundaryRef)

@@ -1,0 +1,89 @@
+// The routes for time scales.
+import error
+import json { Json }
+import server/http { Created, Reply, Request, Response, SignedIn, WithSlashes }
+import server/verbs { Verbs }
+import ./access { Curator }
+import ./calendar { Calendar, Definition }
+import ./state { database, Scale, sign }
+import ./terms { BoundaryRef, Ma, Name, Period, PeriodRef, Span, Tie }
+import ./routing { name_in, Paging, respond_or_explain }
+
+pub fn add_routes(edit router: http.Router<Text>) {
+  router.read("GET /scales", list)
+  router.read("GET /scales/:name*", show)
+
+  // These take a whole scale.
+  router.with(http.Options { max_body: 1 << 20 }, group => { group.write("POST /scales", create) })
+}
+
+data Summary is Json { name: Text, curator: Text }
+data Summaries is Json { scales: List<Summary>, next: Text? }
+
+fn list(_: SignedIn<Text>, request: Request, paging: Paging) -> Summaries {
+  database.read(request, state => {
+    page = state.scales.all().page(paging.from, paging.limit, (name, scale) => {
+      Summary { name, curator: scale.curator.name }
+    })
+
+    Summaries { scales: page.items, next: page.next }
+  })
+}
+
+data BoundaryView { name: Name, ma: Ma, tie: Tie }
+data PeriodView { name: Name, start: Name, end: Name, parent: Name?, age: Span }
+
+data ScaleView is Json {
+  name: Name,
+  curator: Text,
+  boundaries: List<BoundaryView>,
+  periods: List<PeriodView>,
+}
+
+// Lists the oldest first, and a period before the shorter ones that start with it.
+fn view(calendar: Calendar, scale_name: Name, scale: Scale) -> ScaleView {
+  boundaries = scale.definition.boundaries.map((name, tie) => {
+    ma = calendar.date(BoundaryRef { scale: scale_name, boundary: name })
+      else panic("the calendar has this scale")
+    BoundaryView { name, ma, tie }
+  })
+
+  periods = scale.definition.periods.map((name, period) => {
+    age = calendar.dated(PeriodRef { scale: scale_name, period: name })
+    PeriodView { name, start: period.start, end: period.end, parent: period.parent, age }
+  })
+
+  ScaleView {
+    name: scale_name,
+    curator: scale.curator.name,
+    boundaries: boundaries.sorted_by(it => -it.ma.units),
+    periods: periods.sorted_by(it => (-it.age.max_ma.units, it.age.min_ma.units)),
+  }
+}
+
+fn show(_: SignedIn<Text>, request: Request, name: WithSlashes) -> ScaleView {
+  scale_name = name_in(name)
+  database.read(request, state => {
+    scale = error.found(state.scales.get(scale_name))
+    view(state.calendar(), scale_name, scale)
+  })
+}
+
+data NewScale is Json {
+  name: Name,
+  boundaries: Map<Name, Tie> = Map(),
+  periods: Map<Name, Period> = Map(),
+}
+
+fn create(curator: Curator, request: Request, new: NewScale) -> Response {
+  database.write(request, curator.caller, (state, tx) => respond_or_explain(() => {
+    if state.scales.has(new.name) {
+      fail error.conflict("a scale already has that name", code: "taken")
+    }
+
+    definition = Definition { boundaries: new.boundaries, periods: new.periods }
+    scale = Scale { definition, curator: sign(tx) }
+    state.scales.insert(new.name, scale)
+    Created(view(Calendar(state.definitions()), new.name, scale)).respond()
+  }))
+}
