@@ -1,7 +1,7 @@
 // How a refused change is explained: by the chain of facts that can't all stand.
 import format { Flat }
 import json { Json }
-import ./terms { BoundaryRef, Period, PeriodRef, show, Tie }
+import ./terms { Age, BoundaryRef, Name, Period, PeriodRef, show, Tie }
 
 pub data Conflict is Json { error: Problem, message: Text, chain: List<Step> }
 
@@ -18,7 +18,9 @@ pub fn undefined(what: Str, take chain: List<Step>) -> Conflict {
 // One fact, as a sentence for people and as the place where it can be changed.
 pub data Step { text: Text, source: Flat<Source> }
 
-pub type Source = boundary(BoundaryRef) | period(PeriodRef)
+pub data StatementRef { specimen: Name, id: Text }
+
+pub type Source = boundary(BoundaryRef) | period(PeriodRef) | statement(StatementRef)
 pub Source is Json { tag = :member("kind") }
 
 pub fn tie_step(boundary: BoundaryRef, tie: Tie) -> Step {
@@ -34,4 +36,14 @@ pub fn period_step(name: PeriodRef, period: Period) -> Step {
   within = period.parent.map(parent => ", within {parent}") else ""
   text = "{name} runs from {period.start} to {period.end}{within}"
   Step { text, source: Flat(:period(name)) }
+}
+
+pub fn statement_step(statement: StatementRef, age: Age, author: Str) -> Step {
+  said = match age {
+    :named(period) => "is {period}"
+    :measured(span) => "measures {show(span.min_ma)} to {show(span.max_ma)} Ma"
+    :older_than(other) => "is older than {other}"
+  }
+
+  Step { text: "{statement.specimen} {said}, says {author}", source: Flat(:statement(statement)) }
 }

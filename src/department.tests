@@ -1,7 +1,9 @@
 // Helpers for the tests that run the real server on a simulated network, disk and clock.
+import json
 import server/scenarios { Reply, TestClient, anonymous, as_user }
 import ./access { Role }
 import ./main
+import ./terms { Age, Ma, Name, PeriodRef, Span }
 
 pub fn with_server(scenario: fn()) {
   scenarios.run(main.main, settings: ["ADMIN_NAME=head", "ADMIN_PASSWORD=head password"], scenario)
@@ -65,4 +67,30 @@ pub fn curator_with_scales() -> TestClient {
 pub fn chain_of(refusal: Reply) -> List<Text> {
   expect refusal.status() == 409
   List.filled_by(refusal.int_at("chain.size"), i => refusal.text_at("chain.{i}.text"))
+}
+
+pub fn add_specimens(researcher: TestClient, numbers: [Str]) {
+  for number in numbers {
+    expect researcher.post("/specimens", json.object().put("number", number).finish()).status()
+      == 201
+  }
+}
+
+pub fn named(scale: Name, period: Name) -> Age { :named(PeriodRef { scale, period }) }
+
+pub fn measured(min_ma: Ma, max_ma: Ma) -> Age { :measured(Span { min_ma, max_ma }) }
+
+pub fn try_to_record(researcher: TestClient, number: Str, age: Age) -> Reply {
+  researcher.post("/specimens/{number}/statements", json.object().put("age", age).finish())
+}
+
+// Returns the statement's id.
+pub fn record(researcher: TestClient, number: Str, age: Age) -> Text {
+  reply = try_to_record(researcher, number, age)
+  expect reply.status() == 201
+  reply.text_at("statement.id")
+}
+
+pub fn age_of(reader: TestClient, number: Str) -> Span {
+  json.decode<Span>(reader.get("/specimens/{number}").json_at("age"))
 }

@@ -13,12 +13,14 @@ import ./access { Role }
 import ./accounts
 import ./scales
 import ./specimens
+import ./statements
 import ./state { database }
 
 fn add_routes(edit router: http.Router<Text>) {
   accounts.add_routes(edit router)
   scales.add_routes(edit router)
   specimens.add_routes(edit router)
+  statements.add_routes(edit router)
   router.health("/healthz", () => true)
 }
 

@@ -1,13 +1,46 @@
 // The routes for specimens.
 import error
 import json { Json }
-import server/http { Created, Reply, Request, Response, SignedIn }
+import server/http { Created, Reply, Request, Response, SignedIn, WithSlashes }
 import server/verbs { Verbs }
 import ./access { Researcher }
-import ./state { database, sign, Specimen }
-import ./terms { Name, Remark }
+import ./routing { name_in }
+import ./state { database, sign, Specimen, State }
+import ./survey { Survey }
+import ./terms { Name, Remark, Span }
 
-pub fn add_routes(edit router: http.Router<Text>) { router.write("POST /specimens", add) }
+pub fn add_routes(edit router: http.Router<Text>) {
+  router.write("POST /specimens", add)
+  router.read("GET /specimens/:number*", show)
+}
+
+pub data SpecimenView is Json {
+  number: Name,
+  description: Text,
+  added_by: Text,
+  added_at: Moment,
+  age: Span,
+}
+
+pub fn view(state: State, edit survey: Survey, number: Name, specimen: Specimen) -> SpecimenView {
+  SpecimenView {
+    number,
+    description: specimen.description,
+    added_by: specimen.signature.name,
+    added_at: specimen.signature.at,
+    age: survey.saved_age(state, number),
+  }
+}
+
+fn look_up(state: State, number: Name) -> SpecimenView {
+  specimen = error.found(state.specimens.get(number))
+  var survey = Survey(state.calendar())
+  view(state, edit survey, number, specimen)
+}
+
+fn show(_: SignedIn<Text>, request: Request, number: WithSlashes) -> SpecimenView {
+  database.read(request, state => look_up(state, name_in(number)))
+}
 
 data NewSpecimen is Json { number: Name, description: Remark = "" }
 
@@ -22,6 +55,6 @@ fn add(researcher: Researcher, request: Request, new: NewSpecimen) -> Response {
       signature: sign(tx),
     })
 
-    Created(new).respond()
+    Created(look_up(state, new.number)).respond()
   })
 }

@@ -3,7 +3,7 @@ import server/saved_state { Tx }
 import server/store
 import ./access { Role }
 import ./calendar { Calendar, Definition }
-import ./terms { Name, Remark }
+import ./terms { Age, Name, Remark }
 
 // Who made an entry, and when.
 pub data Signature { member_id: Text, name: Text, at: Moment }
@@ -17,11 +17,26 @@ pub data Scale { definition: Definition, curator: Signature }
 
 pub data Specimen { description: Remark, signature: Signature }
 
+pub data Statement { age: Age, source: Remark, signature: Signature }
+
+// The specimen's number, and an id that orders its statements by when they were made.
+pub type StatementKey = (Name, Text)
+
+pub data StatementIndexes { older_than: store.Index<Name> }
+
+pub StatementIndexes is store.Indexes<StatementKey, Statement> {
+  fn add_keys(edit self, _key: StatementKey, statement: Statement) {
+    if statement.age is :older_than(number) { @older_than.add(number) }
+  }
+}
+
 // Only what people entered is stored. Dates and ranges are worked out when they're needed, so they
 // can't be out of date.
 pub type State {
   pub scales: store.Table<Name, Scale> = store.Table(),
   pub specimens: store.Table<Name, Specimen> = store.Table(),  // by catalog number
+  pub statements: store.Table<StatementKey, Statement, store.InMemory, StatementIndexes> =
+    store.Table(),
 }
 
 pub State is store.Tables
@@ -50,7 +65,21 @@ pub State is saved_state.Stored {
   // This runs after every change, whichever route made it. If a rule is broken, nothing is saved.
   fn rules(before: State, after: State, edit tx: Tx) {
     // A new table won't compile until it's listed here.
-    State { scales, specimens } = after
+    State { scales, specimens, statements } = after
+
+    tx.guard_rule(
+      "a statement is never changed",
+      statements.all_old_rows(before.statements, _ => false),
+    )
+
+    tx.guard_rule(
+      "only researchers make statements, and in their own name",
+      statements.all_new_values(
+        before.statements,
+        statement => statement.signature.member_id,
+        author => author == tx.user_id and tx.role >= Role.researcher.rank,
+      ),
+    )
 
     tx.guard_rule(
       "only its own curator or an admin changes a scale",

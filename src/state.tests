@@ -13,11 +13,16 @@ fn put_scale(edit state: State, name: Name, curator: Str, boundary_count: Int) {
   state.scales.put(name, Scale { definition, curator: signed(curator) })
 }
 
+fn put_statement(edit state: State, id: Str, author: Str, age: Age) {
+  state.statements.put(("A", id), Statement { age, source: "", signature: signed(author) })
+}
+
 // Returns whether the rules let this member make this edit to a small catalog.
 fn is_allowed(user_id: Str, role: Role, make_edit: fn(edit State)) -> Bool {
   var before = State {}
   add_specimen(edit before, "A", "shale")
   put_scale(edit before, "S", "ann", 1)
+  put_statement(edit before, "1", "ann", :older_than("B"))
   var after = copy before, tx = saved_state.fake_tx(user_id, Moment.epoch(), role.rank)
   make_edit(edit after)
   saved_state.run_rules(before, after, edit tx)
@@ -47,4 +52,20 @@ test "only its own curator or an admin changes a scale" {
 test "the scales stay within their quota" {
   expect is_allowed("ann", :curator, state => put_scale(edit state, "T", "ann", 19_997))
   expect not is_allowed("ann", :curator, state => put_scale(edit state, "T", "ann", 19_998))
+}
+
+test "a statement is never changed" {
+  expect not is_allowed(
+    "ann",
+    :admin,
+    state => put_statement(edit state, "1", "ann", :older_than("C")),
+  )
+  expect not is_allowed("ann", :admin, state => state.statements.remove(("A", "1")))
+}
+
+test "only researchers make statements, and in their own name" {
+  age: Age = :older_than("C")
+  expect is_allowed("bo", :researcher, state => put_statement(edit state, "2", "bo", age))
+  expect not is_allowed("bo", :student, state => put_statement(edit state, "2", "bo", age))
+  expect not is_allowed("bo", :admin, state => put_statement(edit state, "2", "ann", age))
 }

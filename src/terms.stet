@@ -68,5 +68,9 @@ pub fn Period.boundary(self, edge: Edge) -> Name {
   }
 }
 
+// What a researcher says about a specimen's age. A name stays a name, and never becomes its dates.
+pub type Age = named(PeriodRef) | measured(Span) | older_than(Name)
+pub Age is Json
+
 expect is_name("K/Pg") and is_name("Jiangshanian 江山") and is_name("é".repeat(100))
 expect not is_name(each("", " a", "a ", "a\nb", ".", "..", "a".repeat(101)))
