@@ -22,3 +22,8 @@ pub type Curator = verbs.HasRole<Text, 2>
 pub fn may_revise(tx: Tx, curator_id: Str) -> Bool {
   tx.role >= Role.admin.rank or (tx.role >= Role.curator.rank and tx.user_id == curator_id)
 }
+
+// The same, for withdrawing a statement that `author_id` made.
+pub fn may_withdraw(tx: Tx, author_id: Str) -> Bool {
+  tx.role >= Role.admin.rank or (tx.role >= Role.researcher.rank and tx.user_id == author_id)
+}

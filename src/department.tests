@@ -94,3 +94,7 @@ pub fn record(researcher: TestClient, number: Str, age: Age) -> Text {
 pub fn age_of(reader: TestClient, number: Str) -> Span {
   json.decode<Span>(reader.get("/specimens/{number}").json_at("age"))
 }
+
+pub fn try_to_withdraw(researcher: TestClient, number: Str, id: Str) -> Reply {
+  researcher.post("/specimens/{number}/statements/{id}/withdrawal", `{"reason":"mislabeled"}`)
+}

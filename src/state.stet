@@ -19,6 +19,9 @@ pub data Specimen { description: Remark, signature: Signature }
 
 pub data Statement { age: Age, source: Remark, signature: Signature }
 
+// Stops a statement from counting. The statement itself stays as it was recorded.
+pub data Withdrawal { reason: Remark, signature: Signature }
+
 // The specimen's number, and an id that orders its statements by when they were made.
 pub type StatementKey = (Name, Text)
 
@@ -37,6 +40,7 @@ pub type State {
   pub specimens: store.Table<Name, Specimen> = store.Table(),  // by catalog number
   pub statements: store.Table<StatementKey, Statement, store.InMemory, StatementIndexes> =
     store.Table(),
+  pub withdrawals: store.Table<StatementKey, Withdrawal> = store.Table(),
 }
 
 pub State is store.Tables
@@ -65,7 +69,7 @@ pub State is saved_state.Stored {
   // This runs after every change, whichever route made it. If a rule is broken, nothing is saved.
   fn rules(before: State, after: State, edit tx: Tx) {
     // A new table won't compile until it's listed here.
-    State { scales, specimens, statements } = after
+    State { scales, specimens, statements, withdrawals } = after
 
     tx.guard_rule(
       "a statement is never changed",
@@ -79,6 +83,15 @@ pub State is saved_state.Stored {
         statement => statement.signature.member_id,
         author => author == tx.user_id and tx.role >= Role.researcher.rank,
       ),
+    )
+
+    tx.guard_rule(
+      "only its author or an admin withdraws a statement, and that's final",
+      withdrawals.all_changes(before.withdrawals, (key, old_withdrawal, _) => {
+        old_withdrawal is none
+          and statements.get(key) is some(statement)
+          and access.may_withdraw(tx, statement.signature.member_id)
+      }),
     )
 
     tx.guard_rule(

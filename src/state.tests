@@ -17,12 +17,18 @@ fn put_statement(edit state: State, id: Str, author: Str, age: Age) {
   state.statements.put(("A", id), Statement { age, source: "", signature: signed(author) })
 }
 
+fn withdraw(edit state: State, id: Str, by: Str) {
+  state.withdrawals.put(("A", id), Withdrawal { reason: "", signature: signed(by) })
+}
+
 // Returns whether the rules let this member make this edit to a small catalog.
 fn is_allowed(user_id: Str, role: Role, make_edit: fn(edit State)) -> Bool {
   var before = State {}
   add_specimen(edit before, "A", "shale")
   put_scale(edit before, "S", "ann", 1)
   put_statement(edit before, "1", "ann", :older_than("B"))
+  put_statement(edit before, "0", "ann", :older_than("B"))
+  withdraw(edit before, "0", "ann")
   var after = copy before, tx = saved_state.fake_tx(user_id, Moment.epoch(), role.rank)
   make_edit(edit after)
   saved_state.run_rules(before, after, edit tx)
@@ -68,4 +74,13 @@ test "only researchers make statements, and in their own name" {
   expect is_allowed("bo", :researcher, state => put_statement(edit state, "2", "bo", age))
   expect not is_allowed("bo", :student, state => put_statement(edit state, "2", "bo", age))
   expect not is_allowed("bo", :admin, state => put_statement(edit state, "2", "ann", age))
+}
+
+test "only its author or an admin withdraws a statement, and that's final" {
+  expect is_allowed("ann", :researcher, state => withdraw(edit state, "1", "ann"))
+  expect is_allowed("bo", :admin, state => withdraw(edit state, "1", "bo"))
+  expect not is_allowed("bo", :curator, state => withdraw(edit state, "1", "bo"))
+  expect not is_allowed("ann", :student, state => withdraw(edit state, "1", "ann"))
+  expect not is_allowed("bo", :admin, state => withdraw(edit state, each("0", "9"), "bo"))
+  expect not is_allowed("ann", :admin, state => state.withdrawals.remove(("A", "0")))
 }

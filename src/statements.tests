@@ -1,7 +1,7 @@
 import server/scenarios { TestClient }
 import ./department {
-  add_specimens, age_of, chain_of, curator_with_scales, enroll, measured, named, record,
-  try_to_record, with_server,
+  add_specimens, admin, try_to_withdraw, age_of, chain_of, curator_with_scales, enroll, measured,
+  named, record, try_to_record, with_server,
 }
 
 with scenarios
@@ -92,5 +92,32 @@ test "a catalog number may have a slash" {
     add_specimens(rae, ["UCMP 12/3"])
     _ = record(rae, "UCMP%2012%2F3", measured(1, 2))
     expect age_of(rae, "UCMP%2012%2F3") == Span { min_ma: 1, max_ma: 2 }
+  })
+}
+
+test "a withdrawn statement stops counting, and stays on record" {
+  with_researcher(rae => {
+    _ = record(rae, "B", named("ICS", "Jurassic"))
+    link = record(rae, "A", :older_than("B"))
+    expect try_to_record(rae, "A", measured(70, 80)).status() == 409
+
+    expect try_to_withdraw(rae, "A", link).status() == 201
+    expect try_to_withdraw(rae, "A", link).text_at("error") == "withdrawn"
+    _ = record(rae, "A", measured(70, 80))
+    expect age_of(rae, "B") == Span { min_ma: 145, max_ma: 201.4 }
+
+    listed = enroll("sam", :student).get("/specimens/A/statements")
+    expect listed.int_at("statements.size") == 2  // The refused one isn't kept.
+    expect listed.json_at("statements.0.age") == `{"older_than":"B"}`
+    expect listed.text_at("statements.0.withdrawn.reason") == "mislabeled"
+  })
+}
+
+test "only its author or an admin withdraws a statement" {
+  with_researcher(rae => {
+    id = record(rae, "A", measured(1, 2))
+    expect try_to_withdraw(enroll("cal", :curator), "A", id).status() == 403
+    expect try_to_withdraw(rae, "B", id).status() == 404
+    expect try_to_withdraw(admin(), "A", id).text_at("statement.withdrawn.by") == "head"
   })
 }

@@ -41,11 +41,11 @@ fn group_around(state: State, calendar: Calendar, first: Name) -> Group {
   while next < group.numbers.size {
     number = group.numbers[next]
     for row in state.statements.all().under(number) {
-      group.add(calendar, next, row.key(), row.value())
+      if not state.withdrawals.has(row.key()) { group.add(calendar, next, row.key(), row.value()) }
     }
 
-    for (older, _) in state.statements.all_with_key(it => it.older_than, number).keys() {
-      _ = group.include(older)
+    for key in state.statements.all_with_key(it => it.older_than, number).keys() {
+      if not state.withdrawals.has(key) { _ = group.include(key.0) }
     }
 
     next += 1
