@@ -98,3 +98,15 @@ pub fn age_of(reader: TestClient, number: Str) -> Span {
 pub fn try_to_withdraw(researcher: TestClient, number: Str, id: Str) -> Reply {
   researcher.post("/specimens/{number}/statements/{id}/withdrawal", `{"reason":"mislabeled"}`)
 }
+
+// The numbers that a search finds: the certain ones, a bar, and then the possible ones.
+pub fn found(reader: TestClient, query: Str) -> Text {
+  results = reader.get("/search?{query}")
+  ["certain", "possible"]
+    .map(kind => {
+      List
+        .filled_by(results.int_at("{kind}.size"), i => results.text_at("{kind}.{i}.number"))
+        .join(" ")
+    })
+    .join(" | ")
+}

@@ -12,6 +12,7 @@ import server/saved_state
 import ./access { Role }
 import ./accounts
 import ./scales
+import ./search
 import ./specimens
 import ./statements
 import ./state { database }
@@ -19,6 +20,7 @@ import ./state { database }
 fn add_routes(edit router: http.Router<Text>) {
   accounts.add_routes(edit router)
   scales.add_routes(edit router)
+  search.add_routes(edit router)
   specimens.add_routes(edit router)
   statements.add_routes(edit router)
   router.health("/healthz", () => true)

@@ -4,13 +4,14 @@ import json { Json }
 import server/http { Created, Reply, Request, Response, SignedIn, WithSlashes }
 import server/verbs { Verbs }
 import ./access { Researcher }
-import ./routing { name_in }
+import ./routing { name_in, Paging }
 import ./state { database, sign, Specimen, State }
 import ./survey { Survey }
 import ./terms { Name, Remark, Span }
 
 pub fn add_routes(edit router: http.Router<Text>) {
   router.write("POST /specimens", add)
+  router.read("GET /specimens", list)
   router.read("GET /specimens/:number*", show)
 }
 
@@ -40,6 +41,19 @@ fn look_up(state: State, number: Name) -> SpecimenView {
 
 fn show(_: SignedIn<Text>, request: Request, number: WithSlashes) -> SpecimenView {
   database.read(request, state => look_up(state, name_in(number)))
+}
+
+data Specimens is Json { specimens: List<SpecimenView>, next: Text? }
+
+fn list(_: SignedIn<Text>, request: Request, paging: Paging) -> Specimens {
+  database.read(request, state => {
+    var survey = Survey(state.calendar())
+    page = state.specimens.all().page(paging.from, paging.limit, (number, specimen) => {
+      view(state, edit survey, number, specimen)
+    })
+
+    Specimens { specimens: page.items, next: page.next }
+  })
 }
 
 data NewSpecimen is Json { number: Name, description: Remark = "" }

@@ -1,0 +1,58 @@
+import server/scenarios { TestClient, anonymous }
+import ./department {
+  add_specimens, curator_with_scales, enroll, found, measured, named, record, with_server,
+}
+
+with scenarios
+
+// Runs a scene with a student, and a catalog of rocks from around the end of the Cretaceous.
+fn with_student(scene: fn(TestClient)) {
+  with_server(() => {
+    rae = curator_with_scales()
+    add_specimens(rae, ["ammonite", "ash", "basalt", "chalk", "jaw", "pebble"])
+    _ = record(rae, "ammonite", named("ICS", "Maastrichtian"))
+    _ = record(rae, "ash", measured(65.9, 66.1))
+    _ = record(rae, "basalt", :older_than("ammonite"))
+    _ = record(rae, "chalk", measured(66, 145))
+    _ = record(rae, "jaw", named("NALMA", "Puercan"))
+    scene(enroll("sam", :student))
+  })
+}
+
+test "a search separates the certain from the only possible, by any scale" {
+  with_student(sam => {
+    expect found(sam, "scale=ICS&period=Cretaceous") == "ammonite chalk | ash basalt pebble"
+    expect found(sam, "scale=ICS&period=Paleogene") == "jaw | ash pebble"
+    expect found(sam, "scale=ICS&period=Jurassic") == " | basalt pebble"
+    expect found(sam, "scale=NALMA&period=Lancian") == " | ammonite ash basalt chalk pebble"
+  })
+}
+
+test "a search can ask for one kind of match, and comes in pages" {
+  with_student(sam => {
+    query = "scale=ICS&period=Cretaceous"
+    expect found(sam, "{query}&only=certain") == "ammonite chalk | "
+    expect found(sam, "{query}&only=possible") == " | ash basalt pebble"
+    expect found(sam, "{query}&limit=3") == "ammonite | ash basalt"
+    next = sam.get("/search?{query}&limit=3").text_at("next")
+    expect found(sam, "{query}&limit=3&from={next}") == "chalk | pebble"
+  })
+}
+
+test "a search needs a member, and a period that exists" {
+  with_student(sam => {
+    expect anonymous().get("/search?scale=ICS&period=Jurassic").status() == 401
+    expect sam.get("/search?scale=ICS&period=Lancian").status() == 404
+    expect sam.get("/search?scale=ICS").status() == 400
+  })
+}
+
+test "the whole catalog can be listed with its ages" {
+  with_student(sam => {
+    first = sam.get("/specimens?limit=2")
+    expect first.int_at("specimens.size") == 2
+    rest = sam.get("/specimens?from={first.text_at("next")}")
+    expect rest.int_at("specimens.size") == 4 and rest.text_at("specimens.0.number") == "basalt"
+    expect rest.json_at("specimens.0.age") == `{"min_ma":66.000000,"max_ma":13800.000000}`
+  })
+}
