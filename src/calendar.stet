@@ -13,6 +13,27 @@ pub data Definition is Json {
 
 pub fn Definition.size(self) -> Int { @boundaries.size + @periods.size }
 
+// New definitions for some of a scale's names. None removes the name.
+pub data Changes is Json {
+  boundaries: Map<Name, Tie?> = Map(),
+  periods: Map<Name, Period?> = Map(),
+}
+
+pub fn Definition.apply(edit self, changes: Changes) {
+  overwrite(edit @boundaries, changes.boundaries)
+  overwrite(edit @periods, changes.periods)
+}
+
+fn overwrite<T: Copy + Owned>(edit entries: Map<Name, T>, changes: Map<Name, T?>) {
+  for name, change in changes {
+    if change is some(entry) {
+      entries[name] = entry
+    } else if entries.swap_remove(name) is none {
+      fail Conflict { error: :undefined_name, message: "there's no {name} to remove", chain: [] }
+    }
+  }
+}
+
 // All the scales at one moment, with the dates that follow from them.
 pub type Calendar {
   definitions: Map<Name, Definition>,
@@ -36,6 +57,11 @@ pub fn Calendar.new(definitions: Map<Name, Definition>) -> Calendar {
 pub fn Calendar.date(self, boundary: BoundaryRef) -> Ma? { @dates.get(boundary) }
 
 pub fn Calendar.span(self, period: PeriodRef) -> Span? { @spans.get(period) }
+
+// The periods that have another span in `later`, or are gone from it.
+pub fn Calendar.periods_changed_in(self, later: Calendar) -> List<PeriodRef> {
+  @spans.keys().filter(period => later.span(period) != @span(period))
+}
 
 // Says how one edge of a period is dated: the period, and then each tie on the way to the date.
 pub fn Calendar.trace(self, name: PeriodRef, edge: Edge) -> List<Step> {

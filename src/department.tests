@@ -3,7 +3,7 @@ import json
 import server/scenarios { Reply, TestClient, anonymous, as_user }
 import ./access { Role }
 import ./main
-import ./terms { Age, Ma, Name, PeriodRef, Span }
+import ./terms { Age, Ma, Name, PeriodRef, Span, Tie }
 
 pub fn with_server(scenario: fn()) {
   scenarios.run(main.main, settings: ["ADMIN_NAME=head", "ADMIN_PASSWORD=head password"], scenario)
@@ -109,4 +109,9 @@ pub fn found(reader: TestClient, query: Str) -> Text {
         .join(" ")
     })
     .join(" | ")
+}
+
+pub fn try_to_move(curator: TestClient, scale: Str, boundary: Str, ma: Ma) -> Reply {
+  boundaries = json.object().put(boundary, Tie.ma(ma))
+  curator.post("/scales/{scale}/revisions", json.object().object("boundaries", boundaries).finish())
 }

@@ -4,8 +4,9 @@ import json { Json }
 import server/http { Created, Reply, Request, Response, SignedIn, WithSlashes }
 import server/verbs { Verbs }
 import ./access { Curator }
-import ./calendar { Calendar, Definition }
+import ./calendar { Calendar, Changes, Definition }
 import ./state { database, Scale, sign }
+import ./survey
 import ./terms { BoundaryRef, Ma, Name, Period, PeriodRef, Span, Tie }
 import ./routing { name_in, Paging, respond_or_explain }
 
@@ -14,7 +15,10 @@ pub fn add_routes(edit router: http.Router<Text>) {
   router.read("GET /scales/:name*", show)
 
   // These take a whole scale.
-  router.with(http.Options { max_body: 1 << 20 }, group => { group.write("POST /scales", create) })
+  router.with(http.Options { max_body: 1 << 20 }, group => {
+    group.write("POST /scales", create)
+    group.write("POST /scales/:name*/revisions", revise)
+  })
 }
 
 data Summary is Json { name: Text, curator: Text }
@@ -85,5 +89,24 @@ fn create(curator: Curator, request: Request, new: NewScale) -> Response {
     scale = Scale { definition, curator: sign(tx) }
     state.scales.insert(new.name, scale)
     Created(view(Calendar(state.definitions()), new.name, scale)).respond()
+  }))
+}
+
+// All of a revision's changes are judged together, since a period can't move to another parent
+// without their boundaries moving too.
+fn revise(curator: Curator, request: Request, name: WithSlashes, changes: Changes) -> Response {
+  scale_name = name_in(name)
+  database.write(request, curator.caller, (state, tx) => respond_or_explain(() => {
+    var scale = error.found(state.scales.get(scale_name))
+    if not access.may_revise(tx, scale.curator.member_id) {
+      fail error.forbidden("only its own curator or an admin may revise a scale", code: "not_yours")
+    }
+
+    before = state.calendar()
+    scale.definition.apply(changes)
+    state.scales.put(scale_name, scale)
+    revised = Calendar(state.definitions())
+    survey.check_revision(state, before, revised)
+    Created(view(revised, scale_name, scale)).respond()
   }))
 }

@@ -1,5 +1,8 @@
 import server/scenarios
-import ./department { chain_of, curator_with_scales, enroll, ics, with_server }
+import ./department {
+  add_specimens, admin, age_of, found, measured, named, record, try_to_move, try_to_withdraw,
+  chain_of, curator_with_scales, enroll, ics, with_server,
+}
 
 with scenarios
 
@@ -72,5 +75,88 @@ test "a date is refused if it's out of range or finer than a year, or a name is 
       expect curator.post("/scales", "\{\"name\":\"S\",\"boundaries\":{boundaries}}").status()
         == 400
     }
+  })
+}
+
+test "a revision moves ages and matches in every tied scale, and leaves statements as they were" {
+  with_server(() => {
+    cy = curator_with_scales()
+    add_specimens(cy, ["ash", "jaw"])
+    _ = record(cy, "ash", measured(66.01, 66.03))
+    _ = record(cy, "jaw", named("NALMA", "Puercan"))
+    recorded = ["ash", "jaw"].map(number => cy.get("/specimens/{number}/statements").body)
+    expect found(cy, "scale=NALMA&period=Puercan") == "jaw | "
+
+    expect try_to_move(cy, "ICS", "K/Pg", 66.043).status() == 201
+    expect age_of(cy, "jaw") == Span { min_ma: 65, max_ma: 66.043 }
+    expect found(cy, "scale=NALMA&period=Puercan") == "ash jaw | "
+    expect ["ash", "jaw"].map(number => cy.get("/specimens/{number}/statements").body) == recorded
+  })
+}
+
+test "a revision that contradicts a specimen is refused until a statement is withdrawn" {
+  with_server(() => {
+    cy = curator_with_scales()
+    add_specimens(cy, ["ash", "jaw"])
+    _ = record(cy, "jaw", named("NALMA", "Puercan"))
+    _ = record(cy, "jaw", :older_than("ash"))
+    measurement = record(cy, "ash", measured(65.8, 65.9))
+
+    expect chain_of(try_to_move(cy, "ICS", "K/Pg", 65.5)) == [
+      "ash measures 65.8 to 65.9 Ma, says cy",
+      "jaw is older than ash, says cy",
+      "jaw is Puercan (NALMA), says cy",
+      "Puercan (NALMA) runs from base Puercan to top Puercan",
+      "boundary base Puercan (NALMA) is tied to boundary K/Pg (ICS)",
+      "boundary K/Pg (ICS) is at 65.5 Ma",
+    ]
+    expect age_of(cy, "jaw") == Span { min_ma: 65.8, max_ma: 66 }
+
+    expect try_to_withdraw(cy, "ash", measurement).status() == 201
+    expect try_to_move(cy, "ICS", "K/Pg", 65.5).status() == 201
+  })
+}
+
+test "a revision can't break another scale, or remove a period that a specimen is named by" {
+  with_server(() => {
+    cy = curator_with_scales()
+    expect try_to_move(cy, "ICS", "K/Pg", 70).text_at("message")
+      == "Lancian (NALMA) wouldn't start before it ends"
+    tied_back = `{"boundaries":{"K/Pg":{"same_as":{"scale":"NALMA","boundary":"base Puercan"}}}}`
+    expect cy.post("/scales/ICS/revisions", tied_back).text_at("error") == "circular_definition"
+
+    add_specimens(cy, ["jaw"])
+    label = record(cy, "jaw", named("NALMA", "Puercan"))
+    removal = `{"periods":{"Puercan":null},"boundaries":{"top Puercan":null}}`
+    expect chain_of(cy.post("/scales/NALMA/revisions", removal))
+      == ["jaw is Puercan (NALMA), says cy"]
+    expect try_to_withdraw(cy, "jaw", label).status() == 201
+    expect cy.post("/scales/NALMA/revisions", removal).int_at("periods.size") == 1
+    expect cy.post("/scales/NALMA/revisions", removal).text_at("error") == "undefined_name"
+  })
+}
+
+test "changes that only fit together are made in one revision" {
+  with_server(() => {
+    cy = curator_with_scales()
+    parent = `"Maastrichtian":{"start":"base Maastrichtian","end":"K/Pg","parent":"Paleogene"}`
+    edges = `
+      "Paleogene":{"start":"base Maastrichtian","end":"base Neogene"},
+      "Cretaceous":{"start":"base Cretaceous","end":"base Maastrichtian"}
+      `
+    for part in [parent, edges] {
+      expect cy.post("/scales/ICS/revisions", "\{\"periods\":\{{part}}}").status() == 409
+    }
+
+    expect cy.post("/scales/ICS/revisions", "\{\"periods\":\{{parent},{edges}}}").status() == 201
+  })
+}
+
+test "only its own curator or an admin revises a scale" {
+  with_server(() => {
+    _ = curator_with_scales()
+    expect try_to_move(enroll("cal", :curator), "ICS", "K/Pg", 66.1).status() == 403
+    expect try_to_move(admin(), "ICS", "K/Pg", 66.1).text_at("curator") == "cy"
+    expect try_to_move(admin(), "Nowhere", "K/Pg", 66.1).status() == 404
   })
 }

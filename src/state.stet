@@ -25,11 +25,15 @@ pub data Withdrawal { reason: Remark, signature: Signature }
 // The specimen's number, and an id that orders its statements by when they were made.
 pub type StatementKey = (Name, Text)
 
-pub data StatementIndexes { older_than: store.Index<Name> }
+pub data StatementIndexes { named: store.Index<(Name, Name)>, older_than: store.Index<Name> }
 
 pub StatementIndexes is store.Indexes<StatementKey, Statement> {
   fn add_keys(edit self, _key: StatementKey, statement: Statement) {
-    if statement.age is :older_than(number) { @older_than.add(number) }
+    match statement.age {
+      :named(it) => @named.add((it.scale, it.period))
+      :older_than(number) => @older_than.add(number)
+      :measured(_) => {}
+    }
   }
 }
 

@@ -25,6 +25,19 @@ pub fn Survey.saved_age(edit self, state: State, number: Name) -> Span {
   @age(state, number) catch _ { panic("only statements that agree are saved") }
 }
 
+// Fails with a Conflict unless the statements still agree under the revised calendar. Only a group
+// that names a changed period can have stopped agreeing.
+pub fn check_revision(state: State, before: Calendar, revised: Calendar) {
+  var survey = Survey(revised)
+  for changed in before.periods_changed_in(revised) {
+    for key in state.statements
+        .all_with_key(it => it.named, (changed.scale, changed.period))
+        .keys() {
+      _ = survey.age(state, key.0)
+    }
+  }
+}
+
 // Specimens that "older than" statements connect, in either direction. Nothing outside a group can
 // affect its ages. Bounds and links refer to `numbers` and `statements` by position.
 type Group {
