@@ -1,18 +1,21 @@
 // The routes for time scales.
 import error
+import format { Flat }
 import json { Json }
 import server/http { Created, Reply, Request, Response, SignedIn, WithSlashes }
+import server/saved_state { Tx }
 import server/verbs { Verbs }
 import ./access { Curator }
 import ./calendar { Calendar, Changes, Definition }
-import ./state { database, Scale, sign }
+import ./state { database, Revision, Scale, sign, State }
 import ./survey
-import ./terms { BoundaryRef, Ma, Name, Period, PeriodRef, Span, Tie }
+import ./terms { BoundaryRef, Ma, Name, PeriodRef, Remark, Span, Tie }
 import ./routing { name_in, Paging, respond_or_explain }
 
 pub fn add_routes(edit router: http.Router<Text>) {
   router.read("GET /scales", list)
   router.read("GET /scales/:name*", show)
+  router.read("GET /scales/:name*/revisions", history)
 
   // These take a whole scale.
   router.with(http.Options { max_body: 1 << 20 }, group => {
@@ -73,11 +76,27 @@ fn show(_: SignedIn<Text>, request: Request, name: WithSlashes) -> ScaleView {
   })
 }
 
-data NewScale is Json {
-  name: Name,
-  boundaries: Map<Name, Tie> = Map(),
-  periods: Map<Name, Period> = Map(),
+data RevisionView { changes: Changes, note: Text, by: Text, at: Moment }
+data History is Json { revisions: List<RevisionView>, next: Text? }
+
+fn history(_: SignedIn<Text>, request: Request, name: WithSlashes, paging: Paging) -> History {
+  scale_name = name_in(name)
+  database.read(request, state => {
+    if not state.scales.has(scale_name) { fail error.not_found() }
+    page = state.revisions.all().under(scale_name).page(paging.from, paging.limit, (_, it) => {
+      RevisionView {
+        changes: it.changes,
+        note: it.note,
+        by: it.signature.name,
+        at: it.signature.at,
+      }
+    })
+
+    History { revisions: page.items, next: page.next }
+  })
 }
+
+data NewScale is Json { name: Name, changes: Flat<Changes>, note: Remark = "" }
 
 fn create(curator: Curator, request: Request, new: NewScale) -> Response {
   database.write(request, curator.caller, (state, tx) => respond_or_explain(() => {
@@ -85,28 +104,41 @@ fn create(curator: Curator, request: Request, new: NewScale) -> Response {
       fail error.conflict("a scale already has that name", code: "taken")
     }
 
-    definition = Definition { boundaries: new.boundaries, periods: new.periods }
-    scale = Scale { definition, curator: sign(tx) }
-    state.scales.insert(new.name, scale)
-    Created(view(Calendar(state.definitions()), new.name, scale)).respond()
+    blank = Scale { definition: Definition {}, curator: sign(tx) }
+    Created(save(edit state, edit tx, new.name, blank, new.changes.value, new.note)).respond()
   }))
 }
 
-// All of a revision's changes are judged together, since a period can't move to another parent
-// without their boundaries moving too.
-fn revise(curator: Curator, request: Request, name: WithSlashes, changes: Changes) -> Response {
+data NewRevision is Json { changes: Flat<Changes>, note: Remark = "" }
+
+fn revise(curator: Curator, request: Request, name: WithSlashes, new: NewRevision) -> Response {
   scale_name = name_in(name)
   database.write(request, curator.caller, (state, tx) => respond_or_explain(() => {
-    var scale = error.found(state.scales.get(scale_name))
+    scale = error.found(state.scales.get(scale_name))
     if not access.may_revise(tx, scale.curator.member_id) {
       fail error.forbidden("only its own curator or an admin may revise a scale", code: "not_yours")
     }
 
-    before = state.calendar()
-    scale.definition.apply(changes)
-    state.scales.put(scale_name, scale)
-    revised = Calendar(state.definitions())
-    survey.check_revision(state, before, revised)
-    Created(view(revised, scale_name, scale)).respond()
+    Created(save(edit state, edit tx, scale_name, scale, new.changes.value, new.note)).respond()
   }))
+}
+
+// The changes are judged together, since a period can't move to another parent unless their
+// boundaries move too. If this fails with a Conflict, the caller has to discard the State.
+fn save(
+  edit state: State,
+  edit tx: Tx,
+  name: Name,
+  take scale: Scale,
+  changes: Changes,
+  note: Remark,
+) -> ScaleView {
+  before = state.calendar()
+  scale.definition.apply(changes)
+  state.scales.put(name, scale)
+  state.revisions.insert((name, tx.new_id()), Revision { changes, note, signature: sign(tx) })
+
+  revised = Calendar(state.definitions())
+  survey.check_revision(state, before, revised)
+  view(revised, name, scale)
 }

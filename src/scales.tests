@@ -160,3 +160,21 @@ test "only its own curator or an admin revises a scale" {
     expect try_to_move(admin(), "Nowhere", "K/Pg", 66.1).status() == 404
   })
 }
+
+test "a scale's history has each accepted revision, in order" {
+  with_server(() => {
+    cy = curator_with_scales()
+    revision = `{"note":"Renne 2013","boundaries":{"K/Pg":{"ma":66.043}}}`
+    expect cy.post("/scales/ICS/revisions", revision).status() == 201
+    expect try_to_move(cy, "ICS", "K/Pg", 200).status() == 409
+    expect cy.post("/scales/ICS/revisions", `{"boundary":{}}`).status() == 400
+    expect admin().post("/scales/ICS/revisions", `{"periods":{"Jurassic":null}}`).status() == 201
+
+    history = enroll("sam", :student).get("/scales/ICS/revisions")
+    expect history.int_at("revisions.size") == 3
+    expect history.json_at("revisions.0.changes.boundaries.K/Pg") == `{"ma":66.000000}`
+    expect history.text_at("revisions.1.note") == "Renne 2013"
+    expect history.json_at("revisions.2.changes.periods") == `{"Jurassic":null}`
+    expect history.text_at("revisions.2.by") == "head"
+  })
+}

@@ -2,7 +2,7 @@
 import server/saved_state { Tx }
 import server/store
 import ./access { Role }
-import ./calendar { Calendar, Definition }
+import ./calendar { Calendar, Changes, Definition }
 import ./terms { Age, Name, Remark }
 
 // Who made an entry, and when.
@@ -14,6 +14,9 @@ pub fn sign(tx: Tx) -> Signature {
 }
 
 pub data Scale { definition: Definition, curator: Signature }
+
+// What was changed in a scale. Its first revision is its creation.
+pub data Revision { changes: Changes, note: Remark, signature: Signature }
 
 pub data Specimen { description: Remark, signature: Signature }
 
@@ -41,7 +44,8 @@ pub StatementIndexes is store.Indexes<StatementKey, Statement> {
 // can't be out of date.
 pub type State {
   pub scales: store.Table<Name, Scale> = store.Table(),
-  pub specimens: store.Table<Name, Specimen> = store.Table(),  // by catalog number
+  pub revisions: store.Table<(Name, Text), Revision> = store.Table(),  // by scale and id
+  pub specimens: store.Table<Name, Specimen> = store.Table(),          // by catalog number
   pub statements: store.Table<StatementKey, Statement, store.InMemory, StatementIndexes> =
     store.Table(),
   pub withdrawals: store.Table<StatementKey, Withdrawal> = store.Table(),
@@ -73,7 +77,7 @@ pub State is saved_state.Stored {
   // This runs after every change, whichever route made it. If a rule is broken, nothing is saved.
   fn rules(before: State, after: State, edit tx: Tx) {
     // A new table won't compile until it's listed here.
-    State { scales, specimens, statements, withdrawals } = after
+    State { scales, revisions, specimens, statements, withdrawals } = after
 
     tx.guard_rule(
       "a statement is never changed",
@@ -105,6 +109,14 @@ pub State is saved_state.Stored {
           and (old_scale is none or old_scale?.curator == scale.curator)
           and access.may_revise(tx, scale.curator.member_id)
       }),
+    )
+
+    tx.guard_rule(
+      "each change to a scale is added to its history, which is never changed",
+      revisions.all_old_rows(before.revisions, _ => false)
+        and scales.all_changes(before.scales, (name, _, _) => {
+          revisions.count_under(name) > before.revisions.count_under(name)
+        }),
     )
 
     tx.guard_rule(

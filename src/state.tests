@@ -11,6 +11,8 @@ fn put_scale(edit state: State, name: Name, curator: Str, boundary_count: Int) {
   var definition = Definition {}
   for i in 0..boundary_count { definition.boundaries["b{i}"] = :ma(1) }
   state.scales.put(name, Scale { definition, curator: signed(curator) })
+  revision = Revision { changes: Changes {}, note: "", signature: signed(curator) }
+  state.revisions.insert((name, "{state.revisions.size()}"), revision)
 }
 
 fn put_statement(edit state: State, id: Str, author: Str, age: Age) {
@@ -83,4 +85,10 @@ test "only its author or an admin withdraws a statement, and that's final" {
   expect not is_allowed("ann", :student, state => withdraw(edit state, "1", "ann"))
   expect not is_allowed("bo", :admin, state => withdraw(edit state, each("0", "9"), "bo"))
   expect not is_allowed("ann", :admin, state => state.withdrawals.remove(("A", "0")))
+}
+
+test "each change to a scale is added to its history, which is never changed" {
+  emptied = Scale { definition: Definition {}, curator: signed("ann") }
+  expect not is_allowed("ann", :curator, state => state.scales.put("S", emptied))
+  expect not is_allowed("ann", :admin, state => state.revisions.remove(("S", "0")))
 }
