@@ -19,11 +19,15 @@ import ./state { database }
 
 fn add_routes(edit router: http.Router<Text>) {
   accounts.add_routes(edit router)
-  scales.add_routes(edit router)
-  search.add_routes(edit router)
-  specimens.add_routes(edit router)
-  statements.add_routes(edit router)
   router.health("/healthz", () => true)
+
+  // Any of these may have to work out the ages of a whole catalog.
+  router.with(http.Options { cpu: 2s }, group => {
+    scales.add_routes(edit group)
+    search.add_routes(edit group)
+    specimens.add_routes(edit group)
+    statements.add_routes(edit group)
+  })
 }
 
 fn sign_in(request: http.SignInRequest) -> auth.SignIn<Text> {

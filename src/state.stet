@@ -61,8 +61,11 @@ pub fn State.calendar(self) -> Calendar {
   Calendar(@definitions()) catch _ { panic("only scales that fit together are saved") }
 }
 
-// Most requests date every scale, so this bounds their work.
+// One change may have to date every scale and check every specimen. These quotas keep that within
+// the time that a change is given, so that the catalog never grows too large to revise.
 const max_definitions = 20_000
+const max_specimens = 100_000
+const max_statements = 200_000
 
 // Counts the scales, and their boundaries and periods.
 fn State.definition_count(self) -> Int {
@@ -123,6 +126,12 @@ pub State is saved_state.Stored {
       "the scales stay within their quota",
       scales.all_changes(before.scales, (_, _, _) => after.definition_count() <= max_definitions),
       message: "The catalog holds at most 20,000 scales, boundaries and periods in all.",
+    )
+
+    tx.guard_rule(
+      "the specimens and statements stay within their quotas",
+      specimens.size() <= max_specimens and statements.size() <= max_statements,
+      message: "The catalog holds at most 100,000 specimens and 200,000 statements.",
     )
 
     tx.guard_rule(

@@ -92,3 +92,15 @@ test "each change to a scale is added to its history, which is never changed" {
   expect not is_allowed("ann", :curator, state => state.scales.put("S", emptied))
   expect not is_allowed("ann", :admin, state => state.revisions.remove(("S", "0")))
 }
+
+test "the specimens and statements stay within their quotas" {
+  set_time_limit(120s)
+  extra = each(0, 1)
+  expect (extra == 0) == is_allowed("ann", :researcher, state => {
+    for i in 1..100_000 + extra { add_specimen(edit state, "{i}", "") }
+  })
+
+  expect (extra == 0) == is_allowed("ann", :researcher, state => {
+    for i in 2..200_000 + extra { put_statement(edit state, "{i}", "ann", :older_than("B")) }
+  })
+}
