@@ -1,5 +1,7 @@
 // Narrows the ages of a group of specimens from everything that's known about them. It knows
 // nothing of names or storage: specimens and statements are numbered from 0.
+part narrowing_proofs
+
 import graph
 import ./terms { Ma, Span }
 
@@ -43,29 +45,124 @@ fn leads(from: Size, links: [Link], to: Size) -> Bool {
 
 // Returns the ages that each specimen could have, or fails with a Contradiction.
 pub fn narrow(facts: Facts) -> List<Span> {
+  // No age that the facts allow is left out.
+  claim if succeeds {
+    result.size == facts.count and every ages: List<Int> {
+      if allows(facts, ages) {
+        every i in 0..facts.count { has_tick(result[i], ages[i]) }
+      }
+    }
+  }
+
+  // The facts can all be true, with every specimen in its span's youngest year, or in its oldest.
+  claim if succeeds {
+    any ages: List<Int> {
+      allows(facts, ages)
+        and every i in 0..facts.count { ages[i] / ticks_per_year == result[i].min_ma.units }
+    }
+  }
+
+  claim if succeeds {
+    any ages: List<Int> {
+      allows(facts, ages)
+        and every i in 0..facts.count { ages[i] / ticks_per_year == result[i].max_ma.units - 1 }
+    }
+  }
+
+  // Facts are refused only if they can't all be true, and then the chain is made of some of them.
+  claim if fails {
+    every ages: List<Int> { not allows(facts, ages) }
+  }
+
+  claim if fails Contradiction(found) { found.is_drawn_from(facts) }
+
+  prove every found: Contradiction {
+    every ages: List<Int> {
+      if found.is_drawn_from(facts) { not allows(facts, ages) }
+    }
+  } by {
+    chain_conflicts(found, facts, ages)
+  }
+
   links = youngest_first(facts)
   var youngest = List.filled(facts.count, first_tick(all_time))
   var oldest = List.filled(facts.count, last_tick(all_time))
-  for bound in facts.bounds {
-    youngest[bound.specimen] = max(youngest[bound.specimen], first_tick(bound.span))
-    oldest[bound.specimen] = min(oldest[bound.specimen], last_tick(bound.span))
-  }
-
-  for link in links {
-    youngest[link.older] = max(youngest[link.older], youngest[link.younger] + 1)
-  }
-
+  apply_bounds(facts, edit youngest, edit oldest)
+  raise(facts, links, edit youngest)
   for specimen in 0..facts.count {
     if youngest[specimen] > oldest[specimen] {
       fail Contradiction.squeeze(squeeze_on(specimen, facts, youngest))
     }
   }
 
+  prove allows(facts, youngest)
+  lower(facts, links, edit oldest)
+  prove every i in 0..facts.count { youngest[i] <= oldest[i] }
+  prove allows(facts, oldest)
+  List.filled_by(facts.count, i => whole_years(youngest[i], oldest[i]))
+}
+
+// Whether all the facts are true if the specimens have these ages.
+pub spec fn allows(facts: Facts, ages: [Int]) -> Bool {
+  ages.size == facts.count
+    and (every i in 0..ages.size { has_tick(all_time, ages[i]) })
+    and (every bound in facts.bounds { has_tick(bound.span, ages[bound.specimen]) })
+    and (every link in facts.links { ages[link.older] > ages[link.younger] })
+}
+
+pub spec fn has_tick(span: Span, age: Int) -> Bool {
+  span.min_ma.units * ticks_per_year <= age < span.max_ma.units * ticks_per_year
+}
+
+pub spec fn Contradiction.is_drawn_from(self, facts: Facts) -> Bool {
+  match self {
+    :ring(it) => every link in it.links { facts.links.has(link) }
+    :squeeze(it) => facts.bounds.has(it.floor)
+      and facts.bounds.has(it.ceiling)
+      and every link in it.links { facts.links.has(link) }
+  }
+}
+
+// Narrows each specimen by its own bounds alone.
+fn apply_bounds(facts: Facts, edit youngest: [Int], edit oldest: [Int]) {
+  proved require is_floor(facts, youngest), is_ceiling(facts, oldest)
+  claim is_floor(facts, youngest) and is_ceiling(facts, oldest)
+  claim every i in 0..facts.count {
+    youngest[i] >= (old youngest)[i] and oldest[i] <= (old oldest)[i]
+  }
+
+  claim every it in facts.bounds {
+    first_tick(it.span) <= youngest[it.specimen] and oldest[it.specimen] <= last_tick(it.span)
+  }
+
+  for bound in facts.bounds {
+    youngest[bound.specimen] = max(youngest[bound.specimen], first_tick(bound.span))
+    oldest[bound.specimen] = min(oldest[bound.specimen], last_tick(bound.span))
+  }
+}
+
+// Carries each specimen's youngest age to the specimens that are older than it.
+fn raise(facts: Facts, links: [Link], edit youngest: [Int]) {
+  proved require is_ordering(facts, links), is_floor(facts, youngest)
+  claim is_floor(facts, youngest)
+  claim every i in 0..facts.count { youngest[i] >= (old youngest)[i] }
+  claim every link in links { youngest[link.older] > youngest[link.younger] }
+
+  for link in links {
+    youngest[link.older] = max(youngest[link.older], youngest[link.younger] + 1)
+  }
+}
+
+// Carries each specimen's oldest age to the specimens that are younger than it.
+fn lower(facts: Facts, links: [Link], edit oldest: [Int]) {
+  proved require is_ordering(facts, links), is_ceiling(facts, oldest)
+  claim is_ceiling(facts, oldest)
+  claim every i in 0..facts.count { oldest[i] <= (old oldest)[i] }
+  claim every link in links { oldest[link.older] > oldest[link.younger] }
+
   for link in reverse links {
     oldest[link.younger] = min(oldest[link.younger], oldest[link.older] - 1)
   }
-
-  List.filled_by(facts.count, i => whole_years(youngest[i], oldest[i]))
 }
 
 fn whole_years(youngest: Int, oldest: Int) -> Span {
@@ -77,18 +174,55 @@ fn whole_years(youngest: Int, oldest: Int) -> Span {
 
 // Orders the links so that one pass along them, and one back, carries each bound as far as it goes.
 fn youngest_first(facts: Facts) -> List<Link> {
+  claim if succeeds { is_ordering(facts, result) }
+  claim if fails Contradiction(found) { found.is_drawn_from(facts) }
+
+  rank = ranks(facts)
+  facts.links.sorted_by(link => rank[link.younger])
+}
+
+// Numbers the specimens so that each link leads to a higher number.
+fn ranks(facts: Facts) -> List<Int> {
+  claim if succeeds {
+    result.size == facts.count
+      and every link in facts.links { result[link.younger] < result[link.older] }
+  }
+
+  claim if fails Contradiction(found) { found.is_drawn_from(facts) }
+
   edges: List<(Int, Int)> = facts.links.map(link => (link.younger, link.older))
   leads_to_older = graph.Graph.from_edges(facts.count, edges) else panic("the group fits a graph")
   oldest_first = leads_to_older.reverse_toposort() catch cycle {
     fail Contradiction.ring(ring_through(cycle.nodes, facts.links))
   }
 
+  prove every n in 0..facts.count {
+    any k in 0..oldest_first.size { oldest_first[k] == u32(n) }
+  }
+
   var rank = List.filled(facts.count, 0)
-  for i, specimen in oldest_first { rank[specimen] = -i }
-  facts.links.sorted_by(link => rank[link.younger])
+  for i, specimen in reverse oldest_first {
+    invariant every k in i..oldest_first.size {
+      i <= -rank[oldest_first[k]] <= k and oldest_first[-rank[oldest_first[k]]] == oldest_first[k]
+    }
+
+    rank[specimen] = -i
+  }
+
+  prove every link in facts.links { rank[link.younger] < rank[link.older] } by {
+    spec at = -rank[link.younger]
+    prove any k in 0..oldest_first.size { oldest_first[k] == u32(link.younger) }
+    prove 0 <= at < oldest_first.size and oldest_first[at] == link.younger
+    prove edges.has((link.younger, link.older))
+    prove any k in 0..at { oldest_first[k] == link.older }
+  }
+
+  rank
 }
 
 fn ring_through(specimens: [u32], links: [Link]) -> Ring {
+  claim every link in result.links { links.has(link) }
+
   between = Map.of(links, link => ((Int(link.younger), Int(link.older)), link))
   Ring {
     links: List.filled_by(specimens.size, i => {
@@ -100,6 +234,9 @@ fn ring_through(specimens: [u32], links: [Link]) -> Ring {
 
 // Finds why a specimen has no age left, by going back along the links that raised its youngest.
 fn squeeze_on(specimen: Size, facts: Facts, youngest: [Int]) -> Squeeze {
+  claim facts.bounds.has(result.floor) and facts.bounds.has(result.ceiling)
+  claim every link in result.links { facts.links.has(link) }
+
   var raised_by = Map<Size, Link>()
   for link in facts.links {
     if youngest[link.older] == youngest[link.younger] + 1 { raised_by[link.older] = link }

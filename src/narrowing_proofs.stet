@@ -1,0 +1,51 @@
+// The lemmas and working terms behind narrowing's claims.
+part of narrowing
+
+// No facts that include a chain's statements can all be true, even if there are no others.
+pub proof fn chain_conflicts(found: Contradiction, facts: Facts, ages: [Int]) {
+  require found.is_drawn_from(facts)
+  claim not allows(facts, ages)
+
+  if allows(facts, ages) {
+    match found {
+      :ring(it) => ages_rise(facts, ages, it.links, it.links.size - 1)
+      :squeeze(it) => if it.links.size > 0 { ages_rise(facts, ages, it.links, it.links.size - 1) }
+    }
+  }
+}
+
+proof fn ages_rise(facts: Facts, ages: [Int], links: [Link], last: Int) {
+  require allows(facts, ages), 0 <= last < links.size
+  require every link in links { facts.links.has(link) }
+  require every i in 1..links.size { links[i].younger == links[i - 1].older }
+  claim ages[links[last].older] > ages[links[0].younger]
+
+  if last > 0 { ages_rise(facts, ages, links, last - 1) }
+}
+
+// No specimen can be younger than this.
+spec fn is_floor(facts: Facts, youngest: [Int]) -> Bool {
+  youngest.size == facts.count and every ages: List<Int> {
+    if allows(facts, ages) {
+      every i in 0..facts.count { youngest[i] <= ages[i] }
+    }
+  }
+}
+
+// No specimen can be older than this.
+spec fn is_ceiling(facts: Facts, oldest: [Int]) -> Bool {
+  oldest.size == facts.count and every ages: List<Int> {
+    if allows(facts, ages) {
+      every i in 0..facts.count { ages[i] <= oldest[i] }
+    }
+  }
+}
+
+// The facts' links, with no link raising a specimen that an earlier one, or itself, has read.
+spec fn is_ordering(facts: Facts, links: [Link]) -> Bool {
+  (every link in links { facts.links.has(link) })
+    and (every link in facts.links { links.has(link) })
+    and every j in 0..links.size {
+      every i in 0..=j { links[i].younger != links[j].older }
+    }
+}
