@@ -9,8 +9,8 @@ import ./terms { Ma, Span }
 // that dates are given to, so any real number of specimens can be in order within one year.
 const ticks_per_year = 100_000_000
 
-fn first_tick(span: Span) -> Int { span.min_ma.units * ticks_per_year }
-fn last_tick(span: Span) -> Int { span.max_ma.units * ticks_per_year - 1 }
+pub fn first_tick(span: Span) -> Int { span.min_ma.units * ticks_per_year }
+pub fn last_tick(span: Span) -> Int { span.max_ma.units * ticks_per_year - 1 }
 
 const all_time = Span { min_ma: 0, max_ma: 13_800 }
 

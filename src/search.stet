@@ -3,6 +3,7 @@ import error
 import json { Json }
 import server/http { Request, SignedIn }
 import server/verbs { Verbs }
+import ./narrowing { first_tick, has_tick, last_tick }
 import ./routing { PageSize }
 import ./specimens { SpecimenView }
 import ./state { database, State }
@@ -15,6 +16,16 @@ pub fn add_routes(edit router: http.Router<Text>) { router.read("GET /search", s
 pub type Match = certain | possible
 
 pub fn classify(age: Span, period: Span) -> Match? {
+  // A match is certain if every age in the range is in the period, and there's no match if none is.
+  claim (result == :certain) == every tick: Int {
+    if has_tick(age, tick) { has_tick(period, tick) }
+  }
+
+  claim (result is none) == every tick: Int { not (has_tick(age, tick) and has_tick(period, tick)) }
+
+  // These are the ages that settle it.
+  prove has_tick(age, first_tick(age)) and has_tick(age, last_tick(age))
+  prove has_tick(period, first_tick(period))
   if age.is_inside(period) { :certain } else if age.overlaps(period) { :possible } else { none }
 }
 
@@ -39,6 +50,13 @@ fn show(_: SignedIn<Text>, request: Request, query: Query) -> Results {
 
 // A page has up to `limit` specimens between its two lists, in order of their numbers.
 pub fn run(state: State, query: Query) -> Results {
+  // Nothing is called certain unless the whole of its range lies inside the period.
+  claim if succeeds {
+    every it in result.certain {
+      result.searched.min_ma <= it.age.min_ma and it.age.max_ma <= result.searched.max_ma
+    }
+  }
+
   calendar = state.calendar()
   searched = calendar.span(PeriodRef { scale: query.scale, period: query.period })
     else fail error.not_found("there's no such period in that scale")
@@ -47,16 +65,13 @@ pub fn run(state: State, query: Query) -> Results {
   page = state.specimens.all().page(query.from, query.limit, (number, specimen) => {
     kind = try classify(survey.saved_age(state, number), searched)
     if query.only is some(wanted) and kind != wanted { return none }
-    (kind, specimens.view(state, edit survey, number, specimen))
+    specimens.view(state, edit survey, number, specimen)
   })
 
-  var results = Results { searched, certain: [], possible: [], next: page.next }
-  for (kind, specimen) in page.items {
-    match kind {
-      :certain => results.certain.push(specimen)
-      :possible => results.possible.push(specimen)
-    }
+  Results {
+    searched,
+    certain: page.items.filter(it => classify(it.age, searched) == :certain),
+    possible: page.items.filter(it => classify(it.age, searched) == :possible),
+    next: page.next,
   }
-
-  results
 }

@@ -82,10 +82,9 @@ pub State is saved_state.Stored {
     // A new table won't compile until it's listed here.
     State { scales, revisions, specimens, statements, withdrawals } = after
 
-    tx.guard_rule(
-      "a statement is never changed",
-      statements.all_old_rows(before.statements, _ => false),
-    )
+    statements_are_fixed = statements.all_old_rows(before.statements, _ => false)
+    kept_statements_fixed = tx.keeps_rule("a statement is never changed", statements_are_fixed)
+    proved require kept_statements_fixed
 
     tx.guard_rule(
       "only researchers make statements, and in their own name",
