@@ -112,3 +112,51 @@ test "siblings can't overlap" {
     "boundary b10 (S) is at 10 Ma",
   ]
 }
+
+// One of three periods, which are named by their positions. The boundaries count in tens of Ma.
+type Place = Int where 0 <= it < 3
+data Sketch { start: Int, end: Int, parent: Place? }
+
+// Judges the periods pair by pair, as NOTES.md words the rule.
+fn is_well_nested(periods: [Sketch; 3]) -> Bool {
+  for i, period in periods {
+    var ancestor = period.parent
+    for _ in 0..3 {
+      above = periods[ancestor else break]
+      if ancestor == i or period.start > above.start or period.end < above.end { return false }
+      ancestor = above.parent
+    }
+
+    for other in periods[..i] {
+      shares_time = min(period.start, other.start) > max(period.end, other.end)
+      if other.parent == period.parent and shares_time { return false }
+    }
+  }
+
+  true
+}
+
+test "every arrangement of three periods is accepted just when it's well nested" {
+  set_time_limit(120s)
+  parents: [Place?; 4] = [none, 0, 1, 2]
+  var sketches = List<Sketch>()
+  for start in 1..=3 {
+    for end in 0..start {
+      for parent in parents { sketches.push(Sketch { start, end, parent }) }
+    }
+  }
+
+  names: [Str; 3] = ["a", "b", "c"]
+  for a in sketches {
+    for b in sketches {
+      for c in sketches {
+        var periods = List<(Str, Int, Int, Str?)>()
+        for i, it in [a, b, c] {
+          periods.push((names[i], it.start * 10, it.end * 10, it.parent.map(at => names[at])))
+        }
+
+        expect refusal_of(scale_with(periods)).is_empty() == is_well_nested([a, b, c])
+      }
+    }
+  }
+}
