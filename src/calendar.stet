@@ -36,13 +36,14 @@ fn overwrite<T: Copy + Owned>(edit entries: Map<Name, T>, changes: Map<Name, T?>
 
 // All the scales at one moment, with the dates that follow from them.
 pub type Calendar {
-  definitions: Map<Name, Definition>,
+  definitions: Frozen<Map<Name, Definition>>,
   dates: Map<BoundaryRef, Ma> = Map(),
   spans: Map<PeriodRef, Span> = Map(),
 }
 
 // Fails with a Conflict unless the definitions fit together.
-pub fn Calendar.new(definitions: Map<Name, Definition>) -> Calendar {
+pub fn Calendar.new(take scales: Map<Name, Definition>) -> Calendar {
+  definitions = Frozen.of(scales)
   var calendar = Calendar { definitions }
   for scale, definition in definitions {
     for boundary, _ in definition.boundaries { calendar.add_date(BoundaryRef { scale, boundary }) }
