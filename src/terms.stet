@@ -7,14 +7,15 @@ import unicode
 // many of geology's symbols apart.
 pub type Name = Text
   where is_name(it),
-    "must have 1 to 100 characters, with no control characters and no space at either end"
+    "must be 1 to 100 printable characters, with no space at either end and no . or .. part"
 
-// "." and ".." couldn't be sent as part of a path.
+const path_separators = ascii_set("/\\;")
+
+// A name has to work in a path, which can't have "." or ".." between separators, even escaped ones.
 pub fn is_name(text: Str) -> Bool {
   1 <= text.char_count() <= 100
     and text == unicode.trim(text)
-    and text != "."
-    and text != ".."
+    and not text.split_in(path_separators).any(part => part == "." or part == "..")
     and not text.char_list().any(char => char.is_unsafe_to_print())
 }
 
@@ -73,4 +74,4 @@ pub type Age = named(PeriodRef) | measured(Span) | older_than(Name)
 pub Age is Json
 
 expect is_name("K/Pg") and is_name("Jiangshanian 江山") and is_name("é".repeat(100))
-expect not is_name(each("", " a", "a ", "a\nb", ".", "..", "a".repeat(101)))
+expect not is_name(each("", " a", "a ", "a\nb", ".", "..", "a/../b", "a".repeat(101)))
