@@ -20,3 +20,27 @@
 5. Every boundary leads to a date, and every period starts before it ends, lies inside its parent
    and overlaps none of its siblings.
 6. Only researchers record ages, and only its own curator or an admin revises a scale.
+
+## Other rules
+- A period or a measured range has its younger edge, and not its older one. So ranges that only
+  touch don't overlap: a specimen that measures 66 to 70 Ma is certainly Cretaceous and not possibly
+  Paleogene, and can't also measure 60 to 66 Ma. A measurement's `min_ma` is less than its `max_ma`.
+- Ages run from 0 to 13,800 Ma, the age of the universe, with at most six decimal places. A specimen
+  that nothing limits has that whole range, and is a possible match for every period.
+- "Older than" is strict, but by any amount, so a succession can lie within one year. Ranges are
+  rounded outward to whole years.
+- A period's boundaries and parent are in its own scale. Siblings may leave gaps, and a child may
+  fill its parent. A tie may lead to the same scale.
+- A boundary can't be removed while a period or a tie uses it, nor a period while it has a child or
+  a standing statement names it.
+- A refusal shows one chain, even if there are more. The chain includes the refused change, which
+  isn't saved, so that statement's id leads nowhere.
+- Any researcher may make a statement about any specimen.
+- Names and catalog numbers have 1 to 100 characters, and are compared exactly, including case.
+  No part of one, between slashes or semicolons, may be `.` or `..`. Descriptions, sources, notes
+  and reasons have at most 2,000 bytes.
+- Scales, specimens and accounts can't be renamed or removed, and a description or a password can't
+  be changed. An admin can't change an admin's role.
+- The catalog holds 100,000 specimens, 200,000 statements (counting withdrawn ones), and 20,000
+  scales, boundaries and periods in all. A change that would pass a quota gets 409. A request's body
+  may have 64 KiB, or 1 MiB for a scale or a revision.
