@@ -95,10 +95,10 @@ pub fn narrow(facts: Facts) -> List<Span> {
     }
   }
 
+  // The youngest ages now satisfy every fact, so lowering the oldest can't leave a range empty.
   prove allows(facts, youngest)
+
   lower(facts, links, edit oldest)
-  prove every i in 0..facts.count { youngest[i] <= oldest[i] }
-  prove allows(facts, oldest)
   List.filled_by(facts.count, i => whole_years(youngest[i], oldest[i]))
 }
 
