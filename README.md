@@ -111,5 +111,5 @@ a scale's history are final; and the quotas.
   that tries every age, and with writers that race.
 - That a chain has no specimen's statement to spare, and that narrowing ends without a panic.
 - That acknowledged changes survive crashes and disk faults.
-- Speed. With every quota reached and all 100,000 specimens in one succession, a request takes about
-  0.4 s, and the slowest 0.6 s (slow/full_catalog.sh). Other writers wait meanwhile.
+- Speed. With every quota reached and all 100,000 specimens in one succession, a request takes up to
+  about 0.8 s (slow/full_catalog.sh). Other writers wait meanwhile.
