@@ -1,108 +1,254 @@
-// Runs the real server beside a slow model of SPEC.md, which tries every age for every specimen.
-//
-// Scale S has the boundaries b0, b1 and b2, from youngest to oldest, and the periods p0 and p1
-// between them. Scale T's one period, p2, runs from its own b3 to a boundary that's tied to b1.
+// Runs the real server beside the model in slow_model.tests.
+import json
+import random { Rng }
 import server/scenarios { Reply, TestClient }
+import ./calendar { Changes }
 import ./department {
-  add_specimens, admin, age_of, found, measured, named, try_to_move, try_to_record, try_to_withdraw,
-  with_server,
+  add_specimens, admin, age_of, measured, named, try_to_record, try_to_withdraw, with_server,
 }
-import ./terms { Age, Ma }
-
-type Specimen = Int where 0 <= it < 3
-type Period = Int where 0 <= it < 3
-type Boundary = Int where 0 <= it < 4
-type Date = Int where 0 <= it < 5
-
-type Statement =
-  | named(Specimen, Period)
-  | measured(Specimen, Date, Date)
-  | older(Specimen, Specimen)
-
-type Action = record(Statement) | move(Boundary, Date) | withdraw(u8)
-
-data Model { dates: [Int; 4] = [0, 2, 4, 3], statements: List<Statement> = [] }
-
-// A period's youngest and oldest dates.
-fn Model.edges(self, period: Period) -> (Int, Int) {
-  match period {
-    0 => (@dates[0], @dates[1])
-    1 => (@dates[1], @dates[2])
-    else => (@dates[1], @dates[3])
-  }
+import ./slow_model {
+  beyond_dates, Boundary, Date, Extent, is_between, measured_edges, Model, Period, Said, Scale,
+  specimen_count, Statement, Tie, Timeline,
 }
+import ./terms { Age, BoundaryRef, Ma, Span }
 
-// Ages are in thirds of a Ma, so that all three specimens fit in order between any two dates. The
-// sixth Ma stands for everything older.
-fn Model.timelines(self) -> List<[Int; 3]> {
-  all = List.filled_by(18 * 18 * 18, n => [n % 18, n / 18 % 18, n / 324])
-  all.filter(ages => @statements.all(statement => match statement {
-    :named(specimen, period) => is_between(ages[specimen], @edges(period))
-    :measured(specimen, a, b) => is_between(ages[specimen], (min(a, b), max(a, b) + 1))
-    :older(older, younger) => ages[older] > ages[younger]
-  }))
-}
+// None removes the boundary or the period.
+type Edit = boundary(Boundary, Tie?) | period(Period, Extent?)
+type Edits = List<Edit> where it.size <= 3
+type Limit = Int where 1 <= it <= specimen_count
+type Kind = certain | possible
 
-fn is_between(age: Int, edges: (Int, Int)) -> Bool { edges.0 <= age / 3 < edges.1 }
+type Action =
+  | record(Statement)
+  | withdraw(u8)
+  | revise(Scale, Edits)
+  | search(Scale, Period, Kind?, Limit)
 
-fn Model.is_consistent(self) -> Bool {
-  for period in 0..3 {
-    if @edges(period).0 >= @edges(period).1 { return false }
-  }
+const scale_names: [Str; 2] = ["S", "T"]
 
-  not @timelines().is_empty()
-}
+// These are in order. Some begin with another, and some have to be escaped in a URL.
+const numbers: [Str; specimen_count] = ["A", "A/1", "A1", "a &b", "é"]
 
 fn ma(date: Int) -> Ma { Ma.units(date * 1_000_000) }
 
-fn scale_of(period: Period) -> Str {
-  if period == 2 { "T" } else { "S" }
-}
-
-fn send(client: TestClient, statement: Statement) -> Reply {
-  match statement {
-    :named(specimen, period) =>
-      try_to_record(client, "{specimen}", named(scale_of(period), "p{period}"))
-    :measured(specimen, a, b) =>
-      try_to_record(client, "{specimen}", measured(ma(min(a, b)), ma(max(a, b) + 1)))
-    :older(older, younger) => try_to_record(client, "{older}", :older_than("{younger}"))
+fn age_for(said: Said) -> Age {
+  match said {
+    :named(scale, period) => named(scale_names[scale], "p{period}")
+    :measured(a, b) => measured(ma(measured_edges(a, b).0), ma(measured_edges(a, b).1))
+    :older_than(other) => :older_than(numbers[other])
   }
 }
 
-fn set_up(client: TestClient) {
-  s = `
-    {"name": "S", "boundaries": {"b0": {"ma": 0}, "b1": {"ma": 2}, "b2": {"ma": 4}},
-     "periods": {"p0": {"start": "b1", "end": "b0"}, "p1": {"start": "b2", "end": "b1"}}}
-    `
-  t = `
-    {"name": "T", "boundaries": {"b3": {"ma": 3}, "tied": {"same_as": {"scale": "S", "boundary": "b1"}}},
-     "periods": {"p2": {"start": "b3", "end": "tied"}}}
-    `
-  for scale in [s, t] { expect client.post("/scales", scale).status() == 201 }
-  add_specimens(client, ["0", "1", "2"])
-}
-
-fn expect_same_answers(client: TestClient, model: Model) {
-  timelines = model.timelines()
-  for specimen in 0..3 {
-    (age, dates) = (age_of(client, "{specimen}"), timelines.map(ages => ages[specimen] / 3))
-    expect dates.min().map(date => ma(date)) == age.min_ma
-    expect dates.max().map(date => if date == 5 { ma(13_800) } else { ma(date + 1) }) == age.max_ma
+fn changes_for(edits: [Edit]) -> Changes {
+  var changes = Changes {}
+  for it in edits {
+    match it {
+      :boundary(name, tie) => changes.boundaries["b{name}"] = tie.map(given => match given {
+        :at(date) => terms.Tie.ma(ma(date))
+        :same_as(scale, other) =>
+          terms.Tie.same_as(BoundaryRef { scale: scale_names[scale], boundary: "b{other}" })
+      })
+      :period(name, extent) => changes.periods["p{name}"] = extent.map(given => terms.Period {
+        start: "b{given.start}",
+        end: "b{given.end}",
+        parent: if given.parent is some(parent) { "p{parent}" } else { none },
+      })
+    }
   }
 
-  for period in 0..3 {
-    var certain = List<Text>(), possible = List<Text>()
-    for specimen in 0..3 {
-      inside = timelines.count(ages => is_between(ages[specimen], model.edges(period)))
-      if inside == timelines.size {
-        certain.push("{specimen}")
-      } else if inside > 0 {
-        possible.push("{specimen}")
-      }
+  changes
+}
+
+// A name's last edit is the one that's sent. Returns none if that removes what isn't there.
+fn revised(model: Model, scale: Scale, edits: [Edit]) -> Model? {
+  var next = copy model, ties = Map<Boundary, Tie?>(), periods = Map<Period, Extent?>()
+  for it in edits {
+    match it {
+      :boundary(name, tie) => ties[name] = tie
+      :period(name, extent) => periods[name] = extent
+    }
+  }
+
+  for name, tie in ties {
+    key = (scale, name)
+    if tie is some(it) { next.ties[key] = it } else { _ = try next.ties.swap_remove(key) }
+  }
+
+  for name, extent in periods {
+    key = (scale, name)
+    if extent is some(it) { next.periods[key] = it } else { _ = try next.periods.swap_remove(key) }
+  }
+
+  next
+}
+
+// `ids` has the server's id for each of the model's statements.
+data Run {
+  client: TestClient,
+  model: Model = Model {},
+  ids: List<Text> = [],
+  refusals: List<Text> = [],
+}
+
+// S has two periods that touch. T has one, which ends where they meet.
+fn start_run() -> Run {
+  s: List<Edit> = [
+    :boundary(0, :at(0)),
+    :boundary(1, :at(2)),
+    :boundary(2, :at(4)),
+    :period(0, Extent { start: 1, end: 0, parent: none }),
+    :period(1, Extent { start: 2, end: 1, parent: none }),
+  ]
+  t: List<Edit> = [
+    :boundary(0, :same_as(0, 1)),
+    :boundary(3, :at(3)),
+    :period(0, Extent { start: 3, end: 0, parent: none }),
+  ]
+
+  var run = Run { client: admin() }
+  for scale, edits in [s, t] {
+    changes = changes_for(edits)
+    body = json.object()
+      .put("name", scale_names[scale])
+      .put("boundaries", changes.boundaries)
+      .put("periods", changes.periods)
+    expect run.client.post("/scales", body.finish()).status() == 201
+    run.model = revised(run.model, scale, edits) else panic("nothing is removed")
+  }
+
+  add_specimens(run.client, numbers)
+  run
+}
+
+fn Run.act(edit self, action: Action) {
+  match action {
+    :record(statement) => @record(statement)
+    :withdraw(choice) => if not @ids.is_empty() { @withdraw(Int(choice) % @ids.size) }
+    :revise(scale, edits) => @revise(scale, edits)
+    :search(scale, period, only, limit) =>
+      return @expect_same_search(@model.timelines(), scale, period, only, limit)
+  }
+
+  @expect_same_answers()
+}
+
+fn Run.record(edit self, statement: Statement) {
+  next = Model { ..@model, statements: @model.statements + [statement] }
+  number = numbers[statement.specimen].percent_encode()
+  reply = try_to_record(@client, number, age_for(statement.said))
+  @settle(reply, next)
+  if reply.status() == 201 { @ids.push(reply.text_at("statement.id")) }
+}
+
+fn Run.withdraw(edit self, at: Size) {
+  number = numbers[@model.statements.remove(at).specimen].percent_encode()
+  expect try_to_withdraw(@client, number, @ids.remove(at)).status() == 201
+}
+
+fn Run.revise(edit self, scale: Scale, edits: [Edit]) {
+  reply = @client.post("/scales/{scale_names[scale]}/revisions", json.encode(changes_for(edits)))
+  if revised(@model, scale, edits) is some(next) { return @settle(reply, next) }
+  expect reply.status() == 409 and reply.text_at("error") == "undefined_name"
+  @refusals.push(reply.text_at("message"))
+}
+
+// Checks the reply to a change that would lead to `next`, and goes there if nothing is wrong.
+fn Run.settle(edit self, reply: Reply, next: Model) {
+  errors = next.errors()
+  if errors.is_empty() {
+    expect reply.status() == 201
+    @model = next
+  } else {
+    expect reply.status() == 409 and errors.has(reply.text_at("error"))
+    @refusals.push(reply.text_at("message"))
+  }
+}
+
+fn range_in(timelines: [Timeline], specimen: Size) -> Span {
+  dates = timelines.map(ages => ages[specimen])
+  (some(youngest), some(oldest)) = (dates.min(), dates.max()) else panic("the model is consistent")
+  Span {
+    min_ma: ma(youngest),
+    max_ma: ma(if oldest == beyond_dates { 13_800 } else { oldest + 1 }),
+  }
+}
+
+fn Run.expect_same_answers(self) {
+  timelines = @model.timelines()
+  for specimen, number in numbers {
+    expect age_of(@client, number.percent_encode()) == range_in(timelines, specimen)
+  }
+
+  for scale in 0..2 { @expect_same_dates(scale) }
+  for (scale, period), _ in @model.periods {
+    @expect_same_search(timelines, scale, period, none, specimen_count)
+  }
+}
+
+fn Run.expect_same_dates(self, scale: Scale) {
+  shown = @client.get("/scales/{scale_names[scale]}")
+  dates = List.filled_by(shown.int_at("boundaries.size"), i => {
+    "{shown.text_at("boundaries.{i}.name")} {shown.json_at("boundaries.{i}.ma")}"
+  })
+
+  all: [Boundary; 4] = [0, 1, 2, 3]
+  expect dates.sorted() == all.filter_map(it => "b{it} {ma(try @model.date(scale, it))}")
+  expect shown.int_at("periods.size") == @model.periods.count((name, _) => name.0 == scale)
+}
+
+data Hit { kind: Kind, number: Text, age: Span }
+
+fn hits_in(timelines: [Timeline], edges: (Int, Int)) -> List<Hit> {
+  var hits = List<Hit>()
+  for specimen, number in numbers {
+    inside = timelines.count(ages => is_between(ages[specimen], edges))
+    kind: Kind = if inside == timelines.size { :certain } else { :possible }
+    if inside > 0 {
+      hits.push(Hit { kind, number, age: range_in(timelines, specimen) })
+    }
+  }
+
+  hits
+}
+
+fn hits_on(page: Reply, kind: Kind) -> List<Hit> {
+  List.filled_by(page.int_at("{kind.name}.size"), i => Hit {
+    kind,
+    number: page.text_at("{kind.name}.{i}.number"),
+    age: json.decode<Span>(page.json_at("{kind.name}.{i}.age")),
+  })
+}
+
+// Follows the search to its last page.
+fn Run.expect_same_search(
+  self,
+  timelines: [Timeline],
+  scale: Scale,
+  period: Period,
+  only: Kind?,
+  limit: Limit,
+) {
+  filter = only.map(kind => "&only={kind.name}") else ""
+  path = "/search?scale={scale_names[scale]}&period=p{period}&limit={limit}{filter}"
+  var page = @client.get(path)
+  if not @model.periods.has((scale, period)) {
+    expect page.status() == 404
+    return
+  }
+
+  edges = @model.edges(scale, period)
+  var left = hits_in(timelines, edges).filter(hit => only is none or only == hit.kind)
+  loop {
+    searched = json.decode<Span>(page.json_at("searched"))
+    expect searched == Span { min_ma: ma(edges.0), max_ma: ma(edges.1) }
+    for kind in Kind.all {
+      expect hits_on(page, kind) == left.first_items(limit).filter(hit => hit.kind == kind)
     }
 
-    expect found(client, "scale={scale_of(period)}&period=p{period}")
-      == "{certain.join(" ")} | {possible.join(" ")}"
+    next = json.parse(page.body).at("next").opt_text()
+    expect (next is none) == (left.size <= limit)
+    page = @client.get("{path}&from={next else return}")
+    left = left.split_off(limit)
   }
 }
 
@@ -110,37 +256,56 @@ test "the server accepts, refuses and answers as the model does" (actions: List<
     with scenarios {
   set_time_limit(5m)
   with_server(() => {
-    client = admin()
-    set_up(client)
-    var model = Model {}, ids = List<Text>()
-    for action in actions {
-      var next = copy model
-      match action {
-        :record(statement) => {
-          next.statements.push(statement)
-          reply = send(client, statement)
-          expect reply.status() == if next.is_consistent() { 201 } else { 409 }
-          if reply.status() == 201 { ids.push(reply.text_at("statement.id")) }
-        }
-        :move(boundary, date) => {
-          next.dates[boundary] = date
-          reply =
-            try_to_move(client, if boundary == 3 { "T" } else { "S" }, "b{boundary}", ma(date))
-          expect reply.status() == if next.is_consistent() { 201 } else { 409 }
-        }
-        :withdraw(choice) => {
-          if ids.is_empty() { continue }
-          at = Int(choice) % ids.size
-          specimen = match next.statements.remove(at) {
-            :named(it, _) | :measured(it, _, _) | :older(it, _) => it
-          }
+    var run = start_run()
+    for action in actions { run.act(action) }
+  })
+}
 
-          expect try_to_withdraw(client, "{specimen}", ids.remove(at)).status() == 201
-        }
-      }
+// Periods mostly start at a higher boundary than they end at, so that more of them are accepted.
+fn random_edit(edit rng: Rng) -> Edit {
+  (boundary, period, end) = (rng.below(4), rng.below(3), rng.below(3))
+  start = end + 1 + rng.below(3 - end)
+  match rng.below(12) {
+    0..=1 => :boundary(boundary, :at(boundary + rng.below(2)))
+    2 => :boundary(boundary, :at(rng.below(5)))
+    3..=5 => :boundary(boundary, :same_as(rng.below(2), rng.below(4)))
+    6 => :boundary(boundary, none)
+    7..=8 => :period(period, Extent { start, end, parent: none })
+    9..=10 => :period(period, Extent { start, end, parent: rng.below(3) })
+    else => :period(period, none)
+  }
+}
 
-      if next.is_consistent() { model = next }
-      expect_same_answers(client, model)
+fn random_action(edit rng: Rng) -> Action {
+  (scale, period, specimen) = (rng.below(2), rng.below(3), rng.below(specimen_count))
+  match rng.below(16) {
+    0..=2 => :record(Statement { specimen, said: :named(scale, period) })
+    3 => :record(Statement { specimen, said: :measured(rng.below(5), rng.below(5)) })
+    4..=5 => :record(Statement { specimen, said: :older_than(rng.below(specimen_count)) })
+    6..=8 => :withdraw(u8(rng.below(256)))
+    9..=13 => :revise(scale, List.filled_by(1 + rng.below(2), _ => random_edit(edit rng)))
+    else => :search(scale, period, Kind.all.get(rng.below(3)), 1 + rng.below(3))
+  }
+}
+
+// Generated lists are short, and seldom get far from the first scales.
+test "it still does in a long run, which meets every kind of refusal" with scenarios {
+  set_time_limit(5m)
+  with_server(() => {
+    var run = start_run(), rng = random.new(1)
+    for _ in 0..1_000 { run.act(random_action(edit rng)) }
+    for words in [
+      "to remove",
+      "is needed",
+      "tied to itself",
+      "start before it ends",
+      "lie inside",
+      "nested in itself",
+      "would overlap",
+      "older than itself",
+      "and younger than",
+    ] {
+      expect run.refusals.any(message => message.contains(words))
     }
   })
 }

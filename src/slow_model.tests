@@ -1,0 +1,148 @@
+// A slow model of SPEC.md and NOTES.md, which tries every age for every specimen. It shares no code
+// with the server. model.tests runs the two side by side.
+
+pub const specimen_count = 5
+
+// Both scales use the same few names, so that mixing them up gives a wrong answer.
+pub type Scale = Int where 0 <= it < 2
+pub type Boundary = Int where 0 <= it < 4
+pub type Period = Int where 0 <= it < 3
+pub type Specimen = Int where 0 <= it < specimen_count
+pub type Date = Int where 0 <= it < 5
+
+// The Ma that each specimen is from. The sixth stands for everything older.
+pub type Timeline = [Int; specimen_count]
+pub const beyond_dates = 5
+
+pub type Tie = at(Date) | same_as(Scale, Boundary)
+pub data Extent { start: Boundary, end: Boundary, parent: Period? }
+
+pub type Said = named(Scale, Period) | measured(Date, Date) | older_than(Specimen)
+pub data Statement { specimen: Specimen, said: Said }
+
+pub data Model {
+  ties: Map<(Scale, Boundary), Tie> = Map(),
+  periods: Map<(Scale, Period), Extent> = Map(),
+  statements: List<Statement> = [],
+}
+
+// Returns none if the ties break off or go round.
+pub fn Model.date(self, scale: Scale, boundary: Boundary) -> Date? {
+  var at = (scale, boundary)
+  for _ in 0..@ties.size {
+    match try @ties.get(at) {
+      :at(date) => return date
+      :same_as(next_scale, next) => at = (next_scale, next)
+    }
+  }
+
+  none
+}
+
+// A period's youngest and oldest dates. An edge that has no date sets no limit.
+pub fn Model.edges(self, scale: Scale, period: Period) -> (Int, Int) {
+  extent = @periods.get((scale, period)) else return (0, beyond_dates + 1)
+  (end, start) = (@date(scale, extent.end), @date(scale, extent.start))
+  (end else 0, start.map(date => Int(date)) else beyond_dates + 1)
+}
+
+// A measurement names its first and its last Ma, in either order.
+pub fn measured_edges(a: Date, b: Date) -> (Int, Int) { (min(a, b), max(a, b) + 1) }
+
+pub fn is_between(age: Int, edges: (Int, Int)) -> Bool { edges.0 <= age < edges.1 }
+
+fn all_timelines() -> List<Timeline> {
+  List.filled_by(7_776, n => [n % 6, n / 6 % 6, n / 36 % 6, n / 216 % 6, n / 1_296])
+}
+
+const every_timeline = all_timelines()
+
+// Specimens that are in order may share a Ma, so long as there's some way to put them all in order.
+pub fn Model.timelines(self) -> List<Timeline> {
+  var timelines = copy every_timeline, orders = copy every_timeline
+  for statement in @statements {
+    own = statement.specimen
+    match statement.said {
+      :named(scale, period) => {
+        edges = @edges(scale, period)
+        timelines.retain(ages => is_between(ages[own], edges))
+      }
+      :measured(a, b) => timelines.retain(ages => is_between(ages[own], measured_edges(a, b)))
+      :older_than(other) => {
+        timelines.retain(ages => ages[own] >= ages[other])
+        orders.retain(places => places[own] > places[other])
+      }
+    }
+  }
+
+  if orders.is_empty() { [] } else { timelines }
+}
+
+// The errors that these facts may be refused with. If there's none, they have to be accepted.
+pub fn Model.errors(self) -> List<Text> {
+  var errors = List<Text>()
+  if @names_what_is_missing_from(self) { errors.push("undefined_name") }
+  if @has_ring_of_ties() or @has_ring_of_parents() { errors.push("circular_definition") }
+  if @has_misplaced_period() or @timelines().is_empty() { errors.push("contradiction") }
+  errors
+}
+
+pub fn Model.names_what_is_missing_from(self, whole: Model) -> Bool {
+  @ties.any((_, tie) => tie is :same_as(scale, boundary) and not whole.ties.has((scale, boundary)))
+    or @periods.any((name, it) => {
+      not whole.ties.has((name.0, it.start))
+        or not whole.ties.has((name.0, it.end))
+        or (it.parent is some(parent) and not whole.periods.has((name.0, parent)))
+    })
+    or @statements.any(it => {
+      it.said is :named(scale, period) and not whole.periods.has((scale, period))
+    })
+}
+
+fn Model.has_ring_of_ties(self) -> Bool {
+  @ties.keys().any(first => {
+    var at = first
+    for _ in 0..@ties.size {
+      some(:same_as(scale, boundary)) = @ties.get(at) else return false
+      at = (scale, boundary)
+      if at == first { return true }
+    }
+
+    false
+  })
+}
+
+fn Model.has_ring_of_parents(self) -> Bool {
+  @periods.keys().any(first => {
+    var at = first
+    for _ in 0..@periods.size {
+      at = (at.0, @periods.get(at)?.parent else return false)
+      if at == first { return true }
+    }
+
+    false
+  })
+}
+
+// Whether both boundaries have dates, and the first is the older.
+fn Model.is_older(self, scale: Scale, a: Boundary, b: Boundary) -> Bool {
+  @date(scale, a) is some(first) and @date(scale, b) is some(second) and first > second
+}
+
+fn Model.has_misplaced_period(self) -> Bool {
+  for (scale, name), it in @periods {
+    if @date(scale, it.start) is some(start) and @date(scale, it.end) is some(end) and start <= end {
+      return true
+    }
+
+    for (other_scale, other_name), other in @periods {
+      if other_scale != scale or other_name == name { continue }
+      sticks_out = @is_older(scale, it.start, other.start) or @is_older(scale, other.end, it.end)
+      overlaps = @is_older(scale, it.start, other.end) and @is_older(scale, other.start, it.end)
+      if it.parent == other_name and sticks_out { return true }
+      if it.parent == other.parent and overlaps { return true }
+    }
+  }
+
+  false
+}
