@@ -70,6 +70,11 @@ pub fn Calendar.trace(self, name: PeriodRef, edge: Edge) -> List<Step> {
   [period_step(name, period)] + @trace_ties(name.scale, period.boundary(edge))
 }
 
+// The same for both edges, from the date of its start to the date of its end.
+fn Calendar.trace_span(self, name: PeriodRef) -> List<Step> {
+  @trace(name, :start).reversed() + @trace_ties(name.scale, @period(name).end)
+}
+
 fn Calendar.trace_ties(self, scale: Name, boundary: Name) -> List<Step> {
   var steps = List<Step>(), at = BoundaryRef { scale, boundary }
   loop {
@@ -127,10 +132,7 @@ fn Calendar.add_span(edit self, name: PeriodRef) {
   period = @period(name)
   (start, end) = (@date_edge(name, period, :start), @date_edge(name, period, :end))
   if start <= end {
-    fail contradiction(
-      "{name} wouldn't start before it ends",
-      @trace(name, :start).reversed() + @trace_ties(name.scale, period.end),
-    )
+    fail contradiction("{name} wouldn't start before it ends", @trace_span(name))
   }
 
   @spans[name] = Span { min_ma: end, max_ma: start }
@@ -186,7 +188,7 @@ fn Calendar.check_siblings(self, scale: Name, periods: Map<Name, Period>) {
       if @dated(younger).overlaps(@dated(older)) {
         fail contradiction(
           "{younger} and {older} would overlap, though neither is nested in the other",
-          @trace(younger, :start).reversed() + @trace(older, :end),
+          @trace_span(older) + @trace_span(younger),
         )
       }
     }

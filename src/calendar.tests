@@ -106,10 +106,12 @@ test "siblings can't overlap" {
   expect refusal_of(scale_with([("a", 10, 0, none), ("b", 10, 0, none)]))[0] == "contradiction"
   expect refusal_of(scale_with([("early", 30, 10, none), ("late", 20, 0, none)])) == [
     "contradiction",
-    "boundary b20 (S) is at 20 Ma",
-    "late (S) runs from b20 to b0",
+    "boundary b30 (S) is at 30 Ma",
     "early (S) runs from b30 to b10",
     "boundary b10 (S) is at 10 Ma",
+    "boundary b20 (S) is at 20 Ma",
+    "late (S) runs from b20 to b0",
+    "boundary b0 (S) is at 0 Ma",
   ]
 }
 

@@ -160,7 +160,67 @@ fn Run.settle(edit self, reply: Reply, next: Model) {
     @model = next
   } else {
     expect reply.status() == 409 and errors.has(reply.text_at("error"))
+    @expect_sound_chain(reply, next)
     @refusals.push(reply.text_at("message"))
+  }
+}
+
+// The chain's facts have to be enough for the refusal, with no statement to spare.
+fn Run.expect_sound_chain(self, refusal: Reply, refused: Model) {
+  var cited = Model {}
+  for step in json.parse(refusal.body).at("chain").items() { @cite(step, refused, edit cited) }
+  error = refusal.text_at("error")
+  if error == "undefined_name" {
+    expect cited.names_what_is_missing_from(refused)
+    return
+  }
+
+  expect cited.errors().has(error)
+  for i in 0..cited.statements.size {
+    others = cited.statements[..i] + cited.statements[i + 1..]
+    expect not Model { ..cited, statements: others }.errors().has(error)
+  }
+}
+
+// Copies the fact that a step points to from `whole`, and checks that the step's words say the
+// same.
+fn Run.cite(self, step: json.Node, whole: Model, edit cited: Model) {
+  (kind, text) = (step.at("kind").text(), step.at("text").text())
+  if kind == "statement" {
+    // An id that we were never given is the refused statement's, which comes last.
+    statement = whole.statements[@ids.find(step.at("id").text()) else @ids.size]
+    number = numbers[statement.specimen]
+    expect step.at("specimen").text() == number
+    expect text == "{number} {words_for(statement.said)}, says head"
+    cited.statements.push(statement)
+    return
+  }
+
+  (name, scale_name) = (step.at(kind).text(), step.at("scale").text())
+  scale = scale_names.find(scale_name) else panic("there's no other scale")
+  digit = name[1..].to_int() else panic("a name is a letter and a digit")
+  if kind == "period" {
+    it = whole.periods[(scale, digit)]
+    within = it.parent.map(parent => ", within p{parent}") else ""
+    expect text == "{name} ({scale_name}) runs from b{it.start} to b{it.end}{within}"
+    cited.periods[(scale, digit)] = it
+  } else {
+    tie = whole.ties[(scale, digit)]
+    expect text
+      == "boundary {name} ({scale_name}) is " + match tie {
+        :at(date) => "at {date} Ma"
+        :same_as(other_scale, other) => "tied to boundary b{other} ({scale_names[other_scale]})"
+      }
+
+    cited.ties[(scale, digit)] = tie
+  }
+}
+
+fn words_for(said: Said) -> Text {
+  match said {
+    :named(scale, period) => "is p{period} ({scale_names[scale]})"
+    :measured(a, b) => "measures {measured_edges(a, b).0} to {measured_edges(a, b).1} Ma"
+    :older_than(other) => "is older than {numbers[other]}"
   }
 }
 

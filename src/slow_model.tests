@@ -131,7 +131,9 @@ fn Model.is_older(self, scale: Scale, a: Boundary, b: Boundary) -> Bool {
 
 fn Model.has_misplaced_period(self) -> Bool {
   for (scale, name), it in @periods {
-    if @date(scale, it.start) is some(start) and @date(scale, it.end) is some(end) and start <= end {
+    if @date(scale, it.start) is some(start)
+        and @date(scale, it.end) is some(end)
+        and start <= end {
       return true
     }
 
