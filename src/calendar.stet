@@ -1,6 +1,7 @@
 // Dates every boundary and period of every time scale, and refuses definitions that don't fit
 // together.
-import graph
+part calendar_rules, calendar_proofs
+
 import json { Json }
 import ./conflict { Conflict, contradiction, undefined, period_step, Step, tie_step }
 import ./terms { BoundaryRef, Edge, Ma, Name, Period, PeriodRef, Span, Tie }
@@ -12,6 +13,8 @@ pub data Definition is Json {
 }
 
 pub fn Definition.size(self) -> Int { @boundaries.size + @periods.size }
+
+pub type Scales = Map<Name, Definition>
 
 // New definitions for some of a scale's names. None removes the name.
 pub data Changes is Json {
@@ -36,20 +39,42 @@ fn overwrite<T: Copy + Owned>(edit entries: Map<Name, T>, changes: Map<Name, T?>
 
 // All the scales at one moment, with the dates that follow from them.
 pub type Calendar {
-  definitions: Frozen<Map<Name, Definition>>,
+  definitions: Frozen<Scales>,
   dates: Map<BoundaryRef, Ma> = Map(),
   spans: Map<PeriodRef, Span> = Map(),
 }
 
 // Fails with a Conflict unless the definitions fit together.
-pub fn Calendar.new(take scales: Map<Name, Definition>) -> Calendar {
+pub fn Calendar.new(take scales: Scales) -> Calendar {
+  claim succeeds == fit_together(scales)
+  claim if succeeds { result.follows(scales) }
+
   definitions = Frozen.of(scales)
   var calendar = Calendar { definitions }
   for scale, definition in definitions {
-    for boundary, _ in definition.boundaries { calendar.add_date(BoundaryRef { scale, boundary }) }
-    for period, _ in definition.periods { calendar.add_span(PeriodRef { scale, period }) }
-    calendar.check_parents(scale, definition.periods)
-    calendar.check_siblings(scale, definition.periods)
+    invariant calendar.is_right_so_far() and identical(calendar.definitions, definitions)
+    invariant every done, _ in definitions {
+      _rest.has(done)
+        or (scale_fits(definitions, done)
+          and calendar.has_dates_of(done)
+          and calendar.has_spans_of(done))
+    }
+
+    calendar.add_scale(scale, definition)
+  }
+
+  prove every it: BoundaryRef {
+    every date: Ma {
+      if leads_to(definitions, it, date) { calendar.dates.has(it) }
+    }
+  } by {
+    follow_one_tie(definitions, it)
+  }
+
+  prove every it: PeriodRef {
+    every span: Span {
+      if runs_over(definitions, it, span) { calendar.spans.has(it) }
+    }
   }
 
   calendar
@@ -61,6 +86,10 @@ pub fn Calendar.span(self, period: PeriodRef) -> Span? { @spans.get(period) }
 
 // The periods that have another span in `later`, or are gone from it.
 pub fn Calendar.periods_changed_in(self, later: Calendar) -> List<PeriodRef> {
+  claim every it: PeriodRef {
+    @span(it) is none or later.span(it) == @span(it) or result.has(it)
+  }
+
   @spans.keys().filter(period => later.span(period) != @span(period))
 }
 
@@ -94,16 +123,82 @@ fn Calendar.tie(self, boundary: BoundaryRef) -> Tie? {
   definition.boundaries.get(boundary.boundary)
 }
 
+fn Calendar.add_scale(edit self, scale: Name, definition: Definition) {
+  proved require @is_right_so_far(), identical(@definitions.get(scale), some(definition))
+  claim succeeds == scale_fits(old @definitions, scale)
+  claim if succeeds {
+    @is_right_so_far() and @extends(old self) and @has_dates_of(scale) and @has_spans_of(scale)
+  }
+
+  for boundary, _ in definition.boundaries {
+    invariant @is_right_so_far() and @extends(old self)
+    invariant every done, _ in definition.boundaries {
+      _rest.has(done) or @dates.has(BoundaryRef { scale, boundary: done })
+    }
+
+    prove tie_in(@definitions, BoundaryRef { scale, boundary }) is not none
+    @add_date(BoundaryRef { scale, boundary })
+  }
+
+  prove @has_dates_of(scale)
+  prove every it, date in @dates { leads_to(@definitions, it, date) }
+  prove boundaries_have_dates(@definitions, scale)
+  for period, _ in definition.periods {
+    invariant @is_right_so_far() and @extends(old self) and @has_dates_of(scale)
+    invariant every done, _ in definition.periods {
+      _rest.has(done) or @spans.has(PeriodRef { scale, period: done })
+    }
+
+    prove period_in(@definitions, PeriodRef { scale, period }) is not none
+    @add_span(PeriodRef { scale, period })
+  }
+
+  prove @has_spans_of(scale)
+  prove every it, span in @spans { runs_over(@definitions, it, span) }
+  prove every it, _ in @spans { period_in(@definitions, it) is not none }
+  prove periods_have_spans(@definitions, scale)
+  @check_parents(scale, definition.periods)
+  check_ancestry(scale, definition.periods)
+  @check_siblings(scale, definition.periods)
+}
+
 // Dates every boundary on the way from `first` to a date, so that no tie is followed twice.
 fn Calendar.add_date(edit self, first: BoundaryRef) {
+  proved require @is_right_so_far()
+  claim if succeeds {
+    @is_right_so_far() and @extends(old self) and @dates.has(first)
+  }
+
+  claim if fails {
+    every date: Ma { not leads_to(old @definitions, first, date) }
+  }
+
   var followed = Map<BoundaryRef, Tie>()
   date = @follow_ties(first, edit followed)
   for boundary, _ in followed { @dates[boundary] = date }
 }
 
 fn Calendar.follow_ties(self, first: BoundaryRef, edit followed: Map<BoundaryRef, Tie>) -> Ma {
+  proved require @is_right_so_far(), followed.is_empty()
+  claim if fails {
+    every date: Ma { not leads_to(@definitions, first, date) }
+  }
+
+  claim if succeeds { @dates.has(first) or followed.has(first) }
+  claim if succeeds {
+    every boundary, _ in followed {
+      every date: Ma { leads_to(@definitions, boundary, date) == (date == result) }
+    }
+  }
+
   var at = first
   loop {
+    invariant at == first or followed.has(first)
+    invariant ties_stay_in(@definitions, followed, at)
+    invariant every boundary, _ in followed { lead_alike(@definitions, boundary, at) }
+
+    proof follow_one_tie(@definitions, at)
+    proof if followed.has(at) { ring_has_no_date(@definitions, followed, at) }
     if @dates.get(at) is some(known) { return known }
     if followed.has(at) { fail loop_of_ties(followed, at) }
     tie = @tie(at) else fail undefined("{at}", steps_of(followed))
@@ -129,7 +224,18 @@ fn steps_of(ties: Map<BoundaryRef, Tie>) -> List<Step> {
 }
 
 fn Calendar.add_span(edit self, name: PeriodRef) {
+  proved require @is_right_so_far(), @has_dates_of(name.scale)
+  claim if succeeds {
+    @is_right_so_far() and @extends(old self) and @spans.has(name)
+  }
+
+  claim if fails {
+    every span: Span { not runs_over(old @definitions, name, span) }
+  }
+
   period = @period(name)
+  proof follow_one_tie(@definitions, BoundaryRef { scale: name.scale, boundary: period.start })
+  proof follow_one_tie(@definitions, BoundaryRef { scale: name.scale, boundary: period.end })
   (start, end) = (@date_edge(name, period, :start), @date_edge(name, period, :end))
   if start <= end {
     fail contradiction("{name} wouldn't start before it ends", @trace_span(name))
@@ -148,12 +254,15 @@ pub fn Calendar.dated(self, name: PeriodRef) -> Span {
 }
 
 fn Calendar.check_parents(self, scale: Name, periods: Map<Name, Period>) {
-  var nestings = List<(PeriodRef, PeriodRef)>()
+  proved require @is_right_so_far(), @has_just(scale, periods)
+  claim succeeds == children_are_inside(@definitions, scale, periods)
+
   for name, period in periods {
     child = PeriodRef { scale, period: name }
     parent = PeriodRef { scale, period: period.parent else continue }
     outer = @span(parent) else fail undefined("{parent}", [period_step(child, period)])
     inner = @dated(child)
+    prove runs_over(@definitions, child, inner) and runs_over(@definitions, parent, outer)
     if not inner.is_inside(outer) {
       edge: Edge = if inner.max_ma > outer.max_ma { :start } else { :end }
       fail contradiction(
@@ -161,36 +270,128 @@ fn Calendar.check_parents(self, scale: Name, periods: Map<Name, Period>) {
         @trace(child, edge).reversed() + @trace(parent, edge),
       )
     }
+  }
+}
 
-    nestings.push((child, parent))
+// Periods with the same span would each pass as the other's parent.
+fn check_ancestry(scale: Name, periods: Map<Name, Period>) {
+  claim succeeds == none_is_its_own_ancestor(periods)
+
+  var checked = Set<Name>()
+  for first, _ in periods {
+    invariant every name in checked { has_top(periods, name) }
+    invariant every name, _ in periods { _rest.has(name) or has_top(periods, name) }
+
+    checked.add_all(follow_parents(scale, periods, first, checked))
+  }
+}
+
+// Returns the periods on the way up from `first`, as far as one that's already checked.
+fn follow_parents(
+  scale: Name,
+  periods: Map<Name, Period>,
+  first: Name,
+  checked: Set<Name>,
+) -> Set<Name> {
+  proved require every name in checked { has_top(periods, name) }
+  claim succeeds == has_top(periods, first)
+  claim if succeeds {
+    every name in result { has_top(periods, name) }
   }
 
-  // Periods with the same span would each pass as the other's parent.
-  if graph.dependency_order(nestings.map(it => it.0), nestings) is :cycle(ring) {
-    fail Conflict {
-      error: :circular_definition,
-      message: "{ring[0]} would be nested in itself",
-      chain: ring.map(name => period_step(name, @period(name))),
-    }
+  var line = Set<Name>(), at = first
+  while not checked.has(at) {
+    invariant parents_stay_in(periods, line, at) and has_top(periods, at) == has_top(periods, first)
+    invariant every name in line { has_top(periods, name) == has_top(periods, first) }
+
+    proof follow_one_parent(periods, at)
+    proof if line.has(at) { ring_has_no_top(periods, line, at) }
+    if line.has(at) { fail loop_of_parents(scale, periods, line.keys(), at) }
+    line.add(at)
+    at = periods.get(at)?.parent else break
+  }
+
+  line
+}
+
+fn loop_of_parents(
+  scale: Name,
+  periods: Map<Name, Period>,
+  line: [Name],
+  repeated: Name,
+) -> Conflict {
+  start = line.find(repeated) else panic("it was followed before")
+  name = PeriodRef { scale, period: repeated }
+  Conflict {
+    error: :circular_definition,
+    message: "{name} would be nested in itself",
+    chain: line[start..].map(period => period_step(PeriodRef { scale, period }, periods[period])),
   }
 }
 
 fn Calendar.check_siblings(self, scale: Name, periods: Map<Name, Period>) {
+  proved require @is_right_so_far(), @has_just(scale, periods)
+  claim succeeds == siblings_are_apart(@definitions, scale, periods)
+
+  families = families_of(scale, periods)
+  for _, family in families { @check_family(family) }
+}
+
+// Groups the periods by their parents.
+fn families_of(scale: Name, periods: Map<Name, Period>) -> Map<Name?, List<PeriodRef>> {
+  claim every name, it in periods {
+    result.get(it.parent) is some(family) and family.has(PeriodRef { scale, period: name })
+  }
+
+  claim every parent, family in result { is_family(family, scale, periods, parent) }
+
   var families = Map<Name?, List<PeriodRef>>()
   for name, period in periods {
+    invariant every done, it in periods {
+      _rest.has(done)
+        or (families.get(it.parent) is some(family)
+          and family.has(PeriodRef { scale, period: done }))
+    }
+
+    invariant every parent, family in families { is_family(family, scale, periods, parent) }
+    invariant every _, family in families {
+      every it in family { not _rest.has(it.period) }
+    }
+
     families.get_or_insert(period.parent, []).push(PeriodRef { scale, period: name })
   }
 
-  for _, family in families {
-    youngest_first = family.sorted_by(name => @dated(name).min_ma)
-    for i in 1..youngest_first.size {
-      (younger, older) = (youngest_first[i - 1], youngest_first[i])
-      if @dated(younger).overlaps(@dated(older)) {
-        fail contradiction(
-          "{younger} and {older} would overlap, though neither is nested in the other",
-          @trace_span(older) + @trace_span(younger),
-        )
+  families
+}
+
+fn Calendar.check_family(self, family: [PeriodRef]) {
+  proved require @is_right_so_far(), are_distinct(family), every name in family { @spans.has(name) }
+  claim succeeds == every a in family {
+    every b in family { a == b or are_apart(@definitions, a, b) }
+  }
+
+  youngest_first = family.sorted_by(name => @dated(name).min_ma)
+  prove are_distinct(youngest_first)
+  prove every name in youngest_first { @spans.has(name) and family.has(name) }
+  for i in 1..youngest_first.size {
+    invariant every k in 0..min(i, youngest_first.size) {
+      every j in 0..k {
+        @spans[youngest_first[j]].max_ma <= @spans[youngest_first[k]].min_ma
       }
     }
+
+    (younger, older) = (youngest_first[i - 1], youngest_first[i])
+    prove runs_over(@definitions, younger, @spans[younger])
+      and runs_over(@definitions, older, @spans[older])
+    prove @spans[younger].min_ma <= @spans[older].min_ma
+    if @dated(younger).overlaps(@dated(older)) {
+      prove younger != older and not are_apart(@definitions, younger, older)
+      fail contradiction(
+        "{younger} and {older} would overlap, though neither is nested in the other",
+        @trace_span(older) + @trace_span(younger),
+      )
+    }
   }
+
+  prove every name in family { youngest_first.has(name) }
 }

@@ -1,0 +1,190 @@
+// The lemmas and working terms behind calendar's claims.
+part of calendar
+
+// Each date so far is the only one that its boundary leads to.
+spec fn dates_are_right(scales: Scales, dates: Map<BoundaryRef, Ma>) -> Bool {
+  every boundary, known in dates {
+    every date: Ma { leads_to(scales, boundary, date) == (date == known) }
+  }
+}
+
+spec fn spans_are_right(scales: Scales, spans: Map<PeriodRef, Span>) -> Bool {
+  every name, known in spans {
+    every span: Span { runs_over(scales, name, span) == (span == known) }
+  }
+}
+
+spec fn Calendar.is_right_so_far(self) -> Bool {
+  dates_are_right(@definitions, @dates) and spans_are_right(@definitions, @spans)
+}
+
+spec fn Calendar.extends(self, earlier: Calendar) -> Bool {
+  identical(@definitions, earlier.definitions)
+    and (every it: BoundaryRef {
+      if earlier.dates.has(it) { @dates.has(it) }
+    })
+    and every it: PeriodRef {
+      if earlier.spans.has(it) { @spans.has(it) }
+    }
+}
+
+spec fn Calendar.has_dates_of(self, scale: Name) -> Bool {
+  every it: BoundaryRef {
+    if it.scale == scale and tie_in(@definitions, it) is not none { @dates.has(it) }
+  }
+}
+
+spec fn Calendar.has_spans_of(self, scale: Name) -> Bool {
+  every it: PeriodRef {
+    if it.scale == scale and period_in(@definitions, it) is not none { @spans.has(it) }
+  }
+}
+
+// The scale's spans are those of just these periods.
+spec fn Calendar.has_just(self, scale: Name, periods: Map<Name, Period>) -> Bool {
+  every period: Name {
+    @spans.has(PeriodRef { scale, period }) == periods.has(period)
+  }
+}
+
+spec fn lead_alike(scales: Scales, a: BoundaryRef, b: BoundaryRef) -> Bool {
+  every date: Ma { leads_to(scales, a, date) == leads_to(scales, b, date) }
+}
+
+proof fn follow_one_tie(scales: Scales, boundary: BoundaryRef) {
+  claim every date: Ma {
+    leads_to(scales, boundary, date) == match tie_in(scales, boundary) {
+      none => false
+      some(:ma(own)) => date == own
+      some(:same_as(next)) => leads_to(scales, next, date)
+    }
+  }
+
+  if tie_in(scales, boundary) is some(:ma(own)) {
+    prove date_within(scales, boundary, Steps { count: 1 }.count) == own
+  }
+
+  if tie_in(scales, boundary) is some(:same_as(next)) {
+    prove every steps: Steps {
+      if date_within(scales, next, steps.count) is some(date) { leads_to(scales, boundary, date) }
+    } by {
+      leads_in(scales, boundary, Steps { count: steps.count + 1 })
+    }
+
+    prove every steps: Steps {
+      if date_within(scales, boundary, steps.count) is some(date) { leads_to(scales, next, date) }
+    } by {
+      leads_in(scales, next, Steps { count: steps.count - 1 })
+    }
+  }
+
+  leads_in(scales, boundary, Steps { count: 1 })
+}
+
+proof fn leads_in(scales: Scales, boundary: BoundaryRef, steps: Steps) {
+  claim if date_within(scales, boundary, steps.count) is some(date) {
+    leads_to(scales, boundary, date)
+  }
+}
+
+// Each of these boundaries is tied to another of them, or to `last`.
+spec fn ties_stay_in(scales: Scales, followed: Map<BoundaryRef, Tie>, last: BoundaryRef) -> Bool {
+  every boundary, _ in followed {
+    tie_in(scales, boundary) is some(:same_as(next)) and (next == last or followed.has(next))
+  }
+}
+
+proof fn ring_has_no_date(scales: Scales, ring: Map<BoundaryRef, Tie>, last: BoundaryRef) {
+  require ties_stay_in(scales, ring, last), ring.has(last)
+  claim every steps: Steps { date_within(scales, last, steps.count) is none } by {
+    go_round_ties(scales, ring, last, last, steps.count)
+  }
+}
+
+proof fn go_round_ties(
+  scales: Scales,
+  ring: Map<BoundaryRef, Tie>,
+  last: BoundaryRef,
+  at: BoundaryRef,
+  steps: Int,
+) {
+  require ties_stay_in(scales, ring, last), ring.has(last), ring.has(at)
+  decreases steps
+  claim date_within(scales, at, steps) is none
+
+  if steps > 0 and tie_in(scales, at) is some(:same_as(next)) {
+    go_round_ties(scales, ring, last, next, steps - 1)
+  }
+}
+
+proof fn follow_one_parent(periods: Map<Name, Period>, name: Name) {
+  claim has_top(periods, name)
+    == if periods.get(name)?.parent is some(parent) { has_top(periods, parent) } else { true }
+
+  has_top_in(periods, name, Steps { count: 1 })
+  if periods.get(name)?.parent is some(parent) {
+    prove every steps: Steps {
+      if has_top_within(periods, parent, steps.count) { has_top(periods, name) }
+    } by {
+      has_top_in(periods, name, Steps { count: steps.count + 1 })
+    }
+
+    prove every steps: Steps {
+      if has_top_within(periods, name, steps.count) { has_top(periods, parent) }
+    } by {
+      has_top_in(periods, parent, Steps { count: steps.count - 1 })
+    }
+  }
+}
+
+proof fn has_top_in(periods: Map<Name, Period>, name: Name, steps: Steps) {
+  claim if has_top_within(periods, name, steps.count) { has_top(periods, name) }
+}
+
+// Each of these periods is nested in another of them, or in `last`.
+spec fn parents_stay_in(periods: Map<Name, Period>, line: Set<Name>, last: Name) -> Bool {
+  every name in line {
+    periods.get(name)?.parent is some(parent) and (parent == last or line.has(parent))
+  }
+}
+
+proof fn ring_has_no_top(periods: Map<Name, Period>, ring: Set<Name>, last: Name) {
+  require parents_stay_in(periods, ring, last), ring.has(last)
+  claim every steps: Steps { not has_top_within(periods, last, steps.count) } by {
+    go_round_parents(periods, ring, last, last, steps.count)
+  }
+}
+
+proof fn go_round_parents(
+  periods: Map<Name, Period>,
+  ring: Set<Name>,
+  last: Name,
+  at: Name,
+  steps: Int,
+) {
+  require parents_stay_in(periods, ring, last), ring.has(last), ring.has(at)
+  decreases steps
+  claim not has_top_within(periods, at, steps)
+
+  if steps > 0 and periods.get(at)?.parent is some(parent) {
+    go_round_parents(periods, ring, last, parent, steps - 1)
+  }
+}
+
+spec fn are_distinct(names: [PeriodRef]) -> Bool {
+  every k in 0..names.size {
+    every j in 0..k { names[j] != names[k] }
+  }
+}
+
+// These are some of the parent's children, each of them once.
+spec fn is_family(
+  family: [PeriodRef],
+  scale: Name,
+  periods: Map<Name, Period>,
+  parent: Name?,
+) -> Bool {
+  are_distinct(family) and every it in family {
+    it.scale == scale and periods.get(it.period) is some(period) and period.parent == parent
+  }
+}

@@ -1,0 +1,142 @@
+// What calendar's claims mean. This is rule 5 of NOTES.md, in terms of what the curators wrote, and
+// uses none of the code that it judges.
+part of calendar
+
+// Every boundary leads to a date, and every period is in its place.
+pub spec fn fit_together(scales: Scales) -> Bool {
+  opaque
+  every scale: Name { scale_fits(scales, scale) }
+}
+
+spec fn scale_fits(scales: Scales, scale: Name) -> Bool {
+  opaque
+  periods = scales.get(scale)?.periods else return true
+  boundaries_have_dates(scales, scale)
+    and periods_have_spans(scales, scale)
+    and children_are_inside(scales, scale, periods)
+    and none_is_its_own_ancestor(periods)
+    and siblings_are_apart(scales, scale, periods)
+}
+
+spec fn boundaries_have_dates(scales: Scales, scale: Name) -> Bool {
+  every it: BoundaryRef {
+    if it.scale == scale and tie_in(scales, it) is not none {
+      any date: Ma { leads_to(scales, it, date) }
+    }
+  }
+}
+
+// A Span starts before it ends.
+spec fn periods_have_spans(scales: Scales, scale: Name) -> Bool {
+  every it: PeriodRef {
+    if it.scale == scale and period_in(scales, it) is not none {
+      any span: Span { runs_over(scales, it, span) }
+    }
+  }
+}
+
+spec fn children_are_inside(scales: Scales, scale: Name, periods: Map<Name, Period>) -> Bool {
+  every child, it in periods {
+    if it.parent is some(parent) {
+      periods.has(parent)
+        and lies_inside(
+          scales,
+          PeriodRef { scale, period: child },
+          PeriodRef { scale, period: parent },
+        )
+    }
+  }
+}
+
+spec fn lies_inside(scales: Scales, child: PeriodRef, parent: PeriodRef) -> Bool {
+  every inner: Span {
+    every outer: Span {
+      if runs_over(scales, child, inner) and runs_over(scales, parent, outer) {
+        outer.min_ma <= inner.min_ma and inner.max_ma <= outer.max_ma
+      }
+    }
+  }
+}
+
+spec fn siblings_are_apart(scales: Scales, scale: Name, periods: Map<Name, Period>) -> Bool {
+  every a, one in periods {
+    every b, other in periods {
+      if a != b and one.parent == other.parent {
+        are_apart(scales, PeriodRef { scale, period: a }, PeriodRef { scale, period: b })
+      }
+    }
+  }
+}
+
+spec fn are_apart(scales: Scales, a: PeriodRef, b: PeriodRef) -> Bool {
+  every one: Span {
+    every other: Span {
+      if runs_over(scales, a, one) and runs_over(scales, b, other) {
+        one.max_ma <= other.min_ma or other.max_ma <= one.min_ma
+      }
+    }
+  }
+}
+
+spec fn none_is_its_own_ancestor(periods: Map<Name, Period>) -> Bool {
+  every name, _ in periods { has_top(periods, name) }
+}
+
+// Any number of them, however large.
+spec data Steps { count: Int }
+
+// Going from parent to parent comes to an end.
+spec fn has_top(periods: Map<Name, Period>, name: Name) -> Bool {
+  opaque
+  any steps: Steps { has_top_within(periods, name, steps.count) }
+}
+
+spec fn has_top_within(periods: Map<Name, Period>, name: Name, steps: Int) -> Bool {
+  decreases steps
+
+  if steps <= 0 { return false }
+  parent = periods.get(name)?.parent else return true
+  has_top_within(periods, parent, steps - 1)
+}
+
+// The period is defined, and its boundaries lead to the two ends of this span.
+pub spec fn runs_over(scales: Scales, name: PeriodRef, span: Span) -> Bool {
+  opaque
+  period_in(scales, name) is some(period)
+    and leads_to(scales, BoundaryRef { scale: name.scale, boundary: period.start }, span.max_ma)
+    and leads_to(scales, BoundaryRef { scale: name.scale, boundary: period.end }, span.min_ma)
+}
+
+// Going from tie to tie ends at this date.
+spec fn leads_to(scales: Scales, boundary: BoundaryRef, date: Ma) -> Bool {
+  opaque
+  any steps: Steps { date_within(scales, boundary, steps.count) == date }
+}
+
+spec fn date_within(scales: Scales, boundary: BoundaryRef, steps: Int) -> Ma? {
+  decreases steps
+
+  if steps <= 0 { return none }
+  match try tie_in(scales, boundary) {
+    :ma(date) => date
+    :same_as(next) => date_within(scales, next, steps - 1)
+  }
+}
+
+spec fn tie_in(scales: Scales, name: BoundaryRef) -> Tie? {
+  (try scales.get(name.scale)).boundaries.get(name.boundary)
+}
+
+spec fn period_in(scales: Scales, name: PeriodRef) -> Period? {
+  (try scales.get(name.scale)).periods.get(name.period)
+}
+
+// The calendar has just the dates and the spans that follow from these scales.
+pub spec fn Calendar.follows(self, scales: Scales) -> Bool {
+  (every it: BoundaryRef {
+    every date: Ma { (@dates.get(it) == date) == leads_to(scales, it, date) }
+  })
+    and every it: PeriodRef {
+      every span: Span { (@spans.get(it) == span) == runs_over(scales, it, span) }
+    }
+}
