@@ -69,6 +69,13 @@ pub fn narrow(facts: Facts) -> List<Span> {
     }
   }
 
+  // Nor do they rule out any year in between.
+  claim if succeeds {
+    every i in 0..facts.count {
+      every year in result[i].min_ma.units..result[i].max_ma.units { allows_year(facts, i, year) }
+    }
+  }
+
   // Facts are refused only if they can't all be true, and then the chain is made of some of them.
   claim if fails {
     every ages: List<Int> { not allows(facts, ages) }
@@ -99,6 +106,13 @@ pub fn narrow(facts: Facts) -> List<Span> {
   prove allows(facts, youngest)
 
   lower(facts, links, edit oldest)
+  prove allows(facts, oldest)
+  prove every i in 0..facts.count {
+    every year in year_of(youngest[i])..year_of(oldest[i]) + 1 { allows_year(facts, i, year) }
+  } by {
+    allows_years_between(facts, youngest, oldest, i, year)
+  }
+
   List.filled_by(facts.count, i => whole_years(youngest[i], oldest[i]))
 }
 
@@ -112,6 +126,13 @@ pub spec fn allows(facts: Facts, ages: [Int]) -> Bool {
 
 pub spec fn has_tick(span: Span, age: Int) -> Bool {
   span.min_ma.units * ticks_per_year <= age < span.max_ma.units * ticks_per_year
+}
+
+pub spec fn year_of(age: Int) -> Int { age / ticks_per_year }
+
+pub spec fn allows_year(facts: Facts, specimen: Size, year: Int) -> Bool {
+  specimen < facts.count
+    and any ages: List<Int> { allows(facts, ages) and year_of(ages[specimen]) == year }
 }
 
 pub spec fn Contradiction.is_drawn_from(self, facts: Facts) -> Bool {

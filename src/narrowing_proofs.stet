@@ -23,6 +23,19 @@ proof fn ages_rise(facts: Facts, ages: [Int], links: [Link], last: Int) {
   if last > 0 { ages_rise(facts, ages, links, last - 1) }
 }
 
+// Makes every specimen older by the same amount, but stops each at its age in `late`.
+proof fn allows_years_between(facts: Facts, early: [Int], late: [Int], specimen: Size, year: Int) {
+  require allows(facts, early), allows(facts, late), specimen < facts.count, facts.count <= 1 << 48
+  require year_of(early[specimen]) <= year <= year_of(late[specimen])
+  claim allows_year(facts, specimen, year)
+
+  shift = max(year * ticks_per_year - early[specimen], 0)
+  ages = range_list(0, facts.count).map(i => min(early[i] + shift, late[i]))
+  prove every i in 0..facts.count { ages[i] == min(early[i] + shift, late[i]) }
+  prove allows(facts, ages)
+  prove year_of(ages[specimen]) == year
+}
+
 // No specimen can be younger than this.
 spec fn is_floor(facts: Facts, youngest: [Int]) -> Bool {
   youngest.size == facts.count and every ages: List<Int> {
