@@ -12,7 +12,7 @@ const ticks_per_year = 100_000_000
 pub fn first_tick(span: Span) -> Int { span.min_ma.units * ticks_per_year }
 pub fn last_tick(span: Span) -> Int { span.max_ma.units * ticks_per_year - 1 }
 
-const all_time = Span { min_ma: 0, max_ma: 13_800 }
+pub const all_time = Span { min_ma: 0, max_ma: 13_800 }
 
 // A specimen's age is within this span.
 pub data Bound { statement: Size, specimen: Size, span: Span }

@@ -61,11 +61,12 @@ pub fn run(state: State, query: Query) -> Results {
   searched = calendar.span(PeriodRef { scale: query.scale, period: query.period })
     else fail error.not_found("there's no such period in that scale")
 
-  var survey = Survey(calendar)
+  var survey = Survey(state, calendar)
   page = state.specimens.all().page(query.from, query.limit, (number, specimen) => {
-    kind = try classify(survey.saved_age(state, number), searched)
+    age = survey.saved_age(number)
+    kind = try classify(age, searched)
     if query.only is some(wanted) and kind != wanted { return none }
-    specimens.view(state, edit survey, number, specimen)
+    specimens.view(number, specimen, age)
   })
 
   Results {

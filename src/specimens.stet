@@ -23,20 +23,24 @@ pub data SpecimenView is Json {
   age: Span,
 }
 
-pub fn view(state: State, edit survey: Survey, number: Name, specimen: Specimen) -> SpecimenView {
+pub fn view(number: Name, specimen: Specimen, age: Span) -> SpecimenView {
   SpecimenView {
     number,
     description: specimen.description,
     added_by: specimen.signature.name,
     added_at: specimen.signature.at,
-    age: survey.saved_age(state, number),
+    age,
   }
 }
 
 fn look_up(state: State, number: Name) -> SpecimenView {
+  claim if succeeds and state.evidence().is_consistent() {
+    state.evidence().gives_range(number, result.age)
+  }
+
   specimen = error.found(state.specimens.get(number))
-  var survey = Survey(state.calendar())
-  view(state, edit survey, number, specimen)
+  var survey = Survey(state, state.calendar())
+  view(number, specimen, survey.saved_age(number))
 }
 
 fn show(_: SignedIn<Text>, request: Request, number: WithSlashes) -> SpecimenView {
@@ -47,9 +51,9 @@ data Specimens is Json { specimens: List<SpecimenView>, next: Text? }
 
 fn list(_: SignedIn<Text>, request: Request, paging: Paging) -> Specimens {
   database.read(request, state => {
-    var survey = Survey(state.calendar())
+    var survey = Survey(state, state.calendar())
     page = state.specimens.all().page(paging.from, paging.limit, (number, specimen) => {
-      view(state, edit survey, number, specimen)
+      view(number, specimen, survey.saved_age(number))
     })
 
     Specimens { specimens: page.items, next: page.next }

@@ -2,7 +2,8 @@
 import server/saved_state { Tx }
 import server/store
 import ./access { Role }
-import ./calendar { Calendar, Changes, Definition }
+import ./calendar { Calendar, Changes, Definition, Scales }
+import ./evidence { Evidence }
 import ./terms { Age, Name, Remark }
 
 // Who made an entry, and when.
@@ -53,11 +54,33 @@ pub type State {
 
 pub State is store.Tables
 
-pub fn State.definitions(self) -> Map<Name, Definition> {
-  Map.of_pairs(@scales.all().map(row => (row.key(), row.value().definition)))
+pub fn State.definitions(self) -> Scales { definitions_in(@scales) }
+
+fn definitions_in(scales: store.Table<Name, Scale>) -> Scales {
+  claim every name: Name { identical(result.get(name), scales.row(name)?.definition) }
+
+  var definitions = Scales()
+  for row in scales.all() {
+    invariant every name: Name {
+      identical(
+        definitions.get(name),
+        if _rest.rows_left().has(name) { none } else { scales.row(name)?.definition },
+      )
+    }
+
+    definitions[row.key()] = row.value().definition
+  }
+
+  definitions
+}
+
+pub spec fn State.evidence(self) -> Evidence {
+  Evidence { scales: definitions_in(@scales), statements: @statements, withdrawals: @withdrawals }
 }
 
 pub fn State.calendar(self) -> Calendar {
+  claim result.follows(@evidence().scales)
+
   Calendar(@definitions()) catch _ { panic("only scales that fit together are saved") }
 }
 

@@ -58,8 +58,8 @@ data Outcome is Json { statement: StatementView, age: Span }
 
 // Fails with a Conflict if the change has left a contradiction.
 fn outcome(state: State, key: StatementKey, statement: Statement) -> Outcome {
-  var survey = Survey(state.calendar())
-  Outcome { statement: view(state, key, statement), age: survey.age(state, key.0) }
+  var survey = Survey(state, state.calendar())
+  Outcome { statement: view(state, key, statement), age: survey.age(key.0) }
 }
 
 fn create(

@@ -1,39 +1,66 @@
 // Works out specimens' ages from the stored statements, and puts contradictions into words.
-import ./calendar { Calendar }
+part survey_proofs
+
+import ./calendar { Calendar, runs_over }
 import ./conflict { Conflict, contradiction, statement_step, StatementRef, Step, undefined }
-import ./narrowing { Bound, Contradiction, Facts, Link }
+import ./evidence { Evidence, Timeline }
+import ./narrowing {
+  all_time, allows, allows_year, Bound, Contradiction, Facts, has_tick, Link, year_of,
+}
 import ./state { State, Statement, StatementKey }
 import ./terms { Edge, Name, Span }
 
-// Remembers the ages that it has found, so use it with one State only.
-pub type Survey { calendar: Calendar, ages: Map<Name, Span> = Map() }
+// Remembers the ages that it has found in one State.
+pub type Survey {
+  pub readonly state: read State,
+  calendar: Calendar,
+  ages: Map<Name, Span> = Map(),
+}
+  claim @calendar.follows(@state.evidence().scales)
+  claim every number, span in @ages { is_settled(@state.evidence(), number, span) }
 
-pub fn Survey.new(take calendar: Calendar) -> Survey { Survey { calendar } }
+pub fn Survey.new(state: State, take calendar: Calendar) -> Survey {
+  proved require calendar.follows(state.evidence().scales)
+
+  Survey { state, calendar }
+}
 
 // Fails with a Conflict if the statements that bear on this specimen can't all be true.
-pub fn Survey.age(edit self, state: State, number: Name) -> Span {
+pub fn Survey.age(edit self, number: Name) -> Span {
+  spec evidence = (old @state).evidence()
+
+  // The range is exact for the whole catalog, though only one group is read.
+  claim if evidence.is_consistent() { succeeds and evidence.gives_range(number, result) }
+
+  // No contradiction that involves this specimen gets past.
+  claim if succeeds { evidence.can_mend(number) }
+
   if @ages.get(number) is some(known) { return known }
-  group = group_around(state, @calendar, number)
-  facts = Facts { count: group.numbers.size, bounds: group.bounds, links: group.links }
-  spans = narrowing.narrow(facts) catch found { fail group.explain(state, @calendar, found) }
+  group = group_around(@state, @calendar, number)
+  spans = group.narrow(@state, @calendar)
   for i, member in group.numbers { @ages[member] = spans[i] }
   spans[0]
 }
 
 // The same, for a State whose statements were all accepted.
-pub fn Survey.saved_age(edit self, state: State, number: Name) -> Span {
-  @age(state, number) catch _ { panic("only statements that agree are saved") }
+pub fn Survey.saved_age(edit self, number: Name) -> Span {
+  spec evidence = (old @state).evidence()
+  claim if evidence.is_consistent() { evidence.gives_range(number, result) }
+
+  @age(number) catch _ { panic("only statements that agree are saved") }
 }
 
 // Fails with a Conflict unless the statements still agree under the revised calendar. Only a group
 // that names a changed period can have stopped agreeing.
 pub fn check_revision(state: State, before: Calendar, revised: Calendar) {
-  var survey = Survey(revised)
+  proved require revised.follows(state.evidence().scales)
+
+  var survey = Survey(state, revised)
   for changed in before.periods_changed_in(revised) {
     for key in state.statements
         .all_with_key(it => it.named, (changed.scale, changed.period))
         .keys() {
-      _ = survey.age(state, key.0)
+      _ = survey.age(key.0)
     }
   }
 }
@@ -49,26 +76,87 @@ type Group {
 }
 
 fn group_around(state: State, calendar: Calendar, first: Name) -> Group {
+  spec evidence = state.evidence()
+  proved require calendar.follows(evidence.scales)
+
+  // It has all the standing statements that bear on `first`, and no withdrawn ones.
+  claim if succeeds {
+    result.numbers.get(0) == first
+      and result.is_drawn_from(evidence)
+      and result.is_complete(evidence)
+  }
+
+  claim if fails { not evidence.is_consistent() }
+
   var group = Group {}, next = 0
   _ = group.include(first)
   while next < group.numbers.size {
+    invariant 0 <= next <= group.numbers.size
+      and group.numbers.get(0) == first
+      and group.is_drawn_from(evidence)
+    invariant every i in 0..next { group.has_all_on(evidence, group.numbers[i]) }
+    invariant every i in 0..next { group.has_all_older(evidence, group.numbers[i]) }
+
     number = group.numbers[next]
-    for row in state.statements.all().under(number) {
-      if not state.withdrawals.has(row.key()) { group.add(calendar, next, row.key(), row.value()) }
-    }
-
-    for key in state.statements.all_with_key(it => it.older_than, number).keys() {
-      if not state.withdrawals.has(key) { _ = group.include(key.0) }
-    }
-
+    group.add_all_on(state, calendar, next, number)
+    group.include_all_older(state, number)
     next += 1
   }
 
   group
 }
 
+fn Group.add_all_on(edit self, state: State, calendar: Calendar, specimen: Size, number: Name) {
+  spec evidence = state.evidence()
+  proved require calendar.follows(evidence.scales),
+    @is_drawn_from(evidence),
+    @numbers.get(specimen) == number
+  claim if succeeds {
+    @is_drawn_from(evidence) and @extends(old self) and @has_all_on(evidence, number)
+  }
+
+  claim if fails { not evidence.is_consistent() }
+
+  for row in state.statements.all().under(number) {
+    invariant @is_drawn_from(evidence) and @extends(old self)
+    invariant every key: StatementKey {
+      if key.0 == number and evidence.standing(key) is not none {
+        _rest.rows_left().has(key) or @statements.has(key)
+      }
+    }
+
+    if not state.withdrawals.has(row.key()) {
+      @add(proof_only(state), calendar, specimen, row.key(), row.value())
+    }
+  }
+}
+
+fn Group.include_all_older(edit self, state: State, number: Name) {
+  spec evidence = state.evidence()
+  proved require @is_drawn_from(evidence)
+  claim @is_drawn_from(evidence) and @extends(old self) and @has_all_older(evidence, number)
+
+  keys = state.statements.all_with_key(it => it.older_than, number).keys()
+  prove every key: StatementKey {
+    if younger_in(evidence, key) == number { keys.has(key) }
+  }
+
+  for done, key in keys {
+    invariant @is_drawn_from(evidence) and @extends(old self)
+    invariant every i in 0..done {
+      evidence.standing(keys[i]) is none or @positions.has(keys[i].0)
+    }
+
+    if not state.withdrawals.has(key) { _ = @include(key.0) }
+  }
+}
+
 // Returns the specimen's position, and adds it if it's new.
 fn Group.include(edit self, number: Name) -> Size {
+  proved require @is_numbered()
+  claim @is_numbered() and @extends(old self) and @numbers.get(result) == number
+  claim result <= old @numbers.size
+
   if @positions.get(number) is some(position) { return position }
   position = @numbers.size
   @positions[number] = position
@@ -76,7 +164,25 @@ fn Group.include(edit self, number: Name) -> Size {
   position
 }
 
-fn Group.add(edit self, calendar: Calendar, specimen: Size, key: StatementKey, said: Statement) {
+fn Group.add(
+  edit self,
+  state: ProofOnly<State>,
+  calendar: Calendar,
+  specimen: Size,
+  key: StatementKey,
+  said: Statement,
+) {
+  spec evidence = state.evidence()
+  proved require calendar.follows(evidence.scales), @is_drawn_from(evidence)
+  proved require @numbers.get(specimen) == key.0, evidence.standing(key) == said.age
+  claim if succeeds {
+    @is_drawn_from(evidence) and @extends(old self) and @statements.has(key)
+  }
+
+  claim if fails {
+    every timeline: Timeline { not evidence.holds(key, timeline) }
+  }
+
   statement = @statements.size
   @statements.push(key)
   match said.age {
@@ -90,6 +196,34 @@ fn Group.add(edit self, calendar: Calendar, specimen: Size, key: StatementKey, s
       @links.push(Link { statement, older: specimen, younger })
     }
   }
+}
+
+fn Group.narrow(self, state: State, calendar: Calendar) -> List<Span> {
+  spec evidence = state.evidence()
+  proved require @is_drawn_from(evidence), @is_complete(evidence)
+  claim if succeeds {
+    result.size == @numbers.size
+      and every i, number in @numbers { is_settled(evidence, number, result[i]) }
+  }
+
+  claim if fails { not evidence.is_consistent() }
+
+  facts = Facts { count: @numbers.size, bounds: @bounds, links: @links }
+  prove @stands_for(evidence, facts)
+  prove every timeline: Timeline {
+    if evidence.allows(timeline) {
+      any ages: List<Int> { allows(facts, ages) }
+    }
+  } by {
+    restrict(self, evidence, facts, timeline)
+  }
+
+  spans = narrowing.narrow(facts) catch found { fail @explain(state, calendar, found) }
+  prove every i in 0..@numbers.size { is_settled(evidence, @numbers[i], spans[i]) } by {
+    range_is_settled(self, evidence, facts, i, spans[i])
+  }
+
+  spans
 }
 
 fn step_for(key: StatementKey, statement: Statement) -> Step {

@@ -1,0 +1,85 @@
+// What the stored rows say about ages. The claims on surveys, searches and saved data are written
+// in these terms, which use none of the code that they judge.
+import server/store
+import ./calendar { runs_over, Scales }
+import ./narrowing { all_time, has_tick, year_of }
+import ./state { Statement, StatementIndexes, StatementKey, Withdrawal }
+import ./terms { Age, Name, Span }
+
+// One way that things might really be: an age, in ticks, for every specimen.
+pub spec data Timeline { ticks: SpecMap<Name, Int> }
+
+pub spec fn Timeline.age(self, number: Name) -> Int { @ticks.get(number) else 0 }
+
+pub spec fn Timeline.is_within_time(self) -> Bool {
+  every number: Name { has_tick(all_time, @age(number)) }
+}
+
+pub spec data Evidence {
+  scales: Scales,
+  statements: store.Table<StatementKey, Statement, store.InMemory, StatementIndexes>,
+  withdrawals: store.Table<StatementKey, Withdrawal>,
+}
+
+// What a statement says, if it was made and hasn't been withdrawn.
+pub spec fn Evidence.standing(self, key: StatementKey) -> Age? {
+  if @withdrawals.row(key) is none { @statements.row(key)?.age } else { none }
+}
+
+// Whether the statement is true of this timeline, or doesn't count. One that names an undefined
+// period is never true.
+pub spec fn Evidence.holds(self, key: StatementKey, timeline: Timeline) -> Bool {
+  opaque
+  age = timeline.age(key.0)
+  said = @standing(key) else return true
+  match said {
+    :named(period) => any span: Span { runs_over(@scales, period, span) and has_tick(span, age) }
+    :measured(span) => has_tick(span, age)
+    :older_than(other) => age > timeline.age(other)
+  }
+}
+
+// Every standing statement in the whole catalog is true of this timeline.
+pub spec fn Evidence.allows(self, timeline: Timeline) -> Bool {
+  opaque
+  timeline.is_within_time() and every key: StatementKey { @holds(key, timeline) }
+}
+
+pub spec fn Evidence.is_consistent(self) -> Bool {
+  opaque
+  any timeline: Timeline { @allows(timeline) }
+}
+
+pub spec fn Evidence.allows_year(self, number: Name, year: Int) -> Bool {
+  opaque
+  any timeline: Timeline { @allows(timeline) and year_of(timeline.age(number)) == year }
+}
+
+// The span has every year that the specimen could be from, and no other.
+pub spec fn Evidence.gives_range(self, number: Name, span: Span) -> Bool {
+  opaque
+  every year: Int {
+    @allows_year(number, year) == (span.min_ma.units <= year < span.max_ma.units)
+  }
+}
+
+// The statements about this specimen aren't part of any contradiction: whatever the timeline, they
+// can be made true without making another one false.
+pub spec fn Evidence.can_mend(self, number: Name) -> Bool {
+  opaque
+  every was: Timeline {
+    if was.is_within_time() { @has_mend(was, number) }
+  }
+}
+
+pub spec fn Evidence.has_mend(self, was: Timeline, number: Name) -> Bool {
+  opaque
+  any now: Timeline { @mends(was, number, now) }
+}
+
+pub spec fn Evidence.mends(self, was: Timeline, number: Name, now: Timeline) -> Bool {
+  opaque
+  now.is_within_time() and every key: StatementKey {
+    if key.0 == number or @holds(key, was) { @holds(key, now) }
+  }
+}
