@@ -14,8 +14,6 @@ pub data Definition is Json {
 
 pub fn Definition.size(self) -> Int { @boundaries.size + @periods.size }
 
-pub type Scales = Map<Name, Definition>
-
 // New definitions for some of a scale's names. None removes the name.
 pub data Changes is Json {
   boundaries: Map<Name, Tie?> = Map(),
@@ -39,15 +37,15 @@ fn overwrite<T: Copy + Owned>(edit entries: Map<Name, T>, changes: Map<Name, T?>
 
 // All the scales at one moment, with the dates that follow from them.
 pub type Calendar {
-  definitions: Frozen<Scales>,
+  definitions: Frozen<Map<Name, Definition>>,
   dates: Map<BoundaryRef, Ma> = Map(),
   spans: Map<PeriodRef, Span> = Map(),
 }
 
 // Fails with a Conflict unless the definitions fit together.
-pub fn Calendar.new(take scales: Scales) -> Calendar {
-  claim succeeds == fit_together(scales)
-  claim if succeeds { result.follows(scales) }
+pub fn Calendar.new(take scales: Map<Name, Definition>) -> Calendar {
+  claim succeeds == fit_together(SpecMap.of(scales))
+  claim if succeeds { result.follows(SpecMap.of(scales)) }
 
   definitions = Frozen.of(scales)
   var calendar = Calendar { definitions }
@@ -55,7 +53,7 @@ pub fn Calendar.new(take scales: Scales) -> Calendar {
     invariant calendar.is_right_so_far() and identical(calendar.definitions, definitions)
     invariant every done, _ in definitions {
       _rest.has(done)
-        or (scale_fits(definitions, done)
+        or (scale_fits(calendar.scales(), done)
           and calendar.has_dates_of(done)
           and calendar.has_spans_of(done))
     }
@@ -65,15 +63,15 @@ pub fn Calendar.new(take scales: Scales) -> Calendar {
 
   prove every it: BoundaryRef {
     every date: Ma {
-      if leads_to(definitions, it, date) { calendar.dates.has(it) }
+      if leads_to(calendar.scales(), it, date) { calendar.dates.has(it) }
     }
   } by {
-    follow_one_tie(definitions, it)
+    follow_one_tie(calendar.scales(), it)
   }
 
   prove every it: PeriodRef {
     every span: Span {
-      if runs_over(definitions, it, span) { calendar.spans.has(it) }
+      if runs_over(calendar.scales(), it, span) { calendar.spans.has(it) }
     }
   }
 
@@ -125,7 +123,7 @@ fn Calendar.tie(self, boundary: BoundaryRef) -> Tie? {
 
 fn Calendar.add_scale(edit self, scale: Name, definition: Definition) {
   proved require @is_right_so_far(), identical(@definitions.get(scale), some(definition))
-  claim succeeds == scale_fits(old @definitions, scale)
+  claim succeeds == scale_fits(old @scales(), scale)
   claim if succeeds {
     @is_right_so_far() and @extends(old self) and @has_dates_of(scale) and @has_spans_of(scale)
   }
@@ -136,27 +134,27 @@ fn Calendar.add_scale(edit self, scale: Name, definition: Definition) {
       _rest.has(done) or @dates.has(BoundaryRef { scale, boundary: done })
     }
 
-    prove tie_in(@definitions, BoundaryRef { scale, boundary }) is not none
+    prove tie_in(@scales(), BoundaryRef { scale, boundary }) is not none
     @add_date(BoundaryRef { scale, boundary })
   }
 
   prove @has_dates_of(scale)
-  prove every it, date in @dates { leads_to(@definitions, it, date) }
-  prove boundaries_have_dates(@definitions, scale)
+  prove every it, date in @dates { leads_to(@scales(), it, date) }
+  prove boundaries_have_dates(@scales(), scale)
   for period, _ in definition.periods {
     invariant @is_right_so_far() and @extends(old self) and @has_dates_of(scale)
     invariant every done, _ in definition.periods {
       _rest.has(done) or @spans.has(PeriodRef { scale, period: done })
     }
 
-    prove period_in(@definitions, PeriodRef { scale, period }) is not none
+    prove period_in(@scales(), PeriodRef { scale, period }) is not none
     @add_span(PeriodRef { scale, period })
   }
 
   prove @has_spans_of(scale)
-  prove every it, span in @spans { runs_over(@definitions, it, span) }
-  prove every it, _ in @spans { period_in(@definitions, it) is not none }
-  prove periods_have_spans(@definitions, scale)
+  prove every it, span in @spans { runs_over(@scales(), it, span) }
+  prove every it, _ in @spans { period_in(@scales(), it) is not none }
+  prove periods_have_spans(@scales(), scale)
   @check_parents(scale, definition.periods)
   check_ancestry(scale, definition.periods)
   @check_siblings(scale, definition.periods)
@@ -170,7 +168,7 @@ fn Calendar.add_date(edit self, first: BoundaryRef) {
   }
 
   claim if fails {
-    every date: Ma { not leads_to(old @definitions, first, date) }
+    every date: Ma { not leads_to(old @scales(), first, date) }
   }
 
   var followed = Map<BoundaryRef, Tie>()
@@ -181,24 +179,24 @@ fn Calendar.add_date(edit self, first: BoundaryRef) {
 fn Calendar.follow_ties(self, first: BoundaryRef, edit followed: Map<BoundaryRef, Tie>) -> Ma {
   proved require @is_right_so_far(), followed.is_empty()
   claim if fails {
-    every date: Ma { not leads_to(@definitions, first, date) }
+    every date: Ma { not leads_to(@scales(), first, date) }
   }
 
   claim if succeeds { @dates.has(first) or followed.has(first) }
   claim if succeeds {
     every boundary, _ in followed {
-      every date: Ma { leads_to(@definitions, boundary, date) == (date == result) }
+      every date: Ma { leads_to(@scales(), boundary, date) == (date == result) }
     }
   }
 
   var at = first
   loop {
     invariant at == first or followed.has(first)
-    invariant ties_stay_in(@definitions, followed, at)
-    invariant every boundary, _ in followed { lead_alike(@definitions, boundary, at) }
+    invariant ties_stay_in(@scales(), followed, at)
+    invariant every boundary, _ in followed { lead_alike(@scales(), boundary, at) }
 
-    proof follow_one_tie(@definitions, at)
-    proof if followed.has(at) { ring_has_no_date(@definitions, followed, at) }
+    proof follow_one_tie(@scales(), at)
+    proof if followed.has(at) { ring_has_no_date(@scales(), followed, at) }
     if @dates.get(at) is some(known) { return known }
     if followed.has(at) { fail loop_of_ties(followed, at) }
     tie = @tie(at) else fail undefined("{at}", steps_of(followed))
@@ -230,12 +228,12 @@ fn Calendar.add_span(edit self, name: PeriodRef) {
   }
 
   claim if fails {
-    every span: Span { not runs_over(old @definitions, name, span) }
+    every span: Span { not runs_over(old @scales(), name, span) }
   }
 
   period = @period(name)
-  proof follow_one_tie(@definitions, BoundaryRef { scale: name.scale, boundary: period.start })
-  proof follow_one_tie(@definitions, BoundaryRef { scale: name.scale, boundary: period.end })
+  proof follow_one_tie(@scales(), BoundaryRef { scale: name.scale, boundary: period.start })
+  proof follow_one_tie(@scales(), BoundaryRef { scale: name.scale, boundary: period.end })
   (start, end) = (@date_edge(name, period, :start), @date_edge(name, period, :end))
   if start <= end {
     fail contradiction("{name} wouldn't start before it ends", @trace_span(name))
@@ -255,14 +253,14 @@ pub fn Calendar.dated(self, name: PeriodRef) -> Span {
 
 fn Calendar.check_parents(self, scale: Name, periods: Map<Name, Period>) {
   proved require @is_right_so_far(), @has_just(scale, periods)
-  claim succeeds == children_are_inside(@definitions, scale, periods)
+  claim succeeds == children_are_inside(@scales(), scale, periods)
 
   for name, period in periods {
     child = PeriodRef { scale, period: name }
     parent = PeriodRef { scale, period: period.parent else continue }
     outer = @span(parent) else fail undefined("{parent}", [period_step(child, period)])
     inner = @dated(child)
-    prove runs_over(@definitions, child, inner) and runs_over(@definitions, parent, outer)
+    prove runs_over(@scales(), child, inner) and runs_over(@scales(), parent, outer)
     if not inner.is_inside(outer) {
       edge: Edge = if inner.max_ma > outer.max_ma { :start } else { :end }
       fail contradiction(
@@ -331,7 +329,7 @@ fn loop_of_parents(
 
 fn Calendar.check_siblings(self, scale: Name, periods: Map<Name, Period>) {
   proved require @is_right_so_far(), @has_just(scale, periods)
-  claim succeeds == siblings_are_apart(@definitions, scale, periods)
+  claim succeeds == siblings_are_apart(@scales(), scale, periods)
 
   families = families_of(scale, periods)
   for _, family in families { @check_family(family) }
@@ -367,7 +365,7 @@ fn families_of(scale: Name, periods: Map<Name, Period>) -> Map<Name?, List<Perio
 fn Calendar.check_family(self, family: [PeriodRef]) {
   proved require @is_right_so_far(), are_distinct(family), every name in family { @spans.has(name) }
   claim succeeds == every a in family {
-    every b in family { a == b or are_apart(@definitions, a, b) }
+    every b in family { a == b or are_apart(@scales(), a, b) }
   }
 
   youngest_first = family.sorted_by(name => @dated(name).min_ma)
@@ -381,11 +379,11 @@ fn Calendar.check_family(self, family: [PeriodRef]) {
     }
 
     (younger, older) = (youngest_first[i - 1], youngest_first[i])
-    prove runs_over(@definitions, younger, @spans[younger])
-      and runs_over(@definitions, older, @spans[older])
+    prove runs_over(@scales(), younger, @spans[younger])
+      and runs_over(@scales(), older, @spans[older])
     prove @spans[younger].min_ma <= @spans[older].min_ma
     if @dated(younger).overlaps(@dated(older)) {
-      prove younger != older and not are_apart(@definitions, younger, older)
+      prove younger != older and not are_apart(@scales(), younger, older)
       fail contradiction(
         "{younger} and {older} would overlap, though neither is nested in the other",
         @trace_span(older) + @trace_span(younger),

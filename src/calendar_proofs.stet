@@ -1,6 +1,8 @@
 // The lemmas and working terms behind calendar's claims.
 part of calendar
 
+spec fn Calendar.scales(self) -> Scales { SpecMap.of(@definitions.value) }
+
 // Each date so far is the only one that its boundary leads to.
 spec fn dates_are_right(scales: Scales, dates: Map<BoundaryRef, Ma>) -> Bool {
   every boundary, known in dates {
@@ -15,7 +17,7 @@ spec fn spans_are_right(scales: Scales, spans: Map<PeriodRef, Span>) -> Bool {
 }
 
 spec fn Calendar.is_right_so_far(self) -> Bool {
-  dates_are_right(@definitions, @dates) and spans_are_right(@definitions, @spans)
+  dates_are_right(@scales(), @dates) and spans_are_right(@scales(), @spans)
 }
 
 spec fn Calendar.extends(self, earlier: Calendar) -> Bool {
@@ -30,13 +32,13 @@ spec fn Calendar.extends(self, earlier: Calendar) -> Bool {
 
 spec fn Calendar.has_dates_of(self, scale: Name) -> Bool {
   every it: BoundaryRef {
-    if it.scale == scale and tie_in(@definitions, it) is not none { @dates.has(it) }
+    if it.scale == scale and tie_in(@scales(), it) is not none { @dates.has(it) }
   }
 }
 
 spec fn Calendar.has_spans_of(self, scale: Name) -> Bool {
   every it: PeriodRef {
-    if it.scale == scale and period_in(@definitions, it) is not none { @spans.has(it) }
+    if it.scale == scale and period_in(@scales(), it) is not none { @spans.has(it) }
   }
 }
 

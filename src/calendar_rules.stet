@@ -2,6 +2,8 @@
 // uses none of the code that it judges.
 part of calendar
 
+pub type Scales = SpecMap<Name, Definition>
+
 // Every boundary leads to a date, and every period is in its place.
 pub spec fn fit_together(scales: Scales) -> Bool {
   opaque

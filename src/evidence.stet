@@ -1,9 +1,10 @@
 // What the stored rows say about ages. The claims on surveys, searches and saved data are written
 // in these terms, which use none of the code that they judge.
-import server/store
+part evidence_proofs
+
 import ./calendar { runs_over, Scales }
 import ./narrowing { all_time, has_tick, year_of }
-import ./state { Statement, StatementIndexes, StatementKey, Withdrawal }
+import ./state { Statement, StatementKey, Withdrawal }
 import ./terms { Age, Name, Span }
 
 // One way that things might really be: an age, in ticks, for every specimen.
@@ -17,13 +18,13 @@ pub spec fn Timeline.is_within_time(self) -> Bool {
 
 pub spec data Evidence {
   scales: Scales,
-  statements: store.Table<StatementKey, Statement, store.InMemory, StatementIndexes>,
-  withdrawals: store.Table<StatementKey, Withdrawal>,
+  statements: SpecMap<StatementKey, Statement>,
+  withdrawals: SpecMap<StatementKey, Withdrawal>,
 }
 
 // What a statement says, if it was made and hasn't been withdrawn.
 pub spec fn Evidence.standing(self, key: StatementKey) -> Age? {
-  if @withdrawals.row(key) is none { @statements.row(key)?.age } else { none }
+  if @withdrawals.get(key) is none { @statements.get(key)?.age } else { none }
 }
 
 // Whether the statement is true of this timeline, or doesn't count. One that names an undefined
@@ -82,4 +83,29 @@ pub spec fn Evidence.mends(self, was: Timeline, number: Name, now: Timeline) -> 
   now.is_within_time() and every key: StatementKey {
     if key.0 == number or @holds(key, was) { @holds(key, now) }
   }
+}
+
+// The plainest contradictions really are ruled out, so a slip above can't make them all consistent.
+pub proof fn rules_out_clashes(evidence: Evidence, a: StatementKey, b: StatementKey) {
+  require evidence.is_consistent(), not evidence.withdrawals.has(a), not evidence.withdrawals.has(b)
+
+  spec first = evidence.statements.get(a)?.age
+  spec second = evidence.statements.get(b)?.age
+
+  // No two specimens are each older than the other.
+  claim if first is some(:older_than(one)) and second is some(:older_than(other)) {
+    one != b.0 or other != a.0
+  }
+
+  // Two measurements of a specimen overlap.
+  claim if a.0 == b.0 and first is some(:measured(one)) and second is some(:measured(other)) {
+    one.min_ma < other.max_ma
+  }
+
+  // A period that's named has dates.
+  claim if first is some(:named(period)) {
+    any span: Span { runs_over(evidence.scales, period, span) }
+  }
+
+  prove any timeline: Timeline { evidence.holds(a, timeline) and evidence.holds(b, timeline) }
 }

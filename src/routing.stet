@@ -1,8 +1,10 @@
 // What the routes have in common.
 import error
 import json
-import server/http { Response, WithSlashes }
+import server/http { Request, Response, SignedIn, WithSlashes }
+import server/saved_state { Tx }
 import ./conflict { Conflict }
+import ./state { database, State }
 import ./terms { Name }
 
 pub type PageSize = Int where 1 <= it <= 1_000
@@ -13,7 +15,18 @@ pub data Paging is http.Query { from: Text = "", limit: PageSize = 100 }
 // Nothing is found under a name that nothing could have.
 pub fn name_in(segment: WithSlashes) -> Name { error.found(Name.of(segment.text)) }
 
-// Answers a Conflict with 409 and its chain. The store discards a change that answers with a 4xx.
-pub fn respond_or_explain(respond: fn() -> Response fails Conflict | error.Error) -> Response {
-  respond() catch Conflict(conflict) { http.json(409, json.encode(conflict)) }
+// Makes a change, or answers its Conflict with 409 and the chain.
+pub fn write_or_explain(
+  request: Request,
+  caller: SignedIn<Text>,
+  change: fn(edit State, edit Tx) -> Response fails Conflict | error.Error,
+) -> Response {
+  database.write(request, caller, (state, tx) => {
+    before = copy state
+    change(edit state, edit tx) catch Conflict(conflict) {
+      // The store discards a change that answers with a 4xx, but the rules' proofs don't know that.
+      state = before
+      http.json(409, json.encode(conflict))
+    }
+  })
 }

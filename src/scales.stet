@@ -7,10 +7,11 @@ import server/saved_state { Tx }
 import server/verbs { Verbs }
 import ./access { Curator }
 import ./calendar { Calendar, Changes, Definition }
-import ./state { database, Revision, Scale, sign, State }
+import ./evidence { stays_consistent }
+import ./state { StatementKey, database, Revision, Scale, sign, State }
 import ./survey
 import ./terms { BoundaryRef, Ma, Name, PeriodRef, Remark, Span, Tie }
-import ./routing { name_in, Paging, respond_or_explain }
+import ./routing { name_in, Paging, write_or_explain }
 
 pub fn add_routes(edit router: http.Router<Text>) {
   router.read("GET /scales", list)
@@ -99,28 +100,28 @@ fn history(_: SignedIn<Text>, request: Request, name: WithSlashes, paging: Pagin
 data NewScale is Json { name: Name, changes: Flat<Changes>, note: Remark = "" }
 
 fn create(curator: Curator, request: Request, new: NewScale) -> Response {
-  database.write(request, curator.caller, (state, tx) => respond_or_explain(() => {
+  write_or_explain(request, curator.caller, (state, tx) => {
     if state.scales.has(new.name) {
       fail error.conflict("a scale already has that name", code: "taken")
     }
 
     blank = Scale { definition: Definition {}, curator: sign(tx) }
     Created(save(edit state, edit tx, new.name, blank, new.changes.value, new.note)).respond()
-  }))
+  })
 }
 
 data NewRevision is Json { changes: Flat<Changes>, note: Remark = "" }
 
 fn revise(curator: Curator, request: Request, name: WithSlashes, new: NewRevision) -> Response {
   scale_name = name_in(name)
-  database.write(request, curator.caller, (state, tx) => respond_or_explain(() => {
+  write_or_explain(request, curator.caller, (state, tx) => {
     scale = error.found(state.scales.get(scale_name))
     if not access.may_revise(tx, scale.curator.member_id) {
       fail error.forbidden("only its own curator or an admin may revise a scale", code: "not_yours")
     }
 
     Created(save(edit state, edit tx, scale_name, scale, new.changes.value, new.note)).respond()
-  }))
+  })
 }
 
 // The changes are judged together, since a period can't move to another parent unless their
@@ -133,12 +134,34 @@ fn save(
   changes: Changes,
   note: Remark,
 ) -> ScaleView {
-  before = state.calendar()
-  scale.definition.apply(changes)
-  state.scales.put(name, scale)
-  state.revisions.insert((name, tx.new_id()), Revision { changes, note, signature: sign(tx) })
+  claim if succeeds and (old state).is_sound() { state.is_sound() }
 
+  scale.definition.apply(changes)
+  state.revisions.insert((name, tx.new_id()), Revision { changes, note, signature: sign(tx) })
+  view(redefine(edit state, name, scale), name, scale)
+}
+
+// Returns the revised calendar.
+fn redefine(edit state: State, name: Name, scale: Scale) -> Calendar {
+  // A scale is refused only if it has to be.
+  claim identical(state.scales.row(name), some(scale))
+  claim if (old state).is_sound() { succeeds == state.is_sound() }
+
+  spec earlier = state.evidence()
+  before = state.calendar()
+  state.scales.put(name, scale)
   revised = Calendar(state.definitions())
   survey.check_revision(state, before, revised)
-  view(revised, name, scale)
+  prove every key: StatementKey {
+    state.evidence().can_mend(key.0) or state.evidence().asks_no_more(earlier, key)
+  } by {
+    if earlier.standing(key) is some(:named(period)) {
+      prove before.span(period) is none
+        or before.span(period) == revised.span(period)
+        or survey.can_mend_all_named(state.evidence(), period)
+    }
+  }
+
+  proof stays_consistent(earlier, state.evidence())
+  revised
 }

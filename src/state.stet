@@ -2,8 +2,8 @@
 import server/saved_state { Tx }
 import server/store
 import ./access { Role }
-import ./calendar { Calendar, Changes, Definition, Scales }
-import ./evidence { Evidence }
+import ./calendar { Calendar, Changes, Definition, fit_together, Scales }
+import ./evidence { Evidence, Timeline }
 import ./terms { Age, Name, Remark }
 
 // Who made an entry, and when.
@@ -54,34 +54,75 @@ pub type State {
 
 pub State is store.Tables
 
-pub fn State.definitions(self) -> Scales { definitions_in(@scales) }
+pub fn State.definitions(self) -> Map<Name, Definition> {
+  claim identical(SpecMap.of(result), @evidence().scales)
 
-fn definitions_in(scales: store.Table<Name, Scale>) -> Scales {
-  claim every name: Name { identical(result.get(name), scales.row(name)?.definition) }
+  rows = @scales.all().to_list()
+  spec all = rows
+  var definitions = Map<Name, Definition>()
+  for done, row in take rows {
+    invariant identical(SpecMap.of(definitions), scales_in(all[..done]))
 
-  var definitions = Scales()
-  for row in scales.all() {
-    invariant every name: Name {
-      identical(
-        definitions.get(name),
-        if _rest.rows_left().has(name) { none } else { scales.row(name)?.definition },
-      )
+    prove all[..done + 1][..done] == all[..done]
+    prove identical(
+      scales_in(all[..done + 1]),
+      scales_in(all[..done]).with_entry(row.0, row.1.definition),
+    ) by {
+      unfold scales_in(all[..done + 1])
     }
 
-    definitions[row.key()] = row.value().definition
+    spec was = SpecMap.of(definitions)
+    _ = definitions.put(row.0, row.1.definition)
+    prove identical(
+      definitions.entry_list(),
+      was.with_entry(all[done].0, all[done].1.definition).entry_list(),
+    ) by {
+      unfold was.with_entry(all[done].0, all[done].1.definition)
+    }
+
+    prove identical(SpecMap.of(definitions), was.with_entry(all[done].0, all[done].1.definition))
   }
 
   definitions
 }
 
+spec fn scales_in(rows: [(Name, Scale)]) -> Scales {
+  opaque
+  (name, scale) = rows.last() else return SpecMap<Name, Definition>()
+  scales_in(rows[..rows.size - 1]).with_entry(name, scale.definition)
+}
+
 pub spec fn State.evidence(self) -> Evidence {
-  Evidence { scales: definitions_in(@scales), statements: @statements, withdrawals: @withdrawals }
+  Evidence {
+    scales: scales_in(@scales.entries()),
+    statements: @statements.contents(),
+    withdrawals: @withdrawals.contents(),
+  }
+}
+
+// The scales fit together, and the standing statements can all be true. `rules` has every change
+// keep this so.
+pub spec fn State.is_sound(self) -> Bool {
+  fit_together(@evidence().scales) and @evidence().is_consistent()
+}
+
+pub proof fn new_state_is_sound() {
+  claim State {}.is_sound()
+
+  prove State {}.evidence().allows(Timeline { ticks: SpecMap<Name, Int>() })
+}
+
+// A caller has to prove that it never gets here with data that this program saved.
+pub fn State.panic_as_unsound(self) -> never {
+  proved require not @is_sound()
+
+  panic("only scales that fit together, and statements that agree, are saved")
 }
 
 pub fn State.calendar(self) -> Calendar {
   claim result.follows(@evidence().scales)
 
-  Calendar(@definitions()) catch _ { panic("only scales that fit together are saved") }
+  Calendar(@definitions()) catch _ { @panic_as_unsound() }
 }
 
 // One change may have to date every scale and check every specimen. These quotas keep that within
@@ -165,5 +206,11 @@ pub State is saved_state.Stored {
       "only researchers add specimens",
       specimens.all_changes(before.specimens, (_, _, _) => tx.role >= Role.researcher.rank),
     )
+
+    // This is proved of every change, and isn't tested here, since that would double the time that
+    // the largest changes take. Only tests may skip the proof (package.stet).
+    if not tx.skips_proof {
+      proved require if before.is_sound() { after.is_sound() }
+    }
   }
 }

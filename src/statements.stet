@@ -4,7 +4,8 @@ import json { Json }
 import server/http { Created, Reply, Request, Response, SignedIn, WithSlashes }
 import server/verbs { Verbs }
 import ./access { Researcher }
-import ./routing { name_in, Paging, respond_or_explain }
+import ./evidence { stays_consistent }
+import ./routing { name_in, Paging, write_or_explain }
 import ./state { database, sign, State, Statement, StatementKey, Withdrawal }
 import ./survey { Survey }
 import ./terms { Age, Remark, Span }
@@ -58,6 +59,10 @@ data Outcome is Json { statement: StatementView, age: Span }
 
 // Fails with a Conflict if the change has left a contradiction.
 fn outcome(state: State, key: StatementKey, statement: Statement) -> Outcome {
+  spec evidence = state.evidence()
+  claim if evidence.is_consistent() { succeeds and evidence.gives_range(key.0, result.age) }
+  claim if succeeds { evidence.can_mend(key.0) }
+
   var survey = Survey(state, state.calendar())
   Outcome { statement: view(state, key, statement), age: survey.age(key.0) }
 }
@@ -69,7 +74,7 @@ fn create(
   new: NewStatement,
 ) -> Response {
   specimen = name_in(number)
-  database.write(request, researcher.caller, (state, tx) => respond_or_explain(() => {
+  write_or_explain(request, researcher.caller, (state, tx) => {
     if not state.specimens.has(specimen) { fail error.not_found() }
     if new.age is :older_than(other) and not state.specimens.has(other) {
       fail error.conflict("no specimen has the number in older_than", code: "undefined_name")
@@ -77,9 +82,21 @@ fn create(
 
     key = (specimen, tx.new_id())
     statement = Statement { age: new.age, source: new.source, signature: sign(tx) }
-    state.statements.insert(key, statement)
-    Created(outcome(state, key, statement)).respond()
-  }))
+    Created(add_statement(edit state, key, statement)).respond()
+  })
+}
+
+// If this fails with a Conflict, the caller has to discard the State.
+fn add_statement(edit state: State, key: StatementKey, statement: Statement) -> Outcome {
+  // A statement is accepted just when it can be true along with all the others.
+  claim identical(state.statements.row(key), some(statement))
+  claim if (old state).is_sound() { succeeds == state.is_sound() }
+
+  spec earlier = state.evidence()
+  state.statements.insert(key, statement)
+  checked = outcome(state, key, statement)
+  proof stays_consistent(earlier, state.evidence())
+  checked
 }
 
 data Reason is Json { reason: Remark = "" }
@@ -92,7 +109,7 @@ fn withdraw(
   given: Reason,
 ) -> Response {
   key: StatementKey = (name_in(number), id)
-  database.write(request, researcher.caller, (state, tx) => respond_or_explain(() => {
+  write_or_explain(request, researcher.caller, (state, tx) => {
     statement = error.found(state.statements.get(key))
     if not access.may_withdraw(tx, statement.signature.member_id) {
       fail error.forbidden(
@@ -105,7 +122,16 @@ fn withdraw(
       fail error.conflict("that statement was already withdrawn", code: "withdrawn")
     }
 
-    state.withdrawals.insert(key, Withdrawal { reason: given.reason, signature: sign(tx) })
+    add_withdrawal(edit state, key, Withdrawal { reason: given.reason, signature: sign(tx) })
     Created(outcome(state, key, statement)).respond()
-  }))
+  })
+}
+
+fn add_withdrawal(edit state: State, key: StatementKey, take withdrawal: Withdrawal) {
+  claim state.evidence().standing(key) is none
+  claim if (old state).is_sound() { state.is_sound() }
+
+  spec earlier = state.evidence()
+  state.withdrawals.insert(key, withdrawal)
+  proof stays_consistent(earlier, state.evidence())
 }

@@ -8,7 +8,7 @@ import ./narrowing {
   all_time, allows, allows_year, Bound, Contradiction, Facts, has_tick, Link, year_of,
 }
 import ./state { State, Statement, StatementKey }
-import ./terms { Edge, Name, Span }
+import ./terms { Edge, Name, PeriodRef, Span }
 
 // Remembers the ages that it has found in one State.
 pub type Survey {
@@ -47,21 +47,54 @@ pub fn Survey.saved_age(edit self, number: Name) -> Span {
   spec evidence = (old @state).evidence()
   claim if evidence.is_consistent() { evidence.gives_range(number, result) }
 
-  @age(number) catch _ { panic("only statements that agree are saved") }
+  @age(number) catch _ { @state.panic_as_unsound() }
 }
 
 // Fails with a Conflict unless the statements still agree under the revised calendar. Only a group
 // that names a changed period can have stopped agreeing.
 pub fn check_revision(state: State, before: Calendar, revised: Calendar) {
-  proved require revised.follows(state.evidence().scales)
+  spec evidence = state.evidence()
+  proved require revised.follows(evidence.scales)
+  claim if evidence.is_consistent() { succeeds }
+  claim if succeeds {
+    every period: PeriodRef {
+      before.span(period) is none
+        or before.span(period) == revised.span(period)
+        or can_mend_all_named(evidence, period)
+    }
+  }
 
   var survey = Survey(state, revised)
-  for changed in before.periods_changed_in(revised) {
-    for key in state.statements
-        .all_with_key(it => it.named, (changed.scale, changed.period))
-        .keys() {
-      _ = survey.age(key.0)
-    }
+  changed = before.periods_changed_in(revised)
+  for done, period in changed {
+    invariant identical(survey.state, state)
+    invariant every i in 0..done { can_mend_all_named(evidence, changed[i]) }
+
+    survey.check_all_named(period)
+  }
+}
+
+pub spec fn can_mend_all_named(evidence: Evidence, period: PeriodRef) -> Bool {
+  every key: StatementKey {
+    if evidence.standing(key) is some(:named(it)) and it == period { evidence.can_mend(key.0) }
+  }
+}
+
+fn Survey.check_all_named(edit self, period: PeriodRef) {
+  spec evidence = (old @state).evidence()
+  claim if evidence.is_consistent() { succeeds }
+  claim if succeeds { can_mend_all_named(evidence, period) }
+
+  keys = @state.statements.all_with_key(it => it.named, (period.scale, period.period)).keys()
+  prove every key: StatementKey {
+    if evidence.standing(key) is some(:named(it)) and it == period { keys.has(key) }
+  }
+
+  for done, key in keys {
+    invariant identical(@state, old @state)
+    invariant every i in 0..done { evidence.can_mend(keys[i].0) }
+
+    _ = @age(key.0)
   }
 }
 
