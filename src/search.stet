@@ -1,4 +1,5 @@
 // The search for specimens of a period, in any scale.
+import codec
 import error
 import json { Json }
 import server/http { Request, SignedIn }
@@ -62,17 +63,63 @@ pub fn run(state: State, query: Query) -> Results {
     else fail error.not_found("there's no such period in that scale")
 
   var survey = Survey(state, calendar)
-  page = state.specimens.all().page(query.from, query.limit, (number, specimen) => {
-    age = survey.saved_age(number)
-    kind = try classify(age, searched)
-    if query.only is some(wanted) and kind != wanted { return none }
-    specimens.view(number, specimen, age)
-  })
-
+  page = fill_page(state, edit survey, searched, query, number_in(query.from))
   Results {
     searched,
-    certain: page.items.filter(it => classify(it.age, searched) == :certain),
-    possible: page.items.filter(it => classify(it.age, searched) == :possible),
-    next: page.next,
+    certain: page.certain,
+    possible: page.possible,
+    next: page.last.map(number => cursor_after(number)),
+  }
+}
+
+// The store's own pages aren't used here, since a proof can't tell which rows are on them.
+fn cursor_after(number: Name) -> Text { codec.hex(number) }
+
+// Anything but a cursor asks for the first page, as it does in the other lists.
+fn number_in(cursor: Str) -> Name? {
+  bytes = try codec.from_hex(cursor)
+  Name.of(try bytes.utf8())
+}
+
+// A page ends early once its descriptions are this long.
+const max_page_bytes = 1 << 20
+
+// `last` is the number of the page's last match, or none if no match comes after that.
+data Page {
+  certain: List<SpecimenView> = [],
+  possible: List<SpecimenView> = [],
+  last: Name? = none,
+}
+
+fn Page.size(self) -> Int { @certain.size + @possible.size }
+
+fn fill_page(
+  state: State,
+  edit survey: Survey,
+  searched: Span,
+  query: Query,
+  after: Name?,
+) -> Page {
+  var page = Page {}, bytes = 0
+  for row in state.specimens.all().after(after) {
+    number = row.key()
+    age = survey.saved_age(number)
+    kind = classify(age, searched) else continue
+    if query.only is some(wanted) and kind != wanted { continue }
+    if page.size() == query.limit or bytes >= max_page_bytes { return page }
+
+    found = specimens.view(number, row.value(), age)
+    bytes += found.description.size
+    page.add(kind, found)
+  }
+
+  Page { ..page, last: none }
+}
+
+fn Page.add(edit self, kind: Match, take found: SpecimenView) {
+  @last = found.number
+  match kind {
+    :certain => @certain.push(found)
+    :possible => @possible.push(found)
   }
 }

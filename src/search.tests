@@ -1,6 +1,6 @@
 import server/scenarios { TestClient, anonymous }
 import ./department {
-  add_specimens, curator_with_scales, enroll, found, measured, named, record, with_server,
+  add_specimens, admin, curator_with_scales, enroll, found, measured, named, record, with_server,
 }
 
 with scenarios
@@ -36,6 +36,43 @@ test "a search can ask for one kind of match, and comes in pages" {
     expect found(sam, "{query}&limit=3") == "ammonite | ash basalt"
     next = sam.get("/search?{query}&limit=3").text_at("next")
     expect found(sam, "{query}&limit=3&from={next}") == "chalk | pebble"
+  })
+}
+
+test "anything but a cursor gives the first page" {
+  with_student(sam => {
+    for from in ["", "ash", "6", "ff", "20"] {
+      expect found(sam, "scale=ICS&period=Cretaceous&limit=1&from={from}") == "ammonite | "
+    }
+  })
+}
+
+test "a change between two pages doesn't make the second skip or repeat a match" {
+  with_student(sam => {
+    query = "scale=ICS&period=Cretaceous&limit=3"
+    next = sam.get("/search?{query}").text_at("next")
+
+    // The first page ended with the basalt, which stops being a match.
+    add_specimens(admin(), ["agate", "basalt 2"])
+    _ = record(admin(), "basalt", named("ICS", "Jurassic"))
+    expect found(sam, "{query}&from={next}") == "chalk | basalt 2 pebble"
+  })
+}
+
+test "a page of long descriptions ends early, and the next has the rest" {
+  set_time_limit(120s)
+  with_server(() => {
+    cy = curator_with_scales()
+    for i in 100..700 {
+      body = json.object().put("number", "{i}").put("description", "x".repeat(2_000))
+      expect cy.post("/specimens", body.finish()).status() == 201
+    }
+
+    path = "/search?scale=ICS&period=Jurassic&limit=1000"
+    first = cy.get(path)
+    rest = cy.get("{path}&from={first.text_at("next")}")
+    expect first.int_at("possible.size") == 525 and rest.int_at("possible.size") == 75
+    expect rest.text_at("possible.0.number") == "625"
   })
 }
 
