@@ -1,10 +1,14 @@
 // The search for specimens of a period, in any scale.
+part search_rules
+
 import codec
 import error
 import json { Json }
 import server/http { Request, SignedIn }
 import server/verbs { Verbs }
-import ./narrowing { first_tick, has_tick, last_tick }
+import ./calendar { Calendar, runs_over }
+import ./evidence { Evidence, Timeline }
+import ./narrowing { first_tick, has_tick, last_tick, year_of }
 import ./routing { PageSize }
 import ./specimens { SpecimenView }
 import ./state { database, State }
@@ -51,6 +55,8 @@ fn show(_: SignedIn<Text>, request: Request, query: Query) -> Results {
 
 // A page has up to `limit` specimens between its two lists, in order of their numbers.
 pub fn run(state: State, query: Query) -> Results {
+  spec period = PeriodRef { scale: query.scale, period: query.period }
+
   // Nothing is called certain unless the whole of its range lies inside the period.
   claim if succeeds {
     every it in result.certain {
@@ -58,12 +64,29 @@ pub fn run(state: State, query: Query) -> Results {
     }
   }
 
+  // Any period that's defined can be searched, over the span that its ties give it.
+  claim succeeds == any span: Span { runs_over(state.evidence().scales, period, span) }
+  claim if succeeds { runs_over(state.evidence().scales, period, result.searched) }
+
+  // A page has just the matches between its two cursors, so the pages together miss none.
+  claim if succeeds and state.is_sound() {
+    stretch = Stretch { after: number_in(query.from), last: number_in(result.next else "") }
+    lists_just(result.certain, :certain, state, result.searched, query.only, stretch)
+      and lists_just(result.possible, :possible, state, result.searched, query.only, stretch)
+  }
+
+  // It keeps to the limit, and each cursor is further on than the last, so the pages come to an
+  // end.
+  claim if succeeds { result.certain.size + result.possible.size <= query.limit }
+  claim if succeeds and result.next is some(next) {
+    number_in(next) is some(last) and Stretch { after: number_in(query.from), last: none }.has(last)
+  }
+
   calendar = state.calendar()
   searched = calendar.span(PeriodRef { scale: query.scale, period: query.period })
     else fail error.not_found("there's no such period in that scale")
 
-  var survey = Survey(state, calendar)
-  page = fill_page(state, edit survey, searched, query, number_in(query.from))
+  page = fill_page(state, calendar, searched, query, number_in(query.from))
   Results {
     searched,
     certain: page.certain,
@@ -73,10 +96,16 @@ pub fn run(state: State, query: Query) -> Results {
 }
 
 // The store's own pages aren't used here, since a proof can't tell which rows are on them.
-fn cursor_after(number: Name) -> Text { codec.hex(number) }
+fn cursor_after(number: Name) -> Text {
+  claim number_in(result) == number
+
+  codec.hex(number)
+}
 
 // Anything but a cursor asks for the first page, as it does in the other lists.
 fn number_in(cursor: Str) -> Name? {
+  claim if cursor.is_empty() { result is none }
+
   bytes = try codec.from_hex(cursor)
   Name.of(try bytes.utf8())
 }
@@ -93,17 +122,75 @@ data Page {
 
 fn Page.size(self) -> Int { @certain.size + @possible.size }
 
+spec fn Page.list(self, kind: Match) -> [SpecimenView] {
+  if kind == :certain { @certain } else { @possible }
+}
+
 fn fill_page(
   state: State,
-  edit survey: Survey,
+  take calendar: Calendar,
   searched: Span,
   query: Query,
   after: Name?,
 ) -> Page {
-  var page = Page {}, bytes = 0
+  proved require calendar.follows(state.evidence().scales)
+  claim every it in result.certain { it.age.is_inside(searched) }
+  claim result.size() <= query.limit
+  claim if result.last is some(last) { Stretch { after, last: none }.has(last) }
+  claim if state.is_sound() {
+    lists_just(result.certain, :certain, state, searched, query.only, Stretch {
+      after,
+      last: result.last,
+    })
+  }
+
+  claim if state.is_sound() {
+    lists_just(result.possible, :possible, state, searched, query.only, Stretch {
+      after,
+      last: result.last,
+    })
+  }
+
+  var survey = Survey(state, calendar), page = Page {}, bytes = 0
   for row in state.specimens.all().after(after) {
+    invariant identical(survey.state, state) and page.size() <= query.limit
+    invariant every it in page.certain { it.age.is_inside(searched) }
+    invariant if page.last is some(last) {
+      Stretch { after, last: none }.has(last) and every number: Name {
+        if _rest.rows_left().has(number) { last < number }
+      }
+    } else {
+      page.size() == 0 and bytes == 0
+    }
+
+    invariant every kind: Match {
+      is_in_order(page.list(kind))
+        and every it in page.list(kind) { Stretch { after, last: page.last }.has(it.number) }
+    }
+
+    invariant if state.is_sound() {
+      every kind: Match {
+        every it in page.list(kind) {
+          is_wanted(it.number, kind, state, searched, query.only)
+            and state.evidence().gives_range(it.number, it.age)
+        }
+      }
+    }
+
+    invariant if state.is_sound() {
+      every kind: Match {
+        every number: Name {
+          if Stretch { after, last: none }.has(number)
+              and is_wanted(number, kind, state, searched, query.only) {
+            _rest.rows_left().has(number) or any it in page.list(kind) { it.number == number }
+          }
+        }
+      }
+    }
+
     number = row.key()
     age = survey.saved_age(number)
+    proof range_decides(state.evidence(), number, age, searched)
     kind = classify(age, searched) else continue
     if query.only is some(wanted) and kind != wanted { continue }
     if page.size() == query.limit or bytes >= max_page_bytes { return page }
