@@ -235,8 +235,11 @@ fn range_in(timelines: [Timeline], specimen: Size) -> Span {
 
 fn Run.expect_same_answers(self) {
   timelines = @model.timelines()
+  listed = @client.get("/specimens")
   for specimen, number in numbers {
-    expect age_of(@client, number.percent_encode()) == range_in(timelines, specimen)
+    age = range_in(timelines, specimen)
+    expect age_of(@client, number.percent_encode()) == age
+    expect json.decode<Span>(listed.json_at("specimens.{specimen}.age")) == age
   }
 
   for scale in 0..2 { @expect_same_dates(scale) }

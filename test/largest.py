@@ -59,6 +59,15 @@ def revision(changes):
     return "POST", "/scales/Long/revisions", changes
 
 
+def follow_pages(search):
+    numbers, cursor = [], ""
+    while cursor is not None:
+        page = call(200, "GET", f"{search}&from={cursor}")
+        numbers += [specimen["number"] for specimen in page["certain"]]
+        cursor = page.get("next")
+    return numbers
+
+
 def fill(pool):
     def post_all(requests):
         list(pool.map(lambda request: call(201, *request), requests))
@@ -98,6 +107,7 @@ def measure():
     assert timed("show a specimen", 200, "GET", path_of(SPECIMENS - 1))["age"]["min_ma"] == 100
     found = timed("search", 200, "GET", "/search?scale=Long&period=All&limit=1000")
     assert found["certain"] and not found["possible"]
+    assert follow_pages("/search?scale=Long&period=All&limit=1000") == [number(i) for i in range(SPECIMENS)]
     found = timed("search in vain", 200, "GET", "/search?scale=Long&period=All&only=possible")
     assert not found["certain"] and not found["possible"]
     timed("list specimens", 200, "GET", "/specimens?limit=1000")
