@@ -129,7 +129,6 @@ fn Calendar.add_scale(edit self, scale: Name, definition: Definition) {
   }
 
   for boundary, _ in definition.boundaries {
-    invariant @is_right_so_far() and @extends(old self)
     invariant every done, _ in definition.boundaries {
       _rest.has(done) or @dates.has(BoundaryRef { scale, boundary: done })
     }
@@ -142,7 +141,6 @@ fn Calendar.add_scale(edit self, scale: Name, definition: Definition) {
   prove every it, date in @dates { leads_to(@scales(), it, date) }
   prove boundaries_have_dates(@scales(), scale)
   for period, _ in definition.periods {
-    invariant @is_right_so_far() and @extends(old self) and @has_dates_of(scale)
     invariant every done, _ in definition.periods {
       _rest.has(done) or @spans.has(PeriodRef { scale, period: done })
     }
@@ -192,8 +190,10 @@ fn Calendar.follow_ties(self, first: BoundaryRef, edit followed: Map<BoundaryRef
   var at = first
   loop {
     invariant at == first or followed.has(first)
-    invariant ties_stay_in(@scales(), followed, at)
     invariant every boundary, _ in followed { lead_alike(@scales(), boundary, at) }
+
+    // So if `at` was followed before, these ties go round for ever.
+    invariant ties_stay_in(@scales(), followed, at)
 
     proof follow_one_tie(@scales(), at)
     proof if followed.has(at) { ring_has_no_date(@scales(), followed, at) }
@@ -277,9 +277,6 @@ fn check_ancestry(scale: Name, periods: Map<Name, Period>) {
 
   var checked = Set<Name>()
   for first, _ in periods {
-    invariant every name in checked { has_top(periods, name) }
-    invariant every name, _ in periods { _rest.has(name) or has_top(periods, name) }
-
     checked.add_all(follow_parents(scale, periods, first, checked))
   }
 }

@@ -106,6 +106,4 @@ pub proof fn rules_out_clashes(evidence: Evidence, a: StatementKey, b: Statement
   claim if first is some(:named(period)) {
     any span: Span { runs_over(evidence.scales, period, span) }
   }
-
-  prove any timeline: Timeline { evidence.holds(a, timeline) and evidence.holds(b, timeline) }
 }

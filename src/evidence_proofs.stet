@@ -25,12 +25,6 @@ pub proof fn stays_consistent(earlier: Evidence, later: Evidence) {
   prove every timeline: Timeline {
     if earlier.allows(timeline) { later.is_consistent() }
   } by {
-    prove every key: StatementKey {
-      if later.asks_no_more(earlier, key) { later.holds(key, timeline) }
-    } by {
-      prove earlier.holds(key, timeline)
-    }
-
     mend_the_rest(later, timeline, 0)
   }
 }
@@ -47,12 +41,12 @@ proof fn mend_the_rest(evidence: Evidence, was: Timeline, done: Int) {
   claim evidence.is_consistent()
 
   if done == keys.size {
+    // Every statement is true by now.
     prove evidence.allows(was)
   } else if evidence.holds(keys[done], was) {
     mend_the_rest(evidence, was, done + 1)
   } else {
     key = keys[done]
-    prove evidence.has_mend(was, key.0)
     prove every now: Timeline {
       if evidence.mends(was, key.0, now) { evidence.is_consistent() }
     } by {

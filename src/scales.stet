@@ -154,12 +154,6 @@ fn redefine(edit state: State, name: Name, scale: Scale) -> Calendar {
   survey.check_revision(state, before, revised)
   prove every key: StatementKey {
     state.evidence().can_mend(key.0) or state.evidence().asks_no_more(earlier, key)
-  } by {
-    if earlier.standing(key) is some(:named(period)) {
-      prove before.span(period) is none
-        or before.span(period) == revised.span(period)
-        or survey.can_mend_all_named(state.evidence(), period)
-    }
   }
 
   proof stays_consistent(earlier, state.evidence())

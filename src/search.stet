@@ -154,7 +154,6 @@ fn fill_page(
   var survey = Survey(state, calendar), page = Page {}, bytes = 0
   for row in state.specimens.all().after(after) {
     invariant identical(survey.state, state) and page.size() <= query.limit
-    invariant every it in page.certain { it.age.is_inside(searched) }
     invariant if page.last is some(last) {
       Stretch { after, last: none }.has(last) and every number: Name {
         if _rest.rows_left().has(number) { last < number }

@@ -63,22 +63,12 @@ pub fn State.definitions(self) -> Map<Name, Definition> {
   for done, row in take rows {
     invariant identical(SpecMap.of(definitions), scales_in(all[..done]))
 
-    prove all[..done + 1][..done] == all[..done]
-    prove identical(
-      scales_in(all[..done + 1]),
-      scales_in(all[..done]).with_entry(row.0, row.1.definition),
-    ) by {
-      unfold scales_in(all[..done + 1])
-    }
-
     spec was = SpecMap.of(definitions)
     _ = definitions.put(row.0, row.1.definition)
     prove identical(
       definitions.entry_list(),
       was.with_entry(all[done].0, all[done].1.definition).entry_list(),
-    ) by {
-      unfold was.with_entry(all[done].0, all[done].1.definition)
-    }
+    )
 
     prove identical(SpecMap.of(definitions), was.with_entry(all[done].0, all[done].1.definition))
   }

@@ -67,7 +67,6 @@ pub fn check_revision(state: State, before: Calendar, revised: Calendar) {
   var survey = Survey(state, revised)
   changed = before.periods_changed_in(revised)
   for done, period in changed {
-    invariant identical(survey.state, state)
     invariant every i in 0..done { can_mend_all_named(evidence, changed[i]) }
 
     survey.check_all_named(period)
@@ -91,7 +90,6 @@ fn Survey.check_all_named(edit self, period: PeriodRef) {
   }
 
   for done, key in keys {
-    invariant identical(@state, old @state)
     invariant every i in 0..done { evidence.can_mend(keys[i].0) }
 
     _ = @age(key.0)
@@ -175,7 +173,6 @@ fn Group.include_all_older(edit self, state: State, number: Name) {
   }
 
   for done, key in keys {
-    invariant @is_drawn_from(evidence) and @extends(old self)
     invariant every i in 0..done {
       evidence.standing(keys[i]) is none or @positions.has(keys[i].0)
     }
@@ -242,7 +239,6 @@ fn Group.narrow(self, state: State, calendar: Calendar) -> List<Span> {
   claim if fails { not evidence.is_consistent() }
 
   facts = Facts { count: @numbers.size, bounds: @bounds, links: @links }
-  prove @stands_for(evidence, facts)
   prove every timeline: Timeline {
     if evidence.allows(timeline) {
       any ages: List<Int> { allows(facts, ages) }

@@ -108,16 +108,7 @@ proof fn restrict(group: Group, evidence: Evidence, facts: Facts, timeline: Time
 
   if evidence.allows(timeline) {
     ages = group.ages_in(timeline)
-    prove every key in group.statements { evidence.holds(key, timeline) }
-    prove every it in facts.bounds { has_tick(it.span, ages[it.specimen]) } by {
-      prove group.is_stated_bound(evidence, it)
-      prove evidence.holds(group.statements[it.statement], timeline)
-    }
-
-    prove every it in facts.links { ages[it.older] > ages[it.younger] } by {
-      prove group.is_stated_link(evidence, it)
-      prove evidence.holds(group.statements[it.statement], timeline)
-    }
+    prove every it in facts.bounds { has_tick(it.span, ages[it.specimen]) }
   }
 }
 
@@ -157,17 +148,11 @@ proof fn overlay_mends(group: Group, evidence: Evidence, facts: Facts, ages: [In
   }
 
   prove group.is_drawn_from(evidence) and group.is_complete(evidence)
-  prove every i, number in group.numbers { now.age(number) == ages[i] }
-  prove every it in group.bounds { evidence.holds(group.statements[it.statement], now) } by {
-    prove gives_span(evidence, group.statements[it.statement], it.span)
-    prove has_tick(it.span, now.age(group.statements[it.statement].0))
-    prove if evidence.standing(group.statements[it.statement]) is some(:named(period)) {
-      runs_over(evidence.scales, period, it.span)
-    }
-  }
+  prove every it in group.bounds { evidence.holds(group.statements[it.statement], now) }
 
-  prove every it in group.links { evidence.holds(group.statements[it.statement], now) }
   prove every i in 0..group.statements.size { evidence.holds(group.statements[i], now) }
+
+  // Any other statement is only about specimens whose ages haven't changed.
   prove every key: StatementKey {
     if not group.is_mentioned(evidence, key) {
       evidence.holds(key, now) == evidence.holds(key, was)
@@ -184,7 +169,6 @@ proof fn is_mendable(group: Group, evidence: Evidence, facts: Facts, ages: [Int]
       if was.is_within_time() { evidence.has_mend(was, group.numbers[i]) }
     } by {
       overlay_mends(group, evidence, facts, ages, was)
-      prove evidence.mends(was, group.numbers[i], group.overlay(was, ages, ages.size))
     }
   }
 }
@@ -199,8 +183,6 @@ proof fn extend(group: Group, evidence: Evidence, facts: Facts, ages: [Int], i: 
       if evidence.allows(was) { evidence.allows_year(group.numbers[i], year_of(ages[i])) }
     } by {
       overlay_mends(group, evidence, facts, ages, was)
-      prove evidence.allows(group.overlay(was, ages, ages.size))
-      prove group.overlay(was, ages, ages.size).age(group.numbers[i]) == ages[i]
     }
   }
 }
