@@ -17,8 +17,8 @@
 3. Revising a boundary never rewrites what a researcher recorded. Nor does anything else.
 4. The catalog never holds ages that contradict each other. Whatever would bring that about is
    refused, with a chain of statements that really do conflict.
-5. Every boundary leads to a date, and every period starts before it ends, lies inside its parent
-   and overlaps none of its siblings.
+5. Every boundary leads to a date, and every period starts before it ends, lies inside its parent,
+   isn't nested in itself and overlaps none of its siblings.
 6. Only researchers record ages, and only its own curator or an admin revises a scale.
 
 ## Other rules
@@ -35,6 +35,8 @@
   a standing statement names it.
 - A refusal shows one chain, even if there are more. The chain includes the refused change, which
   isn't saved, so that statement's id leads nowhere.
+- A page of specimens may end before its `limit`, once it holds about 1 MiB. A `from` that isn't a
+  cursor gives the first page.
 - Any researcher may make a statement about any specimen.
 - Names and catalog numbers have 1 to 100 characters, and are compared exactly, including case.
   No part of one, between slashes or semicolons, may be `.` or `..`. Descriptions, sources, notes

@@ -90,26 +90,54 @@ NOTES.md has the finer rules, and the quotas.
 
 ## What's proved, and what's tested
 **Proved:**
-- Given the facts about a group of specimens, each range has every age that they allow, and neither
-  end could be moved in by a year. Facts that get ranges can all be true, and facts that are refused
-  can't. Gathering those facts from the stored statements and scales is only tested.
-- The statements picked to explain such a refusal are among those facts, and conflict on their own.
-  That rests on a check, made on every refusal, that they join up. Putting them into words, and
-  adding the periods and ties behind them, is only tested.
-- A range is judged certain just when every age in it is in the period, and no match just when none
-  is. A search lists nothing as certain unless the range that it shows lies inside the period's.
-  That a search looks at every specimen is only tested.
-- No route changes or removes a recorded statement, so no revision does. This trusts the store.
+- **Scales** (`Calendar.new`). A boundary's date is the one that its ties lead to, and a period runs
+  between its boundaries' dates. Scales are found to fit together just when every boundary leads to
+  a date, and every period starts before it ends, lies inside its parent, isn't nested in itself and
+  overlaps no sibling.
+- **Ranges** (`Survey.age`). A specimen's range has every year that the whole catalog's standing
+  statements allow it, and no other. Withdrawn statements don't count.
+- **Searches** (`search.run`). A specimen is certain just when those statements can't be true unless
+  it's from the period, and possible just when they can be true either way. A page has every match
+  of the kinds asked for between its cursor and the next one, and nothing else. Each comes once, in
+  order, with its own range. Each cursor is past the one before, and the last page has all the rest.
+- **Saved data** (`State.rules`). A new catalog is sound: its scales fit together, and its standing
+  statements can all be true. Every change by any route keeps it so. Reads still panic on a catalog
+  that isn't sound, but can't reach that panic on one that is.
+- **Refusals** (`add_statement` and `redefine`). The check on a new statement, or on a scale's new
+  definition, refuses it only if the catalog wouldn't be sound with it.
+- **Records** (`State.rules`). No route changes or removes a recorded statement, so no revision does.
 
-**Checked on every change, and tested:** who may record, withdraw and revise; that a withdrawal and
-a scale's history are final; and the quotas.
+src/calendar_rules.stet, src/evidence.stet and src/search_rules.stet define the claims' terms.
+
+**Where the proofs stop:**
+- They trust the store's tables, indexes and walks.
+- They're about calls that finish. That there's no other panic, and no endless loop, is only tested.
+- They start from a request's values and end at a reply's. HTTP and JSON are only tested, as is
+  that a route hands the right values to the proved function, and replies with its answer.
+- Ranges, searches and refusals are proved for a sound catalog. Nothing tests the whole catalog as
+  the server starts or saves, so data that was saved before these proofs is taken to be sound.
+- A search's claims are about each page, on the catalog as it is then. What happens when the catalog
+  changes between pages is only tested.
+- They count "older" as by at least a hundred-millionth of a year. The longest succession that the
+  quotas allow still fits in one year. That, and the limits of 0 and 13,800 Ma, which the claims
+  share with the code, are only tested.
+
+**Checked as the server runs, and tested:**
+- On every change: who may record, withdraw and revise; that a withdrawal and a scale's history are
+  final; and the quotas.
+- On every refusal of ages: that the statements picked to explain it join up. Given that, they're
+  proved to be standing statements, or the refused one, that conflict on their own.
 
 **Only tested:**
-- That ties give the right dates, and that periods nest. Every arrangement of three periods on four
-  boundaries is tried.
-- That every statement and revision is checked before it's saved. The server is run beside a model
-  that tries every age, and with writers that race.
-- That a chain has no specimen's statement to spare, and that narrowing ends without a panic.
-- That acknowledged changes survive crashes and disk faults.
+- That a revision makes just the changes that it lists, and the dates and ranges in
+  `GET /scales/NAME` and `GET /specimens`.
+- That a chain's words are true, that its periods and ties are enough to show the conflict, and that
+  it has no specimen's statement to spare.
+- That writers who race are taken one at a time, and that acknowledged changes survive crashes and
+  disk faults.
 - Speed. With every quota reached and all 100,000 specimens in one succession, a request takes up to
-  about 0.8 s (slow/full_catalog.sh). Other writers wait meanwhile.
+  about 1 s (slow/full_catalog.sh). Other writers wait meanwhile.
+
+The first two are tested by running the server beside a model that tries every age for five
+specimens (src/model.tests). It records and withdraws statements, adds, redefines and removes the
+boundaries and periods of two scales, follows searches to their last page, and reads every chain.

@@ -1,5 +1,6 @@
 // These tests break each rule in `State.rules` on purpose. The routes never do, so nothing else
-// would notice if a rule were weakened or removed.
+// would notice if a rule were weakened or removed. `State.is_sound` never runs, so
+// `rules_out_clashes` in evidence.stet does that job for it.
 
 fn signed(by: Str) -> Signature { Signature { member_id: by, name: by, at: Moment.epoch() } }
 
