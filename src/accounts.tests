@@ -1,3 +1,4 @@
+import json
 import server/scenarios { anonymous, as_user }
 import ./department { admin, enroll, with_server }
 
@@ -25,5 +26,17 @@ test "only an admin gives out roles, and only to a member" {
     expect cy.put("/members/cy/role", `{"role":"admin"}`).status() == 403
     expect admin().put("/members/nobody/role", `{"role":"curator"}`).status() == 404
     expect admin().put("/members/cy/role", `{"role":"dean"}`).status() == 400
+  })
+}
+
+test "anyone who can join can be given a role, whatever their name" {
+  with_server(() => {
+    for name in ["ann@uni.edu", "bo@lab", "@cy", "Di Lee", "zoë", "o'neil", "a;b", "a%2Fb"] {
+      login = json.object().put("name", name).put("password", "a long password")
+      member = as_user(name).with_login(anonymous().post("/join", login.finish()))
+      promotion = admin().put("/members/{name.percent_encode()}/role", `{"role":"researcher"}`)
+      expect promotion.status() == 200
+      expect member.get("/me").text_at("role") == "researcher"
+    }
   })
 }
