@@ -44,7 +44,8 @@ data NewRole is Json { role: Role }
 
 fn set_role(admin: Staff<Text>, request: Request, name: Str, new: NewRole) -> Response {
   database.write(request, admin, (_, tx) => {
-    member = error.found(tx.members.by_name(name))
+    // No name is verified here, so one that looks like an email address is found as any other is.
+    member = error.found(tx.members.any_by_name(name))
     members.set_role(edit tx, member.id, new.role.rank, members.as_staff(admin), database)
     http.json_of(200, MemberView { name: member.name, role: new.role })
   })
