@@ -13,6 +13,7 @@ import tempfile
 import threading
 import time
 from concurrent.futures import ThreadPoolExecutor
+from urllib.parse import quote
 
 SPECIMENS = int(os.environ.get("SPECIMENS", 4_000))  # Each gets two statements.
 DEFINITIONS = 20_000
@@ -40,11 +41,11 @@ def timed(what, *request):
 
 
 def number(i):
-    return f"Earth Sciences Teaching Collection {i:06}"
+    return f"{'🪨' * 94}{i:06}"  # A name may have 100 characters, of up to four bytes each.
 
 
 def path_of(i):
-    return "/specimens/" + number(i).replace(" ", "%20")
+    return "/specimens/" + quote(number(i))
 
 
 def statement(i, age):
