@@ -1,8 +1,9 @@
 #!/usr/bin/env python3
 """Fills the built server in the costliest shape, times each route, and then kills and restarts it.
 
-Every specimen is in one succession, and every name leads through one long chain of ties. The scales
-reach their quota. slow/full_catalog.sh raises SPECIMENS until the other quotas are reached too.
+Every specimen is in one succession, and every name leads through one long chain of ties. Every text
+is as long as it may be. The scales reach their quota, and slow/full_catalog.sh raises SPECIMENS until
+the other quotas are reached too. Each request still has to get its answer, or its whole chain.
 """
 import http.client
 import json
@@ -17,7 +18,9 @@ from urllib.parse import quote
 
 SPECIMENS = int(os.environ.get("SPECIMENS", 4_000))  # Each gets two statements.
 DEFINITIONS = 20_000
-ADMIN = {"name": "head", "password": "a long password"}
+TIES = DEFINITIONS - 7  # The rest are two scales, and Long's three boundaries and two periods.
+ADMIN = {"name": '"' * 64, "password": "a long password"}  # JSON doubles this name's length.
+REMARK = "é" * 1_000
 
 connections = threading.local()
 headers = {"content-type": "application/json"}
@@ -26,7 +29,7 @@ headers = {"content-type": "application/json"}
 def call(status, method, path, body=None):
     if not hasattr(connections, "own"):
         connections.own = http.client.HTTPConnection("127.0.0.1", int(os.environ["PORT"]))
-    connections.own.request(method, path, body and json.dumps(body), headers)
+    connections.own.request(method, path, body and json.dumps(body, ensure_ascii=False).encode(), headers)
     response = connections.own.getresponse()
     text = response.read()
     assert response.status == status, (method, path, response.status, text[:300])
@@ -40,8 +43,21 @@ def timed(what, *request):
     return reply
 
 
+def refused(what, error, steps, *request):
+    reply = timed(f"refuse {what}", 409, *request)
+    assert (reply["error"], len(reply["chain"])) == (error, steps), (what, reply["error"], len(reply["chain"]))
+
+
+def name(end):
+    return end.rjust(100, "🪨")  # A name may have 100 characters, of up to four bytes each.
+
+
+LONG, TIED, ALL, LATER, BASE, TOP, PRESENT = map(name, "Long Tied All Later base top now".split())
+SEARCH = f"/search?scale={quote(LONG)}&period={quote(ALL)}"
+
+
 def number(i):
-    return f"{'🪨' * 94}{i:06}"  # A name may have 100 characters, of up to four bytes each.
+    return name(f"{i:06}")
 
 
 def path_of(i):
@@ -49,15 +65,27 @@ def path_of(i):
 
 
 def statement(i, age):
-    return "POST", path_of(i) + "/statements", {"age": age}
+    return "POST", path_of(i) + "/statements", {"age": age, "source": REMARK}
 
 
 def older_than(i):
     return {"older_than": number(i)}
 
 
-def revision(changes):
-    return "POST", "/scales/Long/revisions", changes
+def named(period):
+    return {"named": {"scale": LONG, "period": period}}
+
+
+def measured(min_ma, max_ma):
+    return {"measured": {"min_ma": min_ma, "max_ma": max_ma}}
+
+
+def tie_to(i):
+    return {"same_as": {"scale": TIED, "boundary": number(i)}}
+
+
+def revision(scale, **changes):
+    return "POST", f"/scales/{quote(scale)}/revisions", changes | {"note": REMARK}
 
 
 def follow_pages(search):
@@ -74,49 +102,52 @@ def fill(pool):
         list(pool.map(lambda request: call(201, *request), requests))
 
     call(201, "POST", "/scales", {
-        "name": "Long",
-        "boundaries": {"base": {"ma": 145}, "top": {"ma": 66}},
-        "periods": {"All": {"start": "base", "end": "top"}},
+        "name": LONG,
+        "boundaries": {BASE: {"ma": 145}, TOP: {"ma": 66}, PRESENT: {"ma": 0}},
+        "periods": {ALL: {"start": BASE, "end": TOP}, LATER: {"start": TOP, "end": PRESENT}},
     })
-    post_all(("POST", "/specimens", {"number": number(i), "description": "x" * 2000})
-             for i in range(SPECIMENS))
-    post_all(statement(i, {"named": {"scale": "Long", "period": "All"}}) for i in range(SPECIMENS))
+    post_all(("POST", "/specimens", {"number": number(i), "description": REMARK}) for i in range(SPECIMENS))
+    post_all(statement(i, named(ALL)) for i in range(SPECIMENS))
 
     # Each write checks its whole group, so short runs are linked first and then joined in pairs.
     post_all(statement(i, older_than(i - 1)) for i in sorted(range(1, SPECIMENS), key=lambda i: i & -i))
 
 
+def add_ties():
+    call(201, "POST", "/scales", {"name": TIED, "boundaries": {number(0): {"ma": 65}}})
+    for first in range(1, TIES, 800):  # That many fit in one body.
+        batch = range(first, min(first + 800, TIES))
+        call(201, *revision(TIED, boundaries={number(i): tie_to(i - 1) for i in batch}))
+    assert "20,000" in call(409, *revision(LONG, boundaries={"one too many": {"ma": 1}}))["message"]
+
+
 def measure():
-    ties = DEFINITIONS - 5
-    chain = {f"t{i}": {"same_as": {"scale": "Ties", "boundary": f"t{i + 1}"}} for i in range(ties)}
-    chain[f"t{ties - 1}"] = {"ma": 65}
-    names = list(reversed(chain))
-    timed("define a scale", 201, "POST", "/scales",
-          {"name": "Ties", "boundaries": {name: chain[name] for name in names[:ties // 2]}})
-    timed("add to it", 201, "POST", "/scales/Ties/revisions",
-          {"boundaries": {name: chain[name] for name in names[ties // 2:]}})
-    call(409, *revision({"boundaries": {"one too many": {"ma": 1}}}))
+    oldest = SPECIMENS - 1
+    edge = TIES + 2  # A period, its boundary TOP, and every tie from there to a date.
+    timed("revise every specimen's period", 201, *revision(LONG, boundaries={TOP: tie_to(TIES - 1)}))
+    refused("a ring of ties", "circular_definition", TIES, *revision(TIED, boundaries={number(0): tie_to(TIES - 1)}))
+    refused("an overlap", "contradiction", 2 * (edge + 1), *revision(LONG, periods={LATER: {"start": BASE, "end": TOP}}))
+    refused("a ring of specimens", "contradiction", SPECIMENS, *statement(0, older_than(oldest)))
+    refused("a measurement", "contradiction", edge + 2, *statement(0, measured(1, 2)))
 
-    timed("revise every specimen's period", 201,
-          *revision({"boundaries": {"top": {"same_as": {"scale": "Ties", "boundary": "t0"}}}}))
-    ring = timed("refuse a ring", 409, *statement(0, older_than(SPECIMENS - 1)))
-    assert len(ring["chain"]) == SPECIMENS
-    timed("refuse a measurement", 409, *statement(0, {"measured": {"min_ma": 1, "max_ma": 2}}))
-    last = timed("record", 201, *statement(0, {"measured": {"min_ma": 100, "max_ma": 101}}))
-    timed("refuse a revision", 409, *revision({"boundaries": {"base": {"ma": 99}}}))
+    # No chain is longer: it has every specimen, and every tie at each end.
+    refused("a name", "contradiction", 2 * (edge + 1) + oldest, *statement(oldest, named(LATER)))
 
-    assert timed("show a specimen", 200, "GET", path_of(SPECIMENS - 1))["age"]["min_ma"] == 100
-    found = timed("search", 200, "GET", "/search?scale=Long&period=All&limit=1000")
+    last = timed("record", 201, *statement(0, measured(100, 101)))
+    refused("a revision", "contradiction", 4, *revision(LONG, boundaries={BASE: {"ma": 99}}))
+
+    assert timed("show a specimen", 200, "GET", path_of(oldest))["age"]["min_ma"] == 100
+    found = timed("search", 200, "GET", f"{SEARCH}&limit=1000")
     assert found["certain"] and not found["possible"]
-    assert follow_pages("/search?scale=Long&period=All&limit=1000") == [number(i) for i in range(SPECIMENS)]
-    found = timed("search in vain", 200, "GET", "/search?scale=Long&period=All&only=possible")
+    assert follow_pages(f"{SEARCH}&limit=1000") == [number(i) for i in range(SPECIMENS)]
+    found = timed("search in vain", 200, "GET", f"{SEARCH}&only=possible")
     assert not found["certain"] and not found["possible"]
     timed("list specimens", 200, "GET", "/specimens?limit=1000")
     timed("list scales", 200, "GET", "/scales")
-    timed("show a scale", 200, "GET", "/scales/Ties")
-    timed("show its history", 200, "GET", "/scales/Ties/revisions")
+    timed("show a scale", 200, "GET", f"/scales/{quote(TIED)}")
+    timed("show its history", 200, "GET", f"/scales/{quote(TIED)}/revisions")
     timed("withdraw", 201, "POST", f"{path_of(0)}/statements/{last['statement']['id']}/withdrawal",
-          {"reason": "a test"})
+          {"reason": REMARK})
 
 
 def start(folder):
@@ -136,6 +167,7 @@ def main():
             with ThreadPoolExecutor(8) as pool:
                 fill(pool)
             connections.own.close()  # It has been idle, so the server may have closed it.
+            add_ties()
             measure()
 
             server.kill()
