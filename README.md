@@ -135,8 +135,10 @@ src/calendar_rules.stet, src/evidence.stet and src/search_rules.stet define the 
   it has no specimen's statement to spare.
 - That writers who race are taken one at a time, and that acknowledged changes survive crashes and
   disk faults.
-- Speed. With every quota reached and all 100,000 specimens in one succession, a request takes up to
-  about 1 s (slow/full_catalog.sh). Other writers wait meanwhile.
+- That a catalog within its quotas can still be read and changed. With every quota reached, every
+  text at its longest and all 100,000 specimens in one succession, a request takes up to about 3 s of
+  the 10 s that it's allowed (slow/full_catalog.sh). Other writers wait meanwhile. That catalog needs
+  a server with 4 GiB of memory.
 
 The first two are tested by running the server beside a model that tries every age for five
 specimens (src/model.tests). It records and withdraws statements, adds, redefines and removes the

@@ -2,4 +2,4 @@
 # Runs test/largest.py on a catalog that has reached every quota. It takes a few minutes.
 # Usage: PROGRAM=path/to/server PORT=8099 slow/full_catalog.sh
 set -e
-SPECIMENS=100000 exec "$(dirname "$0")/../test/largest.py"
+SPECIMENS=100000 STET_MEMORY=4G exec "$(dirname "$0")/../test/largest.py"

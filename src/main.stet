@@ -21,8 +21,10 @@ fn add_routes(edit router: http.Router<Text>) {
   accounts.add_routes(edit router)
   router.health("/healthz", () => true)
 
-  // Any of these may have to work out the ages of a whole catalog.
-  router.with(http.Options { cpu: 2s }, group => {
+  // Any of these may have to work out the ages of a whole catalog, and reply with a chain through
+  // all of it. These limits leave a margin over the worst that the quotas allow, which
+  // slow/full_catalog.sh tries.
+  router.with(http.Options { cpu: 10s, memory: 2 << 30 }, group => {
     scales.add_routes(edit group)
     search.add_routes(edit group)
     specimens.add_routes(edit group)

@@ -116,7 +116,7 @@ pub fn State.calendar(self) -> Calendar {
 }
 
 // One change may have to date every scale and check every specimen. These quotas keep that within
-// the time that a change is given, so that the catalog never grows too large to revise.
+// the time and memory that main.stet gives it, so that the catalog never grows too large to revise.
 const max_definitions = 20_000
 const max_specimens = 100_000
 const max_statements = 200_000
