@@ -14,7 +14,8 @@
 1. A specimen is a certain match only if its whole possible range lies inside the period searched,
    and a search misses no specimen that could be from that period.
 2. A specimen's range has every age that the facts allow, and none that they rule out.
-3. Revising a boundary never rewrites what a researcher recorded. Nor does anything else.
+3. Revising a boundary never rewrites or withdraws what a researcher recorded. Nothing else rewrites
+   it either.
 4. The catalog never holds ages that contradict each other. Whatever would bring that about is
    refused, with a chain of statements that really do conflict.
 5. Every boundary leads to a date, and every period starts before it ends, lies inside its parent,

@@ -104,8 +104,10 @@ NOTES.md has the finer rules, and the quotas.
   statements can all be true. Every change by any route keeps it so. Reads still panic on a catalog
   that isn't sound, but can't reach that panic on one that is.
 - **Refusals** (`add_statement` and `redefine`). The check on a new statement, or on a scale's new
-  definition, refuses it only if the catalog wouldn't be sound with it.
-- **Records** (`State.rules`). No route changes or removes a recorded statement, so no revision does.
+  definition, refuses it only if the catalog wouldn't be sound with it. Neither makes it fit by
+  changing another scale or withdrawing a statement.
+- **Records** (`State.rules`). No route changes or removes a recorded statement. A change to a scale
+  doesn't make or withdraw one either.
 
 src/calendar_rules.stet, src/evidence.stet and src/search_rules.stet define the claims' terms.
 

@@ -147,6 +147,11 @@ fn redefine(edit state: State, name: Name, scale: Scale) -> Calendar {
   claim identical(state.scales.row(name), some(scale))
   claim if (old state).is_sound() { succeeds == state.is_sound() }
 
+  // Nothing else gives way to make it fit.
+  claim state.scales.differs_only_at(old state.scales, name)
+  claim identical(state.statements, old state.statements)
+    and identical(state.withdrawals, old state.withdrawals)
+
   spec earlier = state.evidence()
   before = state.calendar()
   state.scales.put(name, scale)

@@ -140,6 +140,13 @@ pub State is saved_state.Stored {
     kept_statements_fixed = tx.keeps_rule("a statement is never changed", statements_are_fixed)
     proved require kept_statements_fixed
 
+    records_are_left_alone = scales.all_changes(before.scales, (_, _, _) => false)
+      or (statements.all_changes(before.statements, (_, _, _) => false)
+        and withdrawals.all_changes(before.withdrawals, (_, _, _) => false))
+    kept_records_left_alone =
+      tx.keeps_rule("a change to a scale makes and withdraws no statement", records_are_left_alone)
+    proved require kept_records_left_alone
+
     tx.guard_rule(
       "only researchers make statements, and in their own name",
       statements.all_new_values(

@@ -72,6 +72,18 @@ test "a statement is never changed" {
   expect not is_allowed("ann", :admin, state => state.statements.remove(("A", "1")))
 }
 
+test "a change to a scale makes and withdraws no statement" {
+  expect not is_allowed("ann", :admin, state => {
+    put_scale(edit state, "S", "ann", 2)
+    withdraw(edit state, "1", "ann")
+  })
+
+  expect not is_allowed("ann", :admin, state => {
+    put_scale(edit state, "S", "ann", 2)
+    put_statement(edit state, "2", "ann", :older_than("C"))
+  })
+}
+
 test "only researchers make statements, and in their own name" {
   age: Age = :older_than("C")
   expect is_allowed("bo", :researcher, state => put_statement(edit state, "2", "bo", age))

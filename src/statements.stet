@@ -92,6 +92,11 @@ fn add_statement(edit state: State, key: StatementKey, statement: Statement) -> 
   claim identical(state.statements.row(key), some(statement))
   claim if (old state).is_sound() { succeeds == state.is_sound() }
 
+  // Nothing else gives way to make it fit.
+  claim state.statements.differs_only_at(old state.statements, key)
+  claim identical(state.scales, old state.scales)
+    and identical(state.withdrawals, old state.withdrawals)
+
   spec earlier = state.evidence()
   state.statements.insert(key, statement)
   checked = outcome(state, key, statement)
@@ -129,6 +134,7 @@ fn withdraw(
 
 fn add_withdrawal(edit state: State, key: StatementKey, take withdrawal: Withdrawal) {
   claim state.evidence().standing(key) is none
+  claim state.withdrawals.differs_only_at(old state.withdrawals, key)
   claim if (old state).is_sound() { state.is_sound() }
 
   spec earlier = state.evidence()
