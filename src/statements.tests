@@ -1,7 +1,8 @@
-import server/scenarios { TestClient }
+import json
+import server/scenarios { TestClient, kill, start }
 import ./department {
   add_specimens, admin, try_to_withdraw, age_of, chain_of, curator_with_scales, enroll, measured,
-  named, record, try_to_record, with_server,
+  named, record, try_to_move, try_to_record, with_server,
 }
 
 with scenarios
@@ -92,6 +93,35 @@ test "a catalog number may have a slash" {
     add_specimens(rae, ["UCMP 12/3"])
     _ = record(rae, "UCMP%2012%2F3", measured(1, 2))
     expect age_of(rae, "UCMP%2012%2F3") == Span { min_ma: 1, max_ma: 2 }
+  })
+}
+
+test "what a researcher wrote is read back word for word, after a revision and a crash" {
+  with_researcher(rae => {
+    (description, source) = ("Grey \"paper\" shale\nwith 菊石", "notebook 4, p. 12 \\ plate II")
+    age = named("ICS", "Maastrichtian")
+    specimen = json.object().put("number", "E").put("description", description)
+    expect rae.post("/specimens", specimen.finish()).status() == 201
+    statement = json.object().put("age", age).put("source", source)
+    expect rae.post("/specimens/E/statements", statement.finish()).status() == 201
+    expect try_to_move(admin(), "ICS", "K/Pg", 66.043).status() == 201
+
+    kill()
+    start([])
+    for (path, at) in [
+      ("/specimens/E", ""),
+      ("/specimens", "specimens.4."),
+      ("/search?scale=ICS&period=Cretaceous", "certain.0."),
+    ] {
+      shown = rae.get(path)
+      expect shown.text_at("{at}description") == description
+      expect shown.text_at("{at}added_by") == "rae"
+    }
+
+    listed = rae.get("/specimens/E/statements")
+    expect listed.json_at("statements.0.age") == json.encode(age)
+    expect listed.text_at("statements.0.source") == source
+    expect listed.text_at("statements.0.recorded_by") == "rae"
   })
 }
 
