@@ -3,12 +3,26 @@
 ## Open questions
 - **Should a revision win over recorded ages that it contradicts?** Here it's refused with the
   chain, like any other contradiction. It can go ahead once one of those statements is withdrawn.
+  So any researcher's statement, or another curator's tie, can hold up a revision until its author or
+  an admin gives way.
 - **Can a boundary's date have an error bar?** The spec ties boundaries "to dates", so here a date
   is one exact number. Only specimens have ranges.
 - **May two periods of one scale overlap, if neither is nested in the other?** Here they may not.
   A rival or informal division goes in a scale of its own, tied to the first.
 - **Who are the curators and researchers?** Here anyone may sign up as a student, and an admin
   gives out the other roles.
+- **What should happen when a password leaks or an admin leaves?** Here no password can be changed,
+  and an admin can never be demoted, even one who was promoted by mistake. Anyone else can be made a
+  student. The alternative is a route to change a password, and a rank above admin.
+- **Should one member's entries be limited?** Here the quotas are shared, and nothing is ever removed,
+  so one researcher's runaway script can use them up for good in minutes. A scale's history has no
+  quota, so a curator's can fill the server's memory. A limit for each member would stop both, but
+  would also stop a large import.
+- **Should a refusal show the shortest chain?** Here it may show a longer one. If every specimen in
+  a succession is named Cretaceous, and the oldest then measures 1 Ma, the chain runs through all
+  of them to the youngest one's name, though the oldest one's own name would do.
+- **Should names that look alike be one name?** Here two catalog numbers differ even if only by a
+  zero-width space, or by how an accent is encoded, and neither can be removed afterward.
 
 ## What must always hold
 1. A specimen is a certain match only if its whole possible range lies inside the period searched,
@@ -27,7 +41,7 @@
   touch don't overlap: a specimen that measures 66 to 70 Ma is certainly Cretaceous and not possibly
   Paleogene, and can't also measure 60 to 66 Ma. A measurement's `min_ma` is less than its `max_ma`.
 - Ages run from 0 to 13,800 Ma, the age of the universe, with at most six decimal places. A specimen
-  that nothing limits has that whole range, and is a possible match for every period.
+  that nothing limits has that whole range, and is a possible match for every shorter period.
 - "Older than" is strict, but by any amount, so a succession can lie within one year. Ranges are
   rounded outward to whole years.
 - A period's boundaries and parent are in its own scale. Siblings may leave gaps, and a child may
