@@ -8,7 +8,7 @@ import ./department {
 }
 import ./slow_model {
   beyond_dates, Boundary, Date, Extent, is_between, measured_edges, Model, Period, Said, Scale,
-  specimen_count, Statement, Tie, Timeline,
+  Specimen, specimen_count, Statement, Tie, Timeline,
 }
 import ./terms { Age, BoundaryRef, Ma, Span }
 
@@ -180,6 +180,18 @@ fn Run.expect_sound_chain(self, refusal: Reply, refused: Model) {
     others = cited.statements[..i] + cited.statements[i + 1..]
     expect not Model { ..cited, statements: others }.errors().has(error)
   }
+
+  if cited.statements.any(it => it.said is not :older_than(_)) {
+    expect not refused.has_shortcut_for(cited.statements)
+    expect refusal.text_at("message") == message_for(cited)
+  }
+}
+
+// A chain of ages runs from what makes a specimen too old to what makes it too young.
+fn message_for(chain: Model) -> Text {
+  (first, last) = (chain.statements[0], chain.statements[chain.statements.size - 1])
+  (at_least, under) = (chain.edges_of(first.said).0, chain.edges_of(last.said).1)
+  "{numbers[last.specimen]} would be at least {at_least} Ma old, and younger than {under} Ma"
 }
 
 // Copies the fact that a step points to from `whole`, and checks that the step's words say the
@@ -321,6 +333,29 @@ test "the server accepts, refuses and answers as the model does" (actions: List<
   with_server(() => {
     var run = start_run()
     for action in actions { run.act(action) }
+  })
+}
+
+// Other runs seldom link more than two specimens. These put all five in one succession, in any
+// order, and then name and measure them, and move the boundaries.
+test "it still does in a succession, where a conflict can be shown in many ways" with scenarios {
+  set_time_limit(5m)
+  var rng = random.new(each(0..20))
+  with_server(() => {
+    var run = start_run(), beds: List<Specimen> = [0, 1, 2, 3, 4]
+    rng.shuffle(edit beds)
+    for i in 1..beds.size {
+      run.record(Statement { specimen: beds[i], said: :older_than(beds[i - 1]) })
+    }
+
+    for _ in 0..20 {
+      (specimen, scale) = (rng.below(specimen_count), rng.below(2))
+      match rng.below(4) {
+        0 => run.revise(scale, [:boundary(rng.below(4), :at(rng.below(5)))])
+        1 => run.record(Statement { specimen, said: :named(scale, rng.below(2 - scale)) })
+        else => run.record(Statement { specimen, said: :measured(rng.below(5), rng.below(5)) })
+      }
+    }
   })
 }
 

@@ -83,6 +83,11 @@ pub fn narrow(facts: Facts) -> List<Span> {
 
   claim if fails Contradiction(found) { found.is_drawn_from(facts) }
 
+  // A chain never goes the long way round.
+  claim if fails Contradiction(found) {
+    if found is :squeeze(chain) { chain.is_direct(facts) }
+  }
+
   prove every found: Contradiction {
     every ages: List<Int> {
       if found.is_drawn_from(facts) { not allows(facts, ages) }
@@ -142,6 +147,25 @@ pub spec fn Contradiction.is_drawn_from(self, facts: Facts) -> Bool {
       and facts.bounds.has(it.ceiling)
       and every link in it.links { facts.links.has(link) }
   }
+}
+
+// No conflict that's made of this chain's links, and of any bounds on its specimens, is shorter.
+pub spec fn Squeeze.is_direct(self, facts: Facts) -> Bool {
+  every other: Squeeze {
+    if other.stays_on(self, facts) { other.links.size >= @links.size }
+  }
+}
+
+spec fn Squeeze.stays_on(self, chain: Squeeze, facts: Facts) -> Bool {
+  facts.bounds.has(@floor)
+    and facts.bounds.has(@ceiling)
+    and chain.has_specimen(@floor.specimen)
+    and chain.has_specimen(@ceiling.specimen)
+    and every link in @links { chain.links.has(link) }
+}
+
+spec fn Squeeze.has_specimen(self, specimen: Size) -> Bool {
+  specimen == @floor.specimen or any link in @links { link.older == specimen }
 }
 
 // Narrows each specimen by its own bounds alone.

@@ -49,6 +49,15 @@ pub fn Model.edges(self, scale: Scale, period: Period) -> (Int, Int) {
 // A measurement names its first and its last Ma, in either order.
 pub fn measured_edges(a: Date, b: Date) -> (Int, Int) { (min(a, b), max(a, b) + 1) }
 
+// The youngest and oldest dates that a statement allows by itself.
+pub fn Model.edges_of(self, said: Said) -> (Int, Int) {
+  match said {
+    :named(scale, period) => @edges(scale, period)
+    :measured(a, b) => measured_edges(a, b)
+    :older_than(_) => (0, beyond_dates + 1)
+  }
+}
+
 pub fn is_between(age: Int, edges: (Int, Int)) -> Bool { edges.0 <= age < edges.1 }
 
 fn all_timelines() -> List<Timeline> {
@@ -76,6 +85,25 @@ pub fn Model.timelines(self) -> List<Timeline> {
   }
 
   if orders.is_empty() { [] } else { timelines }
+}
+
+// Whether fewer statements than the chain has would conflict, out of its own "older than"s and all
+// the names and measurements of the specimens on it.
+pub fn Model.has_shortcut_for(self, chain: [Statement]) -> Bool {
+  usable = @statements.filter(it => {
+    if it.said is :older_than(_) { return chain.has(it) }
+    chain.any(step => step.specimen == it.specimen or step.said == :older_than(it.specimen))
+  })
+
+  Model { ..self, statements: [] }.conflicts_with_some_of(usable, chain.size - 1)
+}
+
+// Tries every way to add up to `count` of these statements.
+fn Model.conflicts_with_some_of(self, statements: [Statement], count: Int) -> Bool {
+  if count == 0 or statements.is_empty() { return @timelines().is_empty() }
+  with_first = Model { ..self, statements: @statements + [statements[0]] }
+  with_first.conflicts_with_some_of(statements[1..], count - 1)
+    or @conflicts_with_some_of(statements[1..], count)
 }
 
 // The errors that these facts may be refused with. If there's none, they have to be accepted.
