@@ -18,9 +18,6 @@
   so one researcher's runaway script can use them up for good in minutes. A scale's history has no
   quota, so a curator's can fill the server's memory. A limit for each member would stop both, but
   would also stop a large import.
-- **Should a refusal show the shortest chain?** Here it may show a longer one. If every specimen in
-  a succession is named Cretaceous, and the oldest then measures 1 Ma, the chain runs through all
-  of them to the youngest one's name, though the oldest one's own name would do.
 - **Should names that look alike be one name?** Here two catalog numbers differ even if only by a
   zero-width space, or by how an accent is encoded, and neither can be removed afterward.
 
@@ -31,7 +28,9 @@
 3. Revising a boundary never rewrites or withdraws what a researcher recorded. Nothing else rewrites
    it either.
 4. The catalog never holds ages that contradict each other. Whatever would bring that about is
-   refused, with a chain of statements that really do conflict.
+   refused, with a chain of statements that really do conflict. A chain of ages never goes the long
+   way round: the conflict can't be shown in fewer statements by using only the chain's own "older
+   than"s, and the names and measurements (standing, or just refused) of the specimens on it.
 5. Every boundary leads to a date, and every period starts before it ends, lies inside its parent,
    isn't nested in itself and overlaps none of its siblings.
 6. Only researchers record ages, and only its own curator or an admin revises a scale.
@@ -48,8 +47,9 @@
   fill its parent. A tie may lead to the same scale.
 - A boundary can't be removed while a period or a tie uses it, nor a period while it has a child or
   a standing statement names it.
-- A refusal shows one chain, even if there are more. The chain includes the refused change, which
-  isn't saved, so that statement's id leads nowhere.
+- A refusal shows one chain, which needn't be the shortest in the whole catalog, and its message
+  gives that chain's ages. The chain includes the refused change, which isn't saved, so that
+  statement's id leads nowhere.
 - A page of specimens may end before its `limit`, once it holds about 1 MiB. A `from` that isn't a
   cursor gives the first page.
 - Any researcher may make a statement about any specimen.

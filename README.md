@@ -106,10 +106,14 @@ NOTES.md has the finer rules, and the quotas.
 - **Refusals** (`add_statement` and `redefine`). The check on a new statement, or on a scale's new
   definition, refuses it only if the catalog wouldn't be sound with it. Neither makes it fit by
   changing another scale or withdrawing a statement.
+- **Chains** (`narrow`). The statements picked to explain why a specimen has no age left never go the
+  long way round. No shorter chain can be made of their own "older than"s and any names and
+  measurements of the same specimens.
 - **Records** (`State.rules`). No route changes or removes a recorded statement. A change to a scale
   doesn't make or withdraw one either.
 
-src/calendar_rules.stet, src/evidence.stet and src/search_rules.stet define the claims' terms.
+src/calendar_rules.stet, src/evidence.stet, src/narrowing.stet and src/search_rules.stet define the
+claims' terms.
 
 **Where the proofs stop:**
 - They trust the store's tables, indexes and walks.
@@ -133,8 +137,8 @@ src/calendar_rules.stet, src/evidence.stet and src/search_rules.stet define the 
 **Only tested:**
 - That a revision makes just the changes that it lists, and the dates and ranges in
   `GET /scales/NAME` and `GET /specimens`.
-- That a chain's words are true, that its periods and ties are enough to show the conflict, and that
-  it has no specimen's statement to spare.
+- That a reply shows the chain that was picked, that its words and its message are true, that its
+  periods and ties are enough to show the conflict, and that a ring has no statement to spare.
 - That writers who race are taken one at a time, and that acknowledged changes survive crashes and
   disk faults.
 - That a catalog within its quotas can still be read and changed. With every quota reached, every

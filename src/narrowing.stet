@@ -103,7 +103,7 @@ pub fn narrow(facts: Facts) -> List<Span> {
   raise(facts, links, edit youngest)
   for specimen in 0..facts.count {
     if youngest[specimen] > oldest[specimen] {
-      fail Contradiction.squeeze(squeeze_on(specimen, facts, youngest))
+      fail Contradiction.squeeze(find_squeeze(facts, youngest))
     }
   }
 
@@ -277,27 +277,80 @@ fn ring_through(specimens: [u32], links: [Link]) -> Ring {
   }
 }
 
-// Finds why a specimen has no age left, by going back along the links that raised its youngest.
-fn squeeze_on(specimen: Size, facts: Facts, youngest: [Int]) -> Squeeze {
+// Finds why some specimen has no age left. It goes back from a ceiling along the links that raised
+// its specimen, as far as the first bound that conflicts with it.
+fn find_squeeze(facts: Facts, youngest: [Int]) -> Squeeze {
+  proved require youngest.size == facts.count,
+    every it in facts.bounds { first_tick(it.span) <= youngest[it.specimen] }
   claim facts.bounds.has(result.floor) and facts.bounds.has(result.ceiling)
   claim every link in result.links { facts.links.has(link) }
+  claim result.is_direct(facts)
 
+  ceiling = first_broken_ceiling(facts, youngest)
+  floors = floors_above(ceiling, facts)
   var raised_by = Map<Size, Link>()
   for link in facts.links {
+    invariant every specimen, it in raised_by {
+      facts.links.has(it) and it.older == specimen and adds_one_tick(it, youngest)
+    }
+
     if youngest[link.older] == youngest[link.younger] + 1 { raised_by[link.older] = link }
   }
 
-  var links = List<Link>(), at = specimen
-  while raised_by.get(at) is some(link) {
+  var links = List<Link>(), at = ceiling.specimen
+  while not floors.has(at) {
+    invariant at < facts.count and youngest[at] + links.size == youngest[ceiling.specimen]
+    invariant at == ceiling.specimen or links.size > 0
+    invariant every link in links {
+      facts.links.has(link)
+        and adds_one_tick(link, youngest)
+        and not floors.has(link.older)
+        and (link.older == ceiling.specimen or youngest[link.older] < youngest[ceiling.specimen])
+    }
+
+    link = raised_by.get(at) else panic("links alone can't add up to a year")
     links.push(link)
     at = link.younger
   }
 
-  // Links alone can't add up to a year, so there's a bound at each end.
-  floor = facts.bounds.first_where(it => it.specimen == at and first_tick(it.span) == youngest[at])
-    else panic("a bound raised the youngest specimen")
-  ceiling = facts.bounds.first_where(
-    it => it.specimen == specimen and last_tick(it.span) < youngest[specimen]
-  ) else panic("a bound holds the oldest specimen down")
-  Squeeze { floor, links: links.reversed(), ceiling }
+  chain = Squeeze { floor: floors[at], links: links.reversed(), ceiling }
+  prove every other: Squeeze {
+    if other.stays_on(chain, facts) { other.links.size >= chain.links.size }
+  } by {
+    if other.stays_on(chain, facts) { counts_its_links(other, youngest) }
+  }
+
+  chain
+}
+
+// Of the bounds that their specimens have been raised past, returns the tightest on the youngest
+// such specimen. So no chain that leads to it has a conflict earlier on.
+fn first_broken_ceiling(facts: Facts, youngest: [Int]) -> Bound {
+  proved require youngest.size == facts.count
+  claim facts.bounds.has(result)
+  claim every it in facts.bounds {
+    if last_tick(it.span) < youngest[it.specimen] {
+      youngest[result.specimen] <= youngest[it.specimen]
+        and (it.specimen != result.specimen or result.span.max_ma <= it.span.max_ma)
+    }
+  }
+
+  broken = facts.bounds.filter(it => last_tick(it.span) < youngest[it.specimen])
+  broken.min_by(it => (youngest[it.specimen], it.span.max_ma.units))
+    else panic("a bound holds a specimen down")
+}
+
+// For each specimen that has any, one of its bounds that's wholly older than the ceiling.
+fn floors_above(ceiling: Bound, facts: Facts) -> Map<Size, Bound> {
+  claim every specimen, it in result { facts.bounds.has(it) and it.specimen == specimen }
+  claim every it in facts.bounds {
+    if ceiling.span.max_ma <= it.span.min_ma { result.has(it.specimen) }
+  }
+
+  var floors = Map<Size, Bound>()
+  for it in facts.bounds {
+    if ceiling.span.max_ma <= it.span.min_ma { floors[it.specimen] = it }
+  }
+
+  floors
 }

@@ -1,9 +1,10 @@
 #!/usr/bin/env python3
 """Fills the built server in the costliest shape, times each route, and then kills and restarts it.
 
-Every specimen is in one succession, and every name leads through one long chain of ties. Every text
-is as long as it may be. The scales reach their quota, and slow/full_catalog.sh raises SPECIMENS until
-the other quotas are reached too. Each request still has to get its answer, or its whole chain.
+Every specimen is in one succession, and the youngest one's name leads through one long chain of ties.
+Every text is as long as it may be. The scales reach their quota, and slow/full_catalog.sh raises
+SPECIMENS until the other quotas are reached too. Each request still has to get its answer, or its
+whole chain.
 """
 import http.client
 import json
@@ -18,7 +19,7 @@ from urllib.parse import quote
 
 SPECIMENS = int(os.environ.get("SPECIMENS", 4_000))  # Each gets two statements.
 DEFINITIONS = 20_000
-TIES = DEFINITIONS - 7  # The rest are two scales, and Long's three boundaries and two periods.
+TIES = DEFINITIONS - 8  # The rest are two scales, and Long's three boundaries and three periods.
 ADMIN = {"name": '"' * 64, "password": "a long password"}  # JSON doubles this name's length.
 REMARK = "é" * 1_000
 
@@ -52,7 +53,7 @@ def name(end):
     return end.rjust(100, "🪨")  # A name may have 100 characters, of up to four bytes each.
 
 
-LONG, TIED, ALL, LATER, BASE, TOP, PRESENT = map(name, "Long Tied All Later base top now".split())
+LONG, TIED, ALL, EARLY, LATE, BASE, MIDDLE, TOP = map(name, "Long Tied All Early Late base middle top".split())
 SEARCH = f"/search?scale={quote(LONG)}&period={quote(ALL)}"
 
 
@@ -80,6 +81,10 @@ def measured(min_ma, max_ma):
     return {"measured": {"min_ma": min_ma, "max_ma": max_ma}}
 
 
+def part(start, end):
+    return {"start": start, "end": end, "parent": ALL}
+
+
 def tie_to(i):
     return {"same_as": {"scale": TIED, "boundary": number(i)}}
 
@@ -103,18 +108,18 @@ def fill(pool):
 
     call(201, "POST", "/scales", {
         "name": LONG,
-        "boundaries": {BASE: {"ma": 145}, TOP: {"ma": 66}, PRESENT: {"ma": 0}},
-        "periods": {ALL: {"start": BASE, "end": TOP}, LATER: {"start": TOP, "end": PRESENT}},
+        "boundaries": {BASE: {"ma": 145}, MIDDLE: {"ma": 95}, TOP: {"ma": 66}},
+        "periods": {ALL: {"start": BASE, "end": TOP}, EARLY: part(BASE, MIDDLE), LATE: part(MIDDLE, TOP)},
     })
     post_all(("POST", "/specimens", {"number": number(i), "description": REMARK}) for i in range(SPECIMENS))
-    post_all(statement(i, named(ALL)) for i in range(SPECIMENS))
+    post_all(statement(i, named(ALL if i else EARLY)) for i in range(SPECIMENS))
 
     # Each write checks its whole group, so short runs are linked first and then joined in pairs.
     post_all(statement(i, older_than(i - 1)) for i in sorted(range(1, SPECIMENS), key=lambda i: i & -i))
 
 
 def add_ties():
-    call(201, "POST", "/scales", {"name": TIED, "boundaries": {number(0): {"ma": 65}}})
+    call(201, "POST", "/scales", {"name": TIED, "boundaries": {number(0): {"ma": 90}}})
     for first in range(1, TIES, 800):  # That many fit in one body.
         batch = range(first, min(first + 800, TIES))
         call(201, *revision(TIED, boundaries={number(i): tie_to(i - 1) for i in batch}))
@@ -123,15 +128,16 @@ def add_ties():
 
 def measure():
     oldest = SPECIMENS - 1
-    edge = TIES + 2  # A period, its boundary TOP, and every tie from there to a date.
-    timed("revise every specimen's period", 201, *revision(LONG, boundaries={TOP: tie_to(TIES - 1)}))
+    edge = TIES + 2  # A period, its boundary MIDDLE, and every tie from there to a date.
+    timed("revise every specimen's period", 201, *revision(LONG, boundaries={MIDDLE: tie_to(TIES - 1), TOP: {"ma": 65}}))
     refused("a ring of ties", "circular_definition", TIES, *revision(TIED, boundaries={number(0): tie_to(TIES - 1)}))
-    refused("an overlap", "contradiction", 2 * (edge + 1), *revision(LONG, periods={LATER: {"start": BASE, "end": TOP}}))
+    refused("an overlap", "contradiction", 2 * (edge + 1), *revision(LONG, periods={LATE: part(BASE, MIDDLE)}))
     refused("a ring of specimens", "contradiction", SPECIMENS, *statement(0, older_than(oldest)))
     refused("a measurement", "contradiction", edge + 2, *statement(0, measured(1, 2)))
 
     # No chain is longer: it has every specimen, and every tie at each end.
-    refused("a name", "contradiction", 2 * (edge + 1) + oldest, *statement(oldest, named(LATER)))
+    refused("a name", "contradiction", 2 * (edge + 1) + oldest, *statement(oldest, named(LATE)))
+    refused("what its own name rules out", "contradiction", 4, *statement(oldest, measured(1, 2)))
 
     last = timed("record", 201, *statement(0, measured(100, 101)))
     refused("a revision", "contradiction", 4, *revision(LONG, boundaries={BASE: {"ma": 99}}))
@@ -174,7 +180,7 @@ def main():
             server.wait()
             server = start(folder)
             connections.own.close()
-            assert call(200, "GET", path_of(SPECIMENS - 1))["age"] == {"min_ma": 65, "max_ma": 145}
+            assert call(200, "GET", path_of(SPECIMENS - 1))["age"] == {"min_ma": 90, "max_ma": 145}
         finally:
             server.kill()
             server.wait()
