@@ -15,9 +15,8 @@
   and an admin can never be demoted, even one who was promoted by mistake. Anyone else can be made a
   student. The alternative is a route to change a password, and a rank above admin.
 - **Should one member's entries be limited?** Here the quotas are shared, and nothing is ever removed,
-  so one researcher's runaway script can use them up for good in minutes. A scale's history has no
-  quota, so a curator's can fill the server's memory. A limit for each member would stop both, but
-  would also stop a large import.
+  so one researcher's runaway script can use them up for good in minutes. A limit for each member would
+  stop that, but would also stop a large import.
 - **Should names that look alike be one name?** Here two catalog numbers differ even if only by a
   zero-width space, or by how an accent is encoded, and neither can be removed afterward.
 
@@ -34,6 +33,7 @@
 5. Every boundary leads to a date, and every period starts before it ends, lies inside its parent,
    isn't nested in itself and overlaps none of its siblings.
 6. Only researchers record ages, and only its own curator or an admin revises a scale.
+7. Every accepted revision is kept, and read back in order. Only the disk limits a history's length.
 
 ## Other rules
 - A period or a measured range has its younger edge, and not its older one. So ranges that only

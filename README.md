@@ -13,6 +13,10 @@ scale separates the certain matches from those that are only possible.
 It listens on `HOST` and `PORT` (127.0.0.1:8080), and keeps its data in the folder `DATA` (data/).
 The two `ADMIN_` settings create the first admin, who gives everyone else their roles.
 
+The scales' histories are read from the disk, and have no quota. The server sets aside up to 350 MB
+of the disk for its own use. A folder from a build that kept histories in memory is converted at the
+first start, and that build can't open it afterward, so take a backup first.
+
 ## A tour
 Ages are in Ma, which is millions of years.
 
@@ -141,6 +145,9 @@ claims' terms.
   periods and ties are enough to show the conflict, and that a ring has no statement to spare.
 - That writers who race are taken one at a time, and that acknowledged changes survive crashes and
   disk faults.
+- That a history is read back whole and in order, and doesn't fill the memory however long it gets
+  (test/endless_writes.py and slow/long_history.py), and that an older build's data opens unchanged
+  (test/upgrade.py).
 - That a catalog within its quotas can still be read and changed. With every quota reached, every
   text at its longest and all 100,000 specimens in one succession, a request takes up to about 3 s of
   the 10 s that it's allowed (slow/full_catalog.sh). Other writers wait meanwhile. That catalog needs

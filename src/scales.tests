@@ -1,4 +1,4 @@
-import server/scenarios
+import server/scenarios { move_clock, power_loss, start }
 import ./department {
   add_specimens, admin, age_of, found, measured, named, record, try_to_move, try_to_withdraw,
   chain_of, curator_with_scales, enroll, ics, with_server,
@@ -176,5 +176,20 @@ test "a scale's history has each accepted revision, in order" {
     expect history.text_at("revisions.1.note") == "Renne 2013"
     expect history.json_at("revisions.2.changes.periods") == `{"Jurassic":null}`
     expect history.text_at("revisions.2.by") == "head"
+  })
+}
+
+test "a history stays in order through a power loss, even if the clock is set back" {
+  with_server(() => {
+    cy = curator_with_scales()
+    for note in 1..=3 {
+      expect cy.post("/scales/ICS/revisions", "\{\"note\":\"{note}\"}").status() == 201
+      power_loss()
+      move_clock(-1h)
+      start([])
+    }
+
+    history = cy.get("/scales/ICS/revisions")
+    expect List.filled_by(4, i => history.text_at("revisions.{i}.note")) == ["", "1", "2", "3"]
   })
 }

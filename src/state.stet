@@ -45,8 +45,9 @@ pub StatementIndexes is store.Indexes<StatementKey, Statement> {
 // can't be out of date.
 pub type State {
   pub scales: store.Table<Name, Scale> = store.Table(),
-  pub revisions: store.Table<(Name, Text), Revision> = store.Table(),  // by scale and id
-  pub specimens: store.Table<Name, Specimen> = store.Table(),          // by catalog number
+  // By scale and id. It's on disk because it's the one table that no quota limits.
+  pub revisions: store.Table<(Name, Text), Revision, store.OnDisk> = store.Table(),
+  pub specimens: store.Table<Name, Specimen> = store.Table(),  // by catalog number
   pub statements: store.Table<StatementKey, Statement, store.InMemory, StatementIndexes> =
     store.Table(),
   pub withdrawals: store.Table<StatementKey, Withdrawal> = store.Table(),

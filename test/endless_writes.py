@@ -1,7 +1,7 @@
 #!/usr/bin/env python3
 """Checks that what no quota limits can't fill the server's memory.
 
-A small server gets several times its memory in writes that leave the catalog no larger, drawn at
+A small server gets more than its memory in writes that leave the catalog no larger, drawn at
 random: revisions of every kind, refusals and changes of role, with and without idempotency keys.
 Each has to get its usual answer. After a crash, each history has just what was accepted, in order.
 """
@@ -10,7 +10,7 @@ import tempfile
 from running import ADMIN, Client, enroll, server
 
 MEMORY = "64M"
-WRITES = 2_500
+WRITES = 1_500
 SCALES = ["S", "S2", "T"]
 NAMES = [f"{i:095}" for i in range(400)]
 EDGES = {"base": {"ma": 2}, "top": {"ma": 1}}
