@@ -1,6 +1,9 @@
 import json
-import server/scenarios { anonymous, as_user }
-import ./department { admin, enroll, with_server }
+import server/scenarios { anonymous, as_user, kill, start }
+import ./department {
+  add_specimens, admin, curator_with_scales, enroll, logged_in, measured, record, try_new_password,
+  try_to_log_in, try_to_move, try_to_set_role, try_to_withdraw, with_server,
+}
 
 with scenarios
 
@@ -38,5 +41,62 @@ test "anyone who can join can be given a role, whatever their name" {
       expect promotion.status() == 200
       expect member.get("/me").text_at("role") == "researcher"
     }
+  })
+}
+
+test "a new password ends the old one and every earlier token" {
+  with_server(() => {
+    _ = enroll("ann", :researcher)
+    earlier = [logged_in("ann"), logged_in("ann")]
+    add_specimens(earlier[0], ["A"])
+    id = record(earlier[0], "A", measured(1, 2))
+
+    expect try_new_password(earlier[0], "a wrong guess", "another long password").status() == 403
+    expect try_new_password(earlier[0], "ann password", "x").status() == 400
+    for token in earlier { expect token.get("/me").status() == 200 }
+
+    change = try_new_password(earlier[0], "ann password", "another long password")
+    expect change.status() == 200 and change.text_at("token") != ""
+    for token in earlier { expect token.get("/me").status() == 401 }
+    expect try_to_log_in("ann", "ann password").status() == 401
+    expect try_to_withdraw(as_user("ann").with_login(change), "A", id).status() == 201
+
+    kill()
+    start([])
+    for token in earlier { expect token.get("/me").status() == 401 }
+    expect try_to_log_in("ann", "ann password").status() == 401
+    expect try_to_log_in("ann", "another long password").status() == 200
+  })
+}
+
+test "an admin may demote another, and only a new name in the settings adds one" {
+  with_server(() => {
+    (head, bob) = (admin(), enroll("bob", :admin))
+    expect try_to_set_role(bob, "bob", :student).status() == 403
+    expect try_to_set_role(bob, "head", :student).status() == 200
+    expect try_to_set_role(head, "bob", :student).status() == 403
+
+    kill()
+    start([])
+    expect logged_in("head").get("/me").text_at("role") == "student"
+
+    kill()
+    start(["ADMIN_NAME=second"])
+    second = as_user("second").with_login(try_to_log_in("second", "head password"))
+    expect second.get("/me").text_at("role") == "admin"
+    expect try_to_set_role(second, "bob", :student).status() == 200
+  })
+}
+
+test "a scale stays its curator's through a new password and changes of role" {
+  with_server(() => {
+    change = try_new_password(curator_with_scales(), "cy password", "another long password")
+    expect change.status() == 200
+    cy = as_user("cy").with_login(change)
+    for role in [Role.admin, :student, :curator] {
+      expect try_to_set_role(admin(), "cy", role).status() == 200
+    }
+
+    expect try_to_move(cy, "ICS", "K/Pg", 66.1).text_at("curator") == "cy"
   })
 }

@@ -13,11 +13,26 @@ fn enter(path: Str, name: Str) -> TestClient {
   as_user(name).with_login(anonymous().post(path, "name={name}&password={name}+password", :form))
 }
 
-pub fn admin() -> TestClient { enter("/login", "head") }
+pub fn logged_in(name: Str) -> TestClient { enter("/login", name) }
+
+pub fn admin() -> TestClient { logged_in("head") }
+
+pub fn try_to_log_in(name: Str, password: Str) -> Reply {
+  anonymous().post("/login", json.object().put("name", name).put("password", password).finish())
+}
+
+pub fn try_new_password(member: TestClient, old_password: Str, new_password: Str) -> Reply {
+  body = json.object().put("old_password", old_password).put("new_password", new_password)
+  member.post("/me/password", body.finish())
+}
+
+pub fn try_to_set_role(by: TestClient, name: Str, role: Role) -> Reply {
+  by.put("/members/{name}/role", json.object().put("role", role.name).finish())
+}
 
 pub fn enroll(name: Str, role: Role) -> TestClient {
   member = enter("/join", name)
-  expect admin().put("/members/{name}/role", "\{\"role\":\"{role.name}\"}").status() == 200
+  expect try_to_set_role(admin(), name, role).status() == 200
   member
 }
 
