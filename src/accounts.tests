@@ -1,5 +1,6 @@
 import json
-import server/scenarios { anonymous, as_user, kill, start }
+import tasks
+import server/scenarios { Reply, anonymous, as_user, checkpoint, kill, start }
 import ./department {
   add_specimens, admin, curator_with_scales, enroll, logged_in, measured, record, try_new_password,
   try_to_log_in, try_to_move, try_to_set_role, try_to_withdraw, with_server,
@@ -98,5 +99,93 @@ test "a scale stays its curator's through a new password and changes of role" {
     }
 
     expect try_to_move(cy, "ICS", "K/Pg", 66.1).text_at("curator") == "cy"
+  })
+}
+
+test "when admins demote each other at the same moment, one is left" {
+  with_server(() => {
+    (names, admins) = (["head", "bob"], [admin(), enroll("bob", :admin)])
+    statuses = simulate(only: [], () => tasks.map_index(2, i => {
+      try_to_set_role(admins[i], names[1 - i], :student).status()
+    }))
+
+    expect statuses.sorted() == [200, 403]
+    for i in 0..2 {
+      expect (admins[i].get("/me").text_at("role") == "admin") == (statuses[i] == 200)
+    }
+  })
+}
+
+test "a thief who races a change of password keeps nothing, unless theirs is the one that's made" {
+  with_server(() => {
+    (ann, thief) = (enroll("ann", :researcher), logged_in("ann"))
+    wanted = ["ann's new password", "the thief's password"]
+    replies = simulate(only: [], () => tasks.map_index(3, i => match i {
+      0 => try_new_password(ann, "ann password", wanted[0])
+      1 => try_new_password(thief, "ann password", wanted[1])
+      else => try_to_log_in("ann", "ann password")
+    }))
+
+    expect replies[..2].count(it => it.status() == 200) == 1
+    for i in 0..2 {
+      expect (try_to_log_in("ann", wanted[i]).status() == 200) == (replies[i].status() == 200)
+    }
+
+    for token in [ann, thief] { expect token.get("/me").status() == 401 }
+    if replies[2].status() == 200 {
+      expect as_user("ann").with_login(replies[2]).get("/me").status() == 401
+    }
+  })
+}
+
+test "a new password is refused just when joining would refuse it" {
+  password = each(
+    "",
+    "seven 7",
+    "eight 88",
+    "éééééè7",
+    "password",
+    "12345678",
+    " ".repeat(8),
+    "annabelle lee",
+    "Annabelle Lee",
+    "xy ".repeat(1_365) + "z",
+    "xy ".repeat(1_365) + "zz",
+    "éè".repeat(1_500),
+  )
+  with_server(() => {
+    joining = try_to_join("annabelle lee", password)
+    (member, current) = if joining.status() == 400 {
+      (try_to_join("annabelle lee", "a long password"), "a long password")
+    } else {
+      (joining, password)
+    }
+
+    change = try_new_password(as_user("annabelle").with_login(member), current, password)
+    expect change.status() == if joining.status() == 400 { 400 } else { 200 }
+  })
+}
+
+fn try_to_join(name: Str, password: Str) -> Reply {
+  anonymous().post("/join", json.object().put("name", name).put("password", password).finish())
+}
+
+// Returns when each of 40 wrong guesses was answered, in milliseconds from the start.
+fn time_guesses(status: Int, guess: fn(Int) -> Reply) -> List<Int> {
+  began = checkpoint().at
+  List.filled_by(40, i => {
+    expect guess(i).status() == status
+    checkpoint().at - began
+  })
+}
+
+test "a stolen token is no faster a way to guess a password than logging in" {
+  with_server(() => {
+    tokens = [enroll("ann", :student), logged_in("ann")]
+    _ = enroll("bob", :student)
+    at_login = time_guesses(401, i => try_to_log_in("bob", "guess {i}"))
+    here = time_guesses(403, i => try_new_password(tokens[i % 2], "guess {i}", "a long password"))
+    expect at_login[39] > 60_000
+    for i in 0..40 { expect here[i] >= at_login[i] }
   })
 }

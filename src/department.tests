@@ -13,6 +13,8 @@ fn enter(path: Str, name: Str) -> TestClient {
   as_user(name).with_login(anonymous().post(path, "name={name}&password={name}+password", :form))
 }
 
+pub fn joined(name: Str) -> TestClient { enter("/join", name) }
+
 pub fn logged_in(name: Str) -> TestClient { enter("/login", name) }
 
 pub fn admin() -> TestClient { logged_in("head") }
@@ -31,7 +33,7 @@ pub fn try_to_set_role(by: TestClient, name: Str, role: Role) -> Reply {
 }
 
 pub fn enroll(name: Str, role: Role) -> TestClient {
-  member = enter("/join", name)
+  member = joined(name)
   expect try_to_set_role(admin(), name, role).status() == 200
   member
 }
