@@ -34,6 +34,7 @@
    isn't nested in itself and overlaps none of its siblings.
 6. Only researchers record ages, and only its own curator or an admin revises a scale.
 7. Every accepted revision is kept, and read back in order. Only the disk limits a history's length.
+8. Only its own member changes a password. That ends the old password and all their earlier tokens.
 
 ## Other rules
 - A period or a measured range has its younger edge, and not its older one. So ranges that only
@@ -56,8 +57,13 @@
 - Names and catalog numbers have 1 to 100 characters, and are compared exactly, including case.
   No part of one, between slashes or semicolons, may be `.` or `..`. Descriptions, sources, notes
   and reasons have at most 2,000 bytes.
-- Scales, specimens and accounts can't be renamed or removed, and a description or a password can't
-  be changed. An admin can't change an admin's role.
+- Scales, specimens and accounts can't be renamed or removed, and a description can't be changed. An
+  admin can't change an admin's role.
+- A new password has to be one that joining would accept, or it gets 400. It may be the same as the
+  old one, which just ends the earlier tokens. A wrong old password gets 403. Guesses there are
+  slowed as at login, but counted apart, and after ten a member gets one try every 30 s, and 429 in
+  between.
+- A member has at most 20 tokens. Another login ends the one that was least recently used.
 - The catalog holds 100,000 specimens, 200,000 statements (counting withdrawn ones), and 20,000
   scales, boundaries and periods in all. A change that would pass a quota gets 409. A request's body
   may have 64 KiB, or 1 MiB for a scale or a revision.

@@ -59,6 +59,7 @@ ones may. A `?` marks what may be left out. In a path, write a name's slash as `
 |-|-|-|
 | `POST /join`, `POST /login` | anyone | `{name, password}`, and gives a bearer `token` |
 | `GET /me`, `POST /logout` | student | |
+| `POST /me/password` | student | `{old_password, new_password}`, and gives a new `token`. All of the member's earlier tokens stop working |
 | `PUT /members/NAME/role` | admin | `{role}` |
 | `POST /scales` | curator | `{name, boundaries?, periods?, note?}` |
 | `POST /scales/NAME/revisions` | its curator, or an admin | `{boundaries?, periods?, note?}`. Each entry adds or replaces that name, or removes it if it's `null`. All are made, or none |

@@ -8,3 +8,5 @@ limits src/main.stet
   may edit ($DATA or data) including $MORE_DATA
   // Nothing but its proof keeps the saved catalog sound (src/state.stet).
   nobody may use saved_state.Tx.skip_proof
+  // Only its own member changes a password, by giving the old one (src/accounts.stet).
+  nobody may use members.set_password

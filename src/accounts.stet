@@ -1,7 +1,9 @@
-// Signing up, logging in and giving out roles. Accounts are never removed, since the catalog says
-// who recorded what.
+// Signing up, logging in, changing passwords and giving out roles. Accounts are never removed,
+// since the catalog says who recorded what.
 import error
 import json { Json }
+import unicode
+import server/account
 import server/http { Anyone, NoLimit, Request, Response, SignedIn, Staff }
 import server/members
 import server/verbs { Verbs }
@@ -17,6 +19,7 @@ pub fn add_routes(edit router: http.Router<Text>) {
   router.with(members.slow, group => {
     group.write("POST /join", join)
     group.write("POST /login", log_in)
+    group.write("POST /me/password", change_password)
   })
 }
 
@@ -31,6 +34,30 @@ fn log_in(_: Anyone<NoLimit>, request: Request) -> Response {
 
 fn log_out(caller: SignedIn<Text>, request: Request) -> Response {
   members.log_out(request, caller, database)
+}
+
+// server/members slows a guesser here too, and ends all of the caller's earlier sessions.
+fn change_password(caller: SignedIn<Text>, request: Request) -> Response {
+  old_password = account.password_in(request, "old_password")
+  new_password = account.password_in(request, "new_password")
+  if new_password_is_name(caller, request) {
+    fail error.bad_request(
+      "the password can't be the name that you sign in with",
+      code: "bad_password",
+    )
+  }
+
+  members.new_password(request, caller, old_password, new_password, database, (_, member) => {
+    member.to_response()
+  })
+}
+
+// This is the one rule of joining that server/members doesn't apply to a new password.
+fn new_password_is_name(caller: SignedIn<Text>, request: Request) -> Bool {
+  // A password may have a NUL, which `text_in` refuses, but a name can't.
+  password = account.text_in(request, "new_password") catch _ { return false }
+  member = error.found(database.members().get(caller.id))
+  unicode.name_key(password) == unicode.name_key(member.name)
 }
 
 data MemberView is Json { name: Text, role: Role }

@@ -1,6 +1,6 @@
 import json
 import tasks
-import server/scenarios { Reply, anonymous, as_user, checkpoint, kill, start }
+import server/scenarios { Reply, anonymous, as_user, checkpoint, kill, start, wait }
 import ./department {
   add_specimens, admin, curator_with_scales, enroll, logged_in, measured, record, try_new_password,
   try_to_log_in, try_to_move, try_to_set_role, try_to_withdraw, with_server,
@@ -139,6 +139,7 @@ test "a thief who races a change of password keeps nothing, unless theirs is the
 }
 
 test "a new password is refused just when joining would refuse it" {
+  name = each("annabelle lee", "Élodie Strauß", "zebedee9@uni.edu")
   password = each(
     "",
     "seven 7",
@@ -147,21 +148,28 @@ test "a new password is refused just when joining would refuse it" {
     "password",
     "12345678",
     " ".repeat(8),
+    "with a \u{0} in it",
     "annabelle lee",
     "Annabelle Lee",
+    " annabelle lee ",
+    "annabelle  lee",
+    "E\u{301}LODIE STRAUSS",
+    "elodie strauss",
+    "Zebedee9@uni.edu",
+    "zebedee9",
     "xy ".repeat(1_365) + "z",
     "xy ".repeat(1_365) + "zz",
     "éè".repeat(1_500),
   )
   with_server(() => {
-    joining = try_to_join("annabelle lee", password)
+    joining = try_to_join(name, password)
     (member, current) = if joining.status() == 400 {
-      (try_to_join("annabelle lee", "a long password"), "a long password")
+      (try_to_join(name, "a long password"), "a long password")
     } else {
       (joining, password)
     }
 
-    change = try_new_password(as_user("annabelle").with_login(member), current, password)
+    change = try_new_password(as_user(name).with_login(member), current, password)
     expect change.status() == if joining.status() == 400 { 400 } else { 200 }
   })
 }
@@ -174,7 +182,14 @@ fn try_to_join(name: Str, password: Str) -> Reply {
 fn time_guesses(status: Int, guess: fn(Int) -> Reply) -> List<Int> {
   began = checkpoint().at
   List.filled_by(40, i => {
-    expect guess(i).status() == status
+    // A guess that comes too soon either waits, or is turned away without being checked.
+    var reply = guess(i)
+    while reply.status() == 429 {
+      wait(1s)
+      reply = guess(i)
+    }
+
+    expect reply.status() == status
     checkpoint().at - began
   })
 }

@@ -2,10 +2,10 @@
 import tasks
 import server/access_test { Customer }
 import server/request_search
-import server/scenarios { Reply, TestClient, anonymous, kill, start }
+import server/scenarios { Reply, TestClient, anonymous, as_user, kill, start }
 import ./department {
-  add_specimens, admin, age_of, curator_with_scales, enroll, ics, measured, named, record,
-  try_to_move, try_to_record, try_to_withdraw, with_server,
+  add_specimens, admin, age_of, curator_with_scales, enroll, ics, joined, measured, named, record,
+  try_new_password, try_to_move, try_to_record, try_to_withdraw, with_server,
 }
 import ./terms { Span }
 
@@ -83,7 +83,9 @@ test "whatever fails, an acknowledged change is kept and a retry doesn't save it
 fn set_up_team(name: Str) -> Customer {
   curator = enroll("{name}_curator", :curator)
   researcher = enroll("{name}_researcher", :researcher)
-  student = enroll("{name}_student", :student)
+  change =
+    try_new_password(joined("{name}_student"), "{name}_student password", "{name} passphrase")
+  student = as_user("{name}_student").with_login(change)
 
   expect curator.post("/scales", ics.replace("ICS", name)).status() == 201
   local = `
