@@ -11,9 +11,6 @@
   A rival or informal division goes in a scale of its own, tied to the first.
 - **Who are the curators and researchers?** Here anyone may sign up as a student, and an admin
   gives out the other roles.
-- **What should happen when a password leaks or an admin leaves?** Here no password can be changed,
-  and an admin can never be demoted, even one who was promoted by mistake. Anyone else can be made a
-  student. The alternative is a route to change a password, and a rank above admin.
 - **Should one member's entries be limited?** Here the quotas are shared, and nothing is ever removed,
   so one researcher's runaway script can use them up for good in minutes. A limit for each member would
   stop that, but would also stop a large import.
@@ -35,6 +32,8 @@
 6. Only researchers record ages, and only its own curator or an admin revises a scale.
 7. Every accepted revision is kept, and read back in order. Only the disk limits a history's length.
 8. Only its own member changes a password. That ends the old password and all their earlier tokens.
+9. Only an admin changes a role, and never their own. There's always at least one admin, even if two
+   demote each other at the same moment.
 
 ## Other rules
 - A period or a measured range has its younger edge, and not its older one. So ranges that only
@@ -57,8 +56,9 @@
 - Names and catalog numbers have 1 to 100 characters, and are compared exactly, including case.
   No part of one, between slashes or semicolons, may be `.` or `..`. Descriptions, sources, notes
   and reasons have at most 2,000 bytes.
-- Scales, specimens and accounts can't be renamed or removed, and a description can't be changed. An
-  admin can't change an admin's role.
+- Scales, specimens and accounts can't be renamed or removed, and a description can't be changed.
+- A new role applies from the member's next request. Their statements and scales stay theirs through
+  any change of role or password, though they need their role to withdraw or revise them.
 - A new password has to be one that joining would accept, or it gets 400. It may be the same as the
   old one, which just ends the earlier tokens. A wrong old password gets 403. Guesses there are
   slowed as at login, but counted apart, and after ten a member gets one try every 30 s, and 429 in

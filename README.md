@@ -11,7 +11,12 @@ scale separates the certain matches from those that are only possible.
     ADMIN_NAME=head ADMIN_PASSWORD='a long password' tmp/main
 
 It listens on `HOST` and `PORT` (127.0.0.1:8080), and keeps its data in the folder `DATA` (data/).
-The two `ADMIN_` settings create the first admin, who gives everyone else their roles.
+The two `ADMIN_` settings create the first admin, who gives everyone else their roles. Each name
+there is used only once, so starting again with the same settings restores no password and no role.
+
+**If the admins' passwords are lost or stolen,** start the server with a new `ADMIN_NAME`, which no
+member has, and a new `ADMIN_PASSWORD`. That adds an admin, who can make the others students. A thief
+could demote the new admin too, so do this while only you can reach the server.
 
 The scales' histories are read from the disk, and have no quota. The server sets aside up to 350 MB
 of the disk for its own use. A folder from a build that kept histories in memory is converted at the
@@ -60,7 +65,7 @@ ones may. A `?` marks what may be left out. In a path, write a name's slash as `
 | `POST /join`, `POST /login` | anyone | `{name, password}`, and gives a bearer `token` |
 | `GET /me`, `POST /logout` | student | |
 | `POST /me/password` | student | `{old_password, new_password}`, and gives a new `token`. All of the member's earlier tokens stop working |
-| `PUT /members/NAME/role` | admin | `{role}` |
+| `PUT /members/NAME/role` | admin | `{role}`, for any member but the caller, even another admin |
 | `POST /scales` | curator | `{name, boundaries?, periods?, note?}` |
 | `POST /scales/NAME/revisions` | its curator, or an admin | `{boundaries?, periods?, note?}`. Each entry adds or replaces that name, or removes it if it's `null`. All are made, or none |
 | `GET /scales` | student | A list of names |
@@ -136,6 +141,8 @@ claims' terms.
 **Checked as the server runs, and tested:**
 - On every change: who may record, withdraw and revise; that a withdrawal and a scale's history are
   final; and the quotas.
+- On every change of role: that it's made by an admin, to someone else, and that they're still an
+  admin afterward. So there's always one left.
 - On every refusal of ages: that the statements picked to explain it join up. Given that, they're
   proved to be standing statements, or the refused one, that conflict on their own.
 
@@ -146,6 +153,9 @@ claims' terms.
   periods and ties are enough to show the conflict, and that a ring has no statement to spare.
 - That writers who race are taken one at a time, and that acknowledged changes survive crashes and
   disk faults.
+- That a password is changed only by its own member, who gives the old one, and that this ends their
+  earlier tokens. That runs beside a model too (src/accounts_model.tests). package.stet forbids the
+  library's calls that set a password without the old one, or disable or remove an account.
 - That a history is read back whole and in order, and doesn't fill the memory however long it gets
   (test/endless_writes.py and slow/long_history.py), and that an older build's data opens unchanged
   (test/upgrade.py).

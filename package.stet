@@ -10,3 +10,6 @@ limits src/main.stet
   nobody may use saved_state.Tx.skip_proof
   // Only its own member changes a password, by giving the old one (src/accounts.stet).
   nobody may use members.set_password
+  // An admin can only be lost by a change of role, which the rules check (src/state.stet).
+  nobody may use members.disable, members.remove_account, members.delete_account
+  only src/accounts may use members.allowed_by_app

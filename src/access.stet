@@ -27,3 +27,9 @@ pub fn may_revise(tx: Tx, curator_id: Str) -> Bool {
 pub fn may_withdraw(tx: Tx, author_id: Str) -> Bool {
   tx.role >= Role.admin.rank or (tx.role >= Role.researcher.rank and tx.user_id == author_id)
 }
+
+// The same, for giving this member another role. Nobody changes their own, so whoever demotes an
+// admin is still one.
+pub fn may_set_role(tx: Tx, member_id: Str) -> Bool {
+  tx.role >= Role.admin.rank and tx.user_id != member_id
+}

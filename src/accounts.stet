@@ -73,7 +73,13 @@ fn set_role(admin: Staff<Text>, request: Request, name: Str, new: NewRole) -> Re
   database.write(request, admin, (_, tx) => {
     // No name is verified here, so one that looks like an email address is found as any other is.
     member = error.found(tx.members.any_by_name(name))
-    members.set_role(edit tx, member.id, new.role.rank, members.as_staff(admin), database)
+    if not access.may_set_role(tx, member.id) {
+      fail error.forbidden("only another admin may change your role", code: "outranked")
+    }
+
+    // `members.as_staff` wouldn't cover another admin. If the caller was demoted while this request
+    // waited, the store has already refused it.
+    members.set_role(edit tx, member.id, new.role.rank, members.allowed_by_app(), database)
     http.json_of(200, MemberView { name: member.name, role: new.role })
   })
 }

@@ -205,6 +205,16 @@ pub State is saved_state.Stored {
       specimens.all_changes(before.specimens, (_, _, _) => tx.role >= Role.researcher.rank),
     )
 
+    tx.guard_rule(
+      "only an admin changes a role, and never their own",
+      tx.members.new_roles().all(it => access.may_set_role(tx, it.id)),
+    )
+
+    tx.guard_rule(
+      "a change of role leaves an admin",
+      tx.members.new_roles().is_empty() or tx.members.get(tx.user_id)?.role == Role.admin.rank,
+    )
+
     // This is proved of every change, and isn't tested here, since that would double the time that
     // the largest changes take. Only tests may skip the proof (package.stet).
     if not tx.skips_proof {

@@ -2,6 +2,8 @@
 // would notice if a rule were weakened or removed. `State.is_sound` never runs, so
 // `rules_out_clashes` in evidence.stet does that job for it.
 
+import server/members
+
 fn signed(by: Str) -> Signature { Signature { member_id: by, name: by, at: Moment.epoch() } }
 
 fn add_specimen(edit state: State, number: Name, description: Remark) {
@@ -116,4 +118,27 @@ test "the specimens and statements stay within their quotas" {
   expect (extra == 0) == is_allowed("ann", :researcher, state => {
     for i in 2..200_000 + extra { put_statement(edit state, "{i}", "ann", :older_than("B")) }
   })
+}
+
+// Returns the rule that's broken if ann, who comes with `role`, makes `name` a curator. She and bo
+// are both saved as students, as if she'd just been demoted.
+fn broken_by_new_role(role: Role, name: Str) -> Text? {
+  var tx = saved_state.fake_tx("", Moment.epoch(), role.rank), ids = Map<Text, Text>()
+  for member in ["ann", "bo"] {
+    ids[member] = members.add_account(edit tx, member, members.no_password(), database).id
+  }
+
+  saved_state.act_as(edit tx, ids["ann"])
+  members.set_role(edit tx, ids[name], Role.curator.rank, members.allowed_by_app(), database)
+  saved_state.run_rules(State {}, State {}, edit tx)
+  tx.broken_rule.map(it => "{it.text()}")
+}
+
+test "only an admin changes a role, and never their own" {
+  (role, name) = each((Role.curator, "bo"), (Role.admin, "ann"))
+  expect broken_by_new_role(role, name) == "only an admin changes a role, and never their own"
+}
+
+test "a change of role leaves an admin" {
+  expect broken_by_new_role(:admin, "bo") == "a change of role leaves an admin"
 }
