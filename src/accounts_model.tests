@@ -23,6 +23,9 @@ type Action =
   | set_role(token: u8, member: Choice, role: Role)
   | restart
 
+// Every step tries every token, so a longer list would be slow.
+type Actions = List<Action> where it.size <= 25
+
 data Account { password: Choice, role: Role }
 data Token { member: Choice, client: TestClient, works: Bool = true }
 data Run { accounts: List<Account>, tokens: List<Token> }
@@ -103,11 +106,19 @@ fn Run.add_token(edit self, member: Choice, reply: scenarios.Reply) {
   }
 }
 
-test "passwords, tokens and roles change just as the model's do" (actions: List<Action>) {
+test "passwords, tokens and roles change just as the model's do" (actions: Actions) {
   set_time_limit(5m)
   with_server(() => {
     var run = start_run()
     for action in actions { run.act(action) }
+  })
+}
+
+test "they still do when a member has too many tokens" {
+  with_server(() => {
+    var run = start_run()
+    for _ in 0..21 { run.act(:log_in(0, 0)) }
+    run.act(:new_password(0, 0, 1))
   })
 }
 

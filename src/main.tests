@@ -83,8 +83,10 @@ test "whatever fails, an acknowledged change is kept and a retry doesn't save it
 fn set_up_team(name: Str) -> Customer {
   curator = enroll("{name}_curator", :curator)
   researcher = enroll("{name}_researcher", :researcher)
-  change =
-    try_new_password(joined("{name}_student"), "{name}_student password", "{name} passphrase")
+
+  // The password stays the same, so that this request still works when it's replayed.
+  password = "{name}_student password"
+  change = try_new_password(joined("{name}_student"), password, password)
   student = as_user("{name}_student").with_login(change)
 
   expect curator.post("/scales", ics.replace("ICS", name)).status() == 201
