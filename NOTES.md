@@ -1,21 +1,14 @@
 # Notes
 
 ## Open questions
-- **Should a revision win over recorded ages that it contradicts?** Here it's refused with the
-  chain, like any other contradiction. It can go ahead once one of those statements is withdrawn.
-  So any researcher's statement, or another curator's tie, can hold up a revision until its author or
-  an admin gives way.
-- **Can a boundary's date have an error bar?** The spec ties boundaries "to dates", so here a date
-  is one exact number. Only specimens have ranges.
-- **May two periods of one scale overlap, if neither is nested in the other?** Here they may not.
-  A rival or informal division goes in a scale of its own, tied to the first.
-- **Who are the curators and researchers?** Here anyone may sign up as a student, and an admin
-  gives out the other roles.
-- **Should one member's entries be limited?** Here the quotas are shared, and nothing is ever removed,
-  so one researcher's runaway script can use them up for good in minutes. A limit for each member would
-  stop that, but would also stop a large import.
-- **Should names that look alike be one name?** Here two catalog numbers differ even if only by a
-  zero-width space, or by how an accent is encoded, and neither can be removed afterward.
+- **How does a member get back in, if their password is forgotten or a thief changed it first?** Here
+  they can't, since only its own member changes a password. An admin can make that account a student,
+  and they can join under a new name. Their statements and scales stay with the old one, so an admin
+  has to withdraw or revise those.
+- **Should an admin be able to list the members and their roles?** Here no route does. So after an
+  admin's password is stolen, the new admin can't see whom the thief promoted.
+- **Should the number of members be limited?** Here it isn't, though one address may only join 600
+  times an hour. Accounts are kept in memory, so enough of them would fill it.
 
 ## What must always hold
 1. A specimen is a certain match only if its whole possible range lies inside the period searched,
@@ -36,6 +29,9 @@
    demote each other at the same moment.
 
 ## Other rules
+- A revision that contradicts a standing statement, or another curator's scale, is refused. An admin
+  settles a dispute, by withdrawing the statement or revising that scale.
+- A boundary's date is one number. Only specimens have ranges.
 - A period or a measured range has its younger edge, and not its older one. So ranges that only
   touch don't overlap: a specimen that measures 66 to 70 Ma is certainly Cretaceous and not possibly
   Paleogene, and can't also measure 60 to 66 Ma. A measurement's `min_ma` is less than its `max_ma`.
@@ -43,8 +39,9 @@
   that nothing limits has that whole range, and is a possible match for every shorter period.
 - "Older than" is strict, but by any amount, so a succession can lie within one year. Ranges are
   rounded outward to whole years.
-- A period's boundaries and parent are in its own scale. Siblings may leave gaps, and a child may
-  fill its parent. A tie may lead to the same scale.
+- A period's boundaries and parent are in its own scale. Siblings may leave gaps but may not
+  overlap, so a rival division goes in a scale of its own. A child may fill its parent. A tie may
+  lead to the same scale.
 - A boundary can't be removed while a period or a tie uses it, nor a period while it has a child or
   a standing statement names it.
 - A refusal shows one chain, which needn't be the shortest in the whole catalog, and its message
@@ -52,10 +49,11 @@
   statement's id leads nowhere.
 - A page of specimens may end before its `limit`, once it holds about 1 MiB. A `from` that isn't a
   cursor gives the first page.
+- Anyone may join as a student, and admins give the other roles.
 - Any researcher may make a statement about any specimen.
-- Names and catalog numbers have 1 to 100 characters, and are compared exactly, including case.
-  No part of one, between slashes or semicolons, may be `.` or `..`. Descriptions, sources, notes
-  and reasons have at most 2,000 bytes.
+- Names and catalog numbers have 1 to 100 characters, and are compared exactly, including case,
+  even if they look alike. No part of one, between slashes or semicolons, may be `.` or `..`.
+  Descriptions, sources, notes and reasons have at most 2,000 bytes.
 - Scales, specimens and accounts can't be renamed or removed, and a description can't be changed.
 - A new role applies from the member's next request. Their statements and scales stay theirs through
   any change of role or password, though they need their role to withdraw or revise them.
@@ -65,5 +63,6 @@
   between.
 - A member has at most 20 tokens. Another login ends the one that was least recently used.
 - The catalog holds 100,000 specimens, 200,000 statements (counting withdrawn ones), and 20,000
-  scales, boundaries and periods in all. A change that would pass a quota gets 409. A request's body
-  may have 64 KiB, or 1 MiB for a scale or a revision.
+  scales, boundaries and periods in all. These quotas are shared, with no limit for each member, so
+  that large imports work. A change that would pass one gets 409.
+- A request's body may have 64 KiB, or 1 MiB for a scale or a revision.
