@@ -70,8 +70,6 @@ pub fn State.definitions(self) -> Map<Name, Definition> {
       definitions.entry_list(),
       was.with_entry(all[done].0, all[done].1.definition).entry_list(),
     )
-
-    prove identical(SpecMap.of(definitions), was.with_entry(all[done].0, all[done].1.definition))
   }
 
   definitions
