@@ -1,27 +1,25 @@
 # Notes
 
 ## Open questions
-- **How does a member get back in, if their password is forgotten or a thief changed it first?** Here
-  they can't, since only its own member changes a password. An admin can make that account a student,
-  and they can join under a new name. Their statements and scales stay with the old one, so an admin
-  has to withdraw or revise those.
-- **Should an admin be able to list the members and their roles?** Here no route does. So after an
-  admin's password is stolen, the new admin can't see whom the thief promoted.
-- **Should the number of members be limited?** Here it isn't, though one address may only join 600
-  times an hour. Accounts are kept in memory, so enough of them would fill it.
+None.
 
 ## What must always hold
-1. A specimen is a certain match only if its whole possible range lies inside the period searched,
-   and a search misses no specimen that could be from that period.
-2. A specimen's range has every age that the facts allow, and none that they rule out.
+A *reading* gives each boundary one date within its error bar, shared by every period and tie that
+uses it, and each specimen an age. In it every standing statement is true, every period starts before
+it ends and lies inside its parent, and siblings don't overlap and keep the order that `ma` gives them.
+
+1. A match is certain just when the specimen is in the period in every reading, wherever the
+   boundaries truly lie, and a search misses no specimen that's in it in some reading.
+2. Every range, of a specimen or a boundary, has all that the readings allow and nothing more.
 3. Revising a boundary never rewrites or withdraws what a researcher recorded. Nothing else rewrites
    it either.
-4. The catalog never holds ages that contradict each other. Whatever would bring that about is
-   refused, with a chain of statements that really do conflict. A chain of ages never goes the long
-   way round: the conflict can't be shown in fewer statements by using only the chain's own "older
-   than"s, and the names and measurements (standing, or just refused) of the specimens on it.
-5. Every boundary leads to a date, and every period starts before it ends, lies inside its parent,
-   isn't nested in itself and overlaps none of its siblings.
+4. The catalog always has a reading. A change is refused for its ages only if it would leave none,
+   with a chain of statements that really do conflict, and the periods and boundaries that they need.
+   A chain of ages never goes the long way round: the conflict can't be shown in fewer statements by
+   using only the chain's own "older than"s, and the names and measurements (standing, or just
+   refused) of the specimens on it.
+5. Every boundary leads to a date. Going by `ma` alone, every period starts before it ends, lies
+   inside its parent, isn't nested in itself and overlaps none of its siblings.
 6. Only researchers record ages, and only its own curator or an admin revises a scale.
 7. Every accepted revision is kept, and read back in order. Only the disk limits a history's length.
 8. Only its own member changes a password. That ends the old password and all their earlier tokens.
@@ -31,7 +29,10 @@
 ## Other rules
 - A revision that contradicts a standing statement, or another curator's scale, is refused. An admin
   settles a dispute, by withdrawing the statement or revising that scale.
-- A boundary's date is one number. Only specimens have ranges.
+- An error bar includes both its ends, and lies within 0 to 13,800 Ma. Neighbors' bars may overlap. A
+  `plus_minus` of 0 is the same as none, and isn't shown. Beside `same_as`, even 0 gets 400.
+- Statements narrow a boundary's `range`, and never its `ma`, its `plus_minus` or its history. A
+  scale is listed in order of `ma`, even if that's outside the `range`.
 - A period or a measured range has its younger edge, and not its older one. So ranges that only
   touch don't overlap: a specimen that measures 66 to 70 Ma is certainly Cretaceous and not possibly
   Paleogene, and can't also measure 60 to 66 Ma. A measurement's `min_ma` is less than its `max_ma`.
@@ -45,11 +46,17 @@
 - A boundary can't be removed while a period or a tie uses it, nor a period while it has a child or
   a standing statement names it.
 - A refusal shows one chain, which needn't be the shortest in the whole catalog, and its message
-  gives that chain's ages. The chain includes the refused change, which isn't saved, so that
-  statement's id leads nowhere.
+  gives that chain's ages, or names a boundary if order alone conflicts. The chain includes the
+  refused change, which isn't saved, so that statement's id leads nowhere.
 - A page of specimens may end before its `limit`, once it holds about 1 MiB. A `from` that isn't a
   cursor gives the first page.
 - Anyone may join as a student, and admins give the other roles.
+- No route lists the members or their roles, even for an admin.
+- The number of members isn't limited, though one address may only join 600 times an hour. Accounts
+  are kept in memory.
+- A member whose password is forgotten, or was changed by a thief, can't get the account back. An
+  admin can make it a student, and they can join under a new name. Their statements and scales stay
+  with the old one, so an admin has to withdraw or revise those.
 - Any researcher may make a statement about any specimen.
 - Names and catalog numbers have 1 to 100 characters, and are compared exactly, including case,
   even if they look alike. No part of one, between slashes or semicolons, may be `.` or `..`.
