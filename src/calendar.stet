@@ -203,6 +203,7 @@ fn Calendar.follow_ties(self, first: BoundaryRef, edit followed: Map<BoundaryRef
     followed[at] = tie
     match tie {
       :ma(date) => return date
+      :about(bar) => return bar.ma
       :same_as(next) => at = next
     }
   }

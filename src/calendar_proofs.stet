@@ -58,6 +58,7 @@ proof fn follow_one_tie(scales: Scales, boundary: BoundaryRef) {
     leads_to(scales, boundary, date) == match tie_in(scales, boundary) {
       none => false
       some(:ma(own)) => date == own
+      some(:about(bar)) => date == bar.ma
       some(:same_as(next)) => leads_to(scales, next, date)
     }
   }

@@ -121,6 +121,7 @@ spec fn date_within(scales: Scales, boundary: BoundaryRef, steps: Int) -> Ma? {
   if steps <= 0 { return none }
   match try tie_in(scales, boundary) {
     :ma(date) => date
+    :about(bar) => bar.ma
     :same_as(next) => date_within(scales, next, steps - 1)
   }
 }

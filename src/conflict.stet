@@ -26,6 +26,7 @@ pub Source is Json { tag = :member("kind") }
 pub fn tie_step(boundary: BoundaryRef, tie: Tie) -> Step {
   text = match tie {
     :ma(date) => "{boundary} is at {show(date)} Ma"
+    :about(bar) => "{boundary} is at {show(bar.ma)} ± {show(bar.plus_minus)} Ma"
     :same_as(other) => "{boundary} is tied to {other}"
   }
 

@@ -132,3 +132,8 @@ pub fn try_to_move(curator: TestClient, scale: Str, boundary: Str, ma: Ma) -> Re
   boundaries = json.object().put(boundary, Tie.ma(ma))
   curator.post("/scales/{scale}/revisions", json.object().object("boundaries", boundaries).finish())
 }
+
+// `tie` is the boundary's new definition, in JSON.
+pub fn try_to_tie(curator: TestClient, scale: Str, boundary: Str, tie: Str) -> Reply {
+  curator.post("/scales/{scale}/revisions", "\{\"boundaries\":\{\"{boundary}\":{tie}}}")
+}

@@ -1,5 +1,6 @@
 // The values that the whole catalog is written in.
 import bytes { Bytes }
+import format
 import json { Json }
 import unicode
 
@@ -52,9 +53,47 @@ pub PeriodRef is Shown {
   fn text(self) -> Text { "{@period} ({@scale})" }
 }
 
-// What fixes a boundary: a date, or another boundary.
-pub type Tie = ma(Ma) | same_as(BoundaryRef)
-pub Tie is Json
+// A date that's only known to within `plus_minus` of `ma`, either way. Both ends are included.
+pub data ErrorBar { ma: Ma, plus_minus: Ma } where plus_minus > 0, stays_in_time(ma, plus_minus)
+
+fn stays_in_time(ma: Ma, plus_minus: Ma) -> Bool { plus_minus <= ma and ma + plus_minus <= 13_800 }
+
+// What fixes a boundary: an exact date, another boundary, or a date with an error bar.
+pub type Tie = ma(Ma) | same_as(BoundaryRef) | about(ErrorBar)
+
+pub Tie is Json {
+  fn put_to(self, edit out: json.Out, levels: format.Levels) {
+    fields = match self {
+      :ma(ma) => TieFields { ma }
+      :same_as(other) => TieFields { same_as: other }
+      :about(bar) => TieFields { ma: bar.ma, plus_minus: bar.plus_minus }
+    }
+
+    fields.put_to(edit out, levels)
+  }
+
+  fn get_from<I: format.Reader of json.In>(edit input: I, levels: format.Levels) -> Tie? {
+    (try TieFields.get_from(edit input, levels)).tie()
+  }
+}
+
+// A Tie, as it's written in JSON.
+data TieFields { ma: Ma? = none, plus_minus: Ma? = none, same_as: BoundaryRef? = none }
+  where (ma is none) != (same_as is none), "must have either ma or same_as",
+    plus_minus is none or same_as is none, "can't have plus_minus with same_as",
+    stays_in_time(ma else 0, plus_minus else 0), "must have its error bar within 0 to 13,800 Ma"
+
+TieFields is Json { null_is_none = false }
+
+fn TieFields.tie(self) -> Tie {
+  if @same_as is some(other) { return :same_as(other) }
+  ma = @ma else panic("it has one or the other")
+  if @plus_minus is some(plus_minus) and plus_minus > 0 {
+    :about(ErrorBar { ma, plus_minus })
+  } else {
+    :ma(ma)
+  }
+}
 
 // A named stretch of time, of any rank. It starts at the older of its boundaries. Those, and its
 // parent, are in its own scale.

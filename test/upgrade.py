@@ -1,7 +1,8 @@
 #!/usr/bin/env python3
-"""Opens a data folder from when histories were kept in memory, and checks that nothing has changed.
+"""Opens data folders that older builds wrote, and checks that nothing has changed.
 
-old_data/ has the folder as that build left it when it was killed, and the replies that it gave.
+old_data/ is from when histories were kept in memory, and exact_data/ from before error bars. Each has
+the folder as that build left it when it was killed, and the replies that it gave.
 """
 import json
 import pathlib
@@ -9,26 +10,36 @@ import shutil
 import tempfile
 from running import Client, server
 
-OLD = pathlib.Path(__file__).parent / "old_data"
 ROLES = {"head": "admin", "cy": "curator", "rae": "researcher", "sam": "student"}
+NOTES = {"old_data": ["first", "Renne 2013", "GTS 2020"], "exact_data": ["first", "Renne 2013"]}
+ERROR_BAR = {"K/Pg": {"ma": 66.043, "plus_minus": 0.05}}
 
 
 def log_in(name):
     return Client({"name": name, "password": f"{name} password"})
 
 
-with tempfile.TemporaryDirectory() as folder:
-    shutil.unpack_archive(OLD / "folder.tar.gz", folder)
+def check(old, folder):
+    shutil.unpack_archive(old / "folder.tar.gz", folder)
 
-    # The first start moves the history to the disk, and the second finds it there.
+    # The first start may move the history to the disk, and the second finds it there.
     for _ in range(2):
         with server(folder):
             for name, role in ROLES.items():
                 assert log_in(name).call(200, "GET", "/me") == {"name": name, "role": role}
             student = log_in("sam")
-            for path, reply in json.loads((OLD / "replies.json").read_text()).items():
+            for path, reply in json.loads((old / "replies.json").read_text()).items():
                 assert student.call(200, "GET", path) == reply, path
 
     with server(folder):
-        log_in("cy").call(201, "POST", "/scales/ICS/revisions", {"note": "new"})
-        assert [it["note"] for it in student.history("ICS")] == ["first", "Renne 2013", "GTS 2020", "new"]
+        log_in("cy").call(201, "POST", "/scales/ICS/revisions", {"note": "new", "boundaries": ERROR_BAR})
+
+    with server(folder):
+        history = list(student.history("ICS"))
+        assert [it["note"] for it in history] == NOTES[old.name] + ["new"]
+        assert history[-1]["changes"]["boundaries"] == ERROR_BAR
+
+
+for name in NOTES:
+    with tempfile.TemporaryDirectory() as folder:
+        check(pathlib.Path(__file__).parent / name, folder)
