@@ -3,9 +3,17 @@
 part evidence_proofs
 
 import ./calendar { runs_over, Scales }
-import ./narrowing { all_time, has_tick, year_of }
+import ./facts { ticks_per_year }
 import ./state { Statement, StatementKey, Withdrawal }
 import ./terms { Age, Name, Span }
+
+pub const all_time = Span { min_ma: 0, max_ma: 13_800 }
+
+pub spec fn has_tick(span: Span, age: Int) -> Bool {
+  span.min_ma.units * ticks_per_year <= age < span.max_ma.units * ticks_per_year
+}
+
+pub spec fn year_of(age: Int) -> Int { age / ticks_per_year }
 
 // One way that things might really be: an age, in ticks, for every specimen.
 pub spec data Timeline { ticks: SpecMap<Name, Int> }

@@ -1,78 +1,20 @@
-// Narrows the ages of a group of specimens from everything that's known about them. It knows
-// nothing of names or storage: specimens and statements are numbered from 0.
+// Narrows the ages of a group of points from everything that's known about them.
 part narrowing_proofs
 
-import graph
-import ./terms { Ma, Span }
+import graph { Components, Graph }
+import ./chains
+import ./facts { allows, Bound, Contradiction, Facts, Link, Ring, Squeeze, tick_of, Ticks }
 
-// Ages here are in ticks, and "older" means by at least one. A tick is far shorter than the year
-// that dates are given to, so any real number of specimens can be in order within one year.
-const ticks_per_year = 100_000_000
+// Returns the ages that each point could have, or fails with a Contradiction.
+pub fn narrow(facts: Facts) -> List<Ticks> {
+  // No age that the facts allow is left out, and they can all be true with every point at its
+  // youngest, or at its oldest.
+  claim if succeeds { are_extremes(facts, result) }
 
-pub fn first_tick(span: Span) -> Int { span.min_ma.units * ticks_per_year }
-pub fn last_tick(span: Span) -> Int { span.max_ma.units * ticks_per_year - 1 }
-
-pub const all_time = Span { min_ma: 0, max_ma: 13_800 }
-
-// A specimen's age is within this span.
-pub data Bound { statement: Size, specimen: Size, span: Span }
-
-// One specimen is older than another.
-pub data Link { statement: Size, older: Size, younger: Size }
-
-pub data Facts { count: Size, bounds: List<Bound>, links: List<Link> }
-  where bounds.all(bound => bound.specimen < count),
-    links.all(link => link.older < count and link.younger < count)
-
-// Links are listed from the youngest specimen to the oldest.
-pub type Contradiction = ring(Ring) | squeeze(Squeeze)
-
-// A specimen would be older than itself.
-pub data Ring { links: List<Link> }
-  where links.size > 0 and leads(links[0].younger, links, links[0].younger)
-
-// The ceiling's specimen is the floor's, or is older. Yet its whole span is younger.
-pub data Squeeze { floor: Bound, links: List<Link>, ceiling: Bound }
-  where leads(floor.specimen, links, ceiling.specimen), ceiling.span.max_ma <= floor.span.min_ma
-
-// Whether the links lead from one specimen to the other, each starting where the last one ended.
-fn leads(from: Size, links: [Link], to: Size) -> Bool {
-  if links.is_empty() { return from == to }
-  links[0].younger == from
-    and links[links.size - 1].older == to
-    and every i in 1..links.size { links[i].younger == links[i - 1].older }
-}
-
-// Returns the ages that each specimen could have, or fails with a Contradiction.
-pub fn narrow(facts: Facts) -> List<Span> {
-  // No age that the facts allow is left out.
+  // Nor do they rule out any age in between.
   claim if succeeds {
-    result.size == facts.count and every ages: List<Int> {
-      if allows(facts, ages) {
-        every i in 0..facts.count { has_tick(result[i], ages[i]) }
-      }
-    }
-  }
-
-  // The facts can all be true, with every specimen in its span's youngest year, or in its oldest.
-  claim if succeeds {
-    any ages: List<Int> {
-      allows(facts, ages)
-        and every i in 0..facts.count { ages[i] / ticks_per_year == result[i].min_ma.units }
-    }
-  }
-
-  claim if succeeds {
-    any ages: List<Int> {
-      allows(facts, ages)
-        and every i in 0..facts.count { ages[i] / ticks_per_year == result[i].max_ma.units - 1 }
-    }
-  }
-
-  // Nor do they rule out any year in between.
-  claim if succeeds {
-    every i in 0..facts.count {
-      every year in result[i].min_ma.units..result[i].max_ma.units { allows_year(facts, i, year) }
+    every i in 0..facts.count() {
+      every tick: Int { allows_tick(facts, i, tick) == result[i].has(tick) }
     }
   }
 
@@ -83,9 +25,9 @@ pub fn narrow(facts: Facts) -> List<Span> {
 
   claim if fails Contradiction(found) { found.is_drawn_from(facts) }
 
-  // A chain never goes the long way round.
+  // A chain never goes the long way round. With error bars, that's only tested.
   claim if fails Contradiction(found) {
-    if found is :squeeze(chain) { chain.is_direct(facts) }
+    if found is :squeeze(chain) and not facts.has_boundaries() { is_direct(chain, facts) }
   }
 
   prove every found: Contradiction {
@@ -96,13 +38,21 @@ pub fn narrow(facts: Facts) -> List<Span> {
     chain_conflicts(found, facts, ages)
   }
 
-  links = youngest_first(facts)
-  var youngest = List.filled(facts.count, first_tick(all_time))
-  var oldest = List.filled(facts.count, last_tick(all_time))
-  apply_bounds(facts, edit youngest, edit oldest)
+  rings = graph_of(facts.count(), facts.links).strongly_connected_components()
+  if facts.links.any(link => link.gap == 1 and is_in_ring(link, rings)) {
+    if facts.has_boundaries() { fail chains.find(facts) }
+    fail Contradiction.ring(find_ring(facts))
+  }
+
+  links = youngest_first(facts, rings)
+  var youngest: List<Int> = facts.kinds.map(kind => kind.limits().first)
+  var oldest: List<Int> = facts.kinds.map(kind => kind.limits().last)
+  apply_floors(facts, edit youngest)
+  apply_ceilings(facts, edit oldest)
   raise(facts, links, edit youngest)
-  for specimen in 0..facts.count {
-    if youngest[specimen] > oldest[specimen] {
+  for point in 0..facts.count() {
+    if youngest[point] > oldest[point] {
+      if facts.has_boundaries() { fail chains.find(facts) }
       fail Contradiction.squeeze(find_squeeze(facts, youngest))
     }
   }
@@ -112,157 +62,153 @@ pub fn narrow(facts: Facts) -> List<Span> {
 
   lower(facts, links, edit oldest)
   prove allows(facts, oldest)
-  prove every i in 0..facts.count {
-    every year in year_of(youngest[i])..year_of(oldest[i]) + 1 { allows_year(facts, i, year) }
+  ranges = List.filled_by(facts.count(), i => Ticks { first: youngest[i], last: oldest[i] })
+  prove every i in 0..facts.count() {
+    every tick: Int { allows_tick(facts, i, tick) == ranges[i].has(tick) }
   } by {
-    allows_years_between(facts, youngest, oldest, i, year)
+    allows_ticks_between(facts, youngest, oldest, i, tick)
   }
 
-  List.filled_by(facts.count, i => whole_years(youngest[i], oldest[i]))
+  ranges
 }
 
-// Whether all the facts are true if the specimens have these ages.
-pub spec fn allows(facts: Facts, ages: [Int]) -> Bool {
-  ages.size == facts.count
-    and (every i in 0..ages.size { has_tick(all_time, ages[i]) })
-    and (every bound in facts.bounds { has_tick(bound.span, ages[bound.specimen]) })
-    and (every link in facts.links { ages[link.older] > ages[link.younger] })
+pub spec fn allows_tick(facts: Facts, point: Size, tick: Int) -> Bool {
+  point < facts.count() and any ages: List<Int> { allows(facts, ages) and ages[point] == tick }
 }
 
-pub spec fn has_tick(span: Span, age: Int) -> Bool {
-  span.min_ma.units * ticks_per_year <= age < span.max_ma.units * ticks_per_year
-}
-
-pub spec fn year_of(age: Int) -> Int { age / ticks_per_year }
-
-pub spec fn allows_year(facts: Facts, specimen: Size, year: Int) -> Bool {
-  specimen < facts.count
-    and any ages: List<Int> { allows(facts, ages) and year_of(ages[specimen]) == year }
-}
-
-pub spec fn Contradiction.is_drawn_from(self, facts: Facts) -> Bool {
-  match self {
-    :ring(it) => every link in it.links { facts.links.has(link) }
-    :squeeze(it) => facts.bounds.has(it.floor)
-      and facts.bounds.has(it.ceiling)
-      and every link in it.links { facts.links.has(link) }
-  }
+pub spec fn are_extremes(facts: Facts, ranges: [Ticks]) -> Bool {
+  ranges.size == facts.count()
+    and (every ages: List<Int> {
+      if allows(facts, ages) {
+        every i in 0..facts.count() { ranges[i].has(ages[i]) }
+      }
+    })
+    and (any ages: List<Int> {
+      allows(facts, ages) and every i in 0..facts.count() { ages[i] == ranges[i].first }
+    })
+    and any ages: List<Int> {
+      allows(facts, ages) and every i in 0..facts.count() { ages[i] == ranges[i].last }
+    }
 }
 
 // No conflict that's made of this chain's links, and of any bounds on its specimens, is shorter.
-pub spec fn Squeeze.is_direct(self, facts: Facts) -> Bool {
+pub spec fn is_direct(chain: Squeeze, facts: Facts) -> Bool {
   every other: Squeeze {
-    if other.stays_on(self, facts) { other.links.size >= @links.size }
+    if stays_on(other, chain, facts) { other.links.size >= chain.links.size }
   }
 }
 
-spec fn Squeeze.stays_on(self, chain: Squeeze, facts: Facts) -> Bool {
-  facts.bounds.has(@floor)
-    and facts.bounds.has(@ceiling)
-    and chain.has_specimen(@floor.specimen)
-    and chain.has_specimen(@ceiling.specimen)
-    and every link in @links { chain.links.has(link) }
+spec fn stays_on(other: Squeeze, chain: Squeeze, facts: Facts) -> Bool {
+  facts.floors.has(other.floor)
+    and facts.ceilings.has(other.ceiling)
+    and passes(chain, other.floor.point)
+    and passes(chain, other.ceiling.point)
+    and every link in other.links { chain.links.has(link) }
 }
 
-spec fn Squeeze.has_specimen(self, specimen: Size) -> Bool {
-  specimen == @floor.specimen or any link in @links { link.older == specimen }
+spec fn passes(chain: Squeeze, point: Size) -> Bool {
+  point == chain.floor.point or any link in chain.links { link.older == point }
 }
 
-// Narrows each specimen by its own bounds alone.
-fn apply_bounds(facts: Facts, edit youngest: [Int], edit oldest: [Int]) {
-  proved require is_floor(facts, youngest), is_ceiling(facts, oldest)
-  claim is_floor(facts, youngest) and is_ceiling(facts, oldest)
-  claim every i in 0..facts.count {
-    youngest[i] >= (old youngest)[i] and oldest[i] <= (old oldest)[i]
-  }
+fn apply_floors(facts: Facts, edit youngest: [Int]) {
+  proved require is_floor(facts, youngest)
+  claim is_floor(facts, youngest) and is_at_most(old youngest, youngest)
+  claim every it in facts.floors { it.is_below(youngest[it.point]) }
 
-  claim every it in facts.bounds {
-    first_tick(it.span) <= youngest[it.specimen] and oldest[it.specimen] <= last_tick(it.span)
-  }
-
-  for bound in facts.bounds {
-    youngest[bound.specimen] = max(youngest[bound.specimen], first_tick(bound.span))
-    oldest[bound.specimen] = min(oldest[bound.specimen], last_tick(bound.span))
+  for it in facts.floors {
+    youngest[it.point] = max(youngest[it.point], tick_of(it.ma) + it.gap)
   }
 }
 
-// Carries each specimen's youngest age to the specimens that are older than it.
+fn apply_ceilings(facts: Facts, edit oldest: [Int]) {
+  proved require is_ceiling(facts, oldest)
+  claim is_ceiling(facts, oldest) and is_at_most(oldest, old oldest)
+  claim every it in facts.ceilings { it.is_above(oldest[it.point]) }
+
+  for it in facts.ceilings {
+    oldest[it.point] = min(oldest[it.point], tick_of(it.ma) - it.gap)
+  }
+}
+
+// Carries each point's youngest age to the points that are older than it, and no further than it
+// has to. One pass is enough if `links` are from `youngest_first`.
 fn raise(facts: Facts, links: [Link], edit youngest: [Int]) {
-  proved require is_ordering(facts, links), is_floor(facts, youngest)
-  claim is_floor(facts, youngest)
-  claim every i in 0..facts.count { youngest[i] >= (old youngest)[i] }
-  claim every link in links { youngest[link.older] > youngest[link.younger] }
+  proved require youngest.size == facts.count(), every link in links { facts.links.has(link) }
+  claim is_at_most(old youngest, youngest) and keeps_order(facts, youngest)
+  claim every ages: List<Int> {
+    if allows(facts, ages) and is_at_most(old youngest, ages) { is_at_most(youngest, ages) }
+  }
 
-  for link in links {
-    youngest[link.older] = max(youngest[link.older], youngest[link.younger] + 1)
+  while not keeps_order(facts, youngest) {
+    for link in links {
+      youngest[link.older] = max(youngest[link.older], youngest[link.younger] + link.gap)
+    }
   }
 }
 
-// Carries each specimen's oldest age to the specimens that are younger than it.
+// Carries each point's oldest age to the points that are younger than it.
 fn lower(facts: Facts, links: [Link], edit oldest: [Int]) {
-  proved require is_ordering(facts, links), is_ceiling(facts, oldest)
-  claim is_ceiling(facts, oldest)
-  claim every i in 0..facts.count { oldest[i] <= (old oldest)[i] }
-  claim every link in links { oldest[link.older] > oldest[link.younger] }
+  proved require oldest.size == facts.count(), every link in links { facts.links.has(link) }
+  claim is_at_most(oldest, old oldest) and keeps_order(facts, oldest)
+  claim every ages: List<Int> {
+    if allows(facts, ages) and is_at_most(ages, old oldest) { is_at_most(ages, oldest) }
+  }
 
-  for link in reverse links {
-    oldest[link.younger] = min(oldest[link.younger], oldest[link.older] - 1)
+  while not keeps_order(facts, oldest) {
+    for link in reverse links {
+      oldest[link.younger] = min(oldest[link.younger], oldest[link.older] - link.gap)
+    }
   }
 }
 
-fn whole_years(youngest: Int, oldest: Int) -> Span {
-  Span {
-    min_ma: Ma.units(youngest / ticks_per_year),
-    max_ma: Ma.units(oldest / ticks_per_year + 1),
-  }
+fn keeps_order(facts: Facts, ages: [Int]) -> Bool {
+  facts.links.all(link => ages[link.younger] + link.gap <= ages[link.older])
+}
+
+fn graph_of(count: Size, links: [Link]) -> Graph {
+  edges: List<(Int, Int)> = links.map(link => (link.younger, link.older))
+  Graph.from_edges(count, edges) else panic("the group fits a graph")
+}
+
+fn is_in_ring(link: Link, rings: Components) -> Bool {
+  rings.labels[link.younger] == rings.labels[link.older]
 }
 
 // Orders the links so that one pass along them, and one back, carries each bound as far as it goes.
-fn youngest_first(facts: Facts) -> List<Link> {
-  claim if succeeds { is_ordering(facts, result) }
-  claim if fails Contradiction(found) { found.is_drawn_from(facts) }
+// Boundaries that have to coincide form a ring. Its links are listed twice: once to gather its
+// bounds at one of them, and once to spread them from there.
+fn youngest_first(facts: Facts, rings: Components) -> List<Link> {
+  claim every link in result { facts.links.has(link) }
 
-  rank = ranks(facts)
-  facts.links.sorted_by(link => rank[link.younger])
+  inner = facts.links.filter(link => is_in_ring(link, rings))
+  outer = facts.links.filter(link => not is_in_ring(link, rings))
+  roots = inner.map(link => Int(rings.root_of(rings.labels[link.younger])))
+  within_rings = graph_of(facts.count(), inner)
+  (inward, outward) =
+    (places_from(roots, within_rings.reversed()), places_from(roots, within_rings))
+  gather = inner.sorted_by(link => -inward[link.younger])
+  spread = inner.sorted_by(link => outward[link.younger])
+  (gather + spread + outer).sorted_by(link => -Int(rings.labels[link.younger]))
 }
 
-// Numbers the specimens so that each link leads to a higher number.
-fn ranks(facts: Facts) -> List<Int> {
-  claim if succeeds {
-    result.size == facts.count
-      and every link in facts.links { result[link.younger] < result[link.older] }
+// Numbers the nodes that the roots lead to, nearest first.
+fn places_from(roots: [Int], edges: Graph) -> List<Int> {
+  var places = List.filled(edges.node_count, 0)
+
+  // allow(slow-guard): the search reads each root anyway
+  for place, node in edges.reachable(roots) { places[node] = place }
+  places
+}
+
+// Finds a ring among specimens alone.
+fn find_ring(facts: Facts) -> Ring {
+  claim every link in result.links { facts.links.has(link) }
+
+  _ = graph_of(facts.count(), facts.links).reverse_toposort() catch cycle {
+    return ring_through(cycle.nodes, facts.links)
   }
 
-  claim if fails Contradiction(found) { found.is_drawn_from(facts) }
-
-  edges: List<(Int, Int)> = facts.links.map(link => (link.younger, link.older))
-  leads_to_older = graph.Graph.from_edges(facts.count, edges) else panic("the group fits a graph")
-  oldest_first = leads_to_older.reverse_toposort() catch cycle {
-    fail Contradiction.ring(ring_through(cycle.nodes, facts.links))
-  }
-
-  prove every n in 0..facts.count {
-    any k in 0..oldest_first.size { oldest_first[k] == u32(n) }
-  }
-
-  var rank = List.filled(facts.count, 0)
-  for i, specimen in reverse oldest_first {
-    invariant every k in i..oldest_first.size {
-      i <= -rank[oldest_first[k]] <= k and oldest_first[-rank[oldest_first[k]]] == oldest_first[k]
-    }
-
-    rank[specimen] = -i
-  }
-
-  prove every link in facts.links { rank[link.younger] < rank[link.older] } by {
-    spec at = -rank[link.younger]
-    prove any k in 0..oldest_first.size { oldest_first[k] == u32(link.younger) }
-    prove 0 <= at < oldest_first.size and oldest_first[at] == link.younger
-    prove edges.has((link.younger, link.older))
-    prove any k in 0..at { oldest_first[k] == link.older }
-  }
-
-  rank
+  panic("the links form a ring")
 }
 
 fn ring_through(specimens: [u32], links: [Link]) -> Ring {
@@ -277,14 +223,15 @@ fn ring_through(specimens: [u32], links: [Link]) -> Ring {
   }
 }
 
-// Finds why some specimen has no age left. It goes back from a ceiling along the links that raised
-// its specimen, as far as the first bound that conflicts with it.
+// Finds why some specimen has no age left, among specimens alone. It goes back from a ceiling along
+// the links that raised its specimen, as far as the first floor that conflicts with it.
 fn find_squeeze(facts: Facts, youngest: [Int]) -> Squeeze {
-  proved require youngest.size == facts.count,
-    every it in facts.bounds { first_tick(it.span) <= youngest[it.specimen] }
-  claim facts.bounds.has(result.floor) and facts.bounds.has(result.ceiling)
+  proved require not facts.has_boundaries(),
+    youngest.size == facts.count(),
+    every it in facts.floors { it.is_below(youngest[it.point]) }
+  claim facts.floors.has(result.floor) and facts.ceilings.has(result.ceiling)
   claim every link in result.links { facts.links.has(link) }
-  claim result.is_direct(facts)
+  claim is_direct(result, facts)
 
   ceiling = first_broken_ceiling(facts, youngest)
   floors = floors_above(ceiling, facts)
@@ -297,15 +244,15 @@ fn find_squeeze(facts: Facts, youngest: [Int]) -> Squeeze {
     if youngest[link.older] == youngest[link.younger] + 1 { raised_by[link.older] = link }
   }
 
-  var links = List<Link>(), at = ceiling.specimen
+  var links = List<Link>(), at = ceiling.point
   while not floors.has(at) {
-    invariant at < facts.count and youngest[at] + links.size == youngest[ceiling.specimen]
-    invariant at == ceiling.specimen or links.size > 0
+    invariant at < facts.count() and youngest[at] + links.size == youngest[ceiling.point]
+    invariant at == ceiling.point or links.size > 0
     invariant every link in links {
       facts.links.has(link)
         and adds_one_tick(link, youngest)
         and not floors.has(link.older)
-        and (link.older == ceiling.specimen or youngest[link.older] < youngest[ceiling.specimen])
+        and (link.older == ceiling.point or youngest[link.older] < youngest[ceiling.point])
     }
 
     link = raised_by.get(at) else panic("links alone can't add up to a year")
@@ -315,41 +262,41 @@ fn find_squeeze(facts: Facts, youngest: [Int]) -> Squeeze {
 
   chain = Squeeze { floor: floors[at], links: links.reversed(), ceiling }
   prove every other: Squeeze {
-    if other.stays_on(chain, facts) { other.links.size >= chain.links.size }
+    if stays_on(other, chain, facts) { other.links.size >= chain.links.size }
   } by {
-    if other.stays_on(chain, facts) { counts_its_links(other, youngest) }
+    if stays_on(other, chain, facts) { counts_its_links(other, youngest) }
   }
 
   chain
 }
 
-// Of the bounds that their specimens have been raised past, returns the tightest on the youngest
+// Of the ceilings that their specimens have been raised past, returns the tightest on the youngest
 // such specimen. So no chain that leads to it has a conflict earlier on.
 fn first_broken_ceiling(facts: Facts, youngest: [Int]) -> Bound {
-  proved require youngest.size == facts.count
-  claim facts.bounds.has(result)
-  claim every it in facts.bounds {
-    if last_tick(it.span) < youngest[it.specimen] {
-      youngest[result.specimen] <= youngest[it.specimen]
-        and (it.specimen != result.specimen or result.span.max_ma <= it.span.max_ma)
+  proved require youngest.size == facts.count()
+  claim facts.ceilings.has(result)
+  claim every it in facts.ceilings {
+    if not it.is_above(youngest[it.point]) {
+      youngest[result.point] <= youngest[it.point]
+        and (it.point != result.point or result.ma <= it.ma)
     }
   }
 
-  broken = facts.bounds.filter(it => last_tick(it.span) < youngest[it.specimen])
-  broken.min_by(it => (youngest[it.specimen], it.span.max_ma.units))
-    else panic("a bound holds a specimen down")
+  broken = facts.ceilings.filter(it => not it.is_above(youngest[it.point]))
+  broken.min_by(it => (youngest[it.point], it.ma.units))
+    else panic("a ceiling holds a specimen down")
 }
 
-// For each specimen that has any, one of its bounds that's wholly older than the ceiling.
+// For each specimen that has any, one of its floors that's no younger than the ceiling.
 fn floors_above(ceiling: Bound, facts: Facts) -> Map<Size, Bound> {
-  claim every specimen, it in result { facts.bounds.has(it) and it.specimen == specimen }
-  claim every it in facts.bounds {
-    if ceiling.span.max_ma <= it.span.min_ma { result.has(it.specimen) }
+  claim every specimen, it in result { facts.floors.has(it) and it.point == specimen }
+  claim every it in facts.floors {
+    if ceiling.ma <= it.ma { result.has(it.point) }
   }
 
   var floors = Map<Size, Bound>()
-  for it in facts.bounds {
-    if ceiling.span.max_ma <= it.span.min_ma { floors[it.specimen] = it }
+  for it in facts.floors {
+    if ceiling.ma <= it.ma { floors[it.point] = it }
   }
 
   floors

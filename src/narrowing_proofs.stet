@@ -1,7 +1,7 @@
 // The lemmas and working terms behind narrowing's claims.
 part of narrowing
 
-// No facts that include a chain's statements can all be true, even if there are no others.
+// No facts that include a chain's can all be true, even if there are no others.
 pub proof fn chain_conflicts(found: Contradiction, facts: Facts, ages: [Int]) {
   require found.is_drawn_from(facts)
   claim not allows(facts, ages)
@@ -18,16 +18,18 @@ proof fn ages_rise(facts: Facts, ages: [Int], links: [Link], last: Int) {
   require allows(facts, ages), 0 <= last < links.size
   require every link in links { facts.links.has(link) }
   require every i in 1..links.size { links[i].younger == links[i - 1].older }
-  claim ages[links[last].older] > ages[links[0].younger]
+  claim every i in 0..last + 1 {
+    ages[links[last].older] >= ages[links[0].younger] + links[i].gap
+  }
 
   if last > 0 { ages_rise(facts, ages, links, last - 1) }
 }
 
 // If each of a chain's links adds one tick, its ends are as many ticks apart as it has links.
 proof fn counts_its_links(chain: Squeeze, ages: [Int]) {
-  require chain.floor.specimen < ages.size, chain.ceiling.specimen < ages.size
+  require chain.floor.point < ages.size, chain.ceiling.point < ages.size
   require every link in chain.links { adds_one_tick(link, ages) }
-  claim ages[chain.ceiling.specimen] == ages[chain.floor.specimen] + chain.links.size
+  claim ages[chain.ceiling.point] == ages[chain.floor.point] + chain.links.size
 
   if chain.links.size > 0 { ticks_add_up(chain.links, ages, chain.links.size - 1) }
 }
@@ -44,42 +46,40 @@ spec fn adds_one_tick(link: Link, ages: [Int]) -> Bool {
   link.older < ages.size and link.younger < ages.size and ages[link.older] == ages[link.younger] + 1
 }
 
-// Makes every specimen older by the same amount, but stops each at its age in `late`.
-proof fn allows_years_between(facts: Facts, early: [Int], late: [Int], specimen: Size, year: Int) {
-  require allows(facts, early), allows(facts, late), specimen < facts.count, facts.count <= 1 << 48
-  require year_of(early[specimen]) <= year <= year_of(late[specimen])
-  claim allows_year(facts, specimen, year)
+// Makes every point older by the same amount, but stops each at its age in `late`.
+proof fn shift_older(facts: Facts, early: [Int], late: [Int], shift: Int) {
+  require allows(facts, early), allows(facts, late), shift >= 0, facts.count() <= 1 << 48
+  claim any ages: List<Int> {
+    allows(facts, ages)
+      and every i in 0..facts.count() { ages[i] == min(early[i] + shift, late[i]) }
+  }
 
-  shift = max(year * ticks_per_year - early[specimen], 0)
-  ages = range_list(0, facts.count).map(i => min(early[i] + shift, late[i]))
-  prove every i in 0..facts.count { ages[i] == min(early[i] + shift, late[i]) }
+  ages = range_list(0, facts.count()).map(i => min(early[i] + shift, late[i]))
+  prove every i in 0..facts.count() { ages[i] == min(early[i] + shift, late[i]) }
   prove allows(facts, ages)
-  prove year_of(ages[specimen]) == year
 }
 
-// No specimen can be younger than this.
+proof fn allows_ticks_between(facts: Facts, early: [Int], late: [Int], point: Size, tick: Int) {
+  require allows(facts, early), allows(facts, late), point < facts.count(), facts.count() <= 1 << 48
+  claim if early[point] <= tick <= late[point] { allows_tick(facts, point, tick) }
+
+  if early[point] <= tick { shift_older(facts, early, late, tick - early[point]) }
+}
+
+spec fn is_at_most(ages: [Int], others: [Int]) -> Bool {
+  ages.size == others.size and every i in 0..ages.size { ages[i] <= others[i] }
+}
+
+// No point can be younger than this.
 spec fn is_floor(facts: Facts, youngest: [Int]) -> Bool {
-  youngest.size == facts.count and every ages: List<Int> {
-    if allows(facts, ages) {
-      every i in 0..facts.count { youngest[i] <= ages[i] }
-    }
+  youngest.size == facts.count() and every ages: List<Int> {
+    if allows(facts, ages) { is_at_most(youngest, ages) }
   }
 }
 
-// No specimen can be older than this.
+// No point can be older than this.
 spec fn is_ceiling(facts: Facts, oldest: [Int]) -> Bool {
-  oldest.size == facts.count and every ages: List<Int> {
-    if allows(facts, ages) {
-      every i in 0..facts.count { ages[i] <= oldest[i] }
-    }
+  oldest.size == facts.count() and every ages: List<Int> {
+    if allows(facts, ages) { is_at_most(ages, oldest) }
   }
-}
-
-// The facts' links, with no link raising a specimen that an earlier one, or itself, has read.
-spec fn is_ordering(facts: Facts, links: [Link]) -> Bool {
-  (every link in links { facts.links.has(link) })
-    and (every link in facts.links { links.has(link) })
-    and every j in 0..links.size {
-      every i in 0..=j { links[i].younger != links[j].older }
-    }
 }

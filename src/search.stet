@@ -7,8 +7,8 @@ import json { Json }
 import server/http { Request, SignedIn }
 import server/verbs { Verbs }
 import ./calendar { Calendar, runs_over }
-import ./evidence { Evidence, Timeline }
-import ./narrowing { first_tick, has_tick, last_tick, year_of }
+import ./evidence { Evidence, has_tick, Timeline, year_of }
+import ./facts { tick_of }
 import ./routing { PageSize }
 import ./specimens { SpecimenView }
 import ./state { database, State }
@@ -29,8 +29,8 @@ pub fn classify(age: Span, period: Span) -> Match? {
   claim (result is none) == every tick: Int { not (has_tick(age, tick) and has_tick(period, tick)) }
 
   // These are the ages that settle it.
-  prove has_tick(age, first_tick(age)) and has_tick(age, last_tick(age))
-  prove has_tick(period, first_tick(period))
+  prove has_tick(age, tick_of(age.min_ma)) and has_tick(age, tick_of(age.max_ma) - 1)
+  prove has_tick(period, tick_of(period.min_ma))
   if age.is_inside(period) { :certain } else if age.overlaps(period) { :possible } else { none }
 }
 

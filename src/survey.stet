@@ -3,10 +3,9 @@ part survey_proofs
 
 import ./calendar { Calendar, runs_over }
 import ./conflict { Conflict, contradiction, statement_step, StatementRef, Step, undefined }
-import ./evidence { Evidence, Timeline }
-import ./narrowing {
-  all_time, allows, allows_year, Bound, Contradiction, Facts, has_tick, Link, year_of,
-}
+import ./evidence { all_time, Evidence, has_tick, Timeline, year_of }
+import ./facts { allows, Bound, Contradiction, Facts, Kind, Link, Reason }
+import ./narrowing { allows_tick }
 import ./state { State, Statement, StatementKey }
 import ./terms { Edge, Name, PeriodRef, Span }
 
@@ -102,7 +101,8 @@ type Group {
   numbers: List<Name> = [],
   positions: Map<Name, Size> = Map(),
   statements: List<StatementKey> = [],
-  bounds: List<Bound> = [],
+  floors: List<Bound> = [],
+  ceilings: List<Bound> = [],
   links: List<Link> = [],
 }
 
@@ -213,19 +213,24 @@ fn Group.add(
     every timeline: Timeline { not evidence.holds(key, timeline) }
   }
 
-  statement = @statements.size
+  reason = Reason.statement(@statements.size)
   @statements.push(key)
   match said.age {
     :named(period) => {
       span = calendar.span(period) else fail undefined("{period}", [step_for(key, said)])
-      @bounds.push(Bound { statement, specimen, span })
+      @add_span(reason, specimen, span)
     }
-    :measured(span) => @bounds.push(Bound { statement, specimen, span })
+    :measured(span) => @add_span(reason, specimen, span)
     :older_than(other) => {
       younger = @include(other)
-      @links.push(Link { statement, older: specimen, younger })
+      @links.push(Link { reason, older: specimen, younger, gap: 1 })
     }
   }
+}
+
+fn Group.add_span(edit self, reason: Reason, point: Size, span: Span) {
+  @floors.push(Bound { reason, point, ma: span.min_ma, gap: 0 })
+  @ceilings.push(Bound { reason, point, ma: span.max_ma, gap: 1 })
 }
 
 fn Group.narrow(self, state: State, calendar: Calendar) -> List<Span> {
@@ -238,7 +243,8 @@ fn Group.narrow(self, state: State, calendar: Calendar) -> List<Span> {
 
   claim if fails { not evidence.is_consistent() }
 
-  facts = Facts { count: @numbers.size, bounds: @bounds, links: @links }
+  kinds = List.filled(@numbers.size, Kind.specimen)
+  facts = Facts { kinds, floors: @floors, ceilings: @ceilings, links: @links }
   prove every timeline: Timeline {
     if evidence.allows(timeline) {
       any ages: List<Int> { allows(facts, ages) }
@@ -247,7 +253,8 @@ fn Group.narrow(self, state: State, calendar: Calendar) -> List<Span> {
     restrict(self, evidence, facts, timeline)
   }
 
-  spans = narrowing.narrow(facts) catch found { fail @explain(state, calendar, found) }
+  ranges = narrowing.narrow(facts) catch found { fail @explain(state, calendar, found) }
+  spans = ranges.map(it => it.whole_years())
   prove every i in 0..@numbers.size { is_settled(evidence, @numbers[i], spans[i]) } by {
     range_is_settled(self, evidence, facts, i, spans[i])
   }
@@ -268,9 +275,9 @@ fn Group.explain(self, state: State, calendar: Calendar, found: Contradiction) -
     )
     :squeeze(squeeze) => {
       (floor, ceiling) = (squeeze.floor, squeeze.ceiling)
-      (at_least, under) = (terms.show(floor.span.min_ma), terms.show(ceiling.span.max_ma))
+      (at_least, under) = (terms.show(floor.ma), terms.show(ceiling.ma))
       contradiction(
-        "{@numbers[ceiling.specimen]} would be at least {at_least} Ma old, and younger than {under} Ma",
+        "{@numbers[ceiling.point]} would be at least {at_least} Ma old, and younger than {under} Ma",
         @trace_bound(state, calendar, floor, :end).reversed()
           + @trace_links(state, squeeze.links)
           + @trace_bound(state, calendar, ceiling, :start),
@@ -280,7 +287,7 @@ fn Group.explain(self, state: State, calendar: Calendar, found: Contradiction) -
 }
 
 fn Group.trace_links(self, state: State, links: [Link]) -> List<Step> {
-  links.map(link => step_for(@statements[link.statement], @read(state, link.statement)))
+  links.map(link => step_for(@key(link.reason), @read(state, link.reason)))
 }
 
 // The statement, and if it names a period, how that edge of the period is dated.
@@ -291,12 +298,17 @@ fn Group.trace_bound(
   bound: Bound,
   edge: Edge,
 ) -> List<Step> {
-  said = @read(state, bound.statement)
-  var steps: List<Step> = [step_for(@statements[bound.statement], said)]
+  said = @read(state, bound.reason)
+  var steps: List<Step> = [step_for(@key(bound.reason), said)]
   if said.age is :named(period) { steps += calendar.trace(period, edge) }
   steps
 }
 
-fn Group.read(self, state: State, statement: Size) -> Statement {
-  state.statements.get(@statements[statement]) else panic("the group was read from this State")
+fn Group.read(self, state: State, reason: Reason) -> Statement {
+  state.statements.get(@key(reason)) else panic("the group was read from this State")
+}
+
+fn Group.key(self, reason: Reason) -> StatementKey {
+  :statement(i) = reason else panic("only statements are read so far")
+  @statements[i]
 }

@@ -9,18 +9,20 @@ spec fn Group.is_numbered(self) -> Bool {
 // Each fact is what a standing statement says, and each listed statement has its fact.
 spec fn Group.is_drawn_from(self, evidence: Evidence) -> Bool {
   @is_numbered()
-    and (every bound in @bounds { @is_stated_bound(evidence, bound) })
+    and (every bound in @floors + @ceilings { @is_stated_bound(evidence, bound) })
     and (every link in @links { @is_stated_link(evidence, link) })
     and every i in 0..@statements.size {
-      (any it in @bounds { it.statement == i }) or (any it in @links { it.statement == i })
+      (any it in @floors { it.reason == :statement(i) })
+        or (any it in @links { it.reason == :statement(i) })
     }
 }
 
 spec fn Group.is_stated_bound(self, evidence: Evidence, bound: Bound) -> Bool {
-  bound.statement < @statements.size
-    and bound.specimen < @numbers.size
-    and @statements[bound.statement].0 == @numbers[bound.specimen]
-    and gives_span(evidence, @statements[bound.statement], bound.span)
+  bound.reason is :statement(i)
+    and i < @statements.size
+    and bound.point < @numbers.size
+    and @statements[i].0 == @numbers[bound.point]
+    and any span: Span { gives_span(evidence, @statements[i], span) }
 }
 
 spec fn gives_span(evidence: Evidence, key: StatementKey, span: Span) -> Bool {
@@ -36,11 +38,12 @@ spec fn gives_span(evidence: Evidence, key: StatementKey, span: Span) -> Bool {
 }
 
 spec fn Group.is_stated_link(self, evidence: Evidence, link: Link) -> Bool {
-  link.statement < @statements.size
+  link.reason is :statement(i)
+    and i < @statements.size
     and link.older < @numbers.size
     and link.younger < @numbers.size
-    and @statements[link.statement].0 == @numbers[link.older]
-    and younger_in(evidence, @statements[link.statement]) == @numbers[link.younger]
+    and @statements[i].0 == @numbers[link.older]
+    and younger_in(evidence, @statements[i]) == @numbers[link.younger]
 }
 
 spec fn younger_in(evidence: Evidence, key: StatementKey) -> Name? {
@@ -87,8 +90,9 @@ spec fn Group.stands_for(self, evidence: Evidence, facts: Facts) -> Bool {
   opaque
   @is_drawn_from(evidence)
     and @is_complete(evidence)
-    and facts.count == @numbers.size
-    and facts.bounds == @bounds
+    and facts.count() == @numbers.size
+    and facts.floors == @floors
+    and facts.ceilings == @ceilings
     and facts.links == @links
 }
 
@@ -105,11 +109,6 @@ spec fn Group.ages_in(self, timeline: Timeline) -> [Int] {
 proof fn restrict(group: Group, evidence: Evidence, facts: Facts, timeline: Timeline) {
   require group.stands_for(evidence, facts)
   claim if evidence.allows(timeline) { allows(facts, group.ages_in(timeline)) }
-
-  if evidence.allows(timeline) {
-    ages = group.ages_in(timeline)
-    prove every it in facts.bounds { has_tick(it.span, ages[it.specimen]) }
-  }
 }
 
 // The timeline, but with these ages for the group's first `count` specimens.
@@ -148,8 +147,6 @@ proof fn overlay_mends(group: Group, evidence: Evidence, facts: Facts, ages: [In
   }
 
   prove group.is_drawn_from(evidence) and group.is_complete(evidence)
-  prove every it in group.bounds { evidence.holds(group.statements[it.statement], now) }
-
   prove every i in 0..group.statements.size { evidence.holds(group.statements[i], now) }
 
   // Any other statement is only about specimens whose ages haven't changed.
@@ -234,4 +231,8 @@ proof fn range_is_settled(group: Group, evidence: Evidence, facts: Facts, i: Siz
 // All that `Survey.age` claims of a range that it returns.
 spec fn is_settled(evidence: Evidence, number: Name, span: Span) -> Bool {
   evidence.can_mend(number) and (not evidence.is_consistent() or evidence.gives_range(number, span))
+}
+
+spec fn allows_year(facts: Facts, specimen: Size, year: Int) -> Bool {
+  any tick: Int { allows_tick(facts, specimen, tick) and year_of(tick) == year }
 }

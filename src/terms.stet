@@ -58,6 +58,9 @@ pub data ErrorBar { ma: Ma, plus_minus: Ma } where plus_minus > 0, stays_in_time
 
 fn stays_in_time(ma: Ma, plus_minus: Ma) -> Bool { plus_minus <= ma and ma + plus_minus <= 13_800 }
 
+pub fn ErrorBar.youngest(self) -> Ma { @ma - @plus_minus }
+pub fn ErrorBar.oldest(self) -> Ma { @ma + @plus_minus }
+
 // What fixes a boundary: an exact date, another boundary, or a date with an error bar.
 pub type Tie = ma(Ma) | same_as(BoundaryRef) | about(ErrorBar)
 
