@@ -1,10 +1,10 @@
 // Dates every boundary and period of every time scale, and refuses definitions that don't fit
-// together.
+// together. It judges them by `ma` alone, whatever their error bars.
 part calendar_rules, calendar_proofs
 
 import json { Json }
 import ./conflict { Conflict, contradiction, undefined, period_step, Step, tie_step }
-import ./terms { BoundaryRef, Edge, Ma, Name, Period, PeriodRef, Span, Tie }
+import ./terms { BoundaryRef, Date, Edge, Estimate, Extent, Name, Period, PeriodRef, Tie }
 
 // A time scale, as its curator wrote it.
 pub data Definition is Json {
@@ -38,8 +38,8 @@ fn overwrite<T: Copy + Owned>(edit entries: Map<Name, T>, changes: Map<Name, T?>
 // All the scales at one moment, with the dates that follow from them.
 pub type Calendar {
   definitions: Frozen<Map<Name, Definition>>,
-  dates: Map<BoundaryRef, Ma> = Map(),
-  spans: Map<PeriodRef, Span> = Map(),
+  dates: Map<BoundaryRef, Date> = Map(),
+  extents: Map<PeriodRef, Extent> = Map(),
 }
 
 // Fails with a Conflict unless the definitions fit together.
@@ -55,14 +55,14 @@ pub fn Calendar.new(take scales: Map<Name, Definition>) -> Calendar {
       _rest.has(done)
         or (scale_fits(calendar.scales(), done)
           and calendar.has_dates_of(done)
-          and calendar.has_spans_of(done))
+          and calendar.has_extents_of(done))
     }
 
     calendar.add_scale(scale, definition)
   }
 
   prove every it: BoundaryRef {
-    every date: Ma {
+    every date: Date {
       if leads_to(calendar.scales(), it, date) { calendar.dates.has(it) }
     }
   } by {
@@ -70,25 +70,25 @@ pub fn Calendar.new(take scales: Map<Name, Definition>) -> Calendar {
   }
 
   prove every it: PeriodRef {
-    every span: Span {
-      if runs_over(calendar.scales(), it, span) { calendar.spans.has(it) }
+    every extent: Extent {
+      if runs_over(calendar.scales(), it, extent) { calendar.extents.has(it) }
     }
   }
 
   calendar
 }
 
-pub fn Calendar.date(self, boundary: BoundaryRef) -> Ma? { @dates.get(boundary) }
+pub fn Calendar.date(self, boundary: BoundaryRef) -> Date? { @dates.get(boundary) }
 
-pub fn Calendar.span(self, period: PeriodRef) -> Span? { @spans.get(period) }
+pub fn Calendar.extent(self, period: PeriodRef) -> Extent? { @extents.get(period) }
 
-// The periods that have another span in `later`, or are gone from it.
+// The periods that have other dates in `later`, or are gone from it.
 pub fn Calendar.periods_changed_in(self, later: Calendar) -> List<PeriodRef> {
   claim every it: PeriodRef {
-    @span(it) is none or later.span(it) == @span(it) or result.has(it)
+    @extent(it) is none or later.extent(it) == @extent(it) or result.has(it)
   }
 
-  @spans.keys().filter(period => later.span(period) != @span(period))
+  @extents.keys().filter(period => later.extent(period) != @extent(period))
 }
 
 // Says how one edge of a period is dated: the period, and then each tie on the way to the date.
@@ -125,7 +125,7 @@ fn Calendar.add_scale(edit self, scale: Name, definition: Definition) {
   proved require @is_right_so_far(), identical(@definitions.get(scale), some(definition))
   claim succeeds == scale_fits(old @scales(), scale)
   claim if succeeds {
-    @is_right_so_far() and @extends(old self) and @has_dates_of(scale) and @has_spans_of(scale)
+    @is_right_so_far() and @extends(old self) and @has_dates_of(scale) and @has_extents_of(scale)
   }
 
   for boundary, _ in definition.boundaries {
@@ -142,17 +142,17 @@ fn Calendar.add_scale(edit self, scale: Name, definition: Definition) {
   prove boundaries_have_dates(@scales(), scale)
   for period, _ in definition.periods {
     invariant every done, _ in definition.periods {
-      _rest.has(done) or @spans.has(PeriodRef { scale, period: done })
+      _rest.has(done) or @extents.has(PeriodRef { scale, period: done })
     }
 
     prove period_in(@scales(), PeriodRef { scale, period }) is not none
-    @add_span(PeriodRef { scale, period })
+    @add_extent(PeriodRef { scale, period })
   }
 
-  prove @has_spans_of(scale)
-  prove every it, span in @spans { runs_over(@scales(), it, span) }
-  prove every it, _ in @spans { period_in(@scales(), it) is not none }
-  prove periods_have_spans(@scales(), scale)
+  prove @has_extents_of(scale)
+  prove every it, extent in @extents { runs_over(@scales(), it, extent) }
+  prove every it, _ in @extents { period_in(@scales(), it) is not none }
+  prove periods_have_extents(@scales(), scale)
   @check_parents(scale, definition.periods)
   check_ancestry(scale, definition.periods)
   @check_siblings(scale, definition.periods)
@@ -166,7 +166,7 @@ fn Calendar.add_date(edit self, first: BoundaryRef) {
   }
 
   claim if fails {
-    every date: Ma { not leads_to(old @scales(), first, date) }
+    every date: Date { not leads_to(old @scales(), first, date) }
   }
 
   var followed = Map<BoundaryRef, Tie>()
@@ -174,16 +174,16 @@ fn Calendar.add_date(edit self, first: BoundaryRef) {
   for boundary, _ in followed { @dates[boundary] = date }
 }
 
-fn Calendar.follow_ties(self, first: BoundaryRef, edit followed: Map<BoundaryRef, Tie>) -> Ma {
+fn Calendar.follow_ties(self, first: BoundaryRef, edit followed: Map<BoundaryRef, Tie>) -> Date {
   proved require @is_right_so_far(), followed.is_empty()
   claim if fails {
-    every date: Ma { not leads_to(@scales(), first, date) }
+    every date: Date { not leads_to(@scales(), first, date) }
   }
 
   claim if succeeds { @dates.has(first) or followed.has(first) }
   claim if succeeds {
     every boundary, _ in followed {
-      every date: Ma { leads_to(@scales(), boundary, date) == (date == result) }
+      every date: Date { leads_to(@scales(), boundary, date) == (date == result) }
     }
   }
 
@@ -202,8 +202,8 @@ fn Calendar.follow_ties(self, first: BoundaryRef, edit followed: Map<BoundaryRef
     tie = @tie(at) else fail undefined("{at}", steps_of(followed))
     followed[at] = tie
     match tie {
-      :ma(date) => return date
-      :about(bar) => return bar.ma
+      :ma(ma) => return :exact(ma)
+      :about(bar) => return :estimate(Estimate { boundary: at, bar })
       :same_as(next) => at = next
     }
   }
@@ -222,34 +222,34 @@ fn steps_of(ties: Map<BoundaryRef, Tie>) -> List<Step> {
   ties.map((boundary, tie) => tie_step(boundary, tie))
 }
 
-fn Calendar.add_span(edit self, name: PeriodRef) {
+fn Calendar.add_extent(edit self, name: PeriodRef) {
   proved require @is_right_so_far(), @has_dates_of(name.scale)
   claim if succeeds {
-    @is_right_so_far() and @extends(old self) and @spans.has(name)
+    @is_right_so_far() and @extends(old self) and @extents.has(name)
   }
 
   claim if fails {
-    every span: Span { not runs_over(old @scales(), name, span) }
+    every extent: Extent { not runs_over(old @scales(), name, extent) }
   }
 
   period = @period(name)
   proof follow_one_tie(@scales(), BoundaryRef { scale: name.scale, boundary: period.start })
   proof follow_one_tie(@scales(), BoundaryRef { scale: name.scale, boundary: period.end })
   (start, end) = (@date_edge(name, period, :start), @date_edge(name, period, :end))
-  if start <= end {
+  if start.ma() <= end.ma() {
     fail contradiction("{name} wouldn't start before it ends", @trace_span(name))
   }
 
-  @spans[name] = Span { min_ma: end, max_ma: start }
+  @extents[name] = Extent { start, end }
 }
 
-fn Calendar.date_edge(self, name: PeriodRef, period: Period, edge: Edge) -> Ma {
+fn Calendar.date_edge(self, name: PeriodRef, period: Period, edge: Edge) -> Date {
   boundary = BoundaryRef { scale: name.scale, boundary: period.boundary(edge) }
   @date(boundary) else fail undefined("{boundary}", [period_step(name, period)])
 }
 
-pub fn Calendar.dated(self, name: PeriodRef) -> Span {
-  @span(name) else panic("the period is dated")
+pub fn Calendar.dated(self, name: PeriodRef) -> Extent {
+  @extent(name) else panic("the period is dated")
 }
 
 fn Calendar.check_parents(self, scale: Name, periods: Map<Name, Period>) {
@@ -259,11 +259,11 @@ fn Calendar.check_parents(self, scale: Name, periods: Map<Name, Period>) {
   for name, period in periods {
     child = PeriodRef { scale, period: name }
     parent = PeriodRef { scale, period: period.parent else continue }
-    outer = @span(parent) else fail undefined("{parent}", [period_step(child, period)])
+    outer = @extent(parent) else fail undefined("{parent}", [period_step(child, period)])
     inner = @dated(child)
     prove runs_over(@scales(), child, inner) and runs_over(@scales(), parent, outer)
-    if not inner.is_inside(outer) {
-      edge: Edge = if inner.max_ma > outer.max_ma { :start } else { :end }
+    if not inner.span().is_inside(outer.span()) {
+      edge: Edge = if inner.start.ma() > outer.start.ma() { :start } else { :end }
       fail contradiction(
         "{child} wouldn't lie inside {parent}",
         @trace(child, edge).reversed() + @trace(parent, edge),
@@ -361,26 +361,28 @@ fn families_of(scale: Name, periods: Map<Name, Period>) -> Map<Name?, List<Perio
 }
 
 fn Calendar.check_family(self, family: [PeriodRef]) {
-  proved require @is_right_so_far(), are_distinct(family), every name in family { @spans.has(name) }
+  proved require @is_right_so_far(),
+    are_distinct(family),
+    every name in family { @extents.has(name) }
   claim succeeds == every a in family {
     every b in family { a == b or are_apart(@scales(), a, b) }
   }
 
-  youngest_first = family.sorted_by(name => @dated(name).min_ma)
+  youngest_first = family.sorted_by(name => @dated(name).end.ma())
   prove are_distinct(youngest_first)
-  prove every name in youngest_first { @spans.has(name) and family.has(name) }
+  prove every name in youngest_first { @extents.has(name) and family.has(name) }
   for i in 1..youngest_first.size {
     invariant every k in 0..min(i, youngest_first.size) {
       every j in 0..k {
-        @spans[youngest_first[j]].max_ma <= @spans[youngest_first[k]].min_ma
+        @extents[youngest_first[j]].start.ma() <= @extents[youngest_first[k]].end.ma()
       }
     }
 
     (younger, older) = (youngest_first[i - 1], youngest_first[i])
-    prove runs_over(@scales(), younger, @spans[younger])
-      and runs_over(@scales(), older, @spans[older])
-    prove @spans[younger].min_ma <= @spans[older].min_ma
-    if @dated(younger).overlaps(@dated(older)) {
+    prove runs_over(@scales(), younger, @extents[younger])
+      and runs_over(@scales(), older, @extents[older])
+    prove @extents[younger].end.ma() <= @extents[older].end.ma()
+    if @dated(younger).span().overlaps(@dated(older).span()) {
       prove younger != older and not are_apart(@scales(), younger, older)
       fail contradiction(
         "{younger} and {older} would overlap, though neither is nested in the other",

@@ -1,3 +1,5 @@
+import ./terms { ErrorBar, Ma, Span }
+
 fn calendar_of(scales: Str) -> Calendar { Calendar(json.decode<Map<Name, Definition>>(scales)) }
 
 // Returns the refusal's code, and then its chain.
@@ -18,9 +20,20 @@ test "a boundary takes its date through any number of ties" {
       "C": {"boundaries": {"x": {"ma": 66}}}
     }
     `)
-  expect calendar.date(BoundaryRef { scale: each("A", "B", "C"), boundary: "x" }) == 66
-  expect calendar.date(BoundaryRef { scale: "B", boundary: "y" }) == 0.0117
+  expect calendar.date(BoundaryRef { scale: each("A", "B", "C"), boundary: "x" }) == :exact(66)
+  expect calendar.date(BoundaryRef { scale: "B", boundary: "y" }) == :exact(0.0117)
   expect calendar.date(BoundaryRef { scale: "A", boundary: "y" }) is none
+}
+
+test "tied boundaries share one estimate, and others with the same error bar don't" {
+  calendar = calendar_of(`
+    {"A": {"boundaries": {"x": {"same_as": {"scale": "A", "boundary": "y"}},
+                          "y": {"ma": 66, "plus_minus": 1}, "z": {"ma": 66, "plus_minus": 1}}}}
+    `)
+  [x, y, z] = ["x", "y", "z"].map(boundary => BoundaryRef { scale: "A", boundary }) else panic("3")
+  shared = Estimate { boundary: y, bar: ErrorBar { ma: 66, plus_minus: 1 } }
+  expect calendar.date(each(x, y)) == :estimate(shared)
+  expect calendar.date(z) != :estimate(shared)
 }
 
 test "a tie to a boundary that doesn't exist is refused" {
@@ -64,7 +77,8 @@ test "periods may nest, touch, leave gaps and fill their parent" {
     ("early", 30, 20, "era"),
     ("era", 30, 0, none),
   ]))
-  expect calendar.span(PeriodRef { scale: "S", period: "early" }) == Span { min_ma: 20, max_ma: 30 }
+  expect calendar.dated(PeriodRef { scale: "S", period: "early" }).span()
+    == Span { min_ma: 20, max_ma: 30 }
   expect refusal_of(scale_with([("a", 10, 0, none), ("b", 20, 10, none)])) == []
 }
 

@@ -4,20 +4,20 @@ part of calendar
 spec fn Calendar.scales(self) -> Scales { SpecMap.of(@definitions.value) }
 
 // Each date so far is the only one that its boundary leads to.
-spec fn dates_are_right(scales: Scales, dates: Map<BoundaryRef, Ma>) -> Bool {
+spec fn dates_are_right(scales: Scales, dates: Map<BoundaryRef, Date>) -> Bool {
   every boundary, known in dates {
-    every date: Ma { leads_to(scales, boundary, date) == (date == known) }
+    every date: Date { leads_to(scales, boundary, date) == (date == known) }
   }
 }
 
-spec fn spans_are_right(scales: Scales, spans: Map<PeriodRef, Span>) -> Bool {
-  every name, known in spans {
-    every span: Span { runs_over(scales, name, span) == (span == known) }
+spec fn extents_are_right(scales: Scales, extents: Map<PeriodRef, Extent>) -> Bool {
+  every name, known in extents {
+    every extent: Extent { runs_over(scales, name, extent) == (extent == known) }
   }
 }
 
 spec fn Calendar.is_right_so_far(self) -> Bool {
-  dates_are_right(@scales(), @dates) and spans_are_right(@scales(), @spans)
+  dates_are_right(@scales(), @dates) and extents_are_right(@scales(), @extents)
 }
 
 spec fn Calendar.extends(self, earlier: Calendar) -> Bool {
@@ -26,7 +26,7 @@ spec fn Calendar.extends(self, earlier: Calendar) -> Bool {
       if earlier.dates.has(it) { @dates.has(it) }
     })
     and every it: PeriodRef {
-      if earlier.spans.has(it) { @spans.has(it) }
+      if earlier.extents.has(it) { @extents.has(it) }
     }
 }
 
@@ -36,35 +36,35 @@ spec fn Calendar.has_dates_of(self, scale: Name) -> Bool {
   }
 }
 
-spec fn Calendar.has_spans_of(self, scale: Name) -> Bool {
+spec fn Calendar.has_extents_of(self, scale: Name) -> Bool {
   every it: PeriodRef {
-    if it.scale == scale and period_in(@scales(), it) is not none { @spans.has(it) }
+    if it.scale == scale and period_in(@scales(), it) is not none { @extents.has(it) }
   }
 }
 
-// The scale's spans are those of just these periods.
+// The scale's extents are those of just these periods.
 spec fn Calendar.has_just(self, scale: Name, periods: Map<Name, Period>) -> Bool {
   every period: Name {
-    @spans.has(PeriodRef { scale, period }) == periods.has(period)
+    @extents.has(PeriodRef { scale, period }) == periods.has(period)
   }
 }
 
 spec fn lead_alike(scales: Scales, a: BoundaryRef, b: BoundaryRef) -> Bool {
-  every date: Ma { leads_to(scales, a, date) == leads_to(scales, b, date) }
+  every date: Date { leads_to(scales, a, date) == leads_to(scales, b, date) }
 }
 
 proof fn follow_one_tie(scales: Scales, boundary: BoundaryRef) {
-  claim every date: Ma {
+  claim every date: Date {
     leads_to(scales, boundary, date) == match tie_in(scales, boundary) {
       none => false
-      some(:ma(own)) => date == own
-      some(:about(bar)) => date == bar.ma
+      some(:ma(own)) => date == :exact(own)
+      some(:about(bar)) => date == :estimate(Estimate { boundary, bar })
       some(:same_as(next)) => leads_to(scales, next, date)
     }
   }
 
-  if tie_in(scales, boundary) is some(:ma(own)) {
-    prove date_within(scales, boundary, Steps { count: 1 }.count) == own
+  if tie_in(scales, boundary) is some(:ma(_) | :about(_)) {
+    prove date_within(scales, boundary, Steps { count: 1 }.count) is not none
   }
 
   if tie_in(scales, boundary) is some(:same_as(next)) {

@@ -14,7 +14,7 @@ spec fn scale_fits(scales: Scales, scale: Name) -> Bool {
   opaque
   periods = scales.get(scale)?.periods else return true
   boundaries_have_dates(scales, scale)
-    and periods_have_spans(scales, scale)
+    and periods_have_extents(scales, scale)
     and children_are_inside(scales, scale, periods)
     and none_is_its_own_ancestor(periods)
     and siblings_are_apart(scales, scale, periods)
@@ -23,16 +23,16 @@ spec fn scale_fits(scales: Scales, scale: Name) -> Bool {
 spec fn boundaries_have_dates(scales: Scales, scale: Name) -> Bool {
   every it: BoundaryRef {
     if it.scale == scale and tie_in(scales, it) is not none {
-      any date: Ma { leads_to(scales, it, date) }
+      any date: Date { leads_to(scales, it, date) }
     }
   }
 }
 
-// A Span starts before it ends.
-spec fn periods_have_spans(scales: Scales, scale: Name) -> Bool {
+// An Extent starts before it ends.
+spec fn periods_have_extents(scales: Scales, scale: Name) -> Bool {
   every it: PeriodRef {
     if it.scale == scale and period_in(scales, it) is not none {
-      any span: Span { runs_over(scales, it, span) }
+      any extent: Extent { runs_over(scales, it, extent) }
     }
   }
 }
@@ -51,10 +51,10 @@ spec fn children_are_inside(scales: Scales, scale: Name, periods: Map<Name, Peri
 }
 
 spec fn lies_inside(scales: Scales, child: PeriodRef, parent: PeriodRef) -> Bool {
-  every inner: Span {
-    every outer: Span {
+  every inner: Extent {
+    every outer: Extent {
       if runs_over(scales, child, inner) and runs_over(scales, parent, outer) {
-        outer.min_ma <= inner.min_ma and inner.max_ma <= outer.max_ma
+        outer.end.ma() <= inner.end.ma() and inner.start.ma() <= outer.start.ma()
       }
     }
   }
@@ -71,10 +71,10 @@ spec fn siblings_are_apart(scales: Scales, scale: Name, periods: Map<Name, Perio
 }
 
 spec fn are_apart(scales: Scales, a: PeriodRef, b: PeriodRef) -> Bool {
-  every one: Span {
-    every other: Span {
+  every one: Extent {
+    every other: Extent {
       if runs_over(scales, a, one) and runs_over(scales, b, other) {
-        one.max_ma <= other.min_ma or other.max_ma <= one.min_ma
+        one.start.ma() <= other.end.ma() or other.start.ma() <= one.end.ma()
       }
     }
   }
@@ -101,27 +101,27 @@ spec fn has_top_within(periods: Map<Name, Period>, name: Name, steps: Int) -> Bo
   has_top_within(periods, parent, steps - 1)
 }
 
-// The period is defined, and its boundaries lead to the two ends of this span.
-pub spec fn runs_over(scales: Scales, name: PeriodRef, span: Span) -> Bool {
+// The period is defined, and its boundaries lead to the two ends of this extent.
+pub spec fn runs_over(scales: Scales, name: PeriodRef, extent: Extent) -> Bool {
   opaque
   period_in(scales, name) is some(period)
-    and leads_to(scales, BoundaryRef { scale: name.scale, boundary: period.start }, span.max_ma)
-    and leads_to(scales, BoundaryRef { scale: name.scale, boundary: period.end }, span.min_ma)
+    and leads_to(scales, BoundaryRef { scale: name.scale, boundary: period.start }, extent.start)
+    and leads_to(scales, BoundaryRef { scale: name.scale, boundary: period.end }, extent.end)
 }
 
 // Going from tie to tie ends at this date.
-spec fn leads_to(scales: Scales, boundary: BoundaryRef, date: Ma) -> Bool {
+spec fn leads_to(scales: Scales, boundary: BoundaryRef, date: Date) -> Bool {
   opaque
   any steps: Steps { date_within(scales, boundary, steps.count) == date }
 }
 
-spec fn date_within(scales: Scales, boundary: BoundaryRef, steps: Int) -> Ma? {
+spec fn date_within(scales: Scales, boundary: BoundaryRef, steps: Int) -> Date? {
   decreases steps
 
   if steps <= 0 { return none }
   match try tie_in(scales, boundary) {
-    :ma(date) => date
-    :about(bar) => bar.ma
+    :ma(ma) => :exact(ma)
+    :about(bar) => :estimate(Estimate { boundary, bar })
     :same_as(next) => date_within(scales, next, steps - 1)
   }
 }
@@ -134,12 +134,14 @@ spec fn period_in(scales: Scales, name: PeriodRef) -> Period? {
   (try scales.get(name.scale)).periods.get(name.period)
 }
 
-// The calendar has just the dates and the spans that follow from these scales.
+// The calendar has just the dates and the extents that follow from these scales.
 pub spec fn Calendar.follows(self, scales: Scales) -> Bool {
   (every it: BoundaryRef {
-    every date: Ma { (@dates.get(it) == date) == leads_to(scales, it, date) }
+    every date: Date { (@dates.get(it) == date) == leads_to(scales, it, date) }
   })
     and every it: PeriodRef {
-      every span: Span { (@spans.get(it) == span) == runs_over(scales, it, span) }
+      every extent: Extent {
+        (@extents.get(it) == extent) == runs_over(scales, it, extent)
+      }
     }
 }

@@ -5,7 +5,7 @@ part evidence_proofs
 import ./calendar { runs_over, Scales }
 import ./facts { ticks_per_year }
 import ./state { Statement, StatementKey, Withdrawal }
-import ./terms { Age, Name, Span }
+import ./terms { Age, Extent, Name, Span }
 
 pub const all_time = Span { min_ma: 0, max_ma: 13_800 }
 
@@ -42,7 +42,7 @@ pub spec fn Evidence.holds(self, key: StatementKey, timeline: Timeline) -> Bool 
   age = timeline.age(key.0)
   said = @standing(key) else return true
   match said {
-    :named(period) => any span: Span { runs_over(@scales, period, span) and has_tick(span, age) }
+    :named(period) => any it: Extent { runs_over(@scales, period, it) and has_tick(it.span(), age) }
     :measured(span) => has_tick(span, age)
     :older_than(other) => age > timeline.age(other)
   }
@@ -112,6 +112,6 @@ pub proof fn rules_out_clashes(evidence: Evidence, a: StatementKey, b: Statement
 
   // A period that's named has dates.
   claim if first is some(:named(period)) {
-    any span: Span { runs_over(evidence.scales, period, span) }
+    any it: Extent { runs_over(evidence.scales, period, it) }
   }
 }

@@ -11,8 +11,8 @@ pub spec fn Evidence.asks_no_more(self, earlier: Evidence, key: StatementKey) ->
   opaque
   said = @standing(key) else return true
   earlier.standing(key) == said and match said {
-    :named(period) => every span: Span {
-      if runs_over(earlier.scales, period, span) { runs_over(@scales, period, span) }
+    :named(period) => every it: Extent {
+      if runs_over(earlier.scales, period, it) { runs_over(@scales, period, it) }
     }
     :measured(_) | :older_than(_) => true
   }

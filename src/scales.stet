@@ -51,13 +51,13 @@ data ScaleView is Json {
 // Lists the oldest first, and a period before the shorter ones that start with it.
 fn view(calendar: Calendar, scale_name: Name, scale: Scale) -> ScaleView {
   boundaries = scale.definition.boundaries.map((name, tie) => {
-    ma = calendar.date(BoundaryRef { scale: scale_name, boundary: name })
+    date = calendar.date(BoundaryRef { scale: scale_name, boundary: name })
       else panic("the calendar has this scale")
-    BoundaryView { name, ma, tie }
+    BoundaryView { name, ma: date.ma(), tie }
   })
 
   periods = scale.definition.periods.map((name, period) => {
-    age = calendar.dated(PeriodRef { scale: scale_name, period: name })
+    age = calendar.dated(PeriodRef { scale: scale_name, period: name }).span()
     PeriodView { name, start: period.start, end: period.end, parent: period.parent, age }
   })
 

@@ -13,7 +13,7 @@ import ./routing { PageSize }
 import ./specimens { SpecimenView }
 import ./state { database, State }
 import ./survey { Survey }
-import ./terms { Name, PeriodRef, Span }
+import ./terms { Extent, Name, PeriodRef, Span }
 
 pub fn add_routes(edit router: http.Router<Text>) { router.read("GET /search", show) }
 
@@ -65,8 +65,12 @@ pub fn run(state: State, query: Query) -> Results {
   }
 
   // Any period that's defined can be searched, over the span that its ties give it.
-  claim succeeds == any span: Span { runs_over(state.evidence().scales, period, span) }
-  claim if succeeds { runs_over(state.evidence().scales, period, result.searched) }
+  claim succeeds == any it: Extent { runs_over(state.evidence().scales, period, it) }
+  claim if succeeds {
+    any it: Extent {
+      runs_over(state.evidence().scales, period, it) and it.span() == result.searched
+    }
+  }
 
   // A page has just the matches between its two cursors, so the pages together miss none.
   claim if succeeds and state.is_sound() {
@@ -83,9 +87,10 @@ pub fn run(state: State, query: Query) -> Results {
   }
 
   calendar = state.calendar()
-  searched = calendar.span(PeriodRef { scale: query.scale, period: query.period })
+  extent = calendar.extent(PeriodRef { scale: query.scale, period: query.period })
     else fail error.not_found("there's no such period in that scale")
 
+  searched = extent.span()
   page = fill_page(state, calendar, searched, query, number_in(query.from))
   Results {
     searched,

@@ -7,7 +7,7 @@ import ./evidence { all_time, Evidence, has_tick, Timeline, year_of }
 import ./facts { allows, Bound, Contradiction, Facts, Kind, Link, Reason }
 import ./narrowing { allows_tick }
 import ./state { State, Statement, StatementKey }
-import ./terms { Edge, Name, PeriodRef, Span }
+import ./terms { Edge, Extent, Name, PeriodRef, Span }
 
 // Remembers the ages that it has found in one State.
 pub type Survey {
@@ -57,8 +57,8 @@ pub fn check_revision(state: State, before: Calendar, revised: Calendar) {
   claim if evidence.is_consistent() { succeeds }
   claim if succeeds {
     every period: PeriodRef {
-      before.span(period) is none
-        or before.span(period) == revised.span(period)
+      before.extent(period) is none
+        or before.extent(period) == revised.extent(period)
         or can_mend_all_named(evidence, period)
     }
   }
@@ -217,8 +217,8 @@ fn Group.add(
   @statements.push(key)
   match said.age {
     :named(period) => {
-      span = calendar.span(period) else fail undefined("{period}", [step_for(key, said)])
-      @add_span(reason, specimen, span)
+      extent = calendar.extent(period) else fail undefined("{period}", [step_for(key, said)])
+      @add_span(reason, specimen, extent.span())
     }
     :measured(span) => @add_span(reason, specimen, span)
     :older_than(other) => {

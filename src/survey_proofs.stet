@@ -29,8 +29,8 @@ spec fn gives_span(evidence: Evidence, key: StatementKey, span: Span) -> Bool {
   opaque
   said = evidence.standing(key) else return false
   match said {
-    :named(period) => every other: Span {
-      runs_over(evidence.scales, period, other) == (other == span)
+    :named(period) => every it: Extent {
+      if runs_over(evidence.scales, period, it) { it.span() == span }
     }
     :measured(own) => own == span
     :older_than(_) => false

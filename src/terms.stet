@@ -98,6 +98,27 @@ fn TieFields.tie(self) -> Tie {
   }
 }
 
+// A boundary that has an error bar of its own. All that are tied to it share its one true date.
+pub data Estimate { boundary: BoundaryRef, bar: ErrorBar }
+
+// What a boundary's ties lead to.
+pub type Date = exact(Ma) | estimate(Estimate)
+
+pub fn Date.ma(self) -> Ma {
+  match self {
+    :exact(ma) => ma
+    :estimate(it) => it.bar.ma
+  }
+}
+
+// The dates that a period runs between.
+pub data Extent { start: Date, end: Date } where end.ma() < start.ma()
+
+// Going by `ma` alone.
+pub fn Extent.span(self) -> Span { Span { min_ma: @end.ma(), max_ma: @start.ma() } }
+
+pub fn Extent.is_exact(self) -> Bool { @start is :exact(_) and @end is :exact(_) }
+
 // A named stretch of time, of any rank. It starts at the older of its boundaries. Those, and its
 // parent, are in its own scale.
 pub data Period is Json { start: Name, end: Name, parent: Name? }
