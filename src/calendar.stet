@@ -1,9 +1,11 @@
 // Dates every boundary and period of every time scale, and refuses definitions that don't fit
 // together. It judges them by `ma` alone, whatever their error bars.
-part calendar_rules, calendar_proofs
+part calendar_order, calendar_rules, calendar_proofs
 
 import json { Json }
 import ./conflict { Conflict, contradiction, undefined, period_step, Step, tie_step }
+import ./facts { Gap }
+import ./timeline { Timeline }
 import ./terms { BoundaryRef, Date, Edge, Estimate, Extent, Name, Period, PeriodRef, Tie }
 
 // A time scale, as its curator wrote it.

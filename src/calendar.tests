@@ -176,3 +176,26 @@ test "every arrangement of three periods is accepted just when it's well nested"
     }
   }
 }
+
+test "periods put their edges in order, even across a gap between siblings" {
+  calendar = calendar_of(scale_with([
+    ("early", 30, 20, "era"),
+    ("late", 10, 0, "era"),
+    ("era", 30, 0, none),
+  ]))
+  said = calendar.rules().map(it => {
+    sign = if it.gap == 1 { "<" } else { "<=" }
+    "{it.younger.period.period} {it.younger.edge.name} {sign} {it.older.period.period} {it.older.edge.name}"
+  })
+
+  expect said.sorted() == [
+    "early end < early start",
+    "early start <= era start",
+    "era end < era start",
+    "era end <= early end",
+    "era end <= late end",
+    "late end < late start",
+    "late start <= early end",
+    "late start <= era start",
+  ]
+}

@@ -1,7 +1,7 @@
 // The lemmas and working terms behind calendar's claims.
 part of calendar
 
-spec fn Calendar.scales(self) -> Scales { SpecMap.of(@definitions.value) }
+pub spec fn Calendar.scales(self) -> Scales { SpecMap.of(@definitions.value) }
 
 // Each date so far is the only one that its boundary leads to.
 spec fn dates_are_right(scales: Scales, dates: Map<BoundaryRef, Date>) -> Bool {
@@ -190,4 +190,12 @@ spec fn is_family(
   are_distinct(family) and every it in family {
     it.scale == scale and periods.get(it.period) is some(period) and period.parent == parent
   }
+}
+
+pub spec fn Rule.holds(self, timeline: Timeline) -> Bool {
+  timeline.date(@younger.date) + @gap <= timeline.date(@older.date)
+}
+
+pub spec fn all_hold(rules: [Rule], timeline: Timeline) -> Bool {
+  every rule in rules { rule.holds(timeline) }
 }

@@ -136,12 +136,47 @@ spec fn period_in(scales: Scales, name: PeriodRef) -> Period? {
 
 // The calendar has just the dates and the extents that follow from these scales.
 pub spec fn Calendar.follows(self, scales: Scales) -> Bool {
-  (every it: BoundaryRef {
-    every date: Date { (@dates.get(it) == date) == leads_to(scales, it, date) }
-  })
+  identical(@scales(), scales)
+    and (every it: BoundaryRef {
+      every date: Date { (@dates.get(it) == date) == leads_to(scales, it, date) }
+    })
     and every it: PeriodRef {
       every extent: Extent {
         (@extents.get(it) == extent) == runs_over(scales, it, extent)
       }
     }
+}
+
+// With the boundaries at this timeline's dates, every period still starts before it ends and lies
+// inside its parent, and siblings don't overlap and keep the order that `ma` gives them.
+pub spec fn keep_shape(scales: Scales, timeline: Timeline) -> Bool {
+  opaque
+  every name: PeriodRef { keeps_its_place(scales, name, timeline) }
+}
+
+spec fn keeps_its_place(scales: Scales, name: PeriodRef, timeline: Timeline) -> Bool {
+  opaque
+  parent = period_in(scales, name)?.parent
+  every own: Extent {
+    if runs_over(scales, name, own) {
+      timeline.date(own.end) < timeline.date(own.start) and every other: PeriodRef {
+        every its: Extent {
+          if other.scale == name.scale and runs_over(scales, other, its) {
+            (if parent == other.period { stays_inside(own, its, timeline) })
+              and if period_in(scales, other)?.parent == parent { stays_older(own, its, timeline) }
+          }
+        }
+      }
+    }
+  }
+}
+
+spec fn stays_inside(inner: Extent, outer: Extent, timeline: Timeline) -> Bool {
+  timeline.date(outer.end) <= timeline.date(inner.end)
+    and timeline.date(inner.start) <= timeline.date(outer.start)
+}
+
+// If the one is the older by `ma`, it ends before the other starts, or just then.
+spec fn stays_older(one: Extent, other: Extent, timeline: Timeline) -> Bool {
+  if other.start.ma() <= one.end.ma() { timeline.date(other.start) <= timeline.date(one.end) }
 }
