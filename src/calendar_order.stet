@@ -11,9 +11,7 @@ pub data Rule { younger: Mark, older: Mark, gap: Gap }
 
 // The estimates that the boundaries lead to, each as often as it's led to.
 pub fn Calendar.estimates(self) -> List<Estimate> {
-  claim every _, date in @dates {
-    if date is :estimate(it) { result.has(it) }
-  }
+  claim if result.is_empty() { @is_exact() }
 
   var estimates = List<Estimate>()
   for _, date in @dates {

@@ -199,3 +199,13 @@ pub spec fn Rule.holds(self, timeline: Timeline) -> Bool {
 pub spec fn all_hold(rules: [Rule], timeline: Timeline) -> Bool {
   every rule in rules { rule.holds(timeline) }
 }
+
+// Without error bars, the calendar's own checks are all that there is to keep.
+pub proof fn exact_scales_keep_shape(calendar: Calendar, scales: Scales, timeline: Timeline) {
+  require calendar.follows(scales), fit_together(scales), calendar.is_exact()
+  claim keep_shape(scales, timeline)
+}
+
+pub spec fn Calendar.is_exact(self) -> Bool {
+  every _, date in @dates { date is :exact(_) }
+}

@@ -1,6 +1,10 @@
 // Boundaries with error bars, from entering them to searching across them.
-import server/scenarios { TestClient }
-import ./department { add_specimens, chain_of, enroll, named, record, try_to_tie, with_server }
+import server/scenarios { kill, start, TestClient }
+import ./department {
+  add_specimens, age_of, chain_of, enroll, measured, named, record, try_to_record, try_to_tie,
+  try_to_withdraw, with_server,
+}
+import ./terms { Span }
 
 with scenarios
 
@@ -74,5 +78,142 @@ test "a scale's own checks go by ma alone" {
       "boundary K/Pg (ICS) is at 66 ± 0.5 Ma",
     ]
     expect try_to_tie(cy, "ICS", "J/K", `{"ma":66.1,"plus_minus":1}`).status() == 201
+  })
+}
+
+test "a specimen narrows a boundary, and through it other specimens, until it's withdrawn" {
+  with_chart(cy => {
+    expect age_of(cy, "a") == Span { min_ma: 65.5, max_ma: 146 }
+    add_specimens(cy, ["b", "e"])
+    _ = record(cy, "b", measured(66.1, 66.3))
+    label = record(cy, "b", named("ICS", "Paleogene"))
+    expect cy.get("/scales/ICS/revisions").int_at("revisions.size") == 1
+    expect age_of(cy, "a") == Span { min_ma: 66.1, max_ma: 146 }
+
+    _ = record(cy, "e", measured(65.8, 66.1))
+    refusal = try_to_record(cy, "e", named("ICS", "Cretaceous"))
+    expect refusal.text_at("message") == "e would be at least 66.1 Ma old, and younger than 66.1 Ma"
+    expect chain_of(refusal) == [
+      "b measures 66.1 to 66.3 Ma, says cy",
+      "b is Paleogene (ICS), says cy",
+      "Paleogene (ICS) runs from K/Pg to Pg/Ng",
+      "boundary K/Pg (ICS) is at 66 ± 0.5 Ma",
+      "Cretaceous (ICS) runs from J/K to K/Pg",
+      "e is Cretaceous (ICS), says cy",
+      "e measures 65.8 to 66.1 Ma, says cy",
+    ]
+
+    expect try_to_withdraw(cy, "b", label).status() == 201
+    expect age_of(cy, "a") == Span { min_ma: 65.5, max_ma: 146 }
+    _ = record(cy, "e", named("ICS", "Cretaceous"))
+  })
+}
+
+test "specimens on either side of a boundary are in order, though their ranges overlap" {
+  with_chart(cy => {
+    add_specimens(cy, ["f", "g"])
+    _ = record(cy, "f", named("NALMA", "Puercan"))
+    expect age_of(cy, "f") == Span { min_ma: 63, max_ma: 66.5 }
+
+    refusal = try_to_record(cy, "f", :older_than("a"))
+    expect refusal.text_at("message")
+      == "f would be at least as old as boundary K/Pg (ICS), and younger than it"
+    expect chain_of(refusal) == [
+      "boundary K/Pg (ICS) is at 66 ± 0.5 Ma",
+      "Cretaceous (ICS) runs from J/K to K/Pg",
+      "a is Cretaceous (ICS), says cy",
+      "f is older than a, says cy",
+      "f is Puercan (NALMA), says cy",
+      "Puercan (NALMA) runs from base to top",
+      "boundary base (NALMA) is tied to boundary K/Pg (ICS)",
+    ]
+
+    _ = record(cy, "g", :older_than("a"))
+    expect age_of(cy, "g") == Span { min_ma: 65.5, max_ma: 13_800 }
+  })
+}
+
+test "an error bar can only be narrowed as far as the statements allow" {
+  with_chart(cy => {
+    add_specimens(cy, ["b"])
+    _ = record(cy, "b", measured(66.1, 66.3))
+    _ = record(cy, "b", named("ICS", "Paleogene"))
+    recorded = cy.get("/specimens/b/statements").body
+
+    for _ in 0..2 {
+      for (tie, words) in [(`{"ma":66}`, "66"), (`{"ma":66,"plus_minus":0.1}`, "66 ± 0.1")] {
+        expect chain_of(try_to_tie(cy, "ICS", "K/Pg", tie)) == [
+          "b measures 66.1 to 66.3 Ma, says cy",
+          "b is Paleogene (ICS), says cy",
+          "Paleogene (ICS) runs from K/Pg to Pg/Ng",
+          "boundary K/Pg (ICS) is at {words} Ma",
+        ]
+      }
+
+      expect try_to_tie(cy, "ICS", "K/Pg", `{"ma":66,"plus_minus":0.2}`).status() == 201
+      kill()
+      start([])
+      expect age_of(cy, "b") == Span { min_ma: 66.1, max_ma: 66.2 }
+      expect cy.get("/specimens/b/statements").body == recorded
+    }
+  })
+}
+
+test "siblings keep their order across a gap, though their error bars overlap" {
+  with_server(() => {
+    cy = enroll("cy", :curator)
+    scale = `
+      {"name": "S",
+       "boundaries": {"A": {"ma": 425.6, "plus_minus": 0.9}, "B": {"ma": 423, "plus_minus": 2.3},
+                      "C": {"ma": 419.2, "plus_minus": 3.2}, "D": {"ma": 410.8, "plus_minus": 2.8}},
+       "periods": {"Ludfordian": {"start": "A", "end": "B"}, "Lochkovian": {"start": "C", "end": "D"}}}
+      `
+    expect cy.post("/scales", scale).status() == 201
+    add_specimens(cy, ["y", "z"])
+    _ = record(cy, "y", named("S", "Lochkovian"))
+    _ = record(cy, "z", named("S", "Ludfordian"))
+    expect age_of(cy, "y") == Span { min_ma: 408, max_ma: 422.4 }
+    expect age_of(cy, "z") == Span { min_ma: 420.7, max_ma: 426.5 }
+
+    expect chain_of(try_to_record(cy, "y", :older_than("z"))) == [
+      "boundary C (S) is at 419.2 ± 3.2 Ma",
+      "Lochkovian (S) runs from C to D",
+      "Ludfordian (S) runs from A to B",
+      "boundary B (S) is at 423 ± 2.3 Ma",
+      "z is Ludfordian (S), says cy",
+      "y is older than z, says cy",
+      "y is Lochkovian (S), says cy",
+    ]
+
+    _ = record(cy, "z", measured(421, 421.5))
+    expect age_of(cy, "y") == Span { min_ma: 408, max_ma: 421.5 }
+  })
+}
+
+test "a chain that ends at an error bar doesn't go the long way round" {
+  with_chart(cy => {
+    for bed in 1..=40 {
+      add_specimens(cy, ["s{bed}"])
+      _ = record(cy, "s{bed}", named("ICS", "Cretaceous"))
+      if bed > 1 { _ = record(cy, "s{bed}", :older_than("s{bed - 1}")) }
+    }
+
+    refusal = try_to_record(cy, "s40", measured(1, 2))
+    expect refusal.text_at("message") == "s40 would be at least 65.5 Ma old, and younger than 2 Ma"
+    expect chain_of(refusal) == [
+      "boundary K/Pg (ICS) is at 66 ± 0.5 Ma",
+      "Cretaceous (ICS) runs from J/K to K/Pg",
+      "s40 is Cretaceous (ICS), says cy",
+      "s40 measures 1 to 2 Ma, says cy",
+    ]
+
+    _ = record(cy, "s40", measured(65.6, 65.7))
+    expect age_of(cy, "s1") == Span { min_ma: 65.5, max_ma: 65.7 }
+    expect chain_of(try_to_tie(cy, "ICS", "K/Pg", `{"ma":66,"plus_minus":0.3}`)) == [
+      "boundary K/Pg (ICS) is at 66 ± 0.3 Ma",
+      "Cretaceous (ICS) runs from J/K to K/Pg",
+      "s40 is Cretaceous (ICS), says cy",
+      "s40 measures 65.6 to 65.7 Ma, says cy",
+    ]
   })
 }

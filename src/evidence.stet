@@ -2,12 +2,11 @@
 // in these terms, which use none of the code that they judge.
 part evidence_proofs
 
-import ./calendar { runs_over, Scales }
-import ./facts { ticks_per_year }
+import ./calendar { keep_shape, runs_over, Scales }
+import ./facts { Ticks, ticks_per_year }
 import ./state { Statement, StatementKey, Withdrawal }
-import ./terms { Age, Extent, Name, Span }
-
-pub const all_time = Span { min_ma: 0, max_ma: 13_800 }
+import ./terms { Age, Estimate, Extent, Name, Span }
+import ./timeline { Point, Timeline }
 
 pub spec fn has_tick(span: Span, age: Int) -> Bool {
   span.min_ma.units * ticks_per_year <= age < span.max_ma.units * ticks_per_year
@@ -15,13 +14,9 @@ pub spec fn has_tick(span: Span, age: Int) -> Bool {
 
 pub spec fn year_of(age: Int) -> Int { age / ticks_per_year }
 
-// One way that things might really be: an age, in ticks, for every specimen.
-pub spec data Timeline { ticks: SpecMap<Name, Int> }
-
-pub spec fn Timeline.age(self, number: Name) -> Int { @ticks.get(number) else 0 }
-
-pub spec fn Timeline.is_within_time(self) -> Bool {
-  every number: Name { has_tick(all_time, @age(number)) }
+// A period has its younger edge, and not its older one.
+pub spec fn is_in(number: Name, period: Extent, timeline: Timeline) -> Bool {
+  timeline.date(period.end) <= timeline.age(number) < timeline.date(period.start)
 }
 
 pub spec data Evidence {
@@ -42,21 +37,36 @@ pub spec fn Evidence.holds(self, key: StatementKey, timeline: Timeline) -> Bool 
   age = timeline.age(key.0)
   said = @standing(key) else return true
   match said {
-    :named(period) => any it: Extent { runs_over(@scales, period, it) and has_tick(it.span(), age) }
+    :named(period) => any it: Extent {
+      runs_over(@scales, period, it) and is_in(key.0, it, timeline)
+    }
     :measured(span) => has_tick(span, age)
     :older_than(other) => age > timeline.age(other)
   }
 }
 
-// Every standing statement in the whole catalog is true of this timeline.
+// The timeline is a reading of the whole catalog, as NOTES.md defines one.
 pub spec fn Evidence.allows(self, timeline: Timeline) -> Bool {
   opaque
-  timeline.is_within_time() and every key: StatementKey { @holds(key, timeline) }
+  timeline.is_within_limits()
+    and keep_shape(@scales, timeline)
+    and every key: StatementKey { @holds(key, timeline) }
 }
 
 pub spec fn Evidence.is_consistent(self) -> Bool {
   opaque
   any timeline: Timeline { @allows(timeline) }
+}
+
+pub spec fn Evidence.allows_tick(self, point: Point, tick: Int) -> Bool {
+  opaque
+  any timeline: Timeline { @allows(timeline) and timeline.at(point) == tick }
+}
+
+// These are all the ticks that the readings give the point, and no others.
+pub spec fn Evidence.gives_ticks(self, point: Point, ticks: Ticks) -> Bool {
+  opaque
+  every tick: Int { @allows_tick(point, tick) == ticks.has(tick) }
 }
 
 pub spec fn Evidence.allows_year(self, number: Name, year: Int) -> Bool {
@@ -72,25 +82,28 @@ pub spec fn Evidence.gives_range(self, number: Name, span: Span) -> Bool {
   }
 }
 
-// The statements about this specimen aren't part of any contradiction: whatever the timeline, they
-// can be made true without making another one false.
-pub spec fn Evidence.can_mend(self, number: Name) -> Bool {
+// What's known of this point isn't part of any contradiction: whatever the timeline, it can be made
+// true without making anything else false. For a specimen that's its statements, and for a boundary
+// it's the shape of the scales.
+pub spec fn Evidence.can_mend(self, point: Point) -> Bool {
   opaque
   every was: Timeline {
-    if was.is_within_time() { @has_mend(was, number) }
+    if was.is_within_limits() { @has_mend(was, point) }
   }
 }
 
-pub spec fn Evidence.has_mend(self, was: Timeline, number: Name) -> Bool {
+pub spec fn Evidence.has_mend(self, was: Timeline, point: Point) -> Bool {
   opaque
-  any now: Timeline { @mends(was, number, now) }
+  any now: Timeline { @mends(was, point, now) }
 }
 
-pub spec fn Evidence.mends(self, was: Timeline, number: Name, now: Timeline) -> Bool {
+pub spec fn Evidence.mends(self, was: Timeline, point: Point, now: Timeline) -> Bool {
   opaque
-  now.is_within_time() and every key: StatementKey {
-    if key.0 == number or @holds(key, was) { @holds(key, now) }
-  }
+  now.is_within_limits()
+    and (if point is :boundary(_) or keep_shape(@scales, was) { keep_shape(@scales, now) })
+    and every key: StatementKey {
+      if point == :specimen(key.0) or @holds(key, was) { @holds(key, now) }
+    }
 }
 
 // The plainest contradictions really are ruled out, so a slip above can't make them all consistent.

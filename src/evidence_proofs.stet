@@ -1,9 +1,15 @@
 // Lemmas on how the catalog stays consistent when a change checks only some of its specimens.
 part of evidence
 
-// Whenever the old statements were all true, each new one is true too, or can be mended.
+// In any old reading, the scales and each statement are still true, or can be mended.
 pub spec fn Evidence.is_checked_since(self, earlier: Evidence) -> Bool {
-  every key: StatementKey { @can_mend(key.0) or @asks_no_more(earlier, key) }
+  (identical(@scales, earlier.scales) or @can_mend_scales())
+    and every key: StatementKey { @can_mend(:specimen(key.0)) or @asks_no_more(earlier, key) }
+}
+
+pub spec fn Evidence.can_mend_scales(self) -> Bool {
+  (any it: Estimate { @can_mend(:boundary(it)) })
+    or every timeline: Timeline { keep_shape(@scales, timeline) }
 }
 
 // The statement no longer counts, or else it means what it did.
@@ -25,7 +31,28 @@ pub proof fn stays_consistent(earlier: Evidence, later: Evidence) {
   prove every timeline: Timeline {
     if earlier.allows(timeline) { later.is_consistent() }
   } by {
-    mend_the_rest(later, timeline, 0)
+    if keep_shape(later.scales, timeline) {
+      mend_the_rest(later, timeline, 0)
+    } else {
+      mend_scales_first(later, timeline)
+    }
+  }
+}
+
+proof fn mend_scales_first(evidence: Evidence, was: Timeline) {
+  require was.is_within_limits(), any it: Estimate { evidence.can_mend(:boundary(it)) }
+  require every key: StatementKey {
+    evidence.holds(key, was) or evidence.can_mend(:specimen(key.0))
+  }
+
+  claim evidence.is_consistent()
+
+  prove every it: Estimate {
+    every now: Timeline {
+      if evidence.mends(was, :boundary(it), now) { evidence.is_consistent() }
+    }
+  } by {
+    if evidence.mends(was, :boundary(it), now) { mend_the_rest(evidence, now, 0) }
   }
 }
 
@@ -33,8 +60,11 @@ pub proof fn stays_consistent(earlier: Evidence, later: Evidence) {
 proof fn mend_the_rest(evidence: Evidence, was: Timeline, done: Int) {
   spec keys = evidence.statements.keys()
 
-  require was.is_within_time(), 0 <= done <= keys.size
-  require every key: StatementKey { evidence.holds(key, was) or evidence.can_mend(key.0) }
+  require was.is_within_limits(), keep_shape(evidence.scales, was), 0 <= done <= keys.size
+  require every key: StatementKey {
+    evidence.holds(key, was) or evidence.can_mend(:specimen(key.0))
+  }
+
   require every i in 0..done { evidence.holds(keys[i], was) }
   decreases keys.size - done
 
@@ -48,9 +78,29 @@ proof fn mend_the_rest(evidence: Evidence, was: Timeline, done: Int) {
   } else {
     key = keys[done]
     prove every now: Timeline {
-      if evidence.mends(was, key.0, now) { evidence.is_consistent() }
+      if evidence.mends(was, :specimen(key.0), now) { evidence.is_consistent() }
     } by {
       mend_the_rest(evidence, now, done + 1)
     }
+  }
+}
+
+// Rounding a specimen's ticks outward gives just the years that it could be from.
+pub proof fn rounds_to_range(evidence: Evidence, number: Name, ticks: Ticks) {
+  require evidence.gives_ticks(:specimen(number), ticks),
+    ticks.last < 13_800_000_000 * ticks_per_year
+  claim evidence.gives_range(number, ticks.whole_years())
+
+  span = ticks.whole_years()
+  prove every it: Timeline {
+    if evidence.allows(it) { ticks.has(it.age(number)) }
+  } by {
+    prove evidence.allows_tick(:specimen(number), it.age(number))
+  }
+
+  prove every year: Int {
+    if span.min_ma.units <= year < span.max_ma.units { evidence.allows_year(number, year) }
+  } by {
+    prove evidence.allows_tick(:specimen(number), max(ticks.first, year * ticks_per_year))
   }
 }

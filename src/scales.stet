@@ -158,7 +158,7 @@ fn redefine(edit state: State, name: Name, scale: Scale) -> Calendar {
   revised = Calendar(state.definitions())
   survey.check_revision(state, before, revised)
   prove every key: StatementKey {
-    state.evidence().can_mend(key.0) or state.evidence().asks_no_more(earlier, key)
+    state.evidence().can_mend(:specimen(key.0)) or state.evidence().asks_no_more(earlier, key)
   }
 
   proof stays_consistent(earlier, state.evidence())

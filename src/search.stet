@@ -7,13 +7,14 @@ import json { Json }
 import server/http { Request, SignedIn }
 import server/verbs { Verbs }
 import ./calendar { Calendar, runs_over }
-import ./evidence { Evidence, has_tick, Timeline, year_of }
+import ./evidence { Evidence, has_tick, year_of }
 import ./facts { tick_of }
 import ./routing { PageSize }
 import ./specimens { SpecimenView }
 import ./state { database, State }
 import ./survey { Survey }
 import ./terms { Extent, Name, PeriodRef, Span }
+import ./timeline { Timeline }
 
 pub fn add_routes(edit router: http.Router<Text>) { router.read("GET /search", show) }
 

@@ -3,8 +3,9 @@ import server/saved_state { Tx }
 import server/store
 import ./access { Role }
 import ./calendar { Calendar, Changes, Definition, fit_together, Scales }
-import ./evidence { Evidence, Timeline }
+import ./evidence { Evidence }
 import ./terms { Age, Name, Remark }
+import ./timeline { Point, Timeline }
 
 // Who made an entry, and when.
 pub data Signature { member_id: Text, name: Text, at: Moment }
@@ -89,7 +90,7 @@ pub spec fn State.evidence(self) -> Evidence {
   }
 }
 
-// The scales fit together, and the standing statements can all be true. `rules` has every change
+// The scales fit together, and the catalog has a reading. `rules` has every change
 // keep this so.
 pub spec fn State.is_sound(self) -> Bool {
   fit_together(@evidence().scales) and @evidence().is_consistent()
@@ -98,7 +99,7 @@ pub spec fn State.is_sound(self) -> Bool {
 pub proof fn new_state_is_sound() {
   claim State {}.is_sound()
 
-  prove State {}.evidence().allows(Timeline { ticks: SpecMap<Name, Int>() })
+  prove State {}.evidence().allows(Timeline { ticks: SpecMap<Point, Int>() })
 }
 
 // A caller has to prove that it never gets here with data that this program saved.

@@ -61,7 +61,7 @@ data Outcome is Json { statement: StatementView, age: Span }
 fn outcome(state: State, key: StatementKey, statement: Statement) -> Outcome {
   spec evidence = state.evidence()
   claim if evidence.is_consistent() { succeeds and evidence.gives_range(key.0, result.age) }
-  claim if succeeds { evidence.can_mend(key.0) }
+  claim if succeeds { evidence.can_mend(:specimen(key.0)) }
 
   var survey = Survey(state, state.calendar())
   Outcome { statement: view(state, key, statement), age: survey.age(key.0) }

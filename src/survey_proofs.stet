@@ -2,52 +2,75 @@
 part of survey
 
 spec fn Group.is_numbered(self) -> Bool {
-  (every i, number in @numbers { @positions.get(number) == i })
-    and every number, i in @positions { i < @numbers.size and @numbers[i] == number }
+  (every i, point in @points { @positions.get(point) == i })
+    and every point, i in @positions { i < @points.size and @points[i] == point }
 }
 
-// Each fact is what a standing statement says, and each listed statement has its fact.
-spec fn Group.is_drawn_from(self, evidence: Evidence) -> Bool {
-  @is_numbered()
-    and (every bound in @floors + @ceilings { @is_stated_bound(evidence, bound) })
-    and (every link in @links { @is_stated_link(evidence, link) })
-    and every i in 0..@statements.size {
-      (any it in @floors { it.reason == :statement(i) })
-        or (any it in @links { it.reason == :statement(i) })
-    }
+spec fn Group.has_place(self, place: Place) -> Bool {
+  if place is :point(i) { i < @points.size }
 }
 
-spec fn Group.is_stated_bound(self, evidence: Evidence, bound: Bound) -> Bool {
-  bound.reason is :statement(i)
-    and i < @statements.size
-    and bound.point < @numbers.size
-    and @statements[i].0 == @numbers[bound.point]
-    and any span: Span { gives_span(evidence, @statements[i], span) }
-}
-
-spec fn gives_span(evidence: Evidence, key: StatementKey, span: Span) -> Bool {
-  opaque
-  said = evidence.standing(key) else return false
-  match said {
-    :named(period) => every it: Extent {
-      if runs_over(evidence.scales, period, it) { it.span() == span }
-    }
-    :measured(own) => own == span
-    :older_than(_) => false
+spec fn Group.tick_at(self, place: Place, timeline: Timeline) -> Int {
+  match place {
+    :point(i) => if i < @points.size { timeline.at(@points[i]) } else { 0 }
+    :exact(ma) => tick_of(ma)
   }
 }
 
-spec fn Group.is_stated_link(self, evidence: Evidence, link: Link) -> Bool {
-  link.reason is :statement(i)
-    and i < @statements.size
-    and link.older < @numbers.size
-    and link.younger < @numbers.size
-    and @statements[i].0 == @numbers[link.older]
-    and younger_in(evidence, @statements[i]) == @numbers[link.younger]
+spec fn Group.keeps(self, order: Order, timeline: Timeline) -> Bool {
+  @tick_at(order.younger, timeline) + order.gap <= @tick_at(order.older, timeline)
+}
+
+spec fn Group.keeps_all(self, timeline: Timeline) -> Bool {
+  every order in @orders { @keeps(order, timeline) }
+}
+
+// Each order follows from its reason, and together they say all that the listed statements do, and
+// the scales if the group has them.
+spec fn Group.is_drawn_from(self, evidence: Evidence) -> Bool {
+  @is_numbered()
+    and (every order in @orders { @is_justified(evidence, order) })
+    and every timeline: Timeline {
+      if @keeps_all(timeline) {
+        (every key in @statements { evidence.holds(key, timeline) })
+          and if @has_scales { keep_shape(evidence.scales, timeline) }
+      }
+    }
+}
+
+spec fn Group.is_justified(self, evidence: Evidence, order: Order) -> Bool {
+  @has_place(order.younger) and @has_place(order.older) and match order.reason {
+    :statement(i) => i < @statements.size
+      and evidence.standing(@statements[i]) is not none
+      and every it: Timeline {
+        if evidence.holds(@statements[i], it) { @keeps(order, it) }
+      }
+    :rule(_) => every it: Timeline {
+      if keep_shape(evidence.scales, it) { @keeps(order, it) }
+    }
+    :error_bar => false
+  }
 }
 
 spec fn younger_in(evidence: Evidence, key: StatementKey) -> Name? {
   if evidence.standing(key) is some(:older_than(other)) { other } else { none }
+}
+
+pub spec fn period_named(evidence: Evidence, key: StatementKey) -> PeriodRef? {
+  if evidence.standing(key) is some(:named(period)) { period } else { none }
+}
+
+spec fn names_inexact(evidence: Evidence, key: StatementKey) -> Bool {
+  opaque
+  period_named(evidence, key) is some(period)
+    and any it: Extent { runs_over(evidence.scales, period, it) and not it.is_exact() }
+}
+
+spec fn Group.has_all_around(self, evidence: Evidence, point: Point) -> Bool {
+  match point {
+    :specimen(number) => @has_all_on(evidence, number) and @has_all_older(evidence, number)
+    :boundary(_) => @has_scales
+  }
 }
 
 // The group has every standing statement about this specimen.
@@ -60,96 +83,154 @@ spec fn Group.has_all_on(self, evidence: Evidence, number: Name) -> Bool {
 // The group has every specimen that's said to be older than this one.
 spec fn Group.has_all_older(self, evidence: Evidence, number: Name) -> Bool {
   every key: StatementKey {
-    if younger_in(evidence, key) == number { @positions.has(key.0) }
+    if younger_in(evidence, key) == number { @positions.has(:specimen(key.0)) }
+  }
+}
+
+// The group has every specimen that's named by a period with an error bar.
+spec fn Group.has_all_inexact(self, evidence: Evidence) -> Bool {
+  every key: StatementKey {
+    if names_inexact(evidence, key) { @positions.has(:specimen(key.0)) }
   }
 }
 
 spec fn Group.extends(self, earlier: Group) -> Bool {
-  earlier.numbers.size <= @numbers.size
-    and (every i, number in earlier.numbers { @numbers[i] == number })
-    and (every number: Name {
-      if earlier.positions.has(number) { @positions.has(number) }
+  earlier.points.size <= @points.size
+    and (every i, point in earlier.points { @points[i] == point })
+    and (every point: Point {
+      if earlier.positions.has(point) { @positions.has(point) }
     })
+    and (if earlier.has_scales { @has_scales })
     and every key: StatementKey {
       if earlier.statements.has(key) { @statements.has(key) }
     }
 }
 
-// The group lists every standing statement that mentions one of its specimens.
+// The group has every standing statement that may mention one of its points, and it has the scales
+// if any of those is a boundary.
 spec fn Group.is_complete(self, evidence: Evidence) -> Bool {
-  every key: StatementKey {
-    if evidence.standing(key) is not none and @is_mentioned(evidence, key) { @statements.has(key) }
-  }
+  (every point, _ in @positions { @has_scales or point is :specimen(_) })
+    and every key: StatementKey {
+      if evidence.standing(key) is not none and @is_mentioned(evidence, key) {
+        @statements.has(key)
+      }
+    }
 }
 
 spec fn Group.is_mentioned(self, evidence: Evidence, key: StatementKey) -> Bool {
-  @positions.has(key.0) or (younger_in(evidence, key) is some(other) and @positions.has(other))
+  @positions.has(:specimen(key.0))
+    or (younger_in(evidence, key) is some(other) and @positions.has(:specimen(other)))
+    or (@has_scales and names_inexact(evidence, key))
+}
+
+// The facts are the group's orders.
+spec fn Group.is_told_by(self, facts: Facts) -> Bool {
+  facts.kinds.size == @points.size
+    and (every i, point in @points { facts.kinds[i] == point.kind() })
+    and are_orders(facts.floors, facts.ceilings, facts.links, @orders)
+}
+
+spec fn are_orders(floors: [Bound], ceilings: [Bound], links: [Link], orders: [Order]) -> Bool {
+  (every it in floors {
+    orders.has(Order {
+      reason: it.reason,
+      younger: :exact(it.ma),
+      older: :point(it.point),
+      gap: it.gap,
+    })
+  })
+    and (every it in ceilings {
+      orders.has(Order {
+        reason: it.reason,
+        younger: :point(it.point),
+        older: :exact(it.ma),
+        gap: it.gap,
+      })
+    })
+    and (every it in links {
+      orders.has(Order {
+        reason: it.reason,
+        younger: :point(it.younger),
+        older: :point(it.older),
+        gap: it.gap,
+      })
+    })
+    and every order in orders { is_among(order, floors, ceilings, links) }
+}
+
+spec fn is_among(order: Order, floors: [Bound], ceilings: [Bound], links: [Link]) -> Bool {
+  (reason, gap) = (order.reason, order.gap)
+  match (order.younger, order.older) {
+    (:exact(ma), :point(point)) => floors.has(Bound { reason, point, ma, gap })
+    (:point(point), :exact(ma)) => ceilings.has(Bound { reason, point, ma, gap })
+    (:point(younger), :point(older)) => links.has(Link { reason, older, younger, gap })
+    (:exact(younger), :exact(older)) => younger.units + gap <= older.units
+  }
 }
 
 spec fn Group.stands_for(self, evidence: Evidence, facts: Facts) -> Bool {
   opaque
-  @is_drawn_from(evidence)
-    and @is_complete(evidence)
-    and facts.count() == @numbers.size
-    and facts.floors == @floors
-    and facts.ceilings == @ceilings
-    and facts.links == @links
+  @is_drawn_from(evidence) and @is_complete(evidence) and @is_told_by(facts)
 }
 
 spec fn Group.ages_in(self, timeline: Timeline) -> [Int] {
   opaque
 
-  claim result.size == @numbers.size
-    and every i, number in @numbers { result[i] == timeline.age(number) }
+  claim result.size == @points.size
+    and every i, point in @points { result[i] == timeline.at(point) }
 
-  @numbers.map(number => timeline.age(number))
+  @points.map(point => timeline.at(point))
 }
 
 // What's true of the whole catalog is true of the group.
 proof fn restrict(group: Group, evidence: Evidence, facts: Facts, timeline: Timeline) {
   require group.stands_for(evidence, facts)
   claim if evidence.allows(timeline) { allows(facts, group.ages_in(timeline)) }
+
+  if evidence.allows(timeline) { prove group.keeps_all(timeline) }
 }
 
-// The timeline, but with these ages for the group's first `count` specimens.
+// The timeline, but with these ages for the group's first `count` points.
 spec fn Group.overlay(self, timeline: Timeline, ages: [Int], count: Int) -> Timeline {
   opaque
 
   require @is_numbered(),
-    0 <= count <= @numbers.size,
-    ages.size == @numbers.size,
-    every age in ages { has_tick(all_time, age) }
+    0 <= count <= @points.size,
+    ages.size == @points.size,
+    every i, point in @points { point.kind().limits().has(ages[i]) }
   decreases count
-  claim every number: Name {
-    result.age(number)
-      == if @positions.get(number) is some(i) and i < count {
-        ages[i]
-      } else {
-        timeline.age(number)
-      }
+  claim every point: Point {
+    result.at(point)
+      == if @positions.get(point) is some(i) and i < count { ages[i] } else { timeline.at(point) }
   }
 
   if count == 0 { return timeline }
   Timeline {
     ticks: @overlay(timeline, ages, count - 1).ticks
-      .with_entry(@numbers[count - 1], ages[count - 1]),
+      .with_entry(@points[count - 1], ages[count - 1]),
   }
 }
 
-// Ages that suit the group make its statements true, and make no other statement false.
+// Ages that suit the group make its facts true, and make no other fact false.
 proof fn overlay_mends(group: Group, evidence: Evidence, facts: Facts, ages: [Int], was: Timeline) {
-  require group.stands_for(evidence, facts), allows(facts, ages), was.is_within_time()
+  require group.stands_for(evidence, facts), allows(facts, ages), was.is_within_limits()
 
   spec now = group.overlay(was, ages, ages.size)
-  claim now.is_within_time()
+  claim now.is_within_limits()
+  claim if group.has_scales or keep_shape(evidence.scales, was) { keep_shape(evidence.scales, now) }
   claim every key: StatementKey {
-    if group.positions.has(key.0) or evidence.holds(key, was) { evidence.holds(key, now) }
+    if group.positions.has(:specimen(key.0)) or evidence.holds(key, was) {
+      evidence.holds(key, now)
+    }
   }
 
   prove group.is_drawn_from(evidence) and group.is_complete(evidence)
-  prove every i in 0..group.statements.size { evidence.holds(group.statements[i], now) }
+  prove group.keeps_all(now)
+  prove if not group.has_scales {
+    every date: Date { now.date(date) == was.date(date) }
+  }
 
-  // Any other statement is only about specimens whose ages haven't changed.
+  // Any other statement is only about points whose ages haven't changed.
   prove every key: StatementKey {
     if not group.is_mentioned(evidence, key) {
       evidence.holds(key, now) == evidence.holds(key, was)
@@ -158,12 +239,12 @@ proof fn overlay_mends(group: Group, evidence: Evidence, facts: Facts, ages: [In
 }
 
 proof fn is_mendable(group: Group, evidence: Evidence, facts: Facts, ages: [Int], i: Size) {
-  require group.stands_for(evidence, facts), i < group.numbers.size
-  claim if allows(facts, ages) { evidence.can_mend(group.numbers[i]) }
+  require group.stands_for(evidence, facts), i < group.points.size
+  claim if allows(facts, ages) { evidence.can_mend(group.points[i]) }
 
   if allows(facts, ages) {
     prove every was: Timeline {
-      if was.is_within_time() { evidence.has_mend(was, group.numbers[i]) }
+      if was.is_within_limits() { evidence.has_mend(was, group.points[i]) }
     } by {
       overlay_mends(group, evidence, facts, ages, was)
     }
@@ -172,67 +253,58 @@ proof fn is_mendable(group: Group, evidence: Evidence, facts: Facts, ages: [Int]
 
 // If the rest of the catalog can be true, it can be true along with any ages that suit the group.
 proof fn extend(group: Group, evidence: Evidence, facts: Facts, ages: [Int], i: Size) {
-  require group.stands_for(evidence, facts), i < group.numbers.size, evidence.is_consistent()
-  claim if allows(facts, ages) { evidence.allows_year(group.numbers[i], year_of(ages[i])) }
+  require group.stands_for(evidence, facts), i < group.points.size, evidence.is_consistent()
+  claim if allows(facts, ages) { evidence.allows_tick(group.points[i], ages[i]) }
 
   if allows(facts, ages) {
     prove every was: Timeline {
-      if evidence.allows(was) { evidence.allows_year(group.numbers[i], year_of(ages[i])) }
+      if evidence.allows(was) { evidence.allows_tick(group.points[i], ages[i]) }
     } by {
       overlay_mends(group, evidence, facts, ages, was)
     }
   }
 }
 
-// So the group and the whole catalog allow a specimen the same years.
-proof fn same_years(group: Group, evidence: Evidence, facts: Facts, i: Size, year: Int) {
-  require group.stands_for(evidence, facts), i < group.numbers.size, evidence.is_consistent()
-  claim evidence.allows_year(group.numbers[i], year) == allows_year(facts, i, year)
+// So the group and the whole catalog allow a point the same ticks.
+proof fn same_ticks(group: Group, evidence: Evidence, facts: Facts, i: Size, tick: Int) {
+  require group.stands_for(evidence, facts), i < group.points.size, evidence.is_consistent()
+  claim evidence.allows_tick(group.points[i], tick) == allows_tick(facts, i, tick)
 
   prove every ages: List<Int> {
-    if allows(facts, ages) { evidence.allows_year(group.numbers[i], year_of(ages[i])) }
+    if allows(facts, ages) { evidence.allows_tick(group.points[i], ages[i]) }
   } by {
     extend(group, evidence, facts, ages, i)
   }
 
   prove every timeline: Timeline {
-    if evidence.allows(timeline) {
-      allows_year(facts, i, year_of(timeline.age(group.numbers[i])))
-    }
+    if evidence.allows(timeline) { allows_tick(facts, i, timeline.at(group.points[i])) }
   } by {
     restrict(group, evidence, facts, timeline)
   }
 }
 
-proof fn range_is_settled(group: Group, evidence: Evidence, facts: Facts, i: Size, span: Span) {
-  require group.stands_for(evidence, facts), i < group.numbers.size
-  require every year: Int {
-    allows_year(facts, i, year) == (span.min_ma.units <= year < span.max_ma.units)
-  }
+proof fn range_is_settled(group: Group, evidence: Evidence, facts: Facts, i: Size, ticks: Ticks) {
+  require group.stands_for(evidence, facts), i < group.points.size
+  require every tick: Int { allows_tick(facts, i, tick) == ticks.has(tick) }
+  claim is_settled(evidence, group.points[i], ticks)
 
-  claim is_settled(evidence, group.numbers[i], span)
-
-  prove allows_year(facts, i, span.min_ma.units)
+  prove allows_tick(facts, i, ticks.first)
   prove every ages: List<Int> {
-    if allows(facts, ages) { evidence.can_mend(group.numbers[i]) }
+    if allows(facts, ages) { evidence.can_mend(group.points[i]) }
   } by {
     is_mendable(group, evidence, facts, ages, i)
   }
 
   if evidence.is_consistent() {
-    prove every year: Int {
-      evidence.allows_year(group.numbers[i], year) == allows_year(facts, i, year)
+    prove every tick: Int {
+      evidence.allows_tick(group.points[i], tick) == allows_tick(facts, i, tick)
     } by {
-      same_years(group, evidence, facts, i, year)
+      same_ticks(group, evidence, facts, i, tick)
     }
   }
 }
 
-// All that `Survey.age` claims of a range that it returns.
-spec fn is_settled(evidence: Evidence, number: Name, span: Span) -> Bool {
-  evidence.can_mend(number) and (not evidence.is_consistent() or evidence.gives_range(number, span))
-}
-
-spec fn allows_year(facts: Facts, specimen: Size, year: Int) -> Bool {
-  any tick: Int { allows_tick(facts, specimen, tick) and year_of(tick) == year }
+// All that `Survey.ticks` claims of a range that it returns.
+spec fn is_settled(evidence: Evidence, point: Point, ticks: Ticks) -> Bool {
+  evidence.can_mend(point) and (not evidence.is_consistent() or evidence.gives_ticks(point, ticks))
 }
