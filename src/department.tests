@@ -3,7 +3,7 @@ import json
 import server/scenarios { Reply, TestClient, anonymous, as_user }
 import ./access { Role }
 import ./main
-import ./terms { Age, Ma, Name, PeriodRef, Span, Tie }
+import ./terms { Age, Ma, Name, PeriodRef, Range, Span, Tie }
 
 pub fn with_server(scenario: fn()) {
   scenarios.run(main.main, settings: ["ADMIN_NAME=head", "ADMIN_PASSWORD=head password"], scenario)
@@ -110,6 +110,14 @@ pub fn record(researcher: TestClient, number: Str, age: Age) -> Text {
 
 pub fn age_of(reader: TestClient, number: Str) -> Span {
   json.decode<Span>(reader.get("/specimens/{number}").json_at("age"))
+}
+
+pub fn range_of(reader: TestClient, scale: Str, boundary: Str) -> Range {
+  for it in json.parse(reader.get("/scales/{scale}").body).at("boundaries").items() {
+    if it.at("name").text() == boundary { return it.at("range").decode<Range>() }
+  }
+
+  panic("the scale has that boundary")
 }
 
 pub fn try_to_withdraw(researcher: TestClient, number: Str, id: Str) -> Reply {

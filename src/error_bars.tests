@@ -1,10 +1,10 @@
 // Boundaries with error bars, from entering them to searching across them.
 import server/scenarios { kill, start, TestClient }
 import ./department {
-  add_specimens, age_of, chain_of, enroll, measured, named, record, try_to_record, try_to_tie,
-  try_to_withdraw, with_server,
+  add_specimens, age_of, chain_of, enroll, measured, named, range_of, record, try_to_record,
+  try_to_tie, try_to_withdraw, with_server,
 }
-import ./terms { Span }
+import ./terms { Range, Span }
 
 with scenarios
 
@@ -81,6 +81,37 @@ test "a scale's own checks go by ma alone" {
   })
 }
 
+test "a boundary's range is shared by its ties, and a period's age is its widest extent" {
+  with_chart(cy => {
+    expect range_of(cy, "ICS", "K/Pg") == Range { min_ma: 65.5, max_ma: 66.5 }
+    expect range_of(cy, "NALMA", "base") == Range { min_ma: 65.5, max_ma: 66.5 }
+    expect range_of(cy, "ICS", "Pg/Ng") == Range { min_ma: 23, max_ma: 23 }
+    expect cy.get("/scales/ICS").json_at("periods.0.age")
+      == `{"min_ma":65.500000,"max_ma":146.000000}`
+  })
+}
+
+test "a scale is listed by ma, whatever the ranges" {
+  with_chart(cy => {
+    revision = `
+      {"boundaries": {"wide": {"ma": 66, "plus_minus": 10}, "narrow": {"ma": 70}},
+       "periods": {"inner": {"start": "wide", "end": "top", "parent": "Puercan"},
+                   "Lancian": {"start": "narrow", "end": "base"}}}
+      `
+    listed = cy.post("/scales/NALMA/revisions", revision)
+    expect List.filled_by(3, i => listed.text_at("periods.{i}.name"))
+      == ["Lancian", "Puercan", "inner"]
+
+    // A period lies inside its parent, and that narrows its boundaries.
+    expect range_of(cy, "NALMA", "wide") == Range { min_ma: 63, max_ma: 66.5 }
+
+    loose = try_to_tie(cy, "ICS", "loose", `{"ma":100,"plus_minus":90}`)
+    expect List.filled_by(4, i => loose.text_at("boundaries.{i}.name"))
+      == ["J/K", "loose", "K/Pg", "Pg/Ng"]
+    expect range_of(cy, "ICS", "loose") == Range { min_ma: 10, max_ma: 190 }
+  })
+}
+
 test "a specimen narrows a boundary, and through it other specimens, until it's withdrawn" {
   with_chart(cy => {
     expect age_of(cy, "a") == Span { min_ma: 65.5, max_ma: 146 }
@@ -89,6 +120,8 @@ test "a specimen narrows a boundary, and through it other specimens, until it's 
     label = record(cy, "b", named("ICS", "Paleogene"))
     expect cy.get("/scales/ICS/revisions").int_at("revisions.size") == 1
     expect age_of(cy, "a") == Span { min_ma: 66.1, max_ma: 146 }
+    expect range_of(cy, "ICS", "K/Pg") == Range { min_ma: 66.1, max_ma: 66.5 }
+    expect cy.get("/scales/ICS").json_at("boundaries.1.ma") == "66.000000"
 
     _ = record(cy, "e", measured(65.8, 66.1))
     refusal = try_to_record(cy, "e", named("ICS", "Cretaceous"))
@@ -106,6 +139,7 @@ test "a specimen narrows a boundary, and through it other specimens, until it's 
     expect try_to_withdraw(cy, "b", label).status() == 201
     expect age_of(cy, "a") == Span { min_ma: 65.5, max_ma: 146 }
     _ = record(cy, "e", named("ICS", "Cretaceous"))
+    expect range_of(cy, "ICS", "K/Pg") == Range { min_ma: 65.5, max_ma: 66.1 }
   })
 }
 
@@ -154,6 +188,7 @@ test "an error bar can only be narrowed as far as the statements allow" {
       kill()
       start([])
       expect age_of(cy, "b") == Span { min_ma: 66.1, max_ma: 66.2 }
+      expect range_of(cy, "ICS", "K/Pg") == Range { min_ma: 66.1, max_ma: 66.2 }
       expect cy.get("/specimens/b/statements").body == recorded
     }
   })
@@ -186,6 +221,8 @@ test "siblings keep their order across a gap, though their error bars overlap" {
     ]
 
     _ = record(cy, "z", measured(421, 421.5))
+    expect range_of(cy, "S", "B") == Range { min_ma: 420.7, max_ma: 421.5 }
+    expect range_of(cy, "S", "C") == Range { min_ma: 416, max_ma: 421.5 }
     expect age_of(cy, "y") == Span { min_ma: 408, max_ma: 421.5 }
   })
 }
@@ -209,6 +246,7 @@ test "a chain that ends at an error bar doesn't go the long way round" {
 
     _ = record(cy, "s40", measured(65.6, 65.7))
     expect age_of(cy, "s1") == Span { min_ma: 65.5, max_ma: 65.7 }
+    expect range_of(cy, "ICS", "K/Pg") == Range { min_ma: 65.5, max_ma: 65.7 }
     expect chain_of(try_to_tie(cy, "ICS", "K/Pg", `{"ma":66,"plus_minus":0.3}`)) == [
       "boundary K/Pg (ICS) is at 66 ± 0.3 Ma",
       "Cretaceous (ICS) runs from J/K to K/Pg",

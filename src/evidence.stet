@@ -3,9 +3,9 @@
 part evidence_proofs
 
 import ./calendar { keep_shape, runs_over, Scales }
-import ./facts { Ticks, ticks_per_year }
+import ./facts { tick_of, Ticks, ticks_per_year }
 import ./state { Statement, StatementKey, Withdrawal }
-import ./terms { Age, Estimate, Extent, Name, Span }
+import ./terms { Age, Date, Estimate, Extent, Ma, Name, Span }
 import ./timeline { Point, Timeline }
 
 pub spec fn has_tick(span: Span, age: Int) -> Bool {
@@ -80,6 +80,24 @@ pub spec fn Evidence.gives_range(self, number: Name, span: Span) -> Bool {
   every year: Int {
     @allows_year(number, year) == (span.min_ma.units <= year < span.max_ma.units)
   }
+}
+
+// No reading puts the boundary later than `ma`, and some reading puts it within a year of that.
+pub spec fn Evidence.gives_youngest(self, date: Date, ma: Ma) -> Bool {
+  (every it: Timeline {
+    if @allows(it) { tick_of(ma) <= it.date(date) }
+  }) and any it: Timeline { @allows(it) and it.date(date) < tick_of(ma) + ticks_per_year }
+}
+
+pub spec fn Evidence.gives_oldest(self, date: Date, ma: Ma) -> Bool {
+  (every it: Timeline {
+    if @allows(it) { it.date(date) <= tick_of(ma) }
+  }) and any it: Timeline { @allows(it) and it.date(date) > tick_of(ma) - ticks_per_year }
+}
+
+// The span is the period's widest extent.
+pub spec fn Evidence.gives_widest(self, period: Extent, span: Span) -> Bool {
+  @gives_youngest(period.end, span.min_ma) and @gives_oldest(period.start, span.max_ma)
 }
 
 // What's known of this point isn't part of any contradiction: whatever the timeline, it can be made

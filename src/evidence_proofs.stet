@@ -104,3 +104,26 @@ pub proof fn rounds_to_range(evidence: Evidence, number: Name, ticks: Ticks) {
     prove evidence.allows_tick(:specimen(number), max(ticks.first, year * ticks_per_year))
   }
 }
+
+// Every reading puts the boundary within these ticks, and some put it at each end.
+pub spec fn Evidence.gives_date(self, date: Date, ticks: Ticks) -> Bool {
+  (every it: Timeline {
+    if @allows(it) { ticks.has(it.date(date)) }
+  })
+    and (any it: Timeline { @allows(it) and it.date(date) == ticks.first })
+    and any it: Timeline { @allows(it) and it.date(date) == ticks.last }
+}
+
+pub proof fn ticks_give_date(evidence: Evidence, estimate: Estimate, ticks: Ticks) {
+  require evidence.gives_ticks(:boundary(estimate), ticks)
+  claim evidence.gives_date(:estimate(estimate), ticks)
+
+  prove every it: Timeline {
+    if evidence.allows(it) { ticks.has(it.at(:boundary(estimate))) }
+  } by {
+    prove evidence.allows_tick(:boundary(estimate), it.at(:boundary(estimate)))
+  }
+
+  prove evidence.allows_tick(:boundary(estimate), ticks.first)
+  prove evidence.allows_tick(:boundary(estimate), ticks.last)
+}

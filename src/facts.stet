@@ -1,6 +1,6 @@
 // What's known about a group of points in time, which are specimens' ages and boundaries' dates.
 // It knows nothing of names or storage: points, statements and rules are numbered from 0.
-import ./terms { ErrorBar, Ma, Span }
+import ./terms { ErrorBar, Ma, Range, Span }
 
 // Ages here are in ticks, and "older" means by at least one. A tick is far shorter than the year
 // that dates are given to, so any real number of points can be in order within one year.
@@ -18,6 +18,14 @@ pub spec fn Ticks.has(self, tick: Int) -> Bool { @first <= tick <= @last }
 // A specimen's range, rounded outward.
 pub fn Ticks.whole_years(self) -> Span {
   Span { min_ma: Ma.units(@first / ticks_per_year), max_ma: Ma.units(@last / ticks_per_year + 1) }
+}
+
+// A boundary's range, rounded outward.
+pub fn Ticks.range(self) -> Range {
+  Range {
+    min_ma: Ma.units(@first / ticks_per_year),
+    max_ma: Ma.units(@last.ceil_div(ticks_per_year)),
+  }
 }
 
 // A boundary with an exact date isn't a point. It's a floor or a ceiling for those next to it.

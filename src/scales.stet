@@ -9,8 +9,8 @@ import ./access { Curator }
 import ./calendar { Calendar, Changes, Definition }
 import ./evidence { stays_consistent }
 import ./state { StatementKey, database, Revision, Scale, sign, State }
-import ./survey
-import ./terms { BoundaryRef, Ma, Name, PeriodRef, Remark, Span, Tie }
+import ./survey { Survey }
+import ./terms { BoundaryRef, Ma, Name, PeriodRef, Range, Remark, Span, Tie }
 import ./routing { name_in, Paging, write_or_explain }
 
 pub fn add_routes(edit router: http.Router<Text>) {
@@ -38,7 +38,7 @@ fn list(_: SignedIn<Text>, request: Request, paging: Paging) -> Summaries {
   })
 }
 
-data BoundaryView { name: Name, ma: Ma, tie: Tie }
+data BoundaryView { name: Name, ma: Ma, range: Range, tie: Tie }
 data PeriodView { name: Name, start: Name, end: Name, parent: Name?, age: Span }
 
 data ScaleView is Json {
@@ -48,24 +48,31 @@ data ScaleView is Json {
   periods: List<PeriodView>,
 }
 
-// Lists the oldest first, and a period before the shorter ones that start with it.
-fn view(calendar: Calendar, scale_name: Name, scale: Scale) -> ScaleView {
+// Lists the oldest first, and a period before the shorter ones that start with it. That goes by
+// `ma` alone.
+fn view(edit survey: Survey, scale_name: Name, scale: Scale) -> ScaleView {
   boundaries = scale.definition.boundaries.map((name, tie) => {
-    date = calendar.date(BoundaryRef { scale: scale_name, boundary: name })
+    date = survey.calendar.date(BoundaryRef { scale: scale_name, boundary: name })
       else panic("the calendar has this scale")
-    BoundaryView { name, ma: date.ma(), tie }
+    BoundaryView { name, ma: date.ma(), range: survey.range(date), tie }
   })
 
   periods = scale.definition.periods.map((name, period) => {
-    age = calendar.dated(PeriodRef { scale: scale_name, period: name }).span()
-    PeriodView { name, start: period.start, end: period.end, parent: period.parent, age }
+    extent = survey.calendar.dated(PeriodRef { scale: scale_name, period: name })
+    age = survey.widest(extent)
+    (
+      extent.span(),
+      PeriodView { name, start: period.start, end: period.end, parent: period.parent, age },
+    )
   })
 
   ScaleView {
     name: scale_name,
     curator: scale.curator.name,
     boundaries: boundaries.sorted_by(it => -it.ma.units),
-    periods: periods.sorted_by(it => (-it.age.max_ma.units, it.age.min_ma.units)),
+    periods: periods
+      .sorted_by(((span, _)) => (-span.max_ma.units, span.min_ma.units))
+      .map(it => it.1),
   }
 }
 
@@ -73,7 +80,8 @@ fn show(_: SignedIn<Text>, request: Request, name: WithSlashes) -> ScaleView {
   scale_name = name_in(name)
   database.read(request, state => {
     scale = error.found(state.scales.get(scale_name))
-    view(state.calendar(), scale_name, scale)
+    var survey = Survey(state, state.calendar())
+    view(edit survey, scale_name, scale)
   })
 }
 
@@ -138,11 +146,10 @@ fn save(
 
   scale.definition.apply(changes)
   state.revisions.insert((name, tx.new_id()), Revision { changes, note, signature: sign(tx) })
-  view(redefine(edit state, name, scale), name, scale)
+  redefine(edit state, name, scale)
 }
 
-// Returns the revised calendar.
-fn redefine(edit state: State, name: Name, scale: Scale) -> Calendar {
+fn redefine(edit state: State, name: Name, scale: Scale) -> ScaleView {
   // A scale is refused only if it has to be.
   claim identical(state.scales.row(name), some(scale))
   claim if (old state).is_sound() { succeeds == state.is_sound() }
@@ -155,12 +162,12 @@ fn redefine(edit state: State, name: Name, scale: Scale) -> Calendar {
   spec earlier = state.evidence()
   before = state.calendar()
   state.scales.put(name, scale)
-  revised = Calendar(state.definitions())
-  survey.check_revision(state, before, revised)
+  var survey = Survey(state, Calendar(state.definitions()))
+  survey.check_revision(before)
   prove every key: StatementKey {
     state.evidence().can_mend(:specimen(key.0)) or state.evidence().asks_no_more(earlier, key)
   }
 
   proof stays_consistent(earlier, state.evidence())
-  revised
+  view(edit survey, name, scale)
 }

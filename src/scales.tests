@@ -20,7 +20,7 @@ test "a student sees each scale with its dates, oldest first" {
 
     tied = student.get("/scales/NALMA")
     expect tied.json_at("boundaries.1")
-      == `{"name":"base Puercan","ma":66.000000,"tie":{"same_as":{"scale":"ICS","boundary":"K/Pg"}}}`
+      == `{"name":"base Puercan","ma":66.000000,"range":{"min_ma":66.000000,"max_ma":66.000000},"tie":{"same_as":{"scale":"ICS","boundary":"K/Pg"}}}`
     expect tied.json_at("periods.0.age") == `{"min_ma":66.000000,"max_ma":69.000000}`
     expect student.get("/scales/ics").status() == 404
   })

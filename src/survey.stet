@@ -5,17 +5,17 @@ import ./calendar {
   all_hold, Calendar, exact_scales_keep_shape, fit_together, keep_shape, Rule, runs_over,
 }
 import ./conflict { Conflict, contradiction, Source, statement_step, StatementRef, Step, undefined }
-import ./evidence { Evidence, rounds_to_range }
+import ./evidence { Evidence, rounds_to_range, ticks_give_date }
 import ./facts { allows, Bound, Contradiction, Facts, Gap, Link, Reason, tick_of, Ticks }
 import ./narrowing { allows_tick }
 import ./state { State, Statement, StatementKey }
-import ./terms { Date, Extent, Ma, Name, PeriodRef, Span }
+import ./terms { Date, Extent, Ma, Name, PeriodRef, Range, Span }
 import ./timeline { Point, Timeline }
 
 // Remembers the ranges that it has found in one State.
 pub type Survey {
   pub readonly state: read State,
-  calendar: Calendar,
+  pub readonly calendar: Calendar,
   ranges: Map<Point, Ticks> = Map(),
 }
   claim @calendar.follows(@state.evidence().scales)
@@ -64,35 +64,59 @@ pub fn Survey.saved_age(edit self, number: Name) -> Span {
   @age(number) catch _ { @state.panic_as_unsound() }
 }
 
-// Fails with a Conflict unless the catalog still has a reading under the revised calendar. Only the
-// group with the error bars, or one that names a changed period, can have lost its own.
-pub fn check_revision(state: State, before: Calendar, revised: Calendar) {
-  spec evidence = state.evidence()
-  proved require revised.follows(evidence.scales), fit_together(evidence.scales)
+// Where a boundary may lie, in a State whose statements were all accepted.
+pub fn Survey.range(edit self, date: Date) -> Range {
+  spec evidence = (old @state).evidence()
+  claim if evidence.is_consistent() {
+    evidence.gives_youngest(date, result.min_ma) and evidence.gives_oldest(date, result.max_ma)
+  }
+
+  match date {
+    :exact(ma) => Range { min_ma: ma, max_ma: ma }
+    :estimate(it) => {
+      ticks = @ticks(:boundary(it)) catch _ { @state.panic_as_unsound() }
+      proof if evidence.is_consistent() { ticks_give_date(evidence, it, ticks) }
+      ticks.range()
+    }
+  }
+}
+
+// All the time that a period may cover.
+pub fn Survey.widest(edit self, period: Extent) -> Span {
+  spec evidence = (old @state).evidence()
+  claim if evidence.is_consistent() { evidence.gives_widest(period, result) }
+
+  Span { min_ma: @range(period.end).min_ma, max_ma: @range(period.start).max_ma }
+}
+
+// Fails with a Conflict unless the catalog still has a reading now that the calendar has changed.
+// Only the group with the error bars, or one that names a changed period, can have lost its own.
+pub fn Survey.check_revision(edit self, before: Calendar) {
+  spec evidence = (old @state).evidence()
+  proved require fit_together(@state.evidence().scales)
   claim if evidence.is_consistent() { succeeds }
   claim if succeeds { evidence.can_mend_scales() }
   claim if succeeds {
     every period: PeriodRef {
       before.extent(period) is none
-        or before.extent(period) == revised.extent(period)
+        or before.extent(period) == (old @calendar).extent(period)
         or can_mend_all_named(evidence, period)
     }
   }
 
-  var survey = Survey(state, revised)
-  if revised.estimates().first() is some(estimate) {
-    _ = survey.ticks(:boundary(estimate))
+  if @calendar.estimates().first() is some(estimate) {
+    _ = @ticks(:boundary(estimate))
   } else {
     prove every it: Timeline { keep_shape(evidence.scales, it) } by {
-      exact_scales_keep_shape(revised, evidence.scales, it)
+      exact_scales_keep_shape(@calendar, evidence.scales, it)
     }
   }
 
-  changed = before.periods_changed_in(revised)
+  changed = before.periods_changed_in(@calendar)
   for done, period in changed {
     invariant every i in 0..done { can_mend_all_named(evidence, changed[i]) }
 
-    survey.check_all_named(period)
+    @check_all_named(period)
   }
 }
 

@@ -41,6 +41,9 @@ pub fn Span.overlaps(self, other: Span) -> Bool {
   @min_ma < other.max_ma and other.min_ma < @max_ma
 }
 
+// Where a boundary may lie. Both ends are included, and they're the same if its date is exact.
+pub data Range is Json { min_ma: Ma, max_ma: Ma }
+
 pub data BoundaryRef is Json, Bytes { scale: Name, boundary: Name }
 
 pub BoundaryRef is Shown {

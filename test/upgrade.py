@@ -19,6 +19,13 @@ def log_in(name):
     return Client({"name": name, "password": f"{name} password"})
 
 
+def with_ranges(reply):
+    """Adds the one field that's new. An exact boundary's range is its date at both ends."""
+    for boundary in reply.get("boundaries", []):
+        boundary["range"] = {"min_ma": boundary["ma"], "max_ma": boundary["ma"]}
+    return reply
+
+
 def check(old, folder):
     shutil.unpack_archive(old / "folder.tar.gz", folder)
 
@@ -29,7 +36,7 @@ def check(old, folder):
                 assert log_in(name).call(200, "GET", "/me") == {"name": name, "role": role}
             student = log_in("sam")
             for path, reply in json.loads((old / "replies.json").read_text()).items():
-                assert student.call(200, "GET", path) == reply, path
+                assert student.call(200, "GET", path) == with_ranges(reply), path
 
     with server(folder):
         log_in("cy").call(201, "POST", "/scales/ICS/revisions", {"note": "new", "boundaries": ERROR_BAR})
