@@ -1,7 +1,7 @@
 // Boundaries with error bars, from entering them to searching across them.
 import server/scenarios { kill, start, TestClient }
 import ./department {
-  add_specimens, age_of, chain_of, enroll, measured, named, range_of, record, try_to_record,
+  add_specimens, age_of, chain_of, enroll, found, measured, named, range_of, record, try_to_record,
   try_to_tie, try_to_withdraw, with_server,
 }
 import ./terms { Range, Span }
@@ -91,6 +91,20 @@ test "a boundary's range is shared by its ties, and a period's age is its widest
   })
 }
 
+test "a match is certain just when it's in the period wherever the boundaries lie" {
+  with_chart(cy => {
+    add_specimens(cy, ["b", "c", "d"])
+    _ = record(cy, "b", measured(66.1, 66.3))
+    _ = record(cy, "c", measured(66.5, 67))
+    _ = record(cy, "d", measured(65, 65.5))
+    expect found(cy, "scale=ICS&period=Cretaceous") == "a c | b"
+    expect found(cy, "scale=ICS&period=Paleogene") == "d | b"
+    expect found(cy, "scale=NALMA&period=Puercan") == "d | b"
+    expect cy.get("/search?scale=ICS&period=Cretaceous").json_at("searched")
+      == `{"min_ma":65.500000,"max_ma":146.000000}`
+  })
+}
+
 test "a scale is listed by ma, whatever the ranges" {
   with_chart(cy => {
     revision = `
@@ -124,6 +138,8 @@ test "a specimen narrows a boundary, and through it other specimens, until it's 
     expect cy.get("/scales/ICS").json_at("boundaries.1.ma") == "66.000000"
 
     _ = record(cy, "e", measured(65.8, 66.1))
+    expect found(cy, "scale=NALMA&period=Puercan") == "b e | "
+    expect found(cy, "scale=ICS&period=Paleogene") == "b e | "
     refusal = try_to_record(cy, "e", named("ICS", "Cretaceous"))
     expect refusal.text_at("message") == "e would be at least 66.1 Ma old, and younger than 66.1 Ma"
     expect chain_of(refusal) == [
@@ -138,6 +154,7 @@ test "a specimen narrows a boundary, and through it other specimens, until it's 
 
     expect try_to_withdraw(cy, "b", label).status() == 201
     expect age_of(cy, "a") == Span { min_ma: 65.5, max_ma: 146 }
+    expect found(cy, "scale=ICS&period=Paleogene") == " | b e"
     _ = record(cy, "e", named("ICS", "Cretaceous"))
     expect range_of(cy, "ICS", "K/Pg") == Range { min_ma: 65.5, max_ma: 66.1 }
   })
@@ -164,6 +181,8 @@ test "specimens on either side of a boundary are in order, though their ranges o
 
     _ = record(cy, "g", :older_than("a"))
     expect age_of(cy, "g") == Span { min_ma: 65.5, max_ma: 13_800 }
+    expect found(cy, "scale=ICS&period=Cretaceous") == "a | g"
+    expect found(cy, "scale=ICS&period=Paleogene") == "f | "
   })
 }
 

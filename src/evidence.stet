@@ -3,7 +3,7 @@
 part evidence_proofs
 
 import ./calendar { keep_shape, runs_over, Scales }
-import ./facts { tick_of, Ticks, ticks_per_year }
+import ./facts { Side, tick_of, Ticks, ticks_per_year }
 import ./state { Statement, StatementKey, Withdrawal }
 import ./terms { Age, Date, Estimate, Extent, Ma, Name, Span }
 import ./timeline { Point, Timeline }
@@ -98,6 +98,14 @@ pub spec fn Evidence.gives_oldest(self, date: Date, ma: Ma) -> Bool {
 // The span is the period's widest extent.
 pub spec fn Evidence.gives_widest(self, period: Extent, span: Span) -> Bool {
   @gives_youngest(period.end, span.min_ma) and @gives_oldest(period.start, span.max_ma)
+}
+
+// Which side of the boundary the readings put the specimen on.
+pub spec fn Evidence.side(self, number: Name, date: Date) -> Side {
+  opaque
+  may_be_younger = any it: Timeline { @allows(it) and it.age(number) < it.date(date) }
+  may_be_older = any it: Timeline { @allows(it) and it.age(number) >= it.date(date) }
+  if not may_be_younger { :older } else if not may_be_older { :younger } else { :either }
 }
 
 // What's known of this point isn't part of any contradiction: whatever the timeline, it can be made

@@ -39,6 +39,9 @@ pub fn Kind.limits(self) -> Ticks {
   }
 }
 
+// Whether one point is always younger than another, is always at least as old, or may be either.
+pub type Side = younger | older | either
+
 // A rule is one that a scale's periods set.
 pub type Reason = statement(Size) | rule(Size) | error_bar
 

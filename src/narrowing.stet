@@ -3,7 +3,7 @@ part narrowing_proofs
 
 import graph { Components, Graph }
 import ./chains
-import ./facts { allows, Bound, Contradiction, Facts, Link, Ring, Squeeze, tick_of, Ticks }
+import ./facts { allows, Bound, Contradiction, Facts, Link, Ring, Side, Squeeze, tick_of, Ticks }
 
 // Returns the ages that each point could have, or fails with a Contradiction.
 pub fn narrow(facts: Facts) -> List<Ticks> {
@@ -70,6 +70,74 @@ pub fn narrow(facts: Facts) -> List<Ticks> {
   }
 
   ranges
+}
+
+// Says which side of `pivot` each point is on. Ranges can't tell, since they may overlap even if
+// the points are in order. But a point that stays at least as old as the pivot when that's at its
+// oldest always is, and likewise for younger.
+pub fn sides_of(pivot: Size, facts: Facts, ranges: [Ticks]) -> List<Side> {
+  proved require pivot < facts.count(), are_extremes(facts, ranges)
+  claim result.size == facts.count()
+  claim every i, side in result {
+    (side == :older) == is_never_younger(facts, i, pivot)
+      and (side == :younger) == is_always_younger(facts, i, pivot)
+  }
+
+  links =
+    youngest_first(facts, graph_of(facts.count(), facts.links).strongly_connected_components())
+  (youngest, oldest) =
+    (youngest_with(pivot, facts, ranges, links), oldest_with(pivot, facts, ranges, links))
+  List.filled_by(facts.count(), i => {
+    if youngest[i] >= youngest[pivot] {
+      :older
+    } else if oldest[i] < oldest[pivot] {
+      :younger
+    } else {
+      :either
+    }
+  })
+}
+
+// Each point's youngest age, if the pivot is at its oldest.
+fn youngest_with(pivot: Size, facts: Facts, ranges: [Ticks], links: [Link]) -> List<Int> {
+  proved require pivot < facts.count(), are_extremes(facts, ranges)
+  proved require every link in links { facts.links.has(link) }
+  claim allows(facts, result)
+  claim every i in 0..facts.count() {
+    if result[i] >= result[pivot] { is_never_younger(facts, i, pivot) }
+  }
+
+  var youngest: List<Int> = ranges.map(it => it.first)
+  youngest[pivot] = ranges[pivot].last
+  raise(facts, links, edit youngest)
+  youngest
+}
+
+// Each point's oldest age, if the pivot is at its youngest.
+fn oldest_with(pivot: Size, facts: Facts, ranges: [Ticks], links: [Link]) -> List<Int> {
+  proved require pivot < facts.count(), are_extremes(facts, ranges)
+  proved require every link in links { facts.links.has(link) }
+  claim allows(facts, result)
+  claim every i in 0..facts.count() {
+    if result[i] < result[pivot] { is_always_younger(facts, i, pivot) }
+  }
+
+  var oldest: List<Int> = ranges.map(it => it.last)
+  oldest[pivot] = ranges[pivot].first
+  lower(facts, links, edit oldest)
+  oldest
+}
+
+pub spec fn is_never_younger(facts: Facts, point: Size, other: Size) -> Bool {
+  point < facts.count() and other < facts.count() and every ages: List<Int> {
+    if allows(facts, ages) { ages[point] >= ages[other] }
+  }
+}
+
+pub spec fn is_always_younger(facts: Facts, point: Size, other: Size) -> Bool {
+  point < facts.count() and other < facts.count() and every ages: List<Int> {
+    if allows(facts, ages) { ages[point] < ages[other] }
+  }
 }
 
 pub spec fn allows_tick(facts: Facts, point: Size, tick: Int) -> Bool {

@@ -6,13 +6,13 @@ import error
 import json { Json }
 import server/http { Request, SignedIn }
 import server/verbs { Verbs }
-import ./calendar { Calendar, runs_over }
-import ./evidence { Evidence, has_tick, year_of }
-import ./facts { tick_of }
+import ./calendar { runs_over }
+import ./evidence { Evidence, is_in, rounds_to_range }
+import ./facts { Side }
 import ./routing { PageSize }
 import ./specimens { SpecimenView }
 import ./state { database, State }
-import ./survey { Survey }
+import ./survey { Borders, Survey }
 import ./terms { Extent, Name, PeriodRef, Span }
 import ./timeline { Timeline }
 
@@ -21,18 +21,12 @@ pub fn add_routes(edit router: http.Router<Text>) { router.read("GET /search", s
 // `possible` means only possibly, so no specimen is both.
 pub type Match = certain | possible
 
-pub fn classify(age: Span, period: Span) -> Match? {
-  // A match is certain if every age in the range is in the period, and there's no match if none is.
-  claim (result == :certain) == every tick: Int {
-    if has_tick(age, tick) { has_tick(period, tick) }
-  }
-
-  claim (result is none) == every tick: Int { not (has_tick(age, tick) and has_tick(period, tick)) }
-
-  // These are the ages that settle it.
-  prove has_tick(age, tick_of(age.min_ma)) and has_tick(age, tick_of(age.max_ma) - 1)
-  prove has_tick(period, tick_of(period.min_ma))
-  if age.is_inside(period) { :certain } else if age.overlaps(period) { :possible } else { none }
+// Goes by which side of each of the period's edges the specimen is on.
+table classify(end: Side, start: Side) -> Match? {
+  :older   | :younger => :certain
+  :younger | _        => none
+  _        | :older   => none
+  _        | _        => :possible
 }
 
 pub data Query is http.Query {
@@ -58,26 +52,32 @@ fn show(_: SignedIn<Text>, request: Request, query: Query) -> Results {
 pub fn run(state: State, query: Query) -> Results {
   spec period = PeriodRef { scale: query.scale, period: query.period }
 
-  // Nothing is called certain unless the whole of its range lies inside the period.
-  claim if succeeds {
+  // Nothing is called certain unless the whole of its range lies inside the period's widest extent.
+  claim if succeeds and state.is_sound() {
     every it in result.certain {
       result.searched.min_ma <= it.age.min_ma and it.age.max_ma <= result.searched.max_ma
     }
   }
 
-  // Any period that's defined can be searched, over the span that its ties give it.
+  // Any period that's defined can be searched, between the dates that its ties lead to.
   claim succeeds == any it: Extent { runs_over(state.evidence().scales, period, it) }
-  claim if succeeds {
-    any it: Extent {
-      runs_over(state.evidence().scales, period, it) and it.span() == result.searched
+  claim if succeeds and state.is_sound() {
+    every it: Extent {
+      if runs_over(state.evidence().scales, period, it) {
+        state.evidence().gives_widest(it, result.searched)
+      }
     }
   }
 
   // A page has just the matches between its two cursors, so the pages together miss none.
   claim if succeeds and state.is_sound() {
     stretch = Stretch { after: number_in(query.from), last: number_in(result.next else "") }
-    lists_just(result.certain, :certain, state, result.searched, query.only, stretch)
-      and lists_just(result.possible, :possible, state, result.searched, query.only, stretch)
+    every it: Extent {
+      if runs_over(state.evidence().scales, period, it) {
+        lists_just(result.certain, :certain, state, it, query.only, stretch)
+          and lists_just(result.possible, :possible, state, it, query.only, stretch)
+      }
+    }
   }
 
   // It keeps to the limit, and each cursor is further on than the last, so the pages come to an
@@ -87,12 +87,12 @@ pub fn run(state: State, query: Query) -> Results {
     number_in(next) is some(last) and Stretch { after: number_in(query.from), last: none }.has(last)
   }
 
-  calendar = state.calendar()
-  extent = calendar.extent(PeriodRef { scale: query.scale, period: query.period })
+  var survey = Survey(state, state.calendar())
+  extent = survey.calendar.extent(PeriodRef { scale: query.scale, period: query.period })
     else fail error.not_found("there's no such period in that scale")
 
-  searched = extent.span()
-  page = fill_page(state, calendar, searched, query, number_in(query.from))
+  page = fill_page(state, edit survey, extent, query, number_in(query.from))
+  searched = survey.widest(extent)
   Results {
     searched,
     certain: page.certain,
@@ -134,13 +134,13 @@ spec fn Page.list(self, kind: Match) -> [SpecimenView] {
 
 fn fill_page(
   state: State,
-  take calendar: Calendar,
-  searched: Span,
+  edit survey: Survey,
+  searched: Extent,
   query: Query,
   after: Name?,
 ) -> Page {
-  proved require calendar.follows(state.evidence().scales)
-  claim every it in result.certain { it.age.is_inside(searched) }
+  proved require identical(survey.state, state), is_period(state.evidence(), searched)
+  claim identical(survey.state, state)
   claim result.size() <= query.limit
   claim if result.last is some(last) { Stretch { after, last: none }.has(last) }
   claim if state.is_sound() {
@@ -157,7 +157,8 @@ fn fill_page(
     })
   }
 
-  var survey = Survey(state, calendar), page = Page {}, bytes = 0
+  borders = survey.borders(searched)
+  var page = Page {}, bytes = 0
   for row in state.specimens.all().after(after) {
     invariant identical(survey.state, state) and page.size() <= query.limit
     invariant if page.last is some(last) {
@@ -194,9 +195,8 @@ fn fill_page(
     }
 
     number = row.key()
-    age = survey.saved_age(number)
-    proof range_decides(state.evidence(), number, age, searched)
-    kind = classify(age, searched) else continue
+    (matched, age) = judge(edit survey, borders, proof_only(searched), number)
+    kind = matched else continue
     if query.only is some(wanted) and kind != wanted { continue }
     if page.size() == query.limit or bytes >= max_page_bytes { return page }
 
@@ -206,6 +206,35 @@ fn fill_page(
   }
 
   Page { ..page, last: none }
+}
+
+// Returns the specimen's range too.
+fn judge(
+  edit survey: Survey,
+  borders: Borders,
+  period: ProofOnly<Extent>,
+  number: Name,
+) -> (Match?, Span) {
+  spec evidence = (old survey.state).evidence()
+  proved require is_period(survey.state.evidence(), period)
+  proved require if survey.state.evidence().is_consistent() {
+    borders.start.divides(survey.state.evidence(), period.start)
+      and borders.end.divides(survey.state.evidence(), period.end)
+  }
+
+  claim identical(survey.state, old survey.state)
+  claim if evidence.is_consistent() {
+    result.0 == true_match(evidence, number, period) and evidence.gives_range(number, result.1)
+  }
+
+  ticks = survey.ticks(:specimen(number)) catch _ { survey.state.panic_as_unsound() }
+  age = ticks.whole_years()
+  proof if evidence.is_consistent() {
+    rounds_to_range(evidence, number, ticks)
+    sides_decide(evidence, number, period)
+  }
+
+  (classify(borders.end.side_of(number, ticks), borders.start.side_of(number, ticks)), age)
 }
 
 fn Page.add(edit self, kind: Match, take found: SpecimenView) {

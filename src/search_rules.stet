@@ -1,12 +1,12 @@
 // What search's claims mean. This is rule 1 of NOTES.md, and uses none of the code that it judges.
 part of search
 
-// A specimen is a match if the evidence lets it be from the period. It's only possibly one if the
-// evidence also lets it be from some other time.
-spec fn true_match(evidence: Evidence, number: Name, period: Span) -> Match? {
+// A specimen is a match if some reading has it in the period. It's only possibly one if some other
+// reading doesn't.
+spec fn true_match(evidence: Evidence, number: Name, period: Extent) -> Match? {
   opaque
-  may_be_in = any it: Timeline { evidence.allows(it) and has_tick(period, it.age(number)) }
-  may_be_out = any it: Timeline { evidence.allows(it) and not has_tick(period, it.age(number)) }
+  may_be_in = any it: Timeline { evidence.allows(it) and is_in(number, period, it) }
+  may_be_out = any it: Timeline { evidence.allows(it) and not is_in(number, period, it) }
   if not may_be_in { none } else if may_be_out { :possible } else { :certain }
 }
 
@@ -23,7 +23,7 @@ spec fn lists_just(
   list: [SpecimenView],
   kind: Match,
   state: State,
-  period: Span,
+  period: Extent,
   only: Match?,
   stretch: Stretch,
 ) -> Bool {
@@ -39,7 +39,7 @@ spec fn lists_just(
     and is_in_order(list)
 }
 
-spec fn is_wanted(number: Name, kind: Match, state: State, period: Span, only: Match?) -> Bool {
+spec fn is_wanted(number: Name, kind: Match, state: State, period: Extent, only: Match?) -> Bool {
   state.specimens.row(number) is not none
     and true_match(state.evidence(), number, period) == kind
     and (only is none or only == kind)
@@ -49,24 +49,13 @@ spec fn is_in_order(list: [SpecimenView]) -> Bool {
   every i in 1..list.size { list[i - 1].number < list[i].number }
 }
 
-// Judging a specimen by its range is the same as trying every timeline.
-proof fn range_decides(evidence: Evidence, number: Name, age: Span, period: Span) {
-  claim if evidence.gives_range(number, age) {
-    classify(age, period) == true_match(evidence, number, period)
-  }
+spec fn is_period(evidence: Evidence, extent: Extent) -> Bool {
+  any name: PeriodRef { runs_over(evidence.scales, name, extent) }
+}
 
-  if evidence.gives_range(number, age) {
-    prove every it: Timeline {
-      if evidence.allows(it) { has_tick(age, it.age(number)) }
-    } by {
-      prove evidence.allows_year(number, year_of(it.age(number)))
-    }
-
-    // These are the years that settle it.
-    prove evidence.allows_year(number, age.min_ma.units)
-      and evidence.allows_year(number, age.max_ma.units - 1)
-    prove if age.overlaps(period) {
-      evidence.allows_year(number, max(age.min_ma.units, period.min_ma.units))
-    }
-  }
+// Judging a specimen against each edge in turn is the same as trying every reading.
+proof fn sides_decide(evidence: Evidence, number: Name, period: Extent) {
+  require evidence.is_consistent(), is_period(evidence, period)
+  claim classify(evidence.side(number, period.end), evidence.side(number, period.start))
+    == true_match(evidence, number, period)
 }

@@ -1,13 +1,13 @@
 // Works out specimens' ages and boundaries' dates from the scales and the stored statements.
-part survey_group, survey_chains, survey_proofs
+part survey_group, survey_borders, survey_chains, survey_proofs
 
 import ./calendar {
   all_hold, Calendar, exact_scales_keep_shape, fit_together, keep_shape, Rule, runs_over,
 }
 import ./conflict { Conflict, contradiction, Source, statement_step, StatementRef, Step, undefined }
 import ./evidence { Evidence, rounds_to_range, ticks_give_date }
-import ./facts { allows, Bound, Contradiction, Facts, Gap, Link, Reason, tick_of, Ticks }
-import ./narrowing { allows_tick }
+import ./facts { allows, Bound, Contradiction, Facts, Gap, Link, Reason, Side, tick_of, Ticks }
+import ./narrowing { allows_tick, are_extremes }
 import ./state { State, Statement, StatementKey }
 import ./terms { Date, Extent, Ma, Name, PeriodRef, Range, Span }
 import ./timeline { Point, Timeline }
@@ -28,7 +28,7 @@ pub fn Survey.new(state: State, take calendar: Calendar) -> Survey {
 }
 
 // Fails with a Conflict if the facts that bear on this point can't all be true.
-fn Survey.ticks(edit self, point: Point) -> Ticks {
+pub fn Survey.ticks(edit self, point: Point) -> Ticks {
   spec evidence = (old @state).evidence()
 
   // The range is exact for the whole catalog, though only one group is read.

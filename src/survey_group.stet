@@ -249,6 +249,7 @@ fn Group.narrow(self, facts: Facts, state: State, calendar: Calendar) -> List<Ti
       and every i, point in @points { is_settled(evidence, point, result[i]) }
   }
 
+  claim if succeeds { are_extremes(facts, result) }
   claim if fails { not evidence.is_consistent() }
 
   prove every timeline: Timeline {
