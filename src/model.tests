@@ -1,16 +1,15 @@
 // Runs the real server beside the model in slow_model.tests.
-import json
+import json { Json }
 import random { Rng }
 import server/scenarios { Reply, TestClient }
-import ./calendar { Changes }
 import ./department {
   add_specimens, admin, age_of, measured, named, try_to_record, try_to_withdraw, with_server,
 }
 import ./slow_model {
-  beyond_dates, Boundary, Date, Extent, is_between, measured_edges, Model, Period, Said, Scale,
-  Specimen, specimen_count, Statement, Tie, Timeline,
+  at_most, beyond_dates, Boundary, Date, Extent, is_between, last_date, less, measured_edges, Model,
+  Period, Said, Scale, Specimen, specimen_count, Statement, Thing, Tie, Timeline,
 }
-import ./terms { Age, BoundaryRef, Ma, Span }
+import ./terms { Age, BoundaryRef, Ma, Name, Range, Span }
 
 // None removes the boundary or the period.
 type Edit = boundary(Boundary, Tie?) | period(Period, Extent?)
@@ -39,14 +38,24 @@ fn age_for(said: Said) -> Age {
   }
 }
 
+// The server's own types can't hold an error bar that reaches outside time.
+data TieJson is Json { ma: Ma? = none, plus_minus: Ma? = none, same_as: BoundaryRef? = none }
+
+data Changes is Json {
+  boundaries: Map<Name, TieJson?> = Map(),
+  periods: Map<Name, terms.Period?> = Map(),
+}
+
 fn changes_for(edits: [Edit]) -> Changes {
   var changes = Changes {}
   for it in edits {
     match it {
       :boundary(name, tie) => changes.boundaries["b{name}"] = tie.map(given => match given {
-        :at(date) => terms.Tie.ma(ma(date))
-        :same_as(scale, other) =>
-          terms.Tie.same_as(BoundaryRef { scale: scale_names[scale], boundary: "b{other}" })
+        :at(date) => TieJson { ma: ma(date) }
+        :about(date, error) => TieJson { ma: ma(date), plus_minus: ma(error) }
+        :same_as(scale, other) => TieJson {
+          same_as: BoundaryRef { scale: scale_names[scale], boundary: "b{other}" },
+        }
       })
       :period(name, extent) => changes.periods["p{name}"] = extent.map(given => terms.Period {
         start: "b{given.start}",
@@ -126,7 +135,7 @@ fn Run.act(edit self, action: Action) {
     :withdraw(choice) => if not @ids.is_empty() { @withdraw(Int(choice) % @ids.size) }
     :revise(scale, edits) => @revise(scale, edits)
     :search(scale, period, only, limit) =>
-      return @expect_same_search(@model.timelines(), scale, period, only, limit)
+      return @expect_same_search(answers_of(@model), scale, period, only, limit)
   }
 
   @expect_same_answers()
@@ -146,7 +155,13 @@ fn Run.withdraw(edit self, at: Size) {
 }
 
 fn Run.revise(edit self, scale: Scale, edits: [Edit]) {
-  reply = @client.post("/scales/{scale_names[scale]}/revisions", json.encode(changes_for(edits)))
+  changes = changes_for(edits)
+  reply = @client.post("/scales/{scale_names[scale]}/revisions", json.encode(changes))
+  if changes.boundaries.any((_, tie) => (tie?.plus_minus else 0) > (tie?.ma else 0)) {
+    expect reply.status() == 400
+    return
+  }
+
   if revised(@model, scale, edits) is some(next) { return @settle(reply, next) }
   expect reply.status() == 409 and reply.text_at("error") == "undefined_name"
   @refusals.push(reply.text_at("message"))
@@ -183,8 +198,38 @@ fn Run.expect_sound_chain(self, refusal: Reply, refused: Model) {
 
   if cited.statements.any(it => it.said is not :older_than(_)) {
     expect not refused.has_shortcut_for(cited.statements)
-    expect refusal.text_at("message") == message_for(cited)
+    if cited.is_exact() {
+      expect refusal.text_at("message") == message_for(cited)
+    } else {
+      expect true_messages_for(cited).has(refusal.text_at("message"))
+    }
   }
+}
+
+// The last statement makes its specimen younger than a date or a boundary, and the others don't let
+// it be.
+fn true_messages_for(chain: Model) -> List<Text> {
+  var others = copy chain
+  last = others.statements.pop() else panic("the chain has a statement")
+  (alone, own) = (Model { ..chain, statements: [last] }, Thing.specimen(last.specimen))
+  number = numbers[last.specimen]
+  var messages = List<Text>()
+  for at_least in 0..=last_date {
+    for under in 0..=at_least {
+      if others.allows([less(own, :date(at_least))]) { continue }
+      if alone.allows([at_most(:date(under), own)]) { continue }
+      messages.push("{number} would be at least {at_least} Ma old, and younger than {under} Ma")
+    }
+  }
+
+  for (scale, name), _ in chain.ties {
+    if others.allows([less(own, :boundary(scale, name))]) { continue }
+    if alone.allows([at_most(:boundary(scale, name), own)]) { continue }
+    boundary = "boundary b{name} ({scale_names[scale]})"
+    messages.push("{number} would be at least as old as {boundary}, and younger than it")
+  }
+
+  messages
 }
 
 // A chain of ages runs from what makes a specimen too old to what makes it too young.
@@ -210,7 +255,7 @@ fn Run.cite(self, step: json.Node, whole: Model, edit cited: Model) {
 
   (name, scale_name) = (step.at(kind).text(), step.at("scale").text())
   scale = scale_names.find(scale_name) else panic("there's no other scale")
-  digit = name[1..].to_int() else panic("a name is a letter and a digit")
+  digit = digit_in(name)
   if kind == "period" {
     it = whole.periods[(scale, digit)]
     within = it.parent.map(parent => ", within p{parent}") else ""
@@ -221,6 +266,7 @@ fn Run.cite(self, step: json.Node, whole: Model, edit cited: Model) {
     expect text
       == "boundary {name} ({scale_name}) is " + match tie {
         :at(date) => "at {date} Ma"
+        :about(date, error) => "at {date} ± {error} Ma"
         :same_as(other_scale, other) => "tied to boundary b{other} ({scale_names[other_scale]})"
       }
 
@@ -245,18 +291,42 @@ fn range_in(timelines: [Timeline], specimen: Size) -> Span {
   }
 }
 
+// Without error bars, `timelines` has every way that things could be.
+data Answers { ages: List<Span>, timelines: List<Timeline>? }
+
+fn answers_of(model: Model) -> Answers {
+  ages = List.filled_by(specimen_count, specimen => {
+    (youngest, oldest) = model.limits_of(:specimen(specimen))
+    Span { min_ma: ma(youngest), max_ma: ma(oldest else 13_800) }
+  })
+
+  if not model.is_exact() { return Answers { ages, timelines: none } }
+  timelines = model.timelines()
+  expect ages == List.filled_by(specimen_count, specimen => range_in(timelines, specimen))
+  Answers { ages, timelines }
+}
+
+fn range_for(model: Model, boundary: Thing) -> Range {
+  (youngest, oldest) = model.limits_of(boundary)
+  Range { min_ma: ma(youngest), max_ma: ma(oldest else panic("a boundary has a date")) }
+}
+
+fn widest(model: Model, ends: (Thing, Thing)) -> Span {
+  Span { min_ma: range_for(model, ends.0).min_ma, max_ma: range_for(model, ends.1).max_ma }
+}
+
 fn Run.expect_same_answers(self) {
-  timelines = @model.timelines()
+  answers = answers_of(@model)
   listed = @client.get("/specimens")
   for specimen, number in numbers {
-    age = range_in(timelines, specimen)
+    age = answers.ages[specimen]
     expect age_of(@client, number.percent_encode()) == age
     expect json.decode<Span>(listed.json_at("specimens.{specimen}.age")) == age
   }
 
   for scale in 0..2 { @expect_same_dates(scale) }
   for (scale, period), _ in @model.periods {
-    @expect_same_search(timelines, scale, period, none, specimen_count)
+    @expect_same_search(answers, scale, period, none, specimen_count)
   }
 }
 
@@ -269,6 +339,20 @@ fn Run.expect_same_dates(self, scale: Scale) {
   all: [Boundary; 4] = [0, 1, 2, 3]
   expect dates.sorted() == all.filter_map(it => "b{it} {ma(try @model.date(scale, it))}")
   expect shown.int_at("periods.size") == @model.periods.count((name, _) => name.0 == scale)
+
+  for it in json.parse(shown.body).at("boundaries").items() {
+    boundary = Thing.boundary(scale, digit_in(it.at("name").text()))
+    expect it.at("range").decode<Range>() == range_for(@model, boundary)
+  }
+
+  for it in json.parse(shown.body).at("periods").items() {
+    ends = @model.ends(scale, digit_in(it.at("name").text())) else panic("it's defined")
+    expect it.at("age").decode<Span>() == widest(@model, ends)
+  }
+}
+
+fn digit_in(name: Str) -> Int {
+  name[1..].to_int() else panic("a name is a letter and a digit")
 }
 
 data Hit { kind: Kind, number: Text, age: Span }
@@ -286,6 +370,16 @@ fn hits_in(timelines: [Timeline], edges: (Int, Int)) -> List<Hit> {
   hits
 }
 
+fn hits_by_reading(model: Model, ages: [Span], ends: (Thing, Thing)) -> List<Hit> {
+  var hits = List<Hit>()
+  for specimen, number in numbers {
+    kind: Kind = if model.may_be_outside(specimen, ends) { :possible } else { :certain }
+    if model.may_be_in(specimen, ends) { hits.push(Hit { kind, number, age: ages[specimen] }) }
+  }
+
+  hits
+}
+
 fn hits_on(page: Reply, kind: Kind) -> List<Hit> {
   List.filled_by(page.int_at("{kind.name}.size"), i => Hit {
     kind,
@@ -297,7 +391,7 @@ fn hits_on(page: Reply, kind: Kind) -> List<Hit> {
 // Follows the search to its last page.
 fn Run.expect_same_search(
   self,
-  timelines: [Timeline],
+  answers: Answers,
   scale: Scale,
   period: Period,
   only: Kind?,
@@ -306,16 +400,22 @@ fn Run.expect_same_search(
   filter = only.map(kind => "&only={kind.name}") else ""
   path = "/search?scale={scale_names[scale]}&period=p{period}&limit={limit}{filter}"
   var page = @client.get(path)
-  if not @model.periods.has((scale, period)) {
+  ends = @model.ends(scale, period) else {
     expect page.status() == 404
     return
   }
 
-  edges = @model.edges(scale, period)
-  var left = hits_in(timelines, edges).filter(hit => only is none or only == hit.kind)
+  hits = hits_by_reading(@model, answers.ages, ends)
+  if answers.timelines is some(timelines) {
+    edges = @model.edges(scale, period)
+    expect hits == hits_in(timelines, edges)
+    expect widest(@model, ends) == Span { min_ma: ma(edges.0), max_ma: ma(edges.1) }
+  }
+
+  var left = hits.filter(hit => only is none or only == hit.kind)
   loop {
     searched = json.decode<Span>(page.json_at("searched"))
-    expect searched == Span { min_ma: ma(edges.0), max_ma: ma(edges.1) }
+    expect searched == widest(@model, ends)
     for kind in Kind.all {
       expect hits_on(page, kind) == left.first_items(limit).filter(hit => hit.kind == kind)
     }
@@ -404,6 +504,54 @@ test "it still does in a long run, which meets every kind of refusal" with scena
       "and younger than",
     ] {
       expect run.refusals.any(message => message.contains(words))
+    }
+  })
+}
+
+// Most of the error bars are wide enough to overlap their neighbors'.
+fn random_action_with_bars(edit rng: Rng) -> Action {
+  if rng.below(4) > 0 { return random_action(edit rng) }
+  boundary = rng.below(4)
+  :revise(rng.below(2), [:boundary(boundary, :about(boundary + rng.below(2), 1 + rng.below(2)))])
+}
+
+test "it still does in a long run with error bars" with scenarios {
+  set_time_limit(5m)
+  with_server(() => {
+    var run = start_run(), rng = random.new(1)
+    for _ in 0..1_500 { run.act(random_action_with_bars(edit rng)) }
+    for words in ["and younger than", "at least as old as"] {
+      expect run.refusals.any(message => message.contains(words))
+    }
+  })
+}
+
+// Many statements stand, so a revision can bring about several conflicts at once.
+test "it still does as error bars move and shrink under a crowded catalog" with scenarios {
+  set_time_limit(5m)
+  var rng = random.new(each(0..20))
+  with_server(() => {
+    var run = start_run()
+    run.revise(1, [
+      :boundary(0, :about(2, 2)),
+      :boundary(1, :about(1, 1)),
+      :boundary(2, :about(2, 2)),
+      :boundary(3, :about(4, 2)),
+      :period(1, Extent { start: 2, end: 1, parent: none }),
+    ])
+    run.revise(0, [:boundary(1, :about(2, 2)), :boundary(2, :about(4, 2))])
+    expect run.refusals.is_empty()
+
+    for _ in 0..40 {
+      (specimen, scale, date) = (rng.below(specimen_count), rng.below(2), rng.below(5))
+      run.act(match rng.below(10) {
+        0 => :revise(scale, [:boundary(rng.below(4), :at(date))])
+        1 => :revise(scale, [:boundary(rng.below(4), :about(date, 1 + rng.below(2)))])
+        2 => :revise(scale, [:boundary(rng.below(4), :same_as(1 - scale, rng.below(4)))])
+        3 => :record(Statement { specimen, said: :measured(date, rng.below(5)) })
+        4..=5 => :record(Statement { specimen, said: :older_than(rng.below(specimen_count)) })
+        else => :record(Statement { specimen, said: :named(scale, rng.below(2)) })
+      })
     }
   })
 }

@@ -14,7 +14,10 @@ pub type Date = Int where 0 <= it < 5
 pub type Timeline = [Int; specimen_count]
 pub const beyond_dates = 5
 
-pub type Tie = at(Date) | same_as(Scale, Boundary)
+// An error bar is 1 or 2 Ma either way.
+pub type Tie = at(Date) | same_as(Scale, Boundary) | about(Date, Error)
+pub type Error = Int where 1 <= it <= 2
+
 pub data Extent { start: Boundary, end: Boundary, parent: Period? }
 
 pub type Said = named(Scale, Period) | measured(Date, Date) | older_than(Specimen)
@@ -31,7 +34,7 @@ pub fn Model.date(self, scale: Scale, boundary: Boundary) -> Date? {
   var at = (scale, boundary)
   for _ in 0..@ties.size {
     match try @ties.get(at) {
-      :at(date) => return date
+      :at(date) | :about(date, _) => return date
       :same_as(next_scale, next) => at = (next_scale, next)
     }
   }
@@ -87,6 +90,12 @@ pub fn Model.timelines(self) -> List<Timeline> {
   if orders.is_empty() { [] } else { timelines }
 }
 
+pub fn Model.is_exact(self) -> Bool { not @ties.any((_, tie) => tie is :about(_, _)) }
+
+fn Model.has_reading(self) -> Bool {
+  if @is_exact() { not @timelines().is_empty() } else { @allows([]) }
+}
+
 // Whether fewer statements than the chain has would conflict, out of its own "older than"s and all
 // the names and measurements of the specimens on it.
 pub fn Model.has_shortcut_for(self, chain: [Statement]) -> Bool {
@@ -100,7 +109,7 @@ pub fn Model.has_shortcut_for(self, chain: [Statement]) -> Bool {
 
 // Tries every way to add up to `count` of these statements.
 fn Model.conflicts_with_some_of(self, statements: [Statement], count: Int) -> Bool {
-  if count == 0 or statements.is_empty() { return @timelines().is_empty() }
+  if count == 0 or statements.is_empty() { return not @has_reading() }
   with_first = Model { ..self, statements: @statements + [statements[0]] }
   with_first.conflicts_with_some_of(statements[1..], count - 1)
     or @conflicts_with_some_of(statements[1..], count)
@@ -111,7 +120,7 @@ pub fn Model.errors(self) -> List<Text> {
   var errors = List<Text>()
   if @names_what_is_missing_from(self) { errors.push("undefined_name") }
   if @has_ring_of_ties() or @has_ring_of_parents() { errors.push("circular_definition") }
-  if @has_misplaced_period() or @timelines().is_empty() { errors.push("contradiction") }
+  if @has_misplaced_period() or not @has_reading() { errors.push("contradiction") }
   errors
 }
 
@@ -175,4 +184,123 @@ fn Model.has_misplaced_period(self) -> Bool {
   }
 
   false
+}
+
+// With error bars there are too many readings to try. So the rest of this file writes down every
+// comparison that a reading has to meet, and answers a question by asking if one more could be met.
+
+// No error bar or measurement reaches past this many Ma.
+pub const last_date = 7
+
+pub type Thing = specimen(Specimen) | boundary(Scale, Boundary) | date(Int)
+
+const thing_count = specimen_count + 8 + last_date + 1
+
+fn Thing.index(self) -> Int {
+  match self {
+    :specimen(it) => it
+    :boundary(scale, it) => specimen_count + scale * 4 + it
+    :date(it) => specimen_count + 8 + it
+  }
+}
+
+pub data Comparison { smaller: Thing, larger: Thing, is_strict: Bool }
+
+pub fn less(smaller: Thing, larger: Thing) -> Comparison {
+  Comparison { smaller, larger, is_strict: true }
+}
+
+pub fn at_most(smaller: Thing, larger: Thing) -> Comparison {
+  Comparison { smaller, larger, is_strict: false }
+}
+
+fn between(it: Thing, end: Thing, start: Thing) -> List<Comparison> {
+  [at_most(end, it), less(it, start)]
+}
+
+// A period's end and start.
+pub fn Model.ends(self, scale: Scale, period: Period) -> (Thing, Thing)? {
+  it = try @periods.get((scale, period))
+  (:boundary(scale, it.end), :boundary(scale, it.start))
+}
+
+fn Model.comparisons(self) -> List<Comparison> {
+  var all = List.filled_by(last_date, date => less(:date(date), :date(date + 1)))
+  for it in 0..specimen_count { all.push(at_most(:date(0), :specimen(it))) }
+  for (scale, name), tie in @ties {
+    (low, high) = match tie {
+      :at(date) => (Thing.date(date), Thing.date(date))
+      :about(date, error) => (Thing.date(date - error), Thing.date(date + error))
+      :same_as(other_scale, other) =>
+        (Thing.boundary(other_scale, other), Thing.boundary(other_scale, other))
+    }
+
+    all += [at_most(low, :boundary(scale, name)), at_most(:boundary(scale, name), high)]
+  }
+
+  for (scale, name), it in @periods {
+    (end, start) = @ends(scale, name) else panic("it's defined")
+    all.push(less(end, start))
+    for (other_scale, other_name), other in @periods {
+      if other_scale != scale { continue }
+      (other_end, other_start) = @ends(scale, other_name) else panic("it's defined")
+      if it.parent == other_name {
+        all += [at_most(other_end, end), at_most(start, other_start)]
+      }
+
+      if it.parent == other.parent
+          and @date(scale, other.start) is some(younger)
+          and @date(scale, it.end) is some(older)
+          and younger <= older {
+        all.push(at_most(other_start, end))
+      }
+    }
+  }
+
+  for statement in @statements {
+    own = Thing.specimen(statement.specimen)
+    match statement.said {
+      :named(scale, period) => if @ends(scale, period) is some((end, start)) {
+        all += between(own, end, start)
+      }
+      :measured(a, b) =>
+        all += between(own, :date(measured_edges(a, b).0), :date(measured_edges(a, b).1))
+      :older_than(other) => all.push(less(:specimen(other), own))
+    }
+  }
+
+  all
+}
+
+// Whether some reading meets these too. It does unless something would be less than itself.
+pub fn Model.allows(self, extra: [Comparison]) -> Bool {
+  all = @comparisons() + extra
+  var above = List.filled_by(thing_count, i => 1 << i)
+  for it in all { above[it.smaller.index()] |= 1 << it.larger.index() }
+  for via in 0..thing_count {
+    for i in 0..thing_count {
+      if (above[i] >> via) & 1 == 1 { above[i] |= above[via] }
+    }
+  }
+
+  not all.any(it => it.is_strict and (above[it.larger.index()] >> it.smaller.index()) & 1 == 1)
+}
+
+// The closest dates that every reading has the thing between. The older is none if there isn't one.
+pub fn Model.limits_of(self, thing: Thing) -> (Int, Int?) {
+  var youngest = 0, oldest: Int? = none
+  for date in 0..=last_date {
+    if not @allows([less(thing, :date(date))]) { youngest = date }
+    if oldest is none and not @allows([less(:date(date), thing)]) { oldest = date }
+  }
+
+  (youngest, oldest)
+}
+
+pub fn Model.may_be_in(self, specimen: Specimen, ends: (Thing, Thing)) -> Bool {
+  @allows(between(:specimen(specimen), ends.0, ends.1))
+}
+
+pub fn Model.may_be_outside(self, specimen: Specimen, ends: (Thing, Thing)) -> Bool {
+  @allows([less(:specimen(specimen), ends.0)]) or @allows([at_most(ends.1, :specimen(specimen))])
 }
