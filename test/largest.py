@@ -4,7 +4,8 @@
 Every specimen is in one succession, and the youngest one's name leads through one long chain of ties.
 Every text is as long as it may be. The scales reach their quota, and slow/full_catalog.sh raises
 SPECIMENS until the other quotas are reached too. Each request still has to get its answer, or its
-whole chain.
+whole chain. Then every dated boundary gets an error bar, and the routes are timed again. Last, the
+ties give way to as many periods as the quota allows, whose error bars all overlap.
 """
 import http.client
 import json
@@ -156,6 +157,60 @@ def measure():
           {"reason": REMARK})
 
 
+def about(ma, plus_minus):
+    return {"ma": ma, "plus_minus": plus_minus}
+
+
+def time_reads():
+    found = timed("search", 200, "GET", f"{SEARCH}&limit=1000")
+    assert found["certain"] and not found["possible"]
+    found = timed("search in vain", 200, "GET", f"{SEARCH}&only=possible")
+    assert not found["certain"] and not found["possible"]
+    found = timed("search part of it", 200, "GET", f"/search?scale={quote(LONG)}&period={quote(LATE)}")
+    assert not found["certain"] and not found["possible"]
+    timed("list specimens", 200, "GET", "/specimens?limit=1000")
+    timed("show a scale", 200, "GET", f"/scales/{quote(TIED)}")
+    return timed("show a specimen", 200, "GET", path_of(SPECIMENS - 1))["age"]
+
+
+def measure_with_error_bars():
+    oldest = SPECIMENS - 1
+    timed("add error bars", 201, *revision(LONG, boundaries={BASE: about(145, 1), TOP: about(65, 1)}))
+    timed("add one at the end of the ties", 201, *revision(TIED, boundaries={number(0): about(90, 5)}))
+    assert time_reads() == {"min_ma": 85, "max_ma": 146}
+
+    # Each boundary is listed once, though this ring passes MIDDLE on its way in and out.
+    refused("a name, by order alone", "contradiction", TIES + 5 + oldest, *statement(oldest, named(LATE)))
+    refused("a ring of specimens", "contradiction", SPECIMENS, *statement(0, older_than(oldest)))
+    refused("what its own name rules out", "contradiction", 4, *statement(oldest, measured(1, 2)))
+
+    last = timed("record", 201, *statement(oldest, measured(86, 87)))
+    assert call(200, "GET", f"/scales/{quote(TIED)}")["boundaries"][0]["range"] == {"min_ma": 85, "max_ma": 87}
+    refused("a revision", "contradiction", TIES + 4 + oldest, *revision(TIED, boundaries={number(0): about(90, 3)}))
+    timed("withdraw", 201, "POST", f"{path_of(oldest)}/statements/{last['statement']['id']}/withdrawal",
+          {"reason": REMARK})
+
+
+def measure_with_many_periods():
+    """Boundary i becomes a year younger than i - 1, with a period between them."""
+    count = TIES // 2
+    call(201, *revision(LONG, boundaries={MIDDLE: tie_to(count - 1)}))
+    for last in range(TIES, count, -2_000):
+        call(201, *revision(TIED, boundaries={number(i): None for i in range(max(last - 2_000, count), last)}))
+    for first in range(0, count, 600):
+        batch = range(first, min(first + 600, count))
+        call(201, *revision(TIED, boundaries={number(i): about(round(90 - i / 1e6, 6), 5) for i in batch},
+                            periods={number(i): {"start": number(i - 1), "end": number(i)} for i in batch if i}))
+
+    oldest = SPECIMENS - 1
+    assert time_reads()["max_ma"] == 146
+    timed("revise", 201, *revision(LONG, boundaries={MIDDLE: tie_to(0)}))
+
+    # This ring passes every specimen, and every period and boundary of Tied.
+    youngest_period = {"named": {"scale": TIED, "period": number(count - 1)}}
+    refused("a name, by order alone", "contradiction", 2 * count + 2 + oldest, *statement(oldest, youngest_period))
+
+
 def start(folder):
     settings = {"DATA": folder, "ADMIN_NAME": ADMIN["name"], "ADMIN_PASSWORD": ADMIN["password"]}
     server = subprocess.Popen([os.environ["PROGRAM"]], env=os.environ | settings,
@@ -181,6 +236,9 @@ def main():
             server = start(folder)
             connections.own.close()
             assert call(200, "GET", path_of(SPECIMENS - 1))["age"] == {"min_ma": 90, "max_ma": 145}
+
+            measure_with_error_bars()
+            measure_with_many_periods()
         finally:
             server.kill()
             server.wait()
