@@ -27,7 +27,7 @@ pub fn Calendar.inexact_periods(self) -> List<PeriodRef> {
     if @extent(it) is some(extent) and not extent.is_exact() { result.has(it) }
   }
 
-  @extents.keys().filter(period => not @dated(period).is_exact())
+  @extents.keys().filter(period => @extent(period) is some(it) and not it.is_exact())
 }
 
 pub fn Calendar.rules(self) -> List<Rule> {
@@ -38,29 +38,120 @@ pub fn Calendar.rules(self) -> List<Rule> {
 
   var rules = List<Rule>()
   for scale, definition in @definitions {
-    for parent, family in families_of(scale, definition.periods) {
-      rules += @family_rules(parent.map(period => PeriodRef { scale, period }), family)
+    invariant every timeline: Timeline {
+      all_hold(rules, timeline) == every done, _ in @definitions {
+        _rest.has(done) or keeps_its_shape(@scales(), done, timeline)
+      }
+    }
+
+    rules = joined(rules, @scale_rules(scale, definition.periods))
+  }
+
+  rules
+}
+
+fn Calendar.scale_rules(self, scale: Name, periods: Map<Name, Period>) -> List<Rule> {
+  proved require @follows(@scales())
+  proved require every period: Name {
+    period_in(@scales(), PeriodRef { scale, period }) == periods.get(period)
+  }
+
+  claim every timeline: Timeline {
+    all_hold(result, timeline) == keeps_its_shape(@scales(), scale, timeline)
+  }
+
+  families = families_of(scale, periods)
+  var rules = List<Rule>()
+  for parent, family in families {
+    invariant every timeline: Timeline {
+      all_hold(rules, timeline) == every done, members in families {
+        _rest.has(done) or keep_their_places(@scales(), members, timeline)
+      }
+    }
+
+    outer: PeriodRef? = if parent is some(period) { PeriodRef { scale, period } } else { none }
+    own = @family_rules(outer, family)
+    prove every timeline: Timeline {
+      all_hold(own, timeline) == keep_their_places(@scales(), family, timeline)
+    } by {
+      family_keeps_its_places(self, scale, parent, outer, family, timeline)
+    }
+
+    rules = joined(rules, own)
+  }
+
+  prove every timeline: Timeline {
+    every name: PeriodRef {
+      if all_hold(rules, timeline) and name.scale == scale {
+        keeps_its_place(@scales(), name, timeline)
+      }
+    }
+  } by {
+    if periods.get(name.period) is some(it) {
+      prove families.get(it.parent) is some(family)
+        and family.has(name)
+        and keep_their_places(@scales(), family, timeline)
     }
   }
 
   rules
 }
 
+fn joined(take rules: List<Rule>, take more: List<Rule>) -> List<Rule> {
+  claim every timeline: Timeline {
+    all_hold(result, timeline) == (all_hold(old rules, timeline) and all_hold(more, timeline))
+  }
+
+  rules.append(more)
+  rules
+}
+
 // Each sibling is only compared with the next, since the rest follows.
 fn Calendar.family_rules(self, parent: PeriodRef?, family: [PeriodRef]) -> List<Rule> {
+  claim every name in family { @extents.has(name) }
+  claim every timeline: Timeline {
+    all_hold(result, timeline) == @family_holds(parent, family, timeline)
+  }
+
   youngest_first = family.sorted_by(name => @dated(name).end.ma())
   var rules = List<Rule>()
-  for i, name in youngest_first {
-    (start, end) = (@mark(name, :start), @mark(name, :end))
-    rules.push(Rule { younger: end, older: start, gap: 1 })
-    if parent is some(outer) {
-      rules.push(Rule { younger: @mark(outer, :end), older: end, gap: 0 })
-      rules.push(Rule { younger: start, older: @mark(outer, :start), gap: 0 })
+  for i in 0..youngest_first.size {
+    invariant @are_in_sequence(youngest_first, i)
+    invariant every timeline: Timeline {
+      all_hold(rules, timeline)
+        == every k in 0..i { @member_holds(parent, youngest_first, k, timeline) }
     }
 
-    if i > 0 {
-      rules.push(Rule { younger: @mark(youngest_first[i - 1], :start), older: end, gap: 0 })
-    }
+    rules = joined(rules, @member_rules(parent, youngest_first, i))
+  }
+
+  prove every name in family { youngest_first.has(name) }
+  prove every name in youngest_first { family.has(name) }
+  prove every timeline: Timeline {
+    all_hold(rules, timeline) == @family_holds(parent, youngest_first, timeline)
+  } by {
+    neighbors_are_enough(self, parent, youngest_first, timeline)
+  }
+
+  rules
+}
+
+fn Calendar.member_rules(self, parent: PeriodRef?, family: [PeriodRef], i: Size) -> List<Rule> {
+  proved require i < family.size
+  claim @extents.has(family[i]) and @follows_sibling(family, i)
+  claim every timeline: Timeline {
+    all_hold(result, timeline) == @member_holds(parent, family, i, timeline)
+  }
+
+  (start, end) = (@mark(family[i], :start), @mark(family[i], :end))
+  var rules: List<Rule> = [Rule { younger: end, older: start, gap: 1 }]
+  if parent is some(outer) {
+    rules.push(Rule { younger: @mark(outer, :end), older: end, gap: 0 })
+    rules.push(Rule { younger: start, older: @mark(outer, :start), gap: 0 })
+  }
+
+  if i > 0 {
+    rules.push(Rule { younger: @mark(family[i - 1], :start), older: end, gap: 0 })
   }
 
   rules

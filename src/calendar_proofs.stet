@@ -209,3 +209,186 @@ pub proof fn exact_scales_keep_shape(calendar: Calendar, scales: Scales, timelin
 pub spec fn Calendar.is_exact(self) -> Bool {
   every _, date in @dates { date is :exact(_) }
 }
+
+spec fn keeps_its_shape(scales: Scales, scale: Name, timeline: Timeline) -> Bool {
+  opaque
+  every name: PeriodRef {
+    if name.scale == scale { keeps_its_place(scales, name, timeline) }
+  }
+}
+
+spec fn keep_their_places(scales: Scales, family: [PeriodRef], timeline: Timeline) -> Bool {
+  opaque
+  every name in family { keeps_its_place(scales, name, timeline) }
+}
+
+// The period starts before it ends, and lies inside its parent.
+spec fn Calendar.child_holds(
+  self,
+  parent: PeriodRef?,
+  name: PeriodRef,
+  timeline: Timeline,
+) -> Bool {
+  own = @extents.get(name) else return false
+  timeline.date(own.end) < timeline.date(own.start)
+    and if parent is some(it) {
+      if @extents.get(it) is some(outer) { stays_inside(own, outer, timeline) }
+    }
+}
+
+spec fn Calendar.pair_holds(self, one: PeriodRef, other: PeriodRef, timeline: Timeline) -> Bool {
+  if @extents.get(one) is some(a) and @extents.get(other) is some(b) { stays_older(a, b, timeline) }
+}
+
+spec fn Calendar.family_holds(
+  self,
+  parent: PeriodRef?,
+  family: [PeriodRef],
+  timeline: Timeline,
+) -> Bool {
+  opaque
+  every one in family {
+    @child_holds(parent, one, timeline)
+      and every other in family { @pair_holds(one, other, timeline) }
+  }
+}
+
+spec fn Calendar.member_holds(
+  self,
+  parent: PeriodRef?,
+  family: [PeriodRef],
+  i: Int,
+  timeline: Timeline,
+) -> Bool {
+  opaque
+  0 <= i < family.size
+    and @child_holds(parent, family[i], timeline)
+    and if i > 0 { @pair_holds(family[i], family[i - 1], timeline) }
+}
+
+// By `ma`, it ends no later than the sibling before it starts.
+spec fn Calendar.follows_sibling(self, family: [PeriodRef], i: Int) -> Bool {
+  if 0 < i < family.size {
+    @extents.get(family[i - 1]) is some(younger)
+      and @extents.get(family[i]) is some(older)
+      and younger.start.ma() <= older.end.ma()
+  }
+}
+
+spec fn Calendar.are_in_sequence(self, family: [PeriodRef], count: Int) -> Bool {
+  count <= family.size
+    and every i in 0..count { @extents.has(family[i]) and @follows_sibling(family, i) }
+}
+
+proof fn neighbors_are_enough(
+  calendar: Calendar,
+  parent: PeriodRef?,
+  family: [PeriodRef],
+  timeline: Timeline,
+) {
+  require calendar.are_in_sequence(family, family.size)
+  claim calendar.family_holds(parent, family, timeline)
+    == every i in 0..family.size { calendar.member_holds(parent, family, i, timeline) }
+
+  if every i in 0..family.size { calendar.member_holds(parent, family, i, timeline) } {
+    prove every i in 0..family.size {
+      every j in 0..family.size { calendar.pair_holds(family[i], family[j], timeline) }
+    } by {
+      if j < i { siblings_rise(calendar, parent, family, timeline, j, i) }
+      if i < j { siblings_rise(calendar, parent, family, timeline, i, j) }
+    }
+  }
+}
+
+proof fn siblings_rise(
+  calendar: Calendar,
+  parent: PeriodRef?,
+  family: [PeriodRef],
+  timeline: Timeline,
+  from: Int,
+  to: Int,
+) {
+  require calendar.are_in_sequence(family, family.size), 0 <= from < to < family.size
+  require every i in 0..family.size { calendar.member_holds(parent, family, i, timeline) }
+  decreases to
+  claim calendar.extents.get(family[from]) is some(younger)
+    and calendar.extents.get(family[to]) is some(older)
+    and younger.start.ma() <= older.end.ma()
+    and timeline.date(younger.start) <= timeline.date(older.end)
+
+  prove calendar.member_holds(parent, family, to, timeline)
+  prove calendar.member_holds(parent, family, to - 1, timeline)
+
+  if from < to - 1 {
+    siblings_rise(calendar, parent, family, timeline, from, to - 1)
+  }
+}
+
+proof fn family_keeps_its_places(
+  calendar: Calendar,
+  scale: Name,
+  parent: Name?,
+  outer: PeriodRef?,
+  family: [PeriodRef],
+  timeline: Timeline,
+) {
+  spec scales = calendar.scales()
+
+  require calendar.follows(scales), every it in family { calendar.extents.has(it) }
+  require outer == if parent is some(period) { some(PeriodRef { scale, period }) } else { none }
+  require every it: PeriodRef {
+    family.has(it)
+      == (it.scale == scale and period_in(scales, it) is some(period) and period.parent == parent)
+  }
+
+  claim calendar.family_holds(outer, family, timeline)
+    == keep_their_places(scales, family, timeline)
+
+  prove every it, extent in calendar.extents { runs_over(scales, it, extent) }
+  prove every one in family {
+    if keeps_its_place(scales, one, timeline) { calendar.child_holds(outer, one, timeline) }
+  }
+
+  prove every one in family {
+    every other in family {
+      if keeps_its_place(scales, one, timeline) { calendar.pair_holds(one, other, timeline) }
+    }
+  }
+
+  prove every one in family {
+    if calendar.family_holds(outer, family, timeline) { keeps_its_place(scales, one, timeline) }
+  }
+}
+
+pub proof fn has_one_extent(scales: Scales, name: PeriodRef) {
+  claim every one: Extent {
+    every other: Extent {
+      if runs_over(scales, name, one) and runs_over(scales, name, other) { one == other }
+    }
+  }
+
+  prove every it: BoundaryRef {
+    every one: Steps {
+      every other: Steps {
+        if date_within(scales, it, one.count) is some(a)
+            and date_within(scales, it, other.count) is some(b) {
+          a == b
+        }
+      }
+    }
+  } by {
+    has_one_date(scales, it, one.count, other.count)
+  }
+}
+
+proof fn has_one_date(scales: Scales, boundary: BoundaryRef, one: Int, other: Int) {
+  decreases one
+  claim if date_within(scales, boundary, one) is some(a)
+      and date_within(scales, boundary, other) is some(b) {
+    a == b
+  }
+
+  if one > 0 and tie_in(scales, boundary) is some(:same_as(next)) {
+    has_one_date(scales, next, one - 1, other - 1)
+  }
+}

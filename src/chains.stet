@@ -30,7 +30,7 @@ pub fn find(facts: Facts) -> Contradiction {
   var is_left_out = copy is_specimen
   for specimen in stretch { is_left_out[specimen] = false }
   left = usable.filter(it => not is_left_out[it.from])
-  contradiction_in(cheapest_cycle(count, left, stretch[0]))
+  contradiction_in(cheapest_cycle(count, left, stretch[0]), proof_only(facts))
 }
 
 fn joins_specimens(arrow: Arrow, is_specimen: [Bool]) -> Bool {
@@ -137,14 +137,16 @@ fn cheapest_cycle(count: Size, arrows: [Arrow], start: Size) -> List<Arrow> {
 }
 
 // The cycle passes the dates at most once, or part of it would be a cheaper one.
-fn contradiction_in(cycle: [Arrow]) -> Contradiction {
-  claim every facts: Facts {
-    if are_drawn_from(cycle, facts) { result.is_drawn_from(facts) }
-  }
+fn contradiction_in(cycle: [Arrow], facts: ProofOnly<Facts>) -> Contradiction {
+  proved require are_drawn_from(cycle, facts)
+  claim result.is_drawn_from(facts)
 
   start = cycle.find_where(it => it.fact is :floor(_)) else 0
   var floor: Bound? = none, links = List<Link>()
   for arrow in cycle[start..] + cycle[..start] {
+    invariant every it in links { facts.links.has(it) }
+    invariant if floor is some(it) { facts.has_floor(it) }
+
     match arrow.fact {
       :floor(it) => floor = it
       :link(it) => links.push(it)

@@ -2,7 +2,7 @@
 // in these terms, which use none of the code that they judge.
 part evidence_proofs
 
-import ./calendar { keep_shape, runs_over, Scales }
+import ./calendar { has_one_extent, keep_shape, runs_over, Scales }
 import ./facts { Side, tick_of, Ticks, ticks_per_year }
 import ./state { Statement, StatementKey, Withdrawal }
 import ./terms { Age, Date, Estimate, Extent, Ma, Name, Span }

@@ -105,25 +105,108 @@ pub proof fn rounds_to_range(evidence: Evidence, number: Name, ticks: Ticks) {
   }
 }
 
-// Every reading puts the boundary within these ticks, and some put it at each end.
-pub spec fn Evidence.gives_date(self, date: Date, ticks: Ticks) -> Bool {
-  (every it: Timeline {
-    if @allows(it) { ticks.has(it.date(date)) }
-  })
-    and (any it: Timeline { @allows(it) and it.date(date) == ticks.first })
-    and any it: Timeline { @allows(it) and it.date(date) == ticks.last }
-}
-
-pub proof fn ticks_give_date(evidence: Evidence, estimate: Estimate, ticks: Ticks) {
-  require evidence.gives_ticks(:boundary(estimate), ticks)
-  claim evidence.gives_date(:estimate(estimate), ticks)
-
-  prove every it: Timeline {
-    if evidence.allows(it) { ticks.has(it.at(:boundary(estimate))) }
+// Every reading puts the point within its ticks, and some put it at each end.
+pub proof fn reaches_its_ends(evidence: Evidence, point: Point, ticks: Ticks) {
+  require evidence.gives_ticks(point, ticks)
+  claim every it: Timeline {
+    if evidence.allows(it) { ticks.has(it.at(point)) }
   } by {
-    prove evidence.allows_tick(:boundary(estimate), it.at(:boundary(estimate)))
+    prove evidence.allows_tick(point, it.at(point))
   }
 
-  prove evidence.allows_tick(:boundary(estimate), ticks.first)
-  prove evidence.allows_tick(:boundary(estimate), ticks.last)
+  claim any it: Timeline { evidence.allows(it) and it.at(point) == ticks.first }
+  claim any it: Timeline { evidence.allows(it) and it.at(point) == ticks.last }
+
+  prove evidence.allows_tick(point, ticks.first) and evidence.allows_tick(point, ticks.last)
+}
+
+// Makes every point older than in `early` by the same amount, but stops each at its age in `late`.
+// Only the first `count` points that `late` lists are moved so far.
+spec fn shifted(early: Timeline, late: Timeline, shift: Int, count: Int) -> Timeline {
+  opaque
+
+  spec points = late.ticks.keys()
+
+  require 0 <= count <= points.size, early.is_within_limits(), shift >= 0
+  decreases count
+
+  claim every point: Point {
+    result.at(point)
+      == if points[..count].has(point) {
+        min(early.at(point) + shift, late.at(point))
+      } else {
+        point.kind().limits().first
+      }
+  }
+
+  if count == 0 { return Timeline { ticks: SpecMap<Point, Int>() } }
+  last = late.ticks.keys()[count - 1]
+  Timeline {
+    ticks: shifted(early, late, shift, count - 1).ticks
+      .with_entry(last, min(early.at(last) + shift, late.at(last))),
+  }
+}
+
+spec fn blend(early: Timeline, late: Timeline, shift: Int) -> Timeline {
+  opaque
+
+  require early.is_within_limits(), shift >= 0
+  claim every point: Point {
+    result.at(point) == min(early.at(point) + shift, late.at(point))
+  }
+
+  shifted(early, late, shift, late.ticks.keys().size)
+}
+
+// Every fact says that one thing is older than another, and a blend keeps all that both readings
+// do.
+proof fn blend_is_allowed(evidence: Evidence, early: Timeline, late: Timeline, shift: Int) {
+  require evidence.allows(early), evidence.allows(late), shift >= 0
+
+  spec now = blend(early, late, shift)
+  claim evidence.allows(now)
+  claim every date: Date {
+    now.date(date) == min(early.date(date) + shift, late.date(date))
+  }
+
+  claim every number: Name {
+    now.age(number) == min(early.age(number) + shift, late.age(number))
+  }
+
+  prove early.is_within_limits() and late.is_within_limits()
+  prove every date: Date {
+    now.date(date) == min(early.date(date) + shift, late.date(date))
+  }
+
+  prove every number: Name {
+    now.age(number) == min(early.age(number) + shift, late.age(number))
+  }
+
+  prove now.is_within_limits()
+  prove keep_shape(evidence.scales, now)
+  prove every key: StatementKey { evidence.holds(key, now) } by {
+    prove evidence.holds(key, early) and evidence.holds(key, late)
+    if evidence.standing(key) is some(:named(period)) { has_one_extent(evidence.scales, period) }
+  }
+}
+
+// If a specimen may be on either side of a boundary, it may be right at it.
+pub proof fn may_be_level(
+  evidence: Evidence,
+  number: Name,
+  date: Date,
+  younger: Timeline,
+  older: Timeline,
+) {
+  require evidence.allows(younger), younger.age(number) < younger.date(date)
+  require evidence.allows(older), older.age(number) >= older.date(date)
+  claim any it: Timeline { evidence.allows(it) and it.age(number) == it.date(date) }
+
+  blend_is_allowed(evidence, younger, older, 0)
+  both = blend(younger, older, 0)
+  if both.age(number) < both.date(date) {
+    blend_is_allowed(evidence, both, older, older.date(date) - both.age(number))
+  } else {
+    blend_is_allowed(evidence, both, younger, younger.age(number) - both.date(date))
+  }
 }

@@ -110,6 +110,14 @@ fn youngest_with(pivot: Size, facts: Facts, ranges: [Ticks], links: [Link]) -> L
   var youngest: List<Int> = ranges.map(it => it.first)
   youngest[pivot] = ranges[pivot].last
   raise(facts, links, edit youngest)
+  prove every ages: List<Int> {
+    if allows(facts, ages) {
+      every i in 0..facts.count() { youngest[i] - youngest[pivot] <= ages[i] - ages[pivot] }
+    }
+  } by {
+    move_to_oldest(facts, ranges, pivot, ages)
+  }
+
   youngest
 }
 
@@ -125,6 +133,14 @@ fn oldest_with(pivot: Size, facts: Facts, ranges: [Ticks], links: [Link]) -> Lis
   var oldest: List<Int> = ranges.map(it => it.last)
   oldest[pivot] = ranges[pivot].first
   lower(facts, links, edit oldest)
+  prove every ages: List<Int> {
+    if allows(facts, ages) {
+      every i in 0..facts.count() { oldest[i] - oldest[pivot] >= ages[i] - ages[pivot] }
+    }
+  } by {
+    move_to_youngest(facts, ranges, pivot, ages)
+  }
+
   oldest
 }
 
@@ -202,7 +218,7 @@ fn apply_ceilings(facts: Facts, edit oldest: [Int]) {
 // has to. One pass is enough if `links` are from `youngest_first`.
 fn raise(facts: Facts, links: [Link], edit youngest: [Int]) {
   proved require youngest.size == facts.count(), every link in links { facts.links.has(link) }
-  claim is_at_most(old youngest, youngest) and keeps_order(facts, youngest)
+  claim is_at_most(old youngest, youngest) and are_in_order(facts, youngest)
   claim every ages: List<Int> {
     if allows(facts, ages) and is_at_most(old youngest, ages) { is_at_most(youngest, ages) }
   }
@@ -217,7 +233,7 @@ fn raise(facts: Facts, links: [Link], edit youngest: [Int]) {
 // Carries each point's oldest age to the points that are younger than it.
 fn lower(facts: Facts, links: [Link], edit oldest: [Int]) {
   proved require oldest.size == facts.count(), every link in links { facts.links.has(link) }
-  claim is_at_most(oldest, old oldest) and keeps_order(facts, oldest)
+  claim is_at_most(oldest, old oldest) and are_in_order(facts, oldest)
   claim every ages: List<Int> {
     if allows(facts, ages) and is_at_most(ages, old oldest) { is_at_most(ages, oldest) }
   }

@@ -66,6 +66,42 @@ proof fn allows_ticks_between(facts: Facts, early: [Int], late: [Int], point: Si
   if early[point] <= tick { shift_older(facts, early, late, tick - early[point]) }
 }
 
+// The pivot can be moved to its oldest age without moving any other point further.
+proof fn move_to_oldest(facts: Facts, ranges: [Ticks], pivot: Size, ages: [Int]) {
+  require are_extremes(facts, ranges), allows(facts, ages), pivot < facts.count()
+  require facts.count() <= 1 << 48
+  claim any moved: List<Int> {
+    allows(facts, moved)
+      and moved[pivot] == ranges[pivot].last
+      and every i in 0..facts.count() { moved[i] - moved[pivot] <= ages[i] - ages[pivot] }
+  }
+
+  shift = ranges[pivot].last - ages[pivot]
+  moved = range_list(0, facts.count()).map(i => min(ages[i] + shift, ranges[i].last))
+  prove every i in 0..facts.count() { moved[i] == min(ages[i] + shift, ranges[i].last) }
+  prove allows(facts, moved)
+}
+
+proof fn move_to_youngest(facts: Facts, ranges: [Ticks], pivot: Size, ages: [Int]) {
+  require are_extremes(facts, ranges), allows(facts, ages), pivot < facts.count()
+  require facts.count() <= 1 << 48
+  claim any moved: List<Int> {
+    allows(facts, moved)
+      and moved[pivot] == ranges[pivot].first
+      and every i in 0..facts.count() { moved[i] - moved[pivot] >= ages[i] - ages[pivot] }
+  }
+
+  shift = ages[pivot] - ranges[pivot].first
+  moved = range_list(0, facts.count()).map(i => max(ages[i] - shift, ranges[i].first))
+  prove every i in 0..facts.count() { moved[i] == max(ages[i] - shift, ranges[i].first) }
+  prove allows(facts, moved)
+}
+
+spec fn are_in_order(facts: Facts, ages: [Int]) -> Bool {
+  ages.size == facts.count()
+    and every link in facts.links { ages[link.younger] + link.gap <= ages[link.older] }
+}
+
 spec fn is_at_most(ages: [Int], others: [Int]) -> Bool {
   ages.size == others.size and every i in 0..ages.size { ages[i] <= others[i] }
 }

@@ -7,7 +7,7 @@ import json { Json }
 import server/http { Request, SignedIn }
 import server/verbs { Verbs }
 import ./calendar { runs_over }
-import ./evidence { Evidence, is_in, rounds_to_range }
+import ./evidence { Evidence, is_in, may_be_level, rounds_to_range }
 import ./facts { Side }
 import ./routing { PageSize }
 import ./specimens { SpecimenView }
@@ -93,6 +93,14 @@ pub fn run(state: State, query: Query) -> Results {
 
   page = fill_page(state, edit survey, extent, query, number_in(query.from))
   searched = survey.widest(extent)
+  prove if state.is_sound() {
+    every it in page.certain { it.age.is_inside(searched) }
+  } by {
+    prove every it in page.certain { it.age.is_inside(searched) } by {
+      certain_is_inside(state.evidence(), it.number, it.age, extent, searched)
+    }
+  }
+
   Results {
     searched,
     certain: page.certain,

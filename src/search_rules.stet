@@ -58,4 +58,39 @@ proof fn sides_decide(evidence: Evidence, number: Name, period: Extent) {
   require evidence.is_consistent(), is_period(evidence, period)
   claim classify(evidence.side(number, period.end), evidence.side(number, period.start))
     == true_match(evidence, number, period)
+
+  prove every it: Timeline {
+    if evidence.allows(it) { it.date(period.end) < it.date(period.start) }
+  }
+
+  // A specimen that may be too young, and may be old enough, may be right at the period's end.
+  prove every younger: Timeline {
+    every older: Timeline {
+      if evidence.allows(younger)
+          and younger.age(number) < younger.date(period.end)
+          and evidence.allows(older)
+          and older.age(number) >= older.date(period.end) {
+        any it: Timeline { evidence.allows(it) and is_in(number, period, it) }
+      }
+    }
+  } by {
+    may_be_level(evidence, number, period.end, younger, older)
+  }
+}
+
+// A certain match's range lies inside the period's widest extent.
+proof fn certain_is_inside(
+  evidence: Evidence,
+  number: Name,
+  age: Span,
+  period: Extent,
+  widest: Span,
+) {
+  require true_match(evidence, number, period) == :certain
+  require evidence.gives_range(number, age), evidence.gives_widest(period, widest)
+  claim widest.min_ma <= age.min_ma and age.max_ma <= widest.max_ma
+
+  // These are the years that settle it.
+  prove evidence.allows_year(number, age.min_ma.units)
+    and evidence.allows_year(number, age.max_ma.units - 1)
 }

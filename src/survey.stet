@@ -5,11 +5,11 @@ import ./calendar {
   all_hold, Calendar, exact_scales_keep_shape, fit_together, keep_shape, Rule, runs_over,
 }
 import ./conflict { Conflict, contradiction, Source, statement_step, StatementRef, Step, undefined }
-import ./evidence { Evidence, rounds_to_range, ticks_give_date }
+import ./evidence { Evidence, reaches_its_ends, rounds_to_range }
 import ./facts { allows, Bound, Contradiction, Facts, Gap, Link, Reason, Side, tick_of, Ticks }
-import ./narrowing { allows_tick, are_extremes }
+import ./narrowing { allows_tick, are_extremes, is_always_younger, is_never_younger }
 import ./state { State, Statement, StatementKey }
-import ./terms { Date, Extent, Ma, Name, PeriodRef, Range, Span }
+import ./terms { Date, Estimate, Extent, Ma, Name, PeriodRef, Range, Span }
 import ./timeline { Point, Timeline }
 
 // Remembers the ranges that it has found in one State.
@@ -75,7 +75,7 @@ pub fn Survey.range(edit self, date: Date) -> Range {
     :exact(ma) => Range { min_ma: ma, max_ma: ma }
     :estimate(it) => {
       ticks = @ticks(:boundary(it)) catch _ { @state.panic_as_unsound() }
-      proof if evidence.is_consistent() { ticks_give_date(evidence, it, ticks) }
+      proof if evidence.is_consistent() { reaches_its_ends(evidence, :boundary(it), ticks) }
       ticks.range()
     }
   }

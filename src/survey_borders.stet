@@ -7,14 +7,11 @@ pub type Border { ticks: Ticks, sides: Map<Name, Side> = Map() }
 pub data Borders { start: Border, end: Border }
 
 pub fn Border.side_of(self, number: Name, age: Ticks) -> Side {
-  if @sides.get(number) is some(side) { return side }
-  if age.first >= @ticks.last {
-    :older
-  } else if age.last < @ticks.first {
-    :younger
-  } else {
-    :either
-  }
+  @sides.get(number) else side_by_range(age, @ticks)
+}
+
+fn side_by_range(age: Ticks, date: Ticks) -> Side {
+  if age.first >= date.last { :older } else if age.last < date.first { :younger } else { :either }
 }
 
 pub spec fn Border.divides(self, evidence: Evidence, date: Date) -> Bool {
@@ -67,10 +64,26 @@ fn Group.border(
   claim if evidence.is_consistent() { result.divides(evidence, date) }
 
   match date {
-    :exact(ma) => Border { ticks: Ticks { first: tick_of(ma), last: tick_of(ma) } }
+    :exact(ma) => {
+      prove every number: Name {
+        every age: Ticks {
+          if evidence.gives_ticks(:specimen(number), age) {
+            evidence.side(number, date)
+              == side_by_range(age, Ticks { first: tick_of(ma), last: tick_of(ma) })
+          }
+        }
+      } by {
+        if evidence.gives_ticks(:specimen(number), age) {
+          range_decides_exact(evidence, number, age, ma)
+        }
+      }
+
+      Border { ticks: Ticks { first: tick_of(ma), last: tick_of(ma) } }
+    }
     :estimate(it) => {
       pivot = @positions.get(:boundary(it)) else panic("the group has every estimate")
       sides = narrowing.sides_of(pivot, facts, ranges)
+      proof if evidence.is_consistent() { group_decides(self, evidence, facts, ranges, it, pivot) }
       Border { ticks: ranges[pivot], sides: @by_number(sides) }
     }
   }
@@ -84,6 +97,11 @@ fn Group.by_number(self, sides: [Side]) -> Map<Name, Side> {
 
   var named = Map<Name, Side>()
   for i, point in @points {
+    invariant every number: Name {
+      named.get(number)
+        == if @positions.get(:specimen(number)) is some(at) and at < i { sides[at] } else { none }
+    }
+
     if point is :specimen(number) { named[number] = sides[i] }
   }
 

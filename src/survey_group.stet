@@ -214,6 +214,13 @@ fn Group.add_scales(edit self, state: ProofOnly<State>, calendar: Calendar) {
 
   rules = calendar.rules()
   for i, rule in rules {
+    invariant @is_drawn_from(evidence) and @extends(old self)
+    invariant every it: Timeline {
+      if @keeps_all(it) {
+        every done in 0..i { rules[done].holds(it) }
+      }
+    }
+
     (younger, older) = (@place(rule.younger.date), @place(rule.older.date))
     @orders.push(Order { reason: :rule(i), younger, older, gap: rule.gap })
   }

@@ -308,3 +308,156 @@ proof fn range_is_settled(group: Group, evidence: Evidence, facts: Facts, i: Siz
 spec fn is_settled(evidence: Evidence, point: Point, ticks: Ticks) -> Bool {
   evidence.can_mend(point) and (not evidence.is_consistent() or evidence.gives_ticks(point, ticks))
 }
+
+proof fn range_decides_exact(evidence: Evidence, number: Name, age: Ticks, ma: Ma) {
+  require evidence.gives_ticks(:specimen(number), age)
+  claim evidence.side(number, :exact(ma))
+    == side_by_range(age, Ticks { first: tick_of(ma), last: tick_of(ma) })
+
+  reaches_its_ends(evidence, :specimen(number), age)
+}
+
+// The group's own facts tell which side of a boundary its specimens are on, and ranges tell for the
+// rest.
+proof fn group_decides(
+  group: Group,
+  evidence: Evidence,
+  facts: Facts,
+  ranges: [Ticks],
+  estimate: Estimate,
+  pivot: Size,
+) {
+  require group.stands_for(evidence, facts), are_extremes(facts, ranges), evidence.is_consistent()
+  require group.positions.get(:boundary(estimate)) == pivot, pivot < ranges.size
+  claim every number: Name {
+    if group.positions.get(:specimen(number)) is some(i) {
+      (evidence.side(number, :estimate(estimate)) == :older) == is_never_younger(facts, i, pivot)
+        and (evidence.side(number, :estimate(estimate)) == :younger)
+          == is_always_younger(facts, i, pivot)
+    }
+  } by {
+    if group.positions.get(:specimen(number)) is some(i) {
+      facts_decide(group, evidence, facts, number, i, estimate, pivot)
+    }
+  }
+
+  claim every number: Name {
+    every age: Ticks {
+      if not group.positions.has(:specimen(number))
+          and evidence.gives_ticks(:specimen(number), age) {
+        evidence.side(number, :estimate(estimate)) == side_by_range(age, ranges[pivot])
+      }
+    }
+  } by {
+    if not group.positions.has(:specimen(number)) and evidence.gives_ticks(:specimen(number), age) {
+      range_decides(group, evidence, facts, ranges, number, age, estimate, pivot)
+    }
+  }
+}
+
+// Any reading can be given ages that suit the group, and the specimen's stays if it's not in that.
+proof fn combine(
+  group: Group,
+  evidence: Evidence,
+  facts: Facts,
+  ages: [Int],
+  was: Timeline,
+  number: Name,
+  pivot: Size,
+) {
+  require group.stands_for(evidence, facts), pivot < group.points.size
+  claim if allows(facts, ages) and evidence.allows(was) {
+    any now: Timeline {
+      evidence.allows(now)
+        and now.at(group.points[pivot]) == ages[pivot]
+        and now.age(number)
+          == if group.positions.get(:specimen(number)) is some(i) {
+            ages[i]
+          } else {
+            was.age(number)
+          }
+    }
+  }
+
+  if allows(facts, ages) and evidence.allows(was) {
+    overlay_mends(group, evidence, facts, ages, was)
+    prove evidence.allows(group.overlay(was, ages, ages.size))
+  }
+}
+
+proof fn facts_decide(
+  group: Group,
+  evidence: Evidence,
+  facts: Facts,
+  number: Name,
+  i: Size,
+  estimate: Estimate,
+  pivot: Size,
+) {
+  require group.stands_for(evidence, facts), evidence.is_consistent()
+  require group.positions.get(:boundary(estimate)) == pivot,
+    group.positions.get(:specimen(number)) == i
+
+  spec side = evidence.side(number, :estimate(estimate))
+  claim (side == :older) == is_never_younger(facts, i, pivot)
+  claim (side == :younger) == is_always_younger(facts, i, pivot)
+
+  prove group.is_numbered() and facts.count() == group.points.size
+  prove every it: Timeline {
+    if evidence.allows(it) {
+      if it.age(number) < it.at(:boundary(estimate)) {
+        not is_never_younger(facts, i, pivot)
+      } else {
+        not is_always_younger(facts, i, pivot)
+      }
+    }
+  } by {
+    restrict(group, evidence, facts, it)
+  }
+
+  prove every ages: List<Int> {
+    every was: Timeline {
+      if allows(facts, ages) and evidence.allows(was) {
+        if ages[i] < ages[pivot] { side != :older } else { side != :younger }
+      }
+    }
+  } by {
+    combine(group, evidence, facts, ages, was, number, pivot)
+  }
+}
+
+proof fn range_decides(
+  group: Group,
+  evidence: Evidence,
+  facts: Facts,
+  ranges: [Ticks],
+  number: Name,
+  age: Ticks,
+  estimate: Estimate,
+  pivot: Size,
+) {
+  require group.stands_for(evidence, facts), are_extremes(facts, ranges)
+  require group.positions.get(:boundary(estimate)) == pivot, pivot < ranges.size
+  require not group.positions.has(:specimen(number)), evidence.gives_ticks(:specimen(number), age)
+
+  spec side = evidence.side(number, :estimate(estimate))
+  claim side == side_by_range(age, ranges[pivot])
+
+  prove group.is_numbered() and facts.count() == group.points.size
+  reaches_its_ends(evidence, :specimen(number), age)
+  prove every it: Timeline {
+    if evidence.allows(it) { ranges[pivot].has(it.at(:boundary(estimate))) }
+  } by {
+    restrict(group, evidence, facts, it)
+  }
+
+  prove every ages: List<Int> {
+    every was: Timeline {
+      if allows(facts, ages) and evidence.allows(was) {
+        if was.age(number) < ages[pivot] { side != :older } else { side != :younger }
+      }
+    }
+  } by {
+    combine(group, evidence, facts, ages, was, number, pivot)
+  }
+}
