@@ -147,6 +147,14 @@ pub spec fn Calendar.follows(self, scales: Scales) -> Bool {
     }
 }
 
+pub spec fn are_siblings(scales: Scales, a: PeriodRef, b: PeriodRef) -> Bool {
+  a != b
+    and a.scale == b.scale
+    and period_in(scales, a) is some(one)
+    and period_in(scales, b) is some(other)
+    and one.parent == other.parent
+}
+
 // With the boundaries at this timeline's dates, every period still starts before it ends and lies
 // inside its parent, and siblings don't overlap and keep the order that `ma` gives them.
 pub spec fn keep_shape(scales: Scales, timeline: Timeline) -> Bool {

@@ -6,12 +6,12 @@ import error
 import json { Json }
 import server/http { Request, SignedIn }
 import server/verbs { Verbs }
-import ./calendar { runs_over }
+import ./calendar { are_siblings, has_one_extent, runs_over, siblings_stay_apart }
 import ./evidence { Evidence, is_in, may_be_level, rounds_to_range }
 import ./facts { Side }
 import ./routing { PageSize }
 import ./specimens { SpecimenView }
-import ./state { database, State }
+import ./state { database, State, StatementKey }
 import ./survey { Borders, Survey }
 import ./terms { Extent, Name, PeriodRef, Span }
 import ./timeline { Timeline }

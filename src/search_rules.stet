@@ -10,6 +10,41 @@ spec fn true_match(evidence: Evidence, number: Name, period: Extent) -> Match? {
   if not may_be_in { none } else if may_be_out { :possible } else { :certain }
 }
 
+// However wide the error bars, a search finds a specimen for certain under the name that it was
+// given, and never under that period's siblings. So a slip above can't blur every match.
+pub proof fn names_are_believed(
+  state: State,
+  key: StatementKey,
+  named: PeriodRef,
+  searched: PeriodRef,
+  extent: Extent,
+) {
+  require state.is_sound(), state.evidence().standing(key) == :named(named)
+  require runs_over(state.evidence().scales, searched, extent)
+
+  spec found = true_match(state.evidence(), key.0, extent)
+  claim if searched == named { found == :certain }
+  claim if are_siblings(state.evidence().scales, named, searched) { found is none }
+
+  evidence = state.evidence()
+  has_one_extent(evidence.scales, named)
+  prove every it: Timeline {
+    if evidence.allows(it) { evidence.holds(key, it) }
+  }
+
+  prove every own: Extent {
+    every it: Timeline {
+      if are_siblings(evidence.scales, named, searched)
+          and runs_over(evidence.scales, named, own)
+          and evidence.allows(it) {
+        not (is_in(key.0, own, it) and is_in(key.0, extent, it))
+      }
+    }
+  } by {
+    siblings_stay_apart(evidence.scales, named, own, searched, extent, it)
+  }
+}
+
 // A page covers the numbers after `after`, up to and including `last`. None leaves that end open.
 spec data Stretch { after: Name?, last: Name? }
 

@@ -71,6 +71,12 @@ pub fn Survey.range(edit self, date: Date) -> Range {
     evidence.gives_youngest(date, result.min_ma) and evidence.gives_oldest(date, result.max_ma)
   }
 
+  // Statements never take a boundary outside the error bar that its curator gave it.
+  claim if evidence.is_consistent() and date is :estimate(it) {
+    it.bar.ma - it.bar.plus_minus <= result.min_ma
+      and result.max_ma <= it.bar.ma + it.bar.plus_minus
+  }
+
   match date {
     :exact(ma) => Range { min_ma: ma, max_ma: ma }
     :estimate(it) => {
