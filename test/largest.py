@@ -113,7 +113,9 @@ def fill(pool):
         "periods": {ALL: {"start": BASE, "end": TOP}, EARLY: part(BASE, MIDDLE), LATE: part(MIDDLE, TOP)},
     })
     post_all(("POST", "/specimens", {"number": number(i), "description": REMARK}) for i in range(SPECIMENS))
-    post_all(statement(i, named(ALL if i else EARLY)) for i in range(SPECIMENS))
+
+    # Specimen 1 needs no name, which leaves room in the quota for the two statements that are timed.
+    post_all(statement(i, named(ALL if i else EARLY)) for i in range(SPECIMENS) if i != 1)
 
     # Each write checks its whole group, so short runs are linked first and then joined in pairs.
     post_all(statement(i, older_than(i - 1)) for i in sorted(range(1, SPECIMENS), key=lambda i: i & -i))
