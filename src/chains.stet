@@ -102,6 +102,8 @@ fn start_of_last_conflict(specimens: [Size], is_specimen: [Bool], arrows: [Arrow
   var is_reached = List.filled(is_specimen.size, false)
   for at, specimen in reverse specimens {
     next = whole.successors(specimen).map(node => Int(node))
+
+    // allow(slow-guard): the search reads each of those anyway
     _ = whole.mark_reached(edit is_reached, next, (from, _) => not is_specimen[from])
     if is_reached[specimen] { return at }
   }

@@ -5,7 +5,7 @@ import server/request_search
 import server/scenarios { Reply, TestClient, anonymous, as_user, kill, start }
 import ./department {
   add_specimens, admin, age_of, curator_with_scales, enroll, ics, joined, measured, named, record,
-  try_new_password, try_to_move, try_to_record, try_to_withdraw, with_server,
+  try_new_password, try_to_move, try_to_record, try_to_tie, try_to_withdraw, with_server,
 }
 import ./terms { Span }
 
@@ -53,6 +53,25 @@ test "when a revision races a measurement that it contradicts, exactly one is re
   })
 }
 
+test "when two names race to pull a boundary opposite ways, exactly one is refused" {
+  with_server(() => {
+    (cy, rae) = (curator_with_scales(), enroll("rae", :researcher))
+    expect try_to_tie(cy, "ICS", "K/Pg", `{"ma":66,"plus_minus":0.5}`).status() == 201
+    add_specimens(rae, ["A", "B"])
+    _ = record(rae, "A", measured(66.1, 66.3))
+    _ = record(rae, "B", measured(65.8, 66.1))
+    statuses = simulate(only: [], () => tasks.map_index(2, i => {
+      if i == 0 {
+        try_to_record(cy, "A", named("NALMA", "Puercan")).status()
+      } else {
+        try_to_record(rae, "B", named("ICS", "Cretaceous")).status()
+      }
+    }))
+
+    expect statuses.sorted() == [201, 409]
+  })
+}
+
 // The first of these records a statement, and the second revises a scale.
 fn write_once(client: TestClient, i: Int) -> Reply {
   keyed = client.with_header("idempotency-key", "key-{i}")
@@ -92,13 +111,13 @@ fn set_up_team(name: Str) -> Customer {
   expect curator.post("/scales", ics.replace("ICS", name)).status() == 201
   local = `
     {"name": "NAME local", "note": "first draft",
-     "boundaries": {"base": {"ma": 69}, "top": {"same_as": {"scale": "NAME", "boundary": "K/Pg"}}},
+     "boundaries": {"base": {"ma": 69, "plus_minus": 4}, "top": {"same_as": {"scale": "NAME", "boundary": "K/Pg"}}},
      "periods": {"beds": {"start": "base", "end": "top"},
                  "marl": {"start": "base", "end": "top", "parent": "beds"}}}
     `
   expect curator.post("/scales", local.replace("NAME", name)).status() == 201
   revision = `
-    {"boundaries": {"K/Pg": {"ma": 66.043}, "top": {"same_as": {"scale": "NAME local", "boundary": "base"}}},
+    {"boundaries": {"K/Pg": {"ma": 66.043, "plus_minus": 0.5}, "top": {"same_as": {"scale": "NAME local", "boundary": "base"}}},
      "periods": {"Jurassic": {"start": "base Jurassic", "end": "base Cretaceous"},
                  "Maastrichtian": {"start": "base Maastrichtian", "end": "top", "parent": "Cretaceous"}}}
     `
