@@ -1,7 +1,10 @@
 # Notes
 
 ## Open questions
-None.
+- **Do large imports have to stay quick once the chart has error bars?** Here no range is stored, so
+  a statement that reaches an error bar reads every specimen that's named by a period with one. That's
+  about 25 ms a statement at 6,000 specimens, and 1.5 s in the largest catalog. Storing the ranges
+  would be quicker, but they could then be out of date.
 
 ## What must always hold
 A *reading* gives each boundary one date within its error bar, shared by every period and tie that
@@ -47,7 +50,9 @@ it ends and lies inside its parent, and siblings don't overlap and keep the orde
   a standing statement names it.
 - A refusal shows one chain, which needn't be the shortest in the whole catalog, and its message
   gives that chain's ages, or names a boundary if order alone conflicts. The chain includes the
-  refused change, which isn't saved, so that statement's id leads nowhere.
+  refused change, which isn't saved, so that statement's id leads nowhere. Where error bars bear on
+  it, each period and boundary is listed once, and the way from one sibling to another may list those
+  in between.
 - A page of specimens may end before its `limit`, once it holds about 1 MiB. A `from` that isn't a
   cursor gives the first page.
 - Anyone may join as a student, and admins give the other roles.

@@ -1,9 +1,9 @@
 # Rock Ages On Custom Scales
 
-An HTTP specimen catalog. Curators define nested time scales, and tie their boundaries to dates or
-to other scales. Researchers say that a specimen is of a named period, within a measured range, or
-older than another specimen. The service narrows each age from all of that, and a search by any
-scale separates the certain matches from those that are only possible.
+An HTTP specimen catalog. Curators define nested time scales, and tie their boundaries to dates,
+which may have error bars, or to other scales. Researchers say that a specimen is of a named period,
+within a measured range, or older than another specimen. The service narrows each age from all of
+that, and a search by any scale separates the certain matches from those that are only possible.
 
 ## Running it
 
@@ -20,7 +20,8 @@ could demote the new admin too, so do this while only you can reach the server.
 
 The scales' histories are read from the disk, and have no quota. The server sets aside up to 350 MB
 of the disk for its own use. A folder from a build that kept histories in memory is converted at the
-first start, and that build can't open it afterward, so take a backup first.
+first start, and that build can't open it afterward, so take a backup first. Nor can a build
+from before error bars open a folder in which one has been entered.
 
 ## A tour
 Ages are in Ma, which is millions of years.
@@ -56,6 +57,43 @@ Ages are in Ma, which is millions of years.
     post /scales/ICS/revisions '{"boundaries": {"K/Pg": {"ma": 66.043}}, "note": "Renne 2013"}'
     get '/search?scale=NALMA&period=Puercan'
 
+## Error bars
+A dated boundary may be `{ma, plus_minus}`. Its one true date, which every period and tie that uses it
+shares, is then somewhere from `ma - plus_minus` to `ma + plus_minus`. A *reading* of the catalog picks
+such a date for each boundary, and an age for each specimen, so that every standing statement is true
+and the periods stay in their order and inside their parents. Every answer follows from all the
+readings. To go on with the tour:
+
+    # K/Pg's `range` is now 65.5 to 66.5, and the Cretaceous has the `age` 65.5 to 145.
+    post /scales/ICS/revisions '{"boundaries": {"K/Pg": {"ma": 66, "plus_minus": 0.5}}}'
+
+    # The ash, at 66.01 to 66.03, could be on either side, so it's only possibly Cretaceous. The jaw's
+    # range is 65 to 66.5, but it's in neither list: it's Puercan wherever K/Pg lies.
+    get '/search?scale=ICS&period=Cretaceous'
+
+    # Naming the ash narrows K/Pg's `range` to 65.5 to 66.03, and through that the jaw's age to 65 to
+    # 66.03. K/Pg's `ma` and `plus_minus` stay, and withdrawing the name would undo it.
+    post /specimens/ash/statements '{"age": {"named": {"scale": "ICS", "period": "Cretaceous"}}}'
+    get /scales/ICS
+    get /specimens/jaw
+
+    # This is refused, since K/Pg would have to be older than the jaw and no older than the ash.
+    post /specimens/jaw/statements '{"age": {"measured": {"min_ma": 66.1, "max_ma": 66.4}}}'
+
+- A boundary's `range` spans its dates in all readings. A period's `age`, and a search's `searched`,
+  run from its end's `min_ma` to its start's `max_ma`.
+- A match is certain if it's in the period in every reading, and possible if in some but not all. A
+  range inside `searched` isn't enough to be certain.
+- A change that would leave no reading gets 409 `contradiction`. Where order alone conflicts, the
+  message names a boundary in place of ages.
+- A scale's own checks, and the order of its listing, go by `ma` alone, so error bars may overlap.
+- A revision that leaves `plus_minus` out makes the date exact. A `plus_minus` gets 400 if it's
+  negative, has over six decimal places, reaches outside 0 to 13,800 Ma, or comes with `same_as`.
+
+All the specimens that are named by periods with error bars can narrow each other, so a request about
+one of them reads them all. For a large import, it's much quicker to add the error bars afterward,
+if the statements fit without them.
+
 ## Routes
 The roles are `student`, `researcher`, `curator` and `admin`, and each may do all that the earlier
 ones may. A `?` marks what may be left out. In a path, write a name's slash as `%2F`.
@@ -69,7 +107,7 @@ ones may. A `?` marks what may be left out. In a path, write a name's slash as `
 | `POST /scales` | curator | `{name, boundaries?, periods?, note?}` |
 | `POST /scales/NAME/revisions` | its curator, or an admin | `{boundaries?, periods?, note?}`. Each entry adds or replaces that name, or removes it if it's `null`. All are made, or none |
 | `GET /scales` | student | A list of names |
-| `GET /scales/NAME` | student | Its boundaries and periods with their dates, oldest first |
+| `GET /scales/NAME` | student | Its boundaries and periods with their dates and ranges, oldest first |
 | `GET /scales/NAME/revisions` | student | A list of who changed what |
 | `POST /specimens` | researcher | `{number, description?}` |
 | `GET /specimens`, `GET /specimens/NUMBER` | student | A list, or one, with the narrowed `age` |
@@ -100,30 +138,35 @@ NOTES.md has the finer rules, and the quotas.
 
 ## What's proved, and what's tested
 **Proved:**
-- **Scales** (`Calendar.new`). A boundary's date is the one that its ties lead to, and a period runs
-  between its boundaries' dates. Scales are found to fit together just when every boundary leads to
-  a date, and every period starts before it ends, lies inside its parent, isn't nested in itself and
-  overlaps no sibling.
-- **Ranges** (`Survey.age`). A specimen's range has every year that the whole catalog's standing
-  statements allow it, and no other. Withdrawn statements don't count.
-- **Searches** (`search.run`). A specimen is certain just when those statements can't be true unless
-  it's from the period, and possible just when they can be true either way. A page has every match
-  of the kinds asked for between its cursor and the next one, and nothing else. Each comes once, in
-  order, with its own range. Each cursor is past the one before, and the last page has all the rest.
-- **Saved data** (`State.rules`). A new catalog is sound: its scales fit together, and its standing
-  statements can all be true. Every change by any route keeps it so. Reads still panic on a catalog
-  that isn't sound, but can't reach that panic on one that is.
+- **Scales** (`Calendar.new`). A boundary's date, or its error bar, is the one that its ties lead to,
+  and a period runs between its boundaries' dates. Scales are found to fit together just when every
+  boundary leads to a date and, by `ma`, every period starts before it ends, lies inside its parent,
+  isn't nested in itself and overlaps no sibling.
+- **Ranges** (`Survey.age` and `Survey.range`). A specimen's range has every year that some reading of
+  the whole catalog gives it, and no other. A boundary's runs from its youngest date in any reading to
+  its oldest, rounded outward to whole years, and stays within its error bar. Withdrawn statements
+  don't count.
+- **Searches** (`search.run`). A specimen is certain just when it's in the period in every reading,
+  and possible just when it's in some but not all. So it's certain under its own name, and no match
+  for that period's siblings, however wide the error bars. `searched` is the period's widest extent,
+  and has each certain match's range inside it. A page has every match of the kinds asked for between
+  its cursor and the next one, and nothing else. Each comes once, in order, with its own range. Each
+  cursor is past the one before, and the last page has all the rest.
+- **Saved data** (`State.rules`). A new catalog is sound: its scales fit together, and it has a
+  reading. Every change by any route keeps it so. Reads still panic on a catalog that isn't sound, but
+  can't reach that panic on one that is.
 - **Refusals** (`add_statement` and `redefine`). The check on a new statement, or on a scale's new
   definition, refuses it only if the catalog wouldn't be sound with it. Neither makes it fit by
   changing another scale or withdrawing a statement.
-- **Chains** (`narrow`). The statements picked to explain why a specimen has no age left never go the
-  long way round. No shorter chain can be made of their own "older than"s and any names and
-  measurements of the same specimens.
+- **Chains** (`narrow`), where no error bar bears on the specimens. The statements picked to explain
+  why a specimen has no age left never go the long way round. No shorter chain can be made of their
+  own "older than"s and any names and measurements of the same specimens. With error bars, that's
+  only tested.
 - **Records** (`State.rules`). No route changes or removes a recorded statement. A change to a scale
   doesn't make or withdraw one either.
 
-src/calendar_rules.stet, src/evidence.stet, src/narrowing.stet and src/search_rules.stet define the
-claims' terms.
+src/calendar_rules.stet, src/timeline.stet, src/evidence.stet, src/facts.stet, src/narrowing.stet and
+src/search_rules.stet define the claims' terms.
 
 **Where the proofs stop:**
 - They trust the store's tables, indexes and walks.
@@ -135,8 +178,8 @@ claims' terms.
 - A search's claims are about each page, on the catalog as it is then. What happens when the catalog
   changes between pages is only tested.
 - They count "older" as by at least a hundred-millionth of a year. The longest succession that the
-  quotas allow still fits in one year. That, and the limits of 0 and 13,800 Ma, which the claims
-  share with the code, are only tested.
+  quotas allow still fits in one year. That is only tested, as are the limits of 0 and 13,800 Ma
+  and the two ends of an error bar, which the claims share with the code.
 
 **Checked as the server runs, and tested:**
 - On every change: who may record, withdraw and revise; that a withdrawal and a scale's history are
@@ -144,13 +187,15 @@ claims' terms.
 - On every change of role: that it's made by an admin, to someone else, and that they're still an
   admin afterward. So there's always one left.
 - On every refusal of ages: that the statements picked to explain it join up. Given that, they're
-  proved to be standing statements, or the refused one, that conflict on their own.
+  proved to be standing statements, or the refused one, that conflict with no more than the scales.
 
 **Only tested:**
 - That a revision makes just the changes that it lists, and the dates and ranges in
   `GET /scales/NAME` and `GET /specimens`.
 - That a reply shows the chain that was picked, that its words and its message are true, that its
-  periods and ties are enough to show the conflict, and that a ring has no statement to spare.
+  periods and boundaries are enough to show the conflict, and that a ring has no statement to spare.
+- That a chain has no shortcut where error bars bear on it (also src/chains.tests).
+- Which error bars get 400, and that ties and histories show them.
 - That writers who race are taken one at a time, and that acknowledged changes survive crashes and
   disk faults.
 - That a password is changed only by its own member, who gives the old one, and that this ends their
@@ -160,10 +205,12 @@ claims' terms.
   (test/endless_writes.py and slow/long_history.py), and that an older build's data opens unchanged
   (test/upgrade.py).
 - That a catalog within its quotas can still be read and changed. With every quota reached, every
-  text at its longest and all 100,000 specimens in one succession, a request takes up to about 3 s of
-  the 10 s that it's allowed (slow/full_catalog.sh). Other writers wait meanwhile. That catalog needs
-  a server with 4 GiB of memory.
+  text at its longest and all 100,000 specimens in one succession, a request takes up to about 3.5 s
+  of the 10 s that it's allowed, or 4.5 s with an error bar on every dated boundary
+  (slow/full_catalog.sh). Other writers wait meanwhile. That catalog needs a server with 4 GiB of
+  memory.
 
-The first two are tested by running the server beside a model that tries every age for five
-specimens (src/model.tests). It records and withdraws statements, adds, redefines and removes the
-boundaries and periods of two scales, follows searches to their last page, and reads every chain.
+The first three are tested by running the server beside a model of five specimens (src/model.tests).
+Without error bars it tries every age, and with them it asks whether each answer could be otherwise in
+some reading. It records and withdraws statements, adds, redefines and removes the boundaries and
+periods of two scales, follows searches to their last page, and reads every chain.
