@@ -295,7 +295,6 @@ proof fn neighbors_are_enough(
       every j in 0..family.size { calendar.pair_holds(family[i], family[j], timeline) }
     } by {
       if j < i { siblings_rise(calendar, parent, family, timeline, j, i) }
-      if i < j { siblings_rise(calendar, parent, family, timeline, i, j) }
     }
   }
 }
@@ -390,27 +389,5 @@ proof fn has_one_date(scales: Scales, boundary: BoundaryRef, one: Int, other: In
 
   if one > 0 and tie_in(scales, boundary) is some(:same_as(next)) {
     has_one_date(scales, next, one - 1, other - 1)
-  }
-}
-
-pub proof fn siblings_stay_apart(
-  scales: Scales,
-  a: PeriodRef,
-  one: Extent,
-  b: PeriodRef,
-  other: Extent,
-  timeline: Timeline,
-) {
-  require fit_together(scales), are_siblings(scales, a, b)
-  require runs_over(scales, a, one), runs_over(scales, b, other)
-  claim if keep_shape(scales, timeline) {
-    timeline.date(one.start) <= timeline.date(other.end)
-      or timeline.date(other.start) <= timeline.date(one.end)
-  }
-
-  prove scale_fits(scales, a.scale) and are_apart(scales, a, b)
-
-  if keep_shape(scales, timeline) {
-    prove keeps_its_place(scales, a, timeline) and keeps_its_place(scales, b, timeline)
   }
 }

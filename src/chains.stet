@@ -71,11 +71,7 @@ fn arrows_for(facts: Facts) -> (Size, List<Arrow>) {
   var arrows = facts.links.map(it => Arrow { from: it.younger, to: it.older, fact: :link(it) })
   arrows += floors.map(it => Arrow { from: nodes[it.ma.units], to: it.point, fact: :floor(it) })
   arrows += ceilings.map(it => Arrow { from: it.point, to: nodes[it.ma.units], fact: :ceiling(it) })
-  for to in facts.count() + 1..count {
-    invariant are_drawn_from(arrows, facts)
-
-    arrows.push(Arrow { from: to - 1, to, fact: :next_date })
-  }
+  for to in facts.count() + 1..count { arrows.push(Arrow { from: to - 1, to, fact: :next_date }) }
 
   (count, arrows)
 }

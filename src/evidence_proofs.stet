@@ -94,8 +94,6 @@ pub proof fn rounds_to_range(evidence: Evidence, number: Name, ticks: Ticks) {
   span = ticks.whole_years()
   prove every it: Timeline {
     if evidence.allows(it) { ticks.has(it.age(number)) }
-  } by {
-    prove evidence.allows_tick(:specimen(number), it.age(number))
   }
 
   prove every year: Int {
@@ -110,8 +108,6 @@ pub proof fn reaches_its_ends(evidence: Evidence, point: Point, ticks: Ticks) {
   require evidence.gives_ticks(point, ticks)
   claim every it: Timeline {
     if evidence.allows(it) { ticks.has(it.at(point)) }
-  } by {
-    prove evidence.allows_tick(point, it.at(point))
   }
 
   claim any it: Timeline { evidence.allows(it) and it.at(point) == ticks.first }
@@ -173,19 +169,12 @@ proof fn blend_is_allowed(evidence: Evidence, early: Timeline, late: Timeline, s
     now.age(number) == min(early.age(number) + shift, late.age(number))
   }
 
-  prove early.is_within_limits() and late.is_within_limits()
   prove every date: Date {
     now.date(date) == min(early.date(date) + shift, late.date(date))
   }
 
-  prove every number: Name {
-    now.age(number) == min(early.age(number) + shift, late.age(number))
-  }
-
-  prove now.is_within_limits()
   prove keep_shape(evidence.scales, now)
   prove every key: StatementKey { evidence.holds(key, now) } by {
-    prove evidence.holds(key, early) and evidence.holds(key, late)
     if evidence.standing(key) is some(:named(period)) { has_one_extent(evidence.scales, period) }
   }
 }

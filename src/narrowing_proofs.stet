@@ -79,7 +79,6 @@ proof fn move_to_oldest(facts: Facts, ranges: [Ticks], pivot: Size, ages: [Int])
   shift = ranges[pivot].last - ages[pivot]
   moved = range_list(0, facts.count()).map(i => min(ages[i] + shift, ranges[i].last))
   prove every i in 0..facts.count() { moved[i] == min(ages[i] + shift, ranges[i].last) }
-  prove allows(facts, moved)
 }
 
 proof fn move_to_youngest(facts: Facts, ranges: [Ticks], pivot: Size, ages: [Int]) {
@@ -94,7 +93,6 @@ proof fn move_to_youngest(facts: Facts, ranges: [Ticks], pivot: Size, ages: [Int
   shift = ages[pivot] - ranges[pivot].first
   moved = range_list(0, facts.count()).map(i => max(ages[i] - shift, ranges[i].first))
   prove every i in 0..facts.count() { moved[i] == max(ages[i] - shift, ranges[i].first) }
-  prove allows(facts, moved)
 }
 
 spec fn are_in_order(facts: Facts, ages: [Int]) -> Bool {

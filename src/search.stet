@@ -6,7 +6,7 @@ import error
 import json { Json }
 import server/http { Request, SignedIn }
 import server/verbs { Verbs }
-import ./calendar { are_siblings, has_one_extent, runs_over, siblings_stay_apart }
+import ./calendar { are_siblings, has_one_extent, runs_over }
 import ./evidence { Evidence, is_in, may_be_level, rounds_to_range }
 import ./facts { Side }
 import ./routing { PageSize }

@@ -40,8 +40,6 @@ pub proof fn names_are_believed(
         not (is_in(key.0, own, it) and is_in(key.0, extent, it))
       }
     }
-  } by {
-    siblings_stay_apart(evidence.scales, named, own, searched, extent, it)
   }
 }
 
@@ -94,6 +92,7 @@ proof fn sides_decide(evidence: Evidence, number: Name, period: Extent) {
   claim classify(evidence.side(number, period.end), evidence.side(number, period.start))
     == true_match(evidence, number, period)
 
+  // Being right at the period's end is being in it.
   prove every it: Timeline {
     if evidence.allows(it) { it.date(period.end) < it.date(period.start) }
   }

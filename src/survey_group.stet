@@ -125,11 +125,8 @@ fn Group.include_subjects(edit self, state: State, keys: [StatementKey]) {
     evidence.standing(key) is none or @positions.has(:specimen(key.0))
   }
 
-  for done, key in keys {
+  for key in keys {
     invariant @is_drawn_from(evidence) and @extends(old self)
-    invariant every i in 0..done {
-      evidence.standing(keys[i]) is none or @positions.has(:specimen(keys[i].0))
-    }
 
     if not state.withdrawals.has(key) { _ = @include(:specimen(key.0)) }
   }
@@ -206,11 +203,7 @@ fn Group.add_scales(edit self, state: ProofOnly<State>, calendar: Calendar) {
   claim @is_drawn_from(evidence) and @extends(old self) and @has_scales
 
   // Even those that no period uses are included, so that each doesn't gather all this again.
-  for estimate in calendar.estimates() {
-    invariant @is_drawn_from(evidence) and @extends(old self)
-
-    _ = @include(:boundary(estimate))
-  }
+  for estimate in calendar.estimates() { _ = @include(:boundary(estimate)) }
 
   rules = calendar.rules()
   for i, rule in rules {

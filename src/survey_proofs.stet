@@ -381,7 +381,6 @@ proof fn combine(
 
   if allows(facts, ages) and evidence.allows(was) {
     overlay_mends(group, evidence, facts, ages, was)
-    prove evidence.allows(group.overlay(was, ages, ages.size))
   }
 }
 
