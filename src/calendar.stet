@@ -393,5 +393,12 @@ fn Calendar.check_family(self, family: [PeriodRef]) {
     }
   }
 
+  prove every k in 0..youngest_first.size {
+    every j in 0..k {
+      are_apart(@scales(), youngest_first[j], youngest_first[k])
+        and are_apart(@scales(), youngest_first[k], youngest_first[j])
+    }
+  }
+
   prove every name in family { youngest_first.has(name) }
 }
