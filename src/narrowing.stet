@@ -266,7 +266,7 @@ fn youngest_first(facts: Facts, rings: Components) -> List<Link> {
 
   inner = facts.links.filter(link => is_in_ring(link, rings))
   outer = facts.links.filter(link => not is_in_ring(link, rings))
-  roots = inner.map(link => Int(rings.root_of(rings.labels[link.younger])))
+  roots = inner.map(link => Int(rings.root_of(link.younger)))
   within_rings = graph_of(facts.count(), inner)
   (inward, outward) =
     (places_from(roots, within_rings.reversed()), places_from(roots, within_rings))

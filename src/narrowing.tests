@@ -124,10 +124,7 @@ test "a specimen narrows a boundary, and through it another specimen" {
 
 type Place = Int where 0 <= it < 8
 
-test "one pass each way is enough, however boundaries are forced to coincide" (
-  pairs: List<(Place, Place)>,
-  start: Place,
-) {
+fn expect_one_pass_is_enough(pairs: [(Place, Place)], start: Place) {
   links = pairs.map(((younger, older)) => Link { reason: :rule(0), younger, older, gap: 0 })
   facts = Facts { kinds: List.filled(8, boundary(2, 1)), floors: [], ceilings: [], links }
   ordered = youngest_first(facts, graph_of(8, links).strongly_connected_components())
@@ -144,4 +141,15 @@ test "one pass each way is enough, however boundaries are forced to coincide" (
   }
 
   expect keeps_order(facts, youngest) and keeps_order(facts, oldest)
+}
+
+test "one pass each way is enough, however boundaries are forced to coincide" (
+  pairs: List<(Place, Place)>,
+  start: Place,
+) {
+  expect_one_pass_is_enough(pairs, start)
+}
+
+test "one pass each way is enough for a ring that's listed out of order" {
+  expect_one_pass_is_enough([(2, 0), (5, 2), (3, 5), (0, 4), (0, 3)], each(0..8))
 }
