@@ -4,8 +4,9 @@
 Every specimen is in one succession, and the youngest one's name leads through one long chain of ties.
 Every text is as long as it may be. The scales reach their quota, and slow/full_catalog.sh raises
 SPECIMENS until the other quotas are reached too. Each request still has to get its answer, or its
-whole chain. Then every dated boundary gets an error bar, and the routes are timed again. Last, the
-ties give way to as many periods as the quota allows, whose error bars all overlap.
+whole chain. Then every dated boundary gets an error bar, and the routes are timed again. Last, in
+slow/full_catalog.sh, the ties give way to as many periods as the quota allows, whose error bars all
+overlap.
 """
 import http.client
 import json
@@ -240,7 +241,8 @@ def main():
             assert call(200, "GET", path_of(SPECIMENS - 1))["age"] == {"min_ma": 90, "max_ma": 145}
 
             measure_with_error_bars()
-            measure_with_many_periods()
+            if os.environ.get("MANY_PERIODS"):
+                measure_with_many_periods()
         finally:
             server.kill()
             server.wait()
