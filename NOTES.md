@@ -1,10 +1,9 @@
 # Notes
 
 ## Open questions
-- **Do large imports have to stay quick once the chart has error bars?** Here no range is stored, so
-  a statement that reaches an error bar reads every specimen that's named by a period with one. That's
-  about 25 ms a statement at 6,000 specimens, and 1.5 s in the largest catalog. Storing the ranges
-  would be quicker, but they could then be out of date.
+- **Should a list of statements also give a renamed period's new name?** Here it shows just the name
+  that the researcher recorded (rule 3), which may since have gone to another period. The scale's
+  history has the rename, and a refusal's chain gives both names.
 
 ## What must always hold
 A *reading* gives each boundary one date within its error bar, shared by every period and tie that
@@ -13,9 +12,10 @@ it ends and lies inside its parent, and siblings don't overlap and keep the orde
 
 1. A match is certain just when the specimen is in the period in every reading, wherever the
    boundaries truly lie, and a search misses no specimen that's in it in some reading.
-2. Every range, of a specimen or a boundary, has all that the readings allow and nothing more.
+2. Every range, of a specimen or a boundary, has all that the readings allow and nothing more. It's
+   never out of date.
 3. Revising a boundary never rewrites or withdraws what a researcher recorded. Nothing else rewrites
-   it either.
+   it either, not even the renaming of a period that it names.
 4. The catalog always has a reading. A change is refused for its ages only if it would leave none,
    with a chain of statements that really do conflict, and the periods and boundaries that they need.
    A chain of ages never goes the long way round: the conflict can't be shown in fewer statements by
@@ -28,6 +28,9 @@ it ends and lies inside its parent, and siblings don't overlap and keep the orde
 8. Only its own member changes a password. That ends the old password and all their earlier tokens.
 9. Only an admin changes a role, and never their own. There's always at least one admin, even if two
    demote each other at the same moment.
+10. A renamed period keeps its boundaries, its parent, its children and its specimens. A rename alone
+    changes no specimen's age and no boundary's range, and a search by the new name finds just what
+    a search by the old name found.
 
 ## Other rules
 - A revision that contradicts a standing statement, or another curator's scale, is refused. An admin
@@ -48,6 +51,12 @@ it ends and lies inside its parent, and siblings don't overlap and keep the orde
   lead to the same scale.
 - A boundary can't be removed while a period or a tie uses it, nor a period while it has a child or
   a standing statement names it.
+- A revision's `rename` is made before its other entries. The old name is then free, even in that
+  revision, and a period that takes it gets none of the renamed one's children or specimens.
+- A rename of a period that doesn't exist gets `undefined_name`, even if the new name is taken too. A
+  null `rename` gets 400.
+- A statement is always shown with the name that was recorded. In a chain, its text adds the period's
+  present name if that differs.
 - A refusal shows one chain, which needn't be the shortest in the whole catalog, and its message
   gives that chain's ages, or names a boundary if order alone conflicts. The chain includes the
   refused change, which isn't saved, so that statement's id leads nowhere. Where error bars bear on
@@ -66,7 +75,8 @@ it ends and lies inside its parent, and siblings don't overlap and keep the orde
 - Names and catalog numbers have 1 to 100 characters, and are compared exactly, including case,
   even if they look alike. No part of one, between slashes or semicolons, may be `.` or `..`.
   Descriptions, sources, notes and reasons have at most 2,000 bytes.
-- Scales, specimens and accounts can't be renamed or removed, and a description can't be changed.
+- Scales, specimens and accounts can't be renamed or removed, a boundary can't be renamed, and a
+  description can't be changed.
 - A new role applies from the member's next request. Their statements and scales stay theirs through
   any change of role or password, though they need their role to withdraw or revise them.
 - A new password has to be one that joining would accept, or it gets 400. It may be the same as the
@@ -77,4 +87,7 @@ it ends and lies inside its parent, and siblings don't overlap and keep the orde
 - The catalog holds 100,000 specimens, 200,000 statements (counting withdrawn ones), and 20,000
   scales, boundaries and periods in all. These quotas are shared, with no limit for each member, so
   that large imports work. A change that would pass one gets 409.
+- No range is stored, so a statement that reaches an error bar reads every specimen that's named by a
+  period with one. That's about 25 ms a statement at 6,000 specimens, and 1.5 s in the largest
+  catalog, which is quick enough for large imports.
 - A request's body may have 64 KiB, or 1 MiB for a scale or a revision.
