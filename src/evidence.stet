@@ -4,8 +4,8 @@ part evidence_proofs
 
 import ./calendar { has_one_extent, keep_shape, runs_over, Scales }
 import ./facts { Side, tick_of, Ticks, ticks_per_year }
-import ./state { Statement, StatementKey, Withdrawal }
-import ./terms { Age, Date, Estimate, Extent, Ma, Name, Span }
+import ./state { Label, Statement, StatementKey, Withdrawal }
+import ./terms { Age, Date, Estimate, Extent, Ma, Name, PeriodRef, Span }
 import ./timeline { Point, Timeline }
 
 pub spec fn has_tick(span: Span, age: Int) -> Bool {
@@ -23,11 +23,21 @@ pub spec data Evidence {
   scales: Scales,
   statements: SpecMap<StatementKey, Statement>,
   withdrawals: SpecMap<StatementKey, Withdrawal>,
+  moved_labels: SpecMap<Label, Name>,
+}
+
+// What a statement says, in the names that the scales have now.
+pub spec fn meaning_of(statement: Statement, moved_labels: SpecMap<Label, Name>) -> Age {
+  opaque
+  :named(recorded) = statement.age else return statement.age
+  label = statement.own_label else (recorded.scale, recorded.period, 0)
+  :named(PeriodRef { scale: label.0, period: moved_labels.get(label) else label.1 })
 }
 
 // What a statement says, if it was made and hasn't been withdrawn.
 pub spec fn Evidence.standing(self, key: StatementKey) -> Age? {
-  if @withdrawals.get(key) is none { @statements.get(key)?.age } else { none }
+  if @withdrawals.get(key) is not none { return none }
+  meaning_of(try @statements.get(key), @moved_labels)
 }
 
 // Whether the statement is true of this timeline, or doesn't count. One that names an undefined
@@ -149,8 +159,9 @@ pub proof fn rules_out_clashes(evidence: Evidence, a: StatementKey, b: Statement
     one.min_ma < other.max_ma
   }
 
-  // A period that's named has dates.
-  claim if first is some(:named(period)) {
-    any it: Extent { runs_over(evidence.scales, period, it) }
+  // A period that's named has dates, under the name that it has now.
+  claim if first is some(:named(_)) {
+    evidence.standing(a) is some(:named(period))
+      and any it: Extent { runs_over(evidence.scales, period, it) }
   }
 }

@@ -158,6 +158,7 @@ fn redefine(edit state: State, name: Name, scale: Scale) -> ScaleView {
   claim state.scales.differs_only_at(old state.scales, name)
   claim identical(state.statements, old state.statements)
     and identical(state.withdrawals, old state.withdrawals)
+    and identical(state.moved_labels, old state.moved_labels)
 
   spec earlier = state.evidence()
   before = state.calendar()

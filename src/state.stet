@@ -22,7 +22,18 @@ pub data Revision { changes: Changes, note: Remark, signature: Signature }
 
 pub data Specimen { description: Remark, signature: Signature }
 
-pub data Statement { age: Age, source: Remark, signature: Signature }
+// What a statement finds its period by, since the period's name may change and then go to another.
+// It's a scale, a name that the period once had, and a serial number that tells it from others that
+// had that name. It leads to the period that has the name now, unless it's in `moved_labels`.
+pub type Label = (Name, Name, Size)
+
+// Most statements need no `own_label`, since theirs is the first with the name in `age`.
+pub data Statement { age: Age, source: Remark, signature: Signature, own_label: Label? = none }
+
+pub fn Statement.label(self) -> Label? {
+  :named(it) = @age else return none
+  @own_label else (it.scale, it.period, 0)
+}
 
 // Stops a statement from counting. The statement itself stays as it was recorded.
 pub data Withdrawal { reason: Remark, signature: Signature }
@@ -30,16 +41,19 @@ pub data Withdrawal { reason: Remark, signature: Signature }
 // The specimen's number, and an id that orders its statements by when they were made.
 pub type StatementKey = (Name, Text)
 
-pub data StatementIndexes { named: store.Index<(Name, Name)>, older_than: store.Index<Name> }
+pub data StatementIndexes { label: store.Index<Label>, older_than: store.Index<Name> }
 
 pub StatementIndexes is store.Indexes<StatementKey, Statement> {
   fn add_keys(edit self, _key: StatementKey, statement: Statement) {
-    match statement.age {
-      :named(it) => @named.add((it.scale, it.period))
-      :older_than(number) => @older_than.add(number)
-      :measured(_) => {}
-    }
+    if statement.label() is some(label) { @label.add(label) }
+    if statement.age is :older_than(number) { @older_than.add(number) }
   }
+}
+
+pub data LabelIndexes { period: store.Index<(Name, Name)> }
+
+pub LabelIndexes is store.Indexes<Label, Name> {
+  fn add_keys(edit self, label: Label, period: Name) { @period.add((label.0, period)) }
 }
 
 // Only what people entered is stored. Dates and ranges are worked out when they're needed, so they
@@ -52,6 +66,9 @@ pub type State {
   pub statements: store.Table<StatementKey, Statement, store.InMemory, StatementIndexes> =
     store.Table(),
   pub withdrawals: store.Table<StatementKey, Withdrawal> = store.Table(),
+  // The present name of each label's period, if that has been renamed. Only a label that some
+  // statement has is ever moved, so the statements' quota limits these too.
+  pub moved_labels: store.Table<Label, Name, store.InMemory, LabelIndexes> = store.Table(),
 }
 
 pub State is store.Tables
@@ -87,6 +104,7 @@ pub spec fn State.evidence(self) -> Evidence {
     scales: scales_in(@scales.entries()),
     statements: @statements.contents(),
     withdrawals: @withdrawals.contents(),
+    moved_labels: @moved_labels.contents(),
   }
 }
 
@@ -134,7 +152,7 @@ pub State is saved_state.Stored {
   // This runs after every change, whichever route made it. If a rule is broken, nothing is saved.
   fn rules(before: State, after: State, edit tx: Tx) {
     // A new table won't compile until it's listed here.
-    State { scales, revisions, specimens, statements, withdrawals } = after
+    State { scales, revisions, specimens, statements, withdrawals, moved_labels } = after
 
     statements_are_fixed = statements.all_old_rows(before.statements, _ => false)
     kept_statements_fixed = tx.keeps_rule("a statement is never changed", statements_are_fixed)
@@ -180,6 +198,17 @@ pub State is saved_state.Stored {
         and scales.all_changes(before.scales, (name, _, _) => {
           revisions.count_under(name) > before.revisions.count_under(name)
         }),
+    )
+
+    tx.guard_rule(
+      "a label is only moved by a revision of its scale, and only if a statement has it",
+      moved_labels.all_changes(before.moved_labels, (label, _, period) => {
+        period is not none
+          and statements.count_by(it => it.label, label) > 0
+          and revisions.count_under(label.0) > before.revisions.count_under(label.0)
+          and scales.get(label.0) is some(scale)
+          and access.may_revise(tx, scale.curator.member_id)
+      }),
     )
 
     tx.guard_rule(

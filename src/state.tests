@@ -3,6 +3,7 @@
 // `rules_out_clashes` in evidence.stet does that job for it.
 
 import server/members
+import ./terms { PeriodRef }
 
 fn signed(by: Str) -> Signature { Signature { member_id: by, name: by, at: Moment.epoch() } }
 
@@ -34,6 +35,8 @@ fn is_allowed(user_id: Str, role: Role, make_edit: fn(edit State)) -> Bool {
   put_statement(edit before, "1", "ann", :older_than("B"))
   put_statement(edit before, "0", "ann", :older_than("B"))
   withdraw(edit before, "0", "ann")
+  put_statement(edit before, "named", "ann", :named(PeriodRef { scale: "S", period: "P" }))
+  before.moved_labels.put(("S", "P", 0), "Q")
   var after = copy before, tx = saved_state.fake_tx(user_id, Moment.epoch(), role.rank)
   make_edit(edit after)
   saved_state.run_rules(before, after, edit tx)
@@ -108,6 +111,27 @@ test "each change to a scale is added to its history, which is never changed" {
   expect not is_allowed("ann", :admin, state => state.revisions.remove(("S", "0")))
 }
 
+// The same, for moving a label along with a new entry in a scale's history.
+fn may_move(user_id: Str, label: Label, period: Name?, revised: Name) -> Bool {
+  is_allowed(user_id, :curator, state => {
+    revision = Revision { changes: Changes {}, note: "", signature: signed(user_id) }
+    state.revisions.insert((revised, "new"), revision)
+    if period is some(name) {
+      state.moved_labels.put(label, name)
+    } else {
+      state.moved_labels.remove(label)
+    }
+  })
+}
+
+test "a label is only moved by a revision of its scale, and only if a statement has it" {
+  expect may_move("ann", ("S", "P", 0), "R", revised: "S")
+  expect not may_move("bo", ("S", "P", 0), "R", revised: "S")
+  expect not may_move("ann", ("S", "P", 0), "R", revised: "T")
+  expect not may_move("ann", ("S", "P", 1), "R", revised: "S")
+  expect not may_move("ann", ("S", "P", 0), none, revised: "S")
+}
+
 test "the specimens and statements stay within their quotas" {
   set_time_limit(120s)
   extra = each(0, 1)
@@ -116,7 +140,7 @@ test "the specimens and statements stay within their quotas" {
   })
 
   expect (extra == 0) == is_allowed("ann", :researcher, state => {
-    for i in 2..200_000 + extra { put_statement(edit state, "{i}", "ann", :older_than("B")) }
+    for i in 3..200_000 + extra { put_statement(edit state, "{i}", "ann", :older_than("B")) }
   })
 }
 

@@ -5,6 +5,7 @@ import server/http { Created, Reply, Request, Response, SignedIn, WithSlashes }
 import server/verbs { Verbs }
 import ./access { Researcher }
 import ./evidence { stays_consistent }
+import ./labels
 import ./routing { name_in, Paging, write_or_explain }
 import ./state { database, sign, State, Statement, StatementKey, Withdrawal }
 import ./survey { Survey }
@@ -81,7 +82,8 @@ fn create(
     }
 
     key = (specimen, tx.new_id())
-    statement = Statement { age: new.age, source: new.source, signature: sign(tx) }
+    own_label = labels.for_new(state, new.age)
+    statement = Statement { age: new.age, source: new.source, signature: sign(tx), own_label }
     Created(add_statement(edit state, key, statement)).respond()
   })
 }
@@ -96,6 +98,7 @@ fn add_statement(edit state: State, key: StatementKey, statement: Statement) -> 
   claim state.statements.differs_only_at(old state.statements, key)
   claim identical(state.scales, old state.scales)
     and identical(state.withdrawals, old state.withdrawals)
+    and identical(state.moved_labels, old state.moved_labels)
 
   spec earlier = state.evidence()
   state.statements.insert(key, statement)

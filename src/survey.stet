@@ -5,8 +5,9 @@ import ./calendar {
   all_hold, Calendar, exact_scales_keep_shape, fit_together, keep_shape, Rule, runs_over,
 }
 import ./conflict { Conflict, contradiction, Source, statement_step, StatementRef, Step, undefined }
-import ./evidence { Evidence, reaches_its_ends, rounds_to_range }
+import ./evidence { Evidence, meaning_of, reaches_its_ends, rounds_to_range }
 import ./facts { allows, Bound, Contradiction, Facts, Gap, Link, Reason, Side, tick_of, Ticks }
+import ./labels { statements_naming }
 import ./narrowing { allows_tick, are_extremes, is_always_younger, is_never_younger }
 import ./state { State, Statement, StatementKey }
 import ./terms { Date, Estimate, Extent, Ma, Name, PeriodRef, Range, Span }
@@ -143,13 +144,4 @@ fn Survey.check_all_named(edit self, period: PeriodRef) {
 
     _ = @ticks(:specimen(key.0))
   }
-}
-
-// Some of these may have been withdrawn.
-fn statements_naming(state: State, period: PeriodRef) -> List<StatementKey> {
-  claim every key: StatementKey {
-    if period_named(state.evidence(), key) == period { result.has(key) }
-  }
-
-  state.statements.all_with_key(it => it.named, (period.scale, period.period)).keys()
 }

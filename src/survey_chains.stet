@@ -53,7 +53,7 @@ fn Group.trace(self, state: State, calendar: Calendar, reason: Reason, gap: Gap)
     :statement(i) => {
       said = state.statements.get(@statements[i]) else panic("the group was read from this State")
       own: List<Step> = [step_for(@statements[i], said)]
-      :named(period) = said.age else return own
+      :named(period) = labels.meaning(state, said) else return own
 
       // Only at a period's end may a specimen be level with the boundary.
       if gap == 0 {

@@ -80,7 +80,7 @@ fn Group.add_all_on(edit self, state: State, calendar: Calendar, specimen: Size,
     }
 
     if not state.withdrawals.has(row.key()) {
-      @add(proof_only(state), calendar, specimen, row.key(), row.value())
+      @add(state, calendar, specimen, row.key(), row.value())
     }
   }
 }
@@ -158,7 +158,7 @@ fn Group.place(edit self, date: Date) -> Place {
 
 fn Group.add(
   edit self,
-  state: ProofOnly<State>,
+  state: State,
   calendar: Calendar,
   specimen: Size,
   key: StatementKey,
@@ -166,7 +166,8 @@ fn Group.add(
 ) {
   spec evidence = state.evidence()
   proved require calendar.follows(evidence.scales), @is_drawn_from(evidence)
-  proved require @points.get(specimen) == :specimen(key.0), evidence.standing(key) == said.age
+  proved require @points.get(specimen) == :specimen(key.0),
+    evidence.standing(key) == meaning_of(said, evidence.moved_labels)
   claim if succeeds {
     @is_drawn_from(evidence) and @extends(old self) and @statements.has(key)
   }
@@ -177,7 +178,7 @@ fn Group.add(
 
   (reason, own) = (Reason.statement(@statements.size), Place.point(specimen))
   @statements.push(key)
-  match said.age {
+  match labels.meaning(state, said) {
     :named(period) => {
       extent = calendar.extent(period) else fail undefined("{period}", [step_for(key, said)])
       (end, start) = (@place(extent.end), @place(extent.start))
