@@ -16,12 +16,29 @@ pub data Definition is Json {
 
 pub fn Definition.size(self) -> Int { @boundaries.size + @periods.size }
 
-// New definitions for some of a scale's names. None removes the name.
-pub data Changes is Json {
+pub data Rename is Json { period: Name, to: Name }
+
+// New definitions for some of a scale's names. None removes the name. The rename comes first.
+pub data Changes {
   boundaries: Map<Name, Tie?> = Map(),
   periods: Map<Name, Period?> = Map(),
+  rename: Rename? = none,
 }
 
+pub Changes is Json { null_is_none = false }
+
+// The period keeps its place, which settles the order of a listing where periods have one span.
+pub fn Definition.rename(edit self, rename: Rename) {
+  var periods = Map<Name, Period>()
+  for name, period in @periods {
+    parent = if period.parent == rename.period { rename.to } else { period.parent }
+    periods[if name == rename.period { rename.to } else { name }] = Period { ..period, parent }
+  }
+
+  @periods = periods
+}
+
+// Makes all the changes but the rename.
 pub fn Definition.apply(edit self, changes: Changes) {
   overwrite(edit @boundaries, changes.boundaries)
   overwrite(edit @periods, changes.periods)

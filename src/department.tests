@@ -145,3 +145,8 @@ pub fn try_to_move(curator: TestClient, scale: Str, boundary: Str, ma: Ma) -> Re
 pub fn try_to_tie(curator: TestClient, scale: Str, boundary: Str, tie: Str) -> Reply {
   curator.post("/scales/{scale}/revisions", "\{\"boundaries\":\{\"{boundary}\":{tie}}}")
 }
+
+pub fn try_to_rename(curator: TestClient, scale: Str, period: Str, to: Str) -> Reply {
+  rename = json.object().put("period", period).put("to", to)
+  curator.post("/scales/{scale}/revisions", json.object().object("rename", rename).finish())
+}

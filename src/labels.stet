@@ -22,6 +22,17 @@ pub fn for_new(state: State, age: Age) -> Label? {
   if label == (period.scale, period.period, 0) { none } else { label }
 }
 
+// Hands all of a period's statements on to its new name.
+pub fn move_all(edit state: State, period: PeriodRef, to: Name) {
+  var moving = Set<Label>()
+  for key in statements_naming(state, period) {
+    label = state.statements.get(key)?.label() else panic("it names a period")
+    if period_of(state, label) == period { moving.add(label) }
+  }
+
+  for label in moving { state.moved_labels.put(label, to) }
+}
+
 fn moved_to(state: State, period: PeriodRef) -> List<Label> {
   state.moved_labels.all_with_key(it => it.period, (period.scale, period.period)).keys()
 }

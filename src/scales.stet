@@ -8,9 +8,10 @@ import server/verbs { Verbs }
 import ./access { Curator }
 import ./calendar { Calendar, Changes, Definition }
 import ./evidence { stays_consistent }
+import ./renames { rename_period }
 import ./state { StatementKey, database, Revision, Scale, sign, State }
 import ./survey { Survey }
-import ./terms { BoundaryRef, Ma, Name, PeriodRef, Range, Remark, Span, Tie }
+import ./terms { BoundaryRef, Ma, Name, Period, PeriodRef, Range, Remark, Span, Tie }
 import ./routing { name_in, Paging, write_or_explain }
 
 pub fn add_routes(edit router: http.Router<Text>) {
@@ -105,7 +106,13 @@ fn history(_: SignedIn<Text>, request: Request, name: WithSlashes, paging: Pagin
   })
 }
 
-data NewScale is Json { name: Name, changes: Flat<Changes>, note: Remark = "" }
+// A new scale has nothing to rename.
+data NewScale is Json {
+  name: Name,
+  boundaries: Map<Name, Tie?> = Map(),
+  periods: Map<Name, Period?> = Map(),
+  note: Remark = "",
+}
 
 fn create(curator: Curator, request: Request, new: NewScale) -> Response {
   write_or_explain(request, curator.caller, (state, tx) => {
@@ -114,7 +121,8 @@ fn create(curator: Curator, request: Request, new: NewScale) -> Response {
     }
 
     blank = Scale { definition: Definition {}, curator: sign(tx) }
-    Created(save(edit state, edit tx, new.name, blank, new.changes.value, new.note)).respond()
+    changes = Changes { boundaries: new.boundaries, periods: new.periods }
+    Created(save(edit state, edit tx, new.name, blank, changes, new.note)).respond()
   })
 }
 
@@ -144,6 +152,7 @@ fn save(
 ) -> ScaleView {
   claim if succeeds and (old state).is_sound() { state.is_sound() }
 
+  if changes.rename is some(rename) { scale = rename_period(edit state, name, rename) }
   scale.definition.apply(changes)
   state.revisions.insert((name, tx.new_id()), Revision { changes, note, signature: sign(tx) })
   redefine(edit state, name, scale)

@@ -1,0 +1,178 @@
+import server/scenarios { kill, Reply, start, TestClient }
+import ./department {
+  add_specimens, admin, age_of, enroll, found, measured, named, range_of, record, try_to_record,
+  try_to_rename, with_server,
+}
+import ./terms { Range, Span }
+
+with scenarios
+
+// Runs a scene with the curator ann, her two scales, and the specimens m, e and d.
+fn with_cambrian(scene: fn(TestClient)) {
+  with_server(() => {
+    ann = enroll("ann", :curator)
+    ics = `
+      {"name": "ICS",
+       "boundaries": {"A": {"ma": 509, "plus_minus": 1}, "B": {"ma": 504.5}, "C": {"ma": 500.5},
+                      "D": {"ma": 497}},
+       "periods": {"Series 3": {"start": "A", "end": "D"},
+                   "Stage 5": {"start": "A", "end": "B", "parent": "Series 3"},
+                   "Drumian": {"start": "B", "end": "C", "parent": "Series 3"}}}
+      `
+    local = `
+      {"name": "Local", "boundaries": {"base": {"ma": 30}, "top": {"ma": 20}},
+       "periods": {"Stage 5": {"start": "base", "end": "top"}}}
+      `
+    for scale in [ics, local] { expect ann.post("/scales", scale).status() == 201 }
+    add_specimens(ann, ["m", "e", "d"])
+    _ = record(ann, "m", measured(505, 506))
+    _ = record(ann, "e", measured(508.5, 509.5))
+    _ = record(ann, "d", named("ICS", "Drumian"))
+    scene(ann)
+  })
+}
+
+fn revise(curator: TestClient, body: Str) -> Reply { curator.post("/scales/ICS/revisions", body) }
+
+fn rename(curator: TestClient, period: Str, to: Str) {
+  expect try_to_rename(curator, "ICS", period, to).status() == 201
+}
+
+fn found_in(reader: TestClient, period: Str) -> Text {
+  found(reader, "scale=ICS&period={period.percent_encode()}")
+}
+
+fn periods_in(scale: Reply) -> List<Text> {
+  List.filled_by(scale.int_at("periods.size"), i => scale.text_at("periods.{i}.name"))
+}
+
+fn history_size(reader: TestClient) -> Int {
+  reader.get("/scales/ICS/revisions").int_at("revisions.size")
+}
+
+fn is_refused(reply: Reply, code: Str) -> Bool {
+  reply.status() == 409 and reply.text_at("error") == code
+}
+
+test "a renamed period is listed and searched by its new name, in its own scale only" {
+  with_cambrian(ann => {
+    reply = try_to_rename(ann, "ICS", "Stage 5", "Wuliuan")
+    expect reply.status() == 201 and periods_in(reply) == ["Series 3", "Wuliuan", "Drumian"]
+    expect reply.json_at("periods.1")
+      == `{"name":"Wuliuan","start":"A","end":"B","parent":"Series 3","age":{"min_ma":504.500000,"max_ma":510.000000}}`
+    expect found_in(ann, "Wuliuan") == "m | e"
+    expect ann.get("/search?scale=ICS&period=Stage%205").status() == 404
+    expect ann.get("/search?scale=Local&period=Stage%205").status() == 200
+  })
+}
+
+test "a new statement has to use the new name" {
+  with_cambrian(ann => {
+    rename(ann, "Stage 5", "Wuliuan")
+    expect is_refused(try_to_record(ann, "e", named("ICS", "Stage 5")), "undefined_name")
+    _ = record(ann, "e", named("ICS", "Wuliuan"))
+    expect found_in(ann, "Wuliuan") == "e m | "
+    expect range_of(ann, "ICS", "A") == Range { min_ma: 508.5, max_ma: 510 }
+  })
+}
+
+test "a renamed parent keeps its children, and later revisions have to use its new name" {
+  with_cambrian(ann => {
+    reply = try_to_rename(ann, "ICS", "Series 3", "Miaolingian")
+    expect reply.status() == 201
+    for child in 1..=2 {
+      expect reply.text_at("periods.{child}.parent") == "Miaolingian"
+    }
+
+    expect age_of(ann, "d") == Span { min_ma: 500.5, max_ma: 504.5 }
+    expect found_in(ann, "Miaolingian") == "d m | e"
+
+    addition = `{"periods": {"Guzhangian": {"start": "C", "end": "D", "parent": "Series 3"}}}`
+    expect is_refused(revise(ann, addition), "undefined_name")
+    expect revise(ann, addition.replace("Series 3", "Miaolingian")).status() == 201
+  })
+}
+
+test "a rename is made along with the rest of its revision or not at all, and outlasts a restart" {
+  with_cambrian(ann => {
+    both = `{"rename": {"period": "Stage 5", "to": "Wuliuan"}, "boundaries": {"B": {"ma": 520}}}`
+    expect is_refused(revise(ann, both), "contradiction")
+    expect periods_in(ann.get("/scales/ICS")) == ["Series 3", "Stage 5", "Drumian"]
+    expect history_size(ann) == 1
+
+    expect revise(ann, both.replace("520", "505.5")).status() == 201
+    for _ in 0..2 {
+      expect found_in(ann, "Wuliuan") == " | e m" and found_in(ann, "Drumian") == "d | m"
+      expect history_size(ann) == 2
+      expect ann.get("/scales/ICS/revisions").json_at("revisions.1.changes")
+        == `{"boundaries":{"B":{"ma":505.500000}},"periods":{},"rename":{"period":"Stage 5","to":"Wuliuan"}}`
+      kill()
+      start([])
+    }
+  })
+}
+
+test "a rename needs a period of the scale, and a valid name that's free" {
+  with_cambrian(ann => {
+    for (period, to) in [("Stage 4", "Wuliuan"), ("Stage 4", "Drumian"), ("A", "Z")] {
+      expect is_refused(try_to_rename(ann, "ICS", period, to), "undefined_name")
+    }
+
+    for to in ["Drumian", "Stage 5"] {
+      expect is_refused(try_to_rename(ann, "ICS", "Stage 5", to), "taken")
+    }
+
+    for invalid in ["", "x".repeat(101)] {
+      expect try_to_rename(ann, "ICS", "Stage 5", invalid).status() == 400
+      expect try_to_rename(ann, "ICS", invalid, "Wuliuan").status() == 400
+    }
+
+    for partial in [`{"period": "Stage 5"}`, `{"to": "Wuliuan"}`, "null"] {
+      expect revise(ann, "\{\"rename\": {partial}}").status() == 400
+    }
+
+    new_scale = `{"name": "New", "rename": {"period": "Stage 5", "to": "Wuliuan"}}`
+    expect ann.post("/scales", new_scale).status() == 400
+    expect history_size(ann) == 1
+  })
+}
+
+test "a period may be renamed again, and back" {
+  with_cambrian(ann => {
+    scale = ann.get("/scales/ICS").body
+    first = ann.get("/scales/ICS/revisions").json_at("revisions.0")
+    rename(ann, "Stage 5", "Wulian")
+    rename(ann, "Wulian", "Wuliuan")
+    rename(ann, "Wuliuan", "Stage 5")
+    expect ann.get("/scales/ICS").body == scale and history_size(ann) == 4
+    expect ann.get("/scales/ICS/revisions").json_at("revisions.0") == first
+    expect not first.contains("rename")
+  })
+}
+
+test "only its own curator or an admin renames a scale's period" {
+  with_cambrian(_ => {
+    for other in [enroll("rae", :researcher), enroll("cy", :curator)] {
+      expect try_to_rename(other, "ICS", "Stage 5", "Wuliuan").status() == 403
+    }
+
+    rename(admin(), "Stage 5", "Wuliuan")
+  })
+}
+
+test "a renamed period keeps its specimens, whose statements stay as they were recorded" {
+  with_cambrian(ann => {
+    _ = record(ann, "e", named("ICS", "Stage 5"))
+    paths = ["/specimens", "/specimens/d/statements", "/specimens/e/statements"]
+    replies = paths.map(path => ann.get(path).body)
+    rename(ann, "Stage 5", "Wuliuan")
+    rename(ann, "Drumian", "Stage 6")
+    for _ in 0..2 {
+      expect paths.map(path => ann.get(path).body) == replies
+      expect found_in(ann, "Wuliuan") == "e m | " and found_in(ann, "Stage 6") == "d | "
+      expect range_of(ann, "ICS", "A") == Range { min_ma: 508.5, max_ma: 510 }
+      kill()
+      start([])
+    }
+  })
+}
