@@ -39,12 +39,18 @@ pub fn period_step(name: PeriodRef, period: Period) -> Step {
   Step { text, source: Flat(:period(name)) }
 }
 
-pub fn statement_step(statement: StatementRef, age: Age, author: Str) -> Step {
+// `age` is as it was recorded, and `meaning` is the same in the names that the scales have now.
+pub fn statement_step(statement: StatementRef, age: Age, meaning: Age, author: Str) -> Step {
   said = match age {
     :named(period) => "is {period}"
     :measured(span) => "measures {show(span.min_ma)} to {show(span.max_ma)} Ma"
     :older_than(other) => "is older than {other}"
   }
 
-  Step { text: "{statement.specimen} {said}, says {author}", source: Flat(:statement(statement)) }
+  var text = "{statement.specimen} {said}, says {author}"
+  if meaning != age and meaning is :named(now) {
+    text.add(", and that period is now called {now.period}")
+  }
+
+  Step { text, source: Flat(:statement(statement)) }
 }

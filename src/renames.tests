@@ -1,7 +1,7 @@
 import server/scenarios { kill, Reply, start, TestClient }
 import ./department {
-  add_specimens, admin, age_of, enroll, found, measured, named, range_of, record, try_to_record,
-  try_to_rename, with_server,
+  add_specimens, admin, age_of, chain_of, try_to_move, try_to_withdraw, enroll, found, measured,
+  named, range_of, record, try_to_record, try_to_rename, with_server,
 }
 import ./terms { Range, Span }
 
@@ -174,5 +174,87 @@ test "a renamed period keeps its specimens, whose statements stay as they were r
       kill()
       start([])
     }
+  })
+}
+
+test "a chain quotes a statement as it was recorded, and adds its period's new name" {
+  with_cambrian(ann => {
+    rename(ann, "Drumian", "Stage 6")
+    expect chain_of(try_to_record(ann, "d", measured(1, 2))) == [
+      "boundary C (ICS) is at 500.5 Ma",
+      "Stage 6 (ICS) runs from B to C, within Series 3",
+      "d is Drumian (ICS), says ann, and that period is now called Stage 6",
+      "d measures 1 to 2 Ma, says ann",
+    ]
+
+    rename(ann, "Stage 6", "Drumian")
+    expect chain_of(try_to_record(ann, "d", measured(1, 2)))[2] == "d is Drumian (ICS), says ann"
+  })
+}
+
+test "a statement made under the old name still stops its period from being moved or removed" {
+  with_cambrian(ann => {
+    id = record(ann, "m", named("ICS", "Stage 5"))
+
+    // A new period with the old name is no substitute.
+    replaced = `
+      {"rename": {"period": "Stage 5", "to": "Wuliuan"},
+       "periods": {"Wuliuan": null, "Stage 5": {"start": "A", "end": "B", "parent": "Series 3"}}}
+      `
+    refusal = revise(ann, replaced)
+    expect is_refused(refusal, "undefined_name")
+    expect refusal.text_at("message") == "Wuliuan (ICS) is needed, but wouldn't exist"
+    expect chain_of(refusal)
+      == ["m is Stage 5 (ICS), says ann, and that period is now called Wuliuan"]
+    expect found_in(ann, "Stage 5") == "m | e"
+
+    moved = `{"rename": {"period": "Stage 5", "to": "Wuliuan"}, "boundaries": {"B": {"ma": 507}}}`
+    expect is_refused(revise(ann, moved), "contradiction")
+
+    rename(ann, "Stage 5", "Wuliuan")
+    removal = `{"periods": {"Wuliuan": null}}`
+    expect is_refused(try_to_move(ann, "ICS", "B", 507), "contradiction")
+    expect is_refused(revise(ann, removal), "undefined_name")
+    expect try_to_withdraw(ann, "m", id).status() == 201
+    expect revise(ann, removal).status() == 201
+  })
+}
+
+test "a period that takes an old name gets none of the specimens that were named by it" {
+  with_cambrian(ann => {
+    reused = `
+      {"rename": {"period": "Drumian", "to": "Stage 6"},
+       "periods": {"Drumian": {"start": "C", "end": "D", "parent": "Series 3"}}}
+      `
+    expect revise(ann, reused).status() == 201
+    add_specimens(ann, ["g"])
+    _ = record(ann, "g", named("ICS", "Drumian"))
+    expect found_in(ann, "Stage 6") == "d | " and found_in(ann, "Drumian") == "g | "
+
+    // The two swap their names, and each keeps its own specimen.
+    rename(ann, "Drumian", "spare")
+    rename(ann, "Stage 6", "Drumian")
+    rename(ann, "spare", "Stage 6")
+    expect found_in(ann, "Stage 6") == "g | " and found_in(ann, "Drumian") == "d | "
+    expect age_of(ann, "g") == Span { min_ma: 497, max_ma: 500.5 }
+  })
+}
+
+test "a statement in another scale stays with that scale's period of the same name" {
+  with_cambrian(ann => {
+    add_specimens(ann, ["l"])
+    _ = record(ann, "l", named("Local", "Stage 5"))
+    rename(ann, "Stage 5", "Wuliuan")
+    expect found(ann, "scale=Local&period=Stage%205") == "l | "
+    expect found_in(ann, "Wuliuan") == "m | e"
+  })
+}
+
+test "a renamed period keeps its place in a listing, beside a child that fills it" {
+  with_cambrian(ann => {
+    filling = `{"periods": {"Zone": {"start": "B", "end": "C", "parent": "Drumian"}}}`
+    expect revise(ann, filling).status() == 201
+    expect periods_in(try_to_rename(ann, "ICS", "Drumian", "Stage 6"))
+      == ["Series 3", "Stage 5", "Stage 6", "Zone"]
   })
 }

@@ -52,7 +52,7 @@ fn Group.trace(self, state: State, calendar: Calendar, reason: Reason, gap: Gap)
     :rule(i) => calendar.trace_rule(@rules[i])
     :statement(i) => {
       said = state.statements.get(@statements[i]) else panic("the group was read from this State")
-      own: List<Step> = [step_for(@statements[i], said)]
+      own: List<Step> = [step_for(state, @statements[i], said)]
       :named(period) = labels.meaning(state, said) else return own
 
       // Only at a period's end may a specimen be level with the boundary.
@@ -65,9 +65,10 @@ fn Group.trace(self, state: State, calendar: Calendar, reason: Reason, gap: Gap)
   }
 }
 
-fn step_for(key: StatementKey, statement: Statement) -> Step {
+fn step_for(state: State, key: StatementKey, statement: Statement) -> Step {
   (specimen, id) = key
-  statement_step(StatementRef { specimen, id }, statement.age, statement.signature.name)
+  meaning = labels.meaning(state, statement)
+  statement_step(StatementRef { specimen, id }, statement.age, meaning, statement.signature.name)
 }
 
 // A chain that passes a boundary is traced to its date from both sides.

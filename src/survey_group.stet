@@ -180,7 +180,7 @@ fn Group.add(
   @statements.push(key)
   match labels.meaning(state, said) {
     :named(period) => {
-      extent = calendar.extent(period) else fail undefined("{period}", [step_for(key, said)])
+      extent = calendar.extent(period) else fail undefined("{period}", [step_for(state, key, said)])
       (end, start) = (@place(extent.end), @place(extent.start))
       @add_between(reason, end, own, start)
     }
