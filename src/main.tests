@@ -5,7 +5,8 @@ import server/request_search
 import server/scenarios { Reply, TestClient, anonymous, as_user, kill, start }
 import ./department {
   add_specimens, admin, age_of, curator_with_scales, enroll, ics, joined, measured, named, record,
-  try_new_password, try_to_move, try_to_record, try_to_tie, try_to_withdraw, with_server,
+  try_new_password, try_to_move, try_to_record, try_to_rename, try_to_tie, try_to_withdraw,
+  with_server,
 }
 import ./terms { Span }
 
@@ -129,6 +130,8 @@ fn set_up_team(name: Str) -> Customer {
   mistake = record(researcher, "{name}2", measured(70, 80))
   expect try_to_withdraw(researcher, "{name}2", mistake).status() == 201
   expect student.get("/search?scale={name}&period=Cretaceous").status() == 200
+  _ = record(researcher, "{name}2", named(name, "Jurassic"))
+  expect try_to_rename(curator, name, "Jurassic", "Oolitic").status() == 201
 
   Customer {
     people: [curator, researcher, student],

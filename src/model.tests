@@ -12,7 +12,7 @@ import ./slow_model {
 import ./terms { Age, BoundaryRef, Ma, Name, Range, Span }
 
 // None removes the boundary or the period.
-type Edit = boundary(Boundary, Tie?) | period(Period, Extent?)
+type Edit = boundary(Boundary, Tie?) | period(Period, Extent?) | rename(Period, Period)
 type Edits = List<Edit> where it.size <= 3
 type Limit = Int where 1 <= it <= specimen_count
 type Kind = certain | possible
@@ -41,9 +41,12 @@ fn age_for(said: Said) -> Age {
 // The server's own types can't hold an error bar that reaches outside time.
 data TieJson is Json { ma: Ma? = none, plus_minus: Ma? = none, same_as: BoundaryRef? = none }
 
+data RenameJson is Json { period: Name, to: Name }
+
 data Changes is Json {
   boundaries: Map<Name, TieJson?> = Map(),
   periods: Map<Name, terms.Period?> = Map(),
+  rename: RenameJson? = none,
 }
 
 fn changes_for(edits: [Edit]) -> Changes {
@@ -62,19 +65,22 @@ fn changes_for(edits: [Edit]) -> Changes {
         end: "b{given.end}",
         parent: if given.parent is some(parent) { "p{parent}" } else { none },
       })
+      :rename(period, to) => changes.rename = RenameJson { period: "p{period}", to: "p{to}" }
     }
   }
 
   changes
 }
 
-// A name's last edit is the one that's sent. Returns none if that removes what isn't there.
+// A name's last edit is the one that's sent. Returns none if that removes what isn't there. Any
+// rename has already been made.
 fn revised(model: Model, scale: Scale, edits: [Edit]) -> Model? {
   var next = copy model, ties = Map<Boundary, Tie?>(), periods = Map<Period, Extent?>()
   for it in edits {
     match it {
       :boundary(name, tie) => ties[name] = tie
       :period(name, extent) => periods[name] = extent
+      :rename(_, _) => {}
     }
   }
 
@@ -91,11 +97,13 @@ fn revised(model: Model, scale: Scale, edits: [Edit]) -> Model? {
   next
 }
 
-// `ids` has the server's id for each of the model's statements.
+// `ids` has the server's id for each of the model's statements, and `recorded` has what each said
+// before any renames.
 data Run {
   client: TestClient,
   model: Model = Model {},
   ids: List<Text> = [],
+  recorded: List<Said> = [],
   refusals: List<Text> = [],
 }
 
@@ -146,12 +154,17 @@ fn Run.record(edit self, statement: Statement) {
   number = numbers[statement.specimen].percent_encode()
   reply = try_to_record(@client, number, age_for(statement.said))
   @settle(reply, next)
-  if reply.status() == 201 { @ids.push(reply.text_at("statement.id")) }
+  if reply.status() == 201 {
+    @ids.push(reply.text_at("statement.id"))
+    @recorded.push(statement.said)
+  }
 }
 
 fn Run.withdraw(edit self, at: Size) {
   number = numbers[@model.statements.remove(at).specimen].percent_encode()
-  expect try_to_withdraw(@client, number, @ids.remove(at)).status() == 201
+  reply = try_to_withdraw(@client, number, @ids.remove(at))
+  expect reply.status() == 201
+  expect json.decode<Age>(reply.json_at("statement.age")) == age_for(@recorded.remove(at))
 }
 
 fn Run.revise(edit self, scale: Scale, edits: [Edit]) {
@@ -162,8 +175,19 @@ fn Run.revise(edit self, scale: Scale, edits: [Edit]) {
     return
   }
 
-  if revised(@model, scale, edits) is some(next) { return @settle(reply, next) }
-  expect reply.status() == 409 and reply.text_at("error") == "undefined_name"
+  var model = copy @model
+  if edits.last_where(it => it is :rename(_, _)) is some(:rename(period, to)) {
+    if not model.periods.has((scale, period)) { return @expect_refusal(reply, "undefined_name") }
+    if model.periods.has((scale, to)) { return @expect_refusal(reply, "taken") }
+    model = model.renamed(scale, period, to)
+  }
+
+  if revised(model, scale, edits) is some(next) { return @settle(reply, next) }
+  @expect_refusal(reply, "undefined_name")
+}
+
+fn Run.expect_refusal(edit self, reply: Reply, error: Str) {
+  expect reply.status() == 409 and reply.text_at("error") == error
   @refusals.push(reply.text_at("message"))
 }
 
@@ -245,10 +269,17 @@ fn Run.cite(self, step: json.Node, whole: Model, edit cited: Model) {
   (kind, text) = (step.at("kind").text(), step.at("text").text())
   if kind == "statement" {
     // An id that we were never given is the refused statement's, which comes last.
-    statement = whole.statements[@ids.find(step.at("id").text()) else @ids.size]
+    at = @ids.find(step.at("id").text()) else @ids.size
+    statement = whole.statements[at]
     number = numbers[statement.specimen]
     expect step.at("specimen").text() == number
-    expect text == "{number} {words_for(statement.said)}, says head"
+    recorded = @recorded.get(at) else statement.said
+    since = match statement.said {
+      :named(_, now) if statement.said != recorded => ", and that period is now called p{now}"
+      else => ""
+    }
+
+    expect text == "{number} {words_for(recorded)}, says head{since}"
     cited.statements.push(statement)
     return
   }
@@ -552,6 +583,35 @@ test "it still does as error bars move and shrink under a crowded catalog" with 
         4..=5 => :record(Statement { specimen, said: :older_than(rng.below(specimen_count)) })
         else => :record(Statement { specimen, said: :named(scale, rng.below(2)) })
       })
+    }
+  })
+}
+
+// Half of the renames come with another edit, which often gives the old name to a new period.
+fn random_action_with_renames(edit rng: Rng) -> Action {
+  if rng.below(3) > 0 { return random_action_with_bars(edit rng) }
+  var edits: List<Edit> = [:rename(rng.below(3), rng.below(3))]
+  if rng.below(2) == 0 { edits.push(random_edit(edit rng)) }
+  :revise(rng.below(2), edits)
+}
+
+test "it still does as periods are renamed, and their names go to others" with scenarios {
+  set_time_limit(5m)
+  with_server(() => {
+    var run = start_run(), rng = random.new(1), most_renamed = 0
+    for _ in 0..1_000 {
+      run.act(random_action_with_renames(edit rng))
+      var renamed = 0
+      for i, it in run.model.statements {
+        if it.said != run.recorded[i] { renamed += 1 }
+      }
+
+      most_renamed = max(most_renamed, renamed)
+    }
+
+    expect most_renamed >= 3
+    for words in ["to rename", "already has that name", "is needed", "and younger than"] {
+      expect run.refusals.any(message => message.contains(words))
     }
   })
 }

@@ -1,3 +1,4 @@
+import tasks
 import server/scenarios { kill, Reply, start, TestClient }
 import ./department {
   add_specimens, admin, age_of, chain_of, try_to_move, try_to_withdraw, enroll, found, measured,
@@ -256,5 +257,38 @@ test "a renamed period keeps its place in a listing, beside a child that fills i
     expect revise(ann, filling).status() == 201
     expect periods_in(try_to_rename(ann, "ICS", "Drumian", "Stage 6"))
       == ["Series 3", "Stage 5", "Stage 6", "Zone"]
+  })
+}
+
+test "when two renames race a statement, one is made, and the statement follows it or is refused" {
+  with_cambrian(ann => {
+    (head, rae) = (admin(), enroll("rae", :researcher))
+    replies = simulate(only: [], () => tasks.map_index(3, i => match i {
+      0 => try_to_rename(ann, "ICS", "Stage 5", "Wuliuan")
+      1 => try_to_rename(head, "ICS", "Stage 5", "Wulian")
+      else => try_to_record(rae, "e", named("ICS", "Stage 5"))
+    }))
+
+    expect replies[..2].map(it => it.status()).sorted() == [201, 409]
+    name = if replies[0].status() == 201 { "Wuliuan" } else { "Wulian" }
+    if replies[2].status() == 201 {
+      expect found_in(ann, name) == "e m | "
+    } else {
+      expect is_refused(replies[2], "undefined_name") and found_in(ann, name) == "m | e"
+    }
+  })
+}
+
+// This runs many times, with a crash, a power loss or a disk fault at each write in turn.
+test "whatever fails, a period and its specimens go by one name, and a retry renames it once" {
+  with_cambrian(ann => {
+    keyed = ann.with_header("idempotency-key", "key")
+    reply = simulate(() => try_to_rename(keyed, "ICS", "Drumian", "Stage 6"))
+    name = periods_in(ann.get("/scales/ICS"))[2]
+    if reply.end is :status(201) { expect name == "Stage 6" }
+    expect found_in(ann, name) == "d | "
+
+    rename(keyed, "Drumian", "Stage 6")
+    expect found_in(ann, "Stage 6") == "d | " and history_size(ann) == 2
   })
 }

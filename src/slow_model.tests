@@ -29,6 +29,22 @@ pub data Model {
   statements: List<Statement> = [],
 }
 
+// It's the same period, with the same boundaries, parent, children and specimens. The model keeps
+// no record of what was said, so it just changes the name wherever that is.
+pub fn Model.renamed(self, scale: Scale, period: Period, to: Period) -> Model {
+  var next = copy self
+  next.periods[(scale, to)] = next.periods.swap_remove((scale, period)) else panic("it's defined")
+  for (own_scale, name), it in copy next.periods {
+    if own_scale == scale and it.parent == period { next.periods[(scale, name)].parent = to }
+  }
+
+  for edit it in next.statements {
+    if it.said == :named(scale, period) { it.said = :named(scale, to) }
+  }
+
+  next
+}
+
 // Returns none if the ties break off or go round.
 pub fn Model.date(self, scale: Scale, boundary: Boundary) -> Date? {
   var at = (scale, boundary)
