@@ -4,9 +4,9 @@
 Every specimen is in one succession, and the youngest one's name leads through one long chain of ties.
 Every text is as long as it may be. The scales reach their quota, and slow/full_catalog.sh raises
 SPECIMENS until the other quotas are reached too. Each request still has to get its answer, or its
-whole chain. Then every dated boundary gets an error bar, and the routes are timed again. Last, in
-slow/full_catalog.sh, the ties give way to as many periods as the quota allows, whose error bars all
-overlap.
+whole chain. Then every dated boundary gets an error bar, and the routes are timed again, and once more
+after the specimens' periods are renamed. Last, in slow/full_catalog.sh, the ties give way to as many
+periods as the quota allows, whose error bars all overlap.
 """
 import http.client
 import json
@@ -194,6 +194,26 @@ def measure_with_error_bars():
           {"reason": REMARK})
 
 
+def rename(period, to):
+    return {"period": period, "to": to}
+
+
+def measure_renames():
+    """All and Early swap their names, so that no statement has its period's name, and then swap back."""
+    oldest, spare = SPECIMENS - 1, name("Spare")
+    found = call(200, "GET", f"{SEARCH}&limit=1000")
+    timed("rename every specimen's period", 201, *revision(LONG, rename=rename(ALL, spare)))
+    timed("rename and revise", 201, *revision(LONG, rename=rename(EARLY, ALL), boundaries={TOP: about(65, 2)}))
+    timed("rename it again, and revise", 201,
+          *revision(LONG, rename=rename(spare, EARLY), boundaries={TOP: about(65, 1)}))
+    assert timed("search", 200, "GET", f"/search?scale={quote(LONG)}&period={quote(EARLY)}&limit=1000") == found
+    refused("a name, by order alone", "contradiction", TIES + 5 + oldest, *statement(oldest, named(LATE)))
+
+    for period, to in [(EARLY, spare), (ALL, EARLY), (spare, ALL)]:
+        call(201, *revision(LONG, rename=rename(period, to)))
+    assert call(200, "GET", f"{SEARCH}&limit=1000") == found
+
+
 def measure_with_many_periods():
     """Boundary i becomes a year younger than i - 1, with a period between them."""
     count = TIES // 2
@@ -208,6 +228,7 @@ def measure_with_many_periods():
     oldest = SPECIMENS - 1
     assert time_reads()["max_ma"] == 146
     timed("revise", 201, *revision(LONG, boundaries={MIDDLE: tie_to(0)}))
+    timed("rename one of many", 201, *revision(TIED, rename=rename(number(1), number(0))))
 
     # This ring passes every specimen, and every period and boundary of Tied.
     youngest_period = {"named": {"scale": TIED, "period": number(count - 1)}}
@@ -241,6 +262,7 @@ def main():
             assert call(200, "GET", path_of(SPECIMENS - 1))["age"] == {"min_ma": 90, "max_ma": 145}
 
             measure_with_error_bars()
+            measure_renames()
             if os.environ.get("MANY_PERIODS"):
                 measure_with_many_periods()
         finally:

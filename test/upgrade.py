@@ -13,6 +13,7 @@ from running import Client, server
 ROLES = {"head": "admin", "cy": "curator", "rae": "researcher", "sam": "student"}
 NOTES = {"old_data": ["first", "Renne 2013", "GTS 2020"], "exact_data": ["first", "Renne 2013"]}
 ERROR_BAR = {"K/Pg": {"ma": 66.043, "plus_minus": 0.05}}
+NAMED = {"old_data": ("ICS", "Cretaceous"), "exact_data": ("NALMA", "Puercan")}  # what the jaw is
 
 
 def log_in(name):
@@ -45,6 +46,17 @@ def check(old, folder):
         history = list(student.history("ICS"))
         assert [it["note"] for it in history] == NOTES[old.name] + ["new"]
         assert history[-1]["changes"]["boundaries"] == ERROR_BAR
+
+        # A statement that the older build saved stays with its period through a rename.
+        scale, period = NAMED[old.name]
+        found = student.call(200, "GET", f"/search?scale={scale}&period={period}")
+        statements = student.call(200, "GET", "/specimens/jaw/statements")
+        assert "jaw" in [it["number"] for it in found["certain"]]
+        log_in("cy").call(201, "POST", f"/scales/{scale}/revisions", {"rename": {"period": period, "to": "New"}})
+
+    with server(folder):
+        assert student.call(200, "GET", f"/search?scale={scale}&period=New") == found
+        assert student.call(200, "GET", "/specimens/jaw/statements") == statements
 
 
 for name in NOTES:
