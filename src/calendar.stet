@@ -1,6 +1,6 @@
 // Dates every boundary and period of every time scale, and refuses definitions that don't fit
 // together. It judges them by `ma` alone, whatever their error bars.
-part calendar_order, calendar_rules, calendar_proofs
+part calendar_order, calendar_rules, calendar_proofs, calendar_renames
 
 import json { Json }
 import ./conflict { Conflict, contradiction, undefined, period_step, Step, tie_step }
@@ -29,8 +29,23 @@ pub Changes is Json { null_is_none = false }
 
 // The period keeps its place, which settles the order of a listing where periods have one span.
 pub fn Definition.rename(edit self, rename: Rename) {
+  proved require @periods.has(rename.period), not @periods.has(rename.to)
+  claim identical(@boundaries, old @boundaries)
+  claim if (old @periods).all((_, it) => it.parent != rename.to) {
+    every name: Name {
+      @periods.get(rename.swap(name)) == rename.swap_parent((old @periods).get(name))
+    }
+  }
+
   var periods = Map<Name, Period>()
   for name, period in @periods {
+    invariant if @periods.all((_, it) => it.parent != rename.to) {
+      every it: Name {
+        periods.get(rename.swap(it))
+          == if _rest.has(it) { none } else { rename.swap_parent(@periods.get(it)) }
+      }
+    }
+
     parent = if period.parent == rename.period { rename.to } else { period.parent }
     periods[if name == rename.period { rename.to } else { name }] = Period { ..period, parent }
   }
@@ -40,6 +55,10 @@ pub fn Definition.rename(edit self, rename: Rename) {
 
 // Makes all the changes but the rename.
 pub fn Definition.apply(edit self, changes: Changes) {
+  claim if changes.boundaries.is_empty() and changes.periods.is_empty() {
+    succeeds and identical(self, old self)
+  }
+
   overwrite(edit @boundaries, changes.boundaries)
   overwrite(edit @periods, changes.periods)
 }

@@ -1,13 +1,38 @@
 // Gives a period a new name, and changes nothing else about it.
+part renames_rules
+
 import error
-import ./calendar { Rename }
+import ./calendar {
+  differ_by, has_its_parents, have_same_dates, is_defined, keeps_dates, keeps_extent, keeps_shape,
+  Rename, runs_over, still_fit, swaps_back,
+}
 import ./conflict { Conflict }
+import ./evidence { Evidence }
 import ./labels
-import ./state { Scale, State }
-import ./terms { Name, PeriodRef }
+import ./state { has_each_scale, Scale, State, StatementKey }
+import ./terms { Age, Date, Extent, Ma, Name, PeriodRef, Span }
+import ./timeline { Timeline }
 
 // Returns the scale as it then is.
 pub fn rename_period(edit state: State, scale_name: Name, rename: Rename) -> Scale {
+  spec was = (old state).evidence()
+
+  // Any period may take any name that's free in its scale.
+  claim succeeds
+    == (is_defined(was.scales, PeriodRef { scale: scale_name, period: rename.period })
+      and not is_defined(was.scales, PeriodRef { scale: scale_name, period: rename.to }))
+  claim if succeeds { identical(state.scales.row(scale_name), some(result)) }
+  claim if succeeds and (old state).is_sound() {
+    state.is_sound() and is_renamed(was, state.evidence(), scale_name, rename)
+  }
+
+  // Nothing that a researcher recorded is touched.
+  claim identical(state.specimens, old state.specimens)
+    and identical(state.statements, old state.statements)
+    and identical(state.withdrawals, old state.withdrawals)
+
+  spec before = state
+  proof has_each_scale(state)
   var scale = error.found(state.scales.get(scale_name))
   if not scale.definition.periods.has(rename.period) {
     message = "there's no {rename.period} to rename"
@@ -21,5 +46,15 @@ pub fn rename_period(edit state: State, scale_name: Name, rename: Rename) -> Sca
   labels.move_all(edit state, PeriodRef { scale: scale_name, period: rename.period }, rename.to)
   scale.definition.rename(rename)
   state.scales.put(scale_name, scale)
+  proof has_each_scale(state)
+  proof if before.is_sound() {
+    has_its_parents(was.scales, scale_name)
+    prove differ_by(was.scales, state.evidence().scales, scale_name, rename)
+    names_only_periods(was, PeriodRef { scale: scale_name, period: rename.to })
+    prove is_renamed(was, state.evidence(), scale_name, rename)
+    still_fit(was.scales, state.evidence().scales, scale_name, rename)
+    keeps_readings(was, state.evidence(), scale_name, rename)
+  }
+
   scale
 }

@@ -8,8 +8,8 @@ import server/verbs { Verbs }
 import ./access { Curator }
 import ./calendar { Calendar, Changes, Definition }
 import ./evidence { stays_consistent }
-import ./renames { rename_period }
-import ./state { StatementKey, database, Revision, Scale, sign, State }
+import ./renames { is_renamed, rename_period }
+import ./state { StatementKey, database, has_each_scale, Revision, Scale, sign, State }
 import ./survey { Survey }
 import ./terms { BoundaryRef, Ma, Name, Period, PeriodRef, Range, Remark, Span, Tie }
 import ./routing { name_in, Paging, write_or_explain }
@@ -152,10 +152,23 @@ fn save(
 ) -> ScaleView {
   claim if succeeds and (old state).is_sound() { state.is_sound() }
 
+  // A rename alone does nothing more.
+  claim if succeeds
+      and (old state).is_sound()
+      and changes.boundaries.is_empty()
+      and changes.periods.is_empty()
+      and changes.rename is some(rename) {
+    is_renamed((old state).evidence(), state.evidence(), name, rename)
+      and identical(state.specimens, old state.specimens)
+  }
+
   if changes.rename is some(rename) { scale = rename_period(edit state, name, rename) }
   scale.definition.apply(changes)
   state.revisions.insert((name, tx.new_id()), Revision { changes, note, signature: sign(tx) })
-  redefine(edit state, name, scale)
+  proof has_each_scale(state)
+  shown = redefine(edit state, name, scale)
+  proof has_each_scale(state)
+  shown
 }
 
 fn redefine(edit state: State, name: Name, scale: Scale) -> ScaleView {

@@ -6,9 +6,10 @@ import error
 import json { Json }
 import server/http { Request, SignedIn }
 import server/verbs { Verbs }
-import ./calendar { are_siblings, has_one_extent, runs_over }
+import ./calendar { are_siblings, has_one_extent, keeps_extent, Rename, runs_over }
 import ./evidence { Evidence, is_in, may_be_level, rounds_to_range }
 import ./facts { Side }
+import ./renames { is_renamed, keeps_ranges, keeps_readings }
 import ./routing { PageSize }
 import ./specimens { SpecimenView }
 import ./state { database, State, StatementKey }

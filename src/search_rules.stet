@@ -43,6 +43,23 @@ pub proof fn names_are_believed(
   }
 }
 
+// A search by the new name is over the same extent as one by the old name was, and any extent has
+// the same matches.
+pub proof fn rename_keeps_matches(was: Evidence, now: Evidence, scale: Name, rename: Rename) {
+  require is_renamed(was, now, scale, rename)
+  claim every it: Extent {
+    runs_over(now.scales, PeriodRef { scale, period: rename.to }, it)
+      == runs_over(was.scales, PeriodRef { scale, period: rename.period }, it)
+  }
+
+  claim every number: Name {
+    every it: Extent { true_match(now, number, it) == true_match(was, number, it) }
+  }
+
+  keeps_extent(was.scales, now.scales, scale, rename, PeriodRef { scale, period: rename.to })
+  keeps_readings(was, now, scale, rename)
+}
+
 // A page covers the numbers after `after`, up to and including `last`. None leaves that end open.
 spec data Stretch { after: Name?, last: Name? }
 

@@ -99,6 +99,27 @@ spec fn scales_in(rows: [(Name, Scale)]) -> Scales {
   scales_in(rows[..rows.size - 1]).with_entry(name, scale.definition)
 }
 
+// The evidence has each scale's own row.
+pub proof fn has_each_scale(state: State) {
+  claim every name: Name {
+    identical(state.evidence().scales.get(name), state.scales.row(name)?.definition)
+  } by {
+    finds_row(state.scales.entries(), name, state.scales.row(name))
+  }
+}
+
+proof fn finds_row(rows: [(Name, Scale)], name: Name, scale: Scale?) {
+  require every row in rows {
+    if row.0 == name { identical(some(row.1), scale) }
+  }
+
+  require scale is none or any row in rows { row.0 == name }
+  decreases rows.size
+  claim identical(scales_in(rows).get(name), scale?.definition)
+
+  if rows.last() is some(last) and last.0 != name { finds_row(rows[..rows.size - 1], name, scale) }
+}
+
 pub spec fn State.evidence(self) -> Evidence {
   Evidence {
     scales: scales_in(@scales.entries()),

@@ -1,0 +1,77 @@
+// What a rename's claims mean, and what follows from them. This is rule 10 of NOTES.md.
+part of renames
+
+// The period has its new name in its scale and in what each standing statement means, and nothing
+// else differs.
+pub spec fn is_renamed(was: Evidence, now: Evidence, scale: Name, rename: Rename) -> Bool {
+  opaque
+  differ_by(was.scales, now.scales, scale, rename) and every key: StatementKey {
+    now.standing(key)
+      == if was.standing(key) is some(:named(period)) {
+        some(Age.named(rename.swap_in(scale, period)))
+      } else {
+        was.standing(key)
+      }
+  }
+}
+
+// A rename changes no specimen's age and no boundary's range.
+pub proof fn keeps_ranges(was: Evidence, now: Evidence, scale: Name, rename: Rename) {
+  require is_renamed(was, now, scale, rename)
+  claim every number: Name {
+    every it: Span { now.gives_range(number, it) == was.gives_range(number, it) }
+  }
+
+  claim have_same_dates(was.scales, now.scales) and every date: Date {
+    every it: Ma {
+      now.gives_youngest(date, it) == was.gives_youngest(date, it)
+        and now.gives_oldest(date, it) == was.gives_oldest(date, it)
+    }
+  }
+
+  keeps_dates(was.scales, now.scales, scale, rename)
+  keeps_readings(was, now, scale, rename)
+  prove every number: Name {
+    every year: Int {
+      now.allows_year(number, year) == was.allows_year(number, year)
+    }
+  }
+}
+
+pub proof fn keeps_readings(was: Evidence, now: Evidence, scale: Name, rename: Rename) {
+  require is_renamed(was, now, scale, rename)
+  claim every it: Timeline { now.allows(it) == was.allows(it) } by {
+    swaps_back(was.scales, now.scales, scale, rename)
+    prove is_renamed(now, was, scale, rename)
+    if was.allows(it) { keeps_reading(was, now, scale, rename, it) }
+    if now.allows(it) { keeps_reading(now, was, scale, rename, it) }
+  }
+}
+
+proof fn keeps_reading(
+  was: Evidence,
+  now: Evidence,
+  scale: Name,
+  rename: Rename,
+  timeline: Timeline,
+) {
+  require is_renamed(was, now, scale, rename), was.allows(timeline)
+  claim now.allows(timeline)
+
+  keeps_shape(was.scales, now.scales, scale, rename, timeline)
+  prove every key: StatementKey { now.holds(key, timeline) } by {
+    prove was.holds(key, timeline)
+    if now.standing(key) is some(:named(period)) {
+      keeps_extent(was.scales, now.scales, scale, rename, period)
+    }
+  }
+}
+
+proof fn names_only_periods(evidence: Evidence, name: PeriodRef) {
+  require evidence.is_consistent(), not is_defined(evidence.scales, name)
+  claim every key: StatementKey { evidence.standing(key) != :named(name) } by {
+    prove every it: Timeline {
+      if evidence.allows(it) { evidence.holds(key, it) }
+    }
+  }
+}
