@@ -25,18 +25,6 @@ pub spec fn differ_by(was: Scales, now: Scales, scale: Name, rename: Rename) -> 
   }
 }
 
-pub proof fn swaps_back(was: Scales, now: Scales, scale: Name, rename: Rename) {
-  require differ_by(was, now, scale, rename)
-  claim differ_by(now, was, scale, rename)
-
-  prove every it: PeriodRef {
-    period_in(was, rename.swap_in(scale, it))
-      == if it.scale == scale { rename.swap_parent(period_in(now, it)) } else { period_in(now, it) }
-  } by {
-    keeps_period(was, now, scale, rename, rename.swap_in(scale, it))
-  }
-}
-
 proof fn keeps_period(was: Scales, now: Scales, scale: Name, rename: Rename, it: PeriodRef) {
   require differ_by(was, now, scale, rename)
   claim period_in(now, rename.swap_in(scale, it))
@@ -80,7 +68,6 @@ pub proof fn keeps_extent(was: Scales, now: Scales, scale: Name, rename: Rename,
   }
 
   keeps_dates(was, now, scale, rename)
-  keeps_period(was, now, scale, rename, rename.swap_in(scale, name))
 }
 
 pub proof fn keeps_shape(
@@ -246,7 +233,6 @@ proof fn keeps_top(
       == has_top_within(before, name.period, steps)
   }
 
-  keeps_period(was, now, scale, rename, name)
   if steps > 0 and period_in(was, name)?.parent is some(parent) {
     keeps_top(was, now, scale, rename, PeriodRef { ..name, period: parent }, steps - 1)
   }
@@ -260,8 +246,6 @@ pub proof fn has_its_parents(scales: Scales, scale: Name) {
       if it.parent is some(parent) { periods.has(parent) }
     }
   }
-
-  prove scale_fits(scales, scale)
 }
 
 pub spec fn is_defined(scales: Scales, name: PeriodRef) -> Bool {

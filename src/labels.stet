@@ -45,7 +45,6 @@ pub fn move_all(edit state: State, period: PeriodRef, to: Name) {
 
   moving = labels_of(state, period)
   for label in moving {
-    invariant identical(state, State { ..old state, moved_labels: state.moved_labels })
     invariant every it: Label {
       state.moved_labels.row(it)
         == if moving.has(it) and not _rest.has(it) { some(to) } else { was.moved_labels.get(it) }

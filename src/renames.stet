@@ -4,7 +4,7 @@ part renames_rules
 import error
 import ./calendar {
   differ_by, has_its_parents, have_same_dates, is_defined, keeps_dates, keeps_extent, keeps_shape,
-  Rename, runs_over, still_fit, swaps_back,
+  Rename, runs_over, still_fit,
 }
 import ./conflict { Conflict }
 import ./evidence { Evidence }
@@ -51,7 +51,6 @@ pub fn rename_period(edit state: State, scale_name: Name, rename: Rename) -> Sca
     has_its_parents(was.scales, scale_name)
     prove differ_by(was.scales, state.evidence().scales, scale_name, rename)
     names_only_periods(was, PeriodRef { scale: scale_name, period: rename.to })
-    prove is_renamed(was, state.evidence(), scale_name, rename)
     still_fit(was.scales, state.evidence().scales, scale_name, rename)
     keeps_readings(was, state.evidence(), scale_name, rename)
   }

@@ -31,19 +31,15 @@ pub proof fn keeps_ranges(was: Evidence, now: Evidence, scale: Name, rename: Ren
 
   keeps_dates(was.scales, now.scales, scale, rename)
   keeps_readings(was, now, scale, rename)
-  prove every number: Name {
-    every year: Int {
-      now.allows_year(number, year) == was.allows_year(number, year)
-    }
-  }
 }
 
 pub proof fn keeps_readings(was: Evidence, now: Evidence, scale: Name, rename: Rename) {
   require is_renamed(was, now, scale, rename)
   claim every it: Timeline { now.allows(it) == was.allows(it) } by {
-    swaps_back(was.scales, now.scales, scale, rename)
-    prove is_renamed(now, was, scale, rename)
     if was.allows(it) { keeps_reading(was, now, scale, rename, it) }
+
+    // The same swap leads back, so no reading is gained either.
+    prove is_renamed(now, was, scale, rename)
     if now.allows(it) { keeps_reading(now, was, scale, rename, it) }
   }
 }
@@ -60,7 +56,6 @@ proof fn keeps_reading(
 
   keeps_shape(was.scales, now.scales, scale, rename, timeline)
   prove every key: StatementKey { now.holds(key, timeline) } by {
-    prove was.holds(key, timeline)
     if now.standing(key) is some(:named(period)) {
       keeps_extent(was.scales, now.scales, scale, rename, period)
     }
@@ -69,9 +64,5 @@ proof fn keeps_reading(
 
 proof fn names_only_periods(evidence: Evidence, name: PeriodRef) {
   require evidence.is_consistent(), not is_defined(evidence.scales, name)
-  claim every key: StatementKey { evidence.standing(key) != :named(name) } by {
-    prove every it: Timeline {
-      if evidence.allows(it) { evidence.holds(key, it) }
-    }
-  }
+  claim every key: StatementKey { evidence.standing(key) != :named(name) }
 }

@@ -9,7 +9,7 @@ import ./access { Curator }
 import ./calendar { Calendar, Changes, Definition }
 import ./evidence { stays_consistent }
 import ./renames { is_renamed, rename_period }
-import ./state { StatementKey, database, has_each_scale, Revision, Scale, sign, State }
+import ./state { StatementKey, database, Revision, Scale, sign, State }
 import ./survey { Survey }
 import ./terms { BoundaryRef, Ma, Name, Period, PeriodRef, Range, Remark, Span, Tie }
 import ./routing { name_in, Paging, write_or_explain }
@@ -165,10 +165,7 @@ fn save(
   if changes.rename is some(rename) { scale = rename_period(edit state, name, rename) }
   scale.definition.apply(changes)
   state.revisions.insert((name, tx.new_id()), Revision { changes, note, signature: sign(tx) })
-  proof has_each_scale(state)
-  shown = redefine(edit state, name, scale)
-  proof has_each_scale(state)
-  shown
+  redefine(edit state, name, scale)
 }
 
 fn redefine(edit state: State, name: Name, scale: Scale) -> ScaleView {
