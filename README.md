@@ -21,7 +21,7 @@ could demote the new admin too, so do this while only you can reach the server.
 The scales' histories are read from the disk, and have no quota. The server sets aside up to 350 MB
 of the disk for its own use. A folder from a build that kept histories in memory is converted at the
 first start, and that build can't open it afterward, so take a backup first. Nor can a build
-from before error bars open a folder in which one has been entered.
+from before error bars open a folder in which one has been entered, and the same goes for renames.
 
 ## A tour
 Ages are in Ma, which is millions of years.
@@ -94,6 +94,28 @@ All the specimens that are named by periods with error bars can narrow each othe
 one of them reads them all. For a large import, it's much quicker to add the error bars afterward,
 if the statements fit without them.
 
+## Renaming a period
+A revision may have a `rename`. The period keeps its boundaries, its parent, its children and its
+specimens. To go on with the tour:
+
+    # The Maastrichtian's `parent` is now Chalk, and a search for that finds what the Cretaceous had.
+    post /scales/ICS/revisions '{"rename": {"period": "Cretaceous", "to": "Chalk"}}'
+    get '/search?scale=ICS&period=Chalk'
+
+    # The old name now gets 404 in a search, and 409 `undefined_name` in a new statement.
+    get '/search?scale=ICS&period=Cretaceous'
+    post /specimens/shell/statements '{"age": {"named": {"scale": "ICS", "period": "Cretaceous"}}}'
+
+    # The ash's statement still reads Cretaceous, as it was recorded, and counts for the Chalk.
+    get /specimens/ash/statements
+
+    # The rename is made first, so the revision's other entries use the new name.
+    post /scales/ICS/revisions '{"rename": {"period": "Chalk", "to": "Cretaceous"},
+      "periods": {"Lower": {"start": "J/K", "end": "base Maas", "parent": "Cretaceous"}}}'
+
+A `period` that the scale doesn't have gets 409 `undefined_name`, and a `to` that it already has gets
+409 `taken`. An old name may go to another period, which gets none of the first one's specimens.
+
 ## Routes
 The roles are `student`, `researcher`, `curator` and `admin`, and each may do all that the earlier
 ones may. A `?` marks what may be left out. In a path, write a name's slash as `%2F`.
@@ -105,7 +127,7 @@ ones may. A `?` marks what may be left out. In a path, write a name's slash as `
 | `POST /me/password` | student | `{old_password, new_password}`, and gives a new `token`. All of the member's earlier tokens stop working |
 | `PUT /members/NAME/role` | admin | `{role}`, for any member but the caller, even another admin |
 | `POST /scales` | curator | `{name, boundaries?, periods?, note?}` |
-| `POST /scales/NAME/revisions` | its curator, or an admin | `{boundaries?, periods?, note?}`. Each entry adds or replaces that name, or removes it if it's `null`. All are made, or none |
+| `POST /scales/NAME/revisions` | its curator, or an admin | `{rename?, boundaries?, periods?, note?}`. `rename` is `{period, to}`, and is made first. Each other entry adds or replaces that name, or removes it if it's `null`. All are made, or none |
 | `GET /scales` | student | A list of names |
 | `GET /scales/NAME` | student | Its boundaries and periods with their dates and ranges, oldest first |
 | `GET /scales/NAME/revisions` | student | A list of who changed what |
@@ -121,7 +143,8 @@ Lists and searches come in pages of up to `limit` (100, and at most 1,000). Whil
 `next`, pass it as `from`. A write that repeats an `Idempotency-Key` header isn't made twice.
 
 A failure is `{error, message}`. A change that doesn't fit the other facts gets 409, with the error
-`contradiction`, `circular_definition` or `undefined_name`. The first two always have a `chain`:
+`contradiction`, `circular_definition`, `undefined_name` or `taken`. The first two always have a
+`chain`:
 
     {"error": "contradiction",
      "message": "jaw would be at least 66.01 Ma old, and younger than 66 Ma",
@@ -158,6 +181,12 @@ NOTES.md has the finer rules, and the quotas.
 - **Refusals** (`add_statement` and `redefine`). The check on a new statement, or on a scale's new
   definition, refuses it only if the catalog wouldn't be sound with it. Neither makes it fit by
   changing another scale or withdrawing a statement.
+- **Renames** (`rename_period`, `keeps_ranges` and `rename_keeps_matches`). The rename in a revision
+  is refused just when the old name is no period of that scale, or the new one already is. The period
+  keeps its boundaries, its parent, its children and its standing statements, and no other period
+  gains or loses any. A rename alone changes no specimen's age and no boundary's range, and the new
+  name has just the certain and possible matches that the old one had. A new statement is about the
+  period that has its name at the time (`labels.for_new`).
 - **Chains** (`narrow`), where no error bar bears on the specimens. The statements picked to explain
   why a specimen has no age left never go the long way round. No shorter chain can be made of their
   own "older than"s and any names and measurements of the same specimens. With error bars, that's
@@ -165,15 +194,15 @@ NOTES.md has the finer rules, and the quotas.
 - **Records** (`State.rules`). No route changes or removes a recorded statement. A change to a scale
   doesn't make or withdraw one either.
 
-src/calendar_rules.stet, src/timeline.stet, src/evidence.stet, src/facts.stet, src/narrowing.stet and
-src/search_rules.stet define the claims' terms.
+src/calendar_rules.stet, src/timeline.stet, src/evidence.stet, src/facts.stet, src/narrowing.stet,
+src/search_rules.stet, src/calendar_renames.stet and src/renames_rules.stet define the claims' terms.
 
 **Where the proofs stop:**
 - They trust the store's tables, indexes and walks.
 - They're about calls that finish. That there's no other panic, and no endless loop, is only tested.
 - They start from a request's values and end at a reply's. HTTP and JSON are only tested, as is
   that a route hands the right values to the proved function, and replies with its answer.
-- Ranges, searches and refusals are proved for a sound catalog. Nothing tests the whole catalog as
+- Ranges, searches, refusals and renames are proved for a sound catalog. Nothing tests the whole catalog as
   the server starts or saves, so data that was saved before these proofs is taken to be sound.
 - A search's claims are about each page, on the catalog as it is then. What happens when the catalog
   changes between pages is only tested.
@@ -183,7 +212,8 @@ src/search_rules.stet define the claims' terms.
 
 **Checked as the server runs, and tested:**
 - On every change: who may record, withdraw and revise; that a withdrawal and a scale's history are
-  final; and the quotas.
+  final; that only a revision of a scale changes which of its periods a statement is about; and the
+  quotas.
 - On every change of role: that it's made by an admin, to someone else, and that they're still an
   admin afterward. So there's always one left.
 - On every refusal of ages: that the statements picked to explain it join up. Given that, they're
@@ -195,7 +225,8 @@ src/search_rules.stet define the claims' terms.
 - That a reply shows the chain that was picked, that its words and its message are true, that its
   periods and boundaries are enough to show the conflict, and that a ring has no statement to spare.
 - That a chain has no shortcut where error bars bear on it (also src/chains.tests).
-- Which error bars get 400, and that ties and histories show them.
+- Which error bars and renames get 400, and that ties and histories show them.
+- Which error a refused rename gets, and that a renamed period keeps its place in a listing.
 - That writers who race are taken one at a time, and that acknowledged changes survive crashes and
   disk faults.
 - That a password is changed only by its own member, who gives the old one, and that this ends their
@@ -213,4 +244,4 @@ src/search_rules.stet define the claims' terms.
 The first three are tested by running the server beside a model of five specimens (src/model.tests).
 Without error bars it tries every age, and with them it asks whether each answer could be otherwise in
 some reading. It records and withdraws statements, adds, redefines and removes the boundaries and
-periods of two scales, follows searches to their last page, and reads every chain.
+periods of two scales, renames periods, follows searches to their last page, and reads every chain.
