@@ -160,6 +160,9 @@ A failure is `{error, message}`. A change that doesn't fit the other facts gets 
 NOTES.md has the finer rules, and the quotas.
 
 ## What's proved, and what's tested
+A *standing* statement is one that hasn't been withdrawn. A catalog is *sound* if its scales fit
+together and it has a reading (see Error bars), so that all its standing statements can be true at once.
+
 **Proved:**
 - **Scales** (`Calendar.new`). A boundary's date, or its error bar, is the one that its ties lead to,
   and a period runs between its boundaries' dates. Scales are found to fit together just when every
@@ -170,27 +173,29 @@ NOTES.md has the finer rules, and the quotas.
   its oldest, rounded outward to whole years, and stays within its error bar. Withdrawn statements
   don't count.
 - **Searches** (`search.run`). A specimen is certain just when it's in the period in every reading,
-  and possible just when it's in some but not all. So it's certain under its own name, and no match
-  for that period's siblings, however wide the error bars. `searched` is the period's widest extent,
-  and has each certain match's range inside it. A page has every match of the kinds asked for between
-  its cursor and the next one, and nothing else. Each comes once, in order, with its own range. Each
-  cursor is past the one before, and the last page has all the rest.
-- **Saved data** (`State.rules`). A new catalog is sound: its scales fit together, and it has a
-  reading. Every change by any route keeps it so. Reads still panic on a catalog that isn't sound, but
-  can't reach that panic on one that is.
+  and possible just when it's in some but not all. So a specimen that's named by a period is certain
+  for it, and no match for its siblings, however wide the error bars. `searched` is the period's
+  widest extent, and has each certain match's range inside it. Following `next` to the last page gives
+  every match of the kinds asked for, and nothing else. Each comes once, in order, with its own range.
+- **Saved data** (`State.rules`). A new catalog is sound, and every change by any route keeps it so.
 - **Refusals** (`add_statement` and `redefine`). The check on a new statement, or on a scale's new
   definition, refuses it only if the catalog wouldn't be sound with it. Neither makes it fit by
   changing another scale or withdrawing a statement.
-- **Renames** (`rename_period`, `keeps_ranges` and `rename_keeps_matches`). The rename in a revision
-  is refused just when the old name is no period of that scale, or the new one already is. The period
+- **Renames** (`rename_period`, `keeps_ranges` and `rename_keeps_matches`). The check on a rename
+  refuses it just when the old name is no period of that scale, or the new one already is. The period
   keeps its boundaries, its parent, its children and its standing statements, and no other period
   gains or loses any. A rename alone changes no specimen's age and no boundary's range, and the new
-  name has just the certain and possible matches that the old one had. A new statement is about the
-  period that has its name at the time (`labels.for_new`).
-- **Chains** (`narrow`), where no error bar bears on the specimens. The statements picked to explain
-  why a specimen has no age left never go the long way round. No shorter chain can be made of their
-  own "older than"s and any names and measurements of the same specimens. With error bars, that's
-  only tested.
+  name has just the certain and possible matches that the old one had.
+- **Names in new statements** (`labels.for_new`). A name is taken to mean the period that has it at
+  the time, even if another had it before. That the statement is then saved with that meaning is only
+  tested.
+- **Short chains** (`narrow`). When a specimen would have to be older than one date and younger than
+  another, no shorter chain can be made from the chain's own "older than"s and the same specimens'
+  names and measurements. That all of those names and measurements are considered is only tested.
+  - If one of the specimens, or any that "older than"s link them to, is named by a period with an
+    error bar, the whole rule is only tested.
+  - The rule doesn't cover a ring of "older than"s. That may be shown whole, even if names or
+    measurements would show a conflict in fewer statements.
 - **Records** (`State.rules`). No route changes or removes a recorded statement. A change to a scale
   doesn't make or withdraw one either.
 
@@ -199,16 +204,19 @@ src/search_rules.stet, src/calendar_renames.stet and src/renames_rules.stet defi
 
 **Where the proofs stop:**
 - They trust the store's tables, indexes and walks.
-- They're about calls that finish. That there's no other panic, and no endless loop, is only tested.
+- They're about calls that finish. That none panics or runs for ever is only tested, apart from the
+  panic on a catalog that isn't sound, which a sound one is proved never to reach.
 - They start from a request's values and end at a reply's. HTTP and JSON are only tested, as is
   that a route hands the right values to the proved function, and replies with its answer.
-- Ranges, searches, refusals and renames are proved for a sound catalog. Nothing tests the whole catalog as
-  the server starts or saves, so data that was saved before these proofs is taken to be sound.
+- A change that passes a proved check can still be refused for another reason, such as a quota.
+- Ranges, searches, refusals and renames are proved for a sound catalog. Nothing tests the whole
+  catalog as the server starts or saves, so data from before these proofs is taken to be sound.
 - A search's claims are about each page, on the catalog as it is then. What happens when the catalog
   changes between pages is only tested.
-- They count "older" as by at least a hundred-millionth of a year. The longest succession that the
-  quotas allow still fits in one year. That is only tested, as are the limits of 0 and 13,800 Ma
-  and the two ends of an error bar, which the claims share with the code.
+- They count "older" as by at least a hundred-millionth of a year. It's only tested that this is fine
+  enough, so that the longest succession that the quotas allow fits in one year.
+- The claims rely on the program's own code for the limits of 0 and 13,800 Ma, and for an error bar's
+  middle and ends. So those are only tested.
 
 **Checked as the server runs, and tested:**
 - On every change: who may record, withdraw and revise; that a withdrawal and a scale's history are
@@ -216,15 +224,16 @@ src/search_rules.stet, src/calendar_renames.stet and src/renames_rules.stet defi
   quotas.
 - On every change of role: that it's made by an admin, to someone else, and that they're still an
   admin afterward. So there's always one left.
-- On every refusal of ages: that the statements picked to explain it join up. Given that, they're
-  proved to be standing statements, or the refused one, that conflict with no more than the scales.
+- On every refusal of ages: that each statement picked for the chain leads on to the next. Given that,
+  it's proved that each is a standing statement or the refused one, and that they and the scales
+  can't all be true.
 
 **Only tested:**
 - That a revision makes just the changes that it lists, and the dates and ranges in
   `GET /scales/NAME` and `GET /specimens`.
 - That a reply shows the chain that was picked, that its words and its message are true, that its
   periods and boundaries are enough to show the conflict, and that a ring has no statement to spare.
-- That a chain has no shortcut where error bars bear on it (also src/chains.tests).
+- That a chain has no shortcut, where Short chains leaves that to tests (also src/chains.tests).
 - Which error bars and renames get 400, and that ties and histories show them.
 - Which error a refused rename gets, and that a renamed period keeps its place in a listing.
 - That writers who race are taken one at a time, and that acknowledged changes survive crashes and
