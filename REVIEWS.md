@@ -55,3 +55,50 @@ These look deliberate, but could hurt a user. Each was tried.
   catalog takes 300,000 writes, and NOTES.md says that the quotas have no limit for each member.
 - **Anyone who can reach the server can join, and then read the whole catalog,** and no route shows
   an admin who has joined.
+
+## 2027-01-07, a second look, at 2f82015
+No new bug. The code hasn't changed since the review above, so its bug is still open.
+
+**Tried,** on the built server, where that review didn't look:
+- 60,000 random revisions of two scales, beside a separate checker, for conflicts among scales alone:
+  loops of ties and of parents, removals, overlaps and renames. Every verdict and message was right,
+  and every chain was true and enough to show its conflict.
+- 36 random data folders written by three earlier builds, from before renames, error bars and
+  histories on disk. Each read the same in this build, and kept its matches when every period was
+  renamed. The builds from before renames and error bars refused a folder that had one, and left it whole.
+- Writes held open across a change of password, a demotion and a logout, which were all refused.
+  Logins that raced a change of password, none of whose tokens outlived it. Odd members' names and
+  passwords, and the `ADMIN_` settings with a taken name or a bad password.
+- Disk writes that fail and then work again, a folder copied or swapped while in use, and a changed
+  byte in each data file. Each gave the right history, an error or a refusal to start.
+- 120,000 revisions from eight writers, read back whole and in order, also while they were written.
+- Up to 500 searches at once on 100,000 specimens with error bars, and 30 with just 512 MiB. Those
+  that didn't fit got 503, 504 or 507, and writes went on.
+- Both scripts in slow/, which pass, with no request over 4.2 s. 6,000 boundaries that have to
+  coincide, and 200,000 names of periods with error bars, where no request took over 3.3 s.
+
+### For the owner to decide
+None of these breaks a written rule, but each could hurt a user. Each was tried.
+- **With error bars, every page costs as much as the whole catalog.** 100,000 specimens were named
+  by 100 stages. Following a search's 10,000 matches, 100 to a page, took 0.8 s. With an error bar on
+  each boundary it took 47 s, or 5 s with `limit=1000`. `GET /specimens` went from 1.3 s for all 1,000
+  pages to 0.4 s for each, and 40 students who searched at once waited up to 8 s. README.md warns
+  that such a request reads all those specimens, but NOTES.md accepts the cost only for imports.
+- **A search's pages can come from different states of the catalog.** a, b, c and d measure 21 to 23,
+  and P runs from 30 to 20. With `limit=2`, the first page has a and b as certain. P's end is moved
+  to 25, and the second page is empty. The reader has a and b, though the answer was first all four
+  and then none. Only the change in `searched` hints at it.
+- **A specimen doesn't show the statements that narrow it from elsewhere.** b measures 21 to 23, and
+  is said to be older than e. e's age is now 0 to 23, and its list of statements is empty. To find a
+  mistyped `older_than`, one has to read other specimens' lists, or provoke a refusal.
+- **Removing one period can list another before its own parent.** A scale is given Old, from 20 to
+  10, then Series, from 30 to 20, and then its child Stage, which fills it. It lists Series, Stage and
+  Old. After Old is removed, it lists Stage and then Series. A client that draws the chart in one
+  pass would meet the child first.
+- **Damage to a history isn't noticed until it's read or merged.** With one byte changed in a
+  `store/*.table` file, the server starts, `/healthz` says ok, and revisions get 201. The history gets
+  500 `damaged` at that page, and so gives no cursor to the later ones. README.md doesn't say how to
+  take a backup or restore one.
+- **Members' names don't follow NOTES.md's rule on names.** They have at most 64 characters, and
+  "ANN" is taken once "Ann" is. But a stranger may join as "hеad", with a Cyrillic е, beside the
+  admin "head".
