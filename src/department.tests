@@ -80,6 +80,17 @@ pub fn curator_with_scales() -> TestClient {
   curator
 }
 
+// Returns a curator who has defined the scale S, whose one period P runs from 30 to 20 Ma.
+pub fn curator_with_small_scale() -> TestClient {
+  curator = enroll("cy", :curator)
+  scale = `
+    {"name": "S", "boundaries": {"a": {"ma": 30}, "b": {"ma": 20}, "c": {"ma": 10}},
+     "periods": {"P": {"start": "a", "end": "b"}}}
+    `
+  expect curator.post("/scales", scale).status() == 201
+  curator
+}
+
 // The sentences in a refusal's chain.
 pub fn chain_of(refusal: Reply) -> List<Text> {
   expect refusal.status() == 409

@@ -1,6 +1,7 @@
-import server/scenarios { TestClient, anonymous }
+import server/scenarios { TestClient, anonymous, kill, start }
 import ./department {
-  add_specimens, admin, curator_with_scales, enroll, found, measured, named, record, with_server,
+  add_specimens, admin, curator_with_scales, curator_with_small_scale, enroll, found, measured,
+  named, record, with_server,
 }
 
 with scenarios
@@ -43,6 +44,40 @@ test "anything but a cursor gives the first page" {
   with_student(sam => {
     for from in ["", "ash", "6", "ff", "20"] {
       expect found(sam, "scale=ICS&period=Cretaceous&limit=1&from={from}") == "ammonite | "
+    }
+  })
+}
+
+// Runs a scene with the specimens A1 and Z1, which are both certainly of the period P.
+fn with_two_matches(scene: fn(TestClient)) {
+  with_server(() => {
+    cy = curator_with_small_scale()
+    add_specimens(cy, ["A1", "Z1"])
+    for number in ["A1", "Z1"] { _ = record(cy, number, measured(21, 23)) }
+    scene(cy)
+  })
+}
+
+test "a count, a catalog number or another list's cursor makes a search skip nothing" {
+  set_time_limit(120s)
+  with_two_matches(cy => {
+    others = ["A1", cy.get("/specimens?limit=1").text_at("next")]
+    for from in List.filled_by(10_000, n => "{n}") + others {
+      expect found(cy, "scale=S&period=P&from={from}") == "A1 Z1 | "
+    }
+  })
+}
+
+test "a search's own cursor leads to its next page, also after a restart" {
+  with_two_matches(cy => {
+    query = "scale=S&period=P&limit=1"
+    expect found(cy, query) == "A1 | "
+    next = cy.get("/search?{query}").text_at("next")
+    for _ in 0..2 {
+      expect found(cy, "{query}&from={next}") == "Z1 | "
+      expect not cy.get("/search?{query}&from={next}").contains("next")
+      kill()
+      start([])
     }
   })
 }
