@@ -1,7 +1,7 @@
 import server/scenarios { TestClient, anonymous, kill, start }
 import ./department {
   add_specimens, admin, curator_with_scales, curator_with_small_scale, enroll, found, measured,
-  named, record, with_server,
+  named, record, try_to_move, with_server,
 }
 
 with scenarios
@@ -64,6 +64,20 @@ test "a count, a catalog number or another list's cursor makes a search skip not
     others = ["A1", cy.get("/specimens?limit=1").text_at("next")]
     for from in List.filled_by(10_000, n => "{n}") + others {
       expect found(cy, "scale=S&period=P&from={from}") == "A1 Z1 | "
+    }
+  })
+}
+
+test "a search and the other lists never take each other's cursors" {
+  with_student(sam => {
+    _ = record(admin(), "ash", measured(65, 67))
+    expect try_to_move(admin(), "ICS", "K/Pg", 66.043).status() == 201
+    search = "/search?scale=ICS&period=Cretaceous&limit=1"
+    lists = ["/scales", "/scales/ICS/revisions", "/specimens", "/specimens/ash/statements"]
+    for list in lists.map(path => "{path}?limit=1") {
+      for (giver, taker) in [(list[..], search), (search, list[..])] {
+        expect sam.get("{taker}&from={sam.get(giver).text_at("next")}").body == sam.get(taker).body
+      }
     }
   })
 }

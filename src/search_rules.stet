@@ -60,6 +60,9 @@ pub proof fn rename_keeps_matches(was: Evidence, now: Evidence, scale: Name, ren
   keeps_readings(was, now, scale, rename)
 }
 
+// Whatever could be a catalog number, as any count could, starts a search at its first page.
+pub proof fn no_name_is_a_cursor(from: Name) { claim number_in(from) is none }
+
 // A page covers the numbers after `after`, up to and including `last`. None leaves that end open.
 spec data Stretch { after: Name?, last: Name? }
 
