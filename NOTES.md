@@ -31,6 +31,8 @@ it ends and lies inside its parent, and siblings don't overlap and keep the orde
 10. A renamed period keeps its boundaries, its parent, its children and its specimens. A rename alone
     changes no specimen's age and no boundary's range, and a search by the new name finds just what
     a search by the old name found.
+11. A search gives its first page unless `from` is a search's cursor, and following `next` gives every
+    match once.
 
 ## Other rules
 - A revision that contradicts a standing statement, or another curator's scale, is refused. An admin
@@ -62,8 +64,9 @@ it ends and lies inside its parent, and siblings don't overlap and keep the orde
   refused change, which isn't saved, so that statement's id leads nowhere. Where error bars bear on
   it, each period and boundary is listed once, and the way from one sibling to another may list those
   in between.
-- A page of specimens may end before its `limit`, once it holds about 1 MiB. A `from` that isn't a
-  cursor gives the first page.
+- A page of specimens may end before its `limit`, once it holds about 1 MiB.
+- A `from` that isn't one of that list's cursors gives the first page. No count or catalog number is
+  ever a search's cursor. All searches share theirs, so one still works after a period is renamed.
 - Anyone may join as a student, and admins give the other roles.
 - No route lists the members or their roles, even for an admin.
 - The number of members isn't limited, though one address may only join 600 times an hour. Accounts

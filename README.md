@@ -177,6 +177,8 @@ together and it has a reading (see Error bars), so that all its standing stateme
   for it, and no match for its siblings, however wide the error bars. `searched` is the period's
   widest extent, and has each certain match's range inside it. Following `next` to the last page gives
   every match of the kinds asked for, and nothing else. Each comes once, in order, with its own range.
+  A `from` that could be a catalog number, such as a count, gives the first page
+  (`no_name_is_a_cursor`). That another list's cursor does is only tested.
 - **Saved data** (`State.rules`). A new catalog is sound, and every change by any route keeps it so.
 - **Refusals** (`add_statement` and `redefine`). The check on a new statement, or on a scale's new
   definition, refuses it only if the catalog wouldn't be sound with it. Neither makes it fit by

@@ -110,18 +110,21 @@ pub fn run(state: State, query: Query) -> Results {
   }
 }
 
+// A search's cursor begins with this. No name can, and no other list's cursor does.
+const cursor_mark = "./"
+
 // The store's own pages aren't used here, since a proof can't tell which rows are on them.
 fn cursor_after(number: Name) -> Text {
   claim number_in(result) == number
 
-  codec.hex(number)
+  cursor_mark + codec.hex(number)
 }
 
 // Anything but a cursor asks for the first page, as it does in the other lists.
 fn number_in(cursor: Str) -> Name? {
   claim if cursor.is_empty() { result is none }
 
-  bytes = try codec.from_hex(cursor)
+  bytes = try codec.from_hex(try cursor.strip_prefix(cursor_mark))
   Name.of(try bytes.utf8())
 }
 
