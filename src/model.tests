@@ -98,14 +98,17 @@ fn revised(model: Model, scale: Scale, edits: [Edit]) -> Model? {
 }
 
 // `ids` has the server's id for each of the model's statements, and `recorded` has what each said
-// before any renames.
+// before any renames. `entries` has every accepted statement, withdrawn or not.
 data Run {
   client: TestClient,
   model: Model = Model {},
   ids: List<Text> = [],
   recorded: List<Said> = [],
+  entries: List<Entry> = [],
   refusals: List<Text> = [],
 }
+
+data Entry { id: Text, statement: Statement }
 
 // S has two periods that touch. T has one, which ends where they meet.
 fn start_run() -> Run {
@@ -157,6 +160,7 @@ fn Run.record(edit self, statement: Statement) {
   if reply.status() == 201 {
     @ids.push(reply.text_at("statement.id"))
     @recorded.push(statement.said)
+    @entries.push(Entry { id: reply.text_at("statement.id"), statement })
   }
 }
 
@@ -355,9 +359,46 @@ fn Run.expect_same_answers(self) {
     expect json.decode<Span>(listed.json_at("specimens.{specimen}.age")) == age
   }
 
+  for specimen in 0..specimen_count { @expect_same_records(specimen) }
   for scale in 0..2 { @expect_same_dates(scale) }
   for (scale, period), _ in @model.periods {
     @expect_same_search(answers, scale, period, none, specimen_count)
+  }
+}
+
+// A statement, as a list shows it. Only a mention has `specimen`.
+data Listed is Json { specimen: Text?, id: Text, age: Age, withdrawn: WithdrawalJson? }
+data WithdrawalJson { by: Text }
+
+fn Run.listed(self, entry: Entry) -> Listed {
+  Listed {
+    specimen: none,
+    id: entry.id,
+    age: age_for(entry.statement.said),
+    withdrawn: if @ids.has(entry.id) { none } else { WithdrawalJson { by: "head" } },
+  }
+}
+
+// Each statement is found from its own specimen, and an "older than" from the other one too.
+fn Run.expect_same_records(self, specimen: Specimen) {
+  own = @entries.filter(it => it.statement.specimen == specimen)
+  expect @read_list(specimen, "statements") == own.map(it => @listed(it))
+
+  mentions = @entries
+    .filter(it => it.statement.said == :older_than(specimen))
+    .sorted_by(it => it.statement.specimen)
+  expect @read_list(specimen, "mentions")
+    == mentions.map(it => Listed { ..@listed(it), specimen: numbers[it.statement.specimen] })
+}
+
+// Follows one of a specimen's lists to its last page.
+fn Run.read_list(self, specimen: Specimen, list: Str) -> List<Listed> {
+  path = "/specimens/{numbers[specimen].percent_encode()}/{list}?limit=20"
+  var all = List<Listed>(), from = ""
+  loop {
+    page = json.parse(@client.get("{path}&from={from}").body)
+    all += page.at(list).decode<List<Listed>>()
+    from = page.at("next").opt_text() else return all
   }
 }
 
