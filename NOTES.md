@@ -33,6 +33,7 @@ it ends and lies inside its parent, and siblings don't overlap and keep the orde
     a search by the old name found.
 11. A search gives its first page unless `from` is a search's cursor, and following `next` gives every
     match once.
+12. Every "older than" can be found from both of its specimens.
 
 ## Other rules
 - A revision that contradicts a standing statement, or another curator's scale, is refused. An admin

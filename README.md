@@ -50,6 +50,9 @@ Ages are in Ma, which is millions of years.
     # The ash is certainly Cretaceous, and the shell possibly.
     get '/search?scale=ICS&period=Cretaceous'
 
+    # The ash's mentions lead to the statement that was recorded on the shell.
+    get /specimens/ash/mentions
+
     # This is refused, with the chain from the ash's measurement to the date of K/Pg.
     post /specimens/jaw/statements '{"age": {"older_than": "shell"}}'
 
@@ -135,6 +138,7 @@ ones may. A `?` marks what may be left out. In a path, write a name's slash as `
 | `GET /specimens`, `GET /specimens/NUMBER` | student | A list, or one, with the narrowed `age` |
 | `POST /specimens/NUMBER/statements` | researcher | `{age, source?}` |
 | `GET /specimens/NUMBER/statements` | student | A list of what was recorded |
+| `GET /specimens/NUMBER/mentions` | student | A list of the statements whose `older_than` is this specimen, even withdrawn ones. Each adds `specimen`, the number that it was recorded on. They're in order of that, and then as recorded |
 | `POST /specimens/NUMBER/statements/ID/withdrawal` | its author, or an admin | `{reason?}`. The statement stops counting, and stays on record |
 | `GET /search?scale=S&period=P` | student | The lists `certain` and `possible`. Add `only=certain` or `only=possible` for just one |
 | `GET /healthz` | anyone | |
@@ -236,6 +240,7 @@ src/search_rules.stet, src/calendar_renames.stet and src/renames_rules.stet defi
 - That a reply shows the chain that was picked, that its words and its message are true, that its
   periods and boundaries are enough to show the conflict, and that a ring has no statement to spare.
 - That a chain has no shortcut, where Short chains leaves that to tests (also src/chains.tests).
+- That a specimen's statements and mentions are listed whole, and in order.
 - Which error bars and renames get 400, and that ties and histories show them.
 - Which error a refused rename gets, and that a renamed period keeps its place in a listing.
 - That writers who race are taken one at a time, and that acknowledged changes survive crashes and
@@ -252,7 +257,8 @@ src/search_rules.stet, src/calendar_renames.stet and src/renames_rules.stet defi
   (slow/full_catalog.sh). Other writers wait meanwhile. That catalog needs a server with 4 GiB of
   memory.
 
-The first three are tested by running the server beside a model of five specimens (src/model.tests).
+The first four are tested by running the server beside a model of five specimens (src/model.tests).
 Without error bars it tries every age, and with them it asks whether each answer could be otherwise in
 some reading. It records and withdraws statements, adds, redefines and removes the boundaries and
-periods of two scales, renames periods, follows searches to their last page, and reads every chain.
+periods of two scales, renames periods, follows lists and searches to their last page, and reads every
+chain.

@@ -70,10 +70,14 @@ test "a count, a catalog number or another list's cursor makes a search skip not
 
 test "a search and the other lists never take each other's cursors" {
   with_student(sam => {
-    _ = record(admin(), "ash", measured(65, 67))
+    _ = record(admin(), "ash", :older_than("jaw"))
+    _ = record(admin(), "chalk", :older_than("jaw"))
     expect try_to_move(admin(), "ICS", "K/Pg", 66.043).status() == 201
     search = "/search?scale=ICS&period=Cretaceous&limit=1"
-    lists = ["/scales", "/scales/ICS/revisions", "/specimens", "/specimens/ash/statements"]
+    lists = [
+      "/scales", "/scales/ICS/revisions", "/specimens", "/specimens/ash/statements",
+      "/specimens/jaw/mentions",
+    ]
     for list in lists.map(path => "{path}?limit=1") {
       for (giver, taker) in [(list[..], search), (search, list[..])] {
         expect sam.get("{taker}&from={sam.get(giver).text_at("next")}").body == sam.get(taker).body

@@ -1,5 +1,6 @@
 // The routes for what researchers say about a specimen's age.
 import error
+import format { Flat }
 import json { Json }
 import server/http { Created, Reply, Request, Response, SignedIn, WithSlashes }
 import server/verbs { Verbs }
@@ -9,11 +10,12 @@ import ./labels
 import ./routing { name_in, Paging, write_or_explain }
 import ./state { database, sign, State, Statement, StatementKey, Withdrawal }
 import ./survey { Survey }
-import ./terms { Age, Remark, Span }
+import ./terms { Age, Name, Remark, Span }
 
 pub fn add_routes(edit router: http.Router<Text>) {
   router.write("POST /specimens/:number*/statements", create)
   router.read("GET /specimens/:number*/statements", list)
+  router.read("GET /specimens/:number*/mentions", list_mentions)
   router.write("POST /specimens/:number*/statements/:id/withdrawal", withdraw)
 }
 
@@ -50,6 +52,28 @@ fn list(_: SignedIn<Text>, request: Request, number: WithSlashes, paging: Paging
     rows = state.statements.all().under(specimen)
     page = rows.page(paging.from, paging.limit, (key, statement) => view(state, key, statement))
     Statements { statements: page.items, next: page.next }
+  })
+}
+
+// A statement that another specimen is older than this one. `specimen` is that other's number.
+data Mention { specimen: Name, statement: Flat<StatementView> }
+data Mentions is Json { mentions: List<Mention>, next: Text? }
+
+fn list_mentions(
+  _: SignedIn<Text>,
+  request: Request,
+  number: WithSlashes,
+  paging: Paging,
+) -> Mentions {
+  specimen = name_in(number)
+  database.read(request, state => {
+    if not state.specimens.has(specimen) { fail error.not_found() }
+    rows = state.statements.all_with_key(it => it.older_than, specimen)
+    page = rows.page(paging.from, paging.limit, (key, statement) => {
+      Mention { specimen: key.0, statement: Flat(view(state, key, statement)) }
+    })
+
+    Mentions { mentions: page.items, next: page.next }
   })
 }
 
