@@ -1,8 +1,8 @@
 import tasks
 import server/scenarios { kill, Reply, start, TestClient }
 import ./department {
-  add_specimens, admin, age_of, chain_of, try_to_move, try_to_withdraw, enroll, found, measured,
-  named, range_of, record, try_to_record, try_to_rename, with_server,
+  add_specimens, admin, age_of, chain_of, curator_with_small_scale, try_to_move, try_to_withdraw,
+  enroll, found, measured, named, range_of, record, try_to_record, try_to_rename, with_server,
 }
 import ./terms { Range, Span }
 
@@ -175,6 +175,39 @@ test "a renamed period keeps its specimens, whose statements stay as they were r
       kill()
       start([])
     }
+  })
+}
+
+// The `period_now` of the specimen's first statement, which has to have been recorded as P.
+fn period_now(reader: TestClient, number: Str) -> Text? {
+  listed = reader.get("/specimens/{number}/statements")
+  expect listed.json_at("statements.0.age") == `{"named":{"scale":"S","period":"P"}}`
+  if listed.contains("period_now") { listed.text_at("statements.0.period_now") } else { none }
+}
+
+test "a standing statement shows its period's present name, if that isn't the recorded one" {
+  with_server(() => {
+    cy = curator_with_small_scale()
+    add_specimens(cy, ["x", "y"])
+    _ = record(cy, "x", named("S", "P"))
+    reused = `{"rename": {"period": "P", "to": "Q"}, "periods": {"P": {"start": "b", "end": "c"}}}`
+    expect cy.post("/scales/S/revisions", reused).status() == 201
+    id = record(cy, "y", named("S", "P"))
+    expect period_now(cy, "x") == "Q" and period_now(cy, "y") is none
+
+    expect try_to_rename(cy, "S", "Q", "R").status() == 201
+    expect period_now(cy, "x") == "R"
+    kill()
+    start([])
+    expect period_now(cy, "x") == "R"
+
+    expect try_to_rename(cy, "S", "P", "T").status() == 201
+    expect try_to_rename(cy, "S", "R", "P").status() == 201
+    expect period_now(cy, "x") is none and period_now(cy, "y") == "T"
+
+    withdrawal = try_to_withdraw(cy, "y", id)
+    expect withdrawal.status() == 201 and not withdrawal.contains("period_now")
+    expect period_now(cy, "y") is none
   })
 }
 
