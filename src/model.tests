@@ -367,19 +367,32 @@ fn Run.expect_same_answers(self) {
 }
 
 // A statement, as a list shows it. Only a mention has `specimen`.
-data Listed is Json { specimen: Text?, id: Text, age: Age, withdrawn: WithdrawalJson? }
+data Listed is Json {
+  specimen: Text?,
+  id: Text,
+  age: Age,
+  period_now: Name?,
+  withdrawn: WithdrawalJson?,
+}
+
 data WithdrawalJson { by: Text }
 
 fn Run.listed(self, entry: Entry) -> Listed {
+  standing = @ids.find(entry.id).map(at => @model.statements[at].said)
   Listed {
     specimen: none,
     id: entry.id,
     age: age_for(entry.statement.said),
-    withdrawn: if @ids.has(entry.id) { none } else { WithdrawalJson { by: "head" } },
+    period_now: match standing {
+      some(:named(_, now)) if standing != entry.statement.said => "p{now}"
+      else => none
+    },
+    withdrawn: if standing is not none { none } else { WithdrawalJson { by: "head" } },
   }
 }
 
-// Each statement is found from its own specimen, and an "older than" from the other one too.
+// Each statement is found from its own specimen, and an "older than" from the other one too. A
+// standing name leads to the period that the model counts it for.
 fn Run.expect_same_records(self, specimen: Specimen) {
   own = @entries.filter(it => it.statement.specimen == specimen)
   expect @read_list(specimen, "statements") == own.map(it => @listed(it))
