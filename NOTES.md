@@ -1,9 +1,7 @@
 # Notes
 
 ## Open questions
-- **Should a list of statements also give a renamed period's new name?** Here it shows just the name
-  that the researcher recorded (rule 3), which may since have gone to another period. The scale's
-  history has the rename, and a refusal's chain gives both names.
+None.
 
 ## What must always hold
 A *reading* gives each boundary one date within its error bar, shared by every period and tie that
@@ -33,7 +31,8 @@ it ends and lies inside its parent, and siblings don't overlap and keep the orde
     a search by the old name found.
 11. A search gives its first page unless `from` is a search's cursor, and following `next` gives every
     match once.
-12. Every "older than" can be found from both of its specimens.
+12. Every "older than" can be found from both of its specimens, and every standing name leads to the
+    period that it counts for.
 
 ## Other rules
 - A revision that contradicts a standing statement, or another curator's scale, is refused. An admin
@@ -58,8 +57,8 @@ it ends and lies inside its parent, and siblings don't overlap and keep the orde
   revision, and a period that takes it gets none of the renamed one's children or specimens.
 - A rename of a period that doesn't exist gets `undefined_name`, even if the new name is taken too. A
   null `rename` gets 400.
-- A statement is always shown with the name that was recorded. In a chain, its text adds the period's
-  present name if that differs.
+- A statement is always shown with the name that was recorded. If its period now has another, a
+  chain's text adds that, as `period_now` does elsewhere. A withdrawn statement has no `period_now`.
 - A refusal shows one chain, which needn't be the shortest in the whole catalog, and its message
   gives that chain's ages, or names a boundary if order alone conflicts. The chain includes the
   refused change, which isn't saved, so that statement's id leads nowhere. Where error bars bear on

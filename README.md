@@ -109,7 +109,7 @@ specimens. To go on with the tour:
     get '/search?scale=ICS&period=Cretaceous'
     post /specimens/shell/statements '{"age": {"named": {"scale": "ICS", "period": "Cretaceous"}}}'
 
-    # The ash's statement still reads Cretaceous, as it was recorded, and counts for the Chalk.
+    # The ash's statement still reads Cretaceous, as it was recorded. Its `period_now` is Chalk.
     get /specimens/ash/statements
 
     # The rename is made first, so the revision's other entries use the new name.
@@ -137,7 +137,7 @@ ones may. A `?` marks what may be left out. In a path, write a name's slash as `
 | `POST /specimens` | researcher | `{number, description?}` |
 | `GET /specimens`, `GET /specimens/NUMBER` | student | A list, or one, with the narrowed `age` |
 | `POST /specimens/NUMBER/statements` | researcher | `{age, source?}` |
-| `GET /specimens/NUMBER/statements` | student | A list of what was recorded |
+| `GET /specimens/NUMBER/statements` | student | A list of what was recorded. A statement that isn't withdrawn, and whose period now has another name, has that as `period_now` |
 | `GET /specimens/NUMBER/mentions` | student | A list of the statements whose `older_than` is this specimen, even withdrawn ones. Each adds `specimen`, the number that it was recorded on. They're in order of that, and then as recorded |
 | `POST /specimens/NUMBER/statements/ID/withdrawal` | its author, or an admin | `{reason?}`. The statement stops counting, and stays on record |
 | `GET /search?scale=S&period=P` | student | The lists `certain` and `possible`. Add `only=certain` or `only=possible` for just one |
@@ -240,7 +240,8 @@ src/search_rules.stet, src/calendar_renames.stet and src/renames_rules.stet defi
 - That a reply shows the chain that was picked, that its words and its message are true, that its
   periods and boundaries are enough to show the conflict, and that a ring has no statement to spare.
 - That a chain has no shortcut, where Short chains leaves that to tests (also src/chains.tests).
-- That a specimen's statements and mentions are listed whole, and in order.
+- That a specimen's statements and mentions are listed whole and in order, with the right
+  `period_now`.
 - Which error bars and renames get 400, and that ties and histories show them.
 - Which error a refused rename gets, and that a renamed period keeps its place in a listing.
 - That writers who race are taken one at a time, and that acknowledged changes survive crashes and

@@ -165,9 +165,11 @@ test "a renamed period keeps its specimens, whose statements stay as they were r
   with_cambrian(ann => {
     _ = record(ann, "e", named("ICS", "Stage 5"))
     paths = ["/specimens", "/specimens/d/statements", "/specimens/e/statements"]
-    replies = paths.map(path => ann.get(path).body)
+    var replies = paths.map(path => ann.get(path).body)
     rename(ann, "Stage 5", "Wuliuan")
     rename(ann, "Drumian", "Stage 6")
+    replies[1] = replies[1].replace(`"Drumian"}}`, `"Drumian"}},"period_now":"Stage 6"`)
+    replies[2] = replies[2].replace(`"Stage 5"}}`, `"Stage 5"}},"period_now":"Wuliuan"`)
     for _ in 0..2 {
       expect paths.map(path => ann.get(path).body) == replies
       expect found_in(ann, "Wuliuan") == "e m | " and found_in(ann, "Stage 6") == "d | "

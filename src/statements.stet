@@ -24,6 +24,7 @@ data WithdrawalView { reason: Text, by: Text, at: Moment }
 data StatementView {
   id: Text,
   age: Age,
+  period_now: Name?,
   source: Text,
   recorded_by: Text,
   recorded_at: Moment,
@@ -34,6 +35,7 @@ fn view(state: State, key: StatementKey, statement: Statement) -> StatementView 
   StatementView {
     id: key.1,
     age: statement.age,
+    period_now: period_now(state, key, statement),
     source: statement.source,
     recorded_by: statement.signature.name,
     recorded_at: statement.signature.at,
@@ -41,6 +43,13 @@ fn view(state: State, key: StatementKey, statement: Statement) -> StatementView 
       WithdrawalView { reason: it.reason, by: it.signature.name, at: it.signature.at }
     }),
   }
+}
+
+// The present name of a standing statement's period, unless that's the name that was recorded.
+fn period_now(state: State, key: StatementKey, statement: Statement) -> Name? {
+  if state.withdrawals.has(key) { return none }
+  meaning = labels.meaning(state, statement)
+  if meaning != statement.age and meaning is :named(now) { now.period } else { none }
 }
 
 data Statements is Json { statements: List<StatementView>, next: Text? }

@@ -53,6 +53,9 @@ def check(old, folder):
         statements = student.call(200, "GET", "/specimens/jaw/statements")
         assert "jaw" in [it["number"] for it in found["certain"]]
         log_in("cy").call(201, "POST", f"/scales/{scale}/revisions", {"rename": {"period": period, "to": "New"}})
+        for it in statements["statements"]:
+            if it["age"] == {"named": {"scale": scale, "period": period}} and "withdrawn" not in it:
+                it["period_now"] = "New"
 
     with server(folder):
         assert student.call(200, "GET", f"/search?scale={scale}&period=New") == found
