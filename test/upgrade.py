@@ -1,8 +1,9 @@
 #!/usr/bin/env python3
 """Opens data folders that older builds wrote, and checks that nothing has changed.
 
-old_data/ is from when histories were kept in memory, and exact_data/ from before error bars. Each has
-the folder as that build left it when it was killed, and the replies that it gave.
+old_data/ is from when histories were kept in memory, exact_data/ from before error bars, and
+unreachable_data/ from before mentions, with a scale and a specimen named U+FFFD. Each has the folder
+as that build left it when it was killed, and the replies that it gave.
 """
 import json
 import pathlib
@@ -62,6 +63,26 @@ def check(old, folder):
         assert student.call(200, "GET", "/specimens/jaw/statements") == statements
 
 
-for name in NOTES:
+def check_unreachable(old, folder):
+    shutil.unpack_archive(old / "folder.tar.gz", folder)
+    replies = json.loads((old / "replies.json").read_text())
+    with server(folder):
+        student, admin = log_in("sam"), log_in("head")
+        for path, reply in replies.items():
+            assert student.call(200, "GET", path) == reply, path
+
+        mentions = [replies[f"/specimens/{number}/statements"]["statements"][-1] | {"specimen": number}
+                    for number in ["b", "d"]]
+        assert student.call(200, "GET", "/specimens/e/mentions") == {"mentions": mentions}
+        assert student.call(200, "GET", "/specimens/%EF%BF%BD") == replies["/specimens"]["specimens"][-1]
+
+        # That scale's period P holds K in place, until an admin removes it.
+        move = {"boundaries": {"K": {"ma": 65.5}}}
+        admin.call(409, "POST", "/scales/ICS/revisions", move)
+        admin.call(201, "POST", "/scales/%EF%BF%BD/revisions", {"periods": {"P": None}})
+        admin.call(201, "POST", "/scales/ICS/revisions", move)
+
+
+for name, run in [("old_data", check), ("exact_data", check), ("unreachable_data", check_unreachable)]:
     with tempfile.TemporaryDirectory() as folder:
-        check(pathlib.Path(__file__).parent / name, folder)
+        run(pathlib.Path(__file__).parent / name, folder)
