@@ -33,6 +33,7 @@ it ends and lies inside its parent, and siblings don't overlap and keep the orde
     match once.
 12. Every "older than" can be found from both of its specimens, and every standing name leads to the
     period that it counts for.
+13. Every scale and specimen that's accepted can be reached by its path.
 
 ## Other rules
 - A revision that contradicts a standing statement, or another curator's scale, is refused. An admin
@@ -76,7 +77,8 @@ it ends and lies inside its parent, and siblings don't overlap and keep the orde
   with the old one, so an admin has to withdraw or revise those.
 - Any researcher may make a statement about any specimen.
 - Names and catalog numbers have 1 to 100 characters, and are compared exactly, including case,
-  even if they look alike. No part of one, between slashes or semicolons, may be `.` or `..`.
+  even if they look alike. No part of one, between slashes or semicolons, may be `.` or `..`. A
+  name may be just U+FFFD, whose path has `%EF%BF%BD`.
   Descriptions, sources, notes and reasons have at most 2,000 bytes.
 - Scales, specimens and accounts can't be renamed or removed, a boundary can't be renamed, and a
   description can't be changed.

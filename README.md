@@ -243,6 +243,7 @@ src/search_rules.stet, src/calendar_renames.stet and src/renames_rules.stet defi
 - That a specimen's statements and mentions are listed whole and in order, with the right
   `period_now`.
 - Which error bars and renames get 400, and that ties and histories show them.
+- That every scale and specimen can be reached by its path, whatever its name (src/routing.tests).
 - Which error a refused rename gets, and that a renamed period keeps its place in a listing.
 - That writers who race are taken one at a time, and that acknowledged changes survive crashes and
   disk faults.

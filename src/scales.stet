@@ -2,7 +2,7 @@
 import error
 import format { Flat }
 import json { Json }
-import server/http { Created, Reply, Request, Response, SignedIn, WithSlashes }
+import server/http { Created, Reply, Request, Response, SignedIn }
 import server/saved_state { Tx }
 import server/verbs { Verbs }
 import ./access { Curator }
@@ -12,7 +12,7 @@ import ./renames { is_renamed, rename_period }
 import ./state { StatementKey, database, Revision, Scale, sign, State }
 import ./survey { Survey }
 import ./terms { BoundaryRef, Ma, Name, Period, PeriodRef, Range, Remark, Span, Tie }
-import ./routing { name_in, Paging, write_or_explain }
+import ./routing { name_in, Paging, Segment, write_or_explain }
 
 pub fn add_routes(edit router: http.Router<Text>) {
   router.read("GET /scales", list)
@@ -77,7 +77,7 @@ fn view(edit survey: Survey, scale_name: Name, scale: Scale) -> ScaleView {
   }
 }
 
-fn show(_: SignedIn<Text>, request: Request, name: WithSlashes) -> ScaleView {
+fn show(_: SignedIn<Text>, request: Request, name: Segment) -> ScaleView {
   scale_name = name_in(name)
   database.read(request, state => {
     scale = error.found(state.scales.get(scale_name))
@@ -89,7 +89,7 @@ fn show(_: SignedIn<Text>, request: Request, name: WithSlashes) -> ScaleView {
 data RevisionView { changes: Changes, note: Text, by: Text, at: Moment }
 data History is Json { revisions: List<RevisionView>, next: Text? }
 
-fn history(_: SignedIn<Text>, request: Request, name: WithSlashes, paging: Paging) -> History {
+fn history(_: SignedIn<Text>, request: Request, name: Segment, paging: Paging) -> History {
   scale_name = name_in(name)
   database.read(request, state => {
     if not state.scales.has(scale_name) { fail error.not_found() }
@@ -128,7 +128,7 @@ fn create(curator: Curator, request: Request, new: NewScale) -> Response {
 
 data NewRevision is Json { changes: Flat<Changes>, note: Remark = "" }
 
-fn revise(curator: Curator, request: Request, name: WithSlashes, new: NewRevision) -> Response {
+fn revise(curator: Curator, request: Request, name: Segment, new: NewRevision) -> Response {
   scale_name = name_in(name)
   write_or_explain(request, curator.caller, (state, tx) => {
     scale = error.found(state.scales.get(scale_name))

@@ -1,10 +1,10 @@
 // The routes for specimens.
 import error
 import json { Json }
-import server/http { Created, Reply, Request, Response, SignedIn, WithSlashes }
+import server/http { Created, Reply, Request, Response, SignedIn }
 import server/verbs { Verbs }
 import ./access { Researcher }
-import ./routing { name_in, Paging }
+import ./routing { name_in, Paging, Segment }
 import ./state { database, sign, Specimen, State }
 import ./survey { Survey }
 import ./terms { Name, Remark, Span }
@@ -43,7 +43,7 @@ fn look_up(state: State, number: Name) -> SpecimenView {
   view(number, specimen, survey.saved_age(number))
 }
 
-fn show(_: SignedIn<Text>, request: Request, number: WithSlashes) -> SpecimenView {
+fn show(_: SignedIn<Text>, request: Request, number: Segment) -> SpecimenView {
   database.read(request, state => look_up(state, name_in(number)))
 }
 

@@ -2,12 +2,12 @@
 import error
 import format { Flat }
 import json { Json }
-import server/http { Created, Reply, Request, Response, SignedIn, WithSlashes }
+import server/http { Created, Reply, Request, Response, SignedIn }
 import server/verbs { Verbs }
 import ./access { Researcher }
 import ./evidence { stays_consistent }
 import ./labels
-import ./routing { name_in, Paging, write_or_explain }
+import ./routing { name_in, Paging, Segment, write_or_explain }
 import ./state { database, sign, State, Statement, StatementKey, Withdrawal }
 import ./survey { Survey }
 import ./terms { Age, Name, Remark, Span }
@@ -54,7 +54,7 @@ fn period_now(state: State, key: StatementKey, statement: Statement) -> Name? {
 
 data Statements is Json { statements: List<StatementView>, next: Text? }
 
-fn list(_: SignedIn<Text>, request: Request, number: WithSlashes, paging: Paging) -> Statements {
+fn list(_: SignedIn<Text>, request: Request, number: Segment, paging: Paging) -> Statements {
   specimen = name_in(number)
   database.read(request, state => {
     if not state.specimens.has(specimen) { fail error.not_found() }
@@ -68,12 +68,7 @@ fn list(_: SignedIn<Text>, request: Request, number: WithSlashes, paging: Paging
 data Mention { specimen: Name, statement: Flat<StatementView> }
 data Mentions is Json { mentions: List<Mention>, next: Text? }
 
-fn list_mentions(
-  _: SignedIn<Text>,
-  request: Request,
-  number: WithSlashes,
-  paging: Paging,
-) -> Mentions {
+fn list_mentions(_: SignedIn<Text>, request: Request, number: Segment, paging: Paging) -> Mentions {
   specimen = name_in(number)
   database.read(request, state => {
     if not state.specimens.has(specimen) { fail error.not_found() }
@@ -104,7 +99,7 @@ fn outcome(state: State, key: StatementKey, statement: Statement) -> Outcome {
 fn create(
   researcher: Researcher,
   request: Request,
-  number: WithSlashes,
+  number: Segment,
   new: NewStatement,
 ) -> Response {
   specimen = name_in(number)
@@ -145,7 +140,7 @@ data Reason is Json { reason: Remark = "" }
 fn withdraw(
   researcher: Researcher,
   request: Request,
-  number: WithSlashes,
+  number: Segment,
   id: Str,
   given: Reason,
 ) -> Response {
