@@ -91,6 +91,10 @@ pub fn curator_with_small_scale() -> TestClient {
   curator
 }
 
+pub fn periods_in(scale: Reply) -> List<Text> {
+  List.filled_by(scale.int_at("periods.size"), i => scale.text_at("periods.{i}.name"))
+}
+
 // The sentences in a refusal's chain.
 pub fn chain_of(refusal: Reply) -> List<Text> {
   expect refusal.status() == 409

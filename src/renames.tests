@@ -1,8 +1,9 @@
 import tasks
 import server/scenarios { kill, Reply, start, TestClient }
 import ./department {
-  add_specimens, admin, age_of, chain_of, curator_with_small_scale, try_to_move, try_to_withdraw,
-  enroll, found, measured, named, range_of, record, try_to_record, try_to_rename, with_server,
+  add_specimens, admin, age_of, chain_of, curator_with_small_scale, periods_in, try_to_move,
+  try_to_withdraw, enroll, found, measured, named, range_of, record, try_to_record, try_to_rename,
+  with_server,
 }
 import ./terms { Range, Span }
 
@@ -41,10 +42,6 @@ fn rename(curator: TestClient, period: Str, to: Str) {
 
 fn found_in(reader: TestClient, period: Str) -> Text {
   found(reader, "scale=ICS&period={period.percent_encode()}")
-}
-
-fn periods_in(scale: Reply) -> List<Text> {
-  List.filled_by(scale.int_at("periods.size"), i => scale.text_at("periods.{i}.name"))
 }
 
 fn history_size(reader: TestClient) -> Int {

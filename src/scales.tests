@@ -1,7 +1,7 @@
 import server/scenarios { move_clock, power_loss, start }
 import ./department {
-  add_specimens, admin, age_of, found, measured, named, record, try_to_move, try_to_withdraw,
-  chain_of, curator_with_scales, enroll, ics, with_server,
+  add_specimens, admin, age_of, curator_with_small_scale, found, measured, named, periods_in,
+  record, try_to_move, try_to_withdraw, chain_of, curator_with_scales, enroll, ics, with_server,
 }
 
 with scenarios
@@ -23,6 +23,51 @@ test "a student sees each scale with its dates, oldest first" {
       == `{"name":"base Puercan","ma":66.000000,"range":{"min_ma":66.000000,"max_ma":66.000000},"tie":{"same_as":{"scale":"ICS","boundary":"K/Pg"}}}`
     expect tied.json_at("periods.0.age") == `{"min_ma":66.000000,"max_ma":69.000000}`
     expect student.get("/scales/ics").status() == 404
+  })
+}
+
+test "a parent is listed before a child that fills it, though it was given later" {
+  with_server(() => {
+    cy = enroll("cy", :curator)
+    scale = `
+      {"name": "New",
+       "boundaries": {"a": {"ma": 30}, "b": {"ma": 20}, "c": {"ma": 10}, "m": {"ma": 25},
+                      "a2": {"ma": 30}},
+       "periods": {"Late": {"start": "b", "end": "c"},
+                   "Zone": {"start": "a", "end": "m", "parent": "Stage"},
+                   "Stage": {"start": "a2", "end": "b", "parent": "Series"},
+                   "Series": {"start": "a", "end": "b"}}}
+      `
+    for reply in [cy.post("/scales", scale), cy.get("/scales/New")] {
+      expect periods_in(reply) == ["Series", "Stage", "Zone", "Late"]
+    }
+  })
+}
+
+test "a parent still comes first when another period is removed, or when it's added later" {
+  with_server(() => {
+    cy = curator_with_small_scale()
+    scale = `
+      {"name": "New", "boundaries": {"a": {"ma": 30}, "b": {"ma": 20}, "c": {"ma": 10}},
+       "periods": {"Old": {"start": "b", "end": "c"}}}
+      `
+    expect cy.post("/scales", scale).status() == 201
+    for period in [
+      `"Series": {"start": "a", "end": "b"}`,
+      `"Stage": {"start": "a", "end": "b", "parent": "Series"}`,
+      `"Old": null`,
+    ] {
+      expect cy.post("/scales/New/revisions", "\{\"periods\":\{{period}}}").status() == 201
+    }
+
+    expect periods_in(cy.get("/scales/New")) == ["Series", "Stage"]
+
+    era = `
+      {"periods": {"Era": {"start": "a", "end": "b"},
+                   "P": {"start": "a", "end": "b", "parent": "Era"}}}
+      `
+    expect cy.post("/scales/S/revisions", era).status() == 201
+    expect periods_in(cy.get("/scales/S")) == ["Era", "P"]
   })
 }
 
