@@ -3,7 +3,8 @@ import json { Json }
 import random { Rng }
 import server/scenarios { Reply, TestClient }
 import ./department {
-  add_specimens, admin, age_of, measured, named, try_to_record, try_to_withdraw, with_server,
+  add_specimens, admin, age_of, measured, named, periods_in, try_to_record, try_to_withdraw,
+  with_server,
 }
 import ./slow_model {
   at_most, beyond_dates, Boundary, Date, Extent, is_between, last_date, less, measured_edges, Model,
@@ -433,6 +434,13 @@ fn Run.expect_same_dates(self, scale: Scale) {
   for it in json.parse(shown.body).at("periods").items() {
     ends = @model.ends(scale, digit_in(it.at("name").text())) else panic("it's defined")
     expect it.at("age").decode<Span>() == widest(@model, ends)
+  }
+
+  // By `ma`, the oldest start comes first, and then the youngest end. No parent follows its child.
+  periods = periods_in(shown).map(name => digit_in(name))
+  expect periods.map(it => (-@model.edges(scale, it).1, @model.edges(scale, it).0)).is_sorted()
+  for i, it in periods {
+    if @model.periods[(scale, it)].parent is some(parent) { expect periods[..i].has(parent) }
   }
 }
 

@@ -1,3 +1,4 @@
+import random
 import server/scenarios { move_clock, power_loss, start }
 import ./department {
   add_specimens, admin, age_of, curator_with_small_scale, found, measured, named, periods_in,
@@ -69,6 +70,30 @@ test "a parent still comes first when another period is removed, or when it's ad
     expect cy.post("/scales/S/revisions", era).status() == 201
     expect periods_in(cy.get("/scales/S")) == ["Era", "P"]
   })
+}
+
+// The model's scales are too small to nest deeply. Here each period is inside the one before, and
+// mostly fills it, with boundaries of its own.
+test "a line of nested periods is listed from the top down, whatever order it's given in" {
+  var rng = random.new(each(0..20))
+  var boundaries = Map<Name, Tie>(), given = List<(Name, Period)>(), older = 100, younger = 0
+  for i in 0..12 {
+    if rng.below(6) == 0 { older -= 1 }
+    if rng.below(6) == 0 { younger += 1 }
+    boundaries["start {i}"] = :ma(Ma.units(older))
+    boundaries["end {i}"] = :ma(Ma.units(younger))
+    parent = given.last().map(it => it.0)
+    given.push(("{rng.below(100)}-{i}", Period { start: "start {i}", end: "end {i}", parent }))
+  }
+
+  top_down = given.map(it => "{it.0}")
+  rng.shuffle(edit given)
+  scale = json.object()
+    .put("name", "S")
+    .put("boundaries", boundaries)
+    .put("periods", Map.of_pairs(given))
+    .finish()
+  with_server(() => expect periods_in(admin().post("/scales", scale)) == top_down)
 }
 
 test "only a curator defines a scale, and under a new name" {
