@@ -41,7 +41,8 @@ it ends and lies inside its parent, and siblings don't overlap and keep the orde
 - An error bar includes both its ends, and lies within 0 to 13,800 Ma. Neighbors' bars may overlap. A
   `plus_minus` of 0 is the same as none, and isn't shown. Beside `same_as`, even 0 gets 400.
 - Statements narrow a boundary's `range`, and never its `ma`, its `plus_minus` or its history. A
-  scale is listed in order of `ma`, even if that's outside the `range`.
+  scale is listed in order of `ma`, even if that's outside the `range`. Of periods that start
+  together, the longer comes first, and a parent always comes before its children.
 - A period or a measured range has its younger edge, and not its older one. So ranges that only
   touch don't overlap: a specimen that measures 66 to 70 Ma is certainly Cretaceous and not possibly
   Paleogene, and can't also measure 60 to 66 Ma. A measurement's `min_ma` is less than its `max_ma`.

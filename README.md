@@ -132,7 +132,7 @@ ones may. A `?` marks what may be left out. In a path, write a name's slash as `
 | `POST /scales` | curator | `{name, boundaries?, periods?, note?}` |
 | `POST /scales/NAME/revisions` | its curator, or an admin | `{rename?, boundaries?, periods?, note?}`. `rename` is `{period, to}`, and is made first. Each other entry adds or replaces that name, or removes it if it's `null`. All are made, or none |
 | `GET /scales` | student | A list of names |
-| `GET /scales/NAME` | student | Its boundaries and periods with their dates and ranges, oldest first |
+| `GET /scales/NAME` | student | Its boundaries and periods with their dates and ranges, oldest first, and a parent before its children |
 | `GET /scales/NAME/revisions` | student | A list of who changed what |
 | `POST /specimens` | researcher | `{number, description?}` |
 | `GET /specimens`, `GET /specimens/NUMBER` | student | A list, or one, with the narrowed `age` |
@@ -235,8 +235,8 @@ src/search_rules.stet, src/calendar_renames.stet and src/renames_rules.stet defi
   can't all be true.
 
 **Only tested:**
-- That a revision makes just the changes that it lists, and the dates and ranges in
-  `GET /scales/NAME` and `GET /specimens`.
+- That a revision makes just the changes that it lists, the dates and ranges in
+  `GET /scales/NAME` and `GET /specimens`, and the order of a scale's periods.
 - That a reply shows the chain that was picked, that its words and its message are true, that its
   periods and boundaries are enough to show the conflict, and that a ring has no statement to spare.
 - That a chain has no shortcut, where Short chains leaves that to tests (also src/chains.tests).

@@ -16,6 +16,24 @@ pub data Definition is Json {
 
 pub fn Definition.size(self) -> Int { @boundaries.size + @periods.size }
 
+// How many periods each one is nested in. The scale has to fit together. No parent is followed
+// twice, since periods may be nested thousands deep.
+pub fn Definition.depths(self) -> Map<Name, Int> {
+  var depths = Map<Name, Int>()
+  for first, _ in @periods {
+    var line = List<Name>(), at: Name? = first
+    while at is some(name) and not depths.has(name) {
+      line.push(name)
+      at = @periods[name].parent
+    }
+
+    top = if at is some(known) { depths[known] + 1 } else { 0 }
+    for i, name in line.reversed() { depths[name] = top + i }
+  }
+
+  depths
+}
+
 pub data Rename is Json { period: Name, to: Name }
 
 // New definitions for some of a scale's names. None removes the name. The rename comes first.
@@ -27,7 +45,6 @@ pub data Changes {
 
 pub Changes is Json { null_is_none = false }
 
-// The period keeps its place, which settles the order of a listing where periods have one span.
 pub fn Definition.rename(edit self, rename: Rename) {
   proved require @periods.has(rename.period), not @periods.has(rename.to)
   claim identical(@boundaries, old @boundaries)

@@ -50,7 +50,7 @@ data ScaleView is Json {
 }
 
 // Lists the oldest first, and a period before the shorter ones that start with it. That goes by
-// `ma` alone.
+// `ma` alone. Periods that have the same dates are nested in each other, and the outer comes first.
 fn view(edit survey: Survey, scale_name: Name, scale: Scale) -> ScaleView {
   boundaries = scale.definition.boundaries.map((name, tie) => {
     date = survey.calendar.date(BoundaryRef { scale: scale_name, boundary: name })
@@ -67,12 +67,13 @@ fn view(edit survey: Survey, scale_name: Name, scale: Scale) -> ScaleView {
     )
   })
 
+  depths = scale.definition.depths()
   ScaleView {
     name: scale_name,
     curator: scale.curator.name,
     boundaries: boundaries.sorted_by(it => -it.ma.units),
     periods: periods
-      .sorted_by(((span, _)) => (-span.max_ma.units, span.min_ma.units))
+      .sorted_by(((span, it)) => (-span.max_ma.units, span.min_ma.units, depths[it.name]))
       .map(it => it.1),
   }
 }
