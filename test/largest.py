@@ -153,6 +153,8 @@ def measure():
     found = timed("search in vain", 200, "GET", f"{SEARCH}&only=possible")
     assert not found["certain"] and not found["possible"]
     timed("list specimens", 200, "GET", "/specimens?limit=1000")
+    [mention] = timed("list mentions", 200, "GET", f"{path_of(oldest - 1)}/mentions")["mentions"]
+    assert mention["specimen"] == number(oldest)
     timed("list scales", 200, "GET", "/scales")
     timed("show a scale", 200, "GET", f"/scales/{quote(TIED)}")
     timed("show its history", 200, "GET", f"/scales/{quote(TIED)}/revisions")
@@ -207,6 +209,7 @@ def measure_renames():
     timed("rename it again, and revise", 201,
           *revision(LONG, rename=rename(spare, EARLY), boundaries={TOP: about(65, 1)}))
     assert timed("search", 200, "GET", f"/search?scale={quote(LONG)}&period={quote(EARLY)}&limit=1000") == found
+    assert timed("list statements", 200, "GET", f"{path_of(oldest)}/statements")["statements"][0]["period_now"] == EARLY
     refused("a name, by order alone", "contradiction", TIES + 5 + oldest, *statement(oldest, named(LATE)))
 
     for period, to in [(EARLY, spare), (ALL, EARLY), (spare, ALL)]:
