@@ -1,7 +1,7 @@
 import server/scenarios { TestClient, anonymous, kill, start }
 import ./department {
   add_specimens, admin, curator_with_scales, curator_with_small_scale, enroll, found, measured,
-  named, record, try_to_move, with_server,
+  named, record, try_to_move, try_to_rename, with_server,
 }
 
 with scenarios
@@ -86,7 +86,7 @@ test "a search and the other lists never take each other's cursors" {
   })
 }
 
-test "a search's own cursor leads to its next page, also after a restart" {
+test "a search's own cursor leads to its next page, also after a restart or a rename" {
   with_two_matches(cy => {
     query = "scale=S&period=P&limit=1"
     expect found(cy, query) == "A1 | "
@@ -97,6 +97,9 @@ test "a search's own cursor leads to its next page, also after a restart" {
       kill()
       start([])
     }
+
+    expect try_to_rename(cy, "S", "P", "Q").status() == 201
+    expect found(cy, "scale=S&period=Q&from={next}") == "Z1 | "
   })
 }
 
