@@ -18,7 +18,7 @@ it ends and lies inside its parent, and siblings don't overlap and keep the orde
    with a chain of statements that really do conflict, and the periods and boundaries that they need.
    A chain of ages never goes the long way round: the conflict can't be shown in fewer statements by
    using only the chain's own "older than"s, and the names and measurements (standing, or just
-   refused) of the specimens on it.
+   refused) of the specimens on it. The exception is a ring of "older than"s, which may be shown whole.
 5. Every boundary leads to a date. Going by `ma` alone, every period starts before it ends, lies
    inside its parent, isn't nested in itself and overlaps none of its siblings.
 6. Only researchers record ages, and only its own curator or an admin revises a scale.
@@ -66,10 +66,13 @@ it ends and lies inside its parent, and siblings don't overlap and keep the orde
   refused change, which isn't saved, so that statement's id leads nowhere. Where error bars bear on
   it, each period and boundary is listed once, and the way from one sibling to another may list those
   in between.
-- A page of specimens may end before its `limit`, once it holds about 1 MiB.
+- A page of specimens may end before its `limit`, once it holds about 1 MiB. So may a page of
+  statements or mentions.
+- Each page is true of the catalog as it is when that page is read. If the catalog changes in between,
+  the pages needn't add up to an answer that was true at any one time.
 - A `from` that isn't one of that list's cursors gives the first page. No count or catalog number is
   ever a search's cursor. All searches share theirs, so one still works after a period is renamed.
-- Anyone may join as a student, and admins give the other roles.
+- Anyone may join as a student, and then read the whole catalog. Admins give the other roles.
 - No route lists the members or their roles, even for an admin.
 - The number of members isn't limited, though one address may only join 600 times an hour. Accounts
   are kept in memory.
@@ -78,9 +81,11 @@ it ends and lies inside its parent, and siblings don't overlap and keep the orde
   with the old one, so an admin has to withdraw or revise those.
 - Any researcher may make a statement about any specimen.
 - Names and catalog numbers have 1 to 100 characters, and are compared exactly, including case,
-  even if they look alike. No part of one, between slashes or semicolons, may be `.` or `..`. A
-  name may be just U+FFFD, whose path has `%EF%BF%BD`.
-  Descriptions, sources, notes and reasons have at most 2,000 bytes.
+  even if they look alike. No part of one, between slashes or semicolons, may be `.` or `..`. One may
+  be just U+FFFD, which a path reaches as `%EF%BF%BD`. Descriptions, sources, notes and reasons have
+  at most 2,000 bytes.
+- Members' names have their own rules. They have at most 64 characters, and "ANN" is taken once "Ann"
+  is. A name that only looks like another, as with a Cyrillic letter, may still join.
 - Scales, specimens and accounts can't be renamed or removed, a boundary can't be renamed, and a
   description can't be changed.
 - A new role applies from the member's next request. Their statements and scales stay theirs through
@@ -92,8 +97,13 @@ it ends and lies inside its parent, and siblings don't overlap and keep the orde
 - A member has at most 20 tokens. Another login ends the one that was least recently used.
 - The catalog holds 100,000 specimens, 200,000 statements (counting withdrawn ones), and 20,000
   scales, boundaries and periods in all. These quotas are shared, with no limit for each member, so
-  that large imports work. A change that would pass one gets 409.
+  that large imports work. A change that would pass one gets 409. So one member can use a quota up,
+  and that's for good with scales, specimens and statements, which are never removed.
+- A member may use 100,000 `Idempotency-Key`s a day. A write with one more gets 429.
 - No range is stored, so a statement that reaches an error bar reads every specimen that's named by a
   period with one. That's about 25 ms a statement at 6,000 specimens, and 1.5 s in the largest
-  catalog, which is quick enough for large imports.
+  catalog, which is quick enough for large imports. Each page of a search or of the specimens may
+  cost as much, and that will do too.
+- Damage to a history's file is noticed only when that part is read or merged, and not at the start or
+  by `/healthz`. The page that has it gets 500 `damaged`.
 - A request's body may have 64 KiB, or 1 MiB for a scale or a revision.
