@@ -2,8 +2,8 @@ import json
 import tasks
 import server/scenarios { Reply, anonymous, as_user, checkpoint, kill, start, wait }
 import ./department {
-  add_specimens, admin, curator_with_scales, enroll, logged_in, measured, record, try_new_password,
-  try_to_log_in, try_to_move, try_to_set_role, try_to_withdraw, with_server,
+  add_specimens, admin, curator_with_scales, enroll, joined, logged_in, measured, record,
+  try_new_password, try_to_log_in, try_to_move, try_to_set_role, try_to_withdraw, with_server,
 }
 
 with scenarios
@@ -202,5 +202,35 @@ test "a stolen token is no faster a way to guess a password than logging in" {
     here = time_guesses(403, i => try_new_password(tokens[i % 2], "guess {i}", "a long password"))
     expect at_login[39] > 60_000
     for i in 0..40 { expect here[i] >= at_login[i] }
+  })
+}
+
+test "logging out ends just that token" {
+  with_server(() => {
+    (first, second) = (joined("Ann"), logged_in("Ann"))
+    expect first.post("/logout", "").status() == 204
+    for _ in 0..2 {
+      expect first.get("/me").status() == 401 and second.get("/me").status() == 200
+      kill()
+      start([])
+    }
+  })
+}
+
+test "a token ends 30 days after it was given, however much it's used" {
+  with_server(() => {
+    (busy, idle) = (joined("ann"), logged_in("ann"))
+    wait(30 * 24h - 1m)
+    expect busy.get("/me").status() == 200
+    wait(2m)
+    expect busy.get("/me").status() == 401 and idle.get("/me").status() == 401
+  })
+}
+
+test "a member's name is taken in upper case too" {
+  with_server(() => {
+    _ = joined("Ann")
+    refusal = try_to_join("ANN", "a long password")
+    expect refusal.status() == 409 and refusal.text_at("error") == "taken"
   })
 }

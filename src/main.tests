@@ -1,12 +1,13 @@
 // Tests of the server as a whole. Each module of routes has its own tests too.
+import json
 import tasks
 import server/access_test { Customer }
 import server/request_search
 import server/scenarios { Reply, TestClient, anonymous, as_user, kill, start }
 import ./department {
-  add_specimens, admin, age_of, curator_with_scales, enroll, ics, joined, measured, named, record,
-  try_new_password, try_to_move, try_to_record, try_to_rename, try_to_tie, try_to_withdraw,
-  with_server,
+  add_specimens, admin, age_of, curator_with_scales, curator_with_small_scale, enroll, ics, joined,
+  measured, named, record, try_new_password, try_to_move, try_to_record, try_to_rename, try_to_tie,
+  try_to_withdraw, with_server,
 }
 import ./terms { Span }
 
@@ -22,6 +23,45 @@ test "a specimen's number stays taken after a crash" {
     kill()
     start([])
     expect ann.post("/specimens", `{"number":"A"}`).text_at("error") == "taken"
+  })
+}
+
+test "the health check needs no token" {
+  with_server(() => expect anonymous().get("/healthz").status() == 200)
+}
+
+test "every list and search takes a limit from 1 to 1,000" {
+  with_server(() => {
+    cy = curator_with_small_scale()
+    add_specimens(cy, ["x"])
+    for list in [
+      "/scales?", "/scales/S/revisions?", "/specimens?", "/specimens/x/statements?",
+      "/specimens/x/mentions?", "/search?scale=S&period=P&",
+    ] {
+      for (limit, status) in [(0, 400), (1, 200), (1_000, 200), (1_001, 400)] {
+        expect cy.get("{list}limit={limit}").status() == status
+      }
+    }
+  })
+}
+
+test "a description, a source, a note and a reason may each have 2,000 bytes" {
+  (text, status) = each(("é".repeat(1_000), 201), ("é".repeat(1_000) + "a", 400))
+  with_server(() => {
+    cy = curator_with_small_scale()
+    add_specimens(cy, ["x"])
+    id = record(cy, "x", measured(21, 23))
+    for (path, body) in [
+      ("/specimens", json.object().put("number", "y").put("description", text).finish()),
+      (
+        "/specimens/x/statements",
+        json.object().put("age", named("S", "P")).put("source", text).finish(),
+      ),
+      ("/scales/S/revisions", json.object().put("note", text).finish()),
+      ("/specimens/x/statements/{id}/withdrawal", json.object().put("reason", text).finish()),
+    ] {
+      expect cy.post(path, body).status() == status
+    }
   })
 }
 
@@ -70,6 +110,21 @@ test "when two names race to pull a boundary opposite ways, exactly one is refus
     }))
 
     expect statuses.sorted() == [201, 409]
+  })
+}
+
+test "a repeated Idempotency-Key gets the first reply, and can't be used for another request" {
+  with_server(() => {
+    head = admin()
+    add_specimens(head, ["x"])
+    keyed = head.with_header("idempotency-key", "key")
+    first = try_to_record(keyed, "x", measured(21, 23))
+    again = try_to_record(keyed, "x", measured(21, 23))
+    expect first.status() == 201 and again.status() == 201 and again.body == first.body
+
+    other = try_to_record(keyed, "x", measured(21, 22))
+    expect other.status() == 409 and other.text_at("error") == "key_reused"
+    expect head.get("/specimens/x/statements").int_at("statements.size") == 1
   })
 }
 

@@ -2,7 +2,8 @@ import random
 import server/scenarios { move_clock, power_loss, start }
 import ./department {
   add_specimens, admin, age_of, curator_with_small_scale, found, measured, named, periods_in,
-  record, try_to_move, try_to_withdraw, chain_of, curator_with_scales, enroll, ics, with_server,
+  record, try_to_move, try_to_tie, try_to_withdraw, chain_of, curator_with_scales, enroll, ics,
+  with_server,
 }
 
 with scenarios
@@ -203,6 +204,23 @@ test "a revision can't break another scale, or remove a period that a specimen i
     expect try_to_withdraw(cy, "jaw", label).status() == 201
     expect cy.post("/scales/NALMA/revisions", removal).int_at("periods.size") == 1
     expect cy.post("/scales/NALMA/revisions", removal).text_at("error") == "undefined_name"
+  })
+}
+
+test "a boundary can't be removed while another scale is tied to it" {
+  with_server(() => {
+    cy = curator_with_small_scale()
+    tied = `{"name": "T", "boundaries": {"t": {"same_as": {"scale": "S", "boundary": "c"}}}}`
+    expect cy.post("/scales", tied).status() == 201
+
+    refusal = try_to_tie(cy, "S", "c", "null")
+    expect refusal.text_at("error") == "undefined_name"
+    expect refusal.text_at("message") == "boundary c (S) is needed, but wouldn't exist"
+    expect chain_of(refusal) == ["boundary t (T) is tied to boundary c (S)"]
+
+    expect try_to_move(cy, "T", "t", 10).status() == 201
+    expect try_to_tie(cy, "S", "c", "null").status() == 201
+    expect cy.get("/scales/S/revisions").int_at("revisions.size") == 2
   })
 }
 

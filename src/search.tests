@@ -34,6 +34,7 @@ test "a search can ask for one kind of match, and comes in pages" {
     query = "scale=ICS&period=Cretaceous"
     expect found(sam, "{query}&only=certain") == "ammonite chalk | "
     expect found(sam, "{query}&only=possible") == " | ash basalt pebble"
+    expect sam.get("/search?{query}&only=maybe").status() == 400
     expect found(sam, "{query}&limit=3") == "ammonite | ash basalt"
     next = sam.get("/search?{query}&limit=3").text_at("next")
     expect found(sam, "{query}&limit=3&from={next}") == "chalk | pebble"

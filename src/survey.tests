@@ -1,7 +1,8 @@
 // Which chain explains a refusal, when there are several to choose from.
 import server/scenarios { TestClient }
 import ./department {
-  add_specimens, chain_of, enroll, measured, named, record, try_to_move, try_to_record, with_server,
+  add_specimens, chain_of, curator_with_small_scale, admin, enroll, measured, named, record,
+  try_to_move, try_to_record, try_to_tie, with_server,
 }
 
 with scenarios
@@ -109,5 +110,27 @@ test "a chain ends at the nearest name that conflicts" {
       "Cretaceous (ICS) runs from J/K to K/Pg",
       "boundary J/K (ICS) is at 145 Ma",
     ]
+  })
+}
+
+test "an error bar on a period's other edge doesn't change the chain" {
+  with_server(() => {
+    _ = curator_with_small_scale()
+    head = admin()
+    add_specimens(head, ["x", "y"])
+    _ = record(head, "x", named("S", "P"))
+    _ = record(head, "y", :older_than("x"))
+    for tie in [`{"ma":30}`, `{"ma":30,"plus_minus":1}`] {
+      expect try_to_tie(head, "S", "a", tie).status() == 201
+      refusal = try_to_record(head, "y", measured(1, 2))
+      expect refusal.text_at("message") == "y would be at least 20 Ma old, and younger than 2 Ma"
+      expect chain_of(refusal) == [
+        "boundary b (S) is at 20 Ma",
+        "P (S) runs from a to b",
+        "x is P (S), says head",
+        "y is older than x, says head",
+        "y measures 1 to 2 Ma, says head",
+      ]
+    }
   })
 }
