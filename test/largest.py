@@ -8,59 +8,19 @@ whole chain. Then every dated boundary gets an error bar, and the routes are tim
 after the specimens' periods are renamed. Last, in slow/full_catalog.sh, the ties give way to as many
 periods as the quota allows, whose error bars all overlap.
 """
-import http.client
-import json
 import os
-import subprocess
-import sys
 import tempfile
-import threading
-import time
 from concurrent.futures import ThreadPoolExecutor
 from urllib.parse import quote
+from running import LONGEST_REMARK, Client, longest_name, number, server
 
 SPECIMENS = int(os.environ.get("SPECIMENS", 4_000))  # Each gets two statements.
 DEFINITIONS = 20_000
 TIES = DEFINITIONS - 8  # The rest are two scales, and Long's three boundaries and three periods.
 ADMIN = {"name": '"' * 64, "password": "a long password"}  # JSON doubles this name's length.
-REMARK = "é" * 1_000
-
-connections = threading.local()
-headers = {"content-type": "application/json"}
-
-
-def call(status, method, path, body=None):
-    if not hasattr(connections, "own"):
-        connections.own = http.client.HTTPConnection("127.0.0.1", int(os.environ["PORT"]))
-    connections.own.request(method, path, body and json.dumps(body, ensure_ascii=False).encode(), headers)
-    response = connections.own.getresponse()
-    text = response.read()
-    assert response.status == status, (method, path, response.status, text[:300])
-    return json.loads(text)
-
-
-def timed(what, *request):
-    start = time.monotonic()
-    reply = call(*request)
-    print(f"{time.monotonic() - start:6.3f} s  {what}", flush=True)
-    return reply
-
-
-def refused(what, error, steps, *request):
-    reply = timed(f"refuse {what}", 409, *request)
-    assert (reply["error"], len(reply["chain"])) == (error, steps), (what, reply["error"], len(reply["chain"]))
-
-
-def name(end):
-    return end.rjust(100, "🪨")  # A name may have 100 characters, of up to four bytes each.
-
-
-LONG, TIED, ALL, EARLY, LATE, BASE, MIDDLE, TOP = map(name, "Long Tied All Early Late base middle top".split())
+LONG, TIED, ALL, EARLY, LATE, BASE, MIDDLE, TOP = map(
+    longest_name, "Long Tied All Early Late base middle top".split())
 SEARCH = f"/search?scale={quote(LONG)}&period={quote(ALL)}"
-
-
-def number(i):
-    return name(f"{i:06}")
 
 
 def path_of(i):
@@ -68,7 +28,11 @@ def path_of(i):
 
 
 def statement(i, age):
-    return "POST", path_of(i) + "/statements", {"age": age, "source": REMARK}
+    return "POST", path_of(i) + "/statements", {"age": age, "source": LONGEST_REMARK}
+
+
+def withdrawal(i, recorded):
+    return "POST", f"{path_of(i)}/statements/{recorded['statement']['id']}/withdrawal", {"reason": LONGEST_REMARK}
 
 
 def older_than(i):
@@ -92,28 +56,24 @@ def tie_to(i):
 
 
 def revision(scale, **changes):
-    return "POST", f"/scales/{quote(scale)}/revisions", changes | {"note": REMARK}
+    return "POST", f"/scales/{quote(scale)}/revisions", changes | {"note": LONGEST_REMARK}
 
 
-def follow_pages(search):
-    numbers, cursor = [], ""
-    while cursor is not None:
-        page = call(200, "GET", f"{search}&from={cursor}")
-        numbers += [specimen["number"] for specimen in page["certain"]]
-        cursor = page.get("next")
-    return numbers
+def refused(what, error, steps, *request):
+    reply = admin.timed(f"refuse {what}", 409, *request)
+    assert (reply["error"], len(reply["chain"])) == (error, steps), (what, reply["error"], len(reply["chain"]))
 
 
 def fill(pool):
     def post_all(requests):
-        list(pool.map(lambda request: call(201, *request), requests))
+        list(pool.map(lambda request: admin.call(201, *request), requests))
 
-    call(201, "POST", "/scales", {
+    admin.call(201, "POST", "/scales", {
         "name": LONG,
         "boundaries": {BASE: {"ma": 145}, MIDDLE: {"ma": 95}, TOP: {"ma": 66}},
         "periods": {ALL: {"start": BASE, "end": TOP}, EARLY: part(BASE, MIDDLE), LATE: part(MIDDLE, TOP)},
     })
-    post_all(("POST", "/specimens", {"number": number(i), "description": REMARK}) for i in range(SPECIMENS))
+    post_all(("POST", "/specimens", {"number": number(i), "description": LONGEST_REMARK}) for i in range(SPECIMENS))
 
     # Specimen 1 needs no name, which leaves room in the quota for the two statements that are timed.
     post_all(statement(i, named(ALL if i else EARLY)) for i in range(SPECIMENS) if i != 1)
@@ -123,17 +83,31 @@ def fill(pool):
 
 
 def add_ties():
-    call(201, "POST", "/scales", {"name": TIED, "boundaries": {number(0): {"ma": 90}}})
+    admin.call(201, "POST", "/scales", {"name": TIED, "boundaries": {number(0): {"ma": 90}}})
     for first in range(1, TIES, 800):  # That many fit in one body.
         batch = range(first, min(first + 800, TIES))
-        call(201, *revision(TIED, boundaries={number(i): tie_to(i - 1) for i in batch}))
-    assert "20,000" in call(409, *revision(LONG, boundaries={"one too many": {"ma": 1}}))["message"]
+        admin.call(201, *revision(TIED, boundaries={number(i): tie_to(i - 1) for i in batch}))
+    assert "20,000" in admin.call(409, *revision(LONG, boundaries={"one too many": {"ma": 1}}))["message"]
+
+
+def time_reads():
+    """Returns the oldest specimen's age."""
+    found = admin.timed("search", 200, "GET", f"{SEARCH}&limit=1000")
+    assert found["certain"] and not found["possible"]
+    found = admin.timed("search in vain", 200, "GET", f"{SEARCH}&only=possible")
+    assert not found["certain"] and not found["possible"]
+    found = admin.timed("search part of it", 200, "GET", f"/search?scale={quote(LONG)}&period={quote(LATE)}")
+    assert not found["certain"] and not found["possible"]
+    admin.timed("list specimens", 200, "GET", "/specimens?limit=1000")
+    admin.timed("show a scale", 200, "GET", f"/scales/{quote(TIED)}")
+    return admin.timed("show a specimen", 200, "GET", path_of(SPECIMENS - 1))["age"]
 
 
 def measure():
     oldest = SPECIMENS - 1
     edge = TIES + 2  # A period, its boundary MIDDLE, and every tie from there to a date.
-    timed("revise every specimen's period", 201, *revision(LONG, boundaries={MIDDLE: tie_to(TIES - 1), TOP: {"ma": 65}}))
+    admin.timed("revise every specimen's period", 201,
+                *revision(LONG, boundaries={MIDDLE: tie_to(TIES - 1), TOP: {"ma": 65}}))
     refused("a ring of ties", "circular_definition", TIES, *revision(TIED, boundaries={number(0): tie_to(TIES - 1)}))
     refused("an overlap", "contradiction", 2 * (edge + 1), *revision(LONG, periods={LATE: part(BASE, MIDDLE)}))
     refused("a ring of specimens", "contradiction", SPECIMENS, *statement(0, older_than(oldest)))
@@ -143,45 +117,27 @@ def measure():
     refused("a name", "contradiction", 2 * (edge + 1) + oldest, *statement(oldest, named(LATE)))
     refused("what its own name rules out", "contradiction", 4, *statement(oldest, measured(1, 2)))
 
-    last = timed("record", 201, *statement(0, measured(100, 101)))
+    last = admin.timed("record", 201, *statement(0, measured(100, 101)))
     refused("a revision", "contradiction", 4, *revision(LONG, boundaries={BASE: {"ma": 99}}))
 
-    assert timed("show a specimen", 200, "GET", path_of(oldest))["age"]["min_ma"] == 100
-    found = timed("search", 200, "GET", f"{SEARCH}&limit=1000")
-    assert found["certain"] and not found["possible"]
-    assert follow_pages(f"{SEARCH}&limit=1000") == [number(i) for i in range(SPECIMENS)]
-    found = timed("search in vain", 200, "GET", f"{SEARCH}&only=possible")
-    assert not found["certain"] and not found["possible"]
-    timed("list specimens", 200, "GET", "/specimens?limit=1000")
-    [mention] = timed("list mentions", 200, "GET", f"{path_of(oldest - 1)}/mentions")["mentions"]
+    assert time_reads()["min_ma"] == 100
+    found = admin.follow(f"{SEARCH}&limit=1000", "certain")
+    assert [it["number"] for it in found] == [number(i) for i in range(SPECIMENS)]
+    [mention] = admin.timed("list mentions", 200, "GET", f"{path_of(oldest - 1)}/mentions")["mentions"]
     assert mention["specimen"] == number(oldest)
-    timed("list scales", 200, "GET", "/scales")
-    timed("show a scale", 200, "GET", f"/scales/{quote(TIED)}")
-    timed("show its history", 200, "GET", f"/scales/{quote(TIED)}/revisions")
-    timed("withdraw", 201, "POST", f"{path_of(0)}/statements/{last['statement']['id']}/withdrawal",
-          {"reason": REMARK})
+    admin.timed("list scales", 200, "GET", "/scales")
+    admin.timed("show a history", 200, "GET", f"/scales/{quote(TIED)}/revisions")
+    admin.timed("withdraw", 201, *withdrawal(0, last))
 
 
 def about(ma, plus_minus):
     return {"ma": ma, "plus_minus": plus_minus}
 
 
-def time_reads():
-    found = timed("search", 200, "GET", f"{SEARCH}&limit=1000")
-    assert found["certain"] and not found["possible"]
-    found = timed("search in vain", 200, "GET", f"{SEARCH}&only=possible")
-    assert not found["certain"] and not found["possible"]
-    found = timed("search part of it", 200, "GET", f"/search?scale={quote(LONG)}&period={quote(LATE)}")
-    assert not found["certain"] and not found["possible"]
-    timed("list specimens", 200, "GET", "/specimens?limit=1000")
-    timed("show a scale", 200, "GET", f"/scales/{quote(TIED)}")
-    return timed("show a specimen", 200, "GET", path_of(SPECIMENS - 1))["age"]
-
-
 def measure_with_error_bars():
     oldest = SPECIMENS - 1
-    timed("add error bars", 201, *revision(LONG, boundaries={BASE: about(145, 1), TOP: about(65, 1)}))
-    timed("add one at the end of the ties", 201, *revision(TIED, boundaries={number(0): about(90, 5)}))
+    admin.timed("add error bars", 201, *revision(LONG, boundaries={BASE: about(145, 1), TOP: about(65, 1)}))
+    admin.timed("add one at the end of the ties", 201, *revision(TIED, boundaries={number(0): about(90, 5)}))
     assert time_reads() == {"min_ma": 85, "max_ma": 146}
 
     # Each boundary is listed once, though this ring passes MIDDLE on its way in and out.
@@ -189,11 +145,10 @@ def measure_with_error_bars():
     refused("a ring of specimens", "contradiction", SPECIMENS, *statement(0, older_than(oldest)))
     refused("what its own name rules out", "contradiction", 4, *statement(oldest, measured(1, 2)))
 
-    last = timed("record", 201, *statement(oldest, measured(86, 87)))
-    assert call(200, "GET", f"/scales/{quote(TIED)}")["boundaries"][0]["range"] == {"min_ma": 85, "max_ma": 87}
+    last = admin.timed("record", 201, *statement(oldest, measured(86, 87)))
+    assert admin.call(200, "GET", f"/scales/{quote(TIED)}")["boundaries"][0]["range"] == {"min_ma": 85, "max_ma": 87}
     refused("a revision", "contradiction", TIES + 4 + oldest, *revision(TIED, boundaries={number(0): about(90, 3)}))
-    timed("withdraw", 201, "POST", f"{path_of(oldest)}/statements/{last['statement']['id']}/withdrawal",
-          {"reason": REMARK})
+    admin.timed("withdraw", 201, *withdrawal(oldest, last))
 
 
 def rename(period, to):
@@ -202,75 +157,54 @@ def rename(period, to):
 
 def measure_renames():
     """All and Early swap their names, so that no statement has its period's name, and then swap back."""
-    oldest, spare = SPECIMENS - 1, name("Spare")
-    found = call(200, "GET", f"{SEARCH}&limit=1000")
-    timed("rename every specimen's period", 201, *revision(LONG, rename=rename(ALL, spare)))
-    timed("rename and revise", 201, *revision(LONG, rename=rename(EARLY, ALL), boundaries={TOP: about(65, 2)}))
-    timed("rename it again, and revise", 201,
-          *revision(LONG, rename=rename(spare, EARLY), boundaries={TOP: about(65, 1)}))
-    assert timed("search", 200, "GET", f"/search?scale={quote(LONG)}&period={quote(EARLY)}&limit=1000") == found
-    assert timed("list statements", 200, "GET", f"{path_of(oldest)}/statements")["statements"][0]["period_now"] == EARLY
+    oldest, spare = SPECIMENS - 1, longest_name("Spare")
+    found = admin.call(200, "GET", f"{SEARCH}&limit=1000")
+    admin.timed("rename every specimen's period", 201, *revision(LONG, rename=rename(ALL, spare)))
+    admin.timed("rename and revise", 201, *revision(LONG, rename=rename(EARLY, ALL), boundaries={TOP: about(65, 2)}))
+    admin.timed("rename it again, and revise", 201,
+                *revision(LONG, rename=rename(spare, EARLY), boundaries={TOP: about(65, 1)}))
+    assert admin.timed("search", 200, "GET", f"/search?scale={quote(LONG)}&period={quote(EARLY)}&limit=1000") == found
+    listed = admin.timed("list statements", 200, "GET", f"{path_of(oldest)}/statements")
+    assert listed["statements"][0]["period_now"] == EARLY
     refused("a name, by order alone", "contradiction", TIES + 5 + oldest, *statement(oldest, named(LATE)))
 
     for period, to in [(EARLY, spare), (ALL, EARLY), (spare, ALL)]:
-        call(201, *revision(LONG, rename=rename(period, to)))
-    assert call(200, "GET", f"{SEARCH}&limit=1000") == found
+        admin.call(201, *revision(LONG, rename=rename(period, to)))
+    assert admin.call(200, "GET", f"{SEARCH}&limit=1000") == found
 
 
 def measure_with_many_periods():
     """Boundary i becomes a year younger than i - 1, with a period between them."""
     count = TIES // 2
-    call(201, *revision(LONG, boundaries={MIDDLE: tie_to(count - 1)}))
+    admin.call(201, *revision(LONG, boundaries={MIDDLE: tie_to(count - 1)}))
     for last in range(TIES, count, -2_000):
-        call(201, *revision(TIED, boundaries={number(i): None for i in range(max(last - 2_000, count), last)}))
+        admin.call(201, *revision(TIED, boundaries={number(i): None for i in range(max(last - 2_000, count), last)}))
     for first in range(0, count, 600):
         batch = range(first, min(first + 600, count))
-        call(201, *revision(TIED, boundaries={number(i): about(round(90 - i / 1e6, 6), 5) for i in batch},
-                            periods={number(i): {"start": number(i - 1), "end": number(i)} for i in batch if i}))
+        admin.call(201, *revision(TIED, boundaries={number(i): about(round(90 - i / 1e6, 6), 5) for i in batch},
+                                  periods={number(i): {"start": number(i - 1), "end": number(i)} for i in batch if i}))
 
     oldest = SPECIMENS - 1
     assert time_reads()["max_ma"] == 146
-    timed("revise", 201, *revision(LONG, boundaries={MIDDLE: tie_to(0)}))
-    timed("rename one of many", 201, *revision(TIED, rename=rename(number(1), number(0))))
+    admin.timed("revise", 201, *revision(LONG, boundaries={MIDDLE: tie_to(0)}))
+    admin.timed("rename one of many", 201, *revision(TIED, rename=rename(number(1), number(0))))
 
     # This ring passes every specimen, and every period and boundary of Tied.
     youngest_period = {"named": {"scale": TIED, "period": number(count - 1)}}
     refused("a name, by order alone", "contradiction", 2 * count + 2 + oldest, *statement(oldest, youngest_period))
 
 
-def start(folder):
-    settings = {"DATA": folder, "ADMIN_NAME": ADMIN["name"], "ADMIN_PASSWORD": ADMIN["password"]}
-    server = subprocess.Popen([os.environ["PROGRAM"]], env=os.environ | settings,
-                              stdout=subprocess.PIPE, stderr=subprocess.DEVNULL)
-    if not server.stdout.readline():
-        sys.exit("the server didn't start")
-    return server
+with tempfile.TemporaryDirectory() as folder:
+    with server(folder, ADMIN):
+        admin = Client(ADMIN)
+        with ThreadPoolExecutor(8) as pool:
+            fill(pool)
+        add_ties()
+        measure()
 
-
-def main():
-    with tempfile.TemporaryDirectory() as folder:
-        server = start(folder)
-        try:
-            headers["authorization"] = "Bearer " + call(200, "POST", "/login", ADMIN)["token"]
-            with ThreadPoolExecutor(8) as pool:
-                fill(pool)
-            connections.own.close()  # It has been idle, so the server may have closed it.
-            add_ties()
-            measure()
-
-            server.kill()
-            server.wait()
-            server = start(folder)
-            connections.own.close()
-            assert call(200, "GET", path_of(SPECIMENS - 1))["age"] == {"min_ma": 90, "max_ma": 145}
-
-            measure_with_error_bars()
-            measure_renames()
-            if os.environ.get("MANY_PERIODS"):
-                measure_with_many_periods()
-        finally:
-            server.kill()
-            server.wait()
-
-
-main()
+    with server(folder, ADMIN):
+        assert admin.call(200, "GET", path_of(SPECIMENS - 1))["age"] == {"min_ma": 90, "max_ma": 145}
+        measure_with_error_bars()
+        measure_renames()
+        if os.environ.get("MANY_PERIODS"):
+            measure_with_many_periods()
