@@ -1,9 +1,8 @@
 #!/usr/bin/env python3
 """Opens data folders that older builds wrote, and checks that nothing has changed.
 
-old_data/ is from when histories were kept in memory, exact_data/ from before error bars, and
-unreachable_data/ from before mentions, with a scale and a specimen named U+FFFD. Each has the folder
-as that build left it when it was killed, and the replies that it gave.
+Each of old_folders/ has the data as that build left it when it was killed, and the replies that it
+gave. The function of the same name here has all else that's known of it.
 """
 import json
 import pathlib
@@ -11,66 +10,81 @@ import shutil
 import tempfile
 from running import Client, server
 
-ROLES = {"head": "admin", "cy": "curator", "rae": "researcher", "sam": "student"}
-NOTES = {"old_data": ["first", "Renne 2013", "GTS 2020"], "exact_data": ["first", "Renne 2013"]}
-ERROR_BAR = {"K/Pg": {"ma": 66.043, "plus_minus": 0.05}}
-NAMED = {"old_data": ("ICS", "Cretaceous"), "exact_data": ("NALMA", "Puercan")}  # what the jaw is
+ROLES = {"head": "admin", "cy": "curator", "rae": "researcher", "sam": "student"}  # in every folder
 
 
 def log_in(name):
     return Client({"name": name, "password": f"{name} password"})
 
 
-def with_ranges(reply):
-    """Adds the one field that's new. An exact boundary's range is its date at both ends."""
-    for boundary in reply.get("boundaries", []):
-        boundary["range"] = {"min_ma": boundary["ma"], "max_ma": boundary["ma"]}
-    return reply
+def with_ranges(replies):
+    """Adds the field that came with error bars. An exact boundary's range is its date at both ends."""
+    for reply in replies.values():
+        for boundary in reply.get("boundaries", []):
+            boundary["range"] = {"min_ma": boundary["ma"], "max_ma": boundary["ma"]}
+    return replies
 
 
-def check(old, folder):
-    shutil.unpack_archive(old / "folder.tar.gz", folder)
-
-    # The first start may move the history to the disk, and the second finds it there.
+def check_replies(folder, replies):
+    """The first start may convert the folder, and the second finds it converted."""
     for _ in range(2):
         with server(folder):
             for name, role in ROLES.items():
                 assert log_in(name).call(200, "GET", "/me") == {"name": name, "role": role}
             student = log_in("sam")
-            for path, reply in json.loads((old / "replies.json").read_text()).items():
-                assert student.call(200, "GET", path) == with_ranges(reply), path
+            for path, reply in replies.items():
+                assert student.call(200, "GET", path) == reply, path
 
+
+def check_new_error_bar(folder, notes):
+    """A revision of ICS joins the end of its history, which has these notes."""
+    error_bar = {"K/Pg": {"ma": 66.043, "plus_minus": 0.05}}
     with server(folder):
-        log_in("cy").call(201, "POST", "/scales/ICS/revisions", {"note": "new", "boundaries": ERROR_BAR})
+        student = log_in("sam")
+        log_in("cy").call(201, "POST", "/scales/ICS/revisions", {"note": "new", "boundaries": error_bar})
 
     with server(folder):
         history = list(student.history("ICS"))
-        assert [it["note"] for it in history] == NOTES[old.name] + ["new"]
-        assert history[-1]["changes"]["boundaries"] == ERROR_BAR
+        assert [it["note"] for it in history] == notes + ["new"]
+        assert history[-1]["changes"]["boundaries"] == error_bar
 
-        # A statement that the older build saved stays with its period through a rename.
-        scale, period = NAMED[old.name]
+
+def check_rename(folder, number, scale, period):
+    """A specimen that the older build saved as of this period stays with it through a rename."""
+    with server(folder):
+        student = log_in("sam")
         found = student.call(200, "GET", f"/search?scale={scale}&period={period}")
-        statements = student.call(200, "GET", "/specimens/jaw/statements")
-        assert "jaw" in [it["number"] for it in found["certain"]]
+        statements = student.call(200, "GET", f"/specimens/{number}/statements")
+        assert number in [it["number"] for it in found["certain"]]
         log_in("cy").call(201, "POST", f"/scales/{scale}/revisions", {"rename": {"period": period, "to": "New"}})
-        for it in statements["statements"]:
-            if it["age"] == {"named": {"scale": scale, "period": period}} and "withdrawn" not in it:
-                it["period_now"] = "New"
 
+    for it in statements["statements"]:
+        if it["age"] == {"named": {"scale": scale, "period": period}} and "withdrawn" not in it:
+            it["period_now"] = "New"
     with server(folder):
         assert student.call(200, "GET", f"/search?scale={scale}&period=New") == found
-        assert student.call(200, "GET", "/specimens/jaw/statements") == statements
+        assert student.call(200, "GET", f"/specimens/{number}/statements") == statements
 
 
-def check_unreachable(old, folder):
-    shutil.unpack_archive(old / "folder.tar.gz", folder)
-    replies = json.loads((old / "replies.json").read_text())
+def histories_in_memory(folder, replies):
+    """From before the scales' histories were moved to the disk, and before error bars."""
+    check_replies(folder, with_ranges(replies))
+    check_new_error_bar(folder, notes=["first", "Renne 2013", "GTS 2020"])
+    check_rename(folder, "jaw", "ICS", "Cretaceous")
+
+
+def before_error_bars(folder, replies):
+    """Its histories are on the disk, and all its dates are exact."""
+    check_replies(folder, with_ranges(replies))
+    check_new_error_bar(folder, notes=["first", "Renne 2013"])
+    check_rename(folder, "jaw", "NALMA", "Puercan")
+
+
+def before_mentions(folder, replies):
+    """It also has a scale and a specimen named U+FFFD, which no path reached in that build."""
+    check_replies(folder, replies)
     with server(folder):
         student, admin = log_in("sam"), log_in("head")
-        for path, reply in replies.items():
-            assert student.call(200, "GET", path) == reply, path
-
         mentions = [replies[f"/specimens/{number}/statements"]["statements"][-1] | {"specimen": number}
                     for number in ["b", "d"]]
         assert student.call(200, "GET", "/specimens/e/mentions") == {"mentions": mentions}
@@ -83,6 +97,8 @@ def check_unreachable(old, folder):
         admin.call(201, "POST", "/scales/ICS/revisions", move)
 
 
-for name, run in [("old_data", check), ("exact_data", check), ("unreachable_data", check_unreachable)]:
+for check in [histories_in_memory, before_error_bars, before_mentions]:
+    old = pathlib.Path(__file__).parent / "old_folders" / check.__name__
     with tempfile.TemporaryDirectory() as folder:
-        run(pathlib.Path(__file__).parent / name, folder)
+        shutil.unpack_archive(old / "folder.tar.gz", folder)
+        check(folder, json.loads((old / "replies.json").read_text()))
