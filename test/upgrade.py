@@ -49,14 +49,14 @@ def check_new_error_bar(folder, notes):
         assert history[-1]["changes"]["boundaries"] == error_bar
 
 
-def check_rename(folder, number, scale, period):
+def check_rename(folder, number, scale, period, by="cy"):
     """A specimen that the older build saved as of this period stays with it through a rename."""
     with server(folder):
         student = log_in("sam")
         found = student.call(200, "GET", f"/search?scale={scale}&period={period}")
         statements = student.call(200, "GET", f"/specimens/{number}/statements")
         assert number in [it["number"] for it in found["certain"]]
-        log_in("cy").call(201, "POST", f"/scales/{scale}/revisions", {"rename": {"period": period, "to": "New"}})
+        log_in(by).call(201, "POST", f"/scales/{scale}/revisions", {"rename": {"period": period, "to": "New"}})
 
     for it in statements["statements"]:
         if it["age"] == {"named": {"scale": scale, "period": period}} and "withdrawn" not in it:
@@ -97,7 +97,22 @@ def before_mentions(folder, replies):
         admin.call(201, "POST", "/scales/ICS/revisions", move)
 
 
-for check in [histories_in_memory, before_error_bars, before_mentions]:
+def with_reused_name(folder, replies):
+    """x was named P, one revision renamed P to Q and added a new P, and then y was named P."""
+    check_replies(folder, replies)
+    with server(folder):
+        student = log_in("sam")
+        for number, period, period_now, age in [("x", "Q", "Q", {"min_ma": 20, "max_ma": 30}),
+                                                ("y", "P", None, {"min_ma": 10, "max_ma": 20})]:
+            assert student.call(200, "GET", f"/specimens/{number}")["age"] == age
+            [statement] = student.call(200, "GET", f"/specimens/{number}/statements")["statements"]
+            assert statement.get("period_now") == period_now
+            found = student.call(200, "GET", f"/search?scale=S&period={period}")
+            assert [it["number"] for it in found["certain"]] == [number] and not found["possible"]
+    check_rename(folder, "y", "S", "P", by="head")
+
+
+for check in [histories_in_memory, before_error_bars, before_mentions, with_reused_name]:
     old = pathlib.Path(__file__).parent / "old_folders" / check.__name__
     with tempfile.TemporaryDirectory() as folder:
         shutil.unpack_archive(old / "folder.tar.gz", folder)
