@@ -99,7 +99,7 @@ test "a chain conflicts and has no shortcut, even where there are many conflicts
     expect (narrowing.narrow(facts) fails _) == conflicts(facts)
     if not conflicts(facts) { continue }
 
-    reasons = match find(facts) {
+    reasons = match find_cheapest(facts) {
       :ring(it) => it.links.map(link => link.reason)
       :squeeze(it) => [it.floor.reason, it.ceiling.reason] + it.links.map(link => link.reason)
     }

@@ -1,5 +1,6 @@
 // What's known about a group of points in time, which are specimens' ages and boundaries' dates.
 // It knows nothing of names or storage: points, statements and rules are numbered from 0.
+import graph { Graph }
 import ./terms { ErrorBar, Ma, Range, Span }
 
 // Ages here are in ticks, and "older" means by at least one. A tick is far shorter than the year
@@ -56,6 +57,17 @@ pub fn Bound.is_above(self, age: Int) -> Bool { age <= tick_of(@ma) - @gap }
 
 // One point is older than another.
 pub data Link { reason: Reason, older: Size, younger: Size, gap: Gap }
+
+// Leads from something younger to something older, both by number.
+pub trait Directed { ends(self) -> (Int, Int) }
+
+pub Link is Directed {
+  fn ends(self) -> (Int, Int) { (@younger, @older) }
+}
+
+pub fn graph_of<T: Directed>(count: Size, edges: [T]) -> Graph {
+  Graph.from_edges(count, edges.map(it => it.ends())) else panic("the group fits a graph")
+}
 
 // A span has its younger edge and not its older one, so a specimen is never level with what's said
 // to be older than it. The facts about boundaries alone have to agree, as a calendar's do.

@@ -2,8 +2,8 @@
 part narrowing_proofs
 
 import graph { Components, Graph }
-import ./chains
-import ./facts { allows, Bound, Contradiction, Facts, Link, Ring, Side, Squeeze, tick_of, Ticks }
+import ./chains { is_direct }
+import ./facts { allows, Contradiction, Facts, graph_of, Link, Side, tick_of, Ticks }
 
 // Returns the ages that each point could have, or fails with a Contradiction.
 pub fn narrow(facts: Facts) -> List<Ticks> {
@@ -40,8 +40,7 @@ pub fn narrow(facts: Facts) -> List<Ticks> {
 
   rings = graph_of(facts.count(), facts.links).strongly_connected_components()
   if facts.links.any(link => link.gap == 1 and is_in_ring(link, rings)) {
-    if facts.has_boundaries() { fail chains.find(facts) }
-    fail Contradiction.ring(find_ring(facts))
+    fail chains.pick(facts, :ring_of_links)
   }
 
   links = youngest_first(facts, rings)
@@ -51,10 +50,7 @@ pub fn narrow(facts: Facts) -> List<Ticks> {
   apply_ceilings(facts, edit oldest)
   raise(facts, links, edit youngest)
   for point in 0..facts.count() {
-    if youngest[point] > oldest[point] {
-      if facts.has_boundaries() { fail chains.find(facts) }
-      fail Contradiction.squeeze(find_squeeze(facts, youngest))
-    }
+    if youngest[point] > oldest[point] { fail chains.pick(facts, :no_age_left(youngest)) }
   }
 
   // The youngest ages now satisfy every fact, so lowering the oldest can't leave a range empty.
@@ -175,25 +171,6 @@ pub spec fn are_extremes(facts: Facts, ranges: [Ticks]) -> Bool {
     }
 }
 
-// No conflict that's made of this chain's links, and of any bounds on its specimens, is shorter.
-pub spec fn is_direct(chain: Squeeze, facts: Facts) -> Bool {
-  every other: Squeeze {
-    if stays_on(other, chain, facts) { other.links.size >= chain.links.size }
-  }
-}
-
-spec fn stays_on(other: Squeeze, chain: Squeeze, facts: Facts) -> Bool {
-  facts.floors.has(other.floor)
-    and facts.ceilings.has(other.ceiling)
-    and passes(chain, other.floor.point)
-    and passes(chain, other.ceiling.point)
-    and every link in other.links { chain.links.has(link) }
-}
-
-spec fn passes(chain: Squeeze, point: Size) -> Bool {
-  point == chain.floor.point or any link in chain.links { link.older == point }
-}
-
 fn apply_floors(facts: Facts, edit youngest: [Int]) {
   proved require is_floor(facts, youngest)
   claim is_floor(facts, youngest) and is_at_most(old youngest, youngest)
@@ -249,11 +226,6 @@ fn keeps_order(facts: Facts, ages: [Int]) -> Bool {
   facts.links.all(link => ages[link.younger] + link.gap <= ages[link.older])
 }
 
-fn graph_of(count: Size, links: [Link]) -> Graph {
-  edges: List<(Int, Int)> = links.map(link => (link.younger, link.older))
-  Graph.from_edges(count, edges) else panic("the group fits a graph")
-}
-
 fn is_in_ring(link: Link, rings: Components) -> Bool {
   rings.labels[link.younger] == rings.labels[link.older]
 }
@@ -282,106 +254,4 @@ fn places_from(roots: [Int], edges: Graph) -> List<Int> {
   // allow(slow-guard): the search reads each root anyway
   for place, node in edges.reachable(roots) { places[node] = place }
   places
-}
-
-// Finds a ring among specimens alone.
-fn find_ring(facts: Facts) -> Ring {
-  claim every link in result.links { facts.links.has(link) }
-
-  _ = graph_of(facts.count(), facts.links).reverse_toposort() catch cycle {
-    return ring_through(cycle.nodes, facts.links)
-  }
-
-  panic("the links form a ring")
-}
-
-fn ring_through(specimens: [u32], links: [Link]) -> Ring {
-  claim every link in result.links { links.has(link) }
-
-  between = Map.of(links, link => ((Int(link.younger), Int(link.older)), link))
-  Ring {
-    links: List.filled_by(specimens.size, i => {
-      between.get((Int(specimens[i]), Int(specimens[(i + 1) % specimens.size])))
-        else panic("each edge came from a link")
-    }),
-  }
-}
-
-// Finds why some specimen has no age left, among specimens alone. It goes back from a ceiling along
-// the links that raised its specimen, as far as the first floor that conflicts with it.
-fn find_squeeze(facts: Facts, youngest: [Int]) -> Squeeze {
-  proved require not facts.has_boundaries(),
-    youngest.size == facts.count(),
-    every it in facts.floors { it.is_below(youngest[it.point]) }
-  claim facts.floors.has(result.floor) and facts.ceilings.has(result.ceiling)
-  claim every link in result.links { facts.links.has(link) }
-  claim is_direct(result, facts)
-
-  ceiling = first_broken_ceiling(facts, youngest)
-  floors = floors_above(ceiling, facts)
-  var raised_by = Map<Size, Link>()
-  for link in facts.links {
-    invariant every specimen, it in raised_by {
-      facts.links.has(it) and it.older == specimen and adds_one_tick(it, youngest)
-    }
-
-    if youngest[link.older] == youngest[link.younger] + 1 { raised_by[link.older] = link }
-  }
-
-  var links = List<Link>(), at = ceiling.point
-  while not floors.has(at) {
-    invariant at < facts.count() and youngest[at] + links.size == youngest[ceiling.point]
-    invariant at == ceiling.point or links.size > 0
-    invariant every link in links {
-      facts.links.has(link)
-        and adds_one_tick(link, youngest)
-        and not floors.has(link.older)
-        and (link.older == ceiling.point or youngest[link.older] < youngest[ceiling.point])
-    }
-
-    link = raised_by.get(at) else panic("links alone can't add up to a year")
-    links.push(link)
-    at = link.younger
-  }
-
-  chain = Squeeze { floor: floors[at], links: links.reversed(), ceiling }
-  prove every other: Squeeze {
-    if stays_on(other, chain, facts) { other.links.size >= chain.links.size }
-  } by {
-    if stays_on(other, chain, facts) { counts_its_links(other, youngest) }
-  }
-
-  chain
-}
-
-// Of the ceilings that their specimens have been raised past, returns the tightest on the youngest
-// such specimen. So no chain that leads to it has a conflict earlier on.
-fn first_broken_ceiling(facts: Facts, youngest: [Int]) -> Bound {
-  proved require youngest.size == facts.count()
-  claim facts.ceilings.has(result)
-  claim every it in facts.ceilings {
-    if not it.is_above(youngest[it.point]) {
-      youngest[result.point] <= youngest[it.point]
-        and (it.point != result.point or result.ma <= it.ma)
-    }
-  }
-
-  broken = facts.ceilings.filter(it => not it.is_above(youngest[it.point]))
-  broken.min_by(it => (youngest[it.point], it.ma.units))
-    else panic("a ceiling holds a specimen down")
-}
-
-// For each specimen that has any, one of its floors that's no younger than the ceiling.
-fn floors_above(ceiling: Bound, facts: Facts) -> Map<Size, Bound> {
-  claim every specimen, it in result { facts.floors.has(it) and it.point == specimen }
-  claim every it in facts.floors {
-    if ceiling.ma <= it.ma { result.has(it.point) }
-  }
-
-  var floors = Map<Size, Bound>()
-  for it in facts.floors {
-    if ceiling.ma <= it.ma { floors[it.point] = it }
-  }
-
-  floors
 }

@@ -1,4 +1,4 @@
-import ./facts { Kind, Reason }
+import ./facts { Bound, Kind, Reason }
 import ./terms { ErrorBar, Ma, Span }
 
 type Specimen = Int where 0 <= it < 3

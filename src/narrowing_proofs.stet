@@ -25,27 +25,6 @@ proof fn ages_rise(facts: Facts, ages: [Int], links: [Link], last: Int) {
   if last > 0 { ages_rise(facts, ages, links, last - 1) }
 }
 
-// If each of a chain's links adds one tick, its ends are as many ticks apart as it has links.
-proof fn counts_its_links(chain: Squeeze, ages: [Int]) {
-  require chain.floor.point < ages.size, chain.ceiling.point < ages.size
-  require every link in chain.links { adds_one_tick(link, ages) }
-  claim ages[chain.ceiling.point] == ages[chain.floor.point] + chain.links.size
-
-  if chain.links.size > 0 { ticks_add_up(chain.links, ages, chain.links.size - 1) }
-}
-
-proof fn ticks_add_up(links: [Link], ages: [Int], last: Int) {
-  require 0 <= last < links.size, every link in links { adds_one_tick(link, ages) }
-  require every i in 1..links.size { links[i].younger == links[i - 1].older }
-  claim ages[links[last].older] == ages[links[0].younger] + last + 1
-
-  if last > 0 { ticks_add_up(links, ages, last - 1) }
-}
-
-spec fn adds_one_tick(link: Link, ages: [Int]) -> Bool {
-  link.older < ages.size and link.younger < ages.size and ages[link.older] == ages[link.younger] + 1
-}
-
 // Makes every point older by the same amount, but stops each at its age in `late`.
 proof fn shift_older(facts: Facts, early: [Int], late: [Int], shift: Int) {
   require allows(facts, early), allows(facts, late), shift >= 0, facts.count() <= 1 << 48

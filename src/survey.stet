@@ -1,10 +1,11 @@
 // Works out specimens' ages and boundaries' dates from the scales and the stored statements.
-part survey_group, survey_borders, survey_chains, survey_proofs
+part survey_group, survey_borders, survey_wording, survey_proofs
 
 import ./calendar {
   all_hold, Calendar, exact_scales_keep_shape, fit_together, keep_shape, Rule, runs_over,
 }
-import ./conflict { Conflict, contradiction, Source, statement_step, StatementRef, Step, undefined }
+import ./chains
+import ./conflict { Conflict, contradiction, statement_step, StatementRef, Step, undefined }
 import ./evidence { Evidence, meaning_of, reaches_its_ends, rounds_to_range }
 import ./facts { allows, Bound, Contradiction, Facts, Gap, Link, Reason, Side, tick_of, Ticks }
 import ./labels { statements_naming }

@@ -261,7 +261,7 @@ fn Group.narrow(self, facts: Facts, state: State, calendar: Calendar) -> List<Ti
     restrict(self, evidence, facts, timeline)
   }
 
-  ranges = narrowing.narrow(facts) catch found { fail @explain(state, calendar, found) }
+  ranges = narrowing.narrow(facts) catch found { fail @explain(facts, state, calendar, found) }
   prove every i in 0..@points.size { is_settled(evidence, @points[i], ranges[i]) } by {
     range_is_settled(self, evidence, facts, i, ranges[i])
   }

@@ -1,7 +1,13 @@
-// Puts a group's contradiction into words.
+// Puts the chain that chains.stet picked into words.
 part of survey
 
-fn Group.explain(self, state: State, calendar: Calendar, found: Contradiction) -> Conflict {
+fn Group.explain(
+  self,
+  facts: Facts,
+  state: State,
+  calendar: Calendar,
+  found: Contradiction,
+) -> Conflict {
   (message, steps) = match found {
     :ring(ring) => @explain_ring(state, calendar, ring.links)
     :squeeze(squeeze) => {
@@ -18,7 +24,7 @@ fn Group.explain(self, state: State, calendar: Calendar, found: Contradiction) -
     }
   }
 
-  contradiction(message, if @has_scales { without_repeats(steps) } else { steps })
+  contradiction(message, chains.steps_to_show(facts, steps))
 }
 
 // A ring that passes boundaries is shown from one of them round to itself.
@@ -69,16 +75,4 @@ fn step_for(state: State, key: StatementKey, statement: Statement) -> Step {
   (specimen, id) = key
   meaning = labels.meaning(state, statement)
   statement_step(StatementRef { specimen, id }, statement.age, meaning, statement.signature.name)
-}
-
-// A chain that passes a boundary is traced to its date from both sides.
-fn without_repeats(take steps: List<Step>) -> List<Step> {
-  var seen = Set<Source>(), firsts = List<Step>()
-  for step in take steps {
-    if seen.has(step.source.value) { continue }
-    seen.add(step.source.value)
-    firsts.push(step)
-  }
-
-  firsts
 }
