@@ -39,8 +39,8 @@ pub fn period_step(name: PeriodRef, period: Period) -> Step {
   Step { text, source: Flat(:period(name)) }
 }
 
-// `age` is as it was recorded, and `meaning` is the same in the names that the scales have now.
-pub fn statement_step(statement: StatementRef, age: Age, meaning: Age, author: Str) -> Step {
+// `age` is as it was recorded, and `period_now` is its period's present name, if that's another.
+pub fn statement_step(statement: StatementRef, age: Age, period_now: Name?, author: Str) -> Step {
   said = match age {
     :named(period) => "is {period}"
     :measured(span) => "measures {show(span.min_ma)} to {show(span.max_ma)} Ma"
@@ -48,9 +48,7 @@ pub fn statement_step(statement: StatementRef, age: Age, meaning: Age, author: S
   }
 
   var text = "{statement.specimen} {said}, says {author}"
-  if meaning != age and meaning is :named(now) {
-    text.add(", and that period is now called {now.period}")
-  }
+  if period_now is some(name) { text.add(", and that period is now called {name}") }
 
   Step { text, source: Flat(:statement(statement)) }
 }

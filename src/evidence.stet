@@ -4,7 +4,8 @@ part evidence_proofs
 
 import ./calendar { has_one_extent, keep_shape, runs_over, Scales }
 import ./facts { Side, tick_of, Ticks, ticks_per_year }
-import ./state { Label, Statement, StatementKey, Withdrawal }
+import ./labels { Label }
+import ./state { Statement, StatementKey, Withdrawal }
 import ./terms { Age, Date, Estimate, Extent, Ma, Name, PeriodRef, Span }
 import ./timeline { Point, Timeline }
 
@@ -31,7 +32,12 @@ pub spec fn meaning_of(statement: Statement, moved_labels: SpecMap<Label, Name>)
   opaque
   :named(recorded) = statement.age else return statement.age
   label = statement.own_label else (recorded.scale, recorded.period, 0)
-  :named(PeriodRef { scale: label.0, period: moved_labels.get(label) else label.1 })
+  :named(period_behind(label, moved_labels))
+}
+
+pub spec fn period_behind(label: Label, moved_labels: SpecMap<Label, Name>) -> PeriodRef {
+  (scale, first_name, _) = label
+  PeriodRef { scale, period: moved_labels.get(label) else first_name }
 }
 
 // What a statement says, if it was made and hasn't been withdrawn.

@@ -1,11 +1,42 @@
 // Keeps each statement with the period that it named, whatever that's called now. A statement is
-// never rewritten, so it's the statement's label that follows the period.
-import ./evidence { Evidence, meaning_of }
-import ./state { Label, State, Statement, StatementKey }
+// never rewritten, so it has a label, and a rename moves the label. In the scale S:
+//
+// 1. x is named P. Its label is (S, P, 0), which leads to the period that's called P.
+// 2. P is renamed Q. `State.moved_labels` now says that (S, P, 0) leads to Q, and so x does.
+// 3. y is named Q. It gets (S, P, 0) too, since a period keeps one label through all its names.
+// 4. A new period is called P, and z is named P. (S, P, 0) has moved, so z gets (S, P, 1).
+import ./evidence { Evidence, meaning_of, period_behind }
+import ./state { State, Statement, StatementKey }
 import ./terms { Age, Name, PeriodRef }
 
+// A scale, the name that the period had when the label was made, and a serial number. It's a tuple
+// because it's saved as one, and because the store only finds keys by their first parts in a tuple.
+// Use `new_label` and `origin_of` in place of its parts.
+pub type Label = (Name, Name, Size)
+
+fn new_label(origin: PeriodRef, serial: Size) -> Label { (origin.scale, origin.period, serial) }
+
+// The period's scale and name, as they were when the label was made.
+pub fn origin_of(label: Label) -> PeriodRef {
+  (scale, period, _) = label
+  PeriodRef { scale, period }
+}
+
+// A period's scale and name, as the store's keys have them.
+fn key_of(period: PeriodRef) -> (Name, Name) { (period.scale, period.period) }
+
+// A statement's label. Most are like x's, with the name in `age` and serial 0, and then no
+// `own_label` is saved. Nor was one before periods could be renamed.
+pub fn label_for(age: Age, own_label: Label?) -> Label? {
+  :named(period) = age else return none
+  own_label else new_label(period, 0)
+}
+
+// The period that the label leads to, by its present name.
 fn period_of(state: State, label: Label) -> PeriodRef {
-  PeriodRef { scale: label.0, period: state.moved_labels.get(label) else label.1 }
+  var period = origin_of(label)
+  if state.moved_labels.get(label) is some(now) { period.period = now }
+  period
 }
 
 // What the statement says, in the names that the scales have now.
@@ -15,7 +46,13 @@ pub fn meaning(state: State, statement: Statement) -> Age {
   :named(period_of(state, statement.label() else return statement.age))
 }
 
-// The `own_label` for a new statement. A period keeps one label through any number of names.
+// The present name of the statement's period, unless that's the name that was recorded.
+pub fn period_now(state: State, statement: Statement) -> Name? {
+  now = meaning(state, statement)
+  if now != statement.age and now is :named(it) { it.period } else { none }
+}
+
+// The `own_label` for a new statement.
 pub fn for_new(state: State, age: Age) -> Label? {
   // The statement is about the period that has that name now.
   claim every it: Statement {
@@ -26,7 +63,7 @@ pub fn for_new(state: State, age: Age) -> Label? {
 
   :named(period) = age else return none
   label = moved_to(state, period).pop() else first_unmoved(state, period)
-  if label == (period.scale, period.period, 0) { none } else { label }
+  if label == label_for(age, own_label: none) { none } else { label }
 }
 
 // Hands all of a period's statements on to its new name.
@@ -57,9 +94,7 @@ pub fn move_all(edit state: State, period: PeriodRef, to: Name) {
 // The labels that the period's statements have.
 fn labels_of(state: State, period: PeriodRef) -> Set<Label> {
   spec evidence = state.evidence()
-  claim every label in result {
-    label.0 == period.scale and (evidence.moved_labels.get(label) else label.1) == period.period
-  }
+  claim every label in result { period_behind(label, evidence.moved_labels) == period }
 
   claim every key: StatementKey {
     if evidence.standing(key) == :named(period) { has_label_of(result, evidence, key) }
@@ -68,9 +103,7 @@ fn labels_of(state: State, period: PeriodRef) -> Set<Label> {
   keys = statements_naming(state, period)
   var labels = Set<Label>()
   for done, key in keys {
-    invariant every label in labels {
-      label.0 == period.scale and (evidence.moved_labels.get(label) else label.1) == period.period
-    }
+    invariant every label in labels { period_behind(label, evidence.moved_labels) == period }
 
     invariant every i in 0..done {
       if evidence.standing(keys[i]) == :named(period) { has_label_of(labels, evidence, keys[i]) }
@@ -92,16 +125,19 @@ fn label_at(state: State, key: StatementKey) -> Label {
 }
 
 fn moved_to(state: State, period: PeriodRef) -> List<Label> {
-  state.moved_labels.all_with_key(it => it.period, (period.scale, period.period)).keys()
+  state.moved_labels.all_with_key(it => it.period, key_of(period)).keys()
 }
 
+// The label for a period that none has been moved to.
 fn first_unmoved(state: State, period: PeriodRef) -> Label {
-  claim result.0 == period.scale and result.1 == period.period
+  claim origin_of(result) == period
   claim state.moved_labels.row(result) is none
 
-  var serial = Size(state.moved_labels.count_under((period.scale, period.period)))
-  while state.moved_labels.has((period.scale, period.period, serial)) { serial += 1 }
-  (period.scale, period.period, serial)
+  // A name's labels are moved in order of serial and stay moved, so their count is the first free
+  // serial. The loop only spares the claim from relying on that.
+  var serial = Size(state.moved_labels.count_under(key_of(period)))
+  while state.moved_labels.has(new_label(period, serial)) { serial += 1 }
+  new_label(period, serial)
 }
 
 // The statements about the period that has this name now. Some may have been withdrawn.
@@ -131,23 +167,18 @@ pub fn statements_naming(state: State, period: PeriodRef) -> List<StatementKey> 
 fn never_moved(state: State, period: PeriodRef) -> List<StatementKey> {
   claim every key: StatementKey {
     if state.statements.row(key)?.label() is some(it)
-        and it.0 == period.scale
-        and it.1 == period.period
+        and origin_of(it) == period
         and state.moved_labels.row(it) is none {
       result.has(key)
     }
   }
 
-  keys = state.statements.all_by(it => it.label).under((period.scale, period.period)).keys()
+  keys = state.statements.all_by(it => it.label).under(key_of(period)).keys()
   prove every key: StatementKey {
-    if state.statements.row(key)?.label() is some(it)
-        and it.0 == period.scale
-        and it.1 == period.period {
-      keys.has(key)
-    }
+    if state.statements.row(key)?.label() is some(it) and origin_of(it) == period { keys.has(key) }
   }
 
   // Most names have never been given up, and then there's no need to read the statements.
-  if state.moved_labels.count_under((period.scale, period.period)) == 0 { return keys }
+  if state.moved_labels.count_under(key_of(period)) == 0 { return keys }
   keys.filter(key => not state.moved_labels.has(label_at(state, key)))
 }

@@ -4,6 +4,7 @@ import server/store
 import ./access { Role }
 import ./calendar { Calendar, Changes, Definition, fit_together, Scales }
 import ./evidence { Evidence }
+import ./labels { Label, label_for, origin_of }
 import ./terms { Age, Name, Remark }
 import ./timeline { Point, Timeline }
 
@@ -22,18 +23,10 @@ pub data Revision { changes: Changes, note: Remark, signature: Signature }
 
 pub data Specimen { description: Remark, signature: Signature }
 
-// What a statement finds its period by, since the period's name may change and then go to another.
-// It's a scale, a name that the period once had, and a serial number that tells it from others that
-// had that name. It leads to the period that has the name now, unless it's in `moved_labels`.
-pub type Label = (Name, Name, Size)
-
-// Most statements need no `own_label`, since theirs is the first with the name in `age`.
+// A statement that names a period finds it by a label, which labels.stet explains.
 pub data Statement { age: Age, source: Remark, signature: Signature, own_label: Label? = none }
 
-pub fn Statement.label(self) -> Label? {
-  :named(it) = @age else return none
-  @own_label else (it.scale, it.period, 0)
-}
+pub fn Statement.label(self) -> Label? { label_for(@age, @own_label) }
 
 // Stops a statement from counting. The statement itself stays as it was recorded.
 pub data Withdrawal { reason: Remark, signature: Signature }
@@ -50,10 +43,13 @@ pub StatementIndexes is store.Indexes<StatementKey, Statement> {
   }
 }
 
+// Finds the moved labels that lead to a period, by its scale and its present name.
 pub data LabelIndexes { period: store.Index<(Name, Name)> }
 
 pub LabelIndexes is store.Indexes<Label, Name> {
-  fn add_keys(edit self, label: Label, period: Name) { @period.add((label.0, period)) }
+  fn add_keys(edit self, label: Label, period: Name) {
+    @period.add((origin_of(label).scale, period))
+  }
 }
 
 // Only what people entered is stored. Dates and ranges are worked out when they're needed, so they
@@ -224,10 +220,11 @@ pub State is saved_state.Stored {
     tx.guard_rule(
       "a label is only moved by a revision of its scale, and only if a statement has it",
       moved_labels.all_changes(before.moved_labels, (label, _, period) => {
+        scale_name = origin_of(label).scale
         period is not none
           and statements.count_by(it => it.label, label) > 0
-          and revisions.count_under(label.0) > before.revisions.count_under(label.0)
-          and scales.get(label.0) is some(scale)
+          and revisions.count_under(scale_name) > before.revisions.count_under(scale_name)
+          and scales.get(scale_name) is some(scale)
           and access.may_revise(tx, scale.curator.member_id)
       }),
     )

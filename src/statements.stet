@@ -35,7 +35,7 @@ fn view(state: State, key: StatementKey, statement: Statement) -> StatementView 
   StatementView {
     id: key.1,
     age: statement.age,
-    period_now: period_now(state, key, statement),
+    period_now: if state.withdrawals.has(key) { none } else { labels.period_now(state, statement) },
     source: statement.source,
     recorded_by: statement.signature.name,
     recorded_at: statement.signature.at,
@@ -43,13 +43,6 @@ fn view(state: State, key: StatementKey, statement: Statement) -> StatementView 
       WithdrawalView { reason: it.reason, by: it.signature.name, at: it.signature.at }
     }),
   }
-}
-
-// The present name of a standing statement's period, unless that's the name that was recorded.
-fn period_now(state: State, key: StatementKey, statement: Statement) -> Name? {
-  if state.withdrawals.has(key) { return none }
-  meaning = labels.meaning(state, statement)
-  if meaning != statement.age and meaning is :named(now) { now.period } else { none }
 }
 
 data Statements is Json { statements: List<StatementView>, next: Text? }

@@ -73,6 +73,6 @@ fn Group.trace(self, state: State, calendar: Calendar, reason: Reason, gap: Gap)
 
 fn step_for(state: State, key: StatementKey, statement: Statement) -> Step {
   (specimen, id) = key
-  meaning = labels.meaning(state, statement)
-  statement_step(StatementRef { specimen, id }, statement.age, meaning, statement.signature.name)
+  period_now = labels.period_now(state, statement)
+  statement_step(StatementRef { specimen, id }, statement.age, period_now, statement.signature.name)
 }
