@@ -1,94 +1,12 @@
 // Dates every boundary and period of every time scale, and refuses definitions that don't fit
 // together. It judges them by `ma` alone, whatever their error bars.
-part calendar_order, calendar_rules, calendar_proofs, calendar_renames
+part calendar_order, calendar_traces, calendar_rules, calendar_proofs, calendar_renames
 
-import json { Json }
 import ./conflict { Conflict, contradiction, undefined, period_step, Step, tie_step }
+import ./definitions { Definition, Rename }
 import ./facts { Gap }
 import ./timeline { Timeline }
 import ./terms { BoundaryRef, Date, Edge, Estimate, Extent, Name, Period, PeriodRef, Tie }
-
-// A time scale, as its curator wrote it.
-pub data Definition is Json {
-  boundaries: Map<Name, Tie> = Map(),
-  periods: Map<Name, Period> = Map(),
-}
-
-pub fn Definition.size(self) -> Int { @boundaries.size + @periods.size }
-
-// How many periods each one is nested in. The scale has to fit together. No parent is followed
-// twice, since periods may be nested thousands deep.
-pub fn Definition.depths(self) -> Map<Name, Int> {
-  var depths = Map<Name, Int>()
-  for first, _ in @periods {
-    var line = List<Name>(), at: Name? = first
-    while at is some(name) and not depths.has(name) {
-      line.push(name)
-      at = @periods[name].parent
-    }
-
-    top = if at is some(known) { depths[known] + 1 } else { 0 }
-    for i, name in line.reversed() { depths[name] = top + i }
-  }
-
-  depths
-}
-
-pub data Rename is Json { period: Name, to: Name }
-
-// New definitions for some of a scale's names. None removes the name. The rename comes first.
-pub data Changes {
-  boundaries: Map<Name, Tie?> = Map(),
-  periods: Map<Name, Period?> = Map(),
-  rename: Rename? = none,
-}
-
-pub Changes is Json { null_is_none = false }
-
-pub fn Definition.rename(edit self, rename: Rename) {
-  proved require @periods.has(rename.period), not @periods.has(rename.to)
-  claim identical(@boundaries, old @boundaries)
-  claim if (old @periods).all((_, it) => it.parent != rename.to) {
-    every name: Name {
-      @periods.get(rename.swap(name)) == rename.swap_parent((old @periods).get(name))
-    }
-  }
-
-  var periods = Map<Name, Period>()
-  for name, period in @periods {
-    invariant if @periods.all((_, it) => it.parent != rename.to) {
-      every it: Name {
-        periods.get(rename.swap(it))
-          == if _rest.has(it) { none } else { rename.swap_parent(@periods.get(it)) }
-      }
-    }
-
-    parent = if period.parent == rename.period { rename.to } else { period.parent }
-    periods[if name == rename.period { rename.to } else { name }] = Period { ..period, parent }
-  }
-
-  @periods = periods
-}
-
-// Makes all the changes but the rename.
-pub fn Definition.apply(edit self, changes: Changes) {
-  claim if changes.boundaries.is_empty() and changes.periods.is_empty() {
-    succeeds and identical(self, old self)
-  }
-
-  overwrite(edit @boundaries, changes.boundaries)
-  overwrite(edit @periods, changes.periods)
-}
-
-fn overwrite<T: Copy + Owned>(edit entries: Map<Name, T>, changes: Map<Name, T?>) {
-  for name, change in changes {
-    if change is some(entry) {
-      entries[name] = entry
-    } else if entries.swap_remove(name) is none {
-      fail Conflict { error: :undefined_name, message: "there's no {name} to remove", chain: [] }
-    }
-  }
-}
 
 // All the scales at one moment, with the dates that follow from them.
 pub type Calendar {
@@ -144,27 +62,6 @@ pub fn Calendar.periods_changed_in(self, later: Calendar) -> List<PeriodRef> {
   }
 
   @extents.keys().filter(period => later.extent(period) != @extent(period))
-}
-
-// Says how one edge of a period is dated: the period, and then each tie on the way to the date.
-pub fn Calendar.trace(self, name: PeriodRef, edge: Edge) -> List<Step> {
-  period = @period(name)
-  [period_step(name, period)] + @trace_ties(name.scale, period.boundary(edge))
-}
-
-// The same for both edges, from the date of its start to the date of its end.
-fn Calendar.trace_span(self, name: PeriodRef) -> List<Step> {
-  @trace(name, :start).reversed() + @trace_ties(name.scale, @period(name).end)
-}
-
-fn Calendar.trace_ties(self, scale: Name, boundary: Name) -> List<Step> {
-  var steps = List<Step>(), at = BoundaryRef { scale, boundary }
-  loop {
-    tie = @tie(at) else panic("a dated boundary's ties all exist")
-    steps.push(tie_step(at, tie))
-    :same_as(next) = tie else return steps
-    at = next
-  }
 }
 
 fn Calendar.period(self, name: PeriodRef) -> Period {
@@ -264,19 +161,6 @@ fn Calendar.follow_ties(self, first: BoundaryRef, edit followed: Map<BoundaryRef
   }
 }
 
-fn loop_of_ties(followed: Map<BoundaryRef, Tie>, repeated: BoundaryRef) -> Conflict {
-  start = followed.keys().find(repeated) else panic("it was followed before")
-  Conflict {
-    error: :circular_definition,
-    message: "{repeated} would be tied to itself, and never to a date",
-    chain: copy steps_of(followed)[start..],
-  }
-}
-
-fn steps_of(ties: Map<BoundaryRef, Tie>) -> List<Step> {
-  ties.map((boundary, tie) => tie_step(boundary, tie))
-}
-
 fn Calendar.add_extent(edit self, name: PeriodRef) {
   proved require @is_right_so_far(), @has_dates_of(name.scale)
   claim if succeeds {
@@ -363,21 +247,6 @@ fn follow_parents(
   }
 
   line
-}
-
-fn loop_of_parents(
-  scale: Name,
-  periods: Map<Name, Period>,
-  line: [Name],
-  repeated: Name,
-) -> Conflict {
-  start = line.find(repeated) else panic("it was followed before")
-  name = PeriodRef { scale, period: repeated }
-  Conflict {
-    error: :circular_definition,
-    message: "{name} would be nested in itself",
-    chain: line[start..].map(period => period_step(PeriodRef { scale, period }, periods[period])),
-  }
 }
 
 fn Calendar.check_siblings(self, scale: Name, periods: Map<Name, Period>) {

@@ -1,3 +1,4 @@
+import json
 import ./terms { ErrorBar, Ma, Span }
 
 fn calendar_of(scales: Str) -> Calendar { Calendar(json.decode<Map<Name, Definition>>(scales)) }

@@ -161,9 +161,3 @@ fn Calendar.mark(self, period: PeriodRef, edge: Edge) -> Mark {
   extent = @dated(period)
   Mark { period, edge, date: if edge == :start { extent.start } else { extent.end } }
 }
-
-// Says why the rule holds, from the date of its younger edge to the date of its older one.
-pub fn Calendar.trace_rule(self, rule: Rule) -> List<Step> {
-  @trace(rule.younger.period, rule.younger.edge).reversed()
-    + @trace(rule.older.period, rule.older.edge)
-}

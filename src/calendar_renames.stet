@@ -1,21 +1,6 @@
 // What it means to rename a period, and lemmas on what that leaves as it was.
 part of calendar
 
-// Nothing has the new name beforehand, so a rename is the same as swapping the two. A swap undoes
-// itself, so what's proved of it in one direction holds in the other.
-pub spec fn Rename.swap(self, name: Name) -> Name {
-  if name == @period { @to } else if name == @to { @period } else { name }
-}
-
-spec fn Rename.swap_parent(self, period: Period?) -> Period? {
-  it = try period
-  Period { ..it, parent: if it.parent is some(parent) { @swap(parent) } else { none } }
-}
-
-pub spec fn Rename.swap_in(self, scale: Name, name: PeriodRef) -> PeriodRef {
-  if name.scale == scale { PeriodRef { scale, period: @swap(name.period) } } else { name }
-}
-
 // The scales differ only by this rename in one of them.
 pub spec fn differ_by(was: Scales, now: Scales, scale: Name, rename: Rename) -> Bool {
   opaque

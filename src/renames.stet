@@ -4,9 +4,10 @@ part renames_rules
 import error
 import ./calendar {
   differ_by, has_its_parents, have_same_dates, is_defined, keeps_dates, keeps_extent, keeps_shape,
-  Rename, runs_over, still_fit,
+  runs_over, still_fit,
 }
 import ./conflict { Conflict }
+import ./definitions { Rename }
 import ./evidence { Evidence }
 import ./labels
 import ./state { has_each_scale, Scale, State, StatementKey }

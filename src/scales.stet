@@ -6,7 +6,8 @@ import server/http { Created, Reply, Request, Response, SignedIn }
 import server/saved_state { Tx }
 import server/verbs { Verbs }
 import ./access { Curator }
-import ./calendar { Calendar, Changes, Definition }
+import ./calendar { Calendar }
+import ./definitions { Changes, Definition }
 import ./evidence { stays_consistent }
 import ./renames { is_renamed, rename_period }
 import ./state { StatementKey, database, Revision, Scale, sign, State }
@@ -67,7 +68,7 @@ fn view(edit survey: Survey, scale_name: Name, scale: Scale) -> ScaleView {
     )
   })
 
-  depths = scale.definition.depths()
+  depths = depths_of(scale.definition.periods)
   ScaleView {
     name: scale_name,
     curator: scale.curator.name,
@@ -76,6 +77,24 @@ fn view(edit survey: Survey, scale_name: Name, scale: Scale) -> ScaleView {
       .sorted_by(((span, it)) => (-span.max_ma.units, span.min_ma.units, depths[it.name]))
       .map(it => it.1),
   }
+}
+
+// How many periods each one is nested in. The scale has to fit together. No parent is followed
+// twice, since periods may be nested thousands deep.
+fn depths_of(periods: Map<Name, Period>) -> Map<Name, Int> {
+  var depths = Map<Name, Int>()
+  for first, _ in periods {
+    var line = List<Name>(), at: Name? = first
+    while at is some(name) and not depths.has(name) {
+      line.push(name)
+      at = periods[name].parent
+    }
+
+    top = if at is some(known) { depths[known] + 1 } else { 0 }
+    for i, name in line.reversed() { depths[name] = top + i }
+  }
+
+  depths
 }
 
 fn show(_: SignedIn<Text>, request: Request, name: Segment) -> ScaleView {

@@ -6,7 +6,8 @@ import error
 import json { Json }
 import server/http { Request, SignedIn }
 import server/verbs { Verbs }
-import ./calendar { are_siblings, has_one_extent, keeps_extent, Rename, runs_over }
+import ./calendar { are_siblings, has_one_extent, keeps_extent, runs_over }
+import ./definitions { Rename }
 import ./evidence { Evidence, is_in, may_be_level, rounds_to_range }
 import ./facts { Side }
 import ./renames { is_renamed, keeps_ranges, keeps_readings }

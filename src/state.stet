@@ -2,7 +2,8 @@
 import server/saved_state { Tx }
 import server/store
 import ./access { Role }
-import ./calendar { Calendar, Changes, Definition, fit_together, Scales }
+import ./calendar { Calendar, fit_together, Scales }
+import ./definitions { Changes, Definition }
 import ./evidence { Evidence }
 import ./labels { Label, label_for, origin_of }
 import ./terms { Age, Name, Remark }
