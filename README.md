@@ -187,7 +187,7 @@ together and it has a reading (see Error bars), so that all its standing stateme
 - **Refusals** (`add_statement` and `redefine`). The check on a new statement, or on a scale's new
   definition, refuses it only if the catalog wouldn't be sound with it. Neither makes it fit by
   changing another scale or withdrawing a statement.
-- **Renames** (`rename_period`, `keeps_ranges` and `rename_keeps_matches`). The check on a rename
+- **Renames** (`rename_period`, `rename_keeps_ranges` and `rename_keeps_matches`). The check on a rename
   refuses it just when the old name is no period of that scale, or the new one already is. The period
   keeps its boundaries, its parent, its children and its standing statements, and no other period
   gains or loses any. A rename alone changes no specimen's age and no boundary's range, and the new

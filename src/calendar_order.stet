@@ -33,14 +33,14 @@ pub fn Calendar.inexact_periods(self) -> List<PeriodRef> {
 pub fn Calendar.rules(self) -> List<Rule> {
   proved require @follows(@scales())
   claim every timeline: Timeline {
-    all_hold(result, timeline) == keep_shape(@scales(), timeline)
+    all_hold(result, timeline) == are_in_shape(@scales(), timeline)
   }
 
   var rules = List<Rule>()
   for scale, definition in @definitions {
     invariant every timeline: Timeline {
       all_hold(rules, timeline) == every done, _ in @definitions {
-        _rest.has(done) or keeps_its_shape(@scales(), done, timeline)
+        _rest.has(done) or one_scale_is_in_shape(@scales(), done, timeline)
       }
     }
 
@@ -57,7 +57,7 @@ fn Calendar.scale_rules(self, scale: Name, periods: Map<Name, Period>) -> List<R
   }
 
   claim every timeline: Timeline {
-    all_hold(result, timeline) == keeps_its_shape(@scales(), scale, timeline)
+    all_hold(result, timeline) == one_scale_is_in_shape(@scales(), scale, timeline)
   }
 
   families = families_of(scale, periods)
@@ -65,16 +65,16 @@ fn Calendar.scale_rules(self, scale: Name, periods: Map<Name, Period>) -> List<R
   for parent, family in families {
     invariant every timeline: Timeline {
       all_hold(rules, timeline) == every done, members in families {
-        _rest.has(done) or keep_their_places(@scales(), members, timeline)
+        _rest.has(done) or family_is_in_place(@scales(), members, timeline)
       }
     }
 
     outer: PeriodRef? = if parent is some(period) { PeriodRef { scale, period } } else { none }
     own = @family_rules(outer, family)
     prove every timeline: Timeline {
-      all_hold(own, timeline) == keep_their_places(@scales(), family, timeline)
+      all_hold(own, timeline) == family_is_in_place(@scales(), family, timeline)
     } by {
-      family_keeps_its_places(self, scale, parent, outer, family, timeline)
+      family_holds_just_when_in_place(self, scale, parent, outer, family, timeline)
     }
 
     rules = joined(rules, own)
@@ -83,14 +83,14 @@ fn Calendar.scale_rules(self, scale: Name, periods: Map<Name, Period>) -> List<R
   prove every timeline: Timeline {
     every name: PeriodRef {
       if all_hold(rules, timeline) and name.scale == scale {
-        keeps_its_place(@scales(), name, timeline)
+        period_is_in_place(@scales(), name, timeline)
       }
     }
   } by {
     if periods.get(name.period) is some(it) {
       prove families.get(it.parent) is some(family)
         and family.has(name)
-        and keep_their_places(@scales(), family, timeline)
+        and family_is_in_place(@scales(), family, timeline)
     }
   }
 

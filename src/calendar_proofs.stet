@@ -201,25 +201,25 @@ pub spec fn all_hold(rules: [Rule], timeline: Timeline) -> Bool {
 }
 
 // Without error bars, the calendar's own checks are all that there is to keep.
-pub proof fn exact_scales_keep_shape(calendar: Calendar, scales: Scales, timeline: Timeline) {
+pub proof fn exact_scales_are_in_shape(calendar: Calendar, scales: Scales, timeline: Timeline) {
   require calendar.follows(scales), fit_together(scales), calendar.is_exact()
-  claim keep_shape(scales, timeline)
+  claim are_in_shape(scales, timeline)
 }
 
 pub spec fn Calendar.is_exact(self) -> Bool {
   every _, date in @dates { date is :exact(_) }
 }
 
-spec fn keeps_its_shape(scales: Scales, scale: Name, timeline: Timeline) -> Bool {
+spec fn one_scale_is_in_shape(scales: Scales, scale: Name, timeline: Timeline) -> Bool {
   opaque
   every name: PeriodRef {
-    if name.scale == scale { keeps_its_place(scales, name, timeline) }
+    if name.scale == scale { period_is_in_place(scales, name, timeline) }
   }
 }
 
-spec fn keep_their_places(scales: Scales, family: [PeriodRef], timeline: Timeline) -> Bool {
+spec fn family_is_in_place(scales: Scales, family: [PeriodRef], timeline: Timeline) -> Bool {
   opaque
-  every name in family { keeps_its_place(scales, name, timeline) }
+  every name in family { period_is_in_place(scales, name, timeline) }
 }
 
 // The period starts before it ends, and lies inside its parent.
@@ -323,7 +323,7 @@ proof fn siblings_rise(
   }
 }
 
-proof fn family_keeps_its_places(
+proof fn family_holds_just_when_in_place(
   calendar: Calendar,
   scale: Name,
   parent: Name?,
@@ -341,21 +341,21 @@ proof fn family_keeps_its_places(
   }
 
   claim calendar.family_holds(outer, family, timeline)
-    == keep_their_places(scales, family, timeline)
+    == family_is_in_place(scales, family, timeline)
 
   prove every it, extent in calendar.extents { runs_over(scales, it, extent) }
   prove every one in family {
-    if keeps_its_place(scales, one, timeline) { calendar.child_holds(outer, one, timeline) }
+    if period_is_in_place(scales, one, timeline) { calendar.child_holds(outer, one, timeline) }
   }
 
   prove every one in family {
     every other in family {
-      if keeps_its_place(scales, one, timeline) { calendar.pair_holds(one, other, timeline) }
+      if period_is_in_place(scales, one, timeline) { calendar.pair_holds(one, other, timeline) }
     }
   }
 
   prove every one in family {
-    if calendar.family_holds(outer, family, timeline) { keeps_its_place(scales, one, timeline) }
+    if calendar.family_holds(outer, family, timeline) { period_is_in_place(scales, one, timeline) }
   }
 }
 

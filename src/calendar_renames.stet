@@ -10,7 +10,7 @@ pub spec fn differ_by(was: Scales, now: Scales, scale: Name, rename: Rename) -> 
   }
 }
 
-proof fn keeps_period(was: Scales, now: Scales, scale: Name, rename: Rename, it: PeriodRef) {
+proof fn rename_keeps_period(was: Scales, now: Scales, scale: Name, rename: Rename, it: PeriodRef) {
   require differ_by(was, now, scale, rename)
   claim period_in(now, rename.swap_in(scale, it))
     == if it.scale == scale { rename.swap_parent(period_in(was, it)) } else { period_in(was, it) }
@@ -23,7 +23,7 @@ pub spec fn have_same_dates(was: Scales, now: Scales) -> Bool {
   }
 }
 
-pub proof fn keeps_dates(was: Scales, now: Scales, scale: Name, rename: Rename) {
+pub proof fn rename_keeps_dates(was: Scales, now: Scales, scale: Name, rename: Rename) {
   require differ_by(was, now, scale, rename)
   claim have_same_dates(was, now)
 
@@ -46,31 +46,37 @@ proof fn follows_same_ties(was: Scales, now: Scales, boundary: BoundaryRef, step
   }
 }
 
-pub proof fn keeps_extent(was: Scales, now: Scales, scale: Name, rename: Rename, name: PeriodRef) {
+pub proof fn rename_keeps_extent(
+  was: Scales,
+  now: Scales,
+  scale: Name,
+  rename: Rename,
+  name: PeriodRef,
+) {
   require differ_by(was, now, scale, rename)
   claim every it: Extent {
     runs_over(now, name, it) == runs_over(was, rename.swap_in(scale, name), it)
   }
 
-  keeps_dates(was, now, scale, rename)
+  rename_keeps_dates(was, now, scale, rename)
 }
 
-pub proof fn keeps_shape(
+pub proof fn rename_keeps_scales_in_shape(
   was: Scales,
   now: Scales,
   scale: Name,
   rename: Rename,
   timeline: Timeline,
 ) {
-  require differ_by(was, now, scale, rename), keep_shape(was, timeline)
-  claim keep_shape(now, timeline)
+  require differ_by(was, now, scale, rename), are_in_shape(was, timeline)
+  claim are_in_shape(now, timeline)
 
-  prove every name: PeriodRef { keeps_its_place(now, name, timeline) } by {
-    keeps_place(was, now, scale, rename, name, timeline)
+  prove every name: PeriodRef { period_is_in_place(now, name, timeline) } by {
+    rename_keeps_period_in_place(was, now, scale, rename, name, timeline)
   }
 }
 
-proof fn keeps_place(
+proof fn rename_keeps_period_in_place(
   was: Scales,
   now: Scales,
   scale: Name,
@@ -78,13 +84,13 @@ proof fn keeps_place(
   name: PeriodRef,
   timeline: Timeline,
 ) {
-  require differ_by(was, now, scale, rename), keep_shape(was, timeline)
-  claim keeps_its_place(now, name, timeline)
+  require differ_by(was, now, scale, rename), are_in_shape(was, timeline)
+  claim period_is_in_place(now, name, timeline)
 
   earlier = rename.swap_in(scale, name)
-  prove keeps_its_place(was, earlier, timeline)
-  keeps_extent(was, now, scale, rename, name)
-  keeps_period(was, now, scale, rename, earlier)
+  prove period_is_in_place(was, earlier, timeline)
+  rename_keeps_extent(was, now, scale, rename, name)
+  rename_keeps_period(was, now, scale, rename, earlier)
   prove every other: PeriodRef {
     every own: Extent {
       every its: Extent {
@@ -97,32 +103,40 @@ proof fn keeps_place(
       }
     }
   } by {
-    keeps_extent(was, now, scale, rename, other)
-    keeps_period(was, now, scale, rename, rename.swap_in(scale, other))
+    rename_keeps_extent(was, now, scale, rename, other)
+    rename_keeps_period(was, now, scale, rename, rename.swap_in(scale, other))
   }
 }
 
-pub proof fn still_fit(was: Scales, now: Scales, scale: Name, rename: Rename) {
+pub proof fn rename_keeps_all_fitting(was: Scales, now: Scales, scale: Name, rename: Rename) {
   require differ_by(was, now, scale, rename), fit_together(was)
   claim fit_together(now)
 
-  prove every it: Name { scale_fits(now, it) } by { still_fits(was, now, scale, rename, it) }
+  prove every it: Name { scale_fits(now, it) } by {
+    rename_keeps_one_scale_fitting(was, now, scale, rename, it)
+  }
 }
 
-proof fn still_fits(was: Scales, now: Scales, scale: Name, rename: Rename, own: Name) {
+proof fn rename_keeps_one_scale_fitting(
+  was: Scales,
+  now: Scales,
+  scale: Name,
+  rename: Rename,
+  own: Name,
+) {
   require differ_by(was, now, scale, rename), scale_fits(was, own)
   claim scale_fits(now, own)
 
   if now.get(own)?.periods is some(periods) {
-    keeps_dates(was, now, scale, rename)
+    rename_keeps_dates(was, now, scale, rename)
     prove boundaries_have_dates(now, own)
     prove every it: PeriodRef {
       if it.scale == own and period_in(now, it) is not none {
         any extent: Extent { runs_over(now, it, extent) }
       }
     } by {
-      keeps_extent(was, now, scale, rename, it)
-      keeps_period(was, now, scale, rename, rename.swap_in(scale, it))
+      rename_keeps_extent(was, now, scale, rename, it)
+      rename_keeps_period(was, now, scale, rename, rename.swap_in(scale, it))
     }
 
     prove every child, it in periods {
@@ -136,7 +150,7 @@ proof fn still_fits(was: Scales, now: Scales, scale: Name, rename: Rename, own: 
       }
     } by {
       if it.parent is some(parent) {
-        keeps_pair(
+        rename_keeps_pair(
           was,
           now,
           scale,
@@ -154,7 +168,7 @@ proof fn still_fits(was: Scales, now: Scales, scale: Name, rename: Rename, own: 
         }
       }
     } by {
-      keeps_pair(
+      rename_keeps_pair(
         was,
         now,
         scale,
@@ -166,7 +180,7 @@ proof fn still_fits(was: Scales, now: Scales, scale: Name, rename: Rename, own: 
 
     prove every name, _ in periods { has_top(periods, name) } by {
       earlier = rename.swap_in(scale, PeriodRef { scale: own, period: name })
-      keeps_period(was, now, scale, rename, earlier)
+      rename_keeps_period(was, now, scale, rename, earlier)
       if was.get(own)?.periods is some(before) {
         prove has_top(before, earlier.period)
         prove every steps: Steps {
@@ -174,14 +188,14 @@ proof fn still_fits(was: Scales, now: Scales, scale: Name, rename: Rename, own: 
             has_top_within(periods, name, steps.count)
           }
         } by {
-          keeps_top(was, now, scale, rename, earlier, steps.count)
+          rename_keeps_top(was, now, scale, rename, earlier, steps.count)
         }
       }
     }
   }
 }
 
-proof fn keeps_pair(
+proof fn rename_keeps_pair(
   was: Scales,
   now: Scales,
   scale: Name,
@@ -196,13 +210,13 @@ proof fn keeps_pair(
 
   claim if are_siblings(now, a, b) { are_apart(now, a, b) }
 
-  keeps_extent(was, now, scale, rename, a)
-  keeps_extent(was, now, scale, rename, b)
-  keeps_period(was, now, scale, rename, rename.swap_in(scale, a))
-  keeps_period(was, now, scale, rename, rename.swap_in(scale, b))
+  rename_keeps_extent(was, now, scale, rename, a)
+  rename_keeps_extent(was, now, scale, rename, b)
+  rename_keeps_period(was, now, scale, rename, rename.swap_in(scale, a))
+  rename_keeps_period(was, now, scale, rename, rename.swap_in(scale, b))
 }
 
-proof fn keeps_top(
+proof fn rename_keeps_top(
   was: Scales,
   now: Scales,
   scale: Name,
@@ -219,7 +233,7 @@ proof fn keeps_top(
   }
 
   if steps > 0 and period_in(was, name)?.parent is some(parent) {
-    keeps_top(was, now, scale, rename, PeriodRef { ..name, period: parent }, steps - 1)
+    rename_keeps_top(was, now, scale, rename, PeriodRef { ..name, period: parent }, steps - 1)
   }
 }
 

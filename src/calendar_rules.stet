@@ -157,12 +157,12 @@ pub spec fn are_siblings(scales: Scales, a: PeriodRef, b: PeriodRef) -> Bool {
 
 // With the boundaries at this timeline's dates, every period still starts before it ends and lies
 // inside its parent, and siblings don't overlap and keep the order that `ma` gives them.
-pub spec fn keep_shape(scales: Scales, timeline: Timeline) -> Bool {
+pub spec fn are_in_shape(scales: Scales, timeline: Timeline) -> Bool {
   opaque
-  every name: PeriodRef { keeps_its_place(scales, name, timeline) }
+  every name: PeriodRef { period_is_in_place(scales, name, timeline) }
 }
 
-spec fn keeps_its_place(scales: Scales, name: PeriodRef, timeline: Timeline) -> Bool {
+spec fn period_is_in_place(scales: Scales, name: PeriodRef, timeline: Timeline) -> Bool {
   opaque
   parent = period_in(scales, name)?.parent
   every own: Extent {

@@ -2,7 +2,7 @@
 // in these terms, which use none of the code that they judge.
 part evidence_proofs
 
-import ./calendar { has_one_extent, keep_shape, runs_over, Scales }
+import ./calendar { has_one_extent, are_in_shape, runs_over, Scales }
 import ./facts { Side, tick_of, Ticks, ticks_per_year }
 import ./labels { Label }
 import ./state { Statement, StatementKey, Withdrawal }
@@ -65,7 +65,7 @@ pub spec fn Evidence.holds(self, key: StatementKey, timeline: Timeline) -> Bool 
 pub spec fn Evidence.allows(self, timeline: Timeline) -> Bool {
   opaque
   timeline.is_within_limits()
-    and keep_shape(@scales, timeline)
+    and are_in_shape(@scales, timeline)
     and every key: StatementKey { @holds(key, timeline) }
 }
 
@@ -142,7 +142,7 @@ pub spec fn Evidence.has_mend(self, was: Timeline, point: Point) -> Bool {
 pub spec fn Evidence.mends(self, was: Timeline, point: Point, now: Timeline) -> Bool {
   opaque
   now.is_within_limits()
-    and (if point is :boundary(_) or keep_shape(@scales, was) { keep_shape(@scales, now) })
+    and (if point is :boundary(_) or are_in_shape(@scales, was) { are_in_shape(@scales, now) })
     and every key: StatementKey {
       if point == :specimen(key.0) or @holds(key, was) { @holds(key, now) }
     }

@@ -9,7 +9,7 @@ pub spec fn Evidence.is_checked_since(self, earlier: Evidence) -> Bool {
 
 pub spec fn Evidence.can_mend_scales(self) -> Bool {
   (any it: Estimate { @can_mend(:boundary(it)) })
-    or every timeline: Timeline { keep_shape(@scales, timeline) }
+    or every timeline: Timeline { are_in_shape(@scales, timeline) }
 }
 
 // The statement no longer counts, or else it means what it did.
@@ -31,7 +31,7 @@ pub proof fn stays_consistent(earlier: Evidence, later: Evidence) {
   prove every timeline: Timeline {
     if earlier.allows(timeline) { later.is_consistent() }
   } by {
-    if keep_shape(later.scales, timeline) {
+    if are_in_shape(later.scales, timeline) {
       mend_the_rest(later, timeline, 0)
     } else {
       mend_scales_first(later, timeline)
@@ -60,7 +60,7 @@ proof fn mend_scales_first(evidence: Evidence, was: Timeline) {
 proof fn mend_the_rest(evidence: Evidence, was: Timeline, done: Int) {
   spec keys = evidence.statements.keys()
 
-  require was.is_within_limits(), keep_shape(evidence.scales, was), 0 <= done <= keys.size
+  require was.is_within_limits(), are_in_shape(evidence.scales, was), 0 <= done <= keys.size
   require every key: StatementKey {
     evidence.holds(key, was) or evidence.can_mend(:specimen(key.0))
   }
@@ -173,7 +173,7 @@ proof fn blend_is_allowed(evidence: Evidence, early: Timeline, late: Timeline, s
     now.date(date) == min(early.date(date) + shift, late.date(date))
   }
 
-  prove keep_shape(evidence.scales, now)
+  prove are_in_shape(evidence.scales, now)
   prove every key: StatementKey { evidence.holds(key, now) } by {
     if evidence.standing(key) is some(:named(period)) { has_one_extent(evidence.scales, period) }
   }

@@ -200,7 +200,7 @@ fn raise(facts: Facts, links: [Link], edit youngest: [Int]) {
     if allows(facts, ages) and is_at_most(old youngest, ages) { is_at_most(youngest, ages) }
   }
 
-  while not keeps_order(facts, youngest) {
+  while not links_hold(facts, youngest) {
     for link in links {
       youngest[link.older] = max(youngest[link.older], youngest[link.younger] + link.gap)
     }
@@ -215,14 +215,14 @@ fn lower(facts: Facts, links: [Link], edit oldest: [Int]) {
     if allows(facts, ages) and is_at_most(ages, old oldest) { is_at_most(ages, oldest) }
   }
 
-  while not keeps_order(facts, oldest) {
+  while not links_hold(facts, oldest) {
     for link in reverse links {
       oldest[link.younger] = min(oldest[link.younger], oldest[link.older] - link.gap)
     }
   }
 }
 
-fn keeps_order(facts: Facts, ages: [Int]) -> Bool {
+fn links_hold(facts: Facts, ages: [Int]) -> Bool {
   facts.links.all(link => ages[link.younger] + link.gap <= ages[link.older])
 }
 

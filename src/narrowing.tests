@@ -140,7 +140,7 @@ fn expect_one_pass_is_enough(pairs: [(Place, Place)], start: Place) {
     oldest[it.younger] = min(oldest[it.younger], oldest[it.older])
   }
 
-  expect keeps_order(facts, youngest) and keeps_order(facts, oldest)
+  expect links_hold(facts, youngest) and links_hold(facts, oldest)
 }
 
 test "one pass each way is enough, however boundaries are forced to coincide" (

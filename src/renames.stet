@@ -3,8 +3,8 @@ part renames_rules
 
 import error
 import ./calendar {
-  differ_by, has_its_parents, have_same_dates, is_defined, keeps_dates, keeps_extent, keeps_shape,
-  runs_over, still_fit,
+  differ_by, has_its_parents, have_same_dates, is_defined, rename_keeps_dates, rename_keeps_extent,
+  rename_keeps_scales_in_shape, runs_over, rename_keeps_all_fitting,
 }
 import ./conflict { Conflict }
 import ./definitions { Rename }
@@ -52,8 +52,8 @@ pub fn rename_period(edit state: State, scale_name: Name, rename: Rename) -> Sca
     has_its_parents(was.scales, scale_name)
     prove differ_by(was.scales, state.evidence().scales, scale_name, rename)
     names_only_periods(was, PeriodRef { scale: scale_name, period: rename.to })
-    still_fit(was.scales, state.evidence().scales, scale_name, rename)
-    keeps_readings(was, state.evidence(), scale_name, rename)
+    rename_keeps_all_fitting(was.scales, state.evidence().scales, scale_name, rename)
+    rename_keeps_readings(was, state.evidence(), scale_name, rename)
   }
 
   scale

@@ -16,7 +16,7 @@ pub spec fn is_renamed(was: Evidence, now: Evidence, scale: Name, rename: Rename
 }
 
 // A rename changes no specimen's age and no boundary's range.
-pub proof fn keeps_ranges(was: Evidence, now: Evidence, scale: Name, rename: Rename) {
+pub proof fn rename_keeps_ranges(was: Evidence, now: Evidence, scale: Name, rename: Rename) {
   require is_renamed(was, now, scale, rename)
   claim every number: Name {
     every it: Span { now.gives_range(number, it) == was.gives_range(number, it) }
@@ -29,22 +29,22 @@ pub proof fn keeps_ranges(was: Evidence, now: Evidence, scale: Name, rename: Ren
     }
   }
 
-  keeps_dates(was.scales, now.scales, scale, rename)
-  keeps_readings(was, now, scale, rename)
+  rename_keeps_dates(was.scales, now.scales, scale, rename)
+  rename_keeps_readings(was, now, scale, rename)
 }
 
-pub proof fn keeps_readings(was: Evidence, now: Evidence, scale: Name, rename: Rename) {
+pub proof fn rename_keeps_readings(was: Evidence, now: Evidence, scale: Name, rename: Rename) {
   require is_renamed(was, now, scale, rename)
   claim every it: Timeline { now.allows(it) == was.allows(it) } by {
-    if was.allows(it) { keeps_reading(was, now, scale, rename, it) }
+    if was.allows(it) { rename_loses_no_reading(was, now, scale, rename, it) }
 
     // The same swap leads back, so no reading is gained either.
     prove is_renamed(now, was, scale, rename)
-    if now.allows(it) { keeps_reading(now, was, scale, rename, it) }
+    if now.allows(it) { rename_loses_no_reading(now, was, scale, rename, it) }
   }
 }
 
-proof fn keeps_reading(
+proof fn rename_loses_no_reading(
   was: Evidence,
   now: Evidence,
   scale: Name,
@@ -54,10 +54,10 @@ proof fn keeps_reading(
   require is_renamed(was, now, scale, rename), was.allows(timeline)
   claim now.allows(timeline)
 
-  keeps_shape(was.scales, now.scales, scale, rename, timeline)
+  rename_keeps_scales_in_shape(was.scales, now.scales, scale, rename, timeline)
   prove every key: StatementKey { now.holds(key, timeline) } by {
     if now.standing(key) is some(:named(period)) {
-      keeps_extent(was.scales, now.scales, scale, rename, period)
+      rename_keeps_extent(was.scales, now.scales, scale, rename, period)
     }
   }
 }

@@ -6,11 +6,11 @@ import error
 import json { Json }
 import server/http { Request, SignedIn }
 import server/verbs { Verbs }
-import ./calendar { are_siblings, has_one_extent, keeps_extent, runs_over }
+import ./calendar { are_siblings, has_one_extent, rename_keeps_extent, runs_over }
 import ./definitions { Rename }
 import ./evidence { Evidence, is_in, may_be_level, rounds_to_range }
 import ./facts { Side }
-import ./renames { is_renamed, keeps_ranges, keeps_readings }
+import ./renames { is_renamed, rename_keeps_ranges, rename_keeps_readings }
 import ./routing { PageSize }
 import ./specimens { SpecimenView }
 import ./state { database, State, StatementKey }

@@ -56,8 +56,8 @@ pub proof fn rename_keeps_matches(was: Evidence, now: Evidence, scale: Name, ren
     every it: Extent { true_match(now, number, it) == true_match(was, number, it) }
   }
 
-  keeps_extent(was.scales, now.scales, scale, rename, PeriodRef { scale, period: rename.to })
-  keeps_readings(was, now, scale, rename)
+  rename_keeps_extent(was.scales, now.scales, scale, rename, PeriodRef { scale, period: rename.to })
+  rename_keeps_readings(was, now, scale, rename)
 }
 
 // Whatever could be a catalog number, as any count could, starts a search at its first page.

@@ -2,7 +2,7 @@
 part survey_group, survey_borders, survey_wording, survey_proofs
 
 import ./calendar {
-  all_hold, Calendar, exact_scales_keep_shape, fit_together, keep_shape, Rule, runs_over,
+  all_hold, Calendar, exact_scales_are_in_shape, fit_together, are_in_shape, Rule, runs_over,
 }
 import ./chains
 import ./conflict { Conflict, contradiction, statement_step, StatementRef, Step, undefined }
@@ -115,8 +115,8 @@ pub fn Survey.check_revision(edit self, before: Calendar) {
   if @calendar.estimates().first() is some(estimate) {
     _ = @ticks(:boundary(estimate))
   } else {
-    prove every it: Timeline { keep_shape(evidence.scales, it) } by {
-      exact_scales_keep_shape(@calendar, evidence.scales, it)
+    prove every it: Timeline { are_in_shape(evidence.scales, it) } by {
+      exact_scales_are_in_shape(@calendar, evidence.scales, it)
     }
   }
 

@@ -210,7 +210,7 @@ fn Group.add_scales(edit self, state: ProofOnly<State>, calendar: Calendar) {
   for i, rule in rules {
     invariant @is_drawn_from(evidence) and @extends(old self)
     invariant every it: Timeline {
-      if @keeps_all(it) {
+      if @all_orders_hold(it) {
         every done in 0..i { rules[done].holds(it) }
       }
     }

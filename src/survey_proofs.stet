@@ -17,12 +17,12 @@ spec fn Group.tick_at(self, place: Place, timeline: Timeline) -> Int {
   }
 }
 
-spec fn Group.keeps(self, order: Order, timeline: Timeline) -> Bool {
+spec fn Group.order_holds(self, order: Order, timeline: Timeline) -> Bool {
   @tick_at(order.younger, timeline) + order.gap <= @tick_at(order.older, timeline)
 }
 
-spec fn Group.keeps_all(self, timeline: Timeline) -> Bool {
-  every order in @orders { @keeps(order, timeline) }
+spec fn Group.all_orders_hold(self, timeline: Timeline) -> Bool {
+  every order in @orders { @order_holds(order, timeline) }
 }
 
 // Each order follows from its reason, and together they say all that the listed statements do, and
@@ -31,9 +31,9 @@ spec fn Group.is_drawn_from(self, evidence: Evidence) -> Bool {
   @is_numbered()
     and (every order in @orders { @is_justified(evidence, order) })
     and every timeline: Timeline {
-      if @keeps_all(timeline) {
+      if @all_orders_hold(timeline) {
         (every key in @statements { evidence.holds(key, timeline) })
-          and if @has_scales { keep_shape(evidence.scales, timeline) }
+          and if @has_scales { are_in_shape(evidence.scales, timeline) }
       }
     }
 }
@@ -43,10 +43,10 @@ spec fn Group.is_justified(self, evidence: Evidence, order: Order) -> Bool {
     :statement(i) => i < @statements.size
       and evidence.standing(@statements[i]) is not none
       and every it: Timeline {
-        if evidence.holds(@statements[i], it) { @keeps(order, it) }
+        if evidence.holds(@statements[i], it) { @order_holds(order, it) }
       }
     :rule(_) => every it: Timeline {
-      if keep_shape(evidence.scales, it) { @keeps(order, it) }
+      if are_in_shape(evidence.scales, it) { @order_holds(order, it) }
     }
     :error_bar => false
   }
@@ -187,7 +187,7 @@ proof fn restrict(group: Group, evidence: Evidence, facts: Facts, timeline: Time
   require group.stands_for(evidence, facts)
   claim if evidence.allows(timeline) { allows(facts, group.ages_in(timeline)) }
 
-  if evidence.allows(timeline) { prove group.keeps_all(timeline) }
+  if evidence.allows(timeline) { prove group.all_orders_hold(timeline) }
 }
 
 // The timeline, but with these ages for the group's first `count` points.
@@ -217,7 +217,10 @@ proof fn overlay_mends(group: Group, evidence: Evidence, facts: Facts, ages: [In
 
   spec now = group.overlay(was, ages, ages.size)
   claim now.is_within_limits()
-  claim if group.has_scales or keep_shape(evidence.scales, was) { keep_shape(evidence.scales, now) }
+  claim if group.has_scales or are_in_shape(evidence.scales, was) {
+    are_in_shape(evidence.scales, now)
+  }
+
   claim every key: StatementKey {
     if group.positions.has(:specimen(key.0)) or evidence.holds(key, was) {
       evidence.holds(key, now)
@@ -225,7 +228,7 @@ proof fn overlay_mends(group: Group, evidence: Evidence, facts: Facts, ages: [In
   }
 
   prove group.is_drawn_from(evidence) and group.is_complete(evidence)
-  prove group.keeps_all(now)
+  prove group.all_orders_hold(now)
   prove if not group.has_scales {
     every date: Date { now.date(date) == was.date(date) }
   }
