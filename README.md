@@ -205,8 +205,8 @@ together and it has a reading (see Error bars), so that all its standing stateme
 - **Records** (`State.rules`). No route changes or removes a recorded statement. A change to a scale
   doesn't make or withdraw one either.
 
-src/calendar_rules.stet, src/timeline.stet, src/evidence.stet, src/facts.stet, src/narrowing.stet,
-src/search_rules.stet, src/calendar_renames.stet and src/renames_rules.stet define the claims' terms.
+src/calendar_spec.stet, src/timeline.stet, src/evidence.stet, src/facts.stet, src/narrowing.stet,
+src/search_spec.stet, src/calendar_renames.stet and src/renames_spec.stet define the claims' terms.
 
 **Where the proofs stop:**
 - They trust the store's tables, indexes and walks.

@@ -1,6 +1,6 @@
 // Dates every boundary and period of every time scale, and refuses definitions that don't fit
 // together. It judges them by `ma` alone, whatever their error bars.
-part calendar_order, calendar_traces, calendar_rules, calendar_proofs, calendar_renames
+part calendar_order, calendar_traces, calendar_spec, calendar_proofs, calendar_renames
 
 import ./conflict { Conflict, contradiction, undefined, period_step, Step, tie_step }
 import ./definitions { Definition, Rename }

@@ -184,7 +184,7 @@ test "periods put their edges in order, even across a gap between siblings" {
     ("late", 10, 0, "era"),
     ("era", 30, 0, none),
   ]))
-  said = calendar.rules().map(it => {
+  said = calendar.precedences().map(it => {
     sign = if it.gap == 1 { "<" } else { "<=" }
     "{it.younger.period.period} {it.younger.edge.name} {sign} {it.older.period.period} {it.older.edge.name}"
   })

@@ -6,7 +6,7 @@ part of calendar
 pub data Mark { period: PeriodRef, edge: Edge, date: Date }
 
 // One edge is older than another. That's always so by `ma`, which the calendar has checked.
-pub data Rule { younger: Mark, older: Mark, gap: Gap }
+pub data Precedence { younger: Mark, older: Mark, gap: Gap }
   where younger.date.ma().units + gap <= older.date.ma().units
 
 // The estimates that the boundaries lead to, each as often as it's led to.
@@ -30,27 +30,27 @@ pub fn Calendar.inexact_periods(self) -> List<PeriodRef> {
   @extents.keys().filter(period => @extent(period) is some(it) and not it.is_exact())
 }
 
-pub fn Calendar.rules(self) -> List<Rule> {
+pub fn Calendar.precedences(self) -> List<Precedence> {
   proved require @follows(@scales())
   claim every timeline: Timeline {
     all_hold(result, timeline) == are_in_shape(@scales(), timeline)
   }
 
-  var rules = List<Rule>()
+  var precedences = List<Precedence>()
   for scale, definition in @definitions {
     invariant every timeline: Timeline {
-      all_hold(rules, timeline) == every done, _ in @definitions {
+      all_hold(precedences, timeline) == every done, _ in @definitions {
         _rest.has(done) or one_scale_is_in_shape(@scales(), done, timeline)
       }
     }
 
-    rules = joined(rules, @scale_rules(scale, definition.periods))
+    precedences = joined(precedences, @scale_precedences(scale, definition.periods))
   }
 
-  rules
+  precedences
 }
 
-fn Calendar.scale_rules(self, scale: Name, periods: Map<Name, Period>) -> List<Rule> {
+fn Calendar.scale_precedences(self, scale: Name, periods: Map<Name, Period>) -> List<Precedence> {
   proved require @follows(@scales())
   proved require every period: Name {
     period_in(@scales(), PeriodRef { scale, period }) == periods.get(period)
@@ -61,28 +61,28 @@ fn Calendar.scale_rules(self, scale: Name, periods: Map<Name, Period>) -> List<R
   }
 
   families = families_of(scale, periods)
-  var rules = List<Rule>()
+  var precedences = List<Precedence>()
   for parent, family in families {
     invariant every timeline: Timeline {
-      all_hold(rules, timeline) == every done, members in families {
+      all_hold(precedences, timeline) == every done, members in families {
         _rest.has(done) or family_is_in_place(@scales(), members, timeline)
       }
     }
 
     outer: PeriodRef? = if parent is some(period) { PeriodRef { scale, period } } else { none }
-    own = @family_rules(outer, family)
+    own = @family_precedences(outer, family)
     prove every timeline: Timeline {
       all_hold(own, timeline) == family_is_in_place(@scales(), family, timeline)
     } by {
       family_holds_just_when_in_place(self, scale, parent, outer, family, timeline)
     }
 
-    rules = joined(rules, own)
+    precedences = joined(precedences, own)
   }
 
   prove every timeline: Timeline {
     every name: PeriodRef {
-      if all_hold(rules, timeline) and name.scale == scale {
+      if all_hold(precedences, timeline) and name.scale == scale {
         period_is_in_place(@scales(), name, timeline)
       }
     }
@@ -94,49 +94,54 @@ fn Calendar.scale_rules(self, scale: Name, periods: Map<Name, Period>) -> List<R
     }
   }
 
-  rules
+  precedences
 }
 
-fn joined(take rules: List<Rule>, take more: List<Rule>) -> List<Rule> {
+fn joined(take precedences: List<Precedence>, take more: List<Precedence>) -> List<Precedence> {
   claim every timeline: Timeline {
-    all_hold(result, timeline) == (all_hold(old rules, timeline) and all_hold(more, timeline))
+    all_hold(result, timeline) == (all_hold(old precedences, timeline) and all_hold(more, timeline))
   }
 
-  rules.append(more)
-  rules
+  precedences.append(more)
+  precedences
 }
 
 // Each sibling is only compared with the next, since the rest follows.
-fn Calendar.family_rules(self, parent: PeriodRef?, family: [PeriodRef]) -> List<Rule> {
+fn Calendar.family_precedences(self, parent: PeriodRef?, family: [PeriodRef]) -> List<Precedence> {
   claim every name in family { @extents.has(name) }
   claim every timeline: Timeline {
     all_hold(result, timeline) == @family_holds(parent, family, timeline)
   }
 
   youngest_first = family.sorted_by(name => @dated(name).end.ma())
-  var rules = List<Rule>()
+  var precedences = List<Precedence>()
   for i in 0..youngest_first.size {
     invariant @are_in_sequence(youngest_first, i)
     invariant every timeline: Timeline {
-      all_hold(rules, timeline)
+      all_hold(precedences, timeline)
         == every k in 0..i { @member_holds(parent, youngest_first, k, timeline) }
     }
 
-    rules = joined(rules, @member_rules(parent, youngest_first, i))
+    precedences = joined(precedences, @member_precedences(parent, youngest_first, i))
   }
 
   prove every name in family { youngest_first.has(name) }
   prove every name in youngest_first { family.has(name) }
   prove every timeline: Timeline {
-    all_hold(rules, timeline) == @family_holds(parent, youngest_first, timeline)
+    all_hold(precedences, timeline) == @family_holds(parent, youngest_first, timeline)
   } by {
     neighbors_are_enough(self, parent, youngest_first, timeline)
   }
 
-  rules
+  precedences
 }
 
-fn Calendar.member_rules(self, parent: PeriodRef?, family: [PeriodRef], i: Size) -> List<Rule> {
+fn Calendar.member_precedences(
+  self,
+  parent: PeriodRef?,
+  family: [PeriodRef],
+  i: Size,
+) -> List<Precedence> {
   proved require i < family.size
   claim @extents.has(family[i]) and @follows_sibling(family, i)
   claim every timeline: Timeline {
@@ -144,17 +149,17 @@ fn Calendar.member_rules(self, parent: PeriodRef?, family: [PeriodRef], i: Size)
   }
 
   (start, end) = (@mark(family[i], :start), @mark(family[i], :end))
-  var rules: List<Rule> = [Rule { younger: end, older: start, gap: 1 }]
+  var precedences: List<Precedence> = [Precedence { younger: end, older: start, gap: 1 }]
   if parent is some(outer) {
-    rules.push(Rule { younger: @mark(outer, :end), older: end, gap: 0 })
-    rules.push(Rule { younger: start, older: @mark(outer, :start), gap: 0 })
+    precedences.push(Precedence { younger: @mark(outer, :end), older: end, gap: 0 })
+    precedences.push(Precedence { younger: start, older: @mark(outer, :start), gap: 0 })
   }
 
   if i > 0 {
-    rules.push(Rule { younger: @mark(family[i - 1], :start), older: end, gap: 0 })
+    precedences.push(Precedence { younger: @mark(family[i - 1], :start), older: end, gap: 0 })
   }
 
-  rules
+  precedences
 }
 
 fn Calendar.mark(self, period: PeriodRef, edge: Edge) -> Mark {

@@ -192,12 +192,12 @@ spec fn is_family(
   }
 }
 
-pub spec fn Rule.holds(self, timeline: Timeline) -> Bool {
+pub spec fn Precedence.holds(self, timeline: Timeline) -> Bool {
   timeline.date(@younger.date) + @gap <= timeline.date(@older.date)
 }
 
-pub spec fn all_hold(rules: [Rule], timeline: Timeline) -> Bool {
-  every rule in rules { rule.holds(timeline) }
+pub spec fn all_hold(precedences: [Precedence], timeline: Timeline) -> Bool {
+  every precedence in precedences { precedence.holds(timeline) }
 }
 
 // Without error bars, the calendar's own checks are all that there is to keep.

@@ -22,10 +22,10 @@ fn Calendar.trace_ties(self, scale: Name, boundary: Name) -> List<Step> {
   }
 }
 
-// Says why the rule holds, from the date of its younger edge to the date of its older one.
-pub fn Calendar.trace_rule(self, rule: Rule) -> List<Step> {
-  @trace(rule.younger.period, rule.younger.edge).reversed()
-    + @trace(rule.older.period, rule.older.edge)
+// Says why the precedence holds, from the date of its younger edge to the date of its older one.
+pub fn Calendar.trace_precedence(self, precedence: Precedence) -> List<Step> {
+  @trace(precedence.younger.period, precedence.younger.edge).reversed()
+    + @trace(precedence.older.period, precedence.older.edge)
 }
 
 fn loop_of_ties(followed: Map<BoundaryRef, Tie>, repeated: BoundaryRef) -> Conflict {

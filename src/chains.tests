@@ -14,7 +14,7 @@ fn draw_scale(edit rng: Rng) -> Facts {
     for j in 0..i {
       (younger, older) = (specimen_count + j, specimen_count + i)
       if rng.below(5) == 0 {
-        links.push(Link { reason: :rule(0), younger, older, gap: 1 })
+        links.push(Link { reason: :precedence(0), younger, older, gap: 1 })
       }
     }
   }

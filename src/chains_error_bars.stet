@@ -105,7 +105,8 @@ fn start_of_last_conflict(specimens: [Size], is_specimen: [Bool], arrows: [Arrow
   panic("the specimens are on a cycle")
 }
 
-// A statement outweighs all the rules together, and two error bars say it more simply than a rule.
+// A statement outweighs all the precedences together, and two error bars say it more simply than a
+// precedence.
 fn Fact.cost(self) -> u32 {
   reason = match self {
     :floor(it) | :ceiling(it) => it.reason
@@ -115,7 +116,7 @@ fn Fact.cost(self) -> u32 {
 
   match reason {
     :statement(_) => 1 << 30
-    :rule(_) => 3
+    :precedence(_) => 3
     :error_bar => 1
   }
 }

@@ -1,5 +1,5 @@
 // What's known about a group of points in time, which are specimens' ages and boundaries' dates.
-// It knows nothing of names or storage: points, statements and rules are numbered from 0.
+// It knows nothing of names or storage: points, statements and precedences are numbered from 0.
 import graph { Graph }
 import ./terms { ErrorBar, Ma, Range, Span }
 
@@ -43,8 +43,8 @@ pub fn Kind.limits(self) -> Ticks {
 // Whether one point is always younger than another, is always at least as old, or may be either.
 pub type Side = younger | older | either
 
-// A rule is one that a scale's periods set.
-pub type Reason = statement(Size) | rule(Size) | error_bar
+// A precedence is an order that a scale's periods put on two of their edges.
+pub type Reason = statement(Size) | precedence(Size) | error_bar
 
 // The fewest ticks between two things that are in order. It's 0 if they may coincide.
 pub type Gap = Int where 0 <= it <= 1

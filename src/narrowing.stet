@@ -58,21 +58,21 @@ pub fn narrow(facts: Facts) -> List<Ticks> {
 
   lower(facts, links, edit oldest)
   prove allows(facts, oldest)
-  ranges = List.filled_by(facts.count(), i => Ticks { first: youngest[i], last: oldest[i] })
+  ticks = List.filled_by(facts.count(), i => Ticks { first: youngest[i], last: oldest[i] })
   prove every i in 0..facts.count() {
-    every tick: Int { allows_tick(facts, i, tick) == ranges[i].has(tick) }
+    every tick: Int { allows_tick(facts, i, tick) == ticks[i].has(tick) }
   } by {
     allows_ticks_between(facts, youngest, oldest, i, tick)
   }
 
-  ranges
+  ticks
 }
 
 // Says which side of `pivot` each point is on. Ranges can't tell, since they may overlap even if
 // the points are in order. But a point that stays at least as old as the pivot when that's at its
 // oldest always is, and likewise for younger.
-pub fn sides_of(pivot: Size, facts: Facts, ranges: [Ticks]) -> List<Side> {
-  proved require pivot < facts.count(), are_extremes(facts, ranges)
+pub fn sides_of(pivot: Size, facts: Facts, ticks: [Ticks]) -> List<Side> {
+  proved require pivot < facts.count(), are_extremes(facts, ticks)
   claim result.size == facts.count()
   claim every i, side in result {
     (side == :older) == is_never_younger(facts, i, pivot)
@@ -82,7 +82,7 @@ pub fn sides_of(pivot: Size, facts: Facts, ranges: [Ticks]) -> List<Side> {
   links =
     youngest_first(facts, graph_of(facts.count(), facts.links).strongly_connected_components())
   (youngest, oldest) =
-    (youngest_with(pivot, facts, ranges, links), oldest_with(pivot, facts, ranges, links))
+    (youngest_with(pivot, facts, ticks, links), oldest_with(pivot, facts, ticks, links))
   List.filled_by(facts.count(), i => {
     if youngest[i] >= youngest[pivot] {
       :older
@@ -95,46 +95,46 @@ pub fn sides_of(pivot: Size, facts: Facts, ranges: [Ticks]) -> List<Side> {
 }
 
 // Each point's youngest age, if the pivot is at its oldest.
-fn youngest_with(pivot: Size, facts: Facts, ranges: [Ticks], links: [Link]) -> List<Int> {
-  proved require pivot < facts.count(), are_extremes(facts, ranges)
+fn youngest_with(pivot: Size, facts: Facts, ticks: [Ticks], links: [Link]) -> List<Int> {
+  proved require pivot < facts.count(), are_extremes(facts, ticks)
   proved require every link in links { facts.links.has(link) }
   claim allows(facts, result)
   claim every i in 0..facts.count() {
     if result[i] >= result[pivot] { is_never_younger(facts, i, pivot) }
   }
 
-  var youngest: List<Int> = ranges.map(it => it.first)
-  youngest[pivot] = ranges[pivot].last
+  var youngest: List<Int> = ticks.map(it => it.first)
+  youngest[pivot] = ticks[pivot].last
   raise(facts, links, edit youngest)
   prove every ages: List<Int> {
     if allows(facts, ages) {
       every i in 0..facts.count() { youngest[i] - youngest[pivot] <= ages[i] - ages[pivot] }
     }
   } by {
-    move_to_oldest(facts, ranges, pivot, ages)
+    move_to_oldest(facts, ticks, pivot, ages)
   }
 
   youngest
 }
 
 // Each point's oldest age, if the pivot is at its youngest.
-fn oldest_with(pivot: Size, facts: Facts, ranges: [Ticks], links: [Link]) -> List<Int> {
-  proved require pivot < facts.count(), are_extremes(facts, ranges)
+fn oldest_with(pivot: Size, facts: Facts, ticks: [Ticks], links: [Link]) -> List<Int> {
+  proved require pivot < facts.count(), are_extremes(facts, ticks)
   proved require every link in links { facts.links.has(link) }
   claim allows(facts, result)
   claim every i in 0..facts.count() {
     if result[i] < result[pivot] { is_always_younger(facts, i, pivot) }
   }
 
-  var oldest: List<Int> = ranges.map(it => it.last)
-  oldest[pivot] = ranges[pivot].first
+  var oldest: List<Int> = ticks.map(it => it.last)
+  oldest[pivot] = ticks[pivot].first
   lower(facts, links, edit oldest)
   prove every ages: List<Int> {
     if allows(facts, ages) {
       every i in 0..facts.count() { oldest[i] - oldest[pivot] >= ages[i] - ages[pivot] }
     }
   } by {
-    move_to_youngest(facts, ranges, pivot, ages)
+    move_to_youngest(facts, ticks, pivot, ages)
   }
 
   oldest
@@ -156,18 +156,18 @@ pub spec fn allows_tick(facts: Facts, point: Size, tick: Int) -> Bool {
   point < facts.count() and any ages: List<Int> { allows(facts, ages) and ages[point] == tick }
 }
 
-pub spec fn are_extremes(facts: Facts, ranges: [Ticks]) -> Bool {
-  ranges.size == facts.count()
+pub spec fn are_extremes(facts: Facts, ticks: [Ticks]) -> Bool {
+  ticks.size == facts.count()
     and (every ages: List<Int> {
       if allows(facts, ages) {
-        every i in 0..facts.count() { ranges[i].has(ages[i]) }
+        every i in 0..facts.count() { ticks[i].has(ages[i]) }
       }
     })
     and (any ages: List<Int> {
-      allows(facts, ages) and every i in 0..facts.count() { ages[i] == ranges[i].first }
+      allows(facts, ages) and every i in 0..facts.count() { ages[i] == ticks[i].first }
     })
     and any ages: List<Int> {
-      allows(facts, ages) and every i in 0..facts.count() { ages[i] == ranges[i].last }
+      allows(facts, ages) and every i in 0..facts.count() { ages[i] == ticks[i].last }
     }
 }
 

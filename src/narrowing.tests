@@ -125,7 +125,7 @@ test "a specimen narrows a boundary, and through it another specimen" {
 type Place = Int where 0 <= it < 8
 
 fn expect_one_pass_is_enough(pairs: [(Place, Place)], start: Place) {
-  links = pairs.map(((younger, older)) => Link { reason: :rule(0), younger, older, gap: 0 })
+  links = pairs.map(((younger, older)) => Link { reason: :precedence(0), younger, older, gap: 0 })
   facts = Facts { kinds: List.filled(8, boundary(2, 1)), floors: [], ceilings: [], links }
   ordered = youngest_first(facts, graph_of(8, links).strongly_connected_components())
 

@@ -46,32 +46,32 @@ proof fn allows_ticks_between(facts: Facts, early: [Int], late: [Int], point: Si
 }
 
 // The pivot can be moved to its oldest age without moving any other point further.
-proof fn move_to_oldest(facts: Facts, ranges: [Ticks], pivot: Size, ages: [Int]) {
-  require are_extremes(facts, ranges), allows(facts, ages), pivot < facts.count()
+proof fn move_to_oldest(facts: Facts, ticks: [Ticks], pivot: Size, ages: [Int]) {
+  require are_extremes(facts, ticks), allows(facts, ages), pivot < facts.count()
   require facts.count() <= 1 << 48
   claim any moved: List<Int> {
     allows(facts, moved)
-      and moved[pivot] == ranges[pivot].last
+      and moved[pivot] == ticks[pivot].last
       and every i in 0..facts.count() { moved[i] - moved[pivot] <= ages[i] - ages[pivot] }
   }
 
-  shift = ranges[pivot].last - ages[pivot]
-  moved = range_list(0, facts.count()).map(i => min(ages[i] + shift, ranges[i].last))
-  prove every i in 0..facts.count() { moved[i] == min(ages[i] + shift, ranges[i].last) }
+  shift = ticks[pivot].last - ages[pivot]
+  moved = range_list(0, facts.count()).map(i => min(ages[i] + shift, ticks[i].last))
+  prove every i in 0..facts.count() { moved[i] == min(ages[i] + shift, ticks[i].last) }
 }
 
-proof fn move_to_youngest(facts: Facts, ranges: [Ticks], pivot: Size, ages: [Int]) {
-  require are_extremes(facts, ranges), allows(facts, ages), pivot < facts.count()
+proof fn move_to_youngest(facts: Facts, ticks: [Ticks], pivot: Size, ages: [Int]) {
+  require are_extremes(facts, ticks), allows(facts, ages), pivot < facts.count()
   require facts.count() <= 1 << 48
   claim any moved: List<Int> {
     allows(facts, moved)
-      and moved[pivot] == ranges[pivot].first
+      and moved[pivot] == ticks[pivot].first
       and every i in 0..facts.count() { moved[i] - moved[pivot] >= ages[i] - ages[pivot] }
   }
 
-  shift = ages[pivot] - ranges[pivot].first
-  moved = range_list(0, facts.count()).map(i => max(ages[i] - shift, ranges[i].first))
-  prove every i in 0..facts.count() { moved[i] == max(ages[i] - shift, ranges[i].first) }
+  shift = ages[pivot] - ticks[pivot].first
+  moved = range_list(0, facts.count()).map(i => max(ages[i] - shift, ticks[i].first))
+  prove every i in 0..facts.count() { moved[i] == max(ages[i] - shift, ticks[i].first) }
 }
 
 spec fn are_in_order(facts: Facts, ages: [Int]) -> Bool {

@@ -1,5 +1,5 @@
 // Gives a period a new name, and changes nothing else about it.
-part renames_rules
+part renames_spec
 
 import error
 import ./calendar {

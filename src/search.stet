@@ -1,5 +1,5 @@
 // The search for specimens of a period, in any scale.
-part search_rules
+part search_spec
 
 import codec
 import error

@@ -2,7 +2,7 @@
 part survey_group, survey_borders, survey_wording, survey_proofs
 
 import ./calendar {
-  all_hold, Calendar, exact_scales_are_in_shape, fit_together, are_in_shape, Rule, runs_over,
+  all_hold, Calendar, exact_scales_are_in_shape, fit_together, are_in_shape, Precedence, runs_over,
 }
 import ./chains
 import ./conflict { Conflict, contradiction, statement_step, StatementRef, Step, undefined }
@@ -14,14 +14,14 @@ import ./state { State, Statement, StatementKey }
 import ./terms { Date, Estimate, Extent, Ma, Name, PeriodRef, Range, Span }
 import ./timeline { Point, Timeline }
 
-// Remembers the ranges that it has found in one State.
+// Remembers the ticks that it has found in one State.
 pub type Survey {
   pub readonly state: read State,
   pub readonly calendar: Calendar,
-  ranges: Map<Point, Ticks> = Map(),
+  known_ticks: Map<Point, Ticks> = Map(),
 }
   claim @calendar.follows(@state.evidence().scales)
-  claim every point, ticks in @ranges { is_settled(@state.evidence(), point, ticks) }
+  claim every point, ticks in @known_ticks { is_settled(@state.evidence(), point, ticks) }
 
 pub fn Survey.new(state: State, take calendar: Calendar) -> Survey {
   proved require calendar.follows(state.evidence().scales)
@@ -39,11 +39,11 @@ pub fn Survey.ticks(edit self, point: Point) -> Ticks {
   // No contradiction that involves this point gets past.
   claim if succeeds { evidence.can_mend(point) }
 
-  if @ranges.get(point) is some(known) { return known }
+  if @known_ticks.get(point) is some(known) { return known }
   group = group_around(@state, @calendar, point)
-  ranges = group.narrow(group.facts(), @state, @calendar)
-  for i, member in group.points { @ranges[member] = ranges[i] }
-  ranges[0]
+  ticks = group.narrow(group.facts(), @state, @calendar)
+  for i, member in group.points { @known_ticks[member] = ticks[i] }
+  ticks[0]
 }
 
 // The same for a specimen, in whole years.

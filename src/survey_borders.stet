@@ -7,10 +7,10 @@ pub type Border { ticks: Ticks, sides: Map<Name, Side> = Map() }
 pub data Borders { start: Border, end: Border }
 
 pub fn Border.side_of(self, number: Name, age: Ticks) -> Side {
-  @sides.get(number) else side_by_range(age, @ticks)
+  @sides.get(number) else side_by_ticks(age, @ticks)
 }
 
-fn side_by_range(age: Ticks, date: Ticks) -> Side {
+fn side_by_ticks(age: Ticks, date: Ticks) -> Side {
   if age.first >= date.last { :older } else if age.last < date.first { :younger } else { :either }
 }
 
@@ -44,23 +44,17 @@ pub fn Survey.borders(edit self, period: Extent) -> Borders {
   }
 
   facts = group.facts()
-  ranges = group.narrow(facts, @state, @calendar) catch _ { @state.panic_as_unsound() }
-  for i, member in group.points { @ranges[member] = ranges[i] }
+  ticks = group.narrow(facts, @state, @calendar) catch _ { @state.panic_as_unsound() }
+  for i, member in group.points { @known_ticks[member] = ticks[i] }
   Borders {
-    start: group.border(proof_only(@state), facts, ranges, period.start),
-    end: group.border(proof_only(@state), facts, ranges, period.end),
+    start: group.border(proof_only(@state), facts, ticks, period.start),
+    end: group.border(proof_only(@state), facts, ticks, period.end),
   }
 }
 
-fn Group.border(
-  self,
-  state: ProofOnly<State>,
-  facts: Facts,
-  ranges: [Ticks],
-  date: Date,
-) -> Border {
+fn Group.border(self, state: ProofOnly<State>, facts: Facts, ticks: [Ticks], date: Date) -> Border {
   spec evidence = state.evidence()
-  proved require @stands_for(evidence, facts), are_extremes(facts, ranges)
+  proved require @stands_for(evidence, facts), are_extremes(facts, ticks)
   claim if evidence.is_consistent() { result.divides(evidence, date) }
 
   match date {
@@ -69,12 +63,12 @@ fn Group.border(
         every age: Ticks {
           if evidence.gives_ticks(:specimen(number), age) {
             evidence.side(number, date)
-              == side_by_range(age, Ticks { first: tick_of(ma), last: tick_of(ma) })
+              == side_by_ticks(age, Ticks { first: tick_of(ma), last: tick_of(ma) })
           }
         }
       } by {
         if evidence.gives_ticks(:specimen(number), age) {
-          range_decides_exact(evidence, number, age, ma)
+          ticks_decide_exact(evidence, number, age, ma)
         }
       }
 
@@ -82,9 +76,9 @@ fn Group.border(
     }
     :estimate(it) => {
       pivot = @positions.get(:boundary(it)) else panic("the group has every estimate")
-      sides = narrowing.sides_of(pivot, facts, ranges)
-      proof if evidence.is_consistent() { group_decides(self, evidence, facts, ranges, it, pivot) }
-      Border { ticks: ranges[pivot], sides: @by_number(sides) }
+      sides = narrowing.sides_of(pivot, facts, ticks)
+      proof if evidence.is_consistent() { group_decides(self, evidence, facts, ticks, it, pivot) }
+      Border { ticks: ticks[pivot], sides: @by_number(sides) }
     }
   }
 }

@@ -2,15 +2,15 @@
 part of survey
 
 // Specimens that "older than" statements connect, in either direction. If one is named by a period
-// with an error bar, the group also has every estimate, the scales' rules, and all the other
+// with an error bar, the group also has every estimate, the scales' precedences, and all the other
 // specimens that are named by such periods. Nothing outside a group can affect its ranges. Orders
-// refer to `points`, `statements` and `rules` by position.
+// refer to `points`, `statements` and `precedences` by position.
 type Group {
   points: List<Point> = [],
   positions: Map<Point, Size> = Map(),
   statements: List<StatementKey> = [],
   has_scales: Bool = false,
-  rules: List<Rule> = [],
+  precedences: List<Precedence> = [],
   orders: List<Order> = [],
 }
 
@@ -206,20 +206,20 @@ fn Group.add_scales(edit self, state: ProofOnly<State>, calendar: Calendar) {
   // Even those that no period uses are included, so that each doesn't gather all this again.
   for estimate in calendar.estimates() { _ = @include(:boundary(estimate)) }
 
-  rules = calendar.rules()
-  for i, rule in rules {
+  precedences = calendar.precedences()
+  for i, precedence in precedences {
     invariant @is_drawn_from(evidence) and @extends(old self)
     invariant every it: Timeline {
       if @all_orders_hold(it) {
-        every done in 0..i { rules[done].holds(it) }
+        every done in 0..i { precedences[done].holds(it) }
       }
     }
 
-    (younger, older) = (@place(rule.younger.date), @place(rule.older.date))
-    @orders.push(Order { reason: :rule(i), younger, older, gap: rule.gap })
+    (younger, older) = (@place(precedence.younger.date), @place(precedence.older.date))
+    @orders.push(Order { reason: :precedence(i), younger, older, gap: precedence.gap })
   }
 
-  @rules = rules
+  @precedences = precedences
   @has_scales = true
 }
 
@@ -261,10 +261,10 @@ fn Group.narrow(self, facts: Facts, state: State, calendar: Calendar) -> List<Ti
     restrict(self, evidence, facts, timeline)
   }
 
-  ranges = narrowing.narrow(facts) catch found { fail @explain(facts, state, calendar, found) }
-  prove every i in 0..@points.size { is_settled(evidence, @points[i], ranges[i]) } by {
-    range_is_settled(self, evidence, facts, i, ranges[i])
+  ticks = narrowing.narrow(facts) catch found { fail @explain(facts, state, calendar, found) }
+  prove every i in 0..@points.size { is_settled(evidence, @points[i], ticks[i]) } by {
+    ticks_are_settled(self, evidence, facts, i, ticks[i])
   }
 
-  ranges
+  ticks
 }

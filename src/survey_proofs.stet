@@ -45,7 +45,7 @@ spec fn Group.is_justified(self, evidence: Evidence, order: Order) -> Bool {
       and every it: Timeline {
         if evidence.holds(@statements[i], it) { @order_holds(order, it) }
       }
-    :rule(_) => every it: Timeline {
+    :precedence(_) => every it: Timeline {
       if are_in_shape(evidence.scales, it) { @order_holds(order, it) }
     }
     :error_bar => false
@@ -286,7 +286,7 @@ proof fn same_ticks(group: Group, evidence: Evidence, facts: Facts, i: Size, tic
   }
 }
 
-proof fn range_is_settled(group: Group, evidence: Evidence, facts: Facts, i: Size, ticks: Ticks) {
+proof fn ticks_are_settled(group: Group, evidence: Evidence, facts: Facts, i: Size, ticks: Ticks) {
   require group.stands_for(evidence, facts), i < group.points.size
   require every tick: Int { allows_tick(facts, i, tick) == ticks.has(tick) }
   claim is_settled(evidence, group.points[i], ticks)
@@ -307,31 +307,31 @@ proof fn range_is_settled(group: Group, evidence: Evidence, facts: Facts, i: Siz
   }
 }
 
-// All that `Survey.ticks` claims of a range that it returns.
+// All that `Survey.ticks` claims of what it returns.
 spec fn is_settled(evidence: Evidence, point: Point, ticks: Ticks) -> Bool {
   evidence.can_mend(point) and (not evidence.is_consistent() or evidence.gives_ticks(point, ticks))
 }
 
-proof fn range_decides_exact(evidence: Evidence, number: Name, age: Ticks, ma: Ma) {
+proof fn ticks_decide_exact(evidence: Evidence, number: Name, age: Ticks, ma: Ma) {
   require evidence.gives_ticks(:specimen(number), age)
   claim evidence.side(number, :exact(ma))
-    == side_by_range(age, Ticks { first: tick_of(ma), last: tick_of(ma) })
+    == side_by_ticks(age, Ticks { first: tick_of(ma), last: tick_of(ma) })
 
   reaches_its_ends(evidence, :specimen(number), age)
 }
 
-// The group's own facts tell which side of a boundary its specimens are on, and ranges tell for the
+// The group's own facts tell which side of a boundary its specimens are on, and ticks tell for the
 // rest.
 proof fn group_decides(
   group: Group,
   evidence: Evidence,
   facts: Facts,
-  ranges: [Ticks],
+  ticks: [Ticks],
   estimate: Estimate,
   pivot: Size,
 ) {
-  require group.stands_for(evidence, facts), are_extremes(facts, ranges), evidence.is_consistent()
-  require group.positions.get(:boundary(estimate)) == pivot, pivot < ranges.size
+  require group.stands_for(evidence, facts), are_extremes(facts, ticks), evidence.is_consistent()
+  require group.positions.get(:boundary(estimate)) == pivot, pivot < ticks.size
   claim every number: Name {
     if group.positions.get(:specimen(number)) is some(i) {
       (evidence.side(number, :estimate(estimate)) == :older) == is_never_younger(facts, i, pivot)
@@ -348,12 +348,12 @@ proof fn group_decides(
     every age: Ticks {
       if not group.positions.has(:specimen(number))
           and evidence.gives_ticks(:specimen(number), age) {
-        evidence.side(number, :estimate(estimate)) == side_by_range(age, ranges[pivot])
+        evidence.side(number, :estimate(estimate)) == side_by_ticks(age, ticks[pivot])
       }
     }
   } by {
     if not group.positions.has(:specimen(number)) and evidence.gives_ticks(:specimen(number), age) {
-      range_decides(group, evidence, facts, ranges, number, age, estimate, pivot)
+      ticks_decide(group, evidence, facts, ticks, number, age, estimate, pivot)
     }
   }
 }
@@ -428,27 +428,27 @@ proof fn facts_decide(
   }
 }
 
-proof fn range_decides(
+proof fn ticks_decide(
   group: Group,
   evidence: Evidence,
   facts: Facts,
-  ranges: [Ticks],
+  ticks: [Ticks],
   number: Name,
   age: Ticks,
   estimate: Estimate,
   pivot: Size,
 ) {
-  require group.stands_for(evidence, facts), are_extremes(facts, ranges)
-  require group.positions.get(:boundary(estimate)) == pivot, pivot < ranges.size
+  require group.stands_for(evidence, facts), are_extremes(facts, ticks)
+  require group.positions.get(:boundary(estimate)) == pivot, pivot < ticks.size
   require not group.positions.has(:specimen(number)), evidence.gives_ticks(:specimen(number), age)
 
   spec side = evidence.side(number, :estimate(estimate))
-  claim side == side_by_range(age, ranges[pivot])
+  claim side == side_by_ticks(age, ticks[pivot])
 
   prove group.is_numbered() and facts.count() == group.points.size
   reaches_its_ends(evidence, :specimen(number), age)
   prove every it: Timeline {
-    if evidence.allows(it) { ranges[pivot].has(it.at(:boundary(estimate))) }
+    if evidence.allows(it) { ticks[pivot].has(it.at(:boundary(estimate))) }
   } by {
     restrict(group, evidence, facts, it)
   }

@@ -55,7 +55,7 @@ fn Group.trace_links(self, state: State, calendar: Calendar, links: [Link]) -> L
 fn Group.trace(self, state: State, calendar: Calendar, reason: Reason, gap: Gap) -> List<Step> {
   match reason {
     :error_bar => []
-    :rule(i) => calendar.trace_rule(@rules[i])
+    :precedence(i) => calendar.trace_precedence(@precedences[i])
     :statement(i) => {
       said = state.statements.get(@statements[i]) else panic("the group was read from this State")
       own: List<Step> = [step_for(state, @statements[i], said)]
