@@ -1,6 +1,6 @@
 // Helpers for the tests that run the real server on a simulated network, disk and clock.
 import json
-import server/scenarios { Reply, TestClient, anonymous, as_user }
+import server/scenarios { anonymous, as_user, Reply, TestClient }
 import ./access { Role }
 import ./main
 import ./terms { Age, Ma, Name, PeriodRef, Range, Span, Tie }
@@ -89,6 +89,54 @@ pub fn curator_with_small_scale() -> TestClient {
     `
   expect curator.post("/scales", scale).status() == 201
   curator
+}
+
+// Runs a scene with a researcher, both scales, and the specimens A to D.
+pub fn with_researcher(scene: fn(TestClient)) {
+  with_server(() => {
+    _ = curator_with_scales()
+    rae = enroll("rae", :researcher)
+    add_specimens(rae, ["A", "B", "C", "D"])
+    scene(rae)
+  })
+}
+
+// Runs a scene with a student, and a catalog of rocks from around the end of the Cretaceous.
+pub fn with_student(scene: fn(TestClient)) {
+  with_server(() => {
+    rae = curator_with_scales()
+    add_specimens(rae, ["ammonite", "ash", "basalt", "chalk", "jaw", "pebble"])
+    _ = record(rae, "ammonite", named("ICS", "Maastrichtian"))
+    _ = record(rae, "ash", measured(65.9, 66.1))
+    _ = record(rae, "basalt", :older_than("ammonite"))
+    _ = record(rae, "chalk", measured(66, 145))
+    _ = record(rae, "jaw", named("NALMA", "Puercan"))
+    scene(enroll("sam", :student))
+  })
+}
+
+// Runs a scene with a curator, two tied scales that have error bars, and the specimen a, which is
+// named Cretaceous.
+pub fn with_chart(scene: fn(TestClient)) {
+  with_server(() => {
+    cy = enroll("cy", :curator)
+    chart = `
+      {"name": "ICS",
+       "boundaries": {"J/K": {"ma": 145, "plus_minus": 1}, "K/Pg": {"ma": 66, "plus_minus": 0.5},
+                      "Pg/Ng": {"ma": 23}},
+       "periods": {"Cretaceous": {"start": "J/K", "end": "K/Pg"},
+                   "Paleogene": {"start": "K/Pg", "end": "Pg/Ng"}}}
+      `
+    tied = `
+      {"name": "NALMA",
+       "boundaries": {"base": {"same_as": {"scale": "ICS", "boundary": "K/Pg"}}, "top": {"ma": 63}},
+       "periods": {"Puercan": {"start": "base", "end": "top"}}}
+      `
+    for scale in [chart, tied] { expect cy.post("/scales", scale).status() == 201 }
+    add_specimens(cy, ["a"])
+    _ = record(cy, "a", named("ICS", "Cretaceous"))
+    scene(cy)
+  })
 }
 
 pub fn periods_in(scale: Reply) -> List<Text> {

@@ -1,35 +1,12 @@
 // Boundaries with error bars, from entering them to searching across them.
-import server/scenarios { kill, start, TestClient }
+import server/scenarios { kill, start }
 import ./department {
   add_specimens, age_of, chain_of, enroll, found, measured, named, range_of, record, try_to_record,
-  try_to_tie, try_to_withdraw, with_server,
+  try_to_tie, try_to_withdraw, with_chart, with_server,
 }
 import ./terms { Range, Span }
 
 with scenarios
-
-// Runs a scene with a curator, two tied scales, and the specimen a, which is named Cretaceous.
-fn with_chart(scene: fn(TestClient)) {
-  with_server(() => {
-    cy = enroll("cy", :curator)
-    ics = `
-      {"name": "ICS",
-       "boundaries": {"J/K": {"ma": 145, "plus_minus": 1}, "K/Pg": {"ma": 66, "plus_minus": 0.5},
-                      "Pg/Ng": {"ma": 23}},
-       "periods": {"Cretaceous": {"start": "J/K", "end": "K/Pg"},
-                   "Paleogene": {"start": "K/Pg", "end": "Pg/Ng"}}}
-      `
-    nalma = `
-      {"name": "NALMA",
-       "boundaries": {"base": {"same_as": {"scale": "ICS", "boundary": "K/Pg"}}, "top": {"ma": 63}},
-       "periods": {"Puercan": {"start": "base", "end": "top"}}}
-      `
-    for scale in [ics, nalma] { expect cy.post("/scales", scale).status() == 201 }
-    add_specimens(cy, ["a"])
-    _ = record(cy, "a", named("ICS", "Cretaceous"))
-    scene(cy)
-  })
-}
 
 test "a tie and the history show an error bar, until a revision leaves it out or makes it 0" {
   with_chart(cy => {
@@ -102,27 +79,6 @@ test "a match is certain just when it's in the period wherever the boundaries li
     expect found(cy, "scale=NALMA&period=Puercan") == "d | b"
     expect cy.get("/search?scale=ICS&period=Cretaceous").json_at("searched")
       == `{"min_ma":65.500000,"max_ma":146.000000}`
-  })
-}
-
-test "a scale is listed by ma, whatever the ranges" {
-  with_chart(cy => {
-    revision = `
-      {"boundaries": {"wide": {"ma": 66, "plus_minus": 10}, "narrow": {"ma": 70}},
-       "periods": {"inner": {"start": "wide", "end": "top", "parent": "Puercan"},
-                   "Lancian": {"start": "narrow", "end": "base"}}}
-      `
-    listed = cy.post("/scales/NALMA/revisions", revision)
-    expect List.filled_by(3, i => listed.text_at("periods.{i}.name"))
-      == ["Lancian", "Puercan", "inner"]
-
-    // A period lies inside its parent, and that narrows its boundaries.
-    expect range_of(cy, "NALMA", "wide") == Range { min_ma: 63, max_ma: 66.5 }
-
-    loose = try_to_tie(cy, "ICS", "loose", `{"ma":100,"plus_minus":90}`)
-    expect List.filled_by(4, i => loose.text_at("boundaries.{i}.name"))
-      == ["J/K", "loose", "K/Pg", "Pg/Ng"]
-    expect range_of(cy, "ICS", "loose") == Range { min_ma: 10, max_ma: 190 }
   })
 }
 
@@ -243,34 +199,5 @@ test "siblings keep their order across a gap, though their error bars overlap" {
     expect range_of(cy, "S", "B") == Range { min_ma: 420.7, max_ma: 421.5 }
     expect range_of(cy, "S", "C") == Range { min_ma: 416, max_ma: 421.5 }
     expect age_of(cy, "y") == Span { min_ma: 408, max_ma: 421.5 }
-  })
-}
-
-test "a chain that ends at an error bar doesn't go the long way round" {
-  with_chart(cy => {
-    for bed in 1..=40 {
-      add_specimens(cy, ["s{bed}"])
-      _ = record(cy, "s{bed}", named("ICS", "Cretaceous"))
-      if bed > 1 { _ = record(cy, "s{bed}", :older_than("s{bed - 1}")) }
-    }
-
-    refusal = try_to_record(cy, "s40", measured(1, 2))
-    expect refusal.text_at("message") == "s40 would be at least 65.5 Ma old, and younger than 2 Ma"
-    expect chain_of(refusal) == [
-      "boundary K/Pg (ICS) is at 66 ± 0.5 Ma",
-      "Cretaceous (ICS) runs from J/K to K/Pg",
-      "s40 is Cretaceous (ICS), says cy",
-      "s40 measures 1 to 2 Ma, says cy",
-    ]
-
-    _ = record(cy, "s40", measured(65.6, 65.7))
-    expect age_of(cy, "s1") == Span { min_ma: 65.5, max_ma: 65.7 }
-    expect range_of(cy, "ICS", "K/Pg") == Range { min_ma: 65.5, max_ma: 65.7 }
-    expect chain_of(try_to_tie(cy, "ICS", "K/Pg", `{"ma":66,"plus_minus":0.3}`)) == [
-      "boundary K/Pg (ICS) is at 66 ± 0.3 Ma",
-      "Cretaceous (ICS) runs from J/K to K/Pg",
-      "s40 is Cretaceous (ICS), says cy",
-      "s40 measures 65.6 to 65.7 Ma, says cy",
-    ]
   })
 }

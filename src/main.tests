@@ -3,7 +3,7 @@ import json
 import tasks
 import server/access_test { Customer }
 import server/request_search
-import server/scenarios { Reply, TestClient, anonymous, as_user, kill, start }
+import server/scenarios { anonymous, as_user, Reply, TestClient }
 import ./department {
   add_specimens, admin, age_of, curator_with_scales, curator_with_small_scale, enroll, ics, joined,
   measured, named, record, try_new_password, try_to_move, try_to_record, try_to_rename, try_to_tie,
@@ -12,19 +12,6 @@ import ./department {
 import ./terms { Span }
 
 with scenarios
-
-test "a specimen's number stays taken after a crash" {
-  with_server(() => {
-    ann = enroll("ann", :researcher)
-    expect anonymous().post("/specimens", `{"number":"A"}`).status() == 401
-    expect ann.post("/specimens", `{"number":" A"}`).status() == 400
-    expect ann.post("/specimens", `{"number":"A","description":"shale"}`).status() == 201
-
-    kill()
-    start([])
-    expect ann.post("/specimens", `{"number":"A"}`).text_at("error") == "taken"
-  })
-}
 
 test "the health check needs no token" {
   with_server(() => expect anonymous().get("/healthz").status() == 200)

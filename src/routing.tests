@@ -1,6 +1,11 @@
+// Every scale and specimen that's accepted can be reached by its path.
 import json
 import server/scenarios { TestClient }
-import ./department { add_specimens, admin, enroll, measured, record, try_to_withdraw, with_server }
+import ./department {
+  add_specimens, admin, age_of, enroll, measured, record, try_to_withdraw, with_researcher,
+  with_server,
+}
+import ./terms { Span }
 
 with scenarios
 
@@ -56,5 +61,34 @@ test "so is a name that looks like a route, a query or an escape" {
   names: List<Name> = ["statements", "a/revisions", "a?b#c", "a+b", "a%2Fb", "%FF", "a;b", ":name*"]
   with_server(() => {
     for name in names { expect_reachable(admin(), name) }
+  })
+}
+
+test "a catalog number may have a slash" {
+  with_researcher(rae => {
+    add_specimens(rae, ["UCMP 12/3"])
+    _ = record(rae, "UCMP%2012%2F3", measured(1, 2))
+    expect age_of(rae, "UCMP%2012%2F3") == Span { min_ma: 1, max_ma: 2 }
+  })
+}
+
+// The server refuses some paths as ambiguous, so a number mustn't need one of those.
+test "every number that's accepted can be looked up" {
+  set_time_limit(120s)
+  with_server(() => {
+    head = admin()
+    pieces = ["", "a", ".", "..", "/", "\\", ";", " ", "%2e", "%2F"]
+    var numbers = Set<Text>()
+    for a in pieces {
+      for b in pieces {
+        for c in pieces { numbers.add("{a}{b}{c}") }
+      }
+    }
+
+    for number in numbers {
+      if not terms.is_name(number) { continue }
+      add_specimens(head, [number])
+      expect head.get("/specimens/{number.percent_encode()}").text_at("number") == number
+    }
   })
 }

@@ -1,9 +1,9 @@
 import random
 import server/scenarios { move_clock, power_loss, start }
 import ./department {
-  add_specimens, admin, age_of, curator_with_small_scale, found, measured, named, periods_in,
-  record, try_to_move, try_to_tie, try_to_withdraw, chain_of, curator_with_scales, enroll, ics,
-  with_server,
+  add_specimens, admin, age_of, chain_of, curator_with_scales, curator_with_small_scale, enroll,
+  found, ics, measured, named, periods_in, range_of, record, try_to_move, try_to_tie,
+  try_to_withdraw, with_chart, with_server,
 }
 
 with scenarios
@@ -70,6 +70,27 @@ test "a parent still comes first when another period is removed, or when it's ad
       `
     expect cy.post("/scales/S/revisions", era).status() == 201
     expect periods_in(cy.get("/scales/S")) == ["Era", "P"]
+  })
+}
+
+test "a scale is listed by ma, whatever the ranges" {
+  with_chart(cy => {
+    revision = `
+      {"boundaries": {"wide": {"ma": 66, "plus_minus": 10}, "narrow": {"ma": 70}},
+       "periods": {"inner": {"start": "wide", "end": "top", "parent": "Puercan"},
+                   "Lancian": {"start": "narrow", "end": "base"}}}
+      `
+    listed = cy.post("/scales/NALMA/revisions", revision)
+    expect List.filled_by(3, i => listed.text_at("periods.{i}.name"))
+      == ["Lancian", "Puercan", "inner"]
+
+    // A period lies inside its parent, and that narrows its boundaries.
+    expect range_of(cy, "NALMA", "wide") == Range { min_ma: 63, max_ma: 66.5 }
+
+    loose = try_to_tie(cy, "ICS", "loose", `{"ma":100,"plus_minus":90}`)
+    expect List.filled_by(4, i => loose.text_at("boundaries.{i}.name"))
+      == ["J/K", "loose", "K/Pg", "Pg/Ng"]
+    expect range_of(cy, "ICS", "loose") == Range { min_ma: 10, max_ma: 190 }
   })
 }
 

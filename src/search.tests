@@ -1,24 +1,10 @@
-import server/scenarios { TestClient, anonymous, kill, start }
+import server/scenarios { anonymous, kill, start, TestClient }
 import ./department {
-  add_specimens, admin, curator_with_scales, curator_with_small_scale, enroll, found, measured,
-  named, record, try_to_move, try_to_rename, with_server,
+  add_specimens, admin, curator_with_scales, curator_with_small_scale, found, measured, named,
+  record, try_to_move, try_to_rename, with_server, with_student,
 }
 
 with scenarios
-
-// Runs a scene with a student, and a catalog of rocks from around the end of the Cretaceous.
-fn with_student(scene: fn(TestClient)) {
-  with_server(() => {
-    rae = curator_with_scales()
-    add_specimens(rae, ["ammonite", "ash", "basalt", "chalk", "jaw", "pebble"])
-    _ = record(rae, "ammonite", named("ICS", "Maastrichtian"))
-    _ = record(rae, "ash", measured(65.9, 66.1))
-    _ = record(rae, "basalt", :older_than("ammonite"))
-    _ = record(rae, "chalk", measured(66, 145))
-    _ = record(rae, "jaw", named("NALMA", "Puercan"))
-    scene(enroll("sam", :student))
-  })
-}
 
 test "a search separates the certain from the only possible, by any scale" {
   with_student(sam => {
@@ -138,15 +124,5 @@ test "a search needs a member, and a period that exists" {
     expect anonymous().get("/search?scale=ICS&period=Jurassic").status() == 401
     expect sam.get("/search?scale=ICS&period=Lancian").status() == 404
     expect sam.get("/search?scale=ICS").status() == 400
-  })
-}
-
-test "the whole catalog can be listed with its ages" {
-  with_student(sam => {
-    first = sam.get("/specimens?limit=2")
-    expect first.int_at("specimens.size") == 2
-    rest = sam.get("/specimens?from={first.text_at("next")}")
-    expect rest.int_at("specimens.size") == 4 and rest.text_at("specimens.0.number") == "basalt"
-    expect rest.json_at("specimens.0.age") == `{"min_ma":66.000000,"max_ma":13800.000000}`
   })
 }

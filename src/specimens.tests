@@ -1,25 +1,27 @@
-import server/scenarios
-import ./department { add_specimens, admin, with_server }
+import server/scenarios { anonymous, kill, start }
+import ./department { enroll, with_server, with_student }
 
 with scenarios
 
-// The server refuses some paths as ambiguous, so a number mustn't need one of those.
-test "every number that's accepted can be looked up" {
-  set_time_limit(120s)
+test "a specimen's number stays taken after a crash" {
   with_server(() => {
-    head = admin()
-    pieces = ["", "a", ".", "..", "/", "\\", ";", " ", "%2e", "%2F"]
-    var numbers = Set<Text>()
-    for a in pieces {
-      for b in pieces {
-        for c in pieces { numbers.add("{a}{b}{c}") }
-      }
-    }
+    ann = enroll("ann", :researcher)
+    expect anonymous().post("/specimens", `{"number":"A"}`).status() == 401
+    expect ann.post("/specimens", `{"number":" A"}`).status() == 400
+    expect ann.post("/specimens", `{"number":"A","description":"shale"}`).status() == 201
 
-    for number in numbers {
-      if not terms.is_name(number) { continue }
-      add_specimens(head, [number])
-      expect head.get("/specimens/{number.percent_encode()}").text_at("number") == number
-    }
+    kill()
+    start([])
+    expect ann.post("/specimens", `{"number":"A"}`).text_at("error") == "taken"
+  })
+}
+
+test "the whole catalog can be listed with its ages" {
+  with_student(sam => {
+    first = sam.get("/specimens?limit=2")
+    expect first.int_at("specimens.size") == 2
+    rest = sam.get("/specimens?from={first.text_at("next")}")
+    expect rest.int_at("specimens.size") == 4 and rest.text_at("specimens.0.number") == "basalt"
+    expect rest.json_at("specimens.0.age") == `{"min_ma":66.000000,"max_ma":13800.000000}`
   })
 }

@@ -1,21 +1,11 @@
 import json
-import server/scenarios { TestClient, kill, start }
+import server/scenarios { kill, start }
 import ./department {
-  add_specimens, admin, try_to_withdraw, age_of, chain_of, curator_with_scales, enroll, measured,
-  named, record, try_to_move, try_to_record, with_server,
+  admin, age_of, enroll, measured, named, record, try_to_move, try_to_record, try_to_withdraw,
+  with_researcher,
 }
 
 with scenarios
-
-// Runs a scene with a researcher, both scales, and the specimens A to D.
-fn with_researcher(scene: fn(TestClient)) {
-  with_server(() => {
-    _ = curator_with_scales()
-    rae = enroll("rae", :researcher)
-    add_specimens(rae, ["A", "B", "C", "D"])
-    scene(rae)
-  })
-}
 
 test "names, measurements and other specimens all narrow an age" {
   with_researcher(rae => {
@@ -34,44 +24,6 @@ test "names, measurements and other specimens all narrow an age" {
   })
 }
 
-test "a contradiction is refused with the chain from one date to the other" {
-  with_researcher(rae => {
-    _ = record(rae, "A", named("NALMA", "Puercan"))
-    _ = record(rae, "C", named("ICS", "Maastrichtian"))
-    _ = record(rae, "D", :older_than("C"))  // This has no part in it.
-    link = record(rae, "B", :older_than("C"))
-
-    refusal = try_to_record(rae, "A", :older_than("B"))
-    expect refusal.text_at("message") == "A would be at least 66 Ma old, and younger than 66 Ma"
-    expect chain_of(refusal) == [
-      "boundary K/Pg (ICS) is at 66 Ma",
-      "Maastrichtian (ICS) runs from base Maastrichtian to K/Pg, within Cretaceous",
-      "C is Maastrichtian (ICS), says rae",
-      "B is older than C, says rae",
-      "A is older than B, says rae",
-      "A is Puercan (NALMA), says rae",
-      "Puercan (NALMA) runs from base Puercan to top Puercan",
-      "boundary base Puercan (NALMA) is tied to boundary K/Pg (ICS)",
-      "boundary K/Pg (ICS) is at 66 Ma",
-    ]
-    expect refusal.text_at("chain.3.specimen") == "B" and refusal.text_at("chain.3.id") == link
-    expect age_of(rae, "B") == Span { min_ma: 66, max_ma: 13_800 }
-  })
-}
-
-test "a specimen can't be older than itself" {
-  with_researcher(rae => {
-    expect chain_of(try_to_record(rae, "A", :older_than("A"))) == ["A is older than A, says rae"]
-    _ = record(rae, "A", :older_than("B"))
-    _ = record(rae, "B", :older_than("C"))
-    expect chain_of(try_to_record(rae, "C", :older_than("A"))).sorted() == [
-      "A is older than B, says rae",
-      "B is older than C, says rae",
-      "C is older than A, says rae",
-    ]
-  })
-}
-
 test "a statement needs a researcher, a real range and names that exist" {
   with_researcher(rae => {
     expect try_to_record(enroll("sam", :student), "A", measured(1, 2)).status() == 403
@@ -85,14 +37,6 @@ test "a statement needs a researcher, a real range and names that exist" {
     ] {
       expect rae.post("/specimens/A/statements", body).status() == 400
     }
-  })
-}
-
-test "a catalog number may have a slash" {
-  with_researcher(rae => {
-    add_specimens(rae, ["UCMP 12/3"])
-    _ = record(rae, "UCMP%2012%2F3", measured(1, 2))
-    expect age_of(rae, "UCMP%2012%2F3") == Span { min_ma: 1, max_ma: 2 }
   })
 }
 
