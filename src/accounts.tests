@@ -1,17 +1,16 @@
-import json
 import tasks
-import server/scenarios { Reply, anonymous, as_user, checkpoint, kill, start, wait }
+import server/scenarios { as_user, checkpoint, kill, Reply, start, wait }
 import ./department {
-  add_specimens, admin, curator_with_scales, enroll, joined, logged_in, measured, record,
-  try_new_password, try_to_log_in, try_to_move, try_to_set_role, try_to_withdraw, with_server,
+  add_specimens, admin, curator_with_scales, enroll, is_refused, joined, logged_in, measured,
+  record, try_new_password, try_to_join, try_to_log_in, try_to_move, try_to_set_role,
+  try_to_withdraw, with_server,
 }
 
 with scenarios
 
 test "a new member is a student until an admin gives them a role" {
   with_server(() => {
-    ann = as_user("ann")
-      .with_login(anonymous().post("/join", "name=ann&password=ann+password", :form))
+    ann = joined("ann")
     expect ann.get("/me").body == `{"name":"ann","role":"student"}`
     expect ann.post("/specimens", `{"number":"A"}`).status() == 403
 
@@ -36,8 +35,7 @@ test "only an admin gives out roles, and only to a member" {
 test "anyone who can join can be given a role, whatever their name" {
   with_server(() => {
     for name in ["ann@uni.edu", "bo@lab", "@cy", "Di Lee", "zoë", "o'neil", "a;b", "a%2Fb"] {
-      login = json.object().put("name", name).put("password", "a long password")
-      member = as_user(name).with_login(anonymous().post("/join", login.finish()))
+      member = as_user(name).with_login(try_to_join(name, "a long password"))
       promotion = admin().put("/members/{name.percent_encode()}/role", `{"role":"researcher"}`)
       expect promotion.status() == 200
       expect member.get("/me").text_at("role") == "researcher"
@@ -174,10 +172,6 @@ test "a new password is refused just when joining would refuse it" {
   })
 }
 
-fn try_to_join(name: Str, password: Str) -> Reply {
-  anonymous().post("/join", json.object().put("name", name).put("password", password).finish())
-}
-
 // Returns when each of 40 wrong guesses was answered, in milliseconds from the start.
 fn time_guesses(status: Int, guess: fn(Int) -> Reply) -> List<Int> {
   began = checkpoint().at
@@ -231,6 +225,6 @@ test "a member's name is taken in upper case too" {
   with_server(() => {
     _ = joined("Ann")
     refusal = try_to_join("ANN", "a long password")
-    expect refusal.status() == 409 and refusal.text_at("error") == "taken"
+    expect is_refused(refusal, "taken")
   })
 }

@@ -19,6 +19,10 @@ pub fn logged_in(name: Str) -> TestClient { enter("/login", name) }
 
 pub fn admin() -> TestClient { logged_in("head") }
 
+pub fn try_to_join(name: Str, password: Str) -> Reply {
+  anonymous().post("/join", json.object().put("name", name).put("password", password).finish())
+}
+
 pub fn try_to_log_in(name: Str, password: Str) -> Reply {
   anonymous().post("/login", json.object().put("name", name).put("password", password).finish())
 }
@@ -139,14 +143,25 @@ pub fn with_chart(scene: fn(TestClient)) {
   })
 }
 
-pub fn periods_in(scale: Reply) -> List<Text> {
-  List.filled_by(scale.int_at("periods.size"), i => scale.text_at("periods.{i}.name"))
+// One field of each item in one of the reply's lists.
+pub fn texts_in(reply: Reply, list: Str, field: Str) -> List<Text> {
+  List.filled_by(reply.int_at("{list}.size"), i => reply.text_at("{list}.{i}.{field}"))
+}
+
+pub fn periods_in(scale: Reply) -> List<Text> { texts_in(scale, "periods", "name") }
+
+pub fn history_size(reader: TestClient, scale: Str) -> Int {
+  reader.get("/scales/{scale}/revisions").int_at("revisions.size")
+}
+
+pub fn is_refused(reply: Reply, code: Str) -> Bool {
+  reply.status() == 409 and reply.text_at("error") == code
 }
 
 // The sentences in a refusal's chain.
 pub fn chain_of(refusal: Reply) -> List<Text> {
   expect refusal.status() == 409
-  List.filled_by(refusal.int_at("chain.size"), i => refusal.text_at("chain.{i}.text"))
+  texts_in(refusal, "chain", "text")
 }
 
 pub fn add_specimens(researcher: TestClient, numbers: [Str]) {
@@ -190,13 +205,7 @@ pub fn try_to_withdraw(researcher: TestClient, number: Str, id: Str) -> Reply {
 // The numbers that a search finds: the certain ones, a bar, and then the possible ones.
 pub fn found(reader: TestClient, query: Str) -> Text {
   results = reader.get("/search?{query}")
-  ["certain", "possible"]
-    .map(kind => {
-      List
-        .filled_by(results.int_at("{kind}.size"), i => results.text_at("{kind}.{i}.number"))
-        .join(" ")
-    })
-    .join(" | ")
+  ["certain", "possible"].map(kind => texts_in(results, kind, "number").join(" ")).join(" | ")
 }
 
 pub fn try_to_move(curator: TestClient, scale: Str, boundary: Str, ma: Ma) -> Reply {

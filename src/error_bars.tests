@@ -1,8 +1,8 @@
 // Boundaries with error bars, from entering them to searching across them.
 import server/scenarios { kill, start }
 import ./department {
-  add_specimens, age_of, chain_of, enroll, found, measured, named, range_of, record, try_to_record,
-  try_to_tie, try_to_withdraw, with_chart, with_server,
+  add_specimens, age_of, chain_of, enroll, found, history_size, measured, named, range_of, record,
+  try_to_record, try_to_tie, try_to_withdraw, with_chart, with_server,
 }
 import ./terms { Range, Span }
 
@@ -41,7 +41,7 @@ test "an error bar is refused if it's negative, too fine, outside time, or not o
     }
 
     expect try_to_tie(cy, "ICS", "Pg/Ng", `{"ma":23,"plus_minus":23.000001}`).status() == 400
-    expect cy.get("/scales/ICS/revisions").int_at("revisions.size") == 1
+    expect history_size(cy, "ICS") == 1
     expect try_to_tie(cy, "ICS", "Pg/Ng", `{"ma":23,"plus_minus":23}`).status() == 201
     expect try_to_tie(cy, "ICS", "J/K", `{"ma":13799,"plus_minus":1}`).status() == 201
   })
@@ -88,7 +88,7 @@ test "a specimen narrows a boundary, and through it other specimens, until it's 
     add_specimens(cy, ["b", "e"])
     _ = record(cy, "b", measured(66.1, 66.3))
     label = record(cy, "b", named("ICS", "Paleogene"))
-    expect cy.get("/scales/ICS/revisions").int_at("revisions.size") == 1
+    expect history_size(cy, "ICS") == 1
     expect age_of(cy, "a") == Span { min_ma: 66.1, max_ma: 146 }
     expect range_of(cy, "ICS", "K/Pg") == Range { min_ma: 66.1, max_ma: 66.5 }
     expect cy.get("/scales/ICS").json_at("boundaries.1.ma") == "66.000000"

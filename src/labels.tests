@@ -1,11 +1,15 @@
-import ./state { Signature }
-
-fn named(period: Name) -> Age { :named(PeriodRef { scale: "S", period }) }
+import ./department { named }
+import ./state { signed }
 
 fn add(edit state: State, number: Name, period: Name) {
-  age = named(period)
-  signature = Signature { member_id: "ann", name: "ann", at: Moment.epoch() }
-  statement = Statement { age, source: "", signature, own_label: for_new(state, age) }
+  age = named("S", period)
+  statement = Statement {
+    age,
+    source: "",
+    signature: signed("ann"),
+    own_label: for_new(state, age),
+  }
+
   expect meaning(state, statement) == age
   state.statements.insert((number, "1"), statement)
 }
@@ -22,7 +26,8 @@ test "a statement follows its label, and a later one with the same name gets ano
   add(edit state, "c", "old")
 
   statements = state.statements.all().values()
-  expect statements.map(it => meaning(state, it)) == [named("new"), named("new"), named("old")]
+  expect statements.map(it => meaning(state, it))
+    == [named("S", "new"), named("S", "new"), named("S", "old")]
   expect statements.map(it => it.own_label) == [none, ("S", "old", 0), ("S", "old", 1)]
   expect numbers_in(state, "new") == ["a", "b"] and numbers_in(state, "old") == ["c"]
 }

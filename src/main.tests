@@ -5,9 +5,9 @@ import server/access_test { Customer }
 import server/request_search
 import server/scenarios { anonymous, as_user, Reply, TestClient }
 import ./department {
-  add_specimens, admin, age_of, curator_with_scales, curator_with_small_scale, enroll, ics, joined,
-  measured, named, record, try_new_password, try_to_move, try_to_record, try_to_rename, try_to_tie,
-  try_to_withdraw, with_server,
+  add_specimens, admin, age_of, curator_with_scales, curator_with_small_scale, enroll, history_size,
+  ics, is_refused, joined, measured, named, record, try_new_password, try_to_move, try_to_record,
+  try_to_rename, try_to_tie, try_to_withdraw, with_server,
 }
 import ./terms { Span }
 
@@ -110,7 +110,7 @@ test "a repeated Idempotency-Key gets the first reply, and can't be used for ano
     expect first.status() == 201 and again.status() == 201 and again.body == first.body
 
     other = try_to_record(keyed, "x", measured(21, 22))
-    expect other.status() == 409 and other.text_at("error") == "key_reused"
+    expect is_refused(other, "key_reused")
     expect head.get("/specimens/x/statements").int_at("statements.size") == 1
   })
 }
@@ -136,7 +136,7 @@ test "whatever fails, an acknowledged change is kept and a retry doesn't save it
 
     for i in 0..2 { expect write_once(cy, i).status() == 201 }
     expect cy.get("/specimens/A/statements").int_at("statements.size") == 1
-    expect cy.get("/scales/ICS/revisions").int_at("revisions.size") == 2
+    expect history_size(cy, "ICS") == 2
     expect age_of(cy, "A") == Span { min_ma: 67, max_ma: 69 }
   })
 }

@@ -1,7 +1,8 @@
 import json
 import server/scenarios { anonymous, TestClient }
 import ./department {
-  add_specimens, age_of, enroll, measured, record, try_to_record, try_to_withdraw, with_server,
+  add_specimens, age_of, enroll, measured, record, texts_in, try_to_record, try_to_withdraw,
+  with_server,
 }
 import ./terms { Span }
 
@@ -30,7 +31,7 @@ fn with_succession(scene: fn(TestClient, TestClient)) {
 fn mentioners(reader: TestClient, number: Str, query: Str = "") -> List<Text> {
   page = reader.get("/specimens/{number}/mentions?{query}")
   expect page.status() == 200
-  List.filled_by(page.int_at("mentions.size"), i => page.text_at("mentions.{i}.specimen"))
+  texts_in(page, "mentions", "specimen")
 }
 
 test "a specimen's mentions are the statements that say that another is older" {

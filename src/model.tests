@@ -3,11 +3,11 @@ import json { Json }
 import random { Rng }
 import server/scenarios { Reply, TestClient }
 import ./department {
-  add_specimens, admin, age_of, measured, named, periods_in, try_to_record, try_to_withdraw,
-  with_server,
+  add_specimens, admin, age_of, is_refused, measured, named, periods_in, try_to_record,
+  try_to_withdraw, with_server,
 }
 import ./slow_model {
-  at_most, beyond_dates, Boundary, Date, Extent, is_between, last_date, less, measured_edges, Model,
+  at_most, beyond_dates, Boundary, Extent, is_between, last_date, less, measured_edges, Model,
   Period, Said, Scale, Specimen, specimen_count, Statement, Thing, Tie, Timeline,
 }
 import ./terms { Age, BoundaryRef, Ma, Name, Range, Span }
@@ -192,7 +192,7 @@ fn Run.revise(edit self, scale: Scale, edits: [Edit]) {
 }
 
 fn Run.expect_refusal(edit self, reply: Reply, error: Str) {
-  expect reply.status() == 409 and reply.text_at("error") == error
+  expect is_refused(reply, error)
   @refusals.push(reply.text_at("message"))
 }
 

@@ -1,9 +1,9 @@
 import tasks
 import server/scenarios { kill, Reply, start, TestClient }
 import ./department {
-  add_specimens, admin, age_of, chain_of, curator_with_small_scale, periods_in, try_to_move,
-  try_to_withdraw, enroll, found, measured, named, range_of, record, try_to_record, try_to_rename,
-  with_server,
+  add_specimens, admin, age_of, chain_of, curator_with_small_scale, enroll, found, history_size,
+  is_refused, measured, named, periods_in, range_of, record, try_to_move, try_to_record,
+  try_to_rename, try_to_withdraw, with_server,
 }
 import ./terms { Range, Span }
 
@@ -42,14 +42,6 @@ fn rename(curator: TestClient, period: Str, to: Str) {
 
 fn found_in(reader: TestClient, period: Str) -> Text {
   found(reader, "scale=ICS&period={period.percent_encode()}")
-}
-
-fn history_size(reader: TestClient) -> Int {
-  reader.get("/scales/ICS/revisions").int_at("revisions.size")
-}
-
-fn is_refused(reply: Reply, code: Str) -> Bool {
-  reply.status() == 409 and reply.text_at("error") == code
 }
 
 test "a renamed period is listed and searched by its new name, in its own scale only" {
@@ -96,12 +88,12 @@ test "a rename is made along with the rest of its revision or not at all, and ou
     both = `{"rename": {"period": "Stage 5", "to": "Wuliuan"}, "boundaries": {"B": {"ma": 520}}}`
     expect is_refused(revise(ann, both), "contradiction")
     expect periods_in(ann.get("/scales/ICS")) == ["Series 3", "Stage 5", "Drumian"]
-    expect history_size(ann) == 1
+    expect history_size(ann, "ICS") == 1
 
     expect revise(ann, both.replace("520", "505.5")).status() == 201
     for _ in 0..2 {
       expect found_in(ann, "Wuliuan") == " | e m" and found_in(ann, "Drumian") == "d | m"
-      expect history_size(ann) == 2
+      expect history_size(ann, "ICS") == 2
       expect ann.get("/scales/ICS/revisions").json_at("revisions.1.changes")
         == `{"boundaries":{"B":{"ma":505.500000}},"periods":{},"rename":{"period":"Stage 5","to":"Wuliuan"}}`
       kill()
@@ -131,7 +123,7 @@ test "a rename needs a period of the scale, and a valid name that's free" {
 
     new_scale = `{"name": "New", "rename": {"period": "Stage 5", "to": "Wuliuan"}}`
     expect ann.post("/scales", new_scale).status() == 400
-    expect history_size(ann) == 1
+    expect history_size(ann, "ICS") == 1
   })
 }
 
@@ -142,7 +134,7 @@ test "a period may be renamed again, and back" {
     rename(ann, "Stage 5", "Wulian")
     rename(ann, "Wulian", "Wuliuan")
     rename(ann, "Wuliuan", "Stage 5")
-    expect ann.get("/scales/ICS").body == scale and history_size(ann) == 4
+    expect ann.get("/scales/ICS").body == scale and history_size(ann, "ICS") == 4
     expect ann.get("/scales/ICS/revisions").json_at("revisions.0") == first
     expect not first.contains("rename")
   })
@@ -321,6 +313,6 @@ test "whatever fails, a period and its specimens go by one name, and a retry ren
     expect found_in(ann, name) == "d | "
 
     rename(keyed, "Drumian", "Stage 6")
-    expect found_in(ann, "Stage 6") == "d | " and history_size(ann) == 2
+    expect found_in(ann, "Stage 6") == "d | " and history_size(ann, "ICS") == 2
   })
 }

@@ -2,8 +2,8 @@
 import json
 import server/scenarios { TestClient }
 import ./department {
-  add_specimens, admin, age_of, enroll, measured, record, try_to_withdraw, with_researcher,
-  with_server,
+  add_specimens, admin, age_of, enroll, history_size, measured, record, try_to_withdraw,
+  with_researcher, with_server,
 }
 import ./terms { Span }
 
@@ -30,7 +30,7 @@ fn expect_reachable(head: TestClient, name: Name) {
   expect head.post("/scales", json.object().put("name", name).finish()).status() == 201
   expect head.get("/scales/{segment}").text_at("name") == name
   expect head.post("/scales/{segment}/revisions", `{"note": "again"}`).text_at("name") == name
-  expect head.get("/scales/{segment}/revisions").int_at("revisions.size") == 2
+  expect history_size(head, segment) == 2
 
   add_specimens(head, [name])
   expect head.get("/specimens/{segment}").text_at("number") == name

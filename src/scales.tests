@@ -2,8 +2,8 @@ import random
 import server/scenarios { move_clock, power_loss, start }
 import ./department {
   add_specimens, admin, age_of, chain_of, curator_with_scales, curator_with_small_scale, enroll,
-  found, ics, measured, named, periods_in, range_of, record, try_to_move, try_to_tie,
-  try_to_withdraw, with_chart, with_server,
+  found, history_size, ics, measured, named, periods_in, range_of, record, texts_in, try_to_move,
+  try_to_tie, try_to_withdraw, with_chart, with_server,
 }
 
 with scenarios
@@ -16,8 +16,7 @@ test "a student sees each scale with its dates, oldest first" {
     expect first.json_at("scales") == `[{"name":"ICS","curator":"cy"}]`
     expect student.get("/scales?from={first.text_at("next")}").text_at("scales.0.name") == "NALMA"
 
-    periods = student.get("/scales/ICS")
-    expect List.filled_by(4, i => periods.text_at("periods.{i}.name"))
+    expect periods_in(student.get("/scales/ICS"))
       == ["Jurassic", "Cretaceous", "Maastrichtian", "Paleogene"]
 
     tied = student.get("/scales/NALMA")
@@ -81,15 +80,13 @@ test "a scale is listed by ma, whatever the ranges" {
                    "Lancian": {"start": "narrow", "end": "base"}}}
       `
     listed = cy.post("/scales/NALMA/revisions", revision)
-    expect List.filled_by(3, i => listed.text_at("periods.{i}.name"))
-      == ["Lancian", "Puercan", "inner"]
+    expect periods_in(listed) == ["Lancian", "Puercan", "inner"]
 
     // A period lies inside its parent, and that narrows its boundaries.
     expect range_of(cy, "NALMA", "wide") == Range { min_ma: 63, max_ma: 66.5 }
 
     loose = try_to_tie(cy, "ICS", "loose", `{"ma":100,"plus_minus":90}`)
-    expect List.filled_by(4, i => loose.text_at("boundaries.{i}.name"))
-      == ["J/K", "loose", "K/Pg", "Pg/Ng"]
+    expect texts_in(loose, "boundaries", "name") == ["J/K", "loose", "K/Pg", "Pg/Ng"]
     expect range_of(cy, "ICS", "loose") == Range { min_ma: 10, max_ma: 190 }
   })
 }
@@ -241,7 +238,7 @@ test "a boundary can't be removed while another scale is tied to it" {
 
     expect try_to_move(cy, "T", "t", 10).status() == 201
     expect try_to_tie(cy, "S", "c", "null").status() == 201
-    expect cy.get("/scales/S/revisions").int_at("revisions.size") == 2
+    expect history_size(cy, "S") == 2
   })
 }
 
@@ -299,6 +296,6 @@ test "a history stays in order through a power loss, even if the clock is set ba
     }
 
     history = cy.get("/scales/ICS/revisions")
-    expect List.filled_by(4, i => history.text_at("revisions.{i}.note")) == ["", "1", "2", "3"]
+    expect texts_in(history, "revisions", "note") == ["", "1", "2", "3"]
   })
 }

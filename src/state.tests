@@ -5,7 +5,7 @@
 import server/members
 import ./terms { PeriodRef }
 
-fn signed(by: Str) -> Signature { Signature { member_id: by, name: by, at: Moment.epoch() } }
+pub fn signed(by: Str) -> Signature { Signature { member_id: by, name: by, at: Moment.epoch() } }
 
 fn add_specimen(edit state: State, number: Name, description: Remark) {
   state.specimens.put(number, Specimen { description, signature: signed("ann") })
