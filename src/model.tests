@@ -98,18 +98,24 @@ fn revised(model: Model, scale: Scale, edits: [Edit]) -> Model? {
   next
 }
 
-// `ids` has the server's id for each of the model's statements, and `recorded` has what each said
-// before any renames. `entries` has every accepted statement, withdrawn or not.
+// `entries` has every accepted statement, withdrawn or not. The model has just those that stand, in
+// their periods' present names, and `standing` says which entry each of those is.
 data Run {
   client: TestClient,
   model: Model = Model {},
-  ids: List<Text> = [],
-  recorded: List<Said> = [],
   entries: List<Entry> = [],
+  standing: List<Size> = [],
   refusals: List<Text> = [],
 }
 
+// A statement as it was recorded, and the server's id for it.
 data Entry { id: Text, statement: Statement }
+
+// Where the statement with this id is among the model's, if it stands.
+fn Run.place_of(self, id: Str) -> Size? { @standing.find_where(i => @entries[i].id == id) }
+
+// What the model's statement at this place said before any renames.
+fn Run.recorded(self, at: Size) -> Said { @entries[@standing[at]].statement.said }
 
 // S has two periods that touch. T has one, which ends where they meet.
 fn start_run() -> Run {
@@ -144,7 +150,7 @@ fn start_run() -> Run {
 fn Run.act(edit self, action: Action) {
   match action {
     :record(statement) => @record(statement)
-    :withdraw(choice) => if not @ids.is_empty() { @withdraw(Int(choice) % @ids.size) }
+    :withdraw(choice) => if not @standing.is_empty() { @withdraw(Int(choice) % @standing.size) }
     :revise(scale, edits) => @revise(scale, edits)
     :search(scale, period, only, limit) =>
       return @expect_same_search(answers_of(@model), scale, period, only, limit)
@@ -159,17 +165,17 @@ fn Run.record(edit self, statement: Statement) {
   reply = try_to_record(@client, number, age_for(statement.said))
   @settle(reply, next)
   if reply.status() == 201 {
-    @ids.push(reply.text_at("statement.id"))
-    @recorded.push(statement.said)
+    @standing.push(@entries.size)
     @entries.push(Entry { id: reply.text_at("statement.id"), statement })
   }
 }
 
 fn Run.withdraw(edit self, at: Size) {
   number = numbers[@model.statements.remove(at).specimen].percent_encode()
-  reply = try_to_withdraw(@client, number, @ids.remove(at))
+  entry = @entries[@standing.remove(at)]
+  reply = try_to_withdraw(@client, number, entry.id)
   expect reply.status() == 201
-  expect json.decode<Age>(reply.json_at("statement.age")) == age_for(@recorded.remove(at))
+  expect json.decode<Age>(reply.json_at("statement.age")) == age_for(entry.statement.said)
 }
 
 fn Run.revise(edit self, scale: Scale, edits: [Edit]) {
@@ -274,11 +280,11 @@ fn Run.cite(self, step: json.Node, whole: Model, edit cited: Model) {
   (kind, text) = (step.at("kind").text(), step.at("text").text())
   if kind == "statement" {
     // An id that we were never given is the refused statement's, which comes last.
-    at = @ids.find(step.at("id").text()) else @ids.size
-    statement = whole.statements[at]
+    place = @place_of(step.at("id").text())
+    statement = whole.statements[place else @standing.size]
     number = numbers[statement.specimen]
     expect step.at("specimen").text() == number
-    recorded = @recorded.get(at) else statement.said
+    recorded = place.map(at => @recorded(at)) else statement.said
     since = match statement.said {
       :named(_, now) if statement.said != recorded => ", and that period is now called p{now}"
       else => ""
@@ -379,7 +385,7 @@ data Listed is Json {
 data WithdrawalJson { by: Text }
 
 fn Run.listed(self, entry: Entry) -> Listed {
-  standing = @ids.find(entry.id).map(at => @model.statements[at].said)
+  standing = @place_of(entry.id).map(at => @model.statements[at].said)
   Listed {
     specimen: none,
     id: entry.id,
@@ -665,7 +671,7 @@ test "it still does as periods are renamed, and their names go to others" with s
       run.act(random_action_with_renames(edit rng))
       var renamed = 0
       for i, it in run.model.statements {
-        if it.said != run.recorded[i] { renamed += 1 }
+        if it.said != run.recorded(i) { renamed += 1 }
       }
 
       most_renamed = max(most_renamed, renamed)
