@@ -1,4 +1,4 @@
-// Which chain explains a refusal. model.tests also checks every chain that the model meets.
+// Which chain explains a refusal. model_chains.tests also checks every chain that the model meets.
 import random { Rng }
 import server/scenarios { TestClient }
 import ./department {
