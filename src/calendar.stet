@@ -2,7 +2,7 @@
 // together. It judges them by `ma` alone, whatever their error bars.
 part calendar_order, calendar_traces, calendar_spec, calendar_proofs, calendar_renames
 
-import ./conflict { Conflict, contradiction, undefined, period_step, Step, tie_step }
+import ./conflict { Conflict, contradiction, period_step, Step, tie_step, undefined }
 import ./definitions { Definition, Rename }
 import ./facts { Gap }
 import ./timeline { Timeline }

@@ -2,7 +2,7 @@
 // in these terms, which use none of the code that they judge.
 part evidence_proofs
 
-import ./calendar { has_one_extent, are_in_shape, runs_over, Scales }
+import ./calendar { are_in_shape, has_one_extent, runs_over, Scales }
 import ./facts { Side, tick_of, Ticks, ticks_per_year }
 import ./labels { Label }
 import ./state { Statement, StatementKey, Withdrawal }

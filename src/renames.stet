@@ -3,15 +3,15 @@ part renames_spec
 
 import error
 import ./calendar {
-  differ_by, has_its_parents, have_same_dates, is_defined, rename_keeps_dates, rename_keeps_extent,
-  rename_keeps_scales_in_shape, runs_over, rename_keeps_all_fitting,
+  differ_by, has_its_parents, have_same_dates, is_defined, rename_keeps_all_fitting,
+  rename_keeps_dates, rename_keeps_extent, rename_keeps_scales_in_shape,
 }
 import ./conflict { Conflict }
 import ./definitions { Rename }
 import ./evidence { Evidence }
 import ./labels
 import ./state { has_each_scale, Scale, State, StatementKey }
-import ./terms { Age, Date, Extent, Ma, Name, PeriodRef, Span }
+import ./terms { Age, Date, Ma, Name, PeriodRef, Span }
 import ./timeline { Timeline }
 
 // Returns the scale as it then is.

@@ -10,7 +10,7 @@ import ./calendar { are_siblings, has_one_extent, rename_keeps_extent, runs_over
 import ./definitions { Rename }
 import ./evidence { Evidence, is_in, may_be_level, rounds_to_range }
 import ./facts { Side }
-import ./renames { is_renamed, rename_keeps_ranges, rename_keeps_readings }
+import ./renames { is_renamed, rename_keeps_readings }
 import ./routing { PageSize }
 import ./specimens { SpecimenView }
 import ./state { database, State, StatementKey }

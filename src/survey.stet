@@ -2,7 +2,7 @@
 part survey_group, survey_borders, survey_wording, survey_proofs
 
 import ./calendar {
-  all_hold, Calendar, exact_scales_are_in_shape, fit_together, are_in_shape, Precedence, runs_over,
+  are_in_shape, Calendar, exact_scales_are_in_shape, fit_together, Precedence, runs_over,
 }
 import ./chains
 import ./conflict { Conflict, contradiction, statement_step, StatementRef, Step, undefined }
