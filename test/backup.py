@@ -19,7 +19,7 @@ with tempfile.TemporaryDirectory() as top:
         admin.call(201, "POST", "/specimens/x/statements", {"age": {"named": {"scale": "S", "period": "P"}}})
         replies = [admin.call(200, "GET", path) for path in PATHS]
 
-    subprocess.run(["cp", "-a", data, backup], check=True)
+    subprocess.run(["cp", "-RLp", data, backup], check=True)
     with server(data):
         admin.call(201, "POST", "/specimens", {"number": "z"})
 
