@@ -11,7 +11,6 @@ import ./terms { Age, Name, PeriodRef }
 
 // A scale, the name that the period had when the label was made, and a serial number. It's a tuple
 // because it's saved as one, and because the store only finds keys by their first parts in a tuple.
-// Use `new_label` and `origin_of` in place of its parts.
 pub type Label = (Name, Name, Size)
 
 fn new_label(origin: PeriodRef, serial: Size) -> Label { (origin.scale, origin.period, serial) }
@@ -34,9 +33,8 @@ pub fn label_for(age: Age, own_label: Label?) -> Label? {
 
 // The period that the label leads to, by its present name.
 fn period_of(state: State, label: Label) -> PeriodRef {
-  var period = origin_of(label)
-  if state.moved_labels.get(label) is some(now) { period.period = now }
-  period
+  (scale, first_name, _) = label
+  PeriodRef { scale, period: state.moved_labels.get(label) else first_name }
 }
 
 // What the statement says, in the names that the scales have now.
